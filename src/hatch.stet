@@ -1,0 +1,120 @@
+// A hatch is a family of parallel lines that covers the whole page. Its lines are counted from the
+// origin and not from a shape, which is why the lines of adjoining shapes meet.
+import ./geometry { ExactPoint, Point, max_coordinate }
+
+const max_component = 1000
+const max_spacing = 1_000_000  // One meter.
+const max_level = 2 * max_component * max_coordinate
+
+pub type Component = Int where -max_component <= it <= max_component
+pub type Spacing = Int where 1 <= it <= max_spacing
+
+// How far a point is to the left of the hatch line through the origin, multiplied by the length of
+// the hatch's direction. That factor makes it a whole number at every corner.
+pub type Level = Int where -max_level <= it <= max_level
+
+// The distance in levels from one line to the next.
+type Pitch = Int where 1 <= it <= 2 * max_component * max_spacing
+
+// Line n is all the points whose level is n * pitch. The direction points right, or straight up.
+pub type Hatch {
+  pub readonly across: Component,
+  pub readonly up: Component,
+  pub readonly pitch: Pitch,
+} where across > 0 or (across == 0 and up > 0)
+
+// Directions that are parallel, such as (2, 1), (4, 2) and (-2, -1), give the same hatch.
+pub fn Hatch.new(across: Component, up: Component, spacing: Spacing) -> Hatch {
+  require across != 0 or up != 0
+  claim result.across * up == result.up * across
+
+  is_backward = across < 0 or (across == 0 and up < 0)
+  divisor = if is_backward { -across.gcd(up) } else { across.gcd(up) }
+  short_across = across / divisor
+  short_up = up / divisor
+  prove across == short_across * divisor and up == short_up * divisor
+  length_squared = short_across * short_across + short_up * short_up
+  Hatch {
+    across: short_across,
+    up: short_up,
+    pitch: nearest_root(spacing * spacing * length_squared),
+  }
+}
+
+// Returns the whole number that's nearest to the square root.
+fn nearest_root(square: Int) -> Int {
+  require square >= 1
+  claim (2 * result - 1) * (2 * result - 1) <= 4 * square < (2 * result + 1) * (2 * result + 1)
+
+  root = square.isqrt()
+  if square - root * root > root { root + 1 } else { root }
+}
+
+pub fn Hatch.level(self, point: Point) -> Level { @across * point.y - @up * point.x }
+
+// Returns where the edge from `low` to `high` reaches a level.
+pub fn Hatch.point_at(self, low: Point, high: Point, level: Int) -> ExactPoint {
+  require @level(low) <= level < @level(high)
+
+  // The point is exactly at that level, and exactly on the edge.
+  claim @across * result.y - @up * result.x == level * result.denominator
+  claim (result.x - low.x * result.denominator) * (high.y - low.y)
+    == (result.y - low.y * result.denominator) * (high.x - low.x)
+
+  below = level - @level(low)
+  above = @level(high) - level
+  ExactPoint {
+    x: low.x * above + high.x * below,
+    y: low.y * above + high.y * below,
+    denominator: below + above,
+  }
+}
+
+// Two different fractions are at least 1 / scale apart, so scaling and rounding keeps them apart.
+const position_scale: i128 = i128(geometry.max_denominator) * geometry.max_denominator
+
+// The numerator of the coordinate that grows along a hatch line.
+fn Hatch.advancing(self, point: ExactPoint) -> geometry.Numerator {
+  if @across > 0 { point.x } else { point.y }
+}
+
+// Returns a whole number that orders the points of one hatch line exactly, so that they can be
+// sorted and compared without fractions.
+pub fn Hatch.position(self, point: ExactPoint) -> i128 {
+  claim never panics
+  claim result * point.denominator
+    <= @advancing(point) * position_scale
+    < (result + 1) * point.denominator
+
+  // The whole part is scaled separately, since the numerator times the scale wouldn't fit.
+  whole = @advancing(point).floor_div(point.denominator)
+  remainder = @advancing(point).floor_mod(point.denominator)
+  whole * position_scale + remainder * position_scale / point.denominator
+}
+
+// Rounding never swaps two points, merges them or splits one in two.
+pub proof fn positions_keep_order(hatch: Hatch, a: ExactPoint, b: ExactPoint) {
+  claim (hatch.position(a) < hatch.position(b))
+    == (hatch.advancing(a) * b.denominator < hatch.advancing(b) * a.denominator)
+
+  scaling_keeps_fractions_apart(
+    hatch.advancing(a),
+    a.denominator,
+    hatch.position(a),
+    hatch.advancing(b),
+    b.denominator,
+    hatch.position(b),
+  )
+}
+
+// `p` and `q` are the fractions a / m and b / n, scaled and rounded down.
+proof fn scaling_keeps_fractions_apart(a: Int, m: Int, p: Int, b: Int, n: Int, q: Int) {
+  require 1 <= m <= geometry.max_denominator, 1 <= n <= geometry.max_denominator
+  require p * m <= a * position_scale < (p + 1) * m, q * n <= b * position_scale < (q + 1) * n
+  claim (p < q) == (a * n < b * m)
+
+  prove 1 <= m * n <= position_scale
+  prove p * (m * n) <= a * n * position_scale < (p + 1) * (m * n)
+  prove q * (m * n) <= b * m * position_scale < (q + 1) * (m * n)
+  prove if p < q { (p + 1) * (m * n) <= q * (m * n) } else { q * (m * n) <= p * (m * n) }
+}
