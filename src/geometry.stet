@@ -19,3 +19,39 @@ pub data ExactPoint { x: Numerator, y: Numerator, denominator: Denominator }
   where x.abs() <= max_coordinate * denominator and y.abs() <= max_coordinate * denominator
 
 pub fn Point.exact(self) -> ExactPoint { ExactPoint { x: @x, y: @y, denominator: 1 } }
+
+pub data Bounds { left: Coordinate, right: Coordinate, bottom: Coordinate, top: Coordinate }
+
+pub fn Bounds.around(points: [Point]) -> Bounds {
+  require points.size > 0
+  claim every point in points {
+    result.left <= point.x <= result.right and result.bottom <= point.y <= result.top
+  }
+
+  var left = points[0].x, right = points[0].x, bottom = points[0].y, top = points[0].y
+  for point in points {
+    left = min(left, point.x)
+    right = max(right, point.x)
+    bottom = min(bottom, point.y)
+    top = max(top, point.y)
+  }
+
+  Bounds { left, right, bottom, top }
+}
+
+// Bounds that only touch don't overlap.
+pub fn Bounds.overlaps(self, other: Bounds) -> Bool {
+  @left < other.right and other.left < @right and @bottom < other.top and other.bottom < @top
+}
+
+// The last corner is joined to the first. The outline may cross itself, and a point is inside if a
+// ray from it crosses the outline an odd number of times.
+pub type Polygon { pub readonly corners: List<Point>, pub readonly bounds: Bounds }
+  where corners.size >= 3
+
+pub fn Polygon.new(take corners: List<Point>) -> Polygon {
+  require corners.size >= 3
+
+  bounds = Bounds.around(corners)
+  Polygon { corners, bounds }
+}

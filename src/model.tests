@@ -1,0 +1,121 @@
+// A slow, plain model of the geometry, written from the spec. It uses fractions of any size, tests
+// single points against whole polygons, and calls nothing of the program's.
+import big { Integer }
+import ./geometry { ExactPoint, Point, Polygon }
+
+// The point (x / w, y / w), where w is positive.
+pub data Spot { x: Integer, y: Integer, w: Integer }
+
+pub fn spot(point: ExactPoint) -> Spot {
+  Spot {
+    x: Integer.from_int(point.x),
+    y: Integer.from_int(point.y),
+    w: Integer.from_int(point.denominator),
+  }
+}
+
+pub fn corner(point: Point) -> Spot { spot(ExactPoint { x: point.x, y: point.y, denominator: 1 }) }
+
+// Orders spots by x and then by y, which puts the spots of any one line in order along it.
+pub fn Spot.compare(self, other: Spot) -> Int {
+  by_x = @x.mul(other.w).compare(other.x.mul(@w))
+  if by_x != 0 { by_x } else { @y.mul(other.w).compare(other.y.mul(@w)) }
+}
+
+pub fn midpoint(a: Spot, b: Spot) -> Spot {
+  Spot {
+    x: a.x.mul(b.w).add(b.x.mul(a.w)),
+    y: a.y.mul(b.w).add(b.y.mul(a.w)),
+    w: a.w.mul(b.w).mul_int(2),
+  }
+}
+
+// The spots where a * x + b * y + c * w is zero. It's positive on the line's left.
+pub data Line { a: Integer, b: Integer, c: Integer }
+
+fn determinant(a: Integer, b: Integer, c: Integer, d: Integer) -> Integer { a.mul(d).sub(b.mul(c)) }
+
+pub fn line_through(p: Spot, q: Spot) -> Line {
+  Line {
+    a: determinant(p.y, p.w, q.y, q.w),
+    b: determinant(p.w, p.x, q.w, q.x),
+    c: determinant(p.x, p.y, q.x, q.y),
+  }
+}
+
+pub fn hatch_line(across: Int, up: Int, level: Int) -> Line {
+  Line { a: Integer.from_int(-up), b: Integer.from_int(across), c: Integer.from_int(-level) }
+}
+
+// 1 on the left, -1 on the right and 0 on the line.
+pub fn Line.side(self, p: Spot) -> Int { @a.mul(p.x).add(@b.mul(p.y)).add(@c.mul(p.w)).sign() }
+
+fn Line.meet(self, other: Line) -> Spot? {
+  x = determinant(@b, @c, other.b, other.c)
+  y = determinant(@c, @a, other.c, other.a)
+  w = determinant(@a, @b, other.a, other.b)
+  if w.is_zero() { return none }
+  Spot { x: x.mul_int(w.sign()), y: y.mul_int(w.sign()), w: w.abs() }
+}
+
+// Returns the spot that's a hair to the left of `p` (side 1) or to its right (side -1). The hair is
+// far finer than any gap between the spots and edges that a drawing can have.
+pub fn Line.beside(self, p: Spot, side: Int) -> Spot {
+  Spot {
+    x: p.x.shl(512).add(@a.mul(p.w).mul_int(side)),
+    y: p.y.shl(512).add(@b.mul(p.w).mul_int(side)),
+    w: p.w.shl(512),
+  }
+}
+
+pub fn sides(polygon: Polygon) -> List<(Spot, Spot)> {
+  count = polygon.corners.size
+  List.filled_by(count, i => (corner(polygon.corners[i]), corner(polygon.corners[(i + 1) % count])))
+}
+
+// Casts a ray to the right from a spot that's on no edge.
+fn contains(polygon: Polygon, p: Spot) -> Bool {
+  crossed = sides(polygon).count(((a, b)) => {
+    is_a_above = a.y.mul(p.w).compare(p.y) > 0
+    is_b_above = b.y.mul(p.w).compare(p.y) > 0
+    is_a_above != is_b_above and (line_through(a, b).side(p) > 0) == is_b_above
+  })
+
+  crossed % 2 == 1
+}
+
+// Returns the shape that's seen at a spot that's on no edge.
+pub fn shape_seen(polygons: [Polygon], p: Spot) -> Int? {
+  polygons.find_where(polygon => contains(polygon, p))
+}
+
+// Returns `ends` and every spot where the line meets the line of an edge, in order. What's seen
+// beside the line can't change between two of them.
+pub fn cuts(polygons: [Polygon], line: Line, ends: [Spot]) -> List<Spot> {
+  var spots = copy ends
+  for polygon in polygons {
+    spots.append(sides(polygon).filter_map(((a, b)) => line.meet(line_through(a, b))))
+  }
+
+  spots.sort_with((a, b) => a.compare(b) < 0)
+  var distinct = List<Spot>()
+  for each in spots {
+    if distinct.is_empty() or distinct[distinct.size - 1].compare(each) != 0 { distinct.push(each) }
+  }
+
+  distinct
+}
+
+// Returns the longest pieces of a line that have the shape showing on their left.
+pub fn strokes(polygons: [Polygon], shape: Int, line: Line) -> List<(Spot, Spot)> {
+  spots = cuts(polygons[..shape + 1], line, [])
+  var pieces = List<(Spot, Spot)>(), was_seen = false
+  for i in 1..spots.size {
+    is_seen = shape_seen(polygons, line.beside(midpoint(spots[i - 1], spots[i]), 1)) == shape
+    if is_seen and was_seen { pieces[pieces.size - 1].1 = spots[i] }
+    if is_seen and not was_seen { pieces.push((spots[i - 1], spots[i])) }
+    was_seen = is_seen
+  }
+
+  pieces
+}

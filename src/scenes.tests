@@ -1,0 +1,54 @@
+// Polygons and hatches for tests.
+import random
+import ./geometry { Point, Polygon, max_coordinate }
+import ./hatch { Hatch }
+
+pub fn polygon(corners: [(Int, Int)]) -> Polygon {
+  Polygon.new(corners.map(((x, y)) => Point { x, y }))
+}
+
+pub fn rectangle(left: Int, bottom: Int, right: Int, top: Int) -> Polygon {
+  polygon([(left, bottom), (right, bottom), (right, top), (left, top)])
+}
+
+// A small grid is full of ties: shared edges, repeated corners and corners on hatch lines. The
+// whole page has the largest numbers, and its corners are on or next to a coarse grid to make near
+// ties.
+pub type Scale = small_grid | whole_page
+
+pub data Scene { polygons: List<Polygon>, hatch: Hatch }
+
+fn random_coordinate(edit rng: random.Rng, scale: Scale) -> Int {
+  step = rng.below(7) - 3
+  match scale {
+    :small_grid => step * 2
+    :whole_page => step * (max_coordinate / 3) + rng.below(3) - 1
+  }
+}
+
+fn random_hatch(edit rng: random.Rng, scale: Scale) -> Hatch {
+  (reach, spacing) = match scale {
+    :small_grid => (2, 1 + rng.below(3))
+    :whole_page => (1000, 1_000_000 - rng.below(1000))
+  }
+
+  across = rng.below(2 * reach + 1) - reach
+  up = rng.below(2 * reach + 1) - reach
+  if across == 0 and up == 0 { Hatch.new(1, 0, spacing) } else { Hatch.new(across, up, spacing) }
+}
+
+// Up to four polygons, which may be concave, cross themselves or have no area.
+pub fn random_scene(seed: u64, scale: Scale) -> Scene {
+  var rng = random.new(seed), polygons = List<Polygon>()
+  for _ in 0..1 + rng.below(4) {
+    var corners = List<(Int, Int)>()
+    for _ in 0..3 + rng.below(4) {
+      corners.push((random_coordinate(edit rng, scale), random_coordinate(edit rng, scale)))
+    }
+
+    [a, b, ..] = corners else panic("there are at least three corners")
+    polygons.push(if rng.below(3) == 0 { rectangle(a.0, a.1, b.0, b.1) } else { polygon(corners) })
+  }
+
+  Scene { polygons, hatch: random_hatch(edit rng, scale) }
+}
