@@ -20,6 +20,18 @@ pub data ExactPoint { x: Numerator, y: Numerator, denominator: Denominator }
 
 pub fn Point.exact(self) -> ExactPoint { ExactPoint { x: @x, y: @y, denominator: 1 } }
 
+// Returns 1 if going from `pivot` to `a` and then to `b` turns left, -1 if it turns right, and 0 if
+// the three are in line. Rotating the three points doesn't change that.
+pub fn turn(pivot: Point, a: ExactPoint, b: ExactPoint) -> Int {
+  claim never panics
+
+  ax: i128 = a.x - pivot.x * a.denominator
+  ay: i128 = a.y - pivot.y * a.denominator
+  bx: i128 = b.x - pivot.x * b.denominator
+  by: i128 = b.y - pivot.y * b.denominator
+  Int((ax * by - ay * bx).sign())
+}
+
 pub data Bounds { left: Coordinate, right: Coordinate, bottom: Coordinate, top: Coordinate }
 
 pub fn Bounds.around(points: [Point]) -> Bounds {

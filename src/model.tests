@@ -119,3 +119,26 @@ pub fn strokes(polygons: [Polygon], shape: Int, line: Line) -> List<(Spot, Spot)
 
   pieces
 }
+
+// Whether every part of a segment has the shape showing beside it.
+pub fn stays_visible(polygons: [Polygon], shape: Int, from: Spot, to: Spot) -> Bool {
+  line = line_through(from, to)
+  spots = cuts(polygons, line, [from, to]).filter(p => p.compare(from) * p.compare(to) <= 0)
+  for i in 1..spots.size {
+    middle = midpoint(spots[i - 1], spots[i])
+    if [1, -1].all(side => shape_seen(polygons, line.beside(middle, side)) != shape) {
+      return false
+    }
+  }
+
+  true
+}
+
+// Whether a segment and an edge each have their ends on opposite sides of the other.
+pub fn crosses_an_edge(polygons: [Polygon], from: Spot, to: Spot) -> Bool {
+  line = line_through(from, to)
+  polygons.any(polygon => sides(polygon).any(((a, b)) => {
+    edge = line_through(a, b)
+    line.side(a) * line.side(b) < 0 and edge.side(from) * edge.side(to) < 0
+  }))
+}
