@@ -73,35 +73,36 @@ pub fn Hatch.point_at(self, low: Point, high: Point, level: Int) -> ExactPoint {
 // Two different fractions are at least 1 / scale apart, so scaling and rounding keeps them apart.
 const position_scale: i128 = i128(geometry.max_denominator) * geometry.max_denominator
 
-// The numerator of the coordinate that grows along a hatch line.
-fn Hatch.advancing(self, point: ExactPoint) -> geometry.Numerator {
-  if @across > 0 { point.x } else { point.y }
-}
+// How far a point is in the hatch's direction, as a numerator over the point's own denominator.
+fn Hatch.advance(self, point: ExactPoint) -> i128 { i128(@across) * point.x + i128(@up) * point.y }
 
-// Returns a whole number that orders the points of one hatch line exactly, so that they can be
-// sorted and compared without fractions.
+// Returns a whole number that orders points exactly by how far they are in the hatch's direction,
+// so that they can be sorted and compared without fractions.
 pub fn Hatch.position(self, point: ExactPoint) -> i128 {
   claim never panics
   claim result * point.denominator
-    <= @advancing(point) * position_scale
+    <= @advance(point) * position_scale
     < (result + 1) * point.denominator
 
   // The whole part is scaled separately, since the numerator times the scale wouldn't fit.
-  whole = @advancing(point).floor_div(point.denominator)
-  remainder = @advancing(point).floor_mod(point.denominator)
+  advance = @advance(point)
+  prove -max_level * point.denominator <= advance <= max_level * point.denominator
+  whole = advance.floor_div(point.denominator)
+  prove -max_level <= whole <= max_level
+  remainder = advance - whole * point.denominator
   whole * position_scale + remainder * position_scale / point.denominator
 }
 
 // Rounding never swaps two points, merges them or splits one in two.
 pub proof fn positions_keep_order(hatch: Hatch, a: ExactPoint, b: ExactPoint) {
   claim (hatch.position(a) < hatch.position(b))
-    == (hatch.advancing(a) * b.denominator < hatch.advancing(b) * a.denominator)
+    == (hatch.advance(a) * b.denominator < hatch.advance(b) * a.denominator)
 
   scaling_keeps_fractions_apart(
-    hatch.advancing(a),
+    hatch.advance(a),
     a.denominator,
     hatch.position(a),
-    hatch.advancing(b),
+    hatch.advance(b),
     b.denominator,
     hatch.position(b),
   )

@@ -37,3 +37,9 @@ test "equal fractions have the same position" {
   expect hatch.position(ExactPoint { x: 0, y: -1, denominator: 3 })
     == hatch.position(ExactPoint { x: 0, y: -7, denominator: 21 })
 }
+
+test "points that face each other across a steep hatch have the same position" {
+  hatch = Hatch.new(1, 10, 1)
+  expect hatch.position(Point { x: 0, y: 0 }.exact())
+    == hatch.position(Point { x: -10, y: 1 }.exact())
+}
