@@ -1,0 +1,105 @@
+// Joins a shape's strokes into zigzags, so that the pen is lifted less often.
+import ./geometry { ExactPoint }
+import ./links { Link }
+import ./strips { Strip }
+import ./sweep { Place, Stroke }
+
+// What the pen draws without lifting: one stroke on each of several neighboring lines. The stroke
+// in strip `first_strip + n` goes from `points[2 * n]` to `points[2 * n + 1]`, and links join the
+// rest.
+pub data Zigzag { first_strip: Size, points: List<ExactPoint> }
+
+// Which way the pen moves along a stroke, compared with the hatch's direction.
+type Heading = forward | backward
+
+table reversed(heading: Heading) -> Heading {
+  :forward  => :backward
+  :backward => :forward
+}
+
+fn start_of(stroke: Stroke, heading: Heading) -> Place {
+  if heading == :forward { stroke.from } else { stroke.to }
+}
+
+fn end_of(stroke: Stroke, heading: Heading) -> Place { start_of(stroke, reversed(heading)) }
+
+// A zigzag that could be drawn, and the index of the waiting stroke that it takes from each line.
+type Route { zigzag: Zigzag, picks: List<Size> }
+
+spec fn has_safe_links(zigzag: Zigzag, strips: [Strip]) -> Bool {
+  zigzag.points.size % 2 == 0
+    and zigzag.first_strip + zigzag.points.size / 2 <= strips.size
+    and every n in 1..zigzag.points.size / 2 {
+      Link { from: zigzag.points[2 * n - 1], to: zigzag.points[2 * n] }.is_safe(
+        strips[zigzag.first_strip + n - 1]
+      )
+    }
+}
+
+// Returns zigzags that draw each visible stroke in a shape's strips once.
+pub fn fill(strips: [Strip]) -> List<Zigzag> {
+  claim every zigzag in result { has_safe_links(zigzag, strips) }
+
+  var waiting = strips.map(strip => strip.strokes()), zigzags = List<Zigzag>()
+  for line in 0..strips.size {
+    while not waiting[line].is_empty() {
+      // The first heading decides on which side each later link falls, so both are tried.
+      forward = follow(strips, waiting, line, :forward)
+      backward = follow(strips, waiting, line, :backward)
+      route = if backward.picks.size > forward.picks.size { backward } else { forward }
+      for offset, pick in route.picks { _ = waiting[line + offset].remove(pick) }
+      zigzags.push(route.zigzag)
+    }
+  }
+
+  zigzags
+}
+
+// Starts with the first waiting stroke on a line, and goes on for as long as there's a safe link.
+fn follow(
+  strips: [Strip],
+  waiting: [List<Stroke>],
+  first_strip: Size,
+  first_heading: Heading,
+) -> Route {
+  require first_strip < strips.size
+  claim has_safe_links(result.zigzag, strips)
+
+  var stroke = waiting[first_strip][0], heading = first_heading
+  var points: List<ExactPoint> = [start_of(stroke, heading).point, end_of(stroke, heading).point]
+  var picks: List<Size> = [0]
+  for line in first_strip + 1..strips.size {
+    invariant points.size == 2 * (line - first_strip)
+      and points[points.size - 1] == end_of(stroke, heading).point
+    invariant has_safe_links(Zigzag { first_strip, points }, strips)
+
+    pen = end_of(stroke, heading)
+    heading = reversed(heading)
+    pick = next_stroke(strips[line - 1], pen, waiting[line], heading) else break
+    stroke = waiting[line][pick]
+    points.push(start_of(stroke, heading).point)
+    points.push(end_of(stroke, heading).point)
+    picks.push(pick)
+  }
+
+  Route { zigzag: Zigzag { first_strip, points }, picks }
+}
+
+// Returns the index of a stroke on the strip's upper line that the pen can reach without lifting.
+// It tries the strokes that start nearest to the pen on either side, the nearer one first.
+fn next_stroke(strip: Strip, pen: Place, strokes: [Stroke], heading: Heading) -> Size? {
+  claim if result is some(index) {
+    index < strokes.size
+      and Link { from: pen.point, to: start_of(strokes[index], heading).point }.is_safe(strip)
+  }
+
+  after = strokes.partition_point(stroke => start_of(stroke, heading).position < pen.position)
+  var neighbors = [after - 1, after].filter(index => 0 <= index < strokes.size)
+  neighbors.sort_by(index => (start_of(strokes[index], heading).position - pen.position).abs())
+  for index in neighbors {
+    link = Link { from: pen.point, to: start_of(strokes[index], heading).point }
+    if link.is_safe(strip) { return index }
+  }
+
+  none
+}
