@@ -1,0 +1,71 @@
+// Reads the artist's drawing from JSON, where lengths are in millimeters.
+import json { Json }
+import ./geometry { Point, Polygon }
+import ./hatch { Component, Hatch }
+
+// Its units are micrometers, which is what the geometry counts in.
+pub type Millimeters = Decimal(3)
+
+type Coordinate = Millimeters where -10_000 <= it <= 10_000
+type Length = Millimeters where 0.001 <= it <= 1000
+
+// A pen's name goes into file names, so it can't hold a slash or differ from another only by case.
+const name_characters = ascii_set("abcdefghijklmnopqrstuvwxyz0123456789-_")
+
+type PenName = Text
+  where not it.is_empty() and it.bytes.all(byte => name_characters.has(byte)),
+    "must be made of a-z, 0-9, - and _"
+
+type Color = Text where is_color(it), "must be a color such as #1d3557"
+
+fn is_color(text: Str) -> Bool {
+  digits = text.strip_prefix("#") else return false
+  digits.size == 6 and digits.bytes.all(byte => byte.to_digit(16) is not none)
+}
+
+// The color and the width only affect how the SVG files look.
+pub data Pen is Json { name: PenName, color: Color = "#000000", width: Length = 0.3 }
+
+type Direction = [Component; 2] where it[0] != 0 or it[1] != 0, "can't be [0, 0]"
+type Corners = List<[Coordinate; 2]> where it.size >= 3, "must have at least three points"
+
+data ShapeEntry is Json { pen: Text, spacing: Length, direction: Direction, points: Corners }
+data DrawingFile is Json { pens: List<Pen>, shapes: List<ShapeEntry> }
+
+// `pen` is an index into the drawing's pens.
+pub data Shape { polygon: Polygon, hatch: Hatch, pen: Size }
+
+// The shapes are in front-to-back order.
+pub data Drawing { pens: List<Pen>, shapes: List<Shape> }
+
+// The message says where the mistake is, and what's wrong.
+pub data InvalidDrawing { message: Text }
+
+pub fn parse(source: [u8]) -> Drawing {
+  file = json.decode_strict<DrawingFile>(source) catch e { fail InvalidDrawing { message: "{e}" } }
+
+  var pen_indexes = Map<Text, Size>()
+  for index, pen in file.pens {
+    if pen_indexes.has(pen.name) {
+      fail InvalidDrawing { message: "\"pens[{index}].name\": is already used by another pen" }
+    }
+
+    pen_indexes[pen.name] = index
+  }
+
+  var shapes = List<Shape>()
+  for index, entry in file.shapes {
+    pen = pen_indexes.get(entry.pen)
+      else fail InvalidDrawing { message: "\"shapes[{index}].pen\": isn't one of the pens" }
+    shapes.push(Shape {
+      polygon: Polygon.new(entry.points.map(point => Point {
+        x: point[0].units,
+        y: point[1].units,
+      })),
+      hatch: Hatch.new(entry.direction[0], entry.direction[1], entry.spacing.units),
+      pen,
+    })
+  }
+
+  Drawing { pens: file.pens, shapes }
+}

@@ -1,0 +1,60 @@
+import tasks
+
+const sample = """
+  \{"pens": [\{"name": "ink"}, \{"name": "red", "color": "#ff0000", "width": 0.5}],
+   "shapes": [\{"pen": "red", "spacing": 1.5, "direction": [-4, -2],
+               "points": [[0, 0], [12.345, 0], [-10000, 10000]]}]}
+  """
+
+test "a drawing is read in micrometers" {
+  drawing = parse(sample)
+  expect drawing.pens == [
+    Pen { name: "ink", color: "#000000", width: 0.3 },
+    Pen { name: "red", color: "#ff0000", width: 0.5 },
+  ]
+  [shape] = drawing.shapes else panic("there's one shape")
+  expect shape.pen == 1 and shape.hatch == Hatch.new(2, 1, 1500)
+  expect shape.polygon.corners
+    == [Point { x: 0, y: 0 }, Point { x: 12_345, y: 0 }, Point { x: -10_000_000, y: 10_000_000 }]
+}
+
+// Returns the complaint about the sample, after one part of it is replaced.
+fn complaint(part: Str, replacement: Str) -> Text {
+  _ = parse(sample.replace(part, replacement)) catch e { return e.message }
+  "accepted"
+}
+
+test "each mistake is refused, with its place" {
+  expect complaint(`"pen": "red"`, `"pen": "blue"`) == `"shapes[0].pen": isn't one of the pens`
+  expect complaint(`"ink"`, `"red"`) == `"pens[1].name": is already used by another pen`
+  expect complaint(`"ink"`, each(`"../ink"`, `"Ink"`, `""`))
+    == `"pens[0].name": must be made of a-z, 0-9, - and _`
+  expect complaint("#ff0000", each("red", "#ff00zz", "#f00"))
+    == `"pens[1].color": must be a color such as #1d3557`
+  expect complaint("[-4, -2]", "[0, 0]") == `"shapes[0].direction": can't be [0, 0]`
+  expect complaint("[0, 0], ", "") == `"shapes[0].points": must have at least three points`
+}
+
+test "a number that can't be used exactly is refused" {
+  expect complaint("1.5", each("0", "-1", "1000.001"))
+    == `"shapes[0].spacing": must be 0.001 to 1000`
+  expect complaint("12.345", "12.3456")
+    == `"shapes[0].points[1][0]": must have at most 3 digits after the point`
+  expect complaint("-10000", "-10000.001") == `"shapes[0].points[2][0]": must be -10000 to 10000`
+  expect complaint("-4", "1001") == `"shapes[0].direction[0]": must be -1000 to 1000`
+  expect complaint("-4", "0.5") == `"shapes[0].direction[0]": must be a whole number`
+}
+
+test "a misspelled field isn't ignored" {
+  expect complaint("color", "colour").contains("colour isn't allowed here")
+}
+
+test "damaged input is read or refused, and never panics or hangs" (position: u16, new_byte: u8?) {
+  var source = copy sample.bytes
+  index = Int(position) % source.size
+  if new_byte is some(byte) { source[index] = byte } else { source.truncate(index) }
+  _ = tasks.isolated(
+    limits: tasks.Limits { cpu: :total(1s), memory: 1 << 28 },
+    () => parse(source).shapes.size catch _ { 0 },
+  )
+}
