@@ -1,0 +1,69 @@
+import ./drawing { Shape }
+import ./geometry { Point, Polygon }
+import ./hatch { Hatch }
+import ./model
+import ./scenes { Scale, random_scene, rectangle }
+
+// Gives each polygon a pen of its own.
+fn paths_of(polygons: [Polygon], hatch: Hatch) -> List<PenPath> {
+  pen_paths(Drawing {
+    pens: List.filled_by(polygons.size, index => Pen { name: "pen-{index}" }),
+    shapes: List.filled_by(polygons.size, pen => Shape { polygon: polygons[pen], hatch, pen }),
+  })
+}
+
+test "shapes that share a pen share its path, and an unused pen has an empty one" {
+  hatch = Hatch.new(1, 0, 1)
+  paths = pen_paths(Drawing {
+    pens: [Pen { name: "unused" }, Pen { name: "used" }],
+    shapes: [rectangle(0, 0, 5, 5), rectangle(9, 0, 15, 5)].map(polygon => Shape {
+      polygon,
+      hatch,
+      pen: 1,
+    }),
+  })
+
+  expect paths.map(path => path.lifts()) == [0, 2]
+}
+
+test "all of a pen's ink is where its own shape shows" (seed: u64, scale: Scale) {
+  scene = random_scene(seed, scale)
+  for shape, path in paths_of(scene.polygons, scene.hatch) {
+    for run in path.runs {
+      for i in 1..run.size {
+        expect model.stays_visible(
+          scene.polygons,
+          shape,
+          model.spot(run[i - 1]),
+          model.spot(run[i]),
+        )
+      }
+    }
+  }
+}
+
+// Returns the ends of a path's strokes that lie between `a` and `b`, in order.
+fn ends_between(path: PenPath, a: Point, b: Point) -> List<model.Spot> {
+  (from, to) = (model.corner(a), model.corner(b))
+  line = model.line_through(from, to)
+  var ends = path.runs.flat_map(run => run.map(point => model.spot(point)))
+  ends.retain(end => line.side(end) == 0 and end.compare(from) * end.compare(to) < 0)
+  ends.sort_with((first, second) => first.compare(second) < 0)
+  ends
+}
+
+test "lines meet exactly on the edge that two shapes share" (seed: u64, scale: Scale) {
+  scene = random_scene(seed, scale)
+  [a, b, left, ..] = scene.polygons[0].corners else panic("a polygon has three corners")
+  right = Point { x: -left.y, y: left.x }
+  shared = model.line_through(model.corner(a), model.corner(b))
+  if shared.side(model.corner(left)) * shared.side(model.corner(right)) >= 0 { return }
+
+  paths = paths_of([Polygon.new([a, b, left]), Polygon.new([b, a, right])], scene.hatch)
+  (first, second) = (ends_between(paths[0], a, b), ends_between(paths[1], a, b))
+  (level_a, level_b) = (scene.hatch.level(a), scene.hatch.level(b))
+  levels = List.filled_by(33, index => (index - 16) * scene.hatch.pitch)
+  lines_crossed = levels.count(level => min(level_a, level_b) < level < max(level_a, level_b))
+  expect first.size == lines_crossed and second.size == lines_crossed
+  for i, end in first { expect end.compare(second[i]) == 0 }
+}
