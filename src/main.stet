@@ -7,6 +7,7 @@ import system
 import ./drawing { Drawing }
 import ./exact_text
 import ./plot { PenPath }
+import ./svg
 
 // Fills stacked polygons with pen strokes for a plotter.
 data Options {
@@ -26,11 +27,16 @@ fn read_drawing(path: Path) -> Drawing {
   drawing.parse(source) catch e { fail Failure.invalid_drawing(e.message) }
 }
 
-fn output_files(paths: [PenPath]) -> List<OutputFile> {
-  paths.map(path => OutputFile {
-    name: "pen-{path.pen.name}.txt",
-    contents: exact_text.of_path(path),
-  })
+fn output_files(drawing: Drawing, paths: [PenPath]) -> List<OutputFile> {
+  sheet = svg.Sheet.around(drawing)
+  var files = List<OutputFile>()
+  for path in paths {
+    files.push(OutputFile { name: "pen-{path.pen.name}.txt", contents: exact_text.of_path(path) })
+    files.push(OutputFile { name: "pen-{path.pen.name}.svg", contents: sheet.pen_file(path) })
+  }
+
+  files.push(OutputFile { name: "preview.svg", contents: sheet.preview(paths) })
+  files
 }
 
 fn lift_report(paths: [PenPath]) -> Text {
@@ -55,8 +61,10 @@ fn save_files(files: [OutputFile], folder: Path, input: Path) {
 }
 
 fn run(options: Options) {
-  paths = plot.pen_paths(read_drawing(options.drawing.path()))
-  save_files(output_files(paths), options.folder.path(), options.drawing.path()) catch io.Error(e) {
+  artwork = read_drawing(options.drawing.path())
+  paths = plot.pen_paths(artwork)
+  files = output_files(artwork, paths)
+  save_files(files, options.folder.path(), options.drawing.path()) catch io.Error(e) {
     fail Failure.write_failed("the output is incomplete: {e}")
   }
 

@@ -23,6 +23,35 @@ test "each pen gets an exact path, and the lifts are printed" with scenarios {
   })
 }
 
+const svg_start =
+  "<svg xmlns='http://www.w3.org/2000/svg' width='13mm' height='13mm' viewBox='-5 -8 13 13'>\n"
+
+const pen_style = "stroke-width='0.3' stroke-linecap='round' stroke-linejoin='round'"
+
+const red_layer = """
+  <g id='pen-red' fill='none' stroke='#ff0000' {pen_style}>
+  <polyline points='0,0 2,0 1.333333,-1 0,-1 0,-2 0.666667,-2'/>
+  </g>
+
+  """
+
+const blue_layer = """
+  <g id='pen-blue' fill='none' stroke='#0000ff' {pen_style}>
+  <polyline points='2,0 3,0 3,-1 1.333333,-1 0.666667,-2 3,-2'/>
+  </g>
+
+  """
+
+test "each pen's SVG and the preview are on the same sheet" with scenarios {
+  with_tool(() => {
+    expect run_command("in.json out").exit_code == 0
+    paper = "<rect x='-5' y='-8' width='100%' height='100%' fill='white'/>\n"
+    expect read_file("out/pen-red.svg") == "{svg_start}{red_layer}</svg>\n"
+    expect read_file("out/pen-blue.svg") == "{svg_start}{blue_layer}</svg>\n"
+    expect read_file("out/preview.svg") == "{svg_start}{paper}{red_layer}{blue_layer}</svg>\n"
+  })
+}
+
 test "an empty drawing has no lifts" with scenarios {
   with_tool(() => {
     write_file("empty.json", `{"pens": [{"name": "red"}], "shapes": []}`)
