@@ -1,0 +1,36 @@
+#!/bin/sh
+# Runs large drawings through the built program, and checks the counts against the files.
+set -eu
+
+expect_equal() {
+  [ "$2" = "$3" ] || { echo "$1: expected $3, but got $2"; exit 1; }
+}
+
+# The whole page, with the largest direction. Its pitch is 141,351 and its corners reach levels of
+# 19,990,000,000 either way, so it has 2 * 141,421 + 1 lines, each with two ends.
+cat > page.json <<'END'
+{"pens": [{"name": "ink"}],
+ "shapes": [{"pen": "ink", "spacing": 0.1, "direction": [1000, 999],
+             "points": [[-10000, -10000], [10000, -10000], [10000, 10000], [-10000, 10000]]}]}
+END
+"$PROGRAM" page.json page > report
+expect_equal "the page's lifts" "$(head -n 1 report)" "ink: 1 lift"
+expect_equal "the page's points" "$(($(wc -w < page/pen-ink.txt)))" 565686
+
+# Ten thousand tiles with gaps between them, in front of a background.
+awk 'BEGIN {
+  print "{\"pens\": [{\"name\": \"tile\"}, {\"name\": \"grout\"}], \"shapes\": ["
+  for (x = 1; x < 500; x += 5) for (y = 1; y < 500; y += 5) {
+    printf "{\"pen\": \"tile\", \"spacing\": 0.5, \"direction\": [%d, %d], ", x % 7 + 1, y % 9 - 4
+    printf "\"points\": [[%d, %d], [%d, %d], [%d, %d], [%d, %d]]},\n", x, y, x + 3, y, x + 3, y + 3, x, y + 3
+  }
+  print "{\"pen\": \"grout\", \"spacing\": 0.5, \"direction\": [2, 1],"
+  print "\"points\": [[0, 0], [500, 0], [500, 500], [0, 500]]}]}"
+}' > tiles.json
+"$PROGRAM" tiles.json tiles > report
+expect_equal "the tiles' lifts" "$(head -n 1 report)" "tile: 10,000 lifts"
+
+total=$(tail -n 1 report | tr -cd 0-9)
+expect_equal "runs in the exact paths" "$(cat tiles/pen-*.txt | grep -c .)" "$total"
+expect_equal "runs in the pens' SVGs" "$(cat tiles/pen-*.svg | grep -c '<polyline')" "$total"
+expect_equal "runs in the preview" "$(grep -c '<polyline' tiles/preview.svg)" "$total"
