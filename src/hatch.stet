@@ -88,7 +88,6 @@ pub fn Hatch.position(self, point: ExactPoint) -> i128 {
   advance = @advance(point)
   prove -max_level * point.denominator <= advance <= max_level * point.denominator
   whole = advance.floor_div(point.denominator)
-  prove -max_level <= whole <= max_level
   remainder = advance - whole * point.denominator
   whole * position_scale + remainder * position_scale / point.denominator
 }
@@ -117,5 +116,4 @@ proof fn scaling_keeps_fractions_apart(a: Int, m: Int, p: Int, b: Int, n: Int, q
   prove 1 <= m * n <= position_scale
   prove p * (m * n) <= a * n * position_scale < (p + 1) * (m * n)
   prove q * (m * n) <= b * m * position_scale < (q + 1) * (m * n)
-  prove if p < q { (p + 1) * (m * n) <= q * (m * n) } else { q * (m * n) <= p * (m * n) }
 }

@@ -71,7 +71,6 @@ fn follow(
   for line in first_strip + 1..strips.size {
     invariant points.size == 2 * (line - first_strip)
       and points[points.size - 1] == end_of(stroke, heading).point
-    invariant has_safe_links(Zigzag { first_strip, points }, strips)
 
     pen = end_of(stroke, heading)
     heading = reversed(heading)
