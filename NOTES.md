@@ -11,3 +11,16 @@
 3. Adjoining shapes with the same hatch settings have lines that meet exactly.
 4. Every visible piece of every hatch line is drawn, once, with its shape's pen.
 5. The number of pen lifts that I'm told is the number that the plotter will make.
+
+## Other rules that a user would notice
+- Hatch lines are counted from the origin, so one of them always passes through (0, 0). A shape that fits between two lines gets no ink, but still hides what's behind it.
+- Parallel directions, such as [2, 1], [4, 2] and [-2, -1], are the same hatch setting.
+- A slanted hatch's spacing is adjusted by up to half a micrometer, so that its lines have exact coordinates.
+- A hatch line that runs exactly along an edge belongs to the shape above it, or to the one on its left if it's vertical. So shapes that share the edge draw it once.
+- An outline may cross or retrace itself. Inside is decided by the even-odd rule, so the middle of a five-pointed star is a hole that shows what's behind.
+- A link is one straight line from the end of a stroke to the same end of a stroke on the next line, in the same shape. It may run along an edge or touch one, but never crosses one.
+- Joining is greedy: the pen tries only the nearest undrawn stroke on either side. The number of lifts isn't always the least possible, and travel with the pen up isn't shortened.
+- The lift at the end of a pen's last stroke is counted.
+- Outlines aren't drawn. An SVG's frame is the bounds of all the shapes, with a 5 mm margin.
+- A drawing with any mistake, including an unknown field or pen, writes nothing. The drawing's own file is never overwritten.
+- Every listed pen gets its files, even if it draws nothing. Each file is replaced whole, and others in the folder are left alone, including those of a pen that's no longer listed.
