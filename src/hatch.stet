@@ -1,5 +1,7 @@
 // A hatch is a family of parallel lines that covers the whole page. Its lines are counted from the
 // origin and not from a shape, which is why the lines of adjoining shapes meet.
+part proofs/hatch
+
 import ./geometry { ExactPoint, Point, max_coordinate }
 
 const max_component = 1000
@@ -23,31 +25,68 @@ pub type Hatch {
   pub readonly pitch: Pitch,
 } where across > 0 or (across == 0 and up > 0)
 
-// Directions that are parallel, such as (2, 1), (4, 2) and (-2, -1), give the same hatch.
+spec fn square(number: Int) -> Int { number * number }
+
+spec fn Hatch.length_squared(self) -> Int { square(@across) + square(@up) }
+
 pub fn Hatch.new(across: Component, up: Component, spacing: Spacing) -> Hatch {
   require across != 0 or up != 0
+  claim never panics
+
+  // The direction is the one that was asked for, in lowest terms.
   claim result.across * up == result.up * across
+  claim result.across.gcd(result.up) == 1
+
+  // The pitch is the whole number that's nearest to the spacing times the direction's length.
+  claim square(2 * result.pitch - 1)
+    <= square(2 * spacing) * result.length_squared()
+    < square(2 * result.pitch + 1)
+
+  // So the true distance between lines, pitch / length, is within half a micrometer of the spacing.
+  claim square(2 * spacing - 1) * result.length_squared()
+    <= square(2 * result.pitch)
+    <= square(2 * spacing + 1) * result.length_squared()
 
   is_backward = across < 0 or (across == 0 and up < 0)
   divisor = if is_backward { -across.gcd(up) } else { across.gcd(up) }
   short_across = across / divisor
   short_up = up / divisor
   prove across == short_across * divisor and up == short_up * divisor
+  proof dividing_gives_lowest_terms(across, up, divisor, short_across, short_up)
   length_squared = short_across * short_across + short_up * short_up
-  Hatch {
-    across: short_across,
-    up: short_up,
-    pitch: nearest_root(spacing * spacing * length_squared),
-  }
+  prove 1 <= length_squared <= 2 * max_component * max_component
+  pitch = nearest_root(spacing * spacing * length_squared)
+  proof rounding_keeps_spacing(spacing, length_squared, pitch)
+  Hatch { across: short_across, up: short_up, pitch }
+}
+
+// Directions that are parallel, such as (2, 1), (4, 2) and (-2, -1), give the same hatch.
+pub proof fn parallel_directions_agree(
+  across: Component,
+  up: Component,
+  other_across: Component,
+  other_up: Component,
+  spacing: Spacing,
+) {
+  require across != 0 or up != 0, other_across != 0 or other_up != 0
+  require across * other_up == up * other_across
+  claim Hatch.new(across, up, spacing) == Hatch.new(other_across, other_up, spacing)
+
+  a = Hatch.new(across, up, spacing)
+  b = Hatch.new(other_across, other_up, spacing)
+  parallel_is_transitive(a.across, a.up, across, up, other_across, other_up)
+  parallel_is_transitive(a.across, a.up, other_across, other_up, b.across, b.up)
+  lowest_terms_are_unique(a, b)
+  nearest_root_is_unique(square(2 * spacing) * a.length_squared(), a.pitch, b.pitch)
 }
 
 // Returns the whole number that's nearest to the square root.
-fn nearest_root(square: Int) -> Int {
-  require square >= 1
-  claim (2 * result - 1) * (2 * result - 1) <= 4 * square < (2 * result + 1) * (2 * result + 1)
+fn nearest_root(number: Int) -> Int {
+  require number >= 1
+  claim result >= 1 and square(2 * result - 1) <= 4 * number < square(2 * result + 1)
 
-  root = square.isqrt()
-  if square - root * root > root { root + 1 } else { root }
+  root = number.isqrt()
+  if number - root * root > root { root + 1 } else { root }
 }
 
 pub fn Hatch.level(self, point: Point) -> Level { @across * point.y - @up * point.x }
