@@ -1,5 +1,9 @@
 // These tests run the real main on a simulated machine.
 import server/scenarios { CommandResult, read_file, run_command, start_command, write_file }
+import ./model { Spot }
+import ./readback { TextRun }
+import ./scenes { Scale }
+import ./sketches { Sketch, pen_names }
 
 // A red triangle in front of a blue square.
 const sample = """
@@ -105,5 +109,97 @@ test "a reader that goes away ends the tool with 141" with scenarios {
     process = start_command("in.json out")
     process.close_output()
     expect process.wait_for_exit(1m) == 141
+  })
+}
+
+// Runs the tool on a drawing, with `out` as its folder, and returns what it prints.
+fn plot_sketches(shapes: [Sketch]) -> Text {
+  write_file("drawing.json", sketches.to_json(shapes))
+  outcome = run_command("drawing.json out")
+  expect outcome.exit_code == 0 and outcome.stderr == ""
+  outcome.stdout
+}
+
+fn output(name: Str) -> Text { read_file("out/{name}") else panic("{name} wasn't written") }
+
+data ModelStroke { shape: Int, line: Int, from: Spot, to: Spot }
+
+fn model_strokes(shapes: [Sketch], pen: Int) -> List<ModelStroke> {
+  polygons = shapes.map(each => each.polygon)
+  var strokes = List<ModelStroke>()
+  for shape, sketch in shapes {
+    if sketch.pen != pen { continue }
+    lines = model.hatch_lines(sketch.across, sketch.up, sketch.spacing, sketch.polygon)
+    for (number, line) in lines {
+      for (from, to) in model.strokes(polygons, shape, line) {
+        strokes.push(ModelStroke { shape, line: number, from, to })
+      }
+    }
+  }
+
+  strokes
+}
+
+// Removes the stroke that has these ends, either way around.
+fn cross_off(edit strokes: List<ModelStroke>, a: Spot, b: Spot) -> ModelStroke {
+  (from, to) = if a.compare(b) < 0 { (a, b) } else { (b, a) }
+  index = strokes.find_where(each => each.from.compare(from) == 0 and each.to.compare(to) == 0)
+    else panic("it isn't one of this pen's strokes, or it's drawn twice")
+  strokes.swap_remove(index)
+}
+
+// The runs have to draw each of the pen's strokes once, and join them only by visible links.
+fn expect_model_path(shapes: [Sketch], pen: Int, runs: [TextRun]) {
+  polygons = shapes.map(each => each.polygon)
+  var undrawn = model_strokes(shapes, pen)
+  for run in runs {
+    expect run.size >= 2 and run.size % 2 == 0
+    spots = run.map(point => readback.spot(point))
+    first = cross_off(edit undrawn, spots[0], spots[1])
+    for n in 1..spots.size / 2 {
+      stroke = cross_off(edit undrawn, spots[2 * n], spots[2 * n + 1])
+      expect stroke.shape == first.shape and stroke.line == first.line + n
+      (from, to) = (spots[2 * n - 1], spots[2 * n])
+      expect model.stays_visible(polygons, first.shape, from, to)
+      expect not model.crosses_an_edge(polygons[..first.shape + 1], from, to)
+    }
+  }
+
+  expect undrawn.is_empty()
+}
+
+test "a drawing's exact paths are the model's strokes, joined by visible links" (
+  seed: u64,
+  scale: Scale,
+) with scenarios {
+  set_time_limit(120s)
+  shapes = sketches.random_drawing(seed, scale)
+  with_tool(() => {
+    _ = plot_sketches(shapes)
+    for pen, name in pen_names {
+      expect_model_path(shapes, pen, readback.exact_runs(output("pen-{name}.txt")))
+    }
+  })
+}
+
+test "the SVGs and the printed lifts agree with the exact paths" (seed: u64, scale: Scale)
+    with scenarios {
+  with_tool(() => {
+    printed = plot_sketches(sketches.random_drawing(seed, scale))
+    var report = "", all_runs = List<TextRun>()
+    for name in pen_names {
+      exact = readback.exact_runs(output("pen-{name}.txt"))
+      rounded = readback.svg_runs(output("pen-{name}.svg"))
+      expect rounded.map(run => run.size) == exact.map(run => run.size)
+      for i, run in rounded {
+        for j, point in run { expect readback.is_rounded_from(point, exact[i][j]) }
+      }
+
+      report.add("{name}: {rounded.size.with_noun("lift", "lifts")}\n")
+      all_runs.append(rounded)
+    }
+
+    expect readback.svg_runs(output("preview.svg")) == all_runs
+    expect printed == "{report}{all_runs.size.with_noun("pen lift", "pen lifts")} in all\n"
   })
 }

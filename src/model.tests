@@ -47,6 +47,22 @@ pub fn hatch_line(across: Int, up: Int, level: Int) -> Line {
   Line { a: Integer.from_int(-up), b: Integer.from_int(across), c: Integer.from_int(-level) }
 }
 
+// Returns a hatch's lines, with their numbers, from below a polygon to above it.
+pub fn hatch_lines(across: Int, up: Int, spacing: Int, polygon: Polygon) -> List<(Int, Line)> {
+  var divisor = max(across.abs(), up.abs())
+  while across % divisor != 0 or up % divisor != 0 { divisor -= 1 }
+  if (across, up) < (0, 0) { divisor = -divisor }
+  (x, y) = (across / divisor, up / divisor)
+  pitch = ((4 * spacing * spacing * (x * x + y * y)).isqrt() + 1) / 2
+  numbers = polygon.corners.map(point => (x * point.y - y * point.x) / pitch).sorted()
+  var lines = List<(Int, Line)>()
+  for number in numbers[0] - 1..=numbers[numbers.size - 1] + 1 {
+    lines.push((number, hatch_line(x, y, number * pitch)))
+  }
+
+  lines
+}
+
 // 1 on the left, -1 on the right and 0 on the line.
 pub fn Line.side(self, p: Spot) -> Int { @a.mul(p.x).add(@b.mul(p.y)).add(@c.mul(p.w)).sign() }
 
@@ -89,12 +105,13 @@ pub fn shape_seen(polygons: [Polygon], p: Spot) -> Int? {
   polygons.find_where(polygon => contains(polygon, p))
 }
 
-// Returns `ends` and every spot where the line meets the line of an edge, in order. What's seen
-// beside the line can't change between two of them.
+// Returns `ends` and every spot where the line meets an edge, in order. What's seen beside the line
+// can't change between two of them.
 pub fn cuts(polygons: [Polygon], line: Line, ends: [Spot]) -> List<Spot> {
   var spots = copy ends
   for polygon in polygons {
-    spots.append(sides(polygon).filter_map(((a, b)) => line.meet(line_through(a, b))))
+    reached = sides(polygon).filter(((a, b)) => line.side(a) * line.side(b) <= 0)
+    spots.append(reached.filter_map(((a, b)) => line.meet(line_through(a, b))))
   }
 
   spots.sort_with((a, b) => a.compare(b) < 0)

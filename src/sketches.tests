@@ -1,0 +1,76 @@
+// Whole drawings for tests, in the numbers that an artist would write.
+import random
+import ./geometry { Polygon, max_coordinate }
+import ./scenes { Scale, polygon, rectangle }
+
+pub const pen_names: List<Text> = ["red", "green", "blue"]
+
+// The spacing and the corners are in micrometers, and `pen` is an index into `pen_names`.
+pub data Sketch { pen: Int, spacing: Int, across: Int, up: Int, polygon: Polygon }
+
+fn millimeters(micrometers: Int) -> Text {
+  sign = if micrometers < 0 { "-" } else { "" }
+  "{sign}{micrometers.abs() / 1000}.{(micrometers.abs() % 1000).zero_pad(3)}"
+}
+
+pub fn to_json(shapes: [Sketch]) -> Text {
+  pens = pen_names.map(name => "\{\"name\": \"{name}\"}")
+  entries = shapes.map(shape => {
+    points = shape.polygon.corners.map(point => "[{millimeters(point.x)}, {millimeters(point.y)}]")
+    """
+      \{"pen": "{pen_names[shape.pen]}", "spacing": {millimeters(shape.spacing)},
+       "direction": [{shape.across}, {shape.up}], "points": [{points.join(", ")}]}
+      """
+  })
+
+  "\{\"pens\": [{pens.join(", ")}], \"shapes\": [{entries.join(",\n")}]}"
+}
+
+fn between(edit rng: random.Rng, low: Int, high: Int) -> Int { low + rng.below(high - low + 1) }
+
+// Gives a polygon a pen and a hatch, whose direction may point backward or not be in lowest terms.
+fn random_sketch(edit rng: random.Rng, scale: Scale, outline: Polygon) -> Sketch {
+  (reach, spacing) = match scale {
+    :small_grid => (2, between(edit rng, 1, 4))
+    :whole_page => (1000, between(edit rng, 900_000, 1_000_000))
+  }
+
+  across = between(edit rng, -reach, reach)
+  up = between(edit rng, -reach, reach)
+  Sketch {
+    pen: rng.below(pen_names.size),
+    spacing,
+    across: if across == 0 and up == 0 { 1 } else { across },
+    up,
+    polygon: outline,
+  }
+}
+
+// Returns a point near the middle of a shape, on or next to a grid that runs from -6 to 6.
+fn random_coordinate(edit rng: random.Rng, scale: Scale, middle: Int) -> Int {
+  step = middle + between(edit rng, -3, 3)
+  match scale {
+    :small_grid => step * 2
+    :whole_page => step * (max_coordinate / 6) + between(edit rng, -1, 1)
+  }
+}
+
+// Up to ten shapes of up to twelve corners. Each keeps to a part of the page, so that some overlap,
+// some only touch and some are apart.
+pub fn random_drawing(seed: u64, scale: Scale) -> List<Sketch> {
+  var rng = random.new(seed), shapes = List<Sketch>()
+  for _ in 0..between(edit rng, 2, 10) {
+    x = between(edit rng, -3, 3)
+    y = between(edit rng, -3, 3)
+    var corners = List<(Int, Int)>()
+    for _ in 0..between(edit rng, 3, 12) {
+      corners.push((random_coordinate(edit rng, scale, x), random_coordinate(edit rng, scale, y)))
+    }
+
+    [a, b, ..] = corners else panic("there are at least three corners")
+    outline = if rng.below(3) == 0 { rectangle(a.0, a.1, b.0, b.1) } else { polygon(corners) }
+    shapes.push(random_sketch(edit rng, scale, outline))
+  }
+
+  shapes
+}
