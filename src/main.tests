@@ -203,3 +203,35 @@ test "the SVGs and the printed lifts agree with the exact paths" (seed: u64, sca
     expect printed == "{report}{all_runs.size.with_noun("pen lift", "pen lifts")} in all\n"
   })
 }
+
+// Returns the stroke ends that no other stroke meets, as they're written in one kind of file.
+fn loose_ends(shapes: [Sketch], extension: Str, read_runs: fn(Str) -> List<TextRun>) -> Set<Text> {
+  _ = plot_sketches(shapes)
+  var ends = Set<Text>()
+  for name in pen_names {
+    for run in read_runs(output("pen-{name}.{extension}")) {
+      for point in run {
+        if not ends.swap_remove(point) { ends.add(point) }
+      }
+    }
+  }
+
+  ends
+}
+
+test "the lines of a shape's tiles meet, digit for digit, and make the shape's own lines" (
+  seed: u64,
+  scale: Scale,
+) with scenarios {
+  mosaic = sketches.random_mosaic(seed, scale)
+
+  // The mosaic is also tried behind other shapes, which hide parts of its seams.
+  front = sketches.random_drawing(seed, scale).first_items(each(0, 2))
+  (whole, tiled) = (front + [mosaic.whole], front + mosaic.tiles)
+  with_tool(() => {
+    expect loose_ends(tiled, "txt", readback.exact_runs)
+      == loose_ends(whole, "txt", readback.exact_runs)
+    expect loose_ends(tiled, "svg", readback.svg_runs)
+      == loose_ends(whole, "svg", readback.svg_runs)
+  })
+}

@@ -74,3 +74,49 @@ pub fn random_drawing(seed: u64, scale: Scale) -> List<Sketch> {
 
   shapes
 }
+
+pub data Mosaic { whole: Sketch, tiles: List<Sketch> }
+
+// A triangle, and the same one cut into tiles. Each cut ends partway along an edge, so neighbors
+// often share only a part of one. The tiles are in any order and wind either way, and each has its
+// own pen and its own multiple of the whole's direction.
+pub fn random_mosaic(seed: u64, scale: Scale) -> Mosaic {
+  var rng = random.new(seed), corners = List<(Int, Int)>()
+  unit = if scale == :small_grid { 16 } else { max_coordinate / 4 }
+  for _ in 0..3 {
+    corners.push((between(edit rng, -4, 4) * unit, between(edit rng, -4, 4) * unit))
+  }
+
+  var triangles: List<List<(Int, Int)>> = [corners]
+  for _ in 0..between(edit rng, 1, 20) {
+    var triangle = triangles.swap_remove(rng.below(triangles.size))
+    rng.shuffle(edit triangle)
+    [a, b, c] = triangle else panic("a triangle has three corners")
+
+    // The cut has to end on a whole micrometer, or the tiles would leave a gap.
+    steps = max((b.0 - a.0).gcd(b.1 - a.1), 1)
+    step = between(edit rng, 0, steps)
+    cut = (a.0 + (b.0 - a.0) / steps * step, a.1 + (b.1 - a.1) / steps * step)
+    triangles.push([a, cut, c])
+    triangles.push([cut, b, c])
+  }
+
+  rng.shuffle(edit triangles)
+  whole = random_sketch(edit rng, scale, polygon(corners))
+  divisor = whole.across.gcd(whole.up)
+  (across, up) = (whole.across / divisor, whole.up / divisor)
+  var tiles = List<Sketch>()
+  for triangle in triangles {
+    size = between(edit rng, 1, 1000 / max(across.abs(), up.abs()))
+    factor = if rng.below(2) == 0 { size } else { -size }
+    tiles.push(Sketch {
+      pen: rng.below(pen_names.size),
+      spacing: whole.spacing,
+      across: across * factor,
+      up: up * factor,
+      polygon: polygon(triangle),
+    })
+  }
+
+  Mosaic { whole, tiles }
+}
