@@ -34,11 +34,13 @@ pub fn turn(pivot: Point, a: ExactPoint, b: ExactPoint) -> Int {
 
 pub data Bounds { left: Coordinate, right: Coordinate, bottom: Coordinate, top: Coordinate }
 
+pub spec fn Bounds.holds(self, point: Point) -> Bool {
+  @left <= point.x <= @right and @bottom <= point.y <= @top
+}
+
 pub fn Bounds.around(points: [Point]) -> Bounds {
   require points.size > 0
-  claim every point in points {
-    result.left <= point.x <= result.right and result.bottom <= point.y <= result.top
-  }
+  claim every point in points { result.holds(point) }
 
   var left = points[0].x, right = points[0].x, bottom = points[0].y, top = points[0].y
   for point in points {
@@ -60,9 +62,11 @@ pub fn Bounds.overlaps(self, other: Bounds) -> Bool {
 // ray from it crosses the outline an odd number of times.
 pub type Polygon { pub readonly corners: List<Point>, pub readonly bounds: Bounds }
   where corners.size >= 3
+  claim every corner in @corners { @bounds.holds(corner) }
 
 pub fn Polygon.new(take corners: List<Point>) -> Polygon {
   require corners.size >= 3
+  claim result.corners == corners
 
   bounds = Bounds.around(corners)
   Polygon { corners, bounds }

@@ -1,0 +1,73 @@
+// Says where a shape can be seen, straight from the polygons. The claims of the other modules are
+// stated in these terms. Nothing here is run, and it calls none of the code that it judges.
+part proofs/visibility
+
+import ./geometry { ExactPoint, Point, Polygon }
+import ./hatch { Hatch }
+
+// The point (x / w, y / w). Its numbers can be of any size.
+pub spec data Spot { x: Int, y: Int, w: Int } where w >= 1
+
+pub spec fn spot_at(point: ExactPoint) -> Spot {
+  Spot { x: point.x, y: point.y, w: point.denominator }
+}
+
+pub spec fn level_of(corner: Point, hatch: Hatch) -> Int {
+  hatch.across * corner.y - hatch.up * corner.x
+}
+
+// The spot's level, as a numerator over `w`.
+pub spec fn Spot.scaled_level(self, hatch: Hatch) -> Int { hatch.across * @y - hatch.up * @x }
+
+// The spot's level, rounded down. A corner is above the spot exactly when it's above this.
+pub spec fn Spot.whole_level(self, hatch: Hatch) -> Int {
+  claim result * @w <= @scaled_level(hatch) < (result + 1) * @w
+
+  @scaled_level(hatch).floor_div(@w)
+}
+
+// Positive on the left of the line from `a` to `b`, negative on its right, and 0 on it.
+pub spec fn Spot.offset_from(self, a: Point, b: Point) -> Int {
+  (b.x - a.x) * (@y - a.y * @w) - (b.y - a.y) * (@x - a.x * @w)
+}
+
+// A spot that's on an outline is neither in nor out, so we look a hair before it or after it in the
+// hatch's direction. That makes no difference anywhere else.
+pub type Side = before | after
+
+// Whether a ray from the spot, going against the hatch's direction, crosses the edge from `a` to
+// `b`. The ray passes a hair above any corner that's in its way.
+pub spec fn Spot.has_passed(self, a: Point, b: Point, hatch: Hatch, side: Side) -> Bool {
+  level = @whole_level(hatch)
+  offset = if level_of(a, hatch) <= level { @offset_from(a, b) } else { @offset_from(b, a) }
+  (level_of(a, hatch) <= level) != (level_of(b, hatch) <= level)
+    and (offset < 0 or (offset == 0 and side == :after))
+}
+
+pub spec fn corner_after(polygon: Polygon, index: Int) -> Point {
+  polygon.corners[if 0 <= index < polygon.corners.size - 1 { index + 1 } else { 0 }]
+}
+
+// The even-odd rule.
+pub spec fn Spot.is_inside(self, polygon: Polygon, hatch: Hatch, side: Side) -> Bool {
+  crossed = range_list(0, polygon.corners.size).count(index => {
+    @has_passed(polygon.corners[index], corner_after(polygon, index), hatch, side)
+  })
+
+  crossed % 2 == 1
+}
+
+// This is why a shape in front can be skipped if its bounds are apart, or only touch.
+pub proof fn sharing_a_spot_takes_overlap(
+  a: Polygon,
+  b: Polygon,
+  spot: Spot,
+  hatch: Hatch,
+  side: Side,
+) {
+  require spot.is_inside(a, hatch, side), spot.is_inside(b, hatch, side)
+  claim a.bounds.overlaps(b.bounds)
+
+  inside_is_within_bounds(a, spot, hatch, side)
+  inside_is_within_bounds(b, spot, hatch, side)
+}
