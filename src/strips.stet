@@ -1,8 +1,11 @@
 // Cuts a shape into strips, one for each hatch line, so that work on a line or on a link only looks
 // at the edges that are near it.
+part proofs/strips
+
 import ./geometry { Point, Polygon }
 import ./hatch { Hatch }
 import ./sweep { Crossing, Place, Stroke }
+import ./visibility { Region, Side, Spot, corner_after, level_of }
 
 // A side of a shape. The level of `low` isn't above that of `high`.
 pub data Edge { low: Point, high: Point, shape: Size }
@@ -11,8 +14,63 @@ pub data Edge { low: Point, high: Point, shape: Size }
 // of the shapes in front, that pass between the two lines.
 pub data Strip { shape: Size, hatch: Hatch, level: Int, edges: List<Edge> }
 
+// Whether a spot is on the strip's lower line, or between that and the upper one.
+pub spec fn Strip.holds(self, spot: Spot) -> Bool {
+  @level <= spot.whole_level(@hatch) < @level + @hatch.pitch
+}
+
+pub spec fn Strip.is_entered_by(self, edge: Edge) -> Bool {
+  level_of(edge.low, @hatch) < @level + @hatch.pitch and @level < level_of(edge.high, @hatch)
+}
+
+pub spec fn edge_between(a: Point, b: Point, shape: Size, hatch: Hatch) -> Edge {
+  if level_of(a, hatch) <= level_of(b, hatch) {
+    Edge { low: a, high: b, shape }
+  } else {
+    Edge { low: b, high: a, shape }
+  }
+}
+
+pub spec fn outline(polygon: Polygon, shape: Size, hatch: Hatch) -> [Edge] {
+  range_list(0, polygon.corners.size).map(index => {
+    edge_between(polygon.corners[index], corner_after(polygon, index), shape, hatch)
+  })
+}
+
+// The edges of one shape that can change what the region shows.
+pub spec fn edges_near(region: Region, shape: Size) -> [Edge] {
+  is_near = shape == region.shape
+    or (shape < region.shape
+      and region.polygons[shape].bounds.overlaps(region.polygons[region.shape].bounds))
+  if is_near { outline(region.polygons[shape], shape, region.hatch) } else { [] }
+}
+
+// The strip has each of those edges that enters it, and no others.
+pub spec fn Strip.is_cut_from(self, region: Region) -> Bool {
+  @shape == region.shape and @hatch == region.hatch and every shape: Size {
+    @edges.filter(edge => edge.shape == shape)
+      == edges_near(region, shape).filter(edge => @is_entered_by(edge))
+  }
+}
+
+// The strips follow one another, and there's one for every hatch line on which the region shows.
+pub spec fn cover(strips: [Strip], region: Region) -> Bool {
+  pitch = region.hatch.pitch
+  (every strip in strips { strip.is_cut_from(region) and strip.level % pitch == 0 })
+    and (every index, strip in strips { strip.level == strips[0].level + index * pitch })
+    and every spot: Spot {
+      if spot.is_on_a_line(region.hatch) and region.shows(spot, :after) {
+        any strip in strips { spot.is_at(strip.level, region.hatch) }
+      }
+    }
+}
+
 // Returns the strips of `polygons[shape]`, from the lowest level up. Earlier polygons are in front.
 pub fn of_shape(polygons: [Polygon], shape: Size, hatch: Hatch) -> List<Strip> {
+  require shape < polygons.size
+  claim cover(result, Region { polygons, shape, hatch })
+
+  spec region = Region { polygons, shape, hatch }
   polygon = polygons[shape]
   levels = polygon.corners.map(corner => hatch.level(corner))
   lowest = levels.min() else panic("a polygon has corners")
@@ -21,7 +79,14 @@ pub fn of_shape(polygons: [Polygon], shape: Size, hatch: Hatch) -> List<Strip> {
   end_line = highest.ceil_div(hatch.pitch)
 
   var edges = edges_of(polygon, shape, hatch)
+  proof outline_has_one_shape(polygon, shape, hatch)
   for front in 0..shape {
+    invariant every other: Size {
+      edges.filter(edge => edge.shape == other)
+        == if other < front or other == shape { edges_near(region, other) } else { [] }
+    }
+
+    proof outline_has_one_shape(polygons[front], front, hatch)
     if polygons[front].bounds.overlaps(polygon.bounds) {
       edges.append(edges_of(polygons[front], front, hatch))
     }
@@ -31,17 +96,51 @@ pub fn of_shape(polygons: [Polygon], shape: Size, hatch: Hatch) -> List<Strip> {
     Strip { shape, hatch, level: (first_line + index) * hatch.pitch, edges: [] }
   })
 
-  for edge in edges {
+  for done, edge in edges {
+    invariant strips.size == end_line - first_line
+    invariant every index, strip in strips {
+      strip.shape == shape
+        and strip.hatch == hatch
+        and strip.level == (first_line + index) * hatch.pitch
+        and strip.edges == edges[..done].filter(each => strip.is_entered_by(each))
+    }
+
     (first, end) = lines_passed(edge, hatch)
+    spec before = strips
     for line in max(first, first_line)..min(end, end_line) {
+      invariant strips.size == before.size
+      invariant every index, strip in strips {
+        strip.shape == shape
+          and strip.hatch == hatch
+          and strip.level == before[index].level
+          and strip.edges
+            == if first <= first_line + index < min(line, end) {
+              before[index].edges + [edge]
+            } else {
+              before[index].edges
+            }
+      }
+
       strips[line - first_line].edges.push(edge)
+    }
+
+    prove every index, strip in strips {
+      strip.is_entered_by(edge) == (first <= first_line + index < end)
     }
   }
 
+  prove every strip in strips { strip.is_cut_from(region) } by {
+    filtering_cuts(strip, edges, region)
+  }
+
+  prove every corner in polygon.corners { lowest <= level_of(corner, hatch) <= highest }
+  proof lines_cover(strips, region, first_line, lowest, highest)
   strips
 }
 
 fn edges_of(polygon: Polygon, shape: Size, hatch: Hatch) -> List<Edge> {
+  claim result == outline(polygon, shape, hatch)
+
   corners = polygon.corners
   List.filled_by(corners.size, index => {
     a = corners[index]

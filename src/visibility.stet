@@ -26,6 +26,14 @@ pub spec fn Spot.whole_level(self, hatch: Hatch) -> Int {
   @scaled_level(hatch).floor_div(@w)
 }
 
+pub spec fn Spot.is_at(self, level: Int, hatch: Hatch) -> Bool {
+  @scaled_level(hatch) == level * @w
+}
+
+pub spec fn Spot.is_on_a_line(self, hatch: Hatch) -> Bool {
+  @is_at(@whole_level(hatch), hatch) and @whole_level(hatch) % hatch.pitch == 0
+}
+
 // Positive on the left of the line from `a` to `b`, negative on its right, and 0 on it.
 pub spec fn Spot.offset_from(self, a: Point, b: Point) -> Int {
   (b.x - a.x) * (@y - a.y * @w) - (b.y - a.y) * (@x - a.x * @w)
@@ -55,6 +63,18 @@ pub spec fn Spot.is_inside(self, polygon: Polygon, hatch: Hatch, side: Side) -> 
   })
 
   crossed % 2 == 1
+}
+
+// The visible part of `polygons[shape]`, and the hatch that fills it. Earlier polygons are in
+// front.
+pub spec data Region { polygons: List<Polygon>, shape: Int, hatch: Hatch }
+  where 0 <= shape < polygons.size
+
+// The spot is inside the shape, and inside none in front of it.
+pub spec fn Region.shows(self, spot: Spot, side: Side) -> Bool {
+  every other in 0..=@shape {
+    spot.is_inside(@polygons[other], @hatch, side) == (other == @shape)
+  }
 }
 
 // This is why a shape in front can be skipped if its bounds are apart, or only touch.
