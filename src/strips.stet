@@ -5,7 +5,7 @@ part proofs/strips
 import ./geometry { Point, Polygon }
 import ./hatch { Hatch }
 import ./sweep { Crossing, Place, Stroke }
-import ./visibility { Region, Side, Spot, corner_after, level_of }
+import ./visibility { Region, Side, Spot, corner_after, level_of, spot_at }
 
 // A side of a shape. The level of `low` isn't above that of `high`.
 pub data Edge { low: Point, high: Point, shape: Size }
@@ -37,12 +37,15 @@ pub spec fn outline(polygon: Polygon, shape: Size, hatch: Hatch) -> [Edge] {
   })
 }
 
-// The edges of one shape that can change what the region shows.
+// Whether a shape's edges can change what the region shows.
+pub spec fn is_near(region: Region, shape: Size) -> Bool {
+  own = region.polygons[region.shape]
+  shape == region.shape
+    or (shape < region.shape and region.polygons[shape].bounds.overlaps(own.bounds))
+}
+
 pub spec fn edges_near(region: Region, shape: Size) -> [Edge] {
-  is_near = shape == region.shape
-    or (shape < region.shape
-      and region.polygons[shape].bounds.overlaps(region.polygons[region.shape].bounds))
-  if is_near { outline(region.polygons[shape], shape, region.hatch) } else { [] }
+  if is_near(region, shape) { outline(region.polygons[shape], shape, region.hatch) } else { [] }
 }
 
 // The strip has each of those edges that enters it, and no others.
@@ -171,10 +174,107 @@ pub fn Edge.spans(self, hatch: Hatch, level: Int) -> Bool {
   hatch.level(@low) <= level < hatch.level(@high)
 }
 
+// Whether the strip's own edges put a spot inside a shape.
+pub spec fn Strip.encloses(self, shape: Size, spot: Spot, side: Side) -> Bool {
+  @edges.count(edge => edge.shape == shape and spot.has_passed(edge.low, edge.high, @hatch, side))
+      % 2
+    == 1
+}
+
+// Within a strip, the edges that were left out make no difference to what shows.
+pub proof fn edges_decide_what_shows(strip: Strip, region: Region, spot: Spot, side: Side) {
+  require strip.is_cut_from(region), strip.holds(spot)
+  claim region.shows(spot, side)
+    == every shape: Size { strip.encloses(shape, spot, side) == (shape == strip.shape) }
+
+  hatch = region.hatch
+  own = region.polygons[region.shape]
+  prove every shape: Size {
+    strip.encloses(shape, spot, side)
+      == (is_near(region, shape) and spot.is_inside(region.polygons[shape], hatch, side))
+  } by {
+    edges_decide_one_shape(strip, region, shape, spot, side)
+  }
+
+  prove strip.encloses(strip.shape, spot, side) == spot.is_inside(own, hatch, side)
+  prove every front in 0..region.shape {
+    if spot.is_inside(own, hatch, side) and spot.is_inside(region.polygons[front], hatch, side) {
+      strip.encloses(front, spot, side)
+    }
+  } by {
+    visibility.sharing_a_spot_takes_overlap(region.polygons[front], own, spot, hatch, side)
+  }
+}
+
+// Both of a stroke's ends are on the strip's lower line, and it has some length.
+pub spec fn Strip.carries(self, stroke: Stroke) -> Bool {
+  (from, to) = (spot_at(stroke.from.point), spot_at(stroke.to.point))
+  from.is_at(@level, @hatch) and to.is_at(@level, @hatch) and from.is_before(to, @hatch)
+}
+
+pub spec fn times_covered(strokes: [Stroke], spot: Spot, hatch: Hatch) -> Int {
+  strokes.count(stroke => spot.is_on_stroke(stroke.from.point, stroke.to.point, hatch))
+}
+
+// The strokes cover each spot of the lower line once if the shape shows there, and nothing else.
+pub spec fn Strip.is_filled_by(self, strokes: [Stroke]) -> Bool {
+  every region: Region {
+    every spot: Spot {
+      if @is_cut_from(region) {
+        times_covered(strokes, spot, @hatch)
+          == Int(spot.is_at(@level, @hatch) and region.shows(spot, :after))
+      }
+    }
+  }
+}
+
 // Returns the visible strokes on the strip's lower line, in the hatch's direction.
 pub fn Strip.strokes(self) -> List<Stroke> {
+  claim every stroke in result { @carries(stroke) }
+  claim @is_filled_by(result)
+
+  crossings = @crossings()
+  strokes = sweep.visible_strokes(crossings, @shape)
+  prove every stroke in strokes { @carries(stroke) } by {
+    stroke_is_carried(self, crossings, stroke)
+  }
+
+  prove every region: Region {
+    every spot: Spot {
+      if @is_cut_from(region) {
+        times_covered(strokes, spot, @hatch)
+          == Int(spot.is_at(@level, @hatch) and region.shows(spot, :after))
+      }
+    }
+  } by {
+    sweep_fills_line(self, region, crossings, strokes, spot)
+  }
+
+  strokes
+}
+
+// The place is on the strip's lower line, and its position is that of its point.
+spec fn Strip.has_place(self, place: Place) -> Bool {
+  spot_at(place.point).is_at(@level, @hatch) and place.position == @hatch.position(place.point)
+}
+
+// The crossings are where the edges meet the lower line, one for each edge that's there.
+spec fn Strip.crosses(self, all_edges: [Edge], crossings: [Crossing]) -> Bool {
+  edges = all_edges.filter(edge => edge.spans(@hatch, @level))
+  crossings.size == edges.size and every index, crossing in crossings {
+    crossing.shape == edges[index].shape
+      and @has_place(crossing.at)
+      and spot_at(crossing.at.point).offset_from(edges[index].low, edges[index].high) == 0
+  }
+}
+
+fn Strip.crossings(self) -> List<Crossing> {
+  claim @crosses(@edges, result)
+
   var crossings = List<Crossing>()
-  for edge in @edges {
+  for done, edge in @edges {
+    invariant @crosses(@edges[..done], crossings)
+
     if not edge.spans(@hatch, @level) { continue }
     point = @hatch.point_at(edge.low, edge.high, @level)
     crossings.push(Crossing {
@@ -183,5 +283,5 @@ pub fn Strip.strokes(self) -> List<Stroke> {
     })
   }
 
-  sweep.visible_strokes(crossings, @shape)
+  crossings
 }

@@ -33,15 +33,15 @@ pub fn View.is_clear(self) -> Bool {
 }
 
 // A position is inside a shape if an odd number of the shape's edges are crossed to reach it.
-spec fn is_inside(crossings: [Crossing], shape: Int, position: i128) -> Bool {
+pub spec fn is_inside(crossings: [Crossing], shape: Int, position: i128) -> Bool {
   crossings.count(crossing => crossing.shape == shape and crossing.at.position <= position) % 2 == 1
 }
 
-spec fn is_visible(crossings: [Crossing], shape: Int, position: i128) -> Bool {
+pub spec fn is_visible(crossings: [Crossing], shape: Int, position: i128) -> Bool {
   every other: Size { is_inside(crossings, other, position) == (other == shape) }
 }
 
-spec fn is_inked(strokes: [Stroke], position: i128) -> Bool {
+pub spec fn is_inked(strokes: [Stroke], position: i128) -> Bool {
   any stroke in strokes { stroke.from.position <= position < stroke.to.position }
 }
 
@@ -49,6 +49,11 @@ spec fn is_inked(strokes: [Stroke], position: i128) -> Bool {
 pub spec fn are_separate(strokes: [Stroke]) -> Bool {
   (every stroke in strokes { stroke.from.position < stroke.to.position })
     and every i in 1..strokes.size { strokes[i - 1].to.position < strokes[i].from.position }
+}
+
+pub spec fn ends_at(stroke: Stroke, crossings: [Crossing]) -> Bool {
+  (any crossing in crossings { crossing.at == stroke.from })
+    and any crossing in crossings { crossing.at == stroke.to }
 }
 
 // Returns the strokes that fill `shape` along a line, given all the line's crossings with that
@@ -62,6 +67,7 @@ pub fn visible_strokes(crossings: [Crossing], shape: Size) -> List<Stroke> {
   }
 
   claim are_separate(result)
+  claim every stroke in result { ends_at(stroke, crossings) }
 
   sorted = crossings.sorted_by(crossing => crossing.at.position)
   var view = View.new(shape), strokes = List<Stroke>()
@@ -78,6 +84,7 @@ pub fn visible_strokes(crossings: [Crossing], shape: Size) -> List<Stroke> {
 
     invariant are_separate(strokes)
     invariant every stroke in strokes { stroke.to.position <= sorted[i - 1].at.position }
+    invariant every stroke in strokes { ends_at(stroke, sorted) }
 
     view.cross(sorted[i - 1].shape)
     piece = Stroke { from: sorted[i - 1].at, to: sorted[i].at }
@@ -111,6 +118,12 @@ fn add_piece(edit strokes: List<Stroke>, piece: Stroke) {
 
   claim are_separate(strokes)
   claim every stroke in strokes { stroke.to.position <= piece.to.position }
+  claim every stroke in strokes {
+    (old strokes).has(stroke)
+      or (stroke.to == piece.to
+        and (stroke.from == piece.from
+          or any earlier in old strokes { stroke.from == earlier.from }))
+  }
 
   if edit strokes.last() is some(last) and last.to.position == piece.from.position {
     last.to = piece.to

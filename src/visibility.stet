@@ -34,6 +34,23 @@ pub spec fn Spot.is_on_a_line(self, hatch: Hatch) -> Bool {
   @is_at(@whole_level(hatch), hatch) and @whole_level(hatch) % hatch.pitch == 0
 }
 
+// How far the spot is in the hatch's direction, as a numerator over `w`.
+pub spec fn Spot.scaled_advance(self, hatch: Hatch) -> Int { hatch.across * @x + hatch.up * @y }
+
+pub spec fn Spot.is_before(self, other: Spot, hatch: Hatch) -> Bool {
+  @scaled_advance(hatch) * other.w < other.scaled_advance(hatch) * @w
+}
+
+// A stroke has the end that comes first in the hatch's direction and not the other, so strokes that
+// meet don't overlap.
+pub spec fn Spot.is_on_stroke(self, a: ExactPoint, b: ExactPoint, hatch: Hatch) -> Bool {
+  level = @whole_level(hatch)
+  @is_at(level, hatch)
+    and spot_at(a).is_at(level, hatch)
+    and spot_at(b).is_at(level, hatch)
+    and @is_before(spot_at(a), hatch) != @is_before(spot_at(b), hatch)
+}
+
 // Positive on the left of the line from `a` to `b`, negative on its right, and 0 on it.
 pub spec fn Spot.offset_from(self, a: Point, b: Point) -> Int {
   (b.x - a.x) * (@y - a.y * @w) - (b.y - a.y) * (@x - a.x * @w)
