@@ -3,7 +3,7 @@
 part proofs/strips
 
 import ./geometry { Point, Polygon }
-import ./hatch { Hatch }
+import ./hatch { Hatch, Level }
 import ./sweep { Crossing, Place, Stroke }
 import ./visibility { Region, Side, Spot, corner_after, level_of, spot_at }
 
@@ -12,7 +12,7 @@ pub data Edge { low: Point, high: Point, shape: Size }
 
 // The band from the hatch line at `level` up to the next line. Its edges are those of `shape`, and
 // of the shapes in front, that pass between the two lines.
-pub data Strip { shape: Size, hatch: Hatch, level: Int, edges: List<Edge> }
+pub data Strip { shape: Size, hatch: Hatch, level: Level, edges: List<Edge> }
 
 // Whether a spot is on the strip's lower line, or between that and the upper one.
 pub spec fn Strip.holds(self, spot: Spot) -> Bool {
@@ -167,10 +167,16 @@ fn lines_passed(edge: Edge, hatch: Hatch) -> (Int, Int) {
   (hatch.level(edge.low).floor_div(hatch.pitch), hatch.level(edge.high).ceil_div(hatch.pitch))
 }
 
+pub spec fn Edge.rises_past(self, level: Int, hatch: Hatch) -> Bool {
+  level_of(@low, hatch) <= level < level_of(@high, hatch)
+}
+
 // Whether the edge is there just above a level. Treating a line as a hair above its level settles
 // every tie: a corner on the line is counted consistently, and a line that runs along a shared edge
 // belongs to just one of the two shapes.
 pub fn Edge.spans(self, hatch: Hatch, level: Int) -> Bool {
+  claim result == @rises_past(level, hatch)
+
   hatch.level(@low) <= level < hatch.level(@high)
 }
 
@@ -260,7 +266,7 @@ spec fn Strip.has_place(self, place: Place) -> Bool {
 
 // The crossings are where the edges meet the lower line, one for each edge that's there.
 spec fn Strip.crosses(self, all_edges: [Edge], crossings: [Crossing]) -> Bool {
-  edges = all_edges.filter(edge => edge.spans(@hatch, @level))
+  edges = all_edges.filter(edge => edge.rises_past(@level, @hatch))
   crossings.size == edges.size and every index, crossing in crossings {
     crossing.shape == edges[index].shape
       and @has_place(crossing.at)

@@ -15,6 +15,8 @@ pub type View {
   blockers: Set<Size>,
 }
 
+pub spec fn View.is_blocked_by(self, shape: Size) -> Bool { @blockers.has(shape) }
+
 pub fn View.new(shape: Size) -> View { View { blockers: Set.of([shape]) } }
 
 // Steps over an edge of the shape itself, or of one in front of it.

@@ -56,6 +56,20 @@ pub spec fn Spot.offset_from(self, a: Point, b: Point) -> Int {
   (b.x - a.x) * (@y - a.y * @w) - (b.y - a.y) * (@x - a.x * @w)
 }
 
+// The same, for the line between two spots.
+pub spec fn Spot.offset_from_spots(self, a: Spot, b: Spot) -> Int {
+  @x * (a.y * b.w - a.w * b.y) + @y * (a.w * b.x - a.x * b.w) + @w * (a.x * b.y - a.y * b.x)
+}
+
+// Whether the spot is on a link that goes up from one hatch line to another. This leaves out the
+// link's separate points at whole levels, where a corner may touch it. They have no length.
+pub spec fn Spot.is_on_link(self, from: Spot, to: Spot, hatch: Hatch) -> Bool {
+  level = @whole_level(hatch)
+  @offset_from_spots(from, to) == 0
+    and from.whole_level(hatch) <= level < to.whole_level(hatch)
+    and not @is_at(level, hatch)
+}
+
 // A spot that's on an outline is neither in nor out, so we look a hair before it or after it in the
 // hatch's direction. That makes no difference anywhere else.
 pub type Side = before | after
@@ -91,6 +105,14 @@ pub spec data Region { polygons: List<Polygon>, shape: Int, hatch: Hatch }
 pub spec fn Region.shows(self, spot: Spot, side: Side) -> Bool {
   every other in 0..=@shape {
     spot.is_inside(@polygons[other], @hatch, side) == (other == @shape)
+  }
+}
+
+// All along a link, the shape shows on one side of it or on both. So the link is in the visible
+// part of the shape or on that part's border, and never inside a shape in front.
+pub spec fn Region.shows_along(self, from: Spot, to: Spot) -> Bool {
+  every spot: Spot {
+    if spot.is_on_link(from, to, @hatch) { @shows(spot, :before) or @shows(spot, :after) }
   }
 }
 

@@ -192,7 +192,7 @@ proof fn crossings_decide_one_shape(strip: Strip, crossings: [Crossing], spot: S
 
   hatch = strip.hatch
   position = last_reached(crossings, spot, hatch)
-  edges = strip.edges.filter(edge => edge.spans(hatch, strip.level))
+  edges = strip.edges.filter(edge => edge.rises_past(strip.level, hatch))
   prove spot.whole_level(hatch) == strip.level
   prove every index, edge in edges {
     (crossings[index].at.position <= position)
@@ -231,12 +231,13 @@ proof fn line_leaves_shape(strip: Strip, region: Region, crossings: [Crossing]) 
   claim crossings.count(crossing => crossing.shape == strip.shape) % 2 == 0
 
   (hatch, polygon) = (strip.hatch, region.polygons[strip.shape])
-  count_around_outline(strip, region, strip.shape, edge => edge.spans(hatch, strip.level))
+  count_around_outline(strip, region, strip.shape, edge => edge.rises_past(strip.level, hatch))
   visibility.outline_changes_evenly(polygon, corner => level_of(corner, hatch) <= strip.level)
-  prove outline(polygon, strip.shape, hatch).count(edge => edge.spans(hatch, strip.level)) % 2 == 0
+  prove outline(polygon, strip.shape, hatch).count(edge => edge.rises_past(strip.level, hatch)) % 2
+    == 0
   prove crossings.count(crossing => crossing.shape == strip.shape)
     == strip.edges
-      .filter(edge => edge.spans(hatch, strip.level))
+      .filter(edge => edge.rises_past(strip.level, hatch))
       .count(edge => edge.shape == strip.shape)
 }
 
@@ -303,5 +304,40 @@ proof fn sweep_fills_line(
     prove every stroke in strokes {
       not spot.is_on_stroke(stroke.from.point, stroke.to.point, hatch)
     }
+  }
+}
+
+// Each corner inside a strip has two edges there. So of any set of such corners, an even number of
+// a shape's edges have just one end in the set.
+pub proof fn corners_pair_up(
+  strip: Strip,
+  region: Region,
+  shape: Size,
+  is_marked: fn(Point) -> Bool,
+) {
+  require strip.is_cut_from(region)
+  require every corner: Point {
+    if is_marked(corner) {
+      strip.level < level_of(corner, strip.hatch) < strip.level + strip.hatch.pitch
+    }
+  }
+
+  claim strip.edges.count(
+    edge => edge.shape == shape and is_marked(edge.low) != is_marked(edge.high)
+  ) % 2 == 0
+
+  prove every edge in edges_near(region, shape) {
+    level_of(edge.low, strip.hatch) <= level_of(edge.high, strip.hatch)
+  }
+
+  count_around_outline(strip, region, shape, edge => is_marked(edge.low) != is_marked(edge.high))
+  if is_near(region, shape) {
+    polygon = region.polygons[shape]
+    visibility.outline_changes_evenly(polygon, is_marked)
+    prove outline(polygon, shape, strip.hatch)
+        .count(edge => is_marked(edge.low) != is_marked(edge.high))
+      == range_list(0, polygon.corners.size).count(
+        index => is_marked(polygon.corners[index]) != is_marked(corner_after(polygon, index))
+      )
   }
 }
