@@ -116,6 +116,38 @@ pub spec fn Region.shows_along(self, from: Spot, to: Spot) -> Bool {
   }
 }
 
+// A run is the points that a pen visits without lifting. Its strokes go from `run[2 * n]` to
+// `run[2 * n + 1]`, each along the next hatch line, and the links between them stay visible.
+pub spec fn Region.is_zigzag(self, run: [ExactPoint]) -> Bool {
+  run.size >= 2 and run.size % 2 == 0 and every n in 0..run.size / 2 {
+    (start, end) = (spot_at(run[2 * n]), spot_at(run[2 * n + 1]))
+    level = spot_at(run[0]).whole_level(@hatch) + n * @hatch.pitch
+    start.is_on_a_line(@hatch)
+      and start.is_at(level, @hatch)
+      and end.is_at(level, @hatch)
+      and (start.is_before(end, @hatch) or end.is_before(start, @hatch))
+      and (n == 0 or @shows_along(spot_at(run[2 * n - 1]), start))
+  }
+}
+
+pub spec fn Spot.is_on_stroke_of(self, run: [ExactPoint], n: Int, hatch: Hatch) -> Bool {
+  0 <= n < run.size / 2 and @is_on_stroke(run[2 * n], run[2 * n + 1], hatch)
+}
+
+// How many of a run's strokes go over a spot.
+pub spec fn times_drawn(run: [ExactPoint], spot: Spot, hatch: Hatch) -> Int {
+  range_list(0, run.size / 2).count(n => spot.is_on_stroke_of(run, n, hatch))
+}
+
+// The runs are zigzags, whose strokes go once over each spot of a hatch line where the shape shows,
+// and over no other spot.
+pub spec fn Region.is_filled_by(self, runs: [List<ExactPoint>]) -> Bool {
+  (every run in runs { @is_zigzag(run) }) and every spot: Spot {
+    runs.sum(run => times_drawn(run, spot, @hatch))
+      == Int(spot.is_on_a_line(@hatch) and @shows(spot, :after))
+  }
+}
+
 // This is why a shape in front can be skipped if its bounds are apart, or only touch.
 pub proof fn sharing_a_spot_takes_overlap(
   a: Polygon,

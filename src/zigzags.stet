@@ -1,8 +1,12 @@
 // Joins a shape's strokes into zigzags, so that the pen is lifted less often.
+part proofs/zigzags
+
 import ./geometry { ExactPoint }
+import ./hatch { Hatch }
 import ./links { Link }
-import ./strips { Strip }
+import ./strips { Strip, cover, times_covered }
 import ./sweep { Place, Stroke }
+import ./visibility { Region, Spot, spot_at, times_drawn }
 
 // What the pen draws without lifting: one stroke on each of several neighboring lines. The stroke
 // in strip `first_strip + n` goes from `points[2 * n]` to `points[2 * n + 1]`, and links join the
@@ -39,20 +43,81 @@ spec fn has_safe_links(zigzag: Zigzag, strips: [Strip]) -> Bool {
 // Returns zigzags that draw each visible stroke in a shape's strips once.
 pub fn fill(strips: [Strip]) -> List<Zigzag> {
   claim every zigzag in result { has_safe_links(zigzag, strips) }
+  claim every region: Region {
+    if cover(strips, region) { region.is_filled_by(result.map(zigzag => zigzag.points)) }
+  }
 
   var waiting = strips.map(strip => strip.strokes()), zigzags = List<Zigzag>()
+  spec strokes = waiting
   for line in 0..strips.size {
+    invariant are_carried(waiting, strips)
+      and every earlier in 0..line { waiting[earlier].is_empty() }
+    invariant every zigzag in zigzags {
+      has_safe_links(zigzag, strips) and keeps_to_lines(zigzag, strips)
+    }
+
+    invariant is_accounted_for(strokes, zigzags, waiting)
+
     while not waiting[line].is_empty() {
+      invariant are_carried(waiting, strips)
+        and every earlier in 0..line { waiting[earlier].is_empty() }
+      invariant every zigzag in zigzags {
+        has_safe_links(zigzag, strips) and keeps_to_lines(zigzag, strips)
+      }
+
+      invariant is_accounted_for(strokes, zigzags, waiting)
+
       // The first heading decides on which side each later link falls, so both are tried.
       forward = follow(strips, waiting, line, :forward)
       backward = follow(strips, waiting, line, :backward)
       route = if backward.picks.size > forward.picks.size { backward } else { forward }
-      for offset, pick in route.picks { _ = waiting[line + offset].remove(pick) }
+      proof route_keeps_to_lines(route, waiting, strips)
+      cross_off(edit waiting, route)
       zigzags.push(route.zigzag)
     }
   }
 
+  prove every region: Region {
+    if cover(strips, region) { region.is_filled_by(zigzags.map(zigzag => zigzag.points)) }
+  } by {
+    drawing_every_stroke_fills(region, strips, strokes, zigzags, waiting)
+  }
+
   zigzags
+}
+
+// Takes a route's strokes out of those that are waiting.
+fn cross_off(edit waiting: List<List<Stroke>>, route: Route) {
+  proved require route.draws_its_picks(waiting)
+  claim waiting.size == (old waiting).size
+  claim every line, strokes in waiting {
+    every stroke in strokes { (old waiting)[line].has(stroke) }
+  }
+
+  claim are_moved(old waiting, waiting, route.zigzag.points, route.picks.size)
+
+  first = route.zigzag.first_strip
+  for offset, pick in route.picks {
+    invariant waiting.size == (old waiting).size
+    invariant every line in first + offset..waiting.size { waiting[line] == (old waiting)[line] }
+    invariant every line, strokes in waiting {
+      every stroke in strokes { (old waiting)[line].has(stroke) }
+    }
+
+    invariant are_moved(old waiting, waiting, route.zigzag.points, offset)
+
+    spec before = waiting
+    _ = waiting[first + offset].remove(pick)
+    proof one_more_is_moved(
+      old waiting,
+      before,
+      waiting,
+      first + offset,
+      pick,
+      route.zigzag.points,
+      offset,
+    )
+  }
 }
 
 // Starts with the first waiting stroke on a line, and goes on for as long as there's a safe link.
@@ -64,6 +129,7 @@ fn follow(
 ) -> Route {
   require first_strip < strips.size
   claim has_safe_links(result.zigzag, strips)
+  claim result.zigzag.first_strip == first_strip and result.draws_its_picks(waiting)
 
   var stroke = waiting[first_strip][0], heading = first_heading
   var points: List<ExactPoint> = [start_of(stroke, heading).point, end_of(stroke, heading).point]
@@ -71,6 +137,7 @@ fn follow(
   for line in first_strip + 1..strips.size {
     invariant points.size == 2 * (line - first_strip)
       and points[points.size - 1] == end_of(stroke, heading).point
+    invariant Route { zigzag: Zigzag { first_strip, points }, picks }.draws_its_picks(waiting)
 
     pen = end_of(stroke, heading)
     heading = reversed(heading)
