@@ -37,6 +37,7 @@ pub data Shape { polygon: Polygon, hatch: Hatch, pen: Size }
 
 // The shapes are in front-to-back order.
 pub data Drawing { pens: List<Pen>, shapes: List<Shape> }
+  where shapes.all(shape => shape.pen < pens.size)
 
 // The message says where the mistake is, and what's wrong.
 pub data InvalidDrawing { message: Text }

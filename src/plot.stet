@@ -1,7 +1,9 @@
 // Fills every shape of a drawing, and gathers what each pen draws.
 import ./drawing { Drawing, Pen }
-import ./geometry { ExactPoint }
+import ./geometry { ExactPoint, Polygon }
+import ./hatch { Hatch }
 import ./strips
+import ./visibility { Region }
 import ./zigzags
 
 // The points that a pen visits between going down and lifting again.
@@ -12,15 +14,68 @@ pub data PenPath { pen: Pen, runs: List<Run> }
 // The pen starts raised, and is lifted at the end of each run, including the last.
 pub fn PenPath.lifts(self) -> Int { @runs.size }
 
+spec fn region_of(drawing: Drawing, shape: Int) -> Region? {
+  if not 0 <= shape < drawing.shapes.size { return none }
+  Region {
+    polygons: drawing.shapes.map(each => each.polygon),
+    shape,
+    hatch: drawing.shapes[shape].hatch,
+  }
+}
+
+// The runs fill each of the first `count` shapes that has this pen, in turn, and draw nothing else.
+spec fn fills_shapes(runs: [Run], drawing: Drawing, pen: Int, count: Int) -> Bool {
+  decreases count
+
+  region = region_of(drawing, count - 1) else return runs.is_empty()
+  if drawing.shapes[count - 1].pen != pen { return fills_shapes(runs, drawing, pen, count - 1) }
+  any start in 0..=runs.size {
+    fills_shapes(runs[..start], drawing, pen, count - 1) and region.is_filled_by(runs[start..])
+  }
+}
+
 // Returns a path for each pen, in the order that the drawing lists them.
 pub fn pen_paths(drawing: Drawing) -> List<PenPath> {
+  claim result.map(path => path.pen) == drawing.pens
+  claim every pen, path in result { fills_shapes(path.runs, drawing, pen, drawing.shapes.size) }
+
   polygons = drawing.shapes.map(shape => shape.polygon)
   var paths = drawing.pens.map(pen => PenPath { pen, runs: [] })
   for index, shape in drawing.shapes {
-    for zigzag in take zigzags.fill(strips.of_shape(polygons, index, shape.hatch)) {
-      paths[shape.pen].runs.push(zigzag.points)
+    invariant paths.size == drawing.pens.size
+    invariant every pen, path in paths {
+      path.pen == drawing.pens[pen] and fills_shapes(path.runs, drawing, pen, index)
     }
+
+    runs = fill_shape(polygons, index, shape.hatch)
+    proof one_more_shape(paths[shape.pen].runs, runs, drawing, index)
+    paths[shape.pen].runs.append(runs)
   }
 
   paths
+}
+
+fn fill_shape(polygons: [Polygon], shape: Size, hatch: Hatch) -> List<Run> {
+  require shape < polygons.size
+  claim Region { polygons, shape, hatch }.is_filled_by(result)
+
+  // This moves the points, where `map` would copy them.
+  found = zigzags.fill(strips.of_shape(polygons, shape, hatch))
+  spec points = found.map(zigzag => zigzag.points)
+  var runs = List<Run>()
+  for done, zigzag in take found {
+    invariant runs == points[..done]
+
+    runs.push(zigzag.points)
+  }
+
+  runs
+}
+
+proof fn one_more_shape(earlier: [Run], runs: [Run], drawing: Drawing, shape: Int) {
+  require region_of(drawing, shape) is some(region) and region.is_filled_by(runs)
+  require fills_shapes(earlier, drawing, drawing.shapes[shape].pen, shape)
+  claim fills_shapes(earlier + runs, drawing, drawing.shapes[shape].pen, shape + 1)
+
+  prove (earlier + runs)[..earlier.size] == earlier and (earlier + runs)[earlier.size..] == runs
 }

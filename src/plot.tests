@@ -1,6 +1,5 @@
 import ./drawing { Shape }
-import ./geometry { Point, Polygon }
-import ./hatch { Hatch }
+import ./geometry { Point }
 import ./model
 import ./scenes { Scale, random_scene, rectangle }
 
