@@ -7,7 +7,7 @@ part proofs/links
 import ./geometry { ExactPoint, Point, turn }
 import ./strips { Edge, Strip }
 import ./sweep { View }
-import ./visibility { Region, Side, Spot, level_of, spot_at }
+import ./visibility { Region, Side, Spot, level_of, sign_survives, spot_at }
 
 // `from` is on a strip's lower line, and `to` is on its upper one.
 pub data Link { from: ExactPoint, to: ExactPoint }

@@ -96,6 +96,35 @@ pub spec fn Spot.is_inside(self, polygon: Polygon, hatch: Hatch, side: Side) -> 
   crossed % 2 == 1
 }
 
+pub spec fn Spot.is_on_edge(self, a: Point, b: Point) -> Bool {
+  // From a spot between the ends, they're in opposite directions.
+  @offset_from(a, b) == 0
+    and (a.x * @w - @x) * (b.x * @w - @x) + (a.y * @w - @y) * (b.y * @w - @y) <= 0
+}
+
+pub spec fn Spot.is_on_outline(self, polygon: Polygon) -> Bool {
+  any index, corner in polygon.corners { @is_on_edge(corner, corner_after(polygon, index)) }
+}
+
+// The hatch and the side only settle ties. Off the outline, every ray gives the same answer.
+pub proof fn any_ray_will_do(
+  polygon: Polygon,
+  spot: Spot,
+  hatch: Hatch,
+  side: Side,
+  other: Hatch,
+  other_side: Side,
+) {
+  require not spot.is_on_outline(polygon)
+  claim spot.is_inside(polygon, hatch, side) == spot.is_inside(polygon, other, other_side)
+
+  if hatch.across * other.up >= hatch.up * other.across {
+    rays_agree(polygon, spot, hatch, side, other, other_side)
+  } else {
+    rays_agree(polygon, spot, other, other_side, hatch, side)
+  }
+}
+
 // The visible part of `polygons[shape]`, and the hatch that fills it. Earlier polygons are in
 // front.
 pub spec data Region { polygons: List<Polygon>, shape: Int, hatch: Hatch }

@@ -155,7 +155,7 @@ proof fn untouched_level_changes_nothing(
   }
 
   strips.corners_pair_up(strip, region, shape, corner => link.follows(corner, level, strip))
-  parities_add(
+  visibility.parities_add(
     strip.edges,
     edge => edge.shape == shape and link.is_beyond(edge, side, level, strip),
     edge => edge.shape == shape and link.is_beyond(edge, side, level - 1, strip),
@@ -174,19 +174,6 @@ proof fn edge_changes_at_corner(link: Link, strip: Strip, edge: Edge, side: Side
 
   claim (link.is_beyond(edge, side, level, strip) != link.is_beyond(edge, side, level - 1, strip))
     == (link.follows(edge.low, level, strip) != link.follows(edge.high, level, strip))
-}
-
-proof fn parities_add(
-  edges: [Edge],
-  f: fn(Edge) -> Bool,
-  g: fn(Edge) -> Bool,
-  differs: fn(Edge) -> Bool,
-) {
-  require every edge in edges { differs(edge) == (f(edge) != g(edge)) }
-  decreases edges.size
-  claim (edges.count(f) + edges.count(g)) % 2 == edges.count(differs) % 2
-
-  if edges.size > 0 { parities_add(edges[..edges.size - 1], f, g, differs) }
 }
 
 proof fn orders_decide_what_shows(
@@ -261,11 +248,6 @@ proof fn lead_at_lines(link: Link, strip: Strip, edge: Edge) {
   prove turn(edge.low, edge.high.exact(), link.to) == to.offset_from(edge.low, edge.high).sign()
   sign_survives(-from.offset_from(edge.low, edge.high), to.w * strip.hatch.pitch)
   sign_survives(-to.offset_from(edge.low, edge.high), from.w * strip.hatch.pitch)
-}
-
-proof fn sign_survives(number: Int, factor: Int) {
-  require factor > 0
-  claim (number * factor).sign() == number.sign()
 }
 
 // The lead changes evenly with the level, so its signs at two levels settle it in between.

@@ -1,4 +1,4 @@
-// Why a polygon's inside is within its bounds.
+// Why a polygon's inside is within its bounds, and is the same for every ray.
 part of visibility
 
 // An outline is closed, so it leaves any set of corners as often as it enters it.
@@ -200,4 +200,133 @@ proof fn mean_limits_value(
   prove (high * w - value) * rise >= offset * along
   prove if along == 0 and upward <= 0 { first > low and (value - low * w) * rise > 0 }
   prove if along == 0 and upward >= 0 { first < high and (high * w - value) * rise > 0 }
+}
+
+pub proof fn parities_add<T: Exact>(
+  items: [T],
+  f: fn(T) -> Bool,
+  g: fn(T) -> Bool,
+  differs: fn(T) -> Bool,
+) {
+  require every item in items { differs(item) == (f(item) != g(item)) }
+  decreases items.size
+  claim (items.count(f) + items.count(g)) % 2 == items.count(differs) % 2
+
+  if items.size > 0 { parities_add(items[..items.size - 1], f, g, differs) }
+}
+
+pub proof fn sign_survives(number: Int, factor: Int) {
+  require factor > 0
+  claim (number * factor).sign() == number.sign()
+}
+
+// How far a corner is above a spot, as a numerator over the spot's `w`.
+spec fn height(corner: Point, spot: Spot, hatch: Hatch) -> Int {
+  claim (result > 0) == (level_of(corner, hatch) > spot.whole_level(hatch))
+
+  level_of(corner, hatch) * spot.w - spot.scaled_level(hatch)
+}
+
+spec fn is_between_rays(corner: Point, spot: Spot, first: Hatch, second: Hatch) -> Bool {
+  height(corner, spot, first) <= 0 and height(corner, spot, second) > 0
+}
+
+// An edge crosses just one of two rays when just one of its ends is in the wedge between them.
+proof fn rays_agree(
+  polygon: Polygon,
+  spot: Spot,
+  first: Hatch,
+  first_side: Side,
+  second: Hatch,
+  second_side: Side,
+) {
+  require not spot.is_on_outline(polygon), first.across * second.up >= first.up * second.across
+  claim spot.is_inside(polygon, first, first_side) == spot.is_inside(polygon, second, second_side)
+
+  corners = polygon.corners
+  edges = range_list(0, corners.size).map(i => (corners[i], corner_after(polygon, i)))
+  prove every edge in edges {
+    (a, b) = edge
+    (spot.has_passed(a, b, first, first_side) != spot.has_passed(a, b, second, second_side))
+      == (is_between_rays(a, spot, first, second) != is_between_rays(b, spot, first, second))
+  } by {
+    edge_enters_wedge(edge.0, edge.1, spot, first, first_side, second, second_side)
+  }
+
+  outline_changes_evenly(polygon, corner => is_between_rays(corner, spot, first, second))
+  prove edges.count(
+    ((a, b)) => is_between_rays(a, spot, first, second) != is_between_rays(b, spot, first, second)
+  ) % 2 == 0
+  parities_add(
+    edges,
+    ((a, b)) => spot.has_passed(a, b, first, first_side),
+    ((a, b)) => spot.has_passed(a, b, second, second_side),
+    ((a, b)) => is_between_rays(a, spot, first, second) != is_between_rays(b, spot, first, second),
+  )
+
+  prove spot.is_inside(polygon, first, first_side)
+    == (edges.count(((a, b)) => spot.has_passed(a, b, first, first_side)) % 2 == 1)
+  prove spot.is_inside(polygon, second, second_side)
+    == (edges.count(((a, b)) => spot.has_passed(a, b, second, second_side)) % 2 == 1)
+}
+
+proof fn edge_enters_wedge(
+  a: Point,
+  b: Point,
+  spot: Spot,
+  first: Hatch,
+  first_side: Side,
+  second: Hatch,
+  second_side: Side,
+) {
+  require not spot.is_on_edge(a, b), first.across * second.up >= first.up * second.across
+  claim (spot.has_passed(a, b, first, first_side) != spot.has_passed(a, b, second, second_side))
+    == (is_between_rays(a, spot, first, second) != is_between_rays(b, spot, first, second))
+
+  offset = spot.offset_from(a, b)
+  spread = first.across * second.up - first.up * second.across
+  (a1, b1) = (height(a, spot, first), height(b, spot, first))
+  (a2, b2) = (height(a, spot, second), height(b, spot, second))
+  prove spot.offset_from(b, a) == -offset
+  if offset == 0 {
+    edge_in_line_is_to_one_side(a, b, spot, first)
+    edge_in_line_is_to_one_side(a, b, spot, second)
+  } else if spread == 0 {
+    parallel_rays_agree(a, spot, first, second)
+    parallel_rays_agree(b, spot, first, second)
+  } else {
+    prove a1 * b2 - a2 * b1 == offset * (spread * spot.w)
+    sign_survives(offset, spread * spot.w)
+    prove (a1 * b2).sign() == a1.sign() * b2.sign() and (a2 * b1).sign() == a2.sign() * b1.sign()
+  }
+}
+
+proof fn edge_in_line_is_to_one_side(a: Point, b: Point, spot: Spot, hatch: Hatch) {
+  require spot.offset_from(a, b) == 0, not spot.is_on_edge(a, b)
+  claim height(a, spot, hatch).sign() == height(b, spot, hatch).sign()
+
+  (ax, ay) = (a.x * spot.w - spot.x, a.y * spot.w - spot.y)
+  (bx, by) = (b.x * spot.w - spot.x, b.y * spot.w - spot.y)
+  prove ax * by == ay * bx
+  prove height(a, spot, hatch) * (bx * bx + by * by) == height(b, spot, hatch) * (ax * bx + ay * by)
+  prove bx != 0 or by != 0
+  length_is_positive(bx, by)
+  sign_survives(height(a, spot, hatch), bx * bx + by * by)
+  sign_survives(height(b, spot, hatch), ax * bx + ay * by)
+}
+
+proof fn length_is_positive(x: Int, y: Int) {
+  require x != 0 or y != 0
+  claim x * x + y * y > 0
+}
+
+proof fn parallel_rays_agree(corner: Point, spot: Spot, first: Hatch, second: Hatch) {
+  require first.across * second.up == first.up * second.across
+  claim height(corner, spot, first).sign() == height(corner, spot, second).sign()
+
+  (p, q) = if first.across > 0 { (first.across, second.across) } else { (first.up, second.up) }
+  prove q > 0
+  prove height(corner, spot, first) * q == height(corner, spot, second) * p
+  sign_survives(height(corner, spot, first), q)
+  sign_survives(height(corner, spot, second), p)
 }
