@@ -47,6 +47,8 @@ pub fn parse(source: [u8]) -> Drawing {
 
   var pen_indexes = Map<Text, Size>()
   for index, pen in file.pens {
+    invariant every _, known in pen_indexes { known < file.pens.size }
+
     if pen_indexes.has(pen.name) {
       fail InvalidDrawing { message: "\"pens[{index}].name\": is already used by another pen" }
     }
@@ -56,6 +58,8 @@ pub fn parse(source: [u8]) -> Drawing {
 
   var shapes = List<Shape>()
   for index, entry in file.shapes {
+    invariant every shape in shapes { shape.pen < file.pens.size }
+
     pen = pen_indexes.get(entry.pen)
       else fail InvalidDrawing { message: "\"shapes[{index}].pen\": isn't one of the pens" }
     shapes.push(Shape {

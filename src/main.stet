@@ -1,6 +1,8 @@
 // hatch DRAWING FOLDER
 //
 // Reads the drawing, writes the plot's files into the folder, and prints the number of pen lifts.
+must only panic explicitly
+
 import cli
 import io
 import system
@@ -40,12 +42,12 @@ fn output_files(drawing: Drawing, paths: [PenPath]) -> List<OutputFile> {
 }
 
 fn lift_report(paths: [PenPath]) -> Text {
-  var report = ""
+  var report = "", total = 0
   for path in paths {
     report.add("{path.pen.name}: {path.lifts().with_noun("lift", "lifts")}\n")
+    total = total.checked_add(path.lifts()) else panic("the runs are all in memory")
   }
 
-  total = paths.sum(path => path.lifts())
   report + "{total.with_noun("pen lift", "pen lifts")} in all\n"
 }
 

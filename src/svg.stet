@@ -1,7 +1,7 @@
 // Writes paths as SVG, at their true size in millimeters. SVG's y points down, so it's negated.
 import markup
 import ./drawing { Drawing, Millimeters }
-import ./geometry { Bounds, Denominator, ExactPoint, Numerator, Point }
+import ./geometry { Bounds, Denominator, ExactPoint, Numerator, Point, max_coordinate }
 import ./plot { PenPath }
 
 const margin = 5000  // In micrometers.
@@ -74,11 +74,14 @@ fn point_text(point: ExactPoint) -> Text {
 type FineMillimeters = Decimal(6)
 
 fn coordinate(numerator: Numerator, denominator: Denominator) -> Text {
+  require numerator.abs() <= max_coordinate * denominator
+
   FineMillimeters.units(nanometers(numerator, denominator)).text().without_trailing_zeros()
 }
 
 // Rounds a fraction of micrometers. Equal fractions round alike, so lines that meet still do.
 fn nanometers(numerator: Numerator, denominator: Denominator) -> Int {
+  require numerator.abs() <= max_coordinate * denominator
   claim (2 * result - 1) * denominator <= 2000 * numerator < (2 * result + 1) * denominator
 
   Int((i128(numerator) * 2000 + denominator).floor_div(2 * denominator))

@@ -1,8 +1,9 @@
 // Finds the visible parts of one hatch line, by walking along it from one crossing to the next.
 import ./geometry { ExactPoint }
+import ./hatch { Position }
 
 // A point on a hatch line, and its `Hatch.position`.
-pub data Place { position: i128, point: ExactPoint }
+pub data Place { position: Position, point: ExactPoint }
 
 // Where the line crosses an edge of a shape. Shapes are numbered from the front.
 pub data Crossing { at: Place, shape: Size }

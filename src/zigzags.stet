@@ -127,7 +127,9 @@ fn follow(
   first_strip: Size,
   first_heading: Heading,
 ) -> Route {
-  require first_strip < strips.size
+  require first_strip < strips.size,
+    waiting.size == strips.size,
+    not waiting[first_strip].is_empty()
   claim has_safe_links(result.zigzag, strips)
   claim result.zigzag.first_strip == first_strip and result.draws_its_picks(waiting)
 
