@@ -56,6 +56,35 @@ test "each pen's SVG and the preview are on the same sheet" with scenarios {
   })
 }
 
+test "the frame is around all of the shapes, and a pen has its own width" with scenarios {
+  with_tool(() => {
+    write_file(
+      "wide.json",
+      """
+        \{"pens": [\{"name": "ink", "width": 1.25}], "shapes": [
+          \{"pen": "ink", "spacing": 1, "direction": [1, 0], "points": [[-20.5, 7], [0, 7], [0, 9]]},
+          \{"pen": "ink", "spacing": 1, "direction": [1, 0], "points": [[1, 8], [40, 8], [1, 12]]}]}
+        """,
+    )
+    expect run_command("wide.json out").exit_code == 0
+    file = output(each("pen-ink.svg", "preview.svg"))
+    expect file.contains("width='70.5mm' height='15mm' viewBox='-25.5 -17 70.5 15'")
+    expect file.contains("stroke='#000000' stroke-width='1.25'")
+  })
+}
+
+test "a second run replaces its own files, and leaves an unlisted pen's alone" with scenarios {
+  with_tool(() => {
+    expect run_command("in.json out").exit_code == 0
+    (blue_path, blue_svg) = (output("pen-blue.txt"), output("pen-blue.svg"))
+    write_file("in.json", `{"pens": [{"name": "red"}], "shapes": []}`)
+    expect run_command("in.json out").exit_code == 0
+    expect output("pen-red.txt") == ""
+    expect not output(each("pen-red.svg", "preview.svg")).contains("polyline")
+    expect output("pen-blue.txt") == blue_path and output("pen-blue.svg") == blue_svg
+  })
+}
+
 test "an empty drawing has no lifts" with scenarios {
   with_tool(() => {
     write_file("empty.json", `{"pens": [{"name": "red"}], "shapes": []}`)
@@ -85,13 +114,14 @@ test "a missing file or operand exits with 2" with scenarios {
 
 test "the drawing is never overwritten" with scenarios {
   with_tool(() => {
-    write_file("pen-blue.txt", sample)
-    expect run_command("pen-blue.txt .") == CommandResult {
+    name = each("pen-blue.txt", "pen-blue.svg", "preview.svg")
+    write_file(name, sample)
+    expect run_command("{name} .") == CommandResult {
       exit_code: 2,
-      stderr: "hatch: pen-blue.txt would replace the drawing, so choose another folder\n",
+      stderr: "hatch: {name} would replace the drawing, so choose another folder\n",
     }
 
-    expect read_file("pen-blue.txt") == sample and read_file("pen-red.txt") is none
+    expect read_file(name) == sample and read_file("pen-red.txt") is none
   })
 }
 

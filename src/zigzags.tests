@@ -23,6 +23,15 @@ test "a zigzag starts on whichever side gets it further" {
     == [[(9, 0), (0, 0), (0, 10), (9, 10)]]
 }
 
+test "the pen goes to the nearer of two strokes that it could reach" {
+  // A sliver ends the first line at `x`, and a triangle cuts the second one in two.
+  (x, first_run) =
+    each((50, [(0, 0), (50, 0), (20, 10), (0, 10)]), (70, [(0, 0), (70, 0), (100, 10), (30, 10)]))
+  sliver = polygon([(x, 0), (200, -1), (200, 1)])
+  triangle = polygon([(20, 10), (30, 10), (25, 15)])
+  expect paths([sliver, triangle, rectangle(0, 0, 100, 20)])[0] == first_run
+}
+
 test "each side of a shape that's cut in two is one zigzag" {
   expect paths([
     polygon([(0, -10), (20, -10), (90, 110), (70, 110)]),
