@@ -58,8 +58,6 @@ pub fn parse(source: [u8]) -> Drawing {
 
   var shapes = List<Shape>()
   for index, entry in file.shapes {
-    invariant every shape in shapes { shape.pen < file.pens.size }
-
     pen = pen_indexes.get(entry.pen)
       else fail InvalidDrawing { message: "\"shapes[{index}].pen\": isn't one of the pens" }
     shapes.push(Shape {

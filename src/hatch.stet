@@ -51,10 +51,8 @@ pub fn Hatch.new(across: Component, up: Component, spacing: Spacing) -> Hatch {
   divisor = if is_backward { -across.gcd(up) } else { across.gcd(up) }
   short_across = across / divisor
   short_up = up / divisor
-  prove across == short_across * divisor and up == short_up * divisor
   proof dividing_gives_lowest_terms(across, up, divisor, short_across, short_up)
   length_squared = short_across * short_across + short_up * short_up
-  prove 1 <= length_squared <= 2 * max_component * max_component
   pitch = nearest_root(spacing * spacing * length_squared)
   proof rounding_keeps_spacing(spacing, length_squared, pitch)
   Hatch { across: short_across, up: short_up, pitch }
@@ -74,8 +72,6 @@ pub proof fn parallel_directions_agree(
 
   a = Hatch.new(across, up, spacing)
   b = Hatch.new(other_across, other_up, spacing)
-  parallel_is_transitive(a.across, a.up, across, up, other_across, other_up)
-  parallel_is_transitive(a.across, a.up, other_across, other_up, b.across, b.up)
   lowest_terms_are_unique(a, b)
   nearest_root_is_unique(square(2 * spacing) * a.length_squared(), a.pitch, b.pitch)
 }

@@ -42,7 +42,7 @@ pub fn pen_paths(drawing: Drawing) -> List<PenPath> {
   polygons = drawing.shapes.map(shape => shape.polygon)
   var paths = drawing.pens.map(pen => PenPath { pen, runs: [] })
   for index, shape in drawing.shapes {
-    invariant paths.size == drawing.pens.size
+    // Each pen has filled its own among the shapes so far.
     invariant every pen, path in paths {
       path.pen == drawing.pens[pen] and fills_shapes(path.runs, drawing, pen, index)
     }
@@ -61,13 +61,8 @@ fn fill_shape(polygons: [Polygon], shape: Size, hatch: Hatch) -> List<Run> {
 
   // This moves the points, where `map` would copy them.
   found = zigzags.fill(strips.of_shape(polygons, shape, hatch))
-  spec points = found.map(zigzag => zigzag.points)
   var runs = List<Run>()
-  for done, zigzag in take found {
-    invariant runs == points[..done]
-
-    runs.push(zigzag.points)
-  }
+  for zigzag in take found { runs.push(zigzag.points) }
 
   runs
 }

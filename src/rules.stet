@@ -26,9 +26,10 @@ pub proof fn ink_stays_where_it_shows(
   require 0 <= shape <= region.shape, not spot.is_on_outline(region.polygons[shape])
   claim spot.is_inside(region.polygons[shape], ray, side) == (shape == region.shape)
 
-  prove region.is_zigzag(run)
   prove times_drawn(run, spot, region.hatch)
     <= runs.sum(each => times_drawn(each, spot, region.hatch))
+
+  // The shape shows beside the ink, by a ray along its own hatch. Any other ray then agrees.
   prove region.shows(spot, :before) or region.shows(spot, :after)
 
   visibility.any_ray_will_do(region.polygons[shape], spot, region.hatch, :before, ray, side)

@@ -100,7 +100,6 @@ pub fn of_shape(polygons: [Polygon], shape: Size, hatch: Hatch) -> List<Strip> {
   })
 
   for done, edge in edges {
-    invariant strips.size == end_line - first_line
     invariant every index, strip in strips {
       strip.shape == shape
         and strip.hatch == hatch
@@ -109,21 +108,7 @@ pub fn of_shape(polygons: [Polygon], shape: Size, hatch: Hatch) -> List<Strip> {
     }
 
     (first, end) = lines_passed(edge, hatch)
-    spec before = strips
     for line in max(first, first_line)..min(end, end_line) {
-      invariant strips.size == before.size
-      invariant every index, strip in strips {
-        strip.shape == shape
-          and strip.hatch == hatch
-          and strip.level == before[index].level
-          and strip.edges
-            == if first <= first_line + index < min(line, end) {
-              before[index].edges + [edge]
-            } else {
-              before[index].edges
-            }
-      }
-
       strips[line - first_line].edges.push(edge)
     }
 
@@ -136,7 +121,6 @@ pub fn of_shape(polygons: [Polygon], shape: Size, hatch: Hatch) -> List<Strip> {
     filtering_cuts(strip, edges, region)
   }
 
-  prove every corner in polygon.corners { lowest <= level_of(corner, hatch) <= highest }
   proof lines_cover(strips, region, first_line, lowest, highest)
   strips
 }
@@ -202,7 +186,6 @@ pub proof fn edges_decide_what_shows(strip: Strip, region: Region, spot: Spot, s
     edges_decide_one_shape(strip, region, shape, spot, side)
   }
 
-  prove strip.encloses(strip.shape, spot, side) == spot.is_inside(own, hatch, side)
   prove every front in 0..region.shape {
     if spot.is_inside(own, hatch, side) and spot.is_inside(region.polygons[front], hatch, side) {
       strip.encloses(front, spot, side)

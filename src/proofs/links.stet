@@ -80,8 +80,6 @@ proof fn checked_link_stays_visible(link: Link, strip: Strip) {
   claim link.stays_visible(strip)
 
   (from, to) = (spot_at(link.from), spot_at(link.to))
-  prove from.whole_level(strip.hatch) == strip.level
-  prove to.whole_level(strip.hatch) == strip.level + strip.hatch.pitch
   prove every region: Region {
     if strip.is_cut_from(region) { region.shows_along(from, to) }
   } by {
@@ -92,6 +90,8 @@ proof fn checked_link_stays_visible(link: Link, strip: Strip) {
     } by {
       every_level_is_clear(link, strip, region, spot.whole_level(strip.hatch))
       orders_decide_what_shows(link, strip, region, spot, :before)
+
+      // It may be clear on either side.
       orders_decide_what_shows(link, strip, region, spot, :after)
     }
   }
@@ -145,15 +145,10 @@ proof fn untouched_level_changes_nothing(
   require strip.level < level < strip.level + strip.hatch.pitch
   claim link.is_inside(shape, side, level, strip) == link.is_inside(shape, side, level - 1, strip)
 
-  // An edge starts or stops counting just where one of its ends is on the level, before the link.
   strips.edges_rise(strip, region)
-  prove every edge in strip.edges {
-    (link.is_beyond(edge, side, level, strip) != link.is_beyond(edge, side, level - 1, strip))
-      == (link.follows(edge.low, level, strip) != link.follows(edge.high, level, strip))
-  } by {
-    edge_changes_at_corner(link, strip, edge, side, level)
-  }
 
+  // An edge starts or stops counting just where one of its ends is on the level, before the link.
+  // The edges that do so come in pairs.
   strips.corners_pair_up(strip, region, shape, corner => link.follows(corner, level, strip))
   visibility.parities_add(
     strip.edges,
@@ -162,18 +157,6 @@ proof fn untouched_level_changes_nothing(
     edge => edge.shape == shape
       and link.follows(edge.low, level, strip) != link.follows(edge.high, level, strip),
   )
-}
-
-proof fn edge_changes_at_corner(link: Link, strip: Strip, edge: Edge, side: Side, level: Int) {
-  require strip.level < level < strip.level + strip.hatch.pitch
-  require level_of(edge.low, strip.hatch) <= level_of(edge.high, strip.hatch)
-  require link.order_of(edge, strip) != :across_link
-  require every corner in [edge.low, edge.high] {
-    level_of(corner, strip.hatch) != level or not link.is_touched_by(corner, strip)
-  }
-
-  claim (link.is_beyond(edge, side, level, strip) != link.is_beyond(edge, side, level - 1, strip))
-    == (link.follows(edge.low, level, strip) != link.follows(edge.high, level, strip))
 }
 
 proof fn orders_decide_what_shows(
@@ -195,10 +178,6 @@ proof fn orders_decide_what_shows(
       == link.is_beyond(edge, side, level, strip)
   } by {
     if edge.rises_past(level, strip.hatch) { edge_keeps_to_its_side(link, strip, edge, spot) }
-  }
-
-  prove every shape: Size {
-    strip.encloses(shape, spot, side) == link.is_inside(shape, side, level, strip)
   }
 
   strips.edges_decide_what_shows(strip, region, spot, side)
@@ -232,8 +211,6 @@ proof fn lead_at_corner(link: Link, strip: Strip, edge: Edge, corner: Point) {
   spot = Spot { x: corner.x, y: corner.y, w: 1 }
   offset = spot.offset_from_spots(spot_at(link.from), spot_at(link.to))
   lead_splits_at_spot(link, strip, edge, spot)
-  prove spot.offset_from(edge.low, edge.high) == 0
-  prove turn(corner, link.from, link.to) == offset.sign()
   sign_survives(offset, level_of(edge.high, strip.hatch) - level_of(edge.low, strip.hatch))
 }
 
@@ -244,8 +221,6 @@ proof fn lead_at_lines(link: Link, strip: Strip, edge: Edge) {
     == -turn(edge.low, edge.high.exact(), link.to)
 
   (from, to) = (spot_at(link.from), spot_at(link.to))
-  prove turn(edge.low, edge.high.exact(), link.from) == from.offset_from(edge.low, edge.high).sign()
-  prove turn(edge.low, edge.high.exact(), link.to) == to.offset_from(edge.low, edge.high).sign()
   sign_survives(-from.offset_from(edge.low, edge.high), to.w * strip.hatch.pitch)
   sign_survives(-to.offset_from(edge.low, edge.high), from.w * strip.hatch.pitch)
 }
@@ -277,14 +252,8 @@ proof fn edge_keeps_to_its_side(link: Link, strip: Strip, edge: Edge, spot: Spot
   lead = link.lead(edge, scaled, spot.w, strip)
   prove lead.sign() == -spot.offset_from(edge.low, edge.high).sign() by {
     lead_splits_at_spot(link, strip, edge, spot)
-    sign_survives(
-      -spot.offset_from(edge.low, edge.high),
-      link.from.denominator * link.to.denominator * hatch.pitch,
-    )
   }
 
-  mul_monotonic(low, spot.whole_level(hatch), spot.w)
-  mul_monotonic(spot.whole_level(hatch) + 1, high, spot.w)
   prove lead * (high - low)
     == low_lead * (high * spot.w - scaled) + high_lead * (scaled - low * spot.w)
   sign_survives(lead, high - low)

@@ -6,8 +6,6 @@ proof fn outline_has_one_shape(polygon: Polygon, shape: Size, hatch: Hatch) {
     outline(polygon, shape, hatch).filter(edge => edge.shape == other)
       == if other == shape { outline(polygon, shape, hatch) } else { [] }
   }
-
-  prove every edge in outline(polygon, shape, hatch) { edge.shape == shape }
 }
 
 proof fn filtering_cuts(strip: Strip, edges: [Edge], region: Region) {
@@ -46,17 +44,13 @@ proof fn lines_cover(strips: [Strip], region: Region, first_line: Int, lowest: I
   claim cover(strips, region)
 
   hatch = region.hatch
-  prove every strip in strips { strip.level % hatch.pitch == 0 }
   prove every spot: Spot {
     if spot.is_on_a_line(hatch) and region.shows(spot, :after) {
       any strip in strips { spot.is_at(strip.level, hatch) }
     }
   } by {
-    prove spot.is_inside(region.polygons[region.shape], hatch, :after)
     prove lowest <= spot.whole_level(hatch) < highest
     line = spot.whole_level(hatch).floor_div(hatch.pitch)
-    prove line * hatch.pitch == spot.whole_level(hatch)
-    prove first_line <= line < first_line + strips.size
     prove spot.is_at(strips[line - first_line].level, hatch)
   }
 }
@@ -79,8 +73,6 @@ pub proof fn count_around_outline(
 
   prove strip.edges.count(edge => edge.shape == shape and test(edge))
     == strip.edges.filter(edge => edge.shape == shape).count(test)
-  prove edges_near(region, shape).filter(edge => strip.is_entered_by(edge)).count(test)
-    == edges_near(region, shape).count(test)
 }
 
 proof fn edges_decide_one_shape(strip: Strip, region: Region, shape: Size, spot: Spot, side: Side) {
@@ -109,8 +101,6 @@ proof fn stroke_is_carried(strip: Strip, crossings: [Crossing], stroke: Stroke) 
   require strip.crosses(strip.edges, crossings), sweep.ends_at(stroke, crossings)
   require stroke.from.position < stroke.to.position
   claim strip.carries(stroke)
-
-  prove strip.has_place(stroke.from) and strip.has_place(stroke.to)
 
   hatch.positions_keep_order(strip.hatch, stroke.from.point, stroke.to.point)
 }
@@ -157,11 +147,6 @@ proof fn position_stands_for_spot(strip: Strip, crossings: [Crossing], spot: Spo
 proof fn order_is_transitive(a: Spot, b: Spot, c: Spot, hatch: Hatch) {
   require not b.is_before(a, hatch), b.is_before(c, hatch)
   claim a.is_before(c, hatch)
-
-  (p, q, r) = (a.scaled_advance(hatch), b.scaled_advance(hatch), c.scaled_advance(hatch))
-  prove p * b.w * c.w <= q * a.w * c.w
-  prove q * c.w * a.w < r * b.w * a.w
-  prove (p * c.w) * b.w < (r * a.w) * b.w
 }
 
 // A spot on a line has passed an edge just when it has reached the edge's crossing.
@@ -175,10 +160,8 @@ proof fn passing_is_reaching(edge: Edge, crossing: Spot, spot: Spot, level: Int,
   lead = crossing.scaled_advance(hatch) * spot.w - spot.scaled_advance(hatch) * crossing.w
   length_squared = hatch.across * hatch.across + hatch.up * hatch.up
   offset = spot.offset_from(edge.low, edge.high)
-  prove spot.whole_level(hatch) == level
   prove offset * (crossing.w * length_squared) == rise * lead
   prove crossing.w * length_squared > 0
-  prove (offset > 0) == (lead > 0)
 }
 
 proof fn crossings_decide_one_shape(strip: Strip, crossings: [Crossing], spot: Spot, shape: Size) {
@@ -193,7 +176,6 @@ proof fn crossings_decide_one_shape(strip: Strip, crossings: [Crossing], spot: S
   hatch = strip.hatch
   position = last_reached(crossings, spot, hatch)
   edges = strip.edges.filter(edge => edge.rises_past(strip.level, hatch))
-  prove spot.whole_level(hatch) == strip.level
   prove every index, edge in edges {
     (crossings[index].at.position <= position)
       == spot.has_passed(edge.low, edge.high, hatch, :after)
@@ -202,10 +184,6 @@ proof fn crossings_decide_one_shape(strip: Strip, crossings: [Crossing], spot: S
     passing_is_reaching(edge, spot_at(crossings[index].at.point), spot, strip.level, hatch)
   }
 
-  prove crossings.count(crossing => crossing.shape == shape and crossing.at.position <= position)
-    == edges.count(
-      edge => edge.shape == shape and spot.has_passed(edge.low, edge.high, hatch, :after)
-    )
   prove edges.count(
     edge => edge.shape == shape and spot.has_passed(edge.low, edge.high, hatch, :after)
   )
@@ -220,7 +198,6 @@ pub proof fn edges_rise(strip: Strip, region: Region) {
     level_of(edge.low, strip.hatch) <= level_of(edge.high, strip.hatch)
       and strip.is_entered_by(edge)
   } by {
-    prove strip.edges.filter(each => each.shape == edge.shape).has(edge)
     prove edges_near(region, edge.shape).has(edge)
   }
 }
@@ -282,7 +259,7 @@ proof fn sweep_fills_line(
         == (stroke.from.position <= position < stroke.to.position)
     } by {
       position_stands_for_spot(strip, crossings, spot, stroke.from)
-      position_stands_for_spot(strip, crossings, spot, stroke.to)
+      position_stands_for_spot(strip, crossings, spot, stroke.to)  // Both ends are crossings.
     }
 
     separate_strokes_cover_once(strokes, position)

@@ -48,7 +48,6 @@ proof fn inside_is_within_bounds(polygon: Polygon, spot: Spot, hatch: Hatch, sid
   corners = polygon.corners
   indexes = range_list(0, corners.size)
   outline_changes_evenly(polygon, corner => level_of(corner, hatch) <= spot.whole_level(hatch))
-  prove indexes.count(i => spot.is_level_with(corners[i], corner_after(polygon, i), hatch)) % 2 == 0
   prove any i in indexes {
     spot.has_passed(corners[i], corner_after(polygon, i), hatch, side)
   }
@@ -132,16 +131,9 @@ proof fn edge_limits_spot(
   below = spot.scaled_level(hatch) - level_of(low, hatch) * spot.w
   above = level_of(high, hatch) * spot.w - spot.scaled_level(hatch)
   offset = spot.offset_from(low, high)
-  mul_monotonic(level_of(low, hatch), spot.whole_level(hatch), spot.w)
-  mul_monotonic(spot.whole_level(hatch) + 1, level_of(high, hatch), spot.w)
-  prove below >= 0 and above > 0 and rise > 0 and below + above == rise * spot.w
-  prove spot.has_passed(a, b, hatch, side) == (offset < 0 or (offset == 0 and side == :after))
 
   // The ray meets the edge's line at a weighted mean of its ends.
   prove spot.x * rise + offset * hatch.across == low.x * above + high.x * below
-  prove spot.y * rise + offset * hatch.up == low.y * above + high.y * below
-  prove if hatch.across == 0 { rise == (high.x - low.x) * -hatch.up }
-  prove if hatch.up == 0 { rise == (high.y - low.y) * hatch.across }
   mean_limits_value(
     spot.x,
     spot.w,
@@ -196,10 +188,6 @@ proof fn mean_limits_value(
   prove (value - low * w) * rise + offset * along == (first - low) * above + (second - low) * below
   prove (high * w - value) * rise - offset * along
     == (high - first) * above + (high - second) * below
-  prove (value - low * w) * rise >= -offset * along
-  prove (high * w - value) * rise >= offset * along
-  prove if along == 0 and upward <= 0 { first > low and (value - low * w) * rise > 0 }
-  prove if along == 0 and upward >= 0 { first < high and (high * w - value) * rise > 0 }
 }
 
 pub proof fn parities_add<T: Exact>(
@@ -287,7 +275,6 @@ proof fn edge_enters_wedge(
   spread = first.across * second.up - first.up * second.across
   (a1, b1) = (height(a, spot, first), height(b, spot, first))
   (a2, b2) = (height(a, spot, second), height(b, spot, second))
-  prove spot.offset_from(b, a) == -offset
   if offset == 0 {
     edge_in_line_is_to_one_side(a, b, spot, first)
     edge_in_line_is_to_one_side(a, b, spot, second)
@@ -296,8 +283,6 @@ proof fn edge_enters_wedge(
     parallel_rays_agree(b, spot, first, second)
   } else {
     prove a1 * b2 - a2 * b1 == offset * (spread * spot.w)
-    sign_survives(offset, spread * spot.w)
-    prove (a1 * b2).sign() == a1.sign() * b2.sign() and (a2 * b1).sign() == a2.sign() * b1.sign()
   }
 }
 
@@ -307,12 +292,8 @@ proof fn edge_in_line_is_to_one_side(a: Point, b: Point, spot: Spot, hatch: Hatc
 
   (ax, ay) = (a.x * spot.w - spot.x, a.y * spot.w - spot.y)
   (bx, by) = (b.x * spot.w - spot.x, b.y * spot.w - spot.y)
-  prove ax * by == ay * bx
   prove height(a, spot, hatch) * (bx * bx + by * by) == height(b, spot, hatch) * (ax * bx + ay * by)
-  prove bx != 0 or by != 0
   length_is_positive(bx, by)
-  sign_survives(height(a, spot, hatch), bx * bx + by * by)
-  sign_survives(height(b, spot, hatch), ax * bx + ay * by)
 }
 
 proof fn length_is_positive(x: Int, y: Int) {
@@ -325,8 +306,5 @@ proof fn parallel_rays_agree(corner: Point, spot: Spot, first: Hatch, second: Ha
   claim height(corner, spot, first).sign() == height(corner, spot, second).sign()
 
   (p, q) = if first.across > 0 { (first.across, second.across) } else { (first.up, second.up) }
-  prove q > 0
   prove height(corner, spot, first) * q == height(corner, spot, second) * p
-  sign_survives(height(corner, spot, first), q)
-  sign_survives(height(corner, spot, second), p)
 }

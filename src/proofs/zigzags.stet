@@ -59,9 +59,6 @@ spec fn is_accounted_for(
 proof fn route_keeps_to_lines(route: Route, waiting: [List<Stroke>], strips: [Strip]) {
   require route.draws_its_picks(waiting), are_carried(waiting, strips)
   claim keeps_to_lines(route.zigzag, strips)
-
-  first = route.zigzag.first_strip
-  prove every n, pick in route.picks { strips[first + n].carries(waiting[first + n][pick]) }
 }
 
 // What has stopped waiting is just the first `count` strokes of the run.
@@ -99,9 +96,6 @@ proof fn one_more_is_moved(
       times_waiting(after, spot, hatch) + Int(spot.is_on_stroke_of(run, n, hatch))
         == times_waiting(before, spot, hatch)
     }
-  } by {
-    prove times_covered(after[line], spot, hatch) + Int(spot.is_on_stroke_of(run, n, hatch))
-      == times_covered(before[line], spot, hatch)
   }
 }
 
@@ -131,14 +125,7 @@ proof fn drawing_every_stroke_fills(
       == Int(spot.is_on_a_line(hatch) and region.shows(spot, :after))
   } by {
     prove times_waiting(waiting, spot, hatch) == 0
-    prove zigzags.sum(zigzag => times_drawn(zigzag.points, spot, hatch))
-      == times_waiting(strokes, spot, hatch)
     one_strip_has_the_spot(region, strips, strokes, spot, strips.size)
-    prove every strip in strips {
-      if spot.is_at(strip.level, hatch) { spot.is_on_a_line(hatch) }
-    } by {
-      level_is_whole(spot, strip.level, hatch)
-    }
   }
 }
 
@@ -166,12 +153,6 @@ proof fn one_strip_has_the_spot(
     (hatch, last) = (region.hatch, strips[lines - 1])
     one_strip_has_the_spot(region, strips, strokes, spot, lines - 1)
     prove last.is_cut_from(region) and last.is_filled_by(strokes[lines - 1])
-    prove times_covered(strokes[lines - 1], spot, hatch)
-      == Int(spot.is_at(last.level, hatch) and region.shows(spot, :after))
-    prove every line in 0..lines - 1 { strips[line].level < last.level }
-    prove every line in 0..lines - 1 {
-      not (spot.is_at(strips[line].level, hatch) and spot.is_at(last.level, hatch))
-    }
   }
 }
 
@@ -188,7 +169,6 @@ proof fn safe_links_make_zigzag(region: Region, strips: [Strip], zigzag: Zigzag)
   prove runs_along(run[0], run[1], strips[first])
   level_is_whole(spot_at(run[0]), strips[first].level, hatch)
   prove every n in 0..run.size / 2 { spot_at(run[2 * n]).is_on_a_line(hatch) } by {
-    prove runs_along(run[2 * n], run[2 * n + 1], strips[first + n])
     level_is_whole(spot_at(run[2 * n]), strips[first + n].level, hatch)
   }
 
@@ -197,8 +177,6 @@ proof fn safe_links_make_zigzag(region: Region, strips: [Strip], zigzag: Zigzag)
   } by {
     (link, strip) = (Link { from: run[2 * n - 1], to: run[2 * n] }, strips[first + n - 1])
     prove runs_along(run[2 * (n - 1)], run[2 * (n - 1) + 1], strips[first + (n - 1)])
-    prove runs_along(run[2 * n], run[2 * n + 1], strips[first + n])
     prove link.spans(strip)
-    prove link.stays_visible(strip)
   }
 }
