@@ -49,14 +49,22 @@ Ten thousand overlapping circles on a square meter take about 4 seconds. Time gr
 
 ## What's proved and what's tested
 
-Proved for every input:
-- The point where a hatch line crosses an edge is exactly on both, and such points are put in their true order however close they are.
-- Given a line's crossings, its strokes cover just the stretches between them that are inside the shape and inside no shape in front, and no stretch is covered twice. Gathering those crossings from the polygons is only tested.
-- A coordinate in the exact path keeps its value, and one in an SVG is within half a millionth of a millimeter. Turning those numbers into text is only tested.
+The proofs start from a drawing that has been read, and end at each pen's list of exact points. Reading the JSON and writing the files are only tested.
 
-Checked on every run:
-- Each link is checked to stay in the visible part of its shape, and it's proved that a zigzag has no link that didn't pass. The check itself is only tested.
+Proved for every drawing:
+- A pen's strokes go once over each part of a hatch line where one of its shapes shows, and over nothing else. A shape shows where it's inside its own outline and inside none in front.
+- A link goes from one line to the next in the same shape, and all along it that shape shows on at least one side. The claim leaves out finitely many single points of a link, where a corner may touch it.
+- So no ink is inside a shape in front, or outside its own shape. It may be on an outline.
+- Parallel directions with the same spacing give the same lines, and two shapes with the same lines draw them as if they were one shape, with no gap or overlap where they adjoin.
+- The lines have the direction that was asked for, and their spacing is within half a micrometer.
+- A coordinate in the exact path keeps its value, and one in an SVG is within half a millionth of a millimeter. Turning those numbers into text is only tested.
+- No arithmetic in this project's code overflows, and no index is out of range. It isn't proved that a run ends, or that it fits in memory.
+
+src/visibility.stet defines these words, without using the code that they judge. The main claim is on `pen_paths` in src/plot.stet, and src/rules.stet has what follows from it. The longer proofs are in src/proofs/.
 
 Only tested:
-- On random stacks of polygons, both on a tiny grid full of ties and across the whole page, the strokes and the link check agree exactly with a slow, separate model. All ink is where its own shape shows, every stroke is drawn once, and lines meet on shared edges.
-- By examples: the spacing, reading a drawing, the files' contents and the number of lifts.
+- That the pen stays down when it may. The proofs would allow a lift after every stroke, or within one. On random stacks of polygons, the strokes and the link check agree exactly with a slow, separate model, in which a link also crosses no edge. Examples cover which stroke the pen goes to next.
+- The way from JSON to the files. Random drawings of up to ten shapes with up to twelve corners, mixed hatches and shared pens go through the whole command, both on a tiny grid full of ties and across the whole page. The exact paths are read back and compared with the model, and the SVGs and the preview with those paths.
+- The number of lifts, which is compared with the runs in those files.
+- That lines still meet in both kinds of file, digit for digit, when a triangle is cut into as many as 21 tiles.
+- By examples: refusing a mistaken drawing, the SVG's frame and styles, which files are replaced, and the exit codes.
