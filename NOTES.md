@@ -18,7 +18,7 @@
 - A slanted hatch's spacing is adjusted by up to half a micrometer, so that its lines have exact coordinates.
 - A hatch line that runs exactly along an edge belongs to the shape above it, or to the one on its left if it's vertical. So shapes that share the edge draw it once.
 - An outline may cross or retrace itself. Inside is decided by the even-odd rule, so the middle of a five-pointed star is a hole that shows what's behind.
-- A link is one straight line from the end of a stroke to the same end of a stroke on the next line, in the same shape. It may run along an edge or touch one, but never crosses one.
+- A link is one straight line from the end of a stroke to the same end of a stroke on the next line, in the same shape. It may run along an edge or touch one, but never crosses an edge of its own shape or of one in front.
 - Joining is greedy: the pen tries only the nearest undrawn stroke on either side. The number of lifts isn't always the least possible, and travel with the pen up isn't shortened.
 - The lift at the end of a pen's last stroke is counted.
 - Outlines aren't drawn. An SVG's frame is the bounds of all the shapes, with a 5 mm margin.

@@ -58,7 +58,7 @@ Proved for every drawing:
 - Parallel directions with the same spacing give the same lines, and two shapes with the same lines draw them as if they were one shape, with no gap or overlap where they adjoin.
 - The lines have the direction that was asked for, and their spacing is within half a micrometer.
 - A coordinate in the exact path keeps its value, and one in an SVG is within half a millionth of a millimeter. Turning those numbers into text is only tested.
-- No arithmetic in this project's code overflows, and no index is out of range. It isn't proved that a run ends, or that it fits in memory.
+- Apart from counting things in memory, no arithmetic in this project's code overflows, and no index is out of range. It isn't proved that a run ends, or that it fits in memory.
 
 src/visibility.stet defines these words, without using the code that they judge. The main claim is on `pen_paths` in src/plot.stet, and src/rules.stet has what follows from it. The longer proofs are in src/proofs/.
 
