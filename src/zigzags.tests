@@ -39,6 +39,14 @@ test "each side of a shape that's cut in two is one zigzag" {
   ]).size == 2
 }
 
+test "each finger of a leaning comb is one zigzag, though its neighbors' strokes are nearer" {
+  lean = each(-3, 3)
+  var corners: List<(Int, Int)> = [(45, -4), (0, -4)]
+  for x in 0..50 by 10 { corners.extend([(x, -2), (x, 35), (x + 5, 35), (x + 5, -2)]) }
+  comb = polygon(corners.map(((x, y)) => (x + lean * y, y)))
+  expect paths([comb]).map(run => run.size) == [8, 8, 8, 8, 8]
+}
+
 test "a convex shape is one zigzag in any direction" (
   across: hatch.Component,
   up: hatch.Component,
