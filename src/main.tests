@@ -178,27 +178,39 @@ fn cross_off(edit strokes: List<ModelStroke>, a: Spot, b: Spot) -> ModelStroke {
   strokes.swap_remove(index)
 }
 
-// The runs have to draw each of the pen's strokes once, and join them only by visible links.
+// Returns the end of `next` that a link would go to, from a pen that has drawn `last` up to `pen`.
+fn same_end(last: ModelStroke, pen: Spot, next: ModelStroke) -> Spot {
+  if pen.compare(last.to) == 0 { next.to } else { next.from }
+}
+
+// The runs have to draw each of the pen's strokes once, and join them only by safe links. A run
+// can't end while there's a safe link to a stroke that's still undrawn.
 fn expect_model_path(shapes: [Sketch], pen: Int, runs: [TextRun]) {
   polygons = shapes.map(each => each.polygon)
   var undrawn = model_strokes(shapes, pen)
   for run in runs {
     expect run.size >= 2 and run.size % 2 == 0
     spots = run.map(point => readback.spot(point))
-    first = cross_off(edit undrawn, spots[0], spots[1])
+    var last = cross_off(edit undrawn, spots[0], spots[1])
     for n in 1..spots.size / 2 {
       stroke = cross_off(edit undrawn, spots[2 * n], spots[2 * n + 1])
-      expect stroke.shape == first.shape and stroke.line == first.line + n
+      expect stroke.shape == last.shape and stroke.line == last.line + 1
       (from, to) = (spots[2 * n - 1], spots[2 * n])
-      expect model.stays_visible(polygons, first.shape, from, to)
-      expect not model.crosses_an_edge(polygons[..first.shape + 1], from, to)
+      expect to.compare(same_end(last, from, stroke)) == 0
+      expect model.is_safe_link(polygons, last.shape, from, to)
+      last = stroke
+    }
+
+    end = spots[spots.size - 1]
+    for next in undrawn.filter(each => each.shape == last.shape and each.line == last.line + 1) {
+      expect not model.is_safe_link(polygons, last.shape, end, same_end(last, end, next))
     }
   }
 
   expect undrawn.is_empty()
 }
 
-test "a drawing's exact paths are the model's strokes, joined by visible links" (
+test "a drawing's exact paths are the model's strokes, joined wherever that's safe" (
   seed: u64,
   scale: Scale,
 ) with scenarios {

@@ -159,3 +159,7 @@ pub fn crosses_an_edge(polygons: [Polygon], from: Spot, to: Spot) -> Bool {
     line.side(a) * line.side(b) < 0 and edge.side(from) * edge.side(to) < 0
   }))
 }
+
+pub fn is_safe_link(polygons: [Polygon], shape: Int, from: Spot, to: Spot) -> Bool {
+  not crosses_an_edge(polygons[..shape + 1], from, to) and stays_visible(polygons, shape, from, to)
+}

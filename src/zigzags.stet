@@ -40,9 +40,38 @@ spec fn has_safe_links(zigzag: Zigzag, strips: [Strip]) -> Bool {
     }
 }
 
+// The line after the zigzag's last one.
+spec fn Zigzag.next_line(self) -> Int { @first_strip + @points.size / 2 }
+
+// Whether the pen could stay down at the end of the zigzag, and go on to the same end of the stroke
+// between `a` and `b`.
+spec fn Zigzag.could_reach(self, a: ExactPoint, b: ExactPoint, strips: [Strip]) -> Bool {
+  if @points.size < 2 or @next_line() >= strips.size { return false }
+  strip = strips[@next_line() - 1]
+  (start, pen) = (@points[@points.size - 2], @points[@points.size - 1])
+  is_parallel = spot_at(start).is_before(spot_at(pen), strip.hatch)
+    == spot_at(a).is_before(spot_at(b), strip.hatch)
+  Link { from: pen, to: if is_parallel { b } else { a } }.is_safe(strip)
+}
+
+// Whether `later` draws a stroke that the zigzag could have gone on to.
+spec fn Zigzag.could_join(self, later: Zigzag, strips: [Strip]) -> Bool {
+  n = @next_line() - later.first_strip
+  0 <= n < later.points.size / 2
+    and @could_reach(later.points[2 * n], later.points[2 * n + 1], strips)
+}
+
+// The pen is lifted only when it has no safe link to a stroke that's still undrawn.
+spec fn has_no_needless_lift(zigzags: [Zigzag], strips: [Strip]) -> Bool {
+  every later in 0..zigzags.size {
+    every earlier in 0..later { not zigzags[earlier].could_join(zigzags[later], strips) }
+  }
+}
+
 // Returns zigzags that draw each visible stroke in a shape's strips once.
 pub fn fill(strips: [Strip]) -> List<Zigzag> {
   claim every zigzag in result { has_safe_links(zigzag, strips) }
+  claim has_no_needless_lift(result, strips)
   claim every region: Region {
     if cover(strips, region) { region.is_filled_by(result.map(zigzag => zigzag.points)) }
   }
