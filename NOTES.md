@@ -11,6 +11,7 @@
 3. Adjoining shapes with the same hatch settings have lines that meet exactly.
 4. Every visible piece of every hatch line is drawn, once, with its shape's pen.
 5. The number of pen lifts that I'm told is the number that the plotter will make.
+6. The pen isn't lifted while it has a safe link to an undrawn stroke on the next line.
 
 ## Other rules that a user would notice
 - Hatch lines are counted from the origin, so one of them always passes through (0, 0). A shape that fits between two lines gets no ink, but still hides what's behind it.
@@ -19,7 +20,7 @@
 - A hatch line that runs exactly along an edge belongs to the shape above it, or to the one on its left if it's vertical. So shapes that share the edge draw it once.
 - An outline may cross or retrace itself. Inside is decided by the even-odd rule, so the middle of a five-pointed star is a hole that shows what's behind.
 - A link is one straight line from the end of a stroke to the same end of a stroke on the next line, in the same shape. It may run along an edge or touch one, but never crosses an edge of its own shape or of one in front.
-- Joining is greedy: the pen tries only the nearest undrawn stroke on either side. The number of lifts isn't always the least possible, and travel with the pen up isn't shortened.
+- Joining is greedy: the pen goes to the nearest undrawn stroke that it can safely reach, however far along the next line that is. The number of lifts isn't always the least possible, and travel with the pen up isn't shortened.
 - The lift at the end of a pen's last stroke is counted.
 - Outlines aren't drawn. An SVG's frame is the bounds of all the shapes, with a 5 mm margin.
 - A drawing with any mistake, including an unknown field or pen, writes nothing. The drawing's own file is never overwritten.

@@ -29,6 +29,9 @@ pub spec fn Link.stays_visible(self, strip: Strip) -> Bool {
 
 pub fn Link.is_safe(self, strip: Strip) -> Bool {
   claim if result and @spans(strip) { @stays_visible(strip) }
+  claim if result {
+    every edge in strip.edges { not @crosses(edge, strip) }
+  }
 
   top = strip.level + strip.hatch.pitch
   var orders = List<Order>(), levels: List<Int> = [strip.level]
@@ -61,6 +64,10 @@ pub fn Link.is_safe(self, strip: Strip) -> Bool {
   }
 
   is_visible
+}
+
+pub fn Link.crosses(self, edge: Edge, strip: Strip) -> Bool {
+  @order_of(edge, strip) == :across_link
 }
 
 // Compares the edge with the link at both ends of the part of the edge that's in the strip.

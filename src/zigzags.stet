@@ -47,10 +47,10 @@ spec fn Zigzag.next_line(self) -> Int { @first_strip + @points.size / 2 }
 // between `a` and `b`.
 spec fn Zigzag.could_reach(self, a: ExactPoint, b: ExactPoint, strips: [Strip]) -> Bool {
   if @points.size < 2 or @next_line() >= strips.size { return false }
-  strip = strips[@next_line() - 1]
+  (strip, above) = (strips[@next_line() - 1], strips[@next_line()])
   (start, pen) = (@points[@points.size - 2], @points[@points.size - 1])
   is_parallel = spot_at(start).is_before(spot_at(pen), strip.hatch)
-    == spot_at(a).is_before(spot_at(b), strip.hatch)
+    == spot_at(a).is_before(spot_at(b), above.hatch)
   Link { from: pen, to: if is_parallel { b } else { a } }.is_safe(strip)
 }
 
@@ -86,6 +86,8 @@ pub fn fill(strips: [Strip]) -> List<Zigzag> {
     }
 
     invariant is_accounted_for(strokes, zigzags, waiting)
+    invariant has_no_needless_lift(zigzags, strips)
+    invariant every zigzag in zigzags { zigzag.is_stuck(waiting, strips) }
 
     while not waiting[line].is_empty() {
       invariant are_carried(waiting, strips)
@@ -95,14 +97,19 @@ pub fn fill(strips: [Strip]) -> List<Zigzag> {
       }
 
       invariant is_accounted_for(strokes, zigzags, waiting)
+      invariant has_no_needless_lift(zigzags, strips)
+      invariant every zigzag in zigzags { zigzag.is_stuck(waiting, strips) }
 
       // The first heading decides on which side each later link falls, so both are tried.
       forward = follow(strips, waiting, line, :forward)
       backward = follow(strips, waiting, line, :backward)
       route = if backward.picks.size > forward.picks.size { backward } else { forward }
       proof route_keeps_to_lines(route, waiting, strips)
+      proof route_adds_no_needless_lift(zigzags, route, waiting, strips)
+      spec before = waiting
       cross_off(edit waiting, route)
       zigzags.push(route.zigzag)
+      proof fewer_strokes_keep_them_stuck(zigzags, before, waiting, strips)
     }
   }
 
@@ -159,6 +166,8 @@ fn follow(
   require first_strip < strips.size,
     waiting.size == strips.size,
     not waiting[first_strip].is_empty()
+  proved require are_carried(waiting, strips)
+  claim result.zigzag.is_stuck(waiting, strips)
   claim has_safe_links(result.zigzag, strips)
   claim result.zigzag.first_strip == first_strip and result.draws_its_picks(waiting)
 
@@ -169,6 +178,8 @@ fn follow(
     invariant points.size == 2 * (line - first_strip)
       and points[points.size - 1] == end_of(stroke, heading).point
     invariant Route { zigzag: Zigzag { first_strip, points }, picks }.draws_its_picks(waiting)
+    invariant points[points.size - 2] == start_of(stroke, heading).point
+      and strips[line - 1].carries(stroke)
 
     pen = end_of(stroke, heading)
     heading = reversed(heading)
@@ -182,21 +193,58 @@ fn follow(
   Route { zigzag: Zigzag { first_strip, points }, picks }
 }
 
-// Returns the index of a stroke on the strip's upper line that the pen can reach without lifting.
-// It tries the strokes that start nearest to the pen on either side, the nearer one first.
+fn link_to(stroke: Stroke, heading: Heading, pen: Place) -> Link {
+  Link { from: pen.point, to: start_of(stroke, heading).point }
+}
+
+// Returns the index of the nearest stroke on the strip's upper line that the pen can reach without
+// lifting.
 fn next_stroke(strip: Strip, pen: Place, strokes: [Stroke], heading: Heading) -> Size? {
-  claim if result is some(index) {
-    index < strokes.size
-      and Link { from: pen.point, to: start_of(strokes[index], heading).point }.is_safe(strip)
+  claim match result {
+    some(index) => index < strokes.size and link_to(strokes[index], heading, pen).is_safe(strip)
+    none => every stroke in strokes { not link_to(stroke, heading, pen).is_safe(strip) }
   }
 
+  // The nearest stroke is usually the answer, and trying it first saves a pass over the edges.
   after = strokes.partition_point(stroke => start_of(stroke, heading).position < pen.position)
-  var neighbors = [after - 1, after].filter(index => 0 <= index < strokes.size)
-  neighbors.sort_by(index => (start_of(strokes[index], heading).position - pen.position).abs())
-  for index in neighbors {
-    link = Link { from: pen.point, to: start_of(strokes[index], heading).point }
-    if link.is_safe(strip) { return index }
+  neighbors = [after - 1, after].filter(index => 0 <= index < strokes.size)
+  nearest = neighbors.min_by(index => distance_to(strokes[index], heading, pen)) else return none
+  if link_to(strokes[nearest], heading, pen).is_safe(strip) { return nearest }
+
+  (first, end) = within_sight(strip, pen, strokes, heading)
+  var others = List.filled_by(end - first, offset => first + offset)
+  prove every index in first..end { others[index - first] == index }
+  others.retain(index => index != nearest)
+  others.sort_by(index => distance_to(strokes[index], heading, pen))
+  prove every index in first..end { index == nearest or others.has(index) }
+  for done, index in others {
+    invariant every tried in others[..done] {
+      not link_to(strokes[tried], heading, pen).is_safe(strip)
+    }
+
+    if link_to(strokes[index], heading, pen).is_safe(strip) { return index }
   }
 
   none
+}
+
+fn distance_to(stroke: Stroke, heading: Heading, pen: Place) -> i128 {
+  (start_of(stroke, heading).position - pen.position).abs()
+}
+
+// Returns the range of strokes that's left when those behind an edge are dropped from both ends.
+// That's usually a few, where checking the link to each of a line's strokes would take too long.
+fn within_sight(strip: Strip, pen: Place, strokes: [Stroke], heading: Heading) -> (Size, Size) {
+  claim result.0 <= result.1 <= strokes.size
+  claim every index, stroke in strokes {
+    result.0 <= index < result.1 or not link_to(stroke, heading, pen).is_safe(strip)
+  }
+
+  var first = 0, end = strokes.size
+  for edge in strip.edges {
+    while first < end and link_to(strokes[first], heading, pen).crosses(edge, strip) { first += 1 }
+    while first < end and link_to(strokes[end - 1], heading, pen).crosses(edge, strip) { end -= 1 }
+  }
+
+  (first, end)
 }

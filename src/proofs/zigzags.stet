@@ -180,3 +180,39 @@ proof fn safe_links_make_zigzag(region: Region, strips: [Strip], zigzag: Zigzag)
     prove link.spans(strip)
   }
 }
+
+// The zigzag can't go on to any stroke that's waiting, whichever way around that's written.
+spec fn Zigzag.is_stuck(self, waiting: [List<Stroke>], strips: [Strip]) -> Bool {
+  @next_line() >= waiting.size or every stroke in waiting[@next_line()] {
+    not @could_reach(stroke.from.point, stroke.to.point, strips)
+      and not @could_reach(stroke.to.point, stroke.from.point, strips)
+  }
+}
+
+proof fn route_adds_no_needless_lift(
+  zigzags: [Zigzag],
+  route: Route,
+  waiting: [List<Stroke>],
+  strips: [Strip],
+) {
+  require has_no_needless_lift(zigzags, strips), route.draws_its_picks(waiting)
+  require every zigzag in zigzags { zigzag.is_stuck(waiting, strips) }
+  claim has_no_needless_lift(zigzags + [route.zigzag], strips)
+
+  prove every zigzag in zigzags { not zigzag.could_join(route.zigzag, strips) }
+}
+
+proof fn fewer_strokes_keep_them_stuck(
+  zigzags: [Zigzag],
+  before: [List<Stroke>],
+  after: [List<Stroke>],
+  strips: [Strip],
+) {
+  require after.size == before.size
+  require every line, strokes in after {
+    every stroke in strokes { before[line].has(stroke) }
+  }
+
+  require every zigzag in zigzags { zigzag.is_stuck(before, strips) }
+  claim every zigzag in zigzags { zigzag.is_stuck(after, strips) }
+}
