@@ -34,3 +34,21 @@ total=$(tail -n 1 report | tr -cd 0-9)
 expect_equal "runs in the exact paths" "$(cat tiles/pen-*.txt | grep -c .)" "$total"
 expect_equal "runs in the pens' SVGs" "$(cat tiles/pen-*.svg | grep -c '<polyline')" "$total"
 expect_equal "runs in the preview" "$(grep -c '<polyline' tiles/preview.svg)" "$total"
+
+# Ten thousand large circles on an A4 sheet, of which only a few hundred show.
+awk 'function below(limit) { seed = seed * 16807 % 2147483647; return seed % limit }
+BEGIN {
+  seed = 1
+  print "{\"pens\": [{\"name\": \"ink\"}], \"shapes\": ["
+  for (shape = 0; shape < 10000; shape++) {
+    x = below(297); y = below(210); radius = 20 + below(40)
+    printf "%s{\"pen\": \"ink\", \"spacing\": 0.8, \"direction\": [2, 1], \"points\": [", shape ? "," : ""
+    for (corner = 0; corner < 32; corner++) {
+      angle = corner * atan2(0, -1) / 16
+      printf "%s[%.2f, %.2f]", corner ? ", " : "", x + radius * cos(angle), y + radius * sin(angle)
+    }
+    print "]}"
+  }
+  print "]}"
+}' > pile.json
+timeout 45 "$PROGRAM" pile.json pile > report || { echo "the pile failed, or took over 45 s"; exit 1; }
