@@ -1,7 +1,8 @@
+import tasks
 import ./drawing { Shape }
 import ./geometry { Point }
 import ./model
-import ./scenes { Scale, random_scene, rectangle }
+import ./scenes { Scale, random_pile, random_scene, rectangle }
 
 // Gives each polygon a pen of its own.
 fn paths_of(polygons: [Polygon], hatch: Hatch) -> List<PenPath> {
@@ -65,4 +66,15 @@ test "lines meet exactly on the edge that two shapes share" (seed: u64, scale: S
   lines_crossed = levels.count(level => min(level_a, level_b) < level < max(level_a, level_b))
   expect first.size == lines_crossed and second.size == lines_crossed
   for i, end in first { expect end.compare(second[i]) == 0 }
+}
+
+test "a deep pile is filled without clipping each hidden shape against all the rest" {
+  set_time_limit(120s)
+  pile = random_pile(u64(each(0..3)), 2000)
+  paths = tasks.isolated(
+    limits: tasks.Limits { cpu: :total(30s) },
+    () => paths_of(pile.polygons, pile.hatch),
+  )
+
+  expect paths.size == 2000 and paths.count(path => path.lifts() > 0) < 1000
 }

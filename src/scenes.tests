@@ -52,3 +52,17 @@ pub fn random_scene(seed: u64, scale: Scale) -> Scene {
 
   Scene { polygons, hatch: random_hatch(edit rng, scale) }
 }
+
+// Polygons that are scattered over a page not much wider than they are, so most are hidden.
+pub fn random_pile(seed: u64, size: Size) -> Scene {
+  var rng = random.new(seed), polygons = List<Polygon>()
+  for _ in 0..size {
+    (x, y) = (rng.below(40), rng.below(40))
+    var corners = List<(Int, Int)>()
+    for _ in 0..3 + rng.below(4) { corners.push((x + rng.below(60), y + rng.below(60))) }
+    [a, b, ..] = corners else panic("there are at least three corners")
+    polygons.push(if rng.below(3) == 0 { rectangle(a.0, a.1, b.0, b.1) } else { polygon(corners) })
+  }
+
+  Scene { polygons, hatch: random_hatch(edit rng, :small_grid) }
+}
