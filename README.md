@@ -45,7 +45,12 @@ The first shape is in front. Lengths are in millimeters with up to three decimal
 - `spacing` is the distance between lines, measured at right angles to them, from 0.001 to 1,000.
 - A pen's `name` is made of a-z, 0-9, `-` and `_`. Its `color` (black) and `width` (0.3) are optional, and only change how the SVG files look.
 
-Ten thousand overlapping circles on a square meter take about 4 seconds. Time grows with the square of the number of strokes on one line: a background that's cut into a million strokes by 500 stripes takes about 30 seconds.
+Ten thousand overlapping circles take 3 to 10 seconds, whether they're spread over a square meter or piled on an A4 sheet. Time grows with the square of three things, and each of these examples takes a minute or two:
+- The strokes on one line: a background that's cut into a million strokes by 500 stripes.
+- The overlapping shapes that all show: 800 nested discs, each half a millimeter larger than the last.
+- The shapes in the drawing: a mosaic of 250,000 squares.
+
+Memory grows with the number of strokes, which nothing limits. Twenty million take 7 GB.
 
 ## What's proved and what's tested
 
@@ -68,4 +73,5 @@ Only tested:
 - The way from JSON to the files. Random drawings of up to ten shapes with up to twelve corners, mixed hatches and shared pens go through the whole command, both on a tiny grid full of ties and across the whole page. The exact paths are read back and compared with the model, and the SVGs and the preview with those paths.
 - The number of lifts, which is compared with the runs in those files.
 - That lines still meet in both kinds of file, digit for digit, when a triangle is cut into as many as 21 tiles.
+- That a deep pile is quick. A shape that's hidden by a few of those in front is skipped, and it's proved that this loses no ink.
 - By examples: refusing a mistaken drawing, the SVG's frame and styles, which files are replaced, and the exit codes.

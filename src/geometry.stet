@@ -58,6 +58,13 @@ pub fn Bounds.overlaps(self, other: Bounds) -> Bool {
   @left < other.right and other.left < @right and @bottom < other.top and other.bottom < @top
 }
 
+// The area that two overlapping bounds have in common.
+pub fn Bounds.shared_area(self, other: Bounds) -> Int {
+  width = min(@right, other.right) - max(@left, other.left)
+  height = min(@top, other.top) - max(@bottom, other.bottom)
+  width * height
+}
+
 // The last corner is joined to the first. The outline may cross itself, and a point is inside if a
 // ray from it crosses the outline an odd number of times.
 pub type Polygon { pub readonly corners: List<Point>, pub readonly bounds: Bounds }

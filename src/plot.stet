@@ -2,6 +2,7 @@
 import ./drawing { Drawing, Pen }
 import ./geometry { ExactPoint, Polygon }
 import ./hatch { Hatch }
+import ./piles
 import ./strips
 import ./visibility { Region }
 import ./zigzags
@@ -59,8 +60,11 @@ fn fill_shape(polygons: [Polygon], shape: Size, hatch: Hatch) -> List<Run> {
   require shape < polygons.size
   claim Region { polygons, shape, hatch }.is_filled_by(result)
 
+  fronts = strips.fronts_of(polygons, shape)
+  if piles.is_buried(fronts, polygons, shape, hatch) { return [] }
+
   // This moves the points, where `map` would copy them.
-  found = zigzags.fill(strips.of_shape(polygons, shape, hatch))
+  found = zigzags.fill(strips.behind(fronts, polygons, shape, hatch))
   var runs = List<Run>()
   for zigzag in take found { runs.push(zigzag.points) }
 

@@ -68,9 +68,50 @@ pub spec fn cover(strips: [Strip], region: Region) -> Bool {
     }
 }
 
+// `fronts` lists, in order, the shapes in front of `shape` whose bounds overlap its own.
+pub spec fn are_fronts(fronts: [Size], polygons: [Polygon], shape: Size) -> Bool {
+  shape < polygons.size
+    and (every i in 0..fronts.size {
+      every j in 0..i { fronts[j] < fronts[i] }
+    })
+    and every other: Size {
+      fronts.has(other)
+        == (other < shape and polygons[other].bounds.overlaps(polygons[shape].bounds))
+    }
+}
+
+pub fn fronts_of(polygons: [Polygon], shape: Size) -> List<Size> {
+  require shape < polygons.size
+  claim are_fronts(result, polygons, shape)
+
+  bounds = polygons[shape].bounds
+  var fronts = List<Size>()
+  for front in 0..shape {
+    invariant every i in 0..fronts.size {
+      every j in 0..i { fronts[j] < fronts[i] }
+    }
+
+    invariant every other: Size {
+      fronts.has(other) == (other < front and polygons[other].bounds.overlaps(bounds))
+    }
+
+    if polygons[front].bounds.overlaps(bounds) { fronts.push(front) }
+  }
+
+  fronts
+}
+
 // Returns the strips of `polygons[shape]`, from the lowest level up. Earlier polygons are in front.
 pub fn of_shape(polygons: [Polygon], shape: Size, hatch: Hatch) -> List<Strip> {
   require shape < polygons.size
+  claim cover(result, Region { polygons, shape, hatch })
+
+  behind(fronts_of(polygons, shape), polygons, shape, hatch)
+}
+
+// The same, for a caller that has already found the shapes in front.
+pub fn behind(fronts: [Size], polygons: [Polygon], shape: Size, hatch: Hatch) -> List<Strip> {
+  proved require are_fronts(fronts, polygons, shape)
   claim cover(result, Region { polygons, shape, hatch })
 
   spec region = Region { polygons, shape, hatch }
@@ -83,16 +124,14 @@ pub fn of_shape(polygons: [Polygon], shape: Size, hatch: Hatch) -> List<Strip> {
 
   var edges = edges_of(polygon, shape, hatch)
   proof outline_has_one_shape(polygon, shape, hatch)
-  for front in 0..shape {
+  for done, front in fronts {
     invariant every other: Size {
       edges.filter(edge => edge.shape == other)
-        == if other < front or other == shape { edges_near(region, other) } else { [] }
+        == if fronts[..done].has(other) or other == shape { edges_near(region, other) } else { [] }
     }
 
     proof outline_has_one_shape(polygons[front], front, hatch)
-    if polygons[front].bounds.overlaps(polygon.bounds) {
-      edges.append(edges_of(polygons[front], front, hatch))
-    }
+    edges.append(edges_of(polygons[front], front, hatch))
   }
 
   var strips = List.filled_by(end_line - first_line, index => {

@@ -1,0 +1,50 @@
+// In a deep pile, most shapes are hidden by a few of the many in front of them. Finding that out
+// saves clipping each one against all the rest.
+import ./geometry { Polygon }
+import ./hatch { Hatch }
+import ./strips
+import ./visibility { Region, Spot }
+
+// Each try takes this many times as many shapes as the last, and the largest takes no more than one
+// in this many. So all the tries together take at most a third of the shapes.
+const growth = 4
+
+pub spec fn has_no_ink(region: Region) -> Bool {
+  every spot: Spot {
+    not (spot.is_on_a_line(region.hatch) and region.shows(spot, :after))
+  }
+}
+
+// Whether a small share of `fronts` is enough to hide all the lines of `polygons[shape]`.
+pub fn is_buried(fronts: [Size], polygons: [Polygon], shape: Size, hatch: Hatch) -> Bool {
+  proved require shape < polygons.size and every front in fronts { front < shape }
+  claim if result { has_no_ink(Region { polygons, shape, hatch }) }
+
+  // Any of them would give a right answer, but those that overlap it most are likeliest to hide it.
+  bounds = polygons[shape].bounds
+  var by_overlap = fronts.map(front => (-polygons[front].bounds.shared_area(bounds), front))
+  by_overlap.sort_by_int(((rank, _)) => rank)
+  likeliest = by_overlap.map(((_, front)) => front)
+  var count = 1
+  while count <= likeliest.size / growth {
+    invariant count >= 1
+
+    if is_hidden_by(likeliest[..count], polygons, shape, hatch) { return true }
+    count *= growth
+  }
+
+  false
+}
+
+fn is_hidden_by(fronts: [Size], polygons: [Polygon], shape: Size, hatch: Hatch) -> Bool {
+  proved require shape < polygons.size and every front in fronts { front < shape }
+  claim if result { has_no_ink(Region { polygons, shape, hatch }) }
+
+  var few = fronts.map(front => polygons[front])
+  few.push(polygons[shape])
+  for strip in strips.of_shape(few, fronts.size, hatch) {
+    if not strip.strokes().is_empty() { return false }
+  }
+
+  true
+}
