@@ -36,7 +36,6 @@ pub fn Link.is_safe(self, strip: Strip) -> Bool {
   top = strip.level + strip.hatch.pitch
   var orders = List<Order>(), levels: List<Int> = [strip.level]
   for done, edge in strip.edges {
-    invariant levels.has(strip.level)
     invariant every each in strip.edges[..done] {
       @order_of(each, strip) != :across_link and every corner in [each.low, each.high] {
         if @is_touched_by(corner, strip) { levels.has(level_of(corner, strip.hatch)) }

@@ -27,8 +27,6 @@ pub fn is_buried(fronts: [Size], polygons: [Polygon], shape: Size, hatch: Hatch)
   likeliest = by_overlap.map(((_, front)) => front)
   var count = 1
   while count <= likeliest.size / growth {
-    invariant count >= 1
-
     if is_hidden_by(likeliest[..count], polygons, shape, hatch) { return true }
     count *= growth
   }

@@ -26,9 +26,6 @@ pub proof fn ink_stays_where_it_shows(
   require 0 <= shape <= region.shape, not spot.is_on_outline(region.polygons[shape])
   claim spot.is_inside(region.polygons[shape], ray, side) == (shape == region.shape)
 
-  prove times_drawn(run, spot, region.hatch)
-    <= runs.sum(each => times_drawn(each, spot, region.hatch))
-
   // The shape shows beside the ink, by a ray along its own hatch. Any other ray then agrees.
   prove region.shows(spot, :before) or region.shows(spot, :after)
 

@@ -87,10 +87,6 @@ pub fn fronts_of(polygons: [Polygon], shape: Size) -> List<Size> {
   bounds = polygons[shape].bounds
   var fronts = List<Size>()
   for front in 0..shape {
-    invariant every i in 0..fronts.size {
-      every j in 0..i { fronts[j] < fronts[i] }
-    }
-
     invariant every other: Size {
       fronts.has(other) == (other < front and polygons[other].bounds.overlaps(bounds))
     }

@@ -216,7 +216,6 @@ fn next_stroke(strip: Strip, pen: Place, strokes: [Stroke], heading: Heading) ->
   prove every index in first..end { others[index - first] == index }
   others.retain(index => index != nearest)
   others.sort_by(index => distance_to(strokes[index], heading, pen))
-  prove every index in first..end { index == nearest or others.has(index) }
   for done, index in others {
     invariant every tried in others[..done] {
       not link_to(strokes[tried], heading, pen).is_safe(strip)

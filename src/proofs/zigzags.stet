@@ -198,8 +198,6 @@ proof fn route_adds_no_needless_lift(
   require has_no_needless_lift(zigzags, strips), route.draws_its_picks(waiting)
   require every zigzag in zigzags { zigzag.is_stuck(waiting, strips) }
   claim has_no_needless_lift(zigzags + [route.zigzag], strips)
-
-  prove every zigzag in zigzags { not zigzag.could_join(route.zigzag, strips) }
 }
 
 proof fn fewer_strokes_keep_them_stuck(
