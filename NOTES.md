@@ -4,6 +4,9 @@
 - **Does ink have a width?** I took ink to be the line that the pen's center follows. It may touch or run along the outline of a shape in front, so a wide pen overlaps that shape by half its width. Holding the pen back would stop adjoining lines from meeting.
 - **How exact can a file be?** A line may end at 10/3 mm, which no decimal can hold. So each pen's path is written twice: in exact fractions, where the rules below hold exactly, and as an SVG for plotter software, rounded to a millionth of a millimeter.
 - **How large is a drawing?** The spec gives no units or ranges, and exact arithmetic in 128 bits needs some. I chose millimeters with three decimals, coordinates within 10 m of the origin, spacings up to 1 m and directions up to 1,000 each way. Anything else is refused, and never rounded.
+- **May a link bend, or cross an edge that hides nothing?** Today it's one straight line that crosses no edge. So the pen lifts beside a round shape in front: a square behind an 80 mm disc takes 80 lifts at a spacing of 1 mm. It also lifts at the retraced bridge to a hole, and at a shape with no area. Links that followed the outline would save most of those lifts.
+- **Should a run clear out the last one's files?** Today a pen that's renamed or dropped leaves its old files, and a run that fails or is killed can leave some pens old and some new. Plotting such a folder could put ink inside a shape in front. The cure is to delete files that the artist may want, or to refuse a folder that isn't empty.
+- **Should a huge plot be refused?** Nothing limits the number of strokes, so a mistyped spacing can use up the memory. A limit would also refuse some real drawings.
 
 ## Rules that must always hold
 1. No ink is drawn inside a shape that lies in front, or outside the shape that's being filled.

@@ -60,17 +60,17 @@ Proved for every drawing:
 - A pen's strokes go once over each part of a hatch line where one of its shapes shows, and over nothing else. A shape shows where it's inside its own outline and inside none in front.
 - A link goes from one line to the next in the same shape, and all along it that shape shows on at least one side. The claim leaves out finitely many single points of a link, where a corner may touch it.
 - So no ink is inside a shape in front, or outside its own shape. It may be on an outline.
-- The pen is lifted only when the link check refuses every undrawn stroke on the shape's next line.
+- When a shape's strokes are joined, a zigzag ends only where the link check refuses every undrawn stroke on the next line.
 - Parallel directions with the same spacing give the same lines, and two shapes with the same lines draw them as if they were one shape, with no gap or overlap where they adjoin.
 - The lines have the direction that was asked for, and their spacing is within half a micrometer.
 - A coordinate in the exact path keeps its value, and one in an SVG is within half a millionth of a millimeter. Turning those numbers into text is only tested.
 - Apart from counting things in memory, no arithmetic in this project's code overflows, and no index is out of range. It isn't proved that a run ends, or that it fits in memory.
 
-src/visibility.stet defines these words, without using the code that they judge. The main claim is on `pen_paths` in src/plot.stet, and src/rules.stet has what follows from it. The longer proofs are in src/proofs/.
+src/visibility.stet defines these words, without using the code that they judge. The main claim is on `pen_paths` in src/plot.stet, and src/rules.stet has what follows from it. The claim about where a zigzag ends is on `fill` in src/zigzags.stet. The longer proofs are in src/proofs/.
 
 Only tested:
-- That the link check accepts every safe link, and that a stroke isn't drawn in pieces. On random stacks of polygons, the strokes and the link check agree exactly with a slow, separate model, in which a link also crosses no edge. Examples cover which stroke the pen goes to next.
-- The way from JSON to the files. Random drawings of up to ten shapes with up to twelve corners, mixed hatches and shared pens go through the whole command, both on a tiny grid full of ties and across the whole page. The exact paths are read back and compared with the model, and the SVGs and the preview with those paths.
+- That the link check accepts every safe link, that a link joins the same ends of its strokes, and that no stroke or zigzag reaches the pen in pieces. On random stacks of polygons, the strokes and the link check agree exactly with a slow, separate model, in which a link also crosses no edge. Examples cover which stroke the pen goes to next.
+- The way from JSON to the files. Random drawings of up to ten shapes with up to twelve corners, mixed hatches and shared pens go through the whole command, both on a tiny grid full of ties and across the whole page. The exact paths are read back and compared with the model, which also looks for a needless lift. The SVGs and the preview are compared with those paths.
 - The number of lifts, which is compared with the runs in those files.
 - That lines still meet in both kinds of file, digit for digit, when a triangle is cut into as many as 21 tiles.
 - That a deep pile is quick. A shape that's hidden by a few of those in front is skipped, and it's proved that this loses no ink.
