@@ -1,10 +1,6 @@
 # Notes
 
 ## Open questions about the spec
-- **Does ink have a width?** I took ink to be the line that the pen's center follows. It may touch or run along the outline of a shape in front, so a wide pen overlaps that shape by half its width. Holding the pen back would stop adjoining lines from meeting.
-- **How exact can a file be?** A line may end at 10/3 mm, which no decimal can hold. So each pen's path is written twice: in exact fractions, where the rules below hold exactly, and as an SVG for plotter software, rounded to a millionth of a millimeter.
-- **How large is a drawing?** The spec gives no units or ranges, and exact arithmetic in 128 bits needs some. I chose millimeters with three decimals, coordinates within 10 m of the origin, spacings up to 1 m and directions up to 1,000 each way. Anything else is refused, and never rounded.
-- **May a link bend, or cross an edge that hides nothing?** Today it's one straight line that crosses no edge. So the pen lifts beside a round shape in front: a square behind an 80 mm disc takes 80 lifts at a spacing of 1 mm. It also lifts at the retraced bridge to a hole, and at a shape with no area. Links that followed the outline would save most of those lifts.
 - **Should a run clear out the last one's files?** Today a pen that's renamed or dropped leaves its old files, and a run that fails or is killed can leave some pens old and some new. Plotting such a folder could put ink inside a shape in front. The cure is to delete files that the artist may want, or to refuse a folder that isn't empty.
 - **Should a huge plot be refused?** Nothing limits the number of strokes, so a mistyped spacing can use up the memory. A limit would also refuse some real drawings.
 
@@ -17,12 +13,15 @@
 6. The pen isn't lifted while it has a safe link to an undrawn stroke on the next line.
 
 ## Other rules that a user would notice
+- Ink is the line that the pen's center follows. It may touch or run along the outline of a shape in front, so a wide pen overlaps that shape by half its width.
+- The rules above hold exactly in the text paths. The SVGs are rounded.
+- A number that's outside README.md's ranges, or has more than three decimals, is refused and never rounded.
 - Hatch lines are counted from the origin, so one of them always passes through (0, 0). A shape that fits between two lines gets no ink, but still hides what's behind it.
 - Parallel directions, such as [2, 1], [4, 2] and [-2, -1], are the same hatch setting.
 - A slanted hatch's spacing is adjusted by up to half a micrometer, so that its lines have exact coordinates.
 - A hatch line that runs exactly along an edge belongs to the shape above it, or to the one on its left if it's vertical. So shapes that share the edge draw it once.
 - An outline may cross or retrace itself. Inside is decided by the even-odd rule, so the middle of a five-pointed star is a hole that shows what's behind.
-- A link is one straight line from the end of a stroke to the same end of a stroke on the next line, in the same shape. It may run along an edge or touch one, but never crosses an edge of its own shape or of one in front.
+- A link is one straight line from the end of a stroke to the same end of a stroke on the next line, in the same shape. It may run along an edge or touch one, but never crosses an edge of its own shape or of one in front. So the pen lifts beside a round shape in front, at the retraced bridge to a hole, and at a shape with no area.
 - Joining is greedy: the pen goes to the nearest undrawn stroke that it can safely reach, however far along the next line that is. The number of lifts isn't always the least possible, and travel with the pen up isn't shortened.
 - The lift at the end of a pen's last stroke is counted.
 - Outlines aren't drawn. An SVG's frame is the bounds of all the shapes, with a 5 mm margin.
