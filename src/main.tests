@@ -73,15 +73,32 @@ test "the frame is around all of the shapes, and a pen has its own width" with s
   })
 }
 
-test "a second run replaces its own files, and leaves an unlisted pen's alone" with scenarios {
+test "a second run replaces its own files" with scenarios {
   with_tool(() => {
     expect run_command("in.json out").exit_code == 0
-    (blue_path, blue_svg) = (output("pen-blue.txt"), output("pen-blue.svg"))
-    write_file("in.json", `{"pens": [{"name": "red"}], "shapes": []}`)
+    write_file("in.json", `{"pens": [{"name": "red"}, {"name": "blue"}], "shapes": []}`)
     expect run_command("in.json out").exit_code == 0
     expect output("pen-red.txt") == ""
     expect not output(each("pen-red.svg", "preview.svg")).contains("polyline")
+  })
+}
+
+test "a run that would leave a renamed pen's files is refused, and leaves them alone"
+    with scenarios {
+  with_tool(() => {
+    expect run_command("in.json out").exit_code == 0
+    (blue_path, blue_svg) = (output("pen-blue.txt"), output("pen-blue.svg"))
+    write_file("in.json", sample.replace("blue", "navy"))
+    expect run_command("in.json out") == CommandResult {
+      exit_code: 2,
+      stderr: """
+        hatch: these files are for pens that the drawing doesn't list, so remove them or choose another folder: pen-blue.svg, pen-blue.txt
+
+        """,
+    }
+
     expect output("pen-blue.txt") == blue_path and output("pen-blue.svg") == blue_svg
+    expect read_file("out/pen-navy.txt") is none
   })
 }
 
