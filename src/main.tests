@@ -1,4 +1,5 @@
 // These tests run the real main on a simulated machine.
+import random
 import server/scenarios { CommandResult, read_file, run_command, start_command, write_file }
 import ./model { Spot }
 import ./readback { TextRun }
@@ -292,5 +293,61 @@ test "the lines of a shape's tiles meet, digit for digit, and make the shape's o
       == loose_ends(whole, "txt", readback.exact_runs)
     expect loose_ends(tiled, "svg", readback.svg_runs)
       == loose_ends(whole, "svg", readback.svg_runs)
+  })
+}
+
+type Files = Map<Text, Text>
+
+// Returns all that's in a folder or below it, including hidden files.
+fn files_in(folder: Str) -> Files {
+  scenarios.main_host().edit_disk(disk => {
+    var files = Files()
+    for path, contents in disk.files {
+      if path.strip_prefix("{folder}/") is some(name) { files[name] = contents.utf8_lossy() }
+    }
+
+    files
+  })
+}
+
+// A drawing with a square for each pen. Two of different sizes have no file in common.
+fn squares(pens: [Text], size: Int) -> Text {
+  shapes = List.filled_by(pens.size, index => {
+    (left, right) = (index * size, (index + 1) * size)
+    """
+      \{"pen": "{pens[index]}", "spacing": 1, "direction": [1, 0],
+       "points": [[{left}, 0], [{right}, 0], [{right}, {size}], [{left}, {size}]]}
+      """
+  })
+
+  entries = pens.map(name => "\{\"name\": \"{name}\"}")
+  "\{\"pens\": [{entries.join(", ")}], \"shapes\": [{shapes.join(",\n")}]}"
+}
+
+// Makes a drawing the contents of in.json, and returns its plot in a folder.
+fn plot_into(folder: Str, source: Str) -> Files {
+  write_file("in.json", source)
+  expect run_command("in.json {folder}").exit_code == 0
+  files_in(folder)
+}
+
+test "a run leaves just its own plot, or else changes nothing and names what's in the way" (
+  seed: u64,
+) with scenarios {
+  var rng = random.new(seed)
+  names: List<Text> = ["a", "a-1", "pen-a", "_", "svg"]
+  with_tool(() => {
+    for size in 1..=3 {
+      before = files_in("out")
+      wanted = plot_into("fresh-{size}", squares(names.filter(_ => rng.below(4) > 0), size))
+      in_the_way = before.keys().filter(name => not wanted.has(name)).sorted()
+      outcome = run_command("in.json out")
+      if in_the_way.is_empty() {
+        expect outcome.exit_code == 0 and files_in("out") == wanted
+      } else {
+        expect outcome.exit_code == 2 and outcome.stdout == "" and files_in("out") == before
+        expect outcome.stderr.ends_with(": {in_the_way.join(", ")}\n")
+      }
+    }
   })
 }
