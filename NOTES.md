@@ -1,7 +1,6 @@
 # Notes
 
 ## Open questions about the spec
-- **Should a run clear out the last one's files?** Today a pen that's renamed or dropped leaves its old files, and a run that fails or is killed can leave some pens old and some new. Plotting such a folder could put ink inside a shape in front. The cure is to delete files that the artist may want, or to refuse a folder that isn't empty.
 - **Should a huge plot be refused?** Nothing limits the number of strokes, so a mistyped spacing can use up the memory. A limit would also refuse some real drawings.
 
 ## Rules that must always hold
@@ -11,6 +10,7 @@
 4. Every visible piece of every hatch line is drawn, once, with its shape's pen.
 5. The number of pen lifts that I'm told is the number that the plotter will make.
 6. The pen isn't lifted while it has a safe link to an undrawn stroke on the next line.
+7. A refused run changes nothing and prints nothing on standard output. No run changes a file of mine that isn't one of its outputs.
 
 ## Other rules that a user would notice
 - Ink is the line that the pen's center follows. It may touch or run along the outline of a shape in front, so a wide pen overlaps that shape by half its width.
@@ -26,4 +26,5 @@
 - The lift at the end of a pen's last stroke is counted.
 - Outlines aren't drawn. An SVG's frame is the bounds of all the shapes, with a 5 mm margin.
 - A drawing with any mistake, including an unknown field or pen, writes nothing. The drawing's own file is never overwritten.
-- Every listed pen gets its files, even if it draws nothing. Each file is replaced whole, and others in the folder are left alone, including those of a pen that's no longer listed.
+- Every listed pen gets its files, even if it draws nothing. Each file is replaced whole.
+- A leftover is told by its name, so a link or a folder can be one. Mistakes in the drawing are reported before leftovers.

@@ -24,7 +24,9 @@ and writes these files into the folder:
 | `pen-NAME.svg` | One pen's path at its true size, for plotter software. Every pen's file has the same frame, so they line up. Points are rounded to a millionth of a millimeter. |
 | `pen-NAME.txt` | The same path with nothing rounded, as in `0,0 2,0 4/3,1`. The pen draws each line of the file without lifting. |
 
-It exits with 1 for a mistake in the drawing, with 2 for a wrong command line or a file that it can't read, and with 3 if it couldn't write all of the output.
+If the folder has a `pen-NAME.svg` or `pen-NAME.txt` for a pen that the drawing doesn't list, the run is refused and names those leftovers. Remove them, or choose another folder. The drawing's own file is never a leftover, and other files are left alone.
+
+It exits with 1 for a mistake in the drawing, with 2 for a wrong command line, a file that it can't read or a leftover, and with 3 if it couldn't write all of the output.
 
 ## A drawing
 

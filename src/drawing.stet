@@ -12,9 +12,11 @@ type Length = Millimeters where 0.001 <= it <= 1000
 // A pen's name goes into file names, so it can't hold a slash or differ from another only by case.
 const name_characters = ascii_set("abcdefghijklmnopqrstuvwxyz0123456789-_")
 
-type PenName = Text
-  where not it.is_empty() and it.bytes.all(byte => name_characters.has(byte)),
-    "must be made of a-z, 0-9, - and _"
+pub fn is_spelled_like_a_name(text: Str) -> Bool {
+  not text.is_empty() and text.bytes.all(byte => name_characters.has(byte))
+}
+
+type PenName = Text where is_spelled_like_a_name(it), "must be made of a-z, 0-9, - and _"
 
 type Color = Text where is_color(it), "must be a color such as #1d3557"
 

@@ -9,6 +9,7 @@ import system
 import ./drawing { Drawing }
 import ./exact_text
 import ./plot { PenPath }
+import ./plot_folder { OutputFile }
 import ./svg
 
 // Fills stacked polygons with pen strokes for a plotter.
@@ -21,8 +22,6 @@ Options is cli.Cli { drawing as "DRAWING", folder as "FOLDER" }
 
 // The ways that a run can fail. Each one holds the message for the user.
 type Failure = invalid_drawing(Text) | cannot_start(Text) | write_failed(Text)
-
-data OutputFile { name: Text, contents: Text }
 
 fn read_drawing(path: Path) -> Drawing {
   source = io.read(path) catch e { fail Failure.cannot_start("{e}") }
@@ -53,6 +52,14 @@ fn lift_report(paths: [PenPath]) -> Text {
 
 fn save_files(files: [OutputFile], folder: Path, input: Path) {
   io.make_folders(folder)
+  leftovers = plot_folder.leftovers(folder, files, input)
+  if not leftovers.is_empty() {
+    fail Failure.cannot_start(
+      "these files are for pens that the drawing doesn't list, "
+        + "so remove them or choose another folder: {leftovers.join(", ")}"
+    )
+  }
+
   for file in files {
     if io.is_same_file("{folder}/{file.name}", input) {
       fail Failure.cannot_start("{file.name} would replace the drawing, so choose another folder")

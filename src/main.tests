@@ -1,4 +1,5 @@
 // These tests run the real main on a simulated machine.
+import file_details
 import random
 import server/scenarios { CommandResult, read_file, run_command, start_command, write_file }
 import ./model { Spot }
@@ -349,5 +350,52 @@ test "a run leaves just its own plot, or else changes nothing and names what's i
         expect outcome.stderr.ends_with(": {in_the_way.join(", ")}\n")
       }
     }
+  })
+}
+
+test "a dropped pen that's listed again has its files emptied" with scenarios {
+  with_tool(() => {
+    _ = plot_into("out", squares(["blue"], 10))
+    renamed = squares(["red", "navy"], 10)
+    write_file("in.json", renamed.replace(`"pens": [`, `"pens": [{"name": "blue"}, `))
+    expect run_command("in.json out")
+      == CommandResult { stdout: "blue: 0 lifts\nred: 1 lift\nnavy: 1 lift\n2 pen lifts in all\n" }
+    expect output("pen-blue.txt") == ""
+  })
+}
+
+test "the drawing and other files aren't leftovers, and are left alone" with scenarios {
+  mine = [
+    "pen-study.txt", "pen-navy.svg.bak", "pen-navy copy.svg", "old/pen-navy.svg", "notes.txt",
+    "pen-.svg", "pen-Navy.svg", "pen-navy.old.svg", "pen-navy.png", "pen-navy", "open-navy.svg",
+  ]
+  with_tool(() => {
+    for name in mine { write_file("out/{name}", sample) }
+    expect run_command("{each("out", "./out/old/..")}/pen-study.txt out")
+      == CommandResult { stdout: sample_report }
+    for name in mine { expect output(name) == sample }
+  })
+}
+
+test "a link is a leftover, wherever it leads" with scenarios {
+  with_tool(() => {
+    write_file("out/notes.txt", "mine")
+    write_file("elsewhere.svg", "mine")
+    target: Path = each("notes.txt", "missing", "pen-navy.svg", "../elsewhere.svg")
+    scenarios.main_host().run_function(() => {
+      file_details.make_symlink(target, "out/pen-navy.svg") catch e { panic("{e}") }
+    })
+
+    outcome = run_command("in.json out")
+    expect outcome.exit_code == 2 and outcome.stderr.ends_with(": pen-navy.svg\n")
+  })
+}
+
+test "a mistake in the drawing is reported before a leftover" with scenarios {
+  with_tool(() => {
+    before = plot_into("out", squares(["navy"], 2))
+    write_file("in.json", sample.replace("[1, 0]", "[0, 0]"))
+    outcome = run_command("in.json out")
+    expect outcome.exit_code == 1 and outcome.stdout == "" and files_in("out") == before
   })
 }

@@ -26,6 +26,12 @@ expect_exit 0 "$PROGRAM" square.json plots/square
 printf 'ink: 1 lift\n1 pen lift in all\n' | diff - out
 printf '0,0 3,0 3,1 0,1\n' | diff - plots/square/pen-ink.txt
 
+# Every leftover is named, however many there are. A name that isn't UTF-8 is just another file.
+mkdir plots/crowded
+(cd plots/crowded && touch $(seq -f 'pen-%0220.0f.svg' 1000) "$(printf 'pen-\377.svg')")
+expect_exit 2 "$PROGRAM" square.json plots/crowded
+[ "$(grep -o 'pen-[^,]*\.svg' err | wc -l)" -eq 1000 ] || { echo "expected 1000 leftovers"; exit 1; }
+
 echo '{' > broken.json
 expect_exit 1 "$PROGRAM" broken.json plots/broken
 expect_text err 'must be JSON, but ends too soon'
