@@ -399,3 +399,17 @@ test "a mistake in the drawing is reported before a leftover" with scenarios {
     expect outcome.exit_code == 1 and outcome.stdout == "" and files_in("out") == before
   })
 }
+
+test "if there's room for the first pen's files but not the next, the old plot stays"
+    with scenarios {
+  with_tool(() => {
+    before = plot_into("out", squares(["red", "navy"], 2))
+    wanted = plot_into("fresh", squares(["red", "navy"], 100))
+    room =
+      wanted.filter_map((name, text) => if name.contains("red") { text.size } else { none }).sum()
+    scenarios.main_host().edit_disk(disk => disk.free_bytes = room)
+    outcome = run_command("in.json out")
+    expect outcome.exit_code == 3 and outcome.stdout == "" and outcome.stderr.contains("pen-navy")
+    expect files_in("out") == before
+  })
+}
