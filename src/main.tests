@@ -413,3 +413,49 @@ test "if there's room for the first pen's files but not the next, the old plot s
     expect files_in("out") == before
   })
 }
+
+fn without_hidden(take files: Files) -> Files {
+  files.retain((name, _) => not name.starts_with("."))
+  files
+}
+
+// The files are whole and all from this plot, and none is missing if the preview is there.
+fn are_from(files: Files, plot: Files) -> Bool {
+  if files.has("preview.svg") { return files == plot }
+  files.all((name, text) => plot.get(name) == text)
+}
+
+test "however a run ends, the folder has one plot, and the next run works" with scenarios {
+  set_time_limit(120s)
+  with_tool(() => {
+    for folder in ["out", "fresh"] { write_file("{folder}/notes.txt", "mine") }
+    earlier = plot_into("out", squares(["red", "navy"], 2))
+    wanted = plot_into("fresh", squares(["gold", "red", "navy"], 3))
+
+    // The earlier run may have been cut short too.
+    if each(false, true) { scenarios.remove_file("out/preview.svg") }
+
+    outcome = simulate(() => run_command("in.json out"))
+    left = without_hidden(files_in("out"))
+    expect are_from(left, earlier) or are_from(left, wanted)
+    expect output("notes.txt") == "mine"
+    if outcome.exit_code == 0 { expect left == wanted }
+
+    expect run_command("in.json out").exit_code == 0
+    expect without_hidden(files_in("out")) == wanted
+  })
+}
+
+type Room = Int where 0 <= it <= 5000
+
+test "with any amount of room, the folder has all of the old plot or all of the new" (room: Room)
+    with scenarios {
+  with_tool(() => {
+    earlier = plot_into("out", squares(["red", "navy"], 2))
+    wanted = plot_into("fresh", squares(["gold", "red", "navy"], 20))
+    scenarios.main_host().edit_disk(disk => disk.free_bytes = room)
+    has_room = room >= wanted.values().sum(text => text.size)
+    expect run_command("in.json out").exit_code == if has_room { 0 } else { 3 }
+    expect files_in("out") == if has_room { wanted } else { earlier }
+  })
+}
