@@ -11,6 +11,7 @@
 5. The number of pen lifts that I'm told is the number that the plotter will make.
 6. The pen isn't lifted while it has a safe link to an undrawn stroke on the next line.
 7. A refused run changes nothing and prints nothing on standard output. No run changes a file of mine that isn't one of its outputs.
+8. A run never leaves files from two different plots in a folder, however it ends. Each file is whole, and `preview.svg` is there only if all the others are.
 
 ## Other rules that a user would notice
 - Ink is the line that the pen's center follows. It may touch or run along the outline of a shape in front, so a wide pen overlaps that shape by half its width.
@@ -26,5 +27,5 @@
 - The lift at the end of a pen's last stroke is counted.
 - Outlines aren't drawn. An SVG's frame is the bounds of all the shapes, with a 5 mm margin.
 - A drawing with any mistake, including an unknown field or pen, writes nothing. The drawing's own file is never overwritten.
-- Every listed pen gets its files, even if it draws nothing. Each file is replaced whole.
+- Every listed pen gets its files, even if it draws nothing. A file that's replaced keeps its permissions. If an output's name is taken by a link, a folder or a read-only file, the run exits with 3 and changes nothing.
 - A leftover is told by its name, so a link or a folder can be one. Mistakes in the drawing are reported before leftovers.

@@ -26,6 +26,8 @@ and writes these files into the folder:
 
 If the folder has a `pen-NAME.svg` or `pen-NAME.txt` for a pen that the drawing doesn't list, the run is refused and names those leftovers. Remove them, or choose another folder. The drawing's own file is never a leftover, and other files are left alone.
 
+However a run ends, even by a kill, the pen files and the preview are whole and all from one run. If any is missing then so is `preview.svg`, so a preview means a complete plot. The new files are all written before an old one is removed, so the disk needs room for both, and without it the old plot stays complete. A kill may leave hidden files such as `.pen-red.svg.hatch-draft~`, which the next run removes. Don't start two runs at once in one folder.
+
 It exits with 1 for a mistake in the drawing, with 2 for a wrong command line, a file that it can't read or a leftover, and with 3 if it couldn't write all of the output.
 
 ## A drawing

@@ -36,7 +36,7 @@ fn output_files(drawing: Drawing, paths: [PenPath]) -> List<OutputFile> {
     files.push(OutputFile { name: "pen-{path.pen.name}.svg", contents: sheet.pen_file(path) })
   }
 
-  files.push(OutputFile { name: "preview.svg", contents: sheet.preview(paths) })
+  files.push(OutputFile { name: plot_folder.preview_name, contents: sheet.preview(paths) })
   files
 }
 
@@ -66,7 +66,7 @@ fn save_files(files: [OutputFile], folder: Path, input: Path) {
     }
   }
 
-  for file in files { io.save("{folder}/{file.name}", file.contents) }
+  plot_folder.replace_plot(folder, files, input)
 }
 
 fn run(options: Options) {

@@ -1,5 +1,6 @@
 // These tests run the real main on a simulated machine.
 import file_details
+import io
 import random
 import server/scenarios { CommandResult, read_file, run_command, start_command, write_file }
 import ./model { Spot }
@@ -377,15 +378,17 @@ test "the drawing and other files aren't leftovers, and are left alone" with sce
   })
 }
 
+// Changes the files on the tool's machine.
+fn prepare(change: fn() fails io.Error) {
+  scenarios.main_host().run_function(() => change() catch e { panic("{e}") })
+}
+
 test "a link is a leftover, wherever it leads" with scenarios {
   with_tool(() => {
     write_file("out/notes.txt", "mine")
     write_file("elsewhere.svg", "mine")
     target: Path = each("notes.txt", "missing", "pen-navy.svg", "../elsewhere.svg")
-    scenarios.main_host().run_function(() => {
-      file_details.make_symlink(target, "out/pen-navy.svg") catch e { panic("{e}") }
-    })
-
+    prepare(() => file_details.make_symlink(target, "out/pen-navy.svg"))
     outcome = run_command("in.json out")
     expect outcome.exit_code == 2 and outcome.stderr.ends_with(": pen-navy.svg\n")
   })
@@ -442,7 +445,7 @@ test "however a run ends, the folder has one plot, and the next run works" with 
     if outcome.exit_code == 0 { expect left == wanted }
 
     expect run_command("in.json out").exit_code == 0
-    expect without_hidden(files_in("out")) == wanted
+    expect files_in("out") == wanted
   })
 }
 
@@ -457,5 +460,38 @@ test "with any amount of room, the folder has all of the old plot or all of the 
     has_room = room >= wanted.values().sum(text => text.size)
     expect run_command("in.json out").exit_code == if has_room { 0 } else { 3 }
     expect files_in("out") == if has_room { wanted } else { earlier }
+  })
+}
+
+test "an output that isn't a writable file exits with 3, and the old plot stays" with scenarios {
+  with_tool(() => {
+    _ = plot_into("out", squares(["red", "navy"], 2))
+    write_file("out/notes.txt", "mine")
+    obstacle = each("read-only", "link", "folder")
+    prepare(() => {
+      if obstacle != "read-only" { io.remove("out/pen-navy.txt") }
+      match obstacle {
+        "link" => file_details.make_symlink("notes.txt", "out/pen-navy.txt")
+        "folder" => io.make_folders("out/pen-navy.txt")
+        else => file_details.chmod("out/pen-navy.txt", 0o444)
+      }
+    })
+
+    before = files_in("out")
+    write_file("in.json", squares(["red", "navy"], 3))
+    outcome = run_command("in.json out")
+    expect outcome.exit_code == 3 and outcome.stderr.contains("pen-navy.txt")
+    expect files_in("out") == before
+  })
+}
+
+test "a killed run's drafts are removed, but not the drawing or other hidden files" with scenarios {
+  mine = [".pen-study.txt.hatch-draft~", ".notes.hatch-draft~", ".pen-red.txt"]
+  with_tool(() => {
+    for name in mine { write_file("out/{name}", sample) }
+    write_file("out/.pen-dropped.svg.hatch-draft~", "<svg")
+    expect run_command("out/{mine[0]} out") == CommandResult { stdout: sample_report }
+    expect read_file("out/.pen-dropped.svg.hatch-draft~") is none
+    for name in mine { expect output(name) == sample }
   })
 }

@@ -26,6 +26,12 @@ expect_exit 0 "$PROGRAM" square.json plots/square
 printf 'ink: 1 lift\n1 pen lift in all\n' | diff - out
 printf '0,0 3,0 3,1 0,1\n' | diff - plots/square/pen-ink.txt
 
+# A file that's replaced keeps its permissions.
+chmod 600 plots/square/pen-ink.txt
+expect_exit 0 "$PROGRAM" square.json plots/square
+ls -l plots/square/pen-ink.txt > out
+expect_text out -rw-------
+
 # Every leftover is named, however many there are. A name that isn't UTF-8 is just another file.
 mkdir plots/crowded
 (cd plots/crowded && touch $(seq -f 'pen-%0220.0f.svg' 1000) "$(printf 'pen-\377.svg')")
