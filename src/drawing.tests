@@ -35,6 +35,12 @@ test "each mistake is refused, with its place" {
   expect complaint("[0, 0], ", "") == `"shapes[0].points": must have at least three points`
 }
 
+test "a pen's name has at most 200 characters" {
+  expect complaint("ink", "a".repeat(200)) == "accepted"
+  expect complaint("ink", "a".repeat(each(201, 248)))
+    == `"pens[0].name": must have at most 200 characters`
+}
+
 test "a number that can't be used exactly is refused" {
   expect complaint("1.5", each("0", "-1", "1000.001"))
     == `"shapes[0].spacing": must be 0.001 to 1000`
