@@ -495,3 +495,14 @@ test "a killed run's drafts are removed, but not the drawing or other hidden fil
     for name in mine { expect output(name) == sample }
   })
 }
+
+type NameLength = Int where 1 <= it <= 400
+
+test "a pen's name is either a mistake or fits in its files' names" (length: NameLength)
+    with scenarios {
+  with_tool(() => {
+    write_file("in.json", squares(["a".repeat(length)], 2))
+    outcome = run_command("in.json out")
+    expect (outcome.exit_code, files_in("out").size) == if length <= 200 { (0, 3) } else { (1, 0) }
+  })
+}
