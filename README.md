@@ -47,7 +47,7 @@ The first shape is in front. Lengths are in millimeters with up to three decimal
 - `points` are a polygon's corners, at least three, in either order. Coordinates run from -10,000 to 10,000.
 - `direction` is whole numbers across and up, from -1,000 to 1,000, so `[2, 1]` is two across and one up.
 - `spacing` is the distance between lines, measured at right angles to them, from 0.001 to 1,000.
-- A pen's `name` is made of a-z, 0-9, `-` and `_`. Its `color` (black) and `width` (0.3) are optional, and only change how the SVG files look.
+- A pen's `name` is made of a-z, 0-9, `-` and `_`, and has at most 200 characters. Its `color` (black) and `width` (0.3) are optional, and only change how the SVG files look.
 
 Ten thousand overlapping circles take 3 to 10 seconds, whether they're spread over a square meter or piled on an A4 sheet. Time grows with the square of three things, and each of these examples takes a minute or two:
 - The strokes on one line: a background that's cut into a million strokes by 500 stripes.

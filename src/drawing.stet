@@ -16,7 +16,9 @@ pub fn is_spelled_like_a_name(text: Str) -> Bool {
   not text.is_empty() and text.bytes.all(byte => name_characters.has(byte))
 }
 
-type PenName = Text where is_spelled_like_a_name(it), "must be made of a-z, 0-9, - and _"
+type PenName = Text
+  where is_spelled_like_a_name(it), "must be made of a-z, 0-9, - and _",
+    it.size <= 200, "must have at most 200 characters"
 
 type Color = Text where is_color(it), "must be a color such as #1d3557"
 
