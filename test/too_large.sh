@@ -1,0 +1,35 @@
+#!/bin/sh
+# A drawing with a mistyped spacing has to be refused within half a minute.
+set -eu
+
+# Takes a pen, a spacing, a direction, and the left, bottom, right and top.
+rectangle() {
+  printf '{"pen": "%s", "spacing": %s, "direction": [%s], ' "$1" "$2" "$3"
+  echo "\"points\": [[$4, $5], [$6, $5], [$6, $7], [$4, $7]]}"
+}
+
+# Reads a shape from each line of its input, and takes a pattern for the message.
+expect_refused() {
+  echo "{\"pens\": [{\"name\": \"a\"}, {\"name\": \"b\"}], \"shapes\": [$(paste -s -d , -)]}" > in.json
+  code=0
+  timeout 30 "$PROGRAM" in.json plot > out 2> err || code=$?
+  if [ "$code" != 1 ] || [ -s out ] || [ -e plot ] || ! grep -q "$1.*wider spacing" err; then
+    echo "expected a refusal with '$1', but got exit code $code: $(cat out err)"
+    exit 1
+  fi
+}
+
+# A sheet behind a hundred bars.
+{
+  for left in $(seq 1 2 199); do rectangle a 1 1,0 "$left" 0 $((left + 1)) 297; done
+  rectangle b 0.001 1,0 0 0 210 297
+} | expect_refused 'shapes\[100\].*strokes'
+
+# The whole page.
+rectangle a 0.001 1000,999 -10000 -10000 10000 10000 | expect_refused 'shapes\[0\].*lines'
+
+# Bars of 900,000 strokes each, which pass the limit over two pens.
+for left in 0 4 8 12; do
+  rectangle a 0.001 1,0 "$left" 0 $((left + 1)) 900
+  rectangle b 0.001 1,0 $((left + 2)) 0 $((left + 3)) 900
+done | expect_refused 'shapes\[5\].*strokes'
