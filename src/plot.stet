@@ -1,11 +1,14 @@
 // Fills every shape of a drawing, and gathers what each pen draws.
-import ./drawing { Drawing, Pen }
+import ./drawing { Drawing, Pen, Shape }
 import ./geometry { ExactPoint, Polygon }
 import ./hatch { Hatch }
 import ./piles
 import ./strips
-import ./visibility { Region }
+import ./visibility { Region, level_of }
 import ./zigzags
+
+const max_lines = 1_000_000
+const max_strokes = 5_000_000
 
 // The points that a pen visits between going down and lifting again.
 pub type Run = List<ExactPoint>
@@ -35,10 +38,27 @@ spec fn fills_shapes(runs: [Run], drawing: Drawing, pen: Int, count: Int) -> Boo
   }
 }
 
+// No two of the shape's corners have more than `limit` of its hatch lines between them. A line
+// through the lower one counts, and one through the upper doesn't.
+spec fn spans_at_most(shape: Shape, limit: Int) -> Bool {
+  every low in shape.polygon.corners {
+    every high in shape.polygon.corners {
+      first_line = level_of(low, shape.hatch).ceil_div(shape.hatch.pitch)
+      level_of(high, shape.hatch) <= (first_line + limit) * shape.hatch.pitch
+    }
+  }
+}
+
+spec fn strokes_in(paths: [PenPath]) -> Int {
+  paths.sum(path => path.runs.sum(run => run.size / 2))
+}
+
 // Returns a path for each pen, in the order that the drawing lists them.
 pub fn pen_paths(drawing: Drawing) -> List<PenPath> {
   claim result.map(path => path.pen) == drawing.pens
   claim every pen, path in result { fills_shapes(path.runs, drawing, pen, drawing.shapes.size) }
+  claim every shape in drawing.shapes { spans_at_most(shape, max_lines) }
+  claim strokes_in(result) <= max_strokes
 
   polygons = drawing.shapes.map(shape => shape.polygon)
   var paths = drawing.pens.map(pen => PenPath { pen, runs: [] })
