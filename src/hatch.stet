@@ -6,7 +6,7 @@ import ./geometry { ExactPoint, Point, max_coordinate }
 
 const max_component = 1000
 const max_spacing = 1_000_000  // One meter.
-const max_level = 2 * max_component * max_coordinate
+pub const max_level = 2 * max_component * max_coordinate
 
 pub type Component = Int where -max_component <= it <= max_component
 pub type Spacing = Int where 1 <= it <= max_spacing

@@ -137,6 +137,11 @@ pub fn strokes(polygons: [Polygon], shape: Int, line: Line) -> List<(Spot, Spot)
   pieces
 }
 
+pub fn stroke_count(polygons: [Polygon], shape: Int, across: Int, up: Int, spacing: Int) -> Int {
+  lines = hatch_lines(across, up, spacing, polygons[shape])
+  lines.sum(((_, line)) => strokes(polygons, shape, line).size)
+}
+
 // Whether every part of a segment has the shape showing beside it.
 pub fn stays_visible(polygons: [Polygon], shape: Int, from: Spot, to: Spot) -> Bool {
   line = line_through(from, to)

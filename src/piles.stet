@@ -3,17 +3,12 @@
 import ./geometry { Polygon }
 import ./hatch { Hatch }
 import ./strips
-import ./visibility { Region, Spot }
+import ./tally { has_no_ink }
+import ./visibility { Region }
 
 // Each try takes this many times as many shapes as the last, and the largest takes no more than one
 // in this many. So all the tries together take at most a third of the shapes.
 const growth = 4
-
-pub spec fn has_no_ink(region: Region) -> Bool {
-  every spot: Spot {
-    not (spot.is_on_a_line(region.hatch) and region.shows(spot, :after))
-  }
-}
 
 // Whether a small share of `fronts` is enough to hide all the lines of `polygons[shape]`.
 pub fn is_buried(fronts: [Size], polygons: [Polygon], shape: Size, hatch: Hatch) -> Bool {
@@ -40,9 +35,5 @@ fn is_hidden_by(fronts: [Size], polygons: [Polygon], shape: Size, hatch: Hatch) 
 
   var few = fronts.map(front => polygons[front])
   few.push(polygons[shape])
-  for strip in strips.of_shape(few, fronts.size, hatch) {
-    if not strip.strokes().is_empty() { return false }
-  }
-
-  true
+  tally.has_no_strokes(few, fronts.size, hatch)
 }

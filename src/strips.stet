@@ -3,7 +3,7 @@
 part proofs/strips
 
 import ./geometry { Point, Polygon }
-import ./hatch { Hatch, Level }
+import ./hatch { Hatch, Level, max_level }
 import ./sweep { Crossing, Place, Stroke }
 import ./visibility { Region, Side, Spot, corner_after, level_of, spot_at }
 
@@ -98,38 +98,13 @@ pub fn fronts_of(polygons: [Polygon], shape: Size) -> List<Size> {
 }
 
 // Returns the strips of `polygons[shape]`, from the lowest level up. Earlier polygons are in front.
-pub fn of_shape(polygons: [Polygon], shape: Size, hatch: Hatch) -> List<Strip> {
-  require shape < polygons.size
-  claim cover(result, Region { polygons, shape, hatch })
-
-  behind(fronts_of(polygons, shape), polygons, shape, hatch)
-}
-
-// The same, for a caller that has already found the shapes in front.
 pub fn behind(fronts: [Size], polygons: [Polygon], shape: Size, hatch: Hatch) -> List<Strip> {
   proved require are_fronts(fronts, polygons, shape)
   claim cover(result, Region { polygons, shape, hatch })
 
   spec region = Region { polygons, shape, hatch }
-  polygon = polygons[shape]
-  levels = polygon.corners.map(corner => hatch.level(corner))
-  lowest = levels.min() else panic("a polygon has corners")
-  highest = levels.max() else panic("a polygon has corners")
-  first_line = lowest.ceil_div(hatch.pitch)
-  end_line = highest.ceil_div(hatch.pitch)
-
-  var edges = edges_of(polygon, shape, hatch)
-  proof outline_has_one_shape(polygon, shape, hatch)
-  for done, front in fronts {
-    invariant every other: Size {
-      edges.filter(edge => edge.shape == other)
-        == if fronts[..done].has(other) or other == shape { edges_near(region, other) } else { [] }
-    }
-
-    proof outline_has_one_shape(polygons[front], front, hatch)
-    edges.append(edges_of(polygons[front], front, hatch))
-  }
-
+  (first_line, end_line) = lines_spanned(polygons[shape], hatch)
+  edges = edges_around(fronts, polygons, shape, hatch)
   var strips = List.filled_by(end_line - first_line, index => {
     Strip { shape, hatch, level: (first_line + index) * hatch.pitch, edges: [] }
   })
@@ -156,8 +131,47 @@ pub fn behind(fronts: [Size], polygons: [Polygon], shape: Size, hatch: Hatch) ->
     filtering_cuts(strip, edges, region)
   }
 
-  proof lines_cover(strips, region, first_line, lowest, highest)
+  proof lines_cover(strips, region, first_line)
   strips
+}
+
+// Returns the range of hatch lines that a polygon spans. It has a line through the lowest corner,
+// but not one through the highest.
+pub fn lines_spanned(polygon: Polygon, hatch: Hatch) -> (Int, Int) {
+  claim result.0 <= result.1
+  claim -max_level <= result.0 * hatch.pitch and (result.1 - 1) * hatch.pitch <= max_level
+  claim every corner in polygon.corners {
+    (result.0 - 1) * hatch.pitch < level_of(corner, hatch) <= result.1 * hatch.pitch
+  }
+
+  levels = polygon.corners.map(corner => hatch.level(corner))
+  lowest = levels.min() else panic("a polygon has corners")
+  highest = levels.max() else panic("a polygon has corners")
+  (lowest.ceil_div(hatch.pitch), highest.ceil_div(hatch.pitch))
+}
+
+// Returns the edges of `polygons[shape]` and of the shapes in front of it.
+pub fn edges_around(fronts: [Size], polygons: [Polygon], shape: Size, hatch: Hatch) -> List<Edge> {
+  proved require are_fronts(fronts, polygons, shape)
+  claim every other: Size {
+    result.filter(edge => edge.shape == other)
+      == edges_near(Region { polygons, shape, hatch }, other)
+  }
+
+  spec region = Region { polygons, shape, hatch }
+  var edges = edges_of(polygons[shape], shape, hatch)
+  proof outline_has_one_shape(polygons[shape], shape, hatch)
+  for done, front in fronts {
+    invariant every other: Size {
+      edges.filter(edge => edge.shape == other)
+        == if fronts[..done].has(other) or other == shape { edges_near(region, other) } else { [] }
+    }
+
+    proof outline_has_one_shape(polygons[front], front, hatch)
+    edges.append(edges_of(polygons[front], front, hatch))
+  }
+
+  edges
 }
 
 fn edges_of(polygon: Polygon, shape: Size, hatch: Hatch) -> List<Edge> {

@@ -25,18 +25,18 @@ proof fn filtering_cuts(strip: Strip, edges: [Edge], region: Region) {
   }
 }
 
-proof fn filters_commute(edges: [Edge], f: fn(Edge) -> Bool, g: fn(Edge) -> Bool) {
+pub proof fn filters_commute(edges: [Edge], f: fn(Edge) -> Bool, g: fn(Edge) -> Bool) {
   claim edges.filter(f).filter(g) == edges.filter(g).filter(f)
 }
 
 // A spot that's inside a shape is between its lowest and highest corners, so its line has a strip.
-proof fn lines_cover(strips: [Strip], region: Region, first_line: Int, lowest: Int, highest: Int) {
+proof fn lines_cover(strips: [Strip], region: Region, first_line: Int) {
   require every corner in region.polygons[region.shape].corners {
-    lowest <= level_of(corner, region.hatch) <= highest
+    (first_line - 1) * region.hatch.pitch
+      < level_of(corner, region.hatch)
+      <= (first_line + strips.size) * region.hatch.pitch
   }
 
-  require (first_line - 1) * region.hatch.pitch < lowest,
-    highest <= (first_line + strips.size) * region.hatch.pitch
   require every index, strip in strips {
     strip.is_cut_from(region) and strip.level == (first_line + index) * region.hatch.pitch
   }
@@ -49,7 +49,9 @@ proof fn lines_cover(strips: [Strip], region: Region, first_line: Int, lowest: I
       any strip in strips { spot.is_at(strip.level, hatch) }
     }
   } by {
-    prove lowest <= spot.whole_level(hatch) < highest
+    prove (first_line - 1) * hatch.pitch
+      < spot.whole_level(hatch)
+      < (first_line + strips.size) * hatch.pitch
     line = spot.whole_level(hatch).floor_div(hatch.pitch)
     prove spot.is_at(strips[line - first_line].level, hatch)
   }
