@@ -1,7 +1,7 @@
 # Notes
 
 ## Open questions about the spec
-- **Should a huge plot be refused?** Nothing limits the number of strokes, so a mistyped spacing can use up the memory. A limit would also refuse some real drawings.
+None.
 
 ## Rules that must always hold
 1. No ink is drawn inside a shape that lies in front, or outside the shape that's being filled.
@@ -12,6 +12,7 @@
 6. The pen isn't lifted while it has a safe link to an undrawn stroke on the next line.
 7. A refused run changes nothing and prints nothing on standard output. No run changes a file of mine that isn't one of its outputs.
 8. A run never leaves files from two different plots in a folder, however it ends. Each file is whole, and `preview.svg` is there only if all the others are.
+9. No shape in a plot spans more than 1,000,000 hatch lines, and no plot has more than 5,000,000 strokes. A drawing is refused for its size only if it passes one of those limits.
 
 ## Other rules that a user would notice
 - Ink is the line that the pen's center follows. It may touch or run along the outline of a shape in front, so a wide pen overlaps that shape by half its width.
@@ -20,7 +21,7 @@
 - Hatch lines are counted from the origin, so one of them always passes through (0, 0). A shape that fits between two lines gets no ink, but still hides what's behind it.
 - Parallel directions, such as [2, 1], [4, 2] and [-2, -1], are the same hatch setting.
 - A slanted hatch's spacing is adjusted by up to half a micrometer, so that its lines have exact coordinates.
-- A hatch line that runs exactly along an edge belongs to the shape above it, or to the one on its left if it's vertical. So shapes that share the edge draw it once.
+- A hatch line that runs exactly along an edge belongs to the shape above it, or to the one on its left if it's vertical. So shapes that share the edge draw it once. A line at a shape's very extreme counts toward its limit if a line along an edge there would belong to it.
 - An outline may cross or retrace itself. Inside is decided by the even-odd rule, so the middle of a five-pointed star is a hole that shows what's behind.
 - A link is one straight line from the end of a stroke to the same end of a stroke on the next line, in the same shape. It may run along an edge or touch one, but never crosses an edge of its own shape or of one in front. So the pen lifts beside a round shape in front, at the retraced bridge to a hole, and at a shape with no area.
 - Joining is greedy: the pen goes to the nearest undrawn stroke that it can safely reach, however far along the next line that is. The number of lifts isn't always the least possible, and travel with the pen up isn't shortened.
@@ -28,4 +29,4 @@
 - Outlines aren't drawn. An SVG's frame is the bounds of all the shapes, with a 5 mm margin.
 - A drawing with any mistake, including an unknown field or pen, writes nothing. The drawing's own file is never overwritten.
 - Every listed pen gets its files, even if it draws nothing. A file that's replaced keeps its permissions. If an output's name is taken by a link, a folder or a read-only file, the run exits with 3 and changes nothing.
-- A leftover is told by its name, so a link or a folder can be one. Mistakes in the drawing are reported before leftovers.
+- A leftover is told by its name, so a link or a folder can be one. Mistakes in the drawing, including its size, are reported before leftovers.

@@ -49,12 +49,16 @@ The first shape is in front. Lengths are in millimeters with up to three decimal
 - `spacing` is the distance between lines, measured at right angles to them, from 0.001 to 1,000.
 - A pen's `name` is made of a-z, 0-9, `-` and `_`, and has at most 200 characters. Its `color` (black) and `width` (0.3) are optional, and only change how the SVG files look.
 
+A drawing that's too large is a mistake too. The message names the first shape from the front at which one of these limits is passed, and a wider spacing is the cure:
+- One shape, hidden or not, may span at most 1,000,000 of its hatch lines.
+- The plot may have at most 5,000,000 strokes, over all pens. Links and hidden parts don't count.
+
 Ten thousand overlapping circles take 3 to 10 seconds, whether they're spread over a square meter or piled on an A4 sheet. Time grows with the square of three things, and each of these examples takes a minute or two:
 - The strokes on one line: a background that's cut into a million strokes by 500 stripes.
 - The overlapping shapes that all show: 800 nested discs, each half a millimeter larger than the last.
 - The shapes in the drawing: a mosaic of 250,000 squares.
 
-Memory grows with the number of strokes, which nothing limits. Twenty million take 7 GB.
+Memory grows with the number of strokes.
 
 ## What's proved and what's tested
 

@@ -71,7 +71,7 @@ fn save_files(files: [OutputFile], folder: Path, input: Path) {
 
 fn run(options: Options) {
   artwork = read_drawing(options.drawing.path())
-  paths = plot.pen_paths(artwork)
+  paths = plot.pen_paths(artwork) catch e { fail Failure.invalid_drawing(e.message()) }
   files = output_files(artwork, paths)
   save_files(files, options.folder.path(), options.drawing.path()) catch io.Error(e) {
     fail Failure.write_failed("the output is incomplete: {e}")

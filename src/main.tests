@@ -506,3 +506,25 @@ test "a pen's name is either a mistake or fits in its files' names" (length: Nam
     expect (outcome.exit_code, files_in("out").size) == if length <= 200 { (0, 3) } else { (1, 0) }
   })
 }
+
+test "a hidden shape with too many lines is refused, and before any leftover" with scenarios {
+  with_tool(() => {
+    before = plot_into("out", squares(["navy"], 2))
+    write_file(
+      "in.json",
+      """
+        \{"pens": [\{"name": "ink"}], "shapes": [
+          \{"pen": "ink", "spacing": 100, "direction": [1, 0],
+           "points": [[0, 0], [1, 0], [1, 1001], [0, 1001]]},
+          \{"pen": "ink", "spacing": 0.001, "direction": [1, 0],
+           "points": [[0, 0], [1, 0], [1, 1000.001], [0, 1000.001]]}]}
+        """,
+    )
+    expect run_command("in.json out") == CommandResult {
+      exit_code: 1,
+      stderr: "hatch: \"shapes[1]\": spans more than 1,000,000 hatch lines, so try a wider spacing\n",
+    }
+
+    expect files_in("out") == before
+  })
+}

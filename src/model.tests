@@ -137,6 +137,14 @@ pub fn strokes(polygons: [Polygon], shape: Int, line: Line) -> List<(Spot, Spot)
   pieces
 }
 
+// A line counts if the polygon reaches it and has a corner on its left.
+pub fn line_count(polygon: Polygon, across: Int, up: Int, spacing: Int) -> Int {
+  hatch_lines(across, up, spacing, polygon).count(((_, line)) => {
+    found = polygon.corners.map(point => line.side(corner(point)))
+    found.any(side => side <= 0) and found.has(1)
+  })
+}
+
 pub fn stroke_count(polygons: [Polygon], shape: Int, across: Int, up: Int, spacing: Int) -> Int {
   lines = hatch_lines(across, up, spacing, polygons[shape])
   lines.sum(((_, line)) => strokes(polygons, shape, line).size)

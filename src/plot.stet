@@ -4,11 +4,26 @@ import ./geometry { ExactPoint, Polygon }
 import ./hatch { Hatch }
 import ./piles
 import ./strips
+import ./tally
 import ./visibility { Region, level_of }
 import ./zigzags
 
-const max_lines = 1_000_000
-const max_strokes = 5_000_000
+// The most hatch lines that one shape may span, and the most strokes that the whole plot may have.
+pub data Limits { lines: Size = 1_000_000, strokes: Size = 5_000_000 }
+
+// The first shape from the front at which a limit is passed, and that limit.
+pub data TooLarge { shape: Size, limit: Limit }
+
+pub type Limit = lines(Size) | strokes(Size)
+
+pub fn TooLarge.message(self) -> Text {
+  problem = match @limit {
+    :lines(most) => "spans more than {most.with_commas()} hatch lines"
+    :strokes(most) => "takes the plot past {most.with_commas()} strokes"
+  }
+
+  "\"shapes[{@shape}]\": {problem}, so try a wider spacing"
+}
 
 // The points that a pen visits between going down and lifting again.
 pub type Run = List<ExactPoint>
@@ -54,21 +69,37 @@ spec fn strokes_in(paths: [PenPath]) -> Int {
 }
 
 // Returns a path for each pen, in the order that the drawing lists them.
-pub fn pen_paths(drawing: Drawing) -> List<PenPath> {
-  claim result.map(path => path.pen) == drawing.pens
-  claim every pen, path in result { fills_shapes(path.runs, drawing, pen, drawing.shapes.size) }
-  claim every shape in drawing.shapes { spans_at_most(shape, max_lines) }
-  claim strokes_in(result) <= max_strokes
+pub fn pen_paths(drawing: Drawing, limits: Limits = Limits {}) -> List<PenPath> {
+  claim if succeeds { result.map(path => path.pen) == drawing.pens }
+  claim if succeeds {
+    every pen, path in result { fills_shapes(path.runs, drawing, pen, drawing.shapes.size) }
+  }
+
+  claim if succeeds {
+    every shape in drawing.shapes { spans_at_most(shape, limits.lines) }
+  }
+
+  claim if succeeds { strokes_in(result) <= limits.strokes }
 
   polygons = drawing.shapes.map(shape => shape.polygon)
   var paths = drawing.pens.map(pen => PenPath { pen, runs: [] })
+  var room: Size = limits.strokes
   for index, shape in drawing.shapes {
     // Each pen has filled its own among the shapes so far.
     invariant every pen, path in paths {
       path.pen == drawing.pens[pen] and fills_shapes(path.runs, drawing, pen, index)
     }
 
-    runs = fill_shape(polygons, index, shape.hatch)
+    invariant every earlier in 0..index { spans_at_most(drawing.shapes[earlier], limits.lines) }
+    invariant strokes_in(paths) + room == limits.strokes
+
+    if has_too_many_lines(shape, limits.lines) {
+      fail TooLarge { shape: index, limit: :lines(limits.lines) }
+    }
+
+    runs = fill_shape(polygons, index, shape.hatch, room)
+      else fail TooLarge { shape: index, limit: :strokes(limits.strokes) }
+    room = room_after(runs, room)
     proof one_more_shape(paths[shape.pen].runs, runs, drawing, index)
     paths[shape.pen].runs.append(runs)
   }
@@ -76,12 +107,32 @@ pub fn pen_paths(drawing: Drawing) -> List<PenPath> {
   paths
 }
 
-fn fill_shape(polygons: [Polygon], shape: Size, hatch: Hatch) -> List<Run> {
+fn has_too_many_lines(shape: Shape, limit: Size) -> Bool {
+  claim result == not spans_at_most(shape, limit)
+
+  (first_line, end_line) = strips.lines_spanned(shape.polygon, shape.hatch)
+  end_line - first_line > limit
+}
+
+fn room_after(runs: [Run], room: Size) -> Size {
+  claim result == room - runs.sum(run => run.size / 2)
+
+  var left: Size = room
+  for run in runs {
+    left = Size.of(left - run.size / 2) else panic("a shape is only filled if its strokes fit")
+  }
+
+  left
+}
+
+// Returns none, before any of it is drawn, if the shape has more than `room` strokes.
+fn fill_shape(polygons: [Polygon], shape: Size, hatch: Hatch, room: Size) -> List<Run>? {
   require shape < polygons.size
-  claim Region { polygons, shape, hatch }.is_filled_by(result)
+  claim if result is some(runs) { Region { polygons, shape, hatch }.is_filled_by(runs) }
 
   fronts = strips.fronts_of(polygons, shape)
-  if piles.is_buried(fronts, polygons, shape, hatch) { return [] }
+  if piles.is_buried(fronts, polygons, shape, hatch) { return List<Run>() }
+  if not tally.fits_in(room, fronts, polygons, shape, hatch) { return none }
 
   // This moves the points, where `map` would copy them.
   found = zigzags.fill(strips.behind(fronts, polygons, shape, hatch))

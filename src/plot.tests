@@ -3,6 +3,7 @@ import ./drawing { Shape }
 import ./geometry { Point }
 import ./model
 import ./scenes { Scale, random_pile, random_scene, rectangle }
+import ./sketches
 
 // Gives each polygon a pen of its own.
 fn paths_of(polygons: [Polygon], hatch: Hatch) -> List<PenPath> {
@@ -77,4 +78,49 @@ test "a deep pile is filled without clipping each hidden shape against all the r
   )
 
   expect paths.size == 2000 and paths.count(path => path.lifts() > 0) < 1000
+}
+
+test "a drawing is refused at the first shape that passes a limit, by the model's counts" (
+  seed: u64,
+  scale: Scale,
+) {
+  set_time_limit(120s)
+  shapes = sketches.random_drawing(seed, scale).first_items(4)
+  polygons = shapes.map(each => each.polygon)
+
+  // For each shape, its own lines and all the strokes so far.
+  var counts = List<Limits>(), strokes = 0
+  for index, shape in shapes {
+    strokes += model.stroke_count(polygons, index, shape.across, shape.up, shape.spacing)
+    lines = model.line_count(shape.polygon, shape.across, shape.up, shape.spacing)
+    counts.push(Limits { lines, strokes })
+  }
+
+  artwork = drawing.parse(sketches.to_json(shapes))
+  for max_lines in counts.flat_map(count => just_met_and_missed(count.lines)) {
+    for max_strokes in counts.flat_map(count => just_met_and_missed(count.strokes)) {
+      limits = Limits { lines: max_lines, strokes: max_strokes }
+      first = counts.find_where(count => count.lines > max_lines or count.strokes > max_strokes)
+      if first is some(shape) {
+        limit: Limit = if counts[shape].lines > max_lines {
+          :lines(max_lines)
+        } else {
+          :strokes(max_strokes)
+        }
+
+        expect refusal(artwork, limits) == TooLarge { shape, limit }
+      } else {
+        expect pen_paths(artwork, limits) == pen_paths(artwork)
+      }
+    }
+  }
+}
+
+fn just_met_and_missed(count: Size) -> List<Size> {
+  if count == 0 { [0] } else { [count, count - 1] }
+}
+
+fn refusal(artwork: Drawing, limits: Limits) -> TooLarge? {
+  _ = pen_paths(artwork, limits) catch e { return e }
+  none
 }

@@ -190,7 +190,7 @@ fn edges_of(polygon: Polygon, shape: Size, hatch: Hatch) -> List<Edge> {
 }
 
 // Returns the range of lines whose strips the edge passes through.
-fn lines_passed(edge: Edge, hatch: Hatch) -> (Int, Int) {
+pub fn lines_passed(edge: Edge, hatch: Hatch) -> (Int, Int) {
   claim every line: Int {
     (result.0 <= line < result.1)
       == (hatch.level(edge.low) < (line + 1) * hatch.pitch

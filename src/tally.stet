@@ -40,6 +40,20 @@ fn Band.is_entered_by(self, edge: Edge) -> Bool {
     and @first_line * @hatch.pitch < @hatch.level(edge.high)
 }
 
+// The edges cross the band's lines no more than this many times.
+fn Band.most_crossings(self, edges: [Edge]) -> i128 {
+  var total: i128 = 0
+  for done, edge in edges {
+    invariant 0 <= total <= i128(done) * (2 * max_level)
+
+    (first, end) = strips.lines_passed(edge, @hatch)
+    (low, high) = (max(first, @first_line), min(end, @end_line))
+    if low < high { total += high - low }
+  }
+
+  total
+}
+
 // Returns `room` less the number of the band's strokes, or none as soon as that runs out.
 fn Band.room_left(self, edges: [Edge], room: Size) -> Size? {
   claim if result is some(left) { left <= room }
@@ -84,4 +98,14 @@ pub fn has_no_strokes(polygons: [Polygon], shape: Size, hatch: Hatch) -> Bool {
   band = Band.across(polygons[shape], shape, hatch)
   proof blank_band_leaves_no_ink(band, Region { polygons, shape, hatch })
   band.room_left(edges, 0) is not none
+}
+
+// Whether `polygons[shape]` has no more than `room` strokes.
+pub fn fits_in(room: Size, fronts: [Size], polygons: [Polygon], shape: Size, hatch: Hatch) -> Bool {
+  proved require strips.are_fronts(fronts, polygons, shape)
+
+  // Each stroke ends at two crossings, so most shapes fit without being counted.
+  edges = strips.edges_around(fronts, polygons, shape, hatch)
+  band = Band.across(polygons[shape], shape, hatch)
+  band.most_crossings(edges) <= 2 * room or band.room_left(edges, room) is not none
 }

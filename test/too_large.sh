@@ -8,9 +8,14 @@ rectangle() {
   echo "\"points\": [[$4, $5], [$6, $5], [$6, $7], [$4, $7]]}"
 }
 
-# Reads a shape from each line of its input, and takes a pattern for the message.
-expect_refused() {
+# Reads a shape from each line of its input.
+write_drawing() {
   echo "{\"pens\": [{\"name\": \"a\"}, {\"name\": \"b\"}], \"shapes\": [$(paste -s -d , -)]}" > in.json
+}
+
+# Reads shapes in the same way, and takes a pattern for the message.
+expect_refused() {
+  write_drawing
   code=0
   timeout 30 "$PROGRAM" in.json plot > out 2> err || code=$?
   if [ "$code" != 1 ] || [ -s out ] || [ -e plot ] || ! grep -q "$1.*wider spacing" err; then
@@ -33,3 +38,17 @@ for left in 0 4 8 12; do
   rectangle a 0.001 1,0 "$left" 0 $((left + 1)) 900
   rectangle b 0.001 1,0 $((left + 2)) 0 $((left + 3)) 900
 done | expect_refused 'shapes\[5\].*strokes'
+
+# The first five bars have exactly as many strokes as are allowed, and the last has one.
+{
+  for left in 0 2 4 6 8; do rectangle a 0.001 1,0 "$left" 0 $((left + 1)) 1000; done
+  rectangle b 1 1,0 10 0 11 1
+} | expect_refused 'shapes\[5\].*strokes'
+
+# A hidden shape with exactly as many lines as are allowed.
+{
+  rectangle a 100 1,0 0 0 1 1001
+  rectangle a 0.001 1,0 0 0 1 1000
+} | write_drawing
+"$PROGRAM" in.json plot > out
+printf 'a: 1 lift\nb: 0 lifts\n1 pen lift in all\n' | diff - out
