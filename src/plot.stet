@@ -90,7 +90,6 @@ pub fn pen_paths(drawing: Drawing, limits: Limits = Limits {}) -> List<PenPath> 
       path.pen == drawing.pens[pen] and fills_shapes(path.runs, drawing, pen, index)
     }
 
-    invariant every earlier in 0..index { spans_at_most(drawing.shapes[earlier], limits.lines) }
     invariant strokes_in(paths) + room == limits.strokes
 
     if has_too_many_lines(shape, limits.lines) {

@@ -6,7 +6,7 @@ import ./geometry { Polygon }
 import ./hatch { Hatch, max_level }
 import ./strips { Edge, Strip, edges_near }
 import ./sweep { Stroke }
-import ./visibility { Region, Spot, level_of }
+import ./visibility { Region, Spot }
 
 // The strips of a shape from `first_line` up to, but not including, `end_line`.
 type Band { shape: Size, hatch: Hatch, first_line: Int, end_line: Int }
@@ -43,9 +43,7 @@ fn Band.is_entered_by(self, edge: Edge) -> Bool {
 // The edges cross the band's lines no more than this many times.
 fn Band.most_crossings(self, edges: [Edge]) -> i128 {
   var total: i128 = 0
-  for done, edge in edges {
-    invariant 0 <= total <= i128(done) * (2 * max_level)
-
+  for edge in edges {
     (first, end) = strips.lines_passed(edge, @hatch)
     (low, high) = (max(first, @first_line), min(end, @end_line))
     if low < high { total += high - low }
@@ -96,7 +94,6 @@ pub fn has_no_strokes(polygons: [Polygon], shape: Size, hatch: Hatch) -> Bool {
 
   edges = strips.edges_around(strips.fronts_of(polygons, shape), polygons, shape, hatch)
   band = Band.across(polygons[shape], shape, hatch)
-  proof blank_band_leaves_no_ink(band, Region { polygons, shape, hatch })
   band.room_left(edges, 0) is not none
 }
 

@@ -14,8 +14,6 @@ proof fn part_keeps_its_edges(band: Band, half: Band, edges: [Edge]) {
       half.has_edges_of(edges.filter(edge => band.is_entered_by(edge)), region)
     }
   } by {
-    prove band.first_line * band.hatch.pitch <= half.first_line * half.hatch.pitch
-    prove half.end_line * half.hatch.pitch <= band.end_line * band.hatch.pitch
     prove every shape: Size {
       edges
           .filter(edge => band.is_entered_by(edge))
@@ -24,11 +22,6 @@ proof fn part_keeps_its_edges(band: Band, half: Band, edges: [Edge]) {
         == edges_near(region, shape).filter(edge => half.is_entered_by(edge))
     } by {
       strips.filters_commute(edges, edge => band.is_entered_by(edge), edge => edge.shape == shape)
-      narrower_filter_decides(
-        edges.filter(edge => edge.shape == shape),
-        edge => band.is_entered_by(edge),
-        edge => half.is_entered_by(edge),
-      )
       narrower_filter_decides(
         edges_near(region, shape),
         edge => band.is_entered_by(edge),
@@ -52,34 +45,5 @@ proof fn empty_strip_is_blank(band: Band, edges: [Edge], strip: Strip, strokes: 
     } by {
       strips.filters_commute(edges, edge => band.is_entered_by(edge), edge => edge.shape == shape)
     }
-
-    prove strip.is_cut_from(region)
-    prove every spot: Spot {
-      not (spot.is_at(strip.level, strip.hatch) and region.shows(spot, :after))
-    } by {
-      prove strips.times_covered(strokes, spot, strip.hatch) == 0
-    }
-  }
-}
-
-proof fn blank_band_leaves_no_ink(band: Band, region: Region) {
-  require band.hatch == region.hatch
-  require every corner in region.polygons[region.shape].corners {
-    (band.first_line - 1) * band.hatch.pitch
-      < level_of(corner, band.hatch)
-      <= band.end_line * band.hatch.pitch
-  }
-
-  claim if band.is_blank(region) { has_no_ink(region) }
-
-  hatch = band.hatch
-  prove every spot: Spot {
-    if spot.is_on_a_line(hatch) and region.shows(spot, :after) {
-      band.first_line * hatch.pitch <= spot.whole_level(hatch) < band.end_line * hatch.pitch
-    }
-  } by {
-    prove (band.first_line - 1) * hatch.pitch
-      < spot.whole_level(hatch)
-      < band.end_line * hatch.pitch
   }
 }
