@@ -1,7 +1,7 @@
 # Notes
 
 ## Open questions about the spec
-None.
+- **Should the edges that a shape's lines cross be limited too?** They take memory even where they're hidden, so a drawing within both limits can still use it up. README.md has an example. Such a drawing is accepted, since only lines and strokes are limited.
 
 ## Rules that must always hold
 1. No ink is drawn inside a shape that lies in front, or outside the shape that's being filled.

@@ -58,13 +58,13 @@ Ten thousand overlapping circles take 3 to 10 seconds, whether they're spread ov
 - The overlapping shapes that all show: 800 nested discs, each half a millimeter larger than the last.
 - The shapes in the drawing: a mosaic of 250,000 squares.
 
-Memory grows with the number of strokes.
+Memory grows with the number of strokes, and five million in plain bars take 0.8 GB. It also grows with the edges that a shape's lines cross, even hidden ones, which the limits don't count. An A4 sheet at spacing 0.001, half hidden by 100 bars with no gaps between them, is accepted and takes 3.3 GB.
 
 ## What's proved and what's tested
 
 The proofs start from a drawing that has been read, and end at each pen's list of exact points. Reading the JSON and writing the files are only tested.
 
-Proved for every drawing:
+Proved for every drawing that's accepted:
 - A pen's strokes go once over each part of a hatch line where one of its shapes shows, and over nothing else. A shape shows where it's inside its own outline and inside none in front.
 - A link goes from one line to the next in the same shape, and all along it that shape shows on at least one side. The claim leaves out finitely many single points of a link, where a corner may touch it.
 - So no ink is inside a shape in front, or outside its own shape. It may be on an outline.
@@ -72,7 +72,10 @@ Proved for every drawing:
 - Parallel directions with the same spacing give the same lines, and two shapes with the same lines draw them as if they were one shape, with no gap or overlap where they adjoin.
 - The lines have the direction that was asked for, and their spacing is within half a micrometer.
 - A coordinate in the exact path keeps its value, and one in an SVG is within half a millionth of a millimeter. Turning those numbers into text is only tested.
+- No shape spans more hatch lines than the limit.
 - Apart from counting things in memory, no arithmetic in this project's code overflows, and no index is out of range. It isn't proved that a run ends, or that it fits in memory.
+
+That a plot has no more strokes than the limit is checked on every run, after each shape is filled. The count that refuses a shape before it's filled is only tested.
 
 src/visibility.stet defines these words, without using the code that they judge. The main claim is on `pen_paths` in src/plot.stet, and src/rules.stet has what follows from it. The claim about where a zigzag ends is on `fill` in src/zigzags.stet. The longer proofs are in src/proofs/.
 
@@ -82,4 +85,6 @@ Only tested:
 - The number of lifts, which is compared with the runs in those files.
 - That lines still meet in both kinds of file, digit for digit, when a triangle is cut into as many as 21 tiles.
 - That a deep pile is quick. A shape that's hidden by a few of those in front is skipped, and it's proved that this loses no ink.
-- By examples: refusing a mistaken drawing, the SVG's frame and styles, which files are replaced, and the exit codes.
+- That a drawing is refused for its size only if it passes a limit, and that the right shape and limit are named. Random drawings are tried with limits on either side of the model's counts, and a script tries the real limits.
+- That a folder never has two plots in it. A simulation tries a kill, a power cut and a failing disk at the file operations of a second run. Other tests draw the room on the disk, and the pens of several runs in a row.
+- By examples: refusing a mistaken drawing, the SVG's frame and styles, which files are replaced or left alone, and the exit codes.
