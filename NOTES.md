@@ -1,7 +1,7 @@
 # Notes
 
 ## Open questions about the spec
-- **Should the edges that a shape's lines cross be limited too?** They take memory even where they're hidden, so a drawing within both limits can still use it up. README.md has an example. Such a drawing is accepted, since only lines and strokes are limited.
+- **May an outline's run list a point that isn't one of the shape's `points`?** If a shape crosses itself and the loop beyond the crossing is hidden, one piece ends at the crossing and the next starts there. The pen stays down and has to turn, so the run lists the crossing as a corner. Leaving it out would cut the corner, and break rule 10.
 
 ## Rules that must always hold
 1. No ink is drawn inside a shape that lies in front, or outside the shape that's being filled.
@@ -9,10 +9,12 @@
 3. Adjoining shapes with the same hatch settings have lines that meet exactly.
 4. Every visible piece of every hatch line is drawn, once, with its shape's pen.
 5. The number of pen lifts that I'm told is the number that the plotter will make.
-6. The pen isn't lifted while it has a safe link to an undrawn stroke on the next line.
+6. The pen isn't lifted while it has a safe link to an undrawn stroke on the next line, unless the shape has `"join": false`.
 7. A refused run changes nothing and prints nothing on standard output. No run changes a file of mine that isn't one of its outputs.
 8. A run never leaves files from two different plots in a folder, however it ends. Each file is whole, and `preview.svg` is there only if all the others are.
-9. No shape in a plot spans more than 1,000,000 hatch lines, and no plot has more than 5,000,000 strokes. A drawing is refused for its size only if it passes one of those limits.
+9. No shape in a plot spans more than 1,000,000 hatch lines, and no plot has more than 5,000,000 strokes. Each unbroken drawn piece of an edge is one of its shape's strokes. A drawing is refused for its size only if it passes one of those limits.
+10. Every visible piece of an outline is drawn exactly once, and none is drawn inside a shape in front. A piece is visible where its shape lies on just one side of it, and shows on that side.
+11. Outlines change no fill, and a shape hides the same things, filled or not.
 
 ## Other rules that a user would notice
 - Ink is the line that the pen's center follows. It may touch or run along the outline of a shape in front, so a wide pen overlaps that shape by half its width.
@@ -26,7 +28,12 @@
 - A link is one straight line from the end of a stroke to the same end of a stroke on the next line, in the same shape. It may run along an edge or touch one, but never crosses an edge of its own shape or of one in front. So the pen lifts beside a round shape in front, at the retraced bridge to a hole, and at a shape with no area.
 - Joining is greedy: the pen goes to the nearest undrawn stroke that it can safely reach, however far along the next line that is. The number of lifts isn't always the least possible, and travel with the pen up isn't shortened.
 - The lift at the end of a pen's last stroke is counted.
-- Outlines aren't drawn. An SVG's frame is the bounds of all the shapes, with a 5 mm margin.
+- A piece of an edge that its shape traces three times is drawn on the first pass. A single point is never drawn and never breaks a piece, and repeated points don't matter. Outlines may cross or touch at points, and may lie over strokes and links.
+- An outline's pieces are taken in the order and direction of its points. The pen stays down whenever a piece starts where the one before it ended, including from the last round to the first. A run lists its two ends and the corners between them, even where the outline goes straight on.
+- A shape's outline runs come in the order in which they begin, so one that goes round through the first point comes last. An outline is never joined to a fill, or to another shape's outline.
+- An unfilled shape spans no hatch lines. Hidden edges count toward no limit, though they take memory.
+- A shape's field may be left out, but `null` is a mistake.
+- An SVG's frame is the bounds of all the shapes, even those that draw nothing, with a 5 mm margin.
 - A drawing with any mistake, including an unknown field or pen, writes nothing. The drawing's own file is never overwritten.
 - Every listed pen gets its files, even if it draws nothing. A file that's replaced keeps its permissions. If an output's name is taken by a link, a folder or a read-only file, the run exits with 3 and changes nothing.
 - A leftover is told by its name, so a link or a folder can be one. Mistakes in the drawing, including its size, are reported before leftovers.
