@@ -33,18 +33,40 @@ pub data Pen is Json { name: PenName, color: Color = "#000000", width: Length = 
 type Direction = [Component; 2] where it[0] != 0 or it[1] != 0, "can't be [0, 0]"
 type Corners = List<[Coordinate; 2]> where it.size >= 3, "must have at least three points"
 
-data ShapeEntry is Json { pen: Text, spacing: Length, direction: Direction, points: Corners }
+data ShapeEntry { pen: Text?, spacing: Length?, direction: Direction?, points: Corners }
+
+ShapeEntry is Json { null_is_none = false }
+
 data DrawingFile is Json { pens: List<Pen>, shapes: List<ShapeEntry> }
 
 // `pen` is an index into the drawing's pens.
-pub data Shape { polygon: Polygon, hatch: Hatch, pen: Size }
+pub data Fill { hatch: Hatch, pen: Size }
+
+// A shape hides what's behind it, even if it has no fill.
+pub data Shape { polygon: Polygon, fill: Fill? }
+
+fn Shape.has_pens_below(self, count: Size) -> Bool {
+  if @fill is some(fill) { fill.pen < count } else { true }
+}
 
 // The shapes are in front-to-back order.
 pub data Drawing { pens: List<Pen>, shapes: List<Shape> }
-  where shapes.all(shape => shape.pen < pens.size)
+  where shapes.all(shape => shape.has_pens_below(pens.size))
 
 // The message says where the mistake is, and what's wrong.
 pub data InvalidDrawing { message: Text }
+
+fn mistake(place: Str, problem: Str) -> InvalidDrawing {
+  InvalidDrawing { message: "\"{place}\": {problem}" }
+}
+
+fn ShapeEntry.fill(self, index: Size, pen_indexes: Map<Text, Size>) -> Fill? {
+  if @pen is none and @spacing is none and @direction is none { return none }
+  (some(name), some(spacing), some(direction)) = (@pen, @spacing, @direction)
+    else fail mistake("shapes[{index}]", "must have all of pen, spacing and direction, or none")
+  pen = pen_indexes.get(name) else fail mistake("shapes[{index}].pen", "isn't one of the pens")
+  Fill { hatch: Hatch.new(direction[0], direction[1], spacing.units), pen }
+}
 
 pub fn parse(source: [u8]) -> Drawing {
   file = json.decode_strict<DrawingFile>(source) catch e { fail InvalidDrawing { message: "{e}" } }
@@ -54,7 +76,7 @@ pub fn parse(source: [u8]) -> Drawing {
     invariant every _, known in pen_indexes { known < file.pens.size }
 
     if pen_indexes.has(pen.name) {
-      fail InvalidDrawing { message: "\"pens[{index}].name\": is already used by another pen" }
+      fail mistake("pens[{index}].name", "is already used by another pen")
     }
 
     pen_indexes[pen.name] = index
@@ -62,15 +84,12 @@ pub fn parse(source: [u8]) -> Drawing {
 
   var shapes = List<Shape>()
   for index, entry in file.shapes {
-    pen = pen_indexes.get(entry.pen)
-      else fail InvalidDrawing { message: "\"shapes[{index}].pen\": isn't one of the pens" }
     shapes.push(Shape {
       polygon: Polygon.new(entry.points.map(point => Point {
         x: point[0].units,
         y: point[1].units,
       })),
-      hatch: Hatch.new(entry.direction[0], entry.direction[1], entry.spacing.units),
-      pen,
+      fill: entry.fill(index, pen_indexes),
     })
   }
 

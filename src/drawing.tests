@@ -13,7 +13,7 @@ test "a drawing is read in micrometers" {
     Pen { name: "red", color: "#ff0000", width: 0.5 },
   ]
   [shape] = drawing.shapes else panic("there's one shape")
-  expect shape.pen == 1 and shape.hatch == Hatch.new(2, 1, 1500)
+  expect shape.fill == Fill { hatch: Hatch.new(2, 1, 1500), pen: 1 }
   expect shape.polygon.corners
     == [Point { x: 0, y: 0 }, Point { x: 12_345, y: 0 }, Point { x: -10_000_000, y: 10_000_000 }]
 }
@@ -33,6 +33,30 @@ test "each mistake is refused, with its place" {
     == `"pens[1].color": must be a color such as #1d3557`
   expect complaint("[-4, -2]", "[0, 0]") == `"shapes[0].direction": can't be [0, 0]`
   expect complaint("[0, 0], ", "") == `"shapes[0].points": must have at least three points`
+}
+
+const fill_fields = [`"pen": "red",`, `"spacing": 1.5,`, `"direction": [-4, -2],`]
+
+test "a shape has all three of the fill's fields, or none" {
+  var source: Text = sample, left_out = 0
+  for field in fill_fields {
+    if each(false, true) { continue }
+    source = source.replace(field, "")
+    left_out += 1
+  }
+
+  if left_out is 1 | 2 {
+    expect parse(source) fails InvalidDrawing {
+      message: `"shapes[0]": must have all of pen, spacing and direction, or none`,
+    }
+  } else {
+    expect (parse(source).shapes[0].fill is none) == (left_out == 3)
+  }
+}
+
+test "null doesn't leave a field out" {
+  nulls = `"pen": null, "spacing": null, "direction": null,`
+  expect complaint(fill_fields.join(" "), nulls) == `"shapes[0].pen": is null`
 }
 
 test "a pen's name has at most 200 characters" {

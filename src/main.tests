@@ -76,6 +76,22 @@ test "the frame is around all of the shapes, and a pen has its own width" with s
   })
 }
 
+test "an unfilled shape draws nothing, hides what's behind it and is in the frame" with scenarios {
+  with_tool(() => {
+    write_file(
+      "cloud.json",
+      """
+        \{"pens": [\{"name": "ink"}], "shapes": [
+          \{"points": [[1, -20], [2, -20], [2, 9], [1, 9]]},
+          \{"pen": "ink", "spacing": 1, "direction": [1, 0], "points": [[0, 0], [3, 0], [3, 1], [0, 1]]}]}
+        """,
+    )
+    expect run_command("cloud.json out").exit_code == 0
+    expect output("pen-ink.txt") == "0,0 1,0\n2,0 3,0\n"
+    expect output("pen-ink.svg").contains("viewBox='-5 -14 13 39'")
+  })
+}
+
 test "a second run replaces its own files" with scenarios {
   with_tool(() => {
     expect run_command("in.json out").exit_code == 0

@@ -33,33 +33,37 @@ pub data PenPath { pen: Pen, runs: List<Run> }
 // The pen starts raised, and is lifted at the end of each run, including the last.
 pub fn PenPath.lifts(self) -> Int { @runs.size }
 
-spec fn region_of(drawing: Drawing, shape: Int) -> Region? {
-  if not 0 <= shape < drawing.shapes.size { return none }
-  Region {
-    polygons: drawing.shapes.map(each => each.polygon),
-    shape,
-    hatch: drawing.shapes[shape].hatch,
-  }
+// Of the other shapes, only the polygons matter.
+spec fn fills_shape(runs: [Run], drawing: Drawing, shape: Int) -> Bool {
+  if not 0 <= shape < drawing.shapes.size { return false }
+  fill = drawing.shapes[shape].fill else return false
+  polygons = drawing.shapes.map(each => each.polygon)
+  Region { polygons, shape, hatch: fill.hatch }.is_filled_by(runs)
 }
 
 // The runs fill each of the first `count` shapes that has this pen, in turn, and draw nothing else.
 spec fn fills_shapes(runs: [Run], drawing: Drawing, pen: Int, count: Int) -> Bool {
   decreases count
 
-  region = region_of(drawing, count - 1) else return runs.is_empty()
-  if drawing.shapes[count - 1].pen != pen { return fills_shapes(runs, drawing, pen, count - 1) }
+  if not 0 < count <= drawing.shapes.size { return runs.is_empty() }
+  if drawing.shapes[count - 1].fill?.pen != pen {
+    return fills_shapes(runs, drawing, pen, count - 1)
+  }
+
   any start in 0..=runs.size {
-    fills_shapes(runs[..start], drawing, pen, count - 1) and region.is_filled_by(runs[start..])
+    fills_shapes(runs[..start], drawing, pen, count - 1)
+      and fills_shape(runs[start..], drawing, count - 1)
   }
 }
 
 // No two of the shape's corners have more than `limit` of its hatch lines between them. A line
 // through the lower one counts, and one through the upper doesn't.
 spec fn spans_at_most(shape: Shape, limit: Int) -> Bool {
+  fill = shape.fill else return true
   every low in shape.polygon.corners {
     every high in shape.polygon.corners {
-      first_line = level_of(low, shape.hatch).ceil_div(shape.hatch.pitch)
-      level_of(high, shape.hatch) <= (first_line + limit) * shape.hatch.pitch
+      first_line = level_of(low, fill.hatch).ceil_div(fill.hatch.pitch)
+      level_of(high, fill.hatch) <= (first_line + limit) * fill.hatch.pitch
     }
   }
 }
@@ -96,11 +100,13 @@ pub fn pen_paths(drawing: Drawing, limits: Limits = Limits {}) -> List<PenPath> 
       fail TooLarge { shape: index, limit: :lines(limits.lines) }
     }
 
-    runs = fill_shape(polygons, index, shape.hatch, room)
-      else fail TooLarge { shape: index, limit: :strokes(limits.strokes) }
-    room = room_after(runs, room)
-    proof one_more_shape(paths[shape.pen].runs, runs, drawing, index)
-    paths[shape.pen].runs.append(runs)
+    if shape.fill is some(fill) {
+      runs = fill_shape(polygons, index, fill.hatch, room)
+        else fail TooLarge { shape: index, limit: :strokes(limits.strokes) }
+      room = room_after(runs, room)
+      proof one_more_shape(paths[fill.pen].runs, runs, drawing, index, fill.pen)
+      paths[fill.pen].runs.append(runs)
+    }
   }
 
   paths
@@ -109,7 +115,8 @@ pub fn pen_paths(drawing: Drawing, limits: Limits = Limits {}) -> List<PenPath> 
 fn has_too_many_lines(shape: Shape, limit: Size) -> Bool {
   claim result == not spans_at_most(shape, limit)
 
-  (first_line, end_line) = strips.lines_spanned(shape.polygon, shape.hatch)
+  fill = shape.fill else return false
+  (first_line, end_line) = strips.lines_spanned(shape.polygon, fill.hatch)
   end_line - first_line > limit
 }
 
@@ -141,10 +148,10 @@ fn fill_shape(polygons: [Polygon], shape: Size, hatch: Hatch, room: Size) -> Lis
   runs
 }
 
-proof fn one_more_shape(earlier: [Run], runs: [Run], drawing: Drawing, shape: Int) {
-  require region_of(drawing, shape) is some(region) and region.is_filled_by(runs)
-  require fills_shapes(earlier, drawing, drawing.shapes[shape].pen, shape)
-  claim fills_shapes(earlier + runs, drawing, drawing.shapes[shape].pen, shape + 1)
+proof fn one_more_shape(earlier: [Run], runs: [Run], drawing: Drawing, shape: Int, pen: Int) {
+  require fills_shape(runs, drawing, shape), drawing.shapes[shape].fill?.pen == pen
+  require fills_shapes(earlier, drawing, pen, shape)
+  claim fills_shapes(earlier + runs, drawing, pen, shape + 1)
 
   prove (earlier + runs)[..earlier.size] == earlier and (earlier + runs)[earlier.size..] == runs
 }

@@ -1,16 +1,23 @@
 import tasks
-import ./drawing { Shape }
+import ./drawing { Fill, Shape }
 import ./geometry { Point }
 import ./model
 import ./scenes { Scale, random_pile, random_scene, rectangle }
 import ./sketches
 
 // Gives each polygon a pen of its own.
-fn paths_of(polygons: [Polygon], hatch: Hatch) -> List<PenPath> {
-  pen_paths(Drawing {
+fn drawing_of(polygons: [Polygon], hatch: Hatch) -> Drawing {
+  Drawing {
     pens: List.filled_by(polygons.size, index => Pen { name: "pen-{index}" }),
-    shapes: List.filled_by(polygons.size, pen => Shape { polygon: polygons[pen], hatch, pen }),
-  })
+    shapes: List.filled_by(polygons.size, pen => Shape {
+      polygon: polygons[pen],
+      fill: Fill { hatch, pen },
+    }),
+  }
+}
+
+fn paths_of(polygons: [Polygon], hatch: Hatch) -> List<PenPath> {
+  pen_paths(drawing_of(polygons, hatch))
 }
 
 test "shapes that share a pen share its path, and an unused pen has an empty one" {
@@ -19,8 +26,7 @@ test "shapes that share a pen share its path, and an unused pen has an empty one
     pens: [Pen { name: "unused" }, Pen { name: "used" }],
     shapes: [rectangle(0, 0, 5, 5), rectangle(9, 0, 15, 5)].map(polygon => Shape {
       polygon,
-      hatch,
-      pen: 1,
+      fill: Fill { hatch, pen: 1 },
     }),
   })
 
@@ -123,4 +129,19 @@ fn just_met_and_missed(count: Size) -> List<Size> {
 fn refusal(artwork: Drawing, limits: Limits) -> TooLarge? {
   _ = pen_paths(artwork, limits) catch e { return e }
   none
+}
+
+test "a shape hides the same things, filled or not" (seed: u64, scale: Scale) {
+  scene = random_scene(seed, scale)
+  var artwork = drawing_of(scene.polygons, scene.hatch)
+  var expected = pen_paths(artwork)
+  bare = each(0..scene.polygons.size)
+  artwork.shapes[bare].fill = none
+  expected[bare].runs.clear()
+  expect pen_paths(artwork) == expected
+}
+
+test "an unfilled shape spans no lines" {
+  shapes: List<Shape> = [Shape { polygon: rectangle(0, 0, 9, 9), fill: none }]
+  expect refusal(Drawing { pens: [], shapes }, Limits { lines: 0, strokes: 0 }) is none
 }
