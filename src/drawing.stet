@@ -33,14 +33,20 @@ pub data Pen is Json { name: PenName, color: Color = "#000000", width: Length = 
 type Direction = [Component; 2] where it[0] != 0 or it[1] != 0, "can't be [0, 0]"
 type Corners = List<[Coordinate; 2]> where it.size >= 3, "must have at least three points"
 
-data ShapeEntry { pen: Text?, spacing: Length?, direction: Direction?, points: Corners }
+data ShapeEntry {
+  pen: Text?,
+  spacing: Length?,
+  direction: Direction?,
+  join: Bool?,
+  points: Corners,
+}
 
 ShapeEntry is Json { null_is_none = false }
 
 data DrawingFile is Json { pens: List<Pen>, shapes: List<ShapeEntry> }
 
 // `pen` is an index into the drawing's pens.
-pub data Fill { hatch: Hatch, pen: Size }
+pub data Fill { hatch: Hatch, pen: Size, is_joined: Bool = true }
 
 // A shape hides what's behind it, even if it has no fill.
 pub data Shape { polygon: Polygon, fill: Fill? }
@@ -61,11 +67,19 @@ fn mistake(place: Str, problem: Str) -> InvalidDrawing {
 }
 
 fn ShapeEntry.fill(self, index: Size, pen_indexes: Map<Text, Size>) -> Fill? {
-  if @pen is none and @spacing is none and @direction is none { return none }
+  if @pen is none and @spacing is none and @direction is none {
+    if @join is not none {
+      fail mistake("shapes[{index}]", "can't have join, since it's unfilled")
+    }
+
+    return none
+  }
+
   (some(name), some(spacing), some(direction)) = (@pen, @spacing, @direction)
     else fail mistake("shapes[{index}]", "must have all of pen, spacing and direction, or none")
   pen = pen_indexes.get(name) else fail mistake("shapes[{index}].pen", "isn't one of the pens")
-  Fill { hatch: Hatch.new(direction[0], direction[1], spacing.units), pen }
+  hatch = Hatch.new(direction[0], direction[1], spacing.units)
+  Fill { hatch, pen, is_joined: @join else true }
 }
 
 pub fn parse(source: [u8]) -> Drawing {

@@ -54,6 +54,14 @@ test "a shape has all three of the fill's fields, or none" {
   }
 }
 
+test "a fill is joined unless it says not, and only a fill can say" {
+  (value, is_joined) = each(("true", true), ("false", false))
+  join = "\"join\": {value},"
+  expect parse(sample.replace(`"points"`, join + `"points"`)).shapes[0].fill?.is_joined == is_joined
+  expect complaint(fill_fields.join(" "), join)
+    == `"shapes[0]": can't have join, since it's unfilled`
+}
+
 test "null doesn't leave a field out" {
   nulls = `"pen": null, "spacing": null, "direction": null,`
   expect complaint(fill_fields.join(" "), nulls) == `"shapes[0].pen": is null`

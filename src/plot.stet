@@ -1,7 +1,6 @@
 // Fills every shape of a drawing, and gathers what each pen draws.
-import ./drawing { Drawing, Pen, Shape }
+import ./drawing { Drawing, Fill, Pen, Shape }
 import ./geometry { ExactPoint, Polygon }
-import ./hatch { Hatch }
 import ./piles
 import ./strips
 import ./tally
@@ -39,6 +38,7 @@ spec fn fills_shape(runs: [Run], drawing: Drawing, shape: Int) -> Bool {
   fill = drawing.shapes[shape].fill else return false
   polygons = drawing.shapes.map(each => each.polygon)
   Region { polygons, shape, hatch: fill.hatch }.is_filled_by(runs)
+    and (fill.is_joined or every run in runs { run.size == 2 })
 }
 
 // The runs fill each of the first `count` shapes that has this pen, in turn, and draw nothing else.
@@ -101,7 +101,7 @@ pub fn pen_paths(drawing: Drawing, limits: Limits = Limits {}) -> List<PenPath> 
     }
 
     if shape.fill is some(fill) {
-      runs = fill_shape(polygons, index, fill.hatch, room)
+      runs = fill_shape(polygons, index, fill, room)
         else fail TooLarge { shape: index, limit: :strokes(limits.strokes) }
       room = room_after(runs, room)
       proof one_more_shape(paths[fill.pen].runs, runs, drawing, index, fill.pen)
@@ -132,10 +132,17 @@ fn room_after(runs: [Run], room: Size) -> Size {
 }
 
 // Returns none, before any of it is drawn, if the shape has more than `room` strokes.
-fn fill_shape(polygons: [Polygon], shape: Size, hatch: Hatch, room: Size) -> List<Run>? {
+fn fill_shape(polygons: [Polygon], shape: Size, fill: Fill, room: Size) -> List<Run>? {
   require shape < polygons.size
-  claim if result is some(runs) { Region { polygons, shape, hatch }.is_filled_by(runs) }
+  claim if result is some(runs) {
+    Region { polygons, shape, hatch: fill.hatch }.is_filled_by(runs)
+  }
 
+  claim if result is some(runs) {
+    fill.is_joined or every run in runs { run.size == 2 }
+  }
+
+  hatch = fill.hatch
   fronts = strips.fronts_of(polygons, shape)
   if piles.is_buried(fronts, polygons, shape, hatch) { return List<Run>() }
   if not tally.fits_in(room, fronts, polygons, shape, hatch) { return none }
@@ -145,7 +152,17 @@ fn fill_shape(polygons: [Polygon], shape: Size, hatch: Hatch, room: Size) -> Lis
   var runs = List<Run>()
   for zigzag in take found { runs.push(zigzag.points) }
 
-  runs
+  if fill.is_joined { runs } else { without_links(runs) }
+}
+
+// Makes each stroke a run of its own.
+fn without_links(runs: [Run]) -> List<Run> {
+  var strokes = List<Run>()
+  for run in runs {
+    for n in 0..run.size / 2 { strokes.push([run[2 * n], run[2 * n + 1]]) }
+  }
+
+  strokes
 }
 
 proof fn one_more_shape(earlier: [Run], runs: [Run], drawing: Drawing, shape: Int, pen: Int) {

@@ -1,6 +1,7 @@
 import tasks
 import ./drawing { Fill, Shape }
 import ./geometry { Point }
+import ./hatch { Hatch }
 import ./model
 import ./scenes { Scale, random_pile, random_scene, rectangle }
 import ./sketches
@@ -144,4 +145,17 @@ test "a shape hides the same things, filled or not" (seed: u64, scale: Scale) {
 test "an unfilled shape spans no lines" {
   shapes: List<Shape> = [Shape { polygon: rectangle(0, 0, 9, 9), fill: none }]
   expect refusal(Drawing { pens: [], shapes }, Limits { lines: 0, strokes: 0 }) is none
+}
+
+test "without links, a fill has the same strokes in the same order and direction" (
+  seed: u64,
+  scale: Scale,
+) {
+  scene = random_scene(seed, scale)
+  var artwork = drawing_of(scene.polygons, scene.hatch)
+  var expected = pen_paths(artwork)
+  pen = each(0..scene.polygons.size)
+  artwork.shapes[pen].fill = Fill { hatch: scene.hatch, pen, is_joined: false }
+  expected[pen].runs = expected[pen].runs.flat_map(run => run.chunks(2).map(ends => copy ends))
+  expect pen_paths(artwork) == expected
 }
