@@ -20,6 +20,17 @@ pub data ExactPoint { x: Numerator, y: Numerator, denominator: Denominator }
 
 pub fn Point.exact(self) -> ExactPoint { ExactPoint { x: @x, y: @y, denominator: 1 } }
 
+// Two edges can cross at a much finer fraction than an edge and a hatch line can.
+pub const max_wide_denominator = 8 * max_coordinate * max_coordinate
+const max_wide_numerator: i128 = i128(max_coordinate) * max_wide_denominator
+pub type WideDenominator = Int where 1 <= it <= max_wide_denominator
+pub type WideNumerator = i128 where -max_wide_numerator <= it <= max_wide_numerator
+
+// The same as an ExactPoint, with room for any place where two edges cross. It's twice the size.
+pub data WidePoint { x: WideNumerator, y: WideNumerator, denominator: WideDenominator }
+  where x.abs() <= i128(max_coordinate) * denominator
+    and y.abs() <= i128(max_coordinate) * denominator
+
 // Returns 1 if going from `pivot` to `a` and then to `b` turns left, -1 if it turns right, and 0 if
 // the three are in line. Rotating the three points doesn't change that.
 pub fn turn(pivot: Point, a: ExactPoint, b: ExactPoint) -> Int {
