@@ -69,6 +69,11 @@ pub fn Bounds.overlaps(self, other: Bounds) -> Bool {
   @left < other.right and other.left < @right and @bottom < other.top and other.bottom < @top
 }
 
+// Whether they have any point in common.
+pub fn Bounds.touches(self, other: Bounds) -> Bool {
+  @left <= other.right and other.left <= @right and @bottom <= other.top and other.bottom <= @top
+}
+
 // The area that two overlapping bounds have in common.
 pub fn Bounds.shared_area(self, other: Bounds) -> Int {
   width = min(@right, other.right) - max(@left, other.left)

@@ -1,7 +1,7 @@
 // A slow, plain model of the geometry, written from the spec. It uses fractions of any size, tests
 // single points against whole polygons, and calls nothing of the program's.
 import big { Integer }
-import ./geometry { ExactPoint, Point, Polygon }
+import ./geometry { ExactPoint, Point, Polygon, WidePoint }
 
 // The point (x / w, y / w), where w is positive.
 pub data Spot { x: Integer, y: Integer, w: Integer }
@@ -10,6 +10,14 @@ pub fn spot(point: ExactPoint) -> Spot {
   Spot {
     x: Integer.from_int(point.x),
     y: Integer.from_int(point.y),
+    w: Integer.from_int(point.denominator),
+  }
+}
+
+pub fn wide_spot(point: WidePoint) -> Spot {
+  Spot {
+    x: Integer.from_i128(point.x),
+    y: Integer.from_i128(point.y),
     w: Integer.from_int(point.denominator),
   }
 }
@@ -175,4 +183,47 @@ pub fn crosses_an_edge(polygons: [Polygon], from: Spot, to: Spot) -> Bool {
 
 pub fn is_safe_link(polygons: [Polygon], shape: Int, from: Spot, to: Spot) -> Bool {
   not crosses_an_edge(polygons[..shape + 1], from, to) and stays_visible(polygons, shape, from, to)
+}
+
+pub fn is_between(p: Spot, a: Spot, b: Spot) -> Bool {
+  line_through(a, b).side(p) == 0 and p.compare(a) * p.compare(b) <= 0
+}
+
+// Whether the shape lies on just one side of a line at this spot, and shows on that side.
+fn is_bordered(polygons: [Polygon], shape: Int, line: Line, p: Spot) -> Bool {
+  filled = [1, -1].filter(side => contains(polygons[shape], line.beside(p, side)))
+  filled.size == 1 and shape_seen(polygons, line.beside(p, filled[0])) == shape
+}
+
+// Returns the places where something can change along an edge, in order from `a` to `b`.
+pub fn stops(polygons: [Polygon], a: Spot, b: Spot) -> List<Spot> {
+  corners = polygons.flat_map(polygon => polygon.corners.map(point => corner(point)))
+  spots = cuts(polygons, line_through(a, b), corners).filter(p => is_between(p, a, b))
+  if a.compare(b) < 0 { spots } else { spots.reversed() }
+}
+
+// Returns the unbroken pieces that a shape would draw of each of its edges, in order.
+pub fn outline_pieces(polygons: [Polygon], is_outlined: [Bool], shape: Int) -> List<(Spot, Spot)> {
+  edges = sides(polygons[shape]).filter(((a, b)) => a.compare(b) != 0)
+  var pieces = List<(Spot, Spot)>()
+  for index, (a, b) in edges {
+    (line, spots) = (line_through(a, b), stops(polygons[..shape + 1], a, b))
+    var was_drawn = false
+    for i in 1..spots.size {
+      middle = midpoint(spots[i - 1], spots[i])
+      var is_drawn = is_bordered(polygons, shape, line, middle)
+        and not edges[..index].any(((c, d)) => is_between(middle, c, d))
+      for front in 0..shape {
+        if is_drawn and is_outlined[front] {
+          is_drawn = not is_bordered(polygons, front, line, middle)
+        }
+      }
+
+      if is_drawn and was_drawn { pieces[pieces.size - 1].1 = spots[i] }
+      if is_drawn and not was_drawn { pieces.push((spots[i - 1], spots[i])) }
+      was_drawn = is_drawn
+    }
+  }
+
+  pieces
 }

@@ -1,0 +1,49 @@
+import ./model
+import ./scenes { Scale, polygon, random_scene, rectangle }
+
+fn whole(point: WidePoint) -> (Int, Int) {
+  (Int(point.x / point.denominator), Int(point.y / point.denominator))
+}
+
+// Returns the pieces of the last polygon. Of those in front, only the listed ones have outlines.
+fn pieces_of(polygons: [Polygon], outlined: [Int] = []) -> List<((Int, Int), (Int, Int))> {
+  shape = polygons.size - 1
+  stack = Stack.new(polygons, List.filled_by(polygons.size, n => n == shape or outlined.has(n)))
+  pieces = stack.pieces(shape, 100) else panic("there's room")
+  pieces.map(piece => (whole(piece.from), whole(piece.to)))
+}
+
+test "a shared edge is left to the shape that shows across it, if that one has an outline" {
+  beside = rectangle(10, 0, 20, 10)
+  polygons = [beside, beside, rectangle(0, 0, 10, 10)]
+  (outlined, is_drawn) = each(([0, 0], false), ([0, 1], false), ([1, 1], true))
+  expect pieces_of(polygons, outlined).has(((10, 0), (10, 10))) == is_drawn
+}
+
+test "a piece that's traced three times is drawn on its first pass" {
+  expect pieces_of([polygon([(0, 0), (10, 0), (5, 0), (15, 0), (0, 9)])])
+    == [((0, 0), (10, 0)), ((10, 0), (15, 0)), ((15, 0), (0, 9)), ((0, 9), (0, 0))]
+}
+
+test "a corner that touches an edge doesn't break it, and a repeated point makes no piece" {
+  tip = polygon([(5, 0), (6, 1), (7, 1)])
+  expect pieces_of([tip, polygon([(0, 0), (0, 0), (20, 0), (0, 20), (0, 0)])])
+    == [((0, 0), (20, 0)), ((20, 0), (0, 20)), ((0, 20), (0, 0))]
+}
+
+test "each shape's pieces are the model's" (seed: u64, scale: Scale, outlined: [Bool; 4]) {
+  polygons = random_scene(seed, scale).polygons
+  is_outlined = outlined[..polygons.size]
+  stack = Stack.new(polygons, is_outlined)
+  for shape in 0..polygons.size {
+    expected = model.outline_pieces(polygons, is_outlined, shape)
+    pieces = stack.pieces(shape, expected.size) else panic("there are too many")
+    expect pieces.size == expected.size
+    for index, (from, to) in expected {
+      expect model.wide_spot(pieces[index].from).compare(from) == 0
+      expect model.wide_spot(pieces[index].to).compare(to) == 0
+    }
+
+    if pieces.size > 0 { expect stack.pieces(shape, pieces.size - 1) is none }
+  }
+}
