@@ -31,6 +31,11 @@ pub data WidePoint { x: WideNumerator, y: WideNumerator, denominator: WideDenomi
   where x.abs() <= i128(max_coordinate) * denominator
     and y.abs() <= i128(max_coordinate) * denominator
 
+pub fn WidePoint.is_same_as(self, other: WidePoint) -> Bool {
+  @x * other.denominator == other.x * @denominator
+    and @y * other.denominator == other.y * @denominator
+}
+
 // Returns 1 if going from `pivot` to `a` and then to `b` turns left, -1 if it turns right, and 0 if
 // the three are in line. Rotating the three points doesn't change that.
 pub fn turn(pivot: Point, a: ExactPoint, b: ExactPoint) -> Int {
