@@ -38,6 +38,7 @@ data ShapeEntry {
   spacing: Length?,
   direction: Direction?,
   join: Bool?,
+  outline: Text?,
   points: Corners,
 }
 
@@ -48,11 +49,12 @@ data DrawingFile is Json { pens: List<Pen>, shapes: List<ShapeEntry> }
 // `pen` is an index into the drawing's pens.
 pub data Fill { hatch: Hatch, pen: Size, is_joined: Bool = true }
 
-// A shape hides what's behind it, even if it has no fill.
-pub data Shape { polygon: Polygon, fill: Fill? }
+// A shape hides what's behind it, even if it has no fill. `outline` is the index of a pen too.
+pub data Shape { polygon: Polygon, fill: Fill?, outline: Size? = none }
 
 fn Shape.has_pens_below(self, count: Size) -> Bool {
-  if @fill is some(fill) { fill.pen < count } else { true }
+  (if @fill is some(fill) { fill.pen < count } else { true })
+    and if @outline is some(pen) { pen < count } else { true }
 }
 
 // The shapes are in front-to-back order.
@@ -82,6 +84,12 @@ fn ShapeEntry.fill(self, index: Size, pen_indexes: Map<Text, Size>) -> Fill? {
   Fill { hatch, pen, is_joined: @join else true }
 }
 
+fn ShapeEntry.outline_pen(self, index: Size, pen_indexes: Map<Text, Size>) -> Size? {
+  name = try @outline
+  pen = pen_indexes.get(name) else fail mistake("shapes[{index}].outline", "isn't one of the pens")
+  pen
+}
+
 pub fn parse(source: [u8]) -> Drawing {
   file = json.decode_strict<DrawingFile>(source) catch e { fail InvalidDrawing { message: "{e}" } }
 
@@ -104,6 +112,7 @@ pub fn parse(source: [u8]) -> Drawing {
         y: point[1].units,
       })),
       fill: entry.fill(index, pen_indexes),
+      outline: entry.outline_pen(index, pen_indexes),
     })
   }
 

@@ -26,6 +26,8 @@ fn complaint(part: Str, replacement: Str) -> Text {
 
 test "each mistake is refused, with its place" {
   expect complaint(`"pen": "red"`, `"pen": "blue"`) == `"shapes[0].pen": isn't one of the pens`
+  expect complaint(`"points"`, `"outline": "blue", "points"`)
+    == `"shapes[0].outline": isn't one of the pens`
   expect complaint(`"ink"`, `"red"`) == `"pens[1].name": is already used by another pen`
   expect complaint(`"ink"`, each(`"../ink"`, `"Ink"`, `""`))
     == `"pens[0].name": must be made of a-z, 0-9, - and _`

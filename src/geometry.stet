@@ -31,6 +31,8 @@ pub data WidePoint { x: WideNumerator, y: WideNumerator, denominator: WideDenomi
   where x.abs() <= i128(max_coordinate) * denominator
     and y.abs() <= i128(max_coordinate) * denominator
 
+pub fn ExactPoint.wide(self) -> WidePoint { WidePoint { x: @x, y: @y, denominator: @denominator } }
+
 pub fn WidePoint.is_same_as(self, other: WidePoint) -> Bool {
   @x * other.denominator == other.x * @denominator
     and @y * other.denominator == other.y * @denominator

@@ -1,9 +1,11 @@
-// Fills every shape of a drawing, and gathers what each pen draws.
+// Fills and outlines the shapes of a drawing, and gathers what each pen draws.
 import ./drawing { Drawing, Fill, Pen, Shape }
 import ./geometry { ExactPoint, Polygon }
+import ./outlines { Stack }
 import ./piles
 import ./strips
 import ./tally
+import ./traces { Trace }
 import ./visibility { Region, level_of }
 import ./zigzags
 
@@ -27,10 +29,11 @@ pub fn TooLarge.message(self) -> Text {
 // The points that a pen visits between going down and lifting again.
 pub type Run = List<ExactPoint>
 
-pub data PenPath { pen: Pen, runs: List<Run> }
+// The pen draws the runs of its fills, and then those of its outlines.
+pub data PenPath { pen: Pen, runs: List<Run>, traces: List<Trace> }
 
 // The pen starts raised, and is lifted at the end of each run, including the last.
-pub fn PenPath.lifts(self) -> Int { @runs.size }
+pub fn PenPath.lifts(self) -> Int { @runs.size + @traces.size }
 
 // Of the other shapes, only the polygons matter.
 spec fn fills_shape(runs: [Run], drawing: Drawing, shape: Int) -> Bool {
@@ -69,7 +72,7 @@ spec fn spans_at_most(shape: Shape, limit: Int) -> Bool {
 }
 
 spec fn strokes_in(paths: [PenPath]) -> Int {
-  paths.sum(path => path.runs.sum(run => run.size / 2))
+  paths.sum(path => path.runs.sum(run => run.size / 2) + path.traces.sum(trace => trace.size - 1))
 }
 
 // Returns a path for each pen, in the order that the drawing lists them.
@@ -86,7 +89,8 @@ pub fn pen_paths(drawing: Drawing, limits: Limits = Limits {}) -> List<PenPath> 
   claim if succeeds { strokes_in(result) <= limits.strokes }
 
   polygons = drawing.shapes.map(shape => shape.polygon)
-  var paths = drawing.pens.map(pen => PenPath { pen, runs: [] })
+  stack = Stack.new(polygons, drawing.shapes.map(shape => shape.outline is not none))
+  var paths = drawing.pens.map(pen => PenPath { pen, runs: [], traces: [] })
   var room: Size = limits.strokes
   for index, shape in drawing.shapes {
     // Each pen has filled its own among the shapes so far.
@@ -106,6 +110,13 @@ pub fn pen_paths(drawing: Drawing, limits: Limits = Limits {}) -> List<PenPath> 
       room = room_after(runs, room)
       proof one_more_shape(paths[fill.pen].runs, runs, drawing, index, fill.pen)
       paths[fill.pen].runs.append(runs)
+    }
+
+    if shape.outline is some(pen) {
+      pieces = stack.pieces(index, room)
+        else fail TooLarge { shape: index, limit: :strokes(limits.strokes) }
+      room -= pieces.size
+      paths[pen].traces.append(traces.join(pieces))
     }
   }
 

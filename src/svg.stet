@@ -1,7 +1,7 @@
 // Writes paths as SVG, at their true size in millimeters. SVG's y points down, so it's negated.
 import markup
 import ./drawing { Drawing, Millimeters }
-import ./geometry { Bounds, Denominator, ExactPoint, Numerator, Point, max_coordinate }
+import ./geometry { Bounds, Point, WideDenominator, WideNumerator, WidePoint, max_coordinate }
 import ./plot { PenPath }
 
 const margin = 5000  // In micrometers.
@@ -50,9 +50,10 @@ fn Sheet.document(self, parts: [Html]) -> Text {
 fn layer(path: PenPath) -> Html {
   var lines = List<Html>()
   for run in path.runs {
-    points = run.map(point => point_text(point)).join(" ")
-    lines.push("<polyline points='{points}'/>\n")
+    lines.push(polyline(run.map(point => point_text(point.wide()))))
   }
+
+  for trace in path.traces { lines.push(polyline(trace.map(point => point_text(point)))) }
 
   pen = path.pen
   """
@@ -62,30 +63,32 @@ fn layer(path: PenPath) -> Html {
     """
 }
 
+fn polyline(points: [Text]) -> Html { "<polyline points='{points.join(" ")}'/>\n" }
+
 fn length(micrometers: Int) -> Text {
   Millimeters.units(micrometers).text().without_trailing_zeros()
 }
 
-fn point_text(point: ExactPoint) -> Text {
+fn point_text(point: WidePoint) -> Text {
   "{coordinate(point.x, point.denominator)},{coordinate(-point.y, point.denominator)}"
 }
 
 // Its units are nanometers.
 type FineMillimeters = Decimal(6)
 
-fn coordinate(numerator: Numerator, denominator: Denominator) -> Text {
-  require numerator.abs() <= max_coordinate * denominator
+fn coordinate(numerator: WideNumerator, denominator: WideDenominator) -> Text {
+  require numerator.abs() <= i128(max_coordinate) * denominator
 
   FineMillimeters.units(nanometers(numerator, denominator)).text().without_trailing_zeros()
 }
 
 // Rounds a fraction of micrometers. Equal fractions round alike, so lines that meet still do.
-fn nanometers(numerator: Numerator, denominator: Denominator) -> Int {
-  require numerator.abs() <= max_coordinate * denominator
+fn nanometers(numerator: WideNumerator, denominator: WideDenominator) -> Int {
+  require numerator.abs() <= i128(max_coordinate) * denominator
   claim (2 * result - 1) * denominator <= 2000 * numerator < (2 * result + 1) * denominator
 
-  Int((i128(numerator) * 2000 + denominator).floor_div(2 * denominator))
+  Int((numerator * 2000 + denominator).floor_div(2 * denominator))
 }
 
-expect point_text(ExactPoint { x: 10_000, y: 2000, denominator: 3 }) == "3.333333,-0.666667"
-expect point_text(ExactPoint { x: -20_000, y: 0, denominator: 2 }) == "-10,0"
+expect point_text(WidePoint { x: 10_000, y: 2000, denominator: 3 }) == "3.333333,-0.666667"
+expect point_text(WidePoint { x: -20_000, y: 0, denominator: 2 }) == "-10,0"
