@@ -262,8 +262,9 @@ test "a drawing's exact paths are the model's strokes, joined wherever that's sa
 
 test "the SVGs and the printed lifts agree with the exact paths" (seed: u64, scale: Scale)
     with scenarios {
+  plain = sketches.random_drawing(seed, scale)
   with_tool(() => {
-    printed = plot_sketches(sketches.random_drawing(seed, scale))
+    printed = plot_sketches(each(plain, sketches.with_outlines(plain, seed)))
     var report = "", all_runs = List<TextRun>()
     for name in pen_names {
       exact = readback.exact_runs(output("pen-{name}.txt"))
@@ -279,6 +280,81 @@ test "the SVGs and the printed lifts agree with the exact paths" (seed: u64, sca
 
     expect readback.svg_runs(output("preview.svg")) == all_runs
     expect printed == "{report}{all_runs.size.with_noun("pen lift", "pen lifts")} in all\n"
+  })
+}
+
+// Returns what's in each pen's exact path.
+fn exact_paths(shapes: [Sketch]) -> List<List<TextRun>> {
+  _ = plot_sketches(shapes)
+  pen_names.map(name => readback.exact_runs(output("pen-{name}.txt")))
+}
+
+// Shapes that overlap anyhow, or a few of those over tiles that share many edges.
+fn outlined_drawing(seed: u64, scale: Scale, is_tiled: Bool) -> List<Sketch> {
+  var shapes = sketches.random_drawing(seed, scale)
+  if is_tiled {
+    mosaic = sketches.random_mosaic(seed, scale)
+    shapes = shapes.first_items(1) + mosaic.tiles.first_items(10) + [mosaic.whole]
+  }
+
+  sketches.with_outlines(shapes, seed)
+}
+
+test "a pen draws the same fills as without outlines, and then the model's outlines" (
+  seed: u64,
+  scale: Scale,
+  is_tiled: Bool,
+) with scenarios {
+  set_time_limit(120s)
+  shapes = outlined_drawing(seed, scale, is_tiled)
+  polygons = shapes.map(each => each.polygon)
+  is_outlined = shapes.map(each => each.outline is not none)
+  with_tool(() => {
+    fills = exact_paths(shapes.map(each => Sketch { ..each, outline: none }))
+    for pen, runs in exact_paths(shapes) {
+      var expected = List<List<Spot>>()
+      for shape, sketch in shapes {
+        if sketch.outline == pen {
+          expected.append(model.outline_runs(polygons, is_outlined, shape))
+        }
+      }
+
+      expect runs.first_items(fills[pen].size) == fills[pen]
+      traces = runs[fills[pen].size..]
+      expect traces.map(run => run.size) == expected.map(run => run.size)
+      for i, trace in traces {
+        for j, point in trace { expect readback.spot(point).compare(expected[i][j]) == 0 }
+      }
+    }
+  })
+}
+
+test "if every shape is outlined, each border between two that show is inked once, and no more" (
+  seed: u64,
+  scale: Scale,
+  is_tiled: Bool,
+) with scenarios {
+  set_time_limit(120s)
+  shapes = outlined_drawing(seed, scale, is_tiled).first_items(6)
+  polygons = shapes.map(each => each.polygon)
+  with_tool(() => {
+    var steps = List<(Spot, Spot)>()
+    for run in exact_paths(shapes.map(each => Sketch { ..each, is_filled: false, outline: 0 }))[0] {
+      for i in 1..run.size {
+        steps.push((readback.spot(run[i - 1]), readback.spot(run[i])))
+      }
+    }
+
+    for (a, b) in polygons.flat_map(polygon => model.sides(polygon)) {
+      (line, stops) = (model.line_through(a, b), model.stops(polygons, a, b))
+      along = steps.filter(((from, to)) => line.side(from) == 0 and line.side(to) == 0)
+      for i in 1..stops.size {
+        middle = model.midpoint(stops[i - 1], stops[i])
+        seen = [1, -1].map(side => model.shape_seen(polygons, line.beside(middle, side)))
+        expect along.count(((from, to)) => model.is_between(middle, from, to))
+          == Int(seen[0] != seen[1])
+      }
+    }
   })
 }
 

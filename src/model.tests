@@ -227,3 +227,21 @@ pub fn outline_pieces(polygons: [Polygon], is_outlined: [Bool], shape: Int) -> L
 
   pieces
 }
+
+// Returns the points of each run that a shape's outline would be drawn in.
+pub fn outline_runs(polygons: [Polygon], is_outlined: [Bool], shape: Int) -> List<List<Spot>> {
+  var runs = List<List<Spot>>()
+  for (from, to) in outline_pieces(polygons, is_outlined, shape) {
+    if runs.is_empty() or not ends_at(runs[runs.size - 1], from) { runs.push([from]) }
+    runs[runs.size - 1].push(to)
+  }
+
+  if runs.size > 1 and ends_at(runs[runs.size - 1], runs[0][0]) {
+    first = runs.remove(0)
+    runs[runs.size - 1].extend(first[1..])
+  }
+
+  runs
+}
+
+fn ends_at(run: [Spot], p: Spot) -> Bool { run[run.size - 1].compare(p) == 0 }

@@ -92,14 +92,24 @@ test "a drawing is refused at the first shape that passes a limit, by the model'
   scale: Scale,
 ) {
   set_time_limit(120s)
-  shapes = sketches.random_drawing(seed, scale).first_items(4)
+  plain = sketches.random_drawing(seed, scale).first_items(4)
+  shapes = each(copy plain, sketches.with_outlines(plain, seed))
   polygons = shapes.map(each => each.polygon)
+  is_outlined = shapes.map(each => each.outline is not none)
 
   // For each shape, its own lines and all the strokes so far.
   var counts = List<Limits>(), strokes = 0
   for index, shape in shapes {
-    strokes += model.stroke_count(polygons, index, shape.across, shape.up, shape.spacing)
-    lines = model.line_count(shape.polygon, shape.across, shape.up, shape.spacing)
+    var lines = 0
+    if shape.is_filled {
+      strokes += model.stroke_count(polygons, index, shape.across, shape.up, shape.spacing)
+      lines = model.line_count(shape.polygon, shape.across, shape.up, shape.spacing)
+    }
+
+    if is_outlined[index] {
+      strokes += model.outline_pieces(polygons, is_outlined, index).size
+    }
+
     counts.push(Limits { lines, strokes })
   }
 

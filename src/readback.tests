@@ -18,7 +18,7 @@ pub fn svg_runs(file: Str) -> List<TextRun> {
 }
 
 fn integer(text: Str) -> Integer {
-  Integer.from_int(text.to_int() else panic("{text} isn't a whole number"))
+  Integer.from_i128(i128.parse(text) catch _ { panic("{text} isn't a whole number") })
 }
 
 // Returns the numerator and the denominator of a number such as `-2`, `10/3` or `0.25`.

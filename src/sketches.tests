@@ -5,8 +5,18 @@ import ./scenes { Scale, polygon, rectangle }
 
 pub const pen_names: List<Text> = ["red", "green", "blue"]
 
-// The spacing and the corners are in micrometers, and `pen` is an index into `pen_names`.
-pub data Sketch { pen: Int, spacing: Int, across: Int, up: Int, polygon: Polygon }
+// The spacing and the corners are in micrometers, and `pen` and `outline` are indexes into
+// `pen_names`.
+pub data Sketch {
+  pen: Int,
+  spacing: Int,
+  across: Int,
+  up: Int,
+  polygon: Polygon,
+  is_filled: Bool = true,
+  is_joined: Bool = true,
+  outline: Int? = none,
+}
 
 fn millimeters(micrometers: Int) -> Text {
   sign = if micrometers < 0 { "-" } else { "" }
@@ -17,10 +27,15 @@ pub fn to_json(shapes: [Sketch]) -> Text {
   pens = pen_names.map(name => "\{\"name\": \"{name}\"}")
   entries = shapes.map(shape => {
     points = shape.polygon.corners.map(point => "[{millimeters(point.x)}, {millimeters(point.y)}]")
-    """
-      \{"pen": "{pen_names[shape.pen]}", "spacing": {millimeters(shape.spacing)},
-       "direction": [{shape.across}, {shape.up}], "points": [{points.join(", ")}]}
-      """
+    var fields = ""
+    if shape.is_filled {
+      fields.add("\"pen\": \"{pen_names[shape.pen]}\", \"spacing\": {millimeters(shape.spacing)}, ")
+      fields.add("\"direction\": [{shape.across}, {shape.up}], ")
+      if not shape.is_joined { fields.add(`"join": false, `) }
+    }
+
+    if shape.outline is some(pen) { fields.add("\"outline\": \"{pen_names[pen]}\", ") }
+    "\{{fields}\"points\": [{points.join(", ")}]}"
   })
 
   "\{\"pens\": [{pens.join(", ")}], \"shapes\": [{entries.join(",\n")}]}"
@@ -70,6 +85,18 @@ pub fn random_drawing(seed: u64, scale: Scale) -> List<Sketch> {
     [a, b, ..] = corners else panic("there are at least three corners")
     outline = if rng.below(3) == 0 { rectangle(a.0, a.1, b.0, b.1) } else { polygon(corners) }
     shapes.push(random_sketch(edit rng, scale, outline))
+  }
+
+  shapes
+}
+
+// Gives most of the shapes an outline, and leaves some without a fill or without links.
+pub fn with_outlines(take shapes: List<Sketch>, seed: u64) -> List<Sketch> {
+  var rng = random.new(~seed)
+  for edit shape in shapes {
+    shape.is_filled = rng.below(3) > 0
+    shape.is_joined = rng.below(3) > 0
+    if rng.below(4) > 0 { shape.outline = rng.below(pen_names.size) }
   }
 
   shapes
