@@ -6,6 +6,9 @@ import ./segments { Hand, Segment, Span }
 // An unbroken part of one edge, in the direction of the shape's points.
 pub data Piece { from: WidePoint, to: WidePoint }
 
+// An edge is swept again each time that it has this many times as many shapes in front.
+const growth = 4
+
 // The shapes of a drawing, from front to back.
 pub type Stack { polygons: List<Polygon>, is_outlined: List<Bool> }
   where polygons.size == is_outlined.size
@@ -60,7 +63,21 @@ fn Stack.drawn_spans(self, fronts: [Size], shape: Size, index: Size) -> List<Spa
   }
 
   @add_borders(edit crossings, edge, shape)
-  for front in fronts { @add_borders(edit crossings, edge, front) }
+  bounds = edge.bounds()
+  var added = 0, next_try = 1
+  for front in fronts {
+    if not @polygons[front].bounds.touches(bounds) { continue }
+
+    // In a deep pile, the first few shapes usually hide the whole edge.
+    if added == next_try {
+      if edge_sweep.drawn_spans(crossings, shape, @is_outlined).is_empty() { return [] }
+      next_try *= growth
+    }
+
+    @add_borders(edit crossings, edge, front)
+    added += 1
+  }
+
   edge_sweep.drawn_spans(crossings, shape, @is_outlined)
 }
 

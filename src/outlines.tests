@@ -1,5 +1,6 @@
+import tasks
 import ./model
-import ./scenes { Scale, polygon, random_scene, rectangle }
+import ./scenes { Scale, polygon, random_pile, random_scene, rectangle }
 
 fn whole(point: WidePoint) -> (Int, Int) {
   (Int(point.x / point.denominator), Int(point.y / point.denominator))
@@ -46,4 +47,16 @@ test "each shape's pieces are the model's" (seed: u64, scale: Scale, outlined: [
 
     if pieces.size > 0 { expect stack.pieces(shape, pieces.size - 1) is none }
   }
+}
+
+test "a deep pile is outlined without clipping each hidden edge against all the rest" {
+  set_time_limit(120s)
+  polygons = random_pile(u64(each(0..3)), 5000).polygons
+  stack = Stack.new(polygons, polygons.map(_ => true))
+  counts = tasks.isolated(
+    limits: tasks.Limits { cpu: :total(10s) },
+    () => List.filled_by(polygons.size, shape => stack.pieces(shape, 1000)?.size),
+  )
+
+  expect not counts.has(none) and counts.count(count => count != 0) < 1000
 }

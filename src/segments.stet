@@ -1,7 +1,16 @@
 // Finds exactly where other segments meet an edge, as a share of the way along it.
-import ./geometry { Point, WideDenominator, WidePoint, max_wide_denominator }
+import ./geometry { Bounds, Point, WideDenominator, WidePoint, max_wide_denominator }
 
 pub data Segment { from: Point, to: Point }
+
+pub fn Segment.bounds(self) -> Bounds {
+  Bounds {
+    left: min(@from.x, @to.x),
+    right: max(@from.x, @to.x),
+    bottom: min(@from.y, @to.y),
+    top: max(@from.y, @to.y),
+  }
+}
 
 // A side of an edge, for someone who walks along it.
 pub type Hand = left | right

@@ -35,20 +35,38 @@ expect_equal "runs in the exact paths" "$(cat tiles/pen-*.txt | grep -c .)" "$to
 expect_equal "runs in the pens' SVGs" "$(cat tiles/pen-*.svg | grep -c '<polyline')" "$total"
 expect_equal "runs in the preview" "$(grep -c '<polyline' tiles/preview.svg)" "$total"
 
-# Ten thousand large circles on an A4 sheet, of which only a few hundred show.
-awk 'function below(limit) { seed = seed * 16807 % 2147483647; return seed % limit }
-BEGIN {
-  seed = 1
-  print "{\"pens\": [{\"name\": \"ink\"}], \"shapes\": ["
-  for (shape = 0; shape < 10000; shape++) {
-    x = below(297); y = below(210); radius = 20 + below(40)
-    printf "%s{\"pen\": \"ink\", \"spacing\": 0.8, \"direction\": [2, 1], \"points\": [", shape ? "," : ""
-    for (corner = 0; corner < 32; corner++) {
-      angle = corner * atan2(0, -1) / 16
-      printf "%s[%.2f, %.2f]", corner ? ", " : "", x + radius * cos(angle), y + radius * sin(angle)
+# Takes the page's width and height, the least radius and its range, and a shape's other fields.
+ten_thousand_circles() {
+  awk -v width="$1" -v height="$2" -v least="$3" -v range="$4" -v fields="$5" '
+  function below(limit) { seed = seed * 16807 % 2147483647; return seed % limit }
+  BEGIN {
+    seed = 1
+    print "{\"pens\": [{\"name\": \"ink\"}], \"shapes\": ["
+    for (shape = 0; shape < 10000; shape++) {
+      x = below(width); y = below(height); radius = least + below(range)
+      printf "%s{\"pen\": \"ink\", \"spacing\": 0.8, \"direction\": [2, 1], ", shape ? "," : ""
+      printf "%s\"points\": [", fields
+      for (corner = 0; corner < 32; corner++) {
+        angle = corner * atan2(0, -1) / 16
+        printf "%s[%.2f, %.2f]", corner ? ", " : "", x + radius * cos(angle), y + radius * sin(angle)
+      }
+      print "]}"
     }
     print "]}"
-  }
-  print "]}"
-}' > pile.json
-timeout 45 "$PROGRAM" pile.json pile > report || { echo "the pile failed, or took over 45 s"; exit 1; }
+  }'
+}
+
+# Takes a drawing's name and a number of seconds.
+expect_quick() {
+  timeout "$2" "$PROGRAM" "$1.json" "$1" > report || { echo "$1 failed, or took over $2 s"; exit 1; }
+}
+
+# Large circles on an A4 sheet, of which only a few hundred show.
+ten_thousand_circles 297 210 20 40 '' > pile.json
+expect_quick pile 45
+
+# The same with outlines, and then smaller ones that are spread over a square meter.
+ten_thousand_circles 297 210 20 40 '"outline": "ink", ' > outlined-pile.json
+expect_quick outlined-pile 60
+ten_thousand_circles 1000 1000 5 20 '"outline": "ink", ' > outlined-spread.json
+expect_quick outlined-spread 60

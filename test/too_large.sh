@@ -45,6 +45,15 @@ done | expect_refused 'shapes\[5\].*strokes'
   rectangle b 1 1,0 10 0 11 1
 } | expect_refused 'shapes\[5\].*strokes'
 
+# An outline whose 3,000 edges would each be cut into 3,000 pieces by unfilled bars.
+awk 'BEGIN {
+  for (x = 1; x < 5999; x += 2)
+    printf "{\"points\": [[%d, -1], [%d, -1], [%d, 3001], [%d, 3001]]}\n", x, x + 1, x + 1, x
+  printf "{\"outline\": \"a\", \"points\": [[-1, 0]"
+  for (y = 0; y <= 3000; y++) printf ", [%d, %d]", y % 2 * 6000, y
+  print "]}"
+}' | expect_refused 'shapes\[2999\].*strokes'
+
 # A hidden shape with exactly as many lines as are allowed.
 {
   rectangle a 100 1,0 0 0 1 1001
