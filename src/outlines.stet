@@ -2,6 +2,7 @@
 import ./edge_sweep { Crossing }
 import ./geometry { Polygon, WidePoint }
 import ./segments { Hand, Segment, Span }
+import ./stretches { Leg, Stretch, chord }
 
 // An unbroken part of one edge, in the direction of the shape's points.
 pub data Piece { from: WidePoint, to: WidePoint }
@@ -10,25 +11,27 @@ pub data Piece { from: WidePoint, to: WidePoint }
 const growth = 4
 
 // The shapes of a drawing, from front to back.
-pub type Stack { polygons: List<Polygon>, is_outlined: List<Bool> }
+pub type Stack { polygons: List<Polygon>, is_outlined: List<Bool>, stretches: List<Stretch> }
   where polygons.size == is_outlined.size
 
 pub fn Stack.new(polygons: [Polygon], is_outlined: [Bool]) -> Stack {
   require polygons.size == is_outlined.size
 
-  Stack { polygons, is_outlined }
+  // A drawing with no outlines needn't wait for these.
+  needed = if is_outlined.has(true) { polygons } else { [] }
+  Stack { polygons, is_outlined, stretches: needed.map(polygon => Stretch.around(polygon)) }
 }
 
 // Returns a shape's drawn pieces in the order of its points, or none as soon as there are more than
 // `room` of them.
 pub fn Stack.pieces(self, shape: Size, room: Size) -> List<Piece>? {
-  require shape < @polygons.size
+  require shape < @polygons.size, @is_outlined[shape]
 
   polygon = @polygons[shape]
   fronts = @fronts_of(shape)
   var pieces = List<Piece>()
   for index in 0..polygon.corners.size {
-    edge = edge_of(polygon, index)
+    edge = chord(polygon, index, index + 1)
     if edge.from == edge.to { continue }
     for span in @drawn_spans(fronts, shape, index) {
       pieces.push(Piece { from: edge.point_at(span.from), to: edge.point_at(span.to) })
@@ -54,16 +57,11 @@ fn Stack.fronts_of(self, shape: Size) -> List<Size> {
 }
 
 fn Stack.drawn_spans(self, fronts: [Size], shape: Size, index: Size) -> List<Span> {
-  edge = edge_of(@polygons[shape], index)
-  var crossings = List<Crossing>()
-  for earlier in 0..index {
-    span = edge.overlap(edge_of(@polygons[shape], earlier)) else continue
-    crossings.push(Crossing { at: span.from, change: :earlier_pass_begins })
-    crossings.push(Crossing { at: span.to, change: :earlier_pass_ends })
-  }
-
-  @add_borders(edit crossings, edge, shape)
+  edge = chord(@polygons[shape], index, index + 1)
   bounds = edge.bounds()
+  own = @stretches[shape].legs_near(@polygons[shape], bounds)
+  var crossings = earlier_passes(edge, index, own)
+  add_borders(edit crossings, edge, shape, own)
   var added = 0, next_try = 1
   for front in fronts {
     if not @polygons[front].bounds.touches(bounds) { continue }
@@ -74,24 +72,32 @@ fn Stack.drawn_spans(self, fronts: [Size], shape: Size, index: Size) -> List<Spa
       next_try *= growth
     }
 
-    @add_borders(edit crossings, edge, front)
+    add_borders(edit crossings, edge, front, @stretches[front].legs_near(@polygons[front], bounds))
     added += 1
   }
 
   edge_sweep.drawn_spans(crossings, shape, @is_outlined)
 }
 
-fn Stack.add_borders(self, edit crossings: List<Crossing>, edge: Segment, shape: Size) {
-  polygon = @polygons[shape]
-  for index in 0..polygon.corners.size {
+fn earlier_passes(edge: Segment, index: Size, legs: [Leg]) -> List<Crossing> {
+  require edge.from != edge.to
+
+  var crossings = List<Crossing>()
+  for leg in legs {
+    if leg.first < index and edge.overlap(leg.segment) is some(span) {
+      crossings.push(Crossing { at: span.from, change: :earlier_pass_begins })
+      crossings.push(Crossing { at: span.to, change: :earlier_pass_ends })
+    }
+  }
+
+  crossings
+}
+
+fn add_borders(edit crossings: List<Crossing>, edge: Segment, shape: Size, legs: [Leg]) {
+  for leg in legs {
     for hand in Hand.all {
-      at = edge.crossing(edge_of(polygon, index), hand) else continue
+      at = edge.crossing(leg.segment, hand) else continue
       crossings.push(Crossing { at, change: :border(hand, shape) })
     }
   }
-}
-
-fn edge_of(polygon: Polygon, index: Size) -> Segment {
-  corners = polygon.corners
-  Segment { from: corners[index], to: corners[(index + 1) % corners.size] }
 }

@@ -1,3 +1,4 @@
+import random
 import tasks
 import ./model
 import ./scenes { Scale, polygon, random_pile, random_scene, rectangle }
@@ -34,9 +35,35 @@ test "a corner that touches an edge doesn't break it, and a repeated point makes
 
 test "each shape's pieces are the model's" (seed: u64, scale: Scale, outlined: [Bool; 4]) {
   polygons = random_scene(seed, scale).polygons
-  is_outlined = outlined[..polygons.size]
+  expect_model_pieces(polygons, outlined[..polygons.size])
+}
+
+// A walk in short steps on a small grid, which often crosses and retraces itself.
+fn random_walk(edit rng: random.Rng) -> Polygon {
+  var corners = List<(Int, Int)>(), x = rng.below(4), y = rng.below(4)
+  for _ in 0..3 + rng.below(30) {
+    corners.push((x, y))
+    x += rng.below(5) - 2
+    y += rng.below(3) - 1
+  }
+
+  polygon(corners)
+}
+
+test "long outlines have the model's pieces, despite the shortcuts" (
+  seed: u64,
+  outlined: [Bool; 3],
+) {
+  set_time_limit(120s)
+  var rng = random.new(seed), polygons = List<Polygon>()
+  for _ in outlined { polygons.push(random_walk(edit rng)) }
+  expect_model_pieces(polygons, outlined)
+}
+
+fn expect_model_pieces(polygons: [Polygon], is_outlined: [Bool]) {
   stack = Stack.new(polygons, is_outlined)
   for shape in 0..polygons.size {
+    if not is_outlined[shape] { continue }
     expected = model.outline_pieces(polygons, is_outlined, shape)
     pieces = stack.pieces(shape, expected.size) else panic("there are too many")
     expect pieces.size == expected.size

@@ -70,3 +70,12 @@ ten_thousand_circles 297 210 20 40 '"outline": "ink", ' > outlined-pile.json
 expect_quick outlined-pile 60
 ten_thousand_circles 1000 1000 5 20 '"outline": "ink", ' > outlined-spread.json
 expect_quick outlined-spread 60
+
+# A ragged coast of 300,000 corners, whose edges can't each be compared with all the others.
+awk 'BEGIN {
+  printf "{\"pens\": [{\"name\": \"ink\"}], \"shapes\": [{\"outline\": \"ink\", \"points\": [[0, -1]"
+  for (x = 1; x < 299999; x++) printf ", [%.2f, %d]", x / 100, x % 7
+  print ", [3000, -1]]}]}"
+}' > coast.json
+expect_quick coast 30
+expect_equal "the coast's points" "$(($(wc -w < coast/pen-ink.txt)))" 300001
