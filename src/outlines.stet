@@ -1,89 +1,204 @@
 // Finds the pieces of a shape's outline that are drawn.
-import ./edge_sweep { Crossing }
+part proofs/outlines
+
+import ./borders { Outline, is_on_step, is_plain }
+import ./edge_sweep { Change, Crossing, earlier_passes_at, is_inside, times_held, times_passed }
 import ./geometry { Polygon, WidePoint }
+import ./hatch { Hatch }
 import ./segments { Hand, Segment, Span }
-import ./stretches { Leg, Stretch, chord }
+import ./stretches { Leg, Stretch, chord, edge_at, is_beside, legs_along, legs_passed }
+import ./visibility { Spot, corner_after }
 
 // An unbroken part of one edge, in the direction of the shape's points.
 pub data Piece { from: WidePoint, to: WidePoint }
+
+pub spec fn times_covered(pieces: [Piece], spot: Spot) -> Int {
+  pieces.count(piece => is_on_step(spot, piece.from, piece.to))
+}
 
 // An edge is swept again each time that it has this many times as many shapes in front.
 const growth = 4
 
 // The shapes of a drawing, from front to back.
-pub type Stack { polygons: List<Polygon>, is_outlined: List<Bool>, stretches: List<Stretch> }
-  where polygons.size == is_outlined.size
+pub type Stack {
+  pub readonly polygons: List<Polygon>,
+  pub readonly is_outlined: List<Bool>,
+  stretches: List<Stretch>,
+} where polygons.size == is_outlined.size
+  claim if @is_outlined.has(true) { @stretches.size == @polygons.size }
+  claim every index, stretch in @stretches {
+    index < @polygons.size and stretch.is_all_of(@polygons[index])
+  }
 
 pub fn Stack.new(polygons: [Polygon], is_outlined: [Bool]) -> Stack {
   require polygons.size == is_outlined.size
+  claim result.polygons == polygons and result.is_outlined == is_outlined
 
   // A drawing with no outlines needn't wait for these.
   needed = if is_outlined.has(true) { polygons } else { [] }
   Stack { polygons, is_outlined, stretches: needed.map(polygon => Stretch.around(polygon)) }
 }
 
+pub spec fn Stack.outline(self, shape: Size) -> Outline {
+  require shape < @polygons.size
+
+  Outline { polygons: @polygons, is_outlined: @is_outlined, shape }
+}
+
 // Returns a shape's drawn pieces in the order of its points, or none as soon as there are more than
 // `room` of them.
 pub fn Stack.pieces(self, shape: Size, room: Size) -> List<Piece>? {
   require shape < @polygons.size, @is_outlined[shape]
+  claim if result is some(pieces) { pieces.size <= room }
+  claim if result is some(pieces) {
+    every spot: Spot {
+      every ray: Hatch {
+        if is_plain(spot, ray, @polygons) {
+          times_covered(pieces, spot) == Int(@outline(shape).is_due_at(spot, ray))
+        }
+      }
+    }
+  }
 
   polygon = @polygons[shape]
   fronts = @fronts_of(shape)
   var pieces = List<Piece>()
   for index in 0..polygon.corners.size {
-    edge = chord(polygon, index, index + 1)
-    if edge.from == edge.to { continue }
-    for span in @drawn_spans(fronts, shape, index) {
-      pieces.push(Piece { from: edge.point_at(span.from), to: edge.point_at(span.to) })
+    invariant pieces.size <= room
+    invariant every spot: Spot {
+      every ray: Hatch {
+        if is_plain(spot, ray, @polygons) {
+          times_covered(pieces, spot)
+            == Int(is_on_first_edges(spot, polygon, index) and @outline(shape).is_due_at(spot, ray))
+        }
+      }
     }
 
+    pieces.append(@pieces_of_edge(fronts, shape, index))
     if pieces.size > room { return none }
   }
 
+  proof due_spots_are_on_edges(@outline(shape))
   pieces
 }
 
 // Unlike a fill, an outline can be changed by a shape that only touches it.
 fn Stack.fronts_of(self, shape: Size) -> List<Size> {
   require shape < @polygons.size
+  claim @are_fronts(result, shape)
 
   bounds = @polygons[shape].bounds
   var fronts = List<Size>()
   for front in 0..shape {
+    invariant every other: Size {
+      fronts.has(other) == (other < front and @polygons[other].bounds.touches(bounds))
+    }
+
     if @polygons[front].bounds.touches(bounds) { fronts.push(front) }
   }
 
   fronts
 }
 
-fn Stack.drawn_spans(self, fronts: [Size], shape: Size, index: Size) -> List<Span> {
-  edge = chord(@polygons[shape], index, index + 1)
-  bounds = edge.bounds()
-  own = @stretches[shape].legs_near(@polygons[shape], bounds)
-  var crossings = earlier_passes(edge, index, own)
-  add_borders(edit crossings, edge, shape, own)
-  var added = 0, next_try = 1
-  for front in fronts {
-    if not @polygons[front].bounds.touches(bounds) { continue }
-
-    // In a deep pile, the first few shapes usually hide the whole edge.
-    if added == next_try {
-      if edge_sweep.drawn_spans(crossings, shape, @is_outlined).is_empty() { return [] }
-      next_try *= growth
+fn Stack.pieces_of_edge(self, fronts: [Size], shape: Size, index: Size) -> List<Piece> {
+  proved require @are_fronts(fronts, shape),
+    @is_outlined[shape],
+    index < @polygons[shape].corners.size
+  claim every spot: Spot {
+    every ray: Hatch {
+      if is_plain(spot, ray, @polygons) {
+        times_covered(result, spot) == Int(
+          is_first_pass(spot, @polygons[shape], index) and @outline(shape).is_due_at(spot, ray)
+        )
+      }
     }
-
-    add_borders(edit crossings, edge, front, @stretches[front].legs_near(@polygons[front], bounds))
-    added += 1
   }
 
-  edge_sweep.drawn_spans(crossings, shape, @is_outlined)
+  edge = chord(@polygons[shape], index, index + 1)
+  proof plain_spots_are_carried(self, shape, index)
+  if edge.from == edge.to { return [] }
+  spans = @drawn_spans(fronts, shape, index)
+  pieces = spans.map(span => Piece { from: edge.point_at(span.from), to: edge.point_at(span.to) })
+  prove every spot: Spot {
+    times_covered(pieces, spot)
+      == if edge.carries(spot) { times_held(spans, edge.position_of(spot)) } else { 0 }
+  } by {
+    prove every span in spans {
+      is_on_step(spot, edge.point_at(span.from), edge.point_at(span.to))
+        == (edge.carries(spot) and span.holds(edge.position_of(spot)))
+    } by {
+      segments.span_is_its_step(edge, span, spot)
+    }
+  }
+
+  pieces
+}
+
+fn Stack.drawn_spans(self, fronts: [Size], shape: Size, index: Size) -> List<Span> {
+  proved require @are_fronts(fronts, shape),
+    @is_outlined[shape],
+    index < @polygons[shape].corners.size
+  proved require edge_at(@polygons[shape], index).from != edge_at(@polygons[shape], index).to
+  claim every span in result { span.from.position < span.to.position }
+  claim @are_due(result, shape, index)
+
+  edge = chord(@polygons[shape], index, index + 1)
+  own = @stretches[shape].legs_near(@polygons[shape], edge)
+  var crossings = earlier_passes(edge, index, own)
+  add_borders(edit crossings, edge, shape, own)
+  bounds = edge.bounds()
+  var added = 0, next_try = 1
+  prove @is_described_by(crossings, shape, index, 0)
+  proof others_are_skipped(self, crossings, fronts, shape, index, 0)
+  for done, front in fronts {
+    invariant 0 <= added <= done and 1 <= next_try <= max(1, growth * added)
+    invariant @is_described_by(crossings, shape, index, next_front(fronts, done, shape))
+
+    if @polygons[front].bounds.touches(bounds) {
+      // In a deep pile, the first few shapes usually hide the whole edge.
+      if added == next_try {
+        if edge_sweep.drawn_spans(crossings, shape, @is_outlined).is_empty() {
+          proof hidden_edge_is_not_due(self, crossings, shape, index, front)
+          return []
+        }
+
+        next_try *= growth
+      }
+
+      add_borders(edit crossings, edge, front, @stretches[front].legs_near(@polygons[front], edge))
+      added += 1
+      prove @is_described_by(crossings, shape, index, front + 1)
+    } else {
+      proof far_shapes_are_skipped(self, crossings, shape, index, front, front + 1)
+    }
+
+    proof others_are_skipped(self, crossings, fronts, shape, index, done + 1)
+  }
+
+  spans = edge_sweep.drawn_spans(crossings, shape, @is_outlined)
+  proof swept_edge_is_due(self, crossings, spans, shape, index)
+  spans
 }
 
 fn earlier_passes(edge: Segment, index: Size, legs: [Leg]) -> List<Crossing> {
   require edge.from != edge.to
+  claim every crossing in result { crossing.change is not :border(_, _) }
+  claim every spot: Spot {
+    if edge.carries(spot) {
+      earlier_passes_at(result, edge.position_of(spot)) == legs_along(legs, index, edge, spot)
+    }
+  }
 
   var crossings = List<Crossing>()
-  for leg in legs {
+  for done, leg in legs {
+    invariant every crossing in crossings { crossing.change is not :border(_, _) }
+    invariant every spot: Spot {
+      if edge.carries(spot) {
+        earlier_passes_at(crossings, edge.position_of(spot))
+          == legs_along(legs[..done], index, edge, spot)
+      }
+    }
+
     if leg.first < index and edge.overlap(leg.segment) is some(span) {
       crossings.push(Crossing { at: span.from, change: :earlier_pass_begins })
       crossings.push(Crossing { at: span.to, change: :earlier_pass_ends })
@@ -94,10 +209,29 @@ fn earlier_passes(edge: Segment, index: Size, legs: [Leg]) -> List<Crossing> {
 }
 
 fn add_borders(edit crossings: List<Crossing>, edge: Segment, shape: Size, legs: [Leg]) {
-  for leg in legs {
-    for hand in Hand.all {
-      at = edge.crossing(leg.segment, hand) else continue
-      crossings.push(Crossing { at, change: :border(hand, shape) })
+  claim has_borders_added(old crossings, crossings, edge, shape, legs)
+
+  for done, leg in legs {
+    invariant has_borders_added(old crossings, crossings, edge, shape, legs[..done])
+
+    prove every hand: Hand { hand == :left or hand == :right }
+    add_border(edit crossings, edge, shape, leg, :left)
+    add_border(edit crossings, edge, shape, leg, :right)
+  }
+}
+
+fn add_border(edit crossings: List<Crossing>, edge: Segment, shape: Size, leg: Leg, hand: Hand) {
+  claim every spot: Spot {
+    every change: Change {
+      position = edge.position_of(spot)
+      if edge.carries(spot) {
+        times_passed(crossings, change, position)
+          == times_passed(old crossings, change, position)
+            + Int(change == :border(hand, shape) and edge.has_passed(spot, leg.segment, hand))
+      }
     }
   }
+
+  at = edge.crossing(leg.segment, hand) else return
+  crossings.push(Crossing { at, change: :border(hand, shape) })
 }

@@ -1,12 +1,14 @@
 // Fills and outlines the shapes of a drawing, and gathers what each pen draws.
+import ./borders { Outline }
 import ./drawing { Drawing, Fill, Pen, Shape }
 import ./geometry { ExactPoint, Polygon }
+import ./hatch { Hatch }
 import ./outlines { Stack }
 import ./piles
 import ./strips
 import ./tally
 import ./traces { Trace }
-import ./visibility { Region, level_of }
+import ./visibility { Region, Spot, level_of, times_drawn }
 import ./zigzags
 
 // The most hatch lines that one shape may span, and the most strokes that the whole plot may have.
@@ -59,6 +61,30 @@ spec fn fills_shapes(runs: [Run], drawing: Drawing, pen: Int, count: Int) -> Boo
   }
 }
 
+spec fn outlines_shape(traces: [Trace], drawing: Drawing, shape: Int) -> Bool {
+  0 <= shape < drawing.shapes.size
+    and Outline {
+      polygons: drawing.shapes.map(each => each.polygon),
+      is_outlined: drawing.shapes.map(each => each.outline is not none),
+      shape,
+    }.is_drawn_by(traces)
+}
+
+// The same as `fills_shapes`, for the shapes that are outlined with this pen.
+spec fn outlines_shapes(traces: [Trace], drawing: Drawing, pen: Int, count: Int) -> Bool {
+  decreases count
+
+  if not 0 < count <= drawing.shapes.size { return traces.is_empty() }
+  if drawing.shapes[count - 1].outline != pen {
+    return outlines_shapes(traces, drawing, pen, count - 1)
+  }
+
+  any start in 0..=traces.size {
+    outlines_shapes(traces[..start], drawing, pen, count - 1)
+      and outlines_shape(traces[start..], drawing, count - 1)
+  }
+}
+
 // No two of the shape's corners have more than `limit` of its hatch lines between them. A line
 // through the lower one counts, and one through the upper doesn't.
 spec fn spans_at_most(shape: Shape, limit: Int) -> Bool {
@@ -72,7 +98,7 @@ spec fn spans_at_most(shape: Shape, limit: Int) -> Bool {
 }
 
 spec fn strokes_in(paths: [PenPath]) -> Int {
-  paths.sum(path => path.runs.sum(run => run.size / 2) + path.traces.sum(trace => trace.size - 1))
+  paths.sum(path => path.runs.sum(run => run.size / 2) + traces.steps_in(path.traces))
 }
 
 // Returns a path for each pen, in the order that the drawing lists them.
@@ -80,6 +106,12 @@ pub fn pen_paths(drawing: Drawing, limits: Limits = Limits {}) -> List<PenPath> 
   claim if succeeds { result.map(path => path.pen) == drawing.pens }
   claim if succeeds {
     every pen, path in result { fills_shapes(path.runs, drawing, pen, drawing.shapes.size) }
+  }
+
+  claim if succeeds {
+    every pen, path in result {
+      outlines_shapes(path.traces, drawing, pen, drawing.shapes.size)
+    }
   }
 
   claim if succeeds {
@@ -98,6 +130,7 @@ pub fn pen_paths(drawing: Drawing, limits: Limits = Limits {}) -> List<PenPath> 
       path.pen == drawing.pens[pen] and fills_shapes(path.runs, drawing, pen, index)
     }
 
+    invariant every pen, path in paths { outlines_shapes(path.traces, drawing, pen, index) }
     invariant strokes_in(paths) + room == limits.strokes
 
     if has_too_many_lines(shape, limits.lines) {
@@ -116,7 +149,9 @@ pub fn pen_paths(drawing: Drawing, limits: Limits = Limits {}) -> List<PenPath> 
       pieces = stack.pieces(index, room)
         else fail TooLarge { shape: index, limit: :strokes(limits.strokes) }
       room -= pieces.size
-      paths[pen].traces.append(traces.join(pieces))
+      joined = traces.join(pieces)
+      proof one_more_outline(paths[pen].traces, joined, drawing, index, pen)
+      paths[pen].traces.append(joined)
     }
   }
 
@@ -168,9 +203,75 @@ fn fill_shape(polygons: [Polygon], shape: Size, fill: Fill, room: Size) -> List<
 
 // Makes each stroke a run of its own.
 fn without_links(runs: [Run]) -> List<Run> {
+  claim every stroke in result { stroke.size == 2 }
+  claim every region: Region {
+    if region.is_filled_by(runs) { region.is_filled_by(result) }
+  }
+
   var strokes = List<Run>()
-  for run in runs {
-    for n in 0..run.size / 2 { strokes.push([run[2 * n], run[2 * n + 1]]) }
+  for done, run in runs {
+    invariant every stroke in strokes { stroke.size == 2 }
+    invariant every region: Region {
+      if every each in runs { region.is_zigzag(each) } {
+        every stroke in strokes { region.is_zigzag(stroke) }
+      }
+    }
+
+    invariant every hatch: Hatch {
+      every spot: Spot {
+        strokes.sum(each => times_drawn(each, spot, hatch))
+          == runs[..done].sum(each => times_drawn(each, spot, hatch))
+      }
+    }
+
+    strokes.append(strokes_of(run))
+  }
+
+  strokes
+}
+
+fn strokes_of(run: Run) -> List<Run> {
+  claim every stroke in result { stroke.size == 2 }
+  claim every region: Region {
+    if region.is_zigzag(run) {
+      every stroke in result { region.is_zigzag(stroke) }
+    }
+  }
+
+  claim every hatch: Hatch {
+    every spot: Spot {
+      result.sum(stroke => times_drawn(stroke, spot, hatch)) == times_drawn(run, spot, hatch)
+    }
+  }
+
+  var strokes = List<Run>()
+  for n in 0..run.size / 2 {
+    invariant every stroke in strokes { stroke.size == 2 }
+    invariant every region: Region {
+      if region.is_zigzag(run) {
+        every stroke in strokes { region.is_zigzag(stroke) }
+      }
+    }
+
+    invariant every hatch: Hatch {
+      every spot: Spot {
+        strokes.sum(stroke => times_drawn(stroke, spot, hatch))
+          == range_list(0, n).count(each => spot.is_on_stroke_of(run, each, hatch))
+      }
+    }
+
+    stroke: Run = [run[2 * n], run[2 * n + 1]]
+    prove every region: Region {
+      if region.is_zigzag(run) { region.is_zigzag(stroke) }
+    }
+
+    prove every hatch: Hatch {
+      every spot: Spot {
+        times_drawn(stroke, spot, hatch) == Int(spot.is_on_stroke_of(run, n, hatch))
+      }
+    }
+
+    strokes.push(stroke)
   }
 
   strokes
@@ -182,4 +283,19 @@ proof fn one_more_shape(earlier: [Run], runs: [Run], drawing: Drawing, shape: In
   claim fills_shapes(earlier + runs, drawing, pen, shape + 1)
 
   prove (earlier + runs)[..earlier.size] == earlier and (earlier + runs)[earlier.size..] == runs
+}
+
+proof fn one_more_outline(
+  earlier: [Trace],
+  traces: [Trace],
+  drawing: Drawing,
+  shape: Int,
+  pen: Int,
+) {
+  require outlines_shape(traces, drawing, shape), drawing.shapes[shape].outline == pen
+  require outlines_shapes(earlier, drawing, pen, shape)
+  claim outlines_shapes(earlier + traces, drawing, pen, shape + 1)
+
+  prove (earlier + traces)[..earlier.size] == earlier
+    and (earlier + traces)[earlier.size..] == traces
 }

@@ -1,6 +1,7 @@
 // The spec's promises, in the artist's terms. `plot.pen_paths` claims that each shape's runs fill
-// its region, and these lemmas show what follows from that.
-import ./geometry { ExactPoint }
+// its region and that its traces draw its outline, and these lemmas show what follows from that.
+import ./borders { Outline, is_on_border, is_plain, times_traced }
+import ./geometry { ExactPoint, Polygon, WidePoint }
 import ./hatch { Hatch }
 import ./visibility { Region, Side, Spot, spot_at, times_drawn }
 
@@ -48,4 +49,60 @@ pub proof fn lines_meet(
     == Int(spot.is_on_a_line(a.hatch) and (a.shows(spot, :after) or b.shows(spot, :after)))
 
   prove not (a.shows(spot, :after) and b.shows(spot, :after))
+}
+
+// An outline's ink is on one of the shape's own edges, and no shape in front is on both sides of
+// it.
+pub proof fn outline_stays_out_of_fronts(
+  outline: Outline,
+  traces: [List<WidePoint>],
+  spot: Spot,
+  ray: Hatch,
+  front: Int,
+) {
+  require outline.is_drawn_by(traces), is_plain(spot, ray, outline.polygons)
+  require traces.sum(trace => times_traced(trace, spot)) > 0
+  claim spot.is_on_outline(outline.polygons[outline.shape])
+  claim if 0 <= front < outline.shape {
+    not spot.is_inside(outline.polygons[front], ray, :before)
+      or not spot.is_inside(outline.polygons[front], ray, :after)
+  }
+
+  own = outline.polygons[outline.shape]
+  prove outline.is_due_at(spot, ray)
+  if not spot.is_on_outline(own) {
+    visibility.any_ray_will_do(own, spot, ray, :before, ray, :after)
+  }
+}
+
+// Over all the shapes and pens, the pen goes once over a spot that's on the visible border of an
+// outlined shape, and never over any other. `traces` has what was drawn for each of the first
+// shapes.
+pub proof fn borders_are_inked_once(
+  polygons: [Polygon],
+  is_outlined: [Bool],
+  traces: [List<List<WidePoint>>],
+  spot: Spot,
+  ray: Hatch,
+) {
+  require traces.size <= polygons.size,
+    polygons.size == is_outlined.size,
+    is_plain(spot, ray, polygons)
+  require every shape, drawn in traces {
+    if is_outlined[shape] {
+      Outline { polygons, is_outlined, shape }.is_drawn_by(drawn)
+    } else {
+      drawn.is_empty()
+    }
+  }
+
+  decreases traces.size
+  claim traces.sum(drawn => drawn.sum(trace => times_traced(trace, spot)))
+    == Int(any shape in 0..traces.size {
+      is_outlined[shape] and is_on_border(spot, ray, polygons, shape)
+    })
+
+  if traces.size > 0 {
+    borders_are_inked_once(polygons, is_outlined, traces[..traces.size - 1], spot, ray)
+  }
 }

@@ -1,7 +1,10 @@
 // Splits an outline in halves, again and again, so that work on an edge only looks at the corners
 // that are near it.
+part proofs/stretches
+
 import ./geometry { Bounds, Polygon }
-import ./segments { Segment }
+import ./segments { Hand, Segment }
+import ./visibility { Spot, corner_after }
 
 // A stretch with no more edges than this is quicker to go through than to split.
 const few_edges = 4
@@ -9,13 +12,19 @@ const few_edges = 4
 // A polygon's edges from `first` up to, but not including, `end`.
 pub type Stretch { first: Size, end: Size, bounds: Bounds, halves: List<Stretch> }
 
-pub fn Stretch.around(polygon: Polygon) -> Stretch { Stretch.of(polygon, 0, polygon.corners.size) }
+pub fn Stretch.around(polygon: Polygon) -> Stretch {
+  claim result.is_all_of(polygon)
+
+  Stretch.of(polygon, 0, polygon.corners.size)
+}
 
 fn Stretch.of(polygon: Polygon, first: Size, end: Size) -> Stretch {
   require first < end <= polygon.corners.size
+  claim result.first == first and result.end == end and result.is_cut_from(polygon)
 
   last_edge = chord(polygon, end - 1, end)
   bounds = Bounds.around(polygon.corners[first..end] + [last_edge.to])
+  prove encloses(bounds, polygon, first, end)
   if end - first <= few_edges { return Stretch { first, end, bounds, halves: [] } }
   middle = first + (end - first) / 2
   halves: List<Stretch> = [Stretch.of(polygon, first, middle), Stretch.of(polygon, middle, end)]
@@ -25,30 +34,101 @@ fn Stretch.of(polygon: Polygon, first: Size, end: Size) -> Stretch {
 // The straight line from where edge `first` starts to where the one before `end` ends.
 pub fn chord(polygon: Polygon, first: Size, end: Size) -> Segment {
   require first < end <= polygon.corners.size
+  claim result == Segment { from: edge_at(polygon, first).from, to: edge_at(polygon, end - 1).to }
 
   corners = polygon.corners
   Segment { from: corners[first], to: corners[if end == corners.size { 0 } else { end }] }
 }
 
+pub spec fn edge_at(polygon: Polygon, index: Int) -> Segment {
+  Segment { from: corner_after(polygon, index - 1), to: corner_after(polygon, index) }
+}
+
 // An edge of a polygon, or a shortcut past several. `first` is the index of the first of those.
 pub data Leg { first: Size, segment: Segment }
 
-// Returns the stretch's edges, with shortcuts past those that keep away from `area`. A shortcut
-// keeps away too, so within the area the polygon has the same inside and the same outline.
-pub fn Stretch.legs_near(self, polygon: Polygon, area: Bounds) -> List<Leg> {
+// How many legs a walk along `edge` has crossed by the time it's at a spot.
+pub spec fn legs_passed(legs: [Leg], edge: Segment, hand: Hand, spot: Spot) -> Int {
+  legs.count(leg => edge.has_passed(spot, leg.segment, hand))
+}
+
+// The same for some of a polygon's edges.
+pub spec fn edges_passed(
+  polygon: Polygon,
+  first: Int,
+  end: Int,
+  edge: Segment,
+  hand: Hand,
+  spot: Spot,
+) -> Int {
+  range_list(first, end).count(index => edge.has_passed(spot, edge_at(polygon, index), hand))
+}
+
+pub spec fn is_beside(polygon: Polygon, edge: Segment, hand: Hand, spot: Spot) -> Bool {
+  edges_passed(polygon, 0, polygon.corners.size, edge, hand, spot) % 2 == 1
+}
+
+// How many of the legs before an index run along `edge` at a spot.
+pub spec fn legs_along(legs: [Leg], index: Size, edge: Segment, spot: Spot) -> Int {
+  legs.count(leg => leg.first < index and edge.is_retraced_by(leg.segment, spot))
+}
+
+// The same for some of a polygon's edges.
+pub spec fn edges_along(
+  polygon: Polygon,
+  first: Int,
+  end: Int,
+  index: Size,
+  edge: Segment,
+  spot: Spot,
+) -> Int {
+  range_list(first, end)
+    .count(each => each < index and edge.is_retraced_by(edge_at(polygon, each), spot))
+}
+
+// Returns a polygon's edges, with shortcuts past those that keep away from `edge`. A shortcut keeps
+// away too, so around `edge` the polygon has the same inside and the same outline.
+pub fn Stretch.legs_near(self, polygon: Polygon, edge: Segment) -> List<Leg> {
+  proved require @is_all_of(polygon)
+  claim every spot: Spot {
+    every hand: Hand {
+      if edge.carries(spot) {
+        (legs_passed(result, edge, hand, spot) % 2 == 1) == is_beside(polygon, edge, hand, spot)
+      }
+    }
+  }
+
+  claim every spot: Spot {
+    every index: Size {
+      if edge.carries(spot) {
+        legs_along(result, index, edge, spot)
+          == edges_along(polygon, 0, polygon.corners.size, index, edge, spot)
+      }
+    }
+  }
+
   var legs = List<Leg>()
-  @add_legs(edit legs, polygon, area)
+  @add_legs(edit legs, polygon, edge)
   legs
 }
 
-fn Stretch.add_legs(self, edit legs: List<Leg>, polygon: Polygon, area: Bounds) {
-  if not @bounds.touches(area) {
-    legs.push(Leg { first: @first, segment: chord(polygon, @first, @end) })
+fn Stretch.add_legs(self, edit legs: List<Leg>, polygon: Polygon, edge: Segment) {
+  proved require @is_cut_from(polygon)
+  claim are_added(old legs, legs, polygon, @first, @end, edge)
+
+  if not @bounds.touches(edge.bounds()) {
+    leg = Leg { first: @first, segment: chord(polygon, @first, @end) }
+    proof shortcut_is_added(legs, leg, polygon, @bounds, @end, edge)
+    legs.push(leg)
   } else if @halves is [lower, upper] {
-    lower.add_legs(edit legs, polygon, area)
-    upper.add_legs(edit legs, polygon, area)
+    lower.add_legs(edit legs, polygon, edge)
+    spec between = legs
+    upper.add_legs(edit legs, polygon, edge)
+    proof additions_add_up(old legs, between, legs, polygon, @first, lower.end, @end, edge)
   } else {
     for first in @first..@end {
+      invariant are_added(old legs, legs, polygon, @first, first, edge)
+
       legs.push(Leg { first, segment: chord(polygon, first, first + 1) })
     }
   }

@@ -209,7 +209,7 @@ pub proof fn sign_survives(number: Int, factor: Int) {
 }
 
 // How far a corner is above a spot, as a numerator over the spot's `w`.
-spec fn height(corner: Point, spot: Spot, hatch: Hatch) -> Int {
+pub spec fn height(corner: Point, spot: Spot, hatch: Hatch) -> Int {
   claim (result > 0) == (level_of(corner, hatch) > spot.whole_level(hatch))
 
   level_of(corner, hatch) * spot.w - spot.scaled_level(hatch)
@@ -286,7 +286,7 @@ proof fn edge_enters_wedge(
   }
 }
 
-proof fn edge_in_line_is_to_one_side(a: Point, b: Point, spot: Spot, hatch: Hatch) {
+pub proof fn edge_in_line_is_to_one_side(a: Point, b: Point, spot: Spot, hatch: Hatch) {
   require spot.offset_from(a, b) == 0, not spot.is_on_edge(a, b)
   claim height(a, spot, hatch).sign() == height(b, spot, hatch).sign()
 

@@ -1,0 +1,390 @@
+// Why the sweep along an edge draws just the spots where the outline is due.
+part of outlines
+
+// `fronts` lists, in order, the shapes in front of `shape` whose bounds touch its own.
+spec fn Stack.are_fronts(self, fronts: [Size], shape: Size) -> Bool {
+  shape < @polygons.size
+    and (every i in 0..fronts.size {
+      every j in 0..i { fronts[j] < fronts[i] }
+    })
+    and every other: Size {
+      fronts.has(other)
+        == (other < shape and @polygons[other].bounds.touches(@polygons[shape].bounds))
+    }
+}
+
+spec fn next_front(fronts: [Size], done: Size, shape: Size) -> Size { fronts.get(done) else shape }
+
+spec fn is_on_edge_at(spot: Spot, polygon: Polygon, index: Int) -> Bool {
+  opaque
+
+  spot.is_on_edge(edge_at(polygon, index).from, edge_at(polygon, index).to)
+}
+
+spec fn is_on_first_edges(spot: Spot, polygon: Polygon, count: Int) -> Bool {
+  any index in 0..count { is_on_edge_at(spot, polygon, index) }
+}
+
+spec fn is_first_pass(spot: Spot, polygon: Polygon, index: Int) -> Bool {
+  is_on_edge_at(spot, polygon, index) and not is_on_first_edges(spot, polygon, index)
+}
+
+spec fn has_borders_added(
+  before: [Crossing],
+  after: [Crossing],
+  edge: Segment,
+  shape: Size,
+  legs: [Leg],
+) -> Bool {
+  every spot: Spot {
+    position = edge.position_of(spot)
+    if edge.carries(spot) {
+      earlier_passes_at(after, position) == earlier_passes_at(before, position)
+        and every hand: Hand {
+          every other: Size {
+            times_passed(after, :border(hand, other), position)
+              == times_passed(before, :border(hand, other), position)
+                + if other == shape { legs_passed(legs, edge, hand, spot) } else { 0 }
+          }
+        }
+    }
+  }
+}
+
+// Along one of a shape's edges, the crossings describe that shape and the first `depth` of the
+// stack.
+spec fn Stack.is_described_by(
+  self,
+  crossings: [Crossing],
+  shape: Size,
+  index: Size,
+  depth: Size,
+) -> Bool {
+  if not depth <= shape < @polygons.size { return false }
+  polygon = @polygons[shape]
+  edge = edge_at(polygon, index)
+  every spot: Spot {
+    position = edge.position_of(spot)
+    if edge.carries(spot) {
+      earlier_passes_at(crossings, position)
+          == stretches.edges_along(polygon, 0, polygon.corners.size, index, edge, spot)
+        and every hand: Hand {
+          every other: Size {
+            is_inside(crossings, hand, other, position)
+              == ((other == shape or other < depth)
+                and is_beside(@polygons[other], edge, hand, spot))
+          }
+        }
+    }
+  }
+}
+
+// The spans hold each plain spot of an edge once if that edge is to draw it, and otherwise never.
+spec fn Stack.are_due(self, spans: [Span], shape: Size, index: Size) -> Bool {
+  if shape >= @polygons.size { return false }
+  edge = edge_at(@polygons[shape], index)
+  every spot: Spot {
+    every ray: Hatch {
+      if is_plain(spot, ray, @polygons) and edge.carries(spot) {
+        times_held(spans, edge.position_of(spot)) == Int(
+          not is_on_first_edges(spot, @polygons[shape], index)
+            and @outline(shape).is_due_at(spot, ray)
+        )
+      }
+    }
+  }
+}
+
+proof fn far_shapes_are_skipped(
+  stack: Stack,
+  crossings: [Crossing],
+  shape: Size,
+  index: Size,
+  depth: Size,
+  deeper: Size,
+) {
+  require stack.is_described_by(crossings, shape, index, depth), depth <= deeper <= shape
+  require every other in depth..deeper {
+    not stack.polygons[other].bounds.touches(edge_at(stack.polygons[shape], index).bounds())
+  }
+
+  claim stack.is_described_by(crossings, shape, index, deeper)
+
+  edge = edge_at(stack.polygons[shape], index)
+  prove every spot: Spot {
+    every hand: Hand {
+      every other in depth..deeper {
+        if edge.carries(spot) { not is_beside(stack.polygons[other], edge, hand, spot) }
+      }
+    }
+  } by {
+    stretches.far_polygon_is_not_beside(stack.polygons[other], edge, hand, spot)
+  }
+}
+
+// The shapes between one of `fronts` and the next are far from the whole shape.
+proof fn others_are_skipped(
+  stack: Stack,
+  crossings: [Crossing],
+  fronts: [Size],
+  shape: Size,
+  index: Size,
+  done: Size,
+) {
+  require stack.are_fronts(fronts, shape), done <= fronts.size
+  require stack.is_described_by(
+    crossings,
+    shape,
+    index,
+    if done == 0 { 0 } else { fronts[done - 1] + 1 },
+  )
+  claim stack.is_described_by(crossings, shape, index, next_front(fronts, done, shape))
+
+  depth = if done == 0 { 0 } else { fronts[done - 1] + 1 }
+  deeper = next_front(fronts, done, shape)
+  polygon = stack.polygons[shape]
+  prove depth <= deeper <= shape
+  prove every other in depth..deeper { not fronts.has(other) }
+  prove polygon.bounds.holds(edge_at(polygon, index).from)
+    and polygon.bounds.holds(edge_at(polygon, index).to)
+  far_shapes_are_skipped(stack, crossings, shape, index, depth, deeper)
+}
+
+proof fn plain_spot_is_carried(stack: Stack, shape: Size, index: Size, spot: Spot, ray: Hatch) {
+  require is_plain(spot, ray, stack.polygons), shape < stack.polygons.size
+  claim edge_at(stack.polygons[shape], index).has_no_end_at(spot, ray)
+  claim edge_at(stack.polygons[shape], index).carries(spot)
+    == is_on_edge_at(spot, stack.polygons[shape], index)
+
+  prove borders.misses_corners(spot, ray, stack.polygons[shape])
+
+  segments.carrying_is_being_on(edge_at(stack.polygons[shape], index), spot, ray)
+}
+
+proof fn plain_spots_are_carried(stack: Stack, shape: Size, index: Size) {
+  require shape < stack.polygons.size
+  claim every spot: Spot {
+    every ray: Hatch {
+      if is_plain(spot, ray, stack.polygons) {
+        edge_at(stack.polygons[shape], index).carries(spot)
+          == is_on_edge_at(spot, stack.polygons[shape], index)
+      }
+    }
+  } by {
+    plain_spot_is_carried(stack, shape, index, spot, ray)
+  }
+}
+
+proof fn edges_meet_plainly(
+  stack: Stack,
+  shape: Size,
+  index: Size,
+  other: Size,
+  spot: Spot,
+  ray: Hatch,
+) {
+  require is_plain(spot, ray, stack.polygons),
+    shape < stack.polygons.size,
+    other < stack.polygons.size
+  require index < stack.polygons[shape].corners.size,
+    edge_at(stack.polygons[shape], index).carries(spot)
+  claim every each in 0..stack.polygons[other].corners.size {
+    edge_at(stack.polygons[shape], index)
+      .meets_plainly(edge_at(stack.polygons[other], each), spot, ray)
+  }
+
+  edge = edge_at(stack.polygons[shape], index)
+  plain_spot_is_carried(stack, shape, index, spot, ray)
+  prove edge.from == stack.polygons[shape].corners[index] and spot.is_on_edge(edge.from, edge.to)
+  prove borders.runs_along(spot, stack.polygons[other], edge.from, edge.to)
+  prove borders.misses_corners(spot, ray, stack.polygons[other])
+  prove every each, corner in stack.polygons[other].corners {
+    edge_at(stack.polygons[other], each).from == corner
+  }
+}
+
+// An outline leaves the wedge between the walk and the ray as often as it enters it.
+proof fn walk_and_ray_agree(polygon: Polygon, edge: Segment, hand: Hand, spot: Spot, ray: Hatch) {
+  require every each in 0..polygon.corners.size {
+    edge.meets_plainly(edge_at(polygon, each), spot, ray)
+  }
+
+  claim is_beside(polygon, edge, hand, spot)
+    == spot.is_inside(polygon, ray, edge.side_on(hand, ray))
+
+  (corners, side) = (polygon.corners, edge.side_on(hand, ray))
+  indexes = range_list(0, corners.size)
+  prove every i in indexes {
+    (edge.has_passed(spot, edge_at(polygon, i), hand)
+        != spot.has_passed(corners[i], corner_after(polygon, i), ray, side))
+      == (edge.has_in_wedge(corners[i], hand, spot, ray)
+        != edge.has_in_wedge(corner_after(polygon, i), hand, spot, ray))
+  } by {
+    prove edge_at(polygon, i).from == corners[i]
+    segments.segment_enters_wedge(edge, edge_at(polygon, i), hand, spot, ray)
+  }
+
+  visibility.outline_changes_evenly(polygon, corner => edge.has_in_wedge(corner, hand, spot, ray))
+  visibility.parities_add(
+    indexes,
+    i => edge.has_passed(spot, edge_at(polygon, i), hand),
+    i => spot.has_passed(corner_after(polygon, i - 1), corner_after(polygon, i), ray, side),
+    i => edge.has_in_wedge(corner_after(polygon, i - 1), hand, spot, ray)
+      != edge.has_in_wedge(corner_after(polygon, i), hand, spot, ray),
+  )
+}
+
+// The sweep draws all that's due. With every shape in front, it draws nothing else.
+proof fn sweep_decides(
+  stack: Stack,
+  crossings: [Crossing],
+  shape: Size,
+  index: Size,
+  depth: Size,
+  spot: Spot,
+  ray: Hatch,
+) {
+  require stack.is_described_by(crossings, shape, index, depth),
+    index < stack.polygons[shape].corners.size
+
+  spec edge = edge_at(stack.polygons[shape], index)
+
+  require is_plain(spot, ray, stack.polygons), edge.carries(spot)
+
+  spec is_drawn =
+    edge_sweep.is_drawn_at(crossings, shape, stack.is_outlined, edge.position_of(spot))
+  spec is_due = not is_on_first_edges(spot, stack.polygons[shape], index)
+    and stack.outline(shape).is_due_at(spot, ray)
+  claim if is_due { is_drawn }
+  claim if is_drawn and depth == shape { is_due }
+
+  (polygon, position) = (stack.polygons[shape], edge.position_of(spot))
+  edges_meet_plainly(stack, shape, index, shape, spot, ray)
+  prove every each in 0..polygon.corners.size {
+    edge.is_retraced_by(edge_at(polygon, each), spot) == is_on_edge_at(spot, polygon, each)
+  } by {
+    segments.retracing_is_being_on(edge, edge_at(polygon, each), spot, ray)
+  }
+
+  prove (earlier_passes_at(crossings, position) == 0) == not is_on_first_edges(spot, polygon, index)
+  prove every other in 0..=shape {
+    every hand: Hand {
+      is_beside(stack.polygons[other], edge, hand, spot)
+        == spot.is_inside(stack.polygons[other], ray, edge.side_on(hand, ray))
+    }
+  } by {
+    edges_meet_plainly(stack, shape, index, other, spot, ray)
+    walk_and_ray_agree(stack.polygons[other], edge, hand, spot, ray)
+  }
+
+  before: Hand = if edge.side_on(:left, ray) == :before { :left } else { :right }
+  rules_agree(stack.outline(shape), crossings, shape, depth, position, before, spot, ray)
+}
+
+proof fn rules_agree(
+  outline: Outline,
+  crossings: [Crossing],
+  shape: Size,
+  depth: Size,
+  position: i128,
+  before: Hand,
+  spot: Spot,
+  ray: Hatch,
+) {
+  require outline.shape == shape, depth <= shape
+  require every other: Size {
+    is_inside(crossings, before, other, position)
+      == ((other == shape or other < depth)
+        and spot.is_inside(outline.polygons[other], ray, :before))
+  }
+
+  require every other: Size {
+    is_inside(crossings, segments.opposite(before), other, position)
+      == ((other == shape or other < depth)
+        and spot.is_inside(outline.polygons[other], ray, :after))
+  }
+
+  spec is_drawn = edge_sweep.is_drawn_at(crossings, shape, outline.is_outlined, position)
+  spec is_due = earlier_passes_at(crossings, position) == 0 and outline.is_due_at(spot, ray)
+  claim if is_due { is_drawn }
+  claim if is_drawn and depth == shape { is_due }
+
+  prove segments.opposite(segments.opposite(before)) == before
+  prove every hand: Hand { hand == before or hand == segments.opposite(before) }
+}
+
+proof fn hidden_edge_is_not_due(
+  stack: Stack,
+  crossings: [Crossing],
+  shape: Size,
+  index: Size,
+  depth: Size,
+) {
+  require stack.is_described_by(crossings, shape, index, depth),
+    index < stack.polygons[shape].corners.size
+  require every position in 0..segments.end_position {
+    not edge_sweep.is_drawn_at(crossings, shape, stack.is_outlined, position)
+  }
+
+  claim stack.are_due([], shape, index)
+
+  prove every spot: Spot {
+    every ray: Hatch {
+      if is_plain(spot, ray, stack.polygons)
+          and edge_at(stack.polygons[shape], index).carries(spot) {
+        is_on_first_edges(spot, stack.polygons[shape], index)
+          or not stack.outline(shape).is_due_at(spot, ray)
+      }
+    }
+  } by {
+    sweep_decides(stack, crossings, shape, index, depth, spot, ray)
+  }
+}
+
+proof fn swept_edge_is_due(
+  stack: Stack,
+  crossings: [Crossing],
+  spans: [Span],
+  shape: Size,
+  index: Size,
+) {
+  require stack.is_described_by(crossings, shape, index, shape),
+    index < stack.polygons[shape].corners.size
+  require every position in 0..segments.end_position {
+    times_held(spans, position)
+      == Int(edge_sweep.is_drawn_at(crossings, shape, stack.is_outlined, position))
+  }
+
+  claim stack.are_due(spans, shape, index)
+
+  edge = edge_at(stack.polygons[shape], index)
+  prove every spot: Spot {
+    every ray: Hatch {
+      if is_plain(spot, ray, stack.polygons) and edge.carries(spot) {
+        edge_sweep.is_drawn_at(crossings, shape, stack.is_outlined, edge.position_of(spot))
+          == (not is_on_first_edges(spot, stack.polygons[shape], index)
+            and stack.outline(shape).is_due_at(spot, ray))
+      }
+    }
+  } by {
+    sweep_decides(stack, crossings, shape, index, shape, spot, ray)
+  }
+}
+
+// Off its outline, a shape is on both sides of a spot or on neither.
+proof fn due_spots_are_on_edges(outline: Outline) {
+  spec polygon = outline.polygons[outline.shape]
+  claim every spot: Spot {
+    every ray: Hatch {
+      if outline.is_due_at(spot, ray) { is_on_first_edges(spot, polygon, polygon.corners.size) }
+    }
+  } by {
+    if not spot.is_on_outline(polygon) {
+      visibility.any_ray_will_do(polygon, spot, ray, :before, ray, :after)
+    }
+
+    prove every index, corner in polygon.corners {
+      is_on_edge_at(spot, polygon, index) == spot.is_on_edge(corner, corner_after(polygon, index))
+    }
+  }
+}
