@@ -1,7 +1,7 @@
 // The spec's promises, in the artist's terms. `plot.pen_paths` claims that each shape's runs fill
 // its region and that its traces draw its outline, and these lemmas show what follows from that.
 import ./borders { Outline, is_on_border, is_plain, times_traced }
-import ./geometry { ExactPoint, Polygon, WidePoint }
+import ./geometry { ExactPoint, Point, Polygon, WidePoint }
 import ./hatch { Hatch }
 import ./visibility { Region, Side, Spot, spot_at, times_drawn }
 
@@ -105,4 +105,16 @@ pub proof fn borders_are_inked_once(
   if traces.size > 0 {
     borders_are_inked_once(polygons, is_outlined, traces[..traces.size - 1], spot, ray)
   }
+}
+
+// The claims on outlines leave out spots that aren't plain, so this shows that an ordinary one is.
+proof fn a_triangle_is_due_halfway_along_its_base(triangle: Polygon, ray: Hatch) {
+  require triangle.corners == [Point { x: 0, y: 0 }, Point { x: 2, y: 0 }, Point { x: 0, y: 2 }]
+  require ray.across == 0, ray.up == 1
+  spec spot = Spot { x: 1, y: 0, w: 1 }
+  claim is_plain(spot, ray, [triangle])
+  claim Outline { polygons: [triangle], is_outlined: [true], shape: 0 }.is_due_at(spot, ray)
+
+  prove range_list(0, 3) == [0, 1, 2]
+  prove not spot.is_inside(triangle, ray, :before) and spot.is_inside(triangle, ray, :after)
 }
