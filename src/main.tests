@@ -765,3 +765,20 @@ test "a shape with only some of a fill is a mistake" with scenarios {
     expect outcome.stderr.starts_with(`hatch: "shapes[1]": `)
   })
 }
+
+test "edges that span the page cross exactly, though the numbers don't fit in 64 bits"
+    with scenarios {
+  with_tool(() => {
+    outcome = plot_shapes(
+      ["ink"],
+      [
+        `{"points": [[-9999.997, 10000], [9999.993, -9000.001], [10000, 10000]]}`,
+        `{"outline": "ink", "points": [[-10000, -9999.999], [10000, 9999.998], [10000, -10000]]}`,
+      ],
+    )
+    expect outcome.exit_code == 0
+    crossing = "19999913999996000/77999976000003,199998720000208999991/779999760000030000"
+    expect output("pen-ink.txt").ends_with(" -10000,-9999999/1000 {crossing}\n")
+    expect output("pen-ink.svg").contains(" -10000,9999.999 256.409233,-256.408694'/>")
+  })
+}

@@ -111,6 +111,7 @@ pub proof fn borders_are_inked_once(
 proof fn a_triangle_is_due_halfway_along_its_base(triangle: Polygon, ray: Hatch) {
   require triangle.corners == [Point { x: 0, y: 0 }, Point { x: 2, y: 0 }, Point { x: 0, y: 2 }]
   require ray.across == 0, ray.up == 1
+
   spec spot = Spot { x: 1, y: 0, w: 1 }
   claim is_plain(spot, ray, [triangle])
   claim Outline { polygons: [triangle], is_outlined: [true], shape: 0 }.is_due_at(spot, ray)
