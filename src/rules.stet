@@ -108,7 +108,7 @@ pub proof fn borders_are_inked_once(
 }
 
 // The claims on outlines leave out spots that aren't plain, so this shows that an ordinary one is.
-proof fn a_triangle_is_due_halfway_along_its_base(triangle: Polygon, ray: Hatch) {
+pub proof fn a_triangle_is_due_halfway_along_its_base(triangle: Polygon, ray: Hatch) {
   require triangle.corners == [Point { x: 0, y: 0 }, Point { x: 2, y: 0 }, Point { x: 0, y: 2 }]
   require ray.across == 0, ray.up == 1
 
