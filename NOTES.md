@@ -4,7 +4,7 @@
 - **May an outline's run list a point that isn't one of the shape's `points`?** If a shape crosses itself and the loop beyond the crossing is hidden, one piece ends at the crossing and the next starts there. The pen stays down and has to turn, so the run lists the crossing as a corner. Leaving it out would cut the corner, and break rule 10.
 
 ## Rules that must always hold
-1. No ink is drawn inside a shape that lies in front, or outside the shape that's being filled.
+1. No ink is drawn inside a shape that lies in front, or outside the shape that's being filled or outlined.
 2. Two strokes are joined only when the whole link stays in the visible part of their shape.
 3. Adjoining shapes with the same hatch settings have lines that meet exactly.
 4. Every visible piece of every hatch line is drawn, once, with its shape's pen.
