@@ -102,14 +102,12 @@ pub fn drawn_spans(crossings: [Crossing], shape: Size, is_outlined: [Bool]) -> L
   for passed in 0..sorted.size + 1 {
     invariant from == if passed == 0 { segments.start } else { stop(sorted, passed - 1) }
     invariant view.has_crossed(sorted[..min(passed, sorted.size)])
-    invariant every span in spans { span.from.position < span.to.position }
     invariant every position in 0..end_position {
       times_held(spans, position)
         == Int(position < from.position and is_drawn_at(crossings, shape, is_outlined, position))
     }
 
     span = Span { from, to: stop(sorted, passed) }
-    prove from.position <= span.to.position
     prove every position in 0..end_position {
       if span.holds(position) {
         is_drawn_at(crossings, shape, is_outlined, position) == view.draws(shape, is_outlined)

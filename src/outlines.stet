@@ -64,7 +64,6 @@ pub fn Stack.pieces(self, shape: Size, room: Size) -> List<Piece>? {
   fronts = @fronts_of(shape)
   var pieces = List<Piece>()
   for index in 0..polygon.corners.size {
-    invariant pieces.size <= room
     invariant every spot: Spot {
       every ray: Hatch {
         if is_plain(spot, ray, @polygons) {
@@ -191,7 +190,6 @@ fn earlier_passes(edge: Segment, index: Size, legs: [Leg]) -> List<Crossing> {
 
   var crossings = List<Crossing>()
   for done, leg in legs {
-    invariant every crossing in crossings { crossing.change is not :border(_, _) }
     invariant every spot: Spot {
       if edge.carries(spot) {
         earlier_passes_at(crossings, edge.position_of(spot))

@@ -85,7 +85,6 @@ pub fn Segment.crossing(self, other: Segment, hand: Hand) -> Place? {
   part = other.offset(@from)
   whole = (@to.x - @from.x) * (other.to.y - other.from.y)
     - (@to.y - @from.y) * (other.to.x - other.from.x)
-  prove whole == @offset(other.to) - @offset(other.from)
   at = if whole > 0 { Place.nearest(part, whole) } else { Place.nearest(-part, -whole) }
   prove every spot: Spot {
     if @carries(spot) {

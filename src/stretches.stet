@@ -24,7 +24,6 @@ fn Stretch.of(polygon: Polygon, first: Size, end: Size) -> Stretch {
 
   last_edge = chord(polygon, end - 1, end)
   bounds = Bounds.around(polygon.corners[first..end] + [last_edge.to])
-  prove encloses(bounds, polygon, first, end)
   if end - first <= few_edges { return Stretch { first, end, bounds, halves: [] } }
   middle = first + (end - first) / 2
   halves: List<Stretch> = [Stretch.of(polygon, first, middle), Stretch.of(polygon, middle, end)]

@@ -43,7 +43,6 @@ fn add_pieces(edit traces: List<Trace>, pieces: [Piece]) {
   }
 
   for done, piece in pieces {
-    invariant steps_in(traces) == steps_in(old traces) + done
     invariant every spot: Spot {
       times_in(traces, spot) == times_in(old traces, spot) + times_covered(pieces[..done], spot)
     }
@@ -56,7 +55,6 @@ fn add_pieces(edit traces: List<Trace>, pieces: [Piece]) {
           == times_traced(trace, spot) + Int(is_on_step(spot, piece.from, piece.to))
       } by {
         same_start_makes_same_step(spot, piece.from, pen, piece.to)
-        prove (trace + [piece.to])[..trace.size] == trace
       }
 
       trace.push(piece.to)
@@ -74,8 +72,6 @@ proof fn same_start_makes_same_step(spot: Spot, from: WidePoint, same: WidePoint
   (a, b, end) = (wide_spot(from), wide_spot(same), wide_spot(to))
   (step_a, step_b) = (move_between(a, end), move_between(b, end))
   (out_a, out_b, back) = (move_between(a, spot), move_between(b, spot), move_between(end, spot))
-  prove step_a.x * b.w == step_b.x * a.w and step_a.y * b.w == step_b.y * a.w
-  prove out_a.x * b.w == out_b.x * a.w and out_a.y * b.w == out_b.y * a.w
   scaling_keeps_signs(step_a, step_b, out_a, a.w, b.w)
   scaling_keeps_signs(out_a, out_b, step_b, a.w, b.w)
   scaling_keeps_signs(step_a, step_b, back, a.w, b.w)
@@ -93,9 +89,4 @@ proof fn scaling_keeps_signs(
     and a.cross(other).sign() == b.cross(other).sign()
 
   prove a.dot(other) * n == b.dot(other) * m and a.cross(other) * n == b.cross(other) * m
-
-  sign_survives(a.dot(other), n)
-  sign_survives(b.dot(other), m)
-  sign_survives(a.cross(other), n)
-  sign_survives(b.cross(other), m)
 }

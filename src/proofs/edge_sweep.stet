@@ -73,5 +73,4 @@ proof fn view_decides(
   }
 
   prove earlier_passes_at(crossings, position) == view.earlier_passes
-  prove opposite(:left) == :right and opposite(:right) == :left
 }

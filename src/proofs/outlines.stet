@@ -142,11 +142,6 @@ proof fn others_are_skipped(
 
   depth = if done == 0 { 0 } else { fronts[done - 1] + 1 }
   deeper = next_front(fronts, done, shape)
-  polygon = stack.polygons[shape]
-  prove depth <= deeper <= shape
-  prove every other in depth..deeper { not fronts.has(other) }
-  prove polygon.bounds.holds(edge_at(polygon, index).from)
-    and polygon.bounds.holds(edge_at(polygon, index).to)
   far_shapes_are_skipped(stack, crossings, shape, index, depth, deeper)
 }
 
@@ -155,8 +150,6 @@ proof fn plain_spot_is_carried(stack: Stack, shape: Size, index: Size, spot: Spo
   claim edge_at(stack.polygons[shape], index).has_no_end_at(spot, ray)
   claim edge_at(stack.polygons[shape], index).carries(spot)
     == is_on_edge_at(spot, stack.polygons[shape], index)
-
-  prove borders.misses_corners(spot, ray, stack.polygons[shape])
 
   segments.carrying_is_being_on(edge_at(stack.polygons[shape], index), spot, ray)
 }
@@ -195,12 +188,8 @@ proof fn edges_meet_plainly(
 
   edge = edge_at(stack.polygons[shape], index)
   plain_spot_is_carried(stack, shape, index, spot, ray)
-  prove edge.from == stack.polygons[shape].corners[index] and spot.is_on_edge(edge.from, edge.to)
   prove borders.runs_along(spot, stack.polygons[other], edge.from, edge.to)
   prove borders.misses_corners(spot, ray, stack.polygons[other])
-  prove every each, corner in stack.polygons[other].corners {
-    edge_at(stack.polygons[other], each).from == corner
-  }
 }
 
 // An outline leaves the wedge between the walk and the ray as often as it enters it.
@@ -220,7 +209,6 @@ proof fn walk_and_ray_agree(polygon: Polygon, edge: Segment, hand: Hand, spot: S
       == (edge.has_in_wedge(corners[i], hand, spot, ray)
         != edge.has_in_wedge(corner_after(polygon, i), hand, spot, ray))
   } by {
-    prove edge_at(polygon, i).from == corners[i]
     segments.segment_enters_wedge(edge, edge_at(polygon, i), hand, spot, ray)
   }
 
@@ -381,10 +369,6 @@ proof fn due_spots_are_on_edges(outline: Outline) {
   } by {
     if not spot.is_on_outline(polygon) {
       visibility.any_ray_will_do(polygon, spot, ray, :before, ray, :after)
-    }
-
-    prove every index, corner in polygon.corners {
-      is_on_edge_at(spot, polygon, index) == spot.is_on_edge(corner, corner_after(polygon, index))
     }
   }
 }

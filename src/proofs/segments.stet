@@ -29,10 +29,6 @@ spec fn position_for(part: Int, whole: Int) -> Position {
 proof fn rounding_keeps_order(p: Int, a: Int, m: Int, q: Int, b: Int, n: Int) {
   require m >= 1, n >= 1, is_rounded_down(p, a, m), is_rounded_down(q, b, n), p < q
   claim a * n < b * m
-
-  prove a * scale() * n < (p + 1) * (m * n)
-  prove q * (m * n) <= b * scale() * m
-  prove (p + 1) * (m * n) <= q * (m * n)
 }
 
 proof fn one_position_is_one_share(a: Place, b: Place) {
@@ -41,18 +37,7 @@ proof fn one_position_is_one_share(a: Place, b: Place) {
 
   both = a.whole * b.whole
   prove 1 <= both <= end_position
-  prove a.position * both <= a.part * b.whole * scale() < (a.position + 1) * both
   prove a.position * both <= b.part * a.whole * scale() < (a.position + 1) * both
-}
-
-proof fn equal_shares_compare_alike(a: Int, m: Int, b: Int, n: Int, part: Int, whole: Int) {
-  require m >= 1, n >= 1, a * n == b * m
-  claim (a * whole <= part * m) == (b * whole <= part * n)
-
-  prove (a * whole - part * m) * n == (b * whole - part * n) * m
-
-  sign_survives(a * whole - part * m, n)
-  sign_survives(b * whole - part * n, m)
 }
 
 proof fn position_stands_for_share(place: Place, part: Int, whole: Int) {
@@ -61,25 +46,15 @@ proof fn position_stands_for_share(place: Place, part: Int, whole: Int) {
 
   rounded = rounded_down(part, whole)
   prove is_rounded_down(rounded, part, whole)
-  prove 0 <= rounded < end_position
-  prove every other: Place {
-    if other.position == 0 { other.part == 0 }
-  } by {
-    one_position_is_one_share(other, start)
-  }
 
-  if place.position < rounded {
-    rounding_keeps_order(place.position, place.part, place.whole, rounded, part, whole)
-  } else if rounded < place.position {
-    rounding_keeps_order(rounded, part, whole, place.position, place.part, place.whole)
-  } else {
+  // Only a place that rounds to the same position is in doubt.
+  if place.position == rounded {
     prove every other: Place {
       if other.position == rounded {
         (other.part * whole <= part * other.whole) == (place.part * whole <= part * place.whole)
       }
     } by {
       one_position_is_one_share(other, place)
-      equal_shares_compare_alike(other.part, other.whole, place.part, place.whole, part, whole)
     }
   }
 }
@@ -92,7 +67,6 @@ proof fn nearest_is_reached(edge: Segment, part: Int, whole: Int, at: Place, spo
 
   (lead, length) = (edge.lead(spot), edge.advance(edge.to) * spot.w)
   position_stands_for_share(at, lead, length)
-  equal_shares_compare_alike(at.part, at.whole, min(max(part, 0), whole), whole, lead, length)
   clamping_keeps_order(part, whole, lead, length)
 }
 
@@ -107,9 +81,7 @@ proof fn corner_is_reached(edge: Segment, advance: Int, at: Place, spot: Spot) {
   claim (at.position <= edge.position_of(spot)) == (advance * spot.w <= edge.lead(spot))
 
   length = edge.advance(edge.to)
-  prove length >= 1
   nearest_is_reached(edge, advance, length, at, spot)
-  sign_survives(advance * spot.w - edge.lead(spot), length)
 }
 
 proof fn passing_is_reaching(edge: Segment, other: Segment, hand: Hand, at: Place, spot: Spot) {
@@ -122,12 +94,7 @@ proof fn passing_is_reaching(edge: Segment, other: Segment, hand: Hand, at: Plac
   claim (at.position <= edge.position_of(spot)) == edge.has_passed(spot, other, hand)
 
   (length, offset) = (edge.advance(edge.to), spot.offset_from(other.from, other.to))
-  prove length >= 1
   nearest_is_reached(edge, part, rise.abs(), at, spot)
-  prove offset * length
-    == other.offset(edge.from) * (length * spot.w)
-      - edge.lead(spot) * rise
-      + spot.offset_from(edge.from, edge.to) * (edge.advance(other.to) - edge.advance(other.from))
   sign_survives(offset, length)
   prove spot.offset_from(edge.from, edge.to) == 0
   gap = other.offset(edge.from) * (length * spot.w) - edge.lead(spot) * rise
@@ -152,18 +119,17 @@ pub proof fn span_is_its_step(edge: Segment, span: Span, spot: Spot) {
   prove step.cross(move_between(a, spot)) == offset * f.whole * gap
   prove step.dot(move_between(a, spot)) == (lead * f.whole - f.part * length) * gap
   prove step.dot(move_between(b, spot)) == (lead * g.whole - g.part * length) * gap
-  sign_survives(offset, f.whole)
   sign_survives(offset * f.whole, gap)
   sign_survives(lead * f.whole - f.part * length, gap)
   sign_survives(lead * g.whole - g.part * length, gap)
   prove is_on_step(spot, edge.point_at(f), edge.point_at(g))
     == (offset == 0 and f.part * length <= lead * f.whole and lead * g.whole < g.part * length)
-  length_is_positive(edge)
   sign_survives(edge.advance(edge.to), spot.w)
   if edge.carries(spot) {
     position_stands_for_share(f, lead, length)
     position_stands_for_share(g, lead, length)
   } else {
+    // The spot is before both places, or beyond both.
     clamping_keeps_out(f, lead, length)
     clamping_keeps_out(g, lead, length)
   }

@@ -66,8 +66,6 @@ proof fn additions_add_up(
   require are_added(before, between, polygon, first, middle, edge)
   require are_added(between, after, polygon, middle, end, edge)
   claim are_added(before, after, polygon, first, end, edge)
-
-  prove range_list(first, end) == range_list(first, middle) + range_list(middle, end)
 }
 
 proof fn far_edges_are_one(

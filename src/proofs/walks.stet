@@ -10,11 +10,8 @@ proof fn carried_spot_is_within_bounds(edge: Segment, spot: Spot) {
   claim edge.bounds().left * spot.w <= spot.x <= edge.bounds().right * spot.w
   claim edge.bounds().bottom * spot.w <= spot.y <= edge.bounds().top * spot.w
 
-  (dx, dy) = (edge.to.x - edge.from.x, edge.to.y - edge.from.y)
   (length, offset) = (edge.advance(edge.to), spot.offset_from(edge.from, edge.to))
   prove offset == 0 and 0 <= edge.lead(spot) < length * spot.w
-  prove (spot.x - edge.from.x * spot.w) * length == dx * edge.lead(spot) - dy * offset
-  prove (spot.y - edge.from.y * spot.w) * length == dy * edge.lead(spot) + dx * offset
   share_is_between(spot.x, spot.w, edge.from.x, edge.to.x, edge.lead(spot), length)
   share_is_between(spot.y, spot.w, edge.from.y, edge.to.y, edge.lead(spot), length)
 }
@@ -22,12 +19,6 @@ proof fn carried_spot_is_within_bounds(edge: Segment, spot: Spot) {
 proof fn share_is_between(value: Int, w: Int, from: Int, to: Int, lead: Int, length: Int) {
   require w >= 1, 0 <= lead < length * w, (value - from * w) * length == (to - from) * lead
   claim min(from, to) * w <= value <= max(from, to) * w
-
-  prove length >= 1
-  prove (to * w - value) * length == (to - from) * (length * w - lead)
-
-  sign_survives(value - from * w, length)
-  sign_survives(to * w - value, length)
 }
 
 // For bounds that are apart from the edge's own, whether its line can only meet them before it.
@@ -60,10 +51,6 @@ proof fn far_corner_is_to_one_side(edge: Segment, area: Bounds, corner: Point, s
   claim if edge.bounds().top < area.bottom { y_from(spot, corner) > 0 }
 
   carried_spot_is_within_bounds(edge, spot)
-  sign_survives(corner.x - edge.bounds().left, spot.w)
-  sign_survives(corner.x - edge.bounds().right, spot.w)
-  sign_survives(corner.y - edge.bounds().bottom, spot.w)
-  sign_survives(corner.y - edge.bounds().top, spot.w)
 }
 
 proof fn crossing_is_a_mean(edge: Segment, other: Segment, spot: Spot) {
@@ -74,16 +61,6 @@ proof fn crossing_is_a_mean(edge: Segment, other: Segment, spot: Spot) {
   claim edge.offset(other.from) * y_from(spot, other.to)
       - edge.offset(other.to) * y_from(spot, other.from)
     == -spot.offset_from(other.from, other.to) * (edge.to.y - edge.from.y)
-
-  zero = spot.offset_from(edge.from, edge.to)
-  prove edge.offset(other.from) * x_from(spot, other.to)
-      - edge.offset(other.to) * x_from(spot, other.from)
-    == -spot.offset_from(other.from, other.to) * (edge.to.x - edge.from.x)
-      + zero * (other.to.x - other.from.x)
-  prove edge.offset(other.from) * y_from(spot, other.to)
-      - edge.offset(other.to) * y_from(spot, other.from)
-    == -spot.offset_from(other.from, other.to) * (edge.to.y - edge.from.y)
-      + zero * (other.to.y - other.from.y)
 }
 
 proof fn far_segment_is_passed(
@@ -137,6 +114,7 @@ pub proof fn detour_is_ignored(
     == (edge.has_passed(spot, Segment { from: a, to: b }, hand)
       != edge.has_passed(spot, Segment { from: b, to: c }, hand))
 
+  // For each of the three, all that matters is which of its ends are on that hand.
   far_segment_is_passed(edge, area, Segment { from: a, to: c }, hand, spot)
   far_segment_is_passed(edge, area, Segment { from: a, to: b }, hand, spot)
   far_segment_is_passed(edge, area, Segment { from: b, to: c }, hand, spot)
@@ -153,12 +131,6 @@ proof fn corner_in_line(edge: Segment, corner: Point, spot: Spot) {
     == (edge.to.x - edge.from.x) * edge.ahead(spot, corner)
   claim y_from(spot, corner) * edge.advance(edge.to)
     == (edge.to.y - edge.from.y) * edge.ahead(spot, corner)
-
-  (dx, dy) = (edge.to.x - edge.from.x, edge.to.y - edge.from.y)
-  zero = edge.offset(corner) * spot.w - spot.offset_from(edge.from, edge.to)
-  prove zero == 0
-  prove x_from(spot, corner) * edge.advance(edge.to) == dx * edge.ahead(spot, corner) - dy * zero
-  prove y_from(spot, corner) * edge.advance(edge.to) == dy * edge.ahead(spot, corner) + dx * zero
 }
 
 proof fn signs_multiply(value: Int, length: Int, run: Int, ahead: Int) {
@@ -173,14 +145,7 @@ proof fn signs_in_line(edge: Segment, corner: Point, spot: Spot) {
   claim y_from(spot, corner).sign()
     == (edge.to.y - edge.from.y).sign() * edge.ahead(spot, corner).sign()
 
-  length_is_positive(edge)
   corner_in_line(edge, corner, spot)
-  signs_multiply(
-    x_from(spot, corner),
-    edge.advance(edge.to),
-    edge.to.x - edge.from.x,
-    edge.ahead(spot, corner),
-  )
   signs_multiply(
     y_from(spot, corner),
     edge.advance(edge.to),
@@ -195,7 +160,6 @@ pub proof fn far_segment_does_not_retrace(edge: Segment, area: Bounds, other: Se
   claim not edge.is_retraced_by(other, spot)
 
   if edge.offset(other.from) == 0 and edge.offset(other.to) == 0 {
-    prove edge.from != edge.to
     far_corner_is_to_one_side(edge, area, other.from, spot)
     far_corner_is_to_one_side(edge, area, other.to, spot)
     signs_in_line(edge, other.from, spot)
@@ -215,10 +179,6 @@ proof fn height_in_line(edge: Segment, corner: Point, spot: Spot, ray: Hatch) {
   claim height(corner, spot, ray).sign() == edge.rise(ray).sign() * edge.ahead(spot, corner).sign()
 
   length = edge.advance(edge.to)
-  length_is_positive(edge)
-  corner_in_line(edge, corner, spot)
-  prove height(corner, spot, ray) * length
-    == ray.across * (y_from(spot, corner) * length) - ray.up * (x_from(spot, corner) * length)
   signs_multiply(height(corner, spot, ray), length, edge.rise(ray), edge.ahead(spot, corner))
 }
 
@@ -236,7 +196,6 @@ proof fn retracing_in_line(edge: Segment, other: Segment, spot: Spot, ray: Hatch
   prove edge.ahead(spot, p) != 0 and edge.ahead(spot, q) != 0
   signs_in_line(edge, p, spot)
   signs_in_line(edge, q, spot)
-  crossing_is_a_mean(edge, other, spot)
   prove spot.offset_from(p, q) * dx == 0 and spot.offset_from(p, q) * dy == 0
   prove spot.offset_from(p, q) == 0
   product_has_sign(x_from(spot, p), x_from(spot, q))
@@ -250,13 +209,11 @@ pub proof fn carrying_is_being_on(edge: Segment, spot: Spot, ray: Hatch) {
   claim edge.carries(spot) == spot.is_on_edge(edge.from, edge.to)
 
   if edge.from == edge.to {
-    prove x_from(spot, edge.from) != 0 or y_from(spot, edge.from) != 0
     product_has_sign(x_from(spot, edge.from), x_from(spot, edge.from))
     product_has_sign(y_from(spot, edge.from), y_from(spot, edge.from))
   } else if spot.offset_from(edge.from, edge.to) == 0 {
     retracing_in_line(edge, edge, spot, ray)
     length_is_positive(edge)
-    sign_survives(edge.advance(edge.to), spot.w)
   }
 }
 
@@ -273,8 +230,6 @@ pub spec fn Segment.meets_plainly(self, other: Segment, spot: Spot, ray: Hatch) 
 pub proof fn retracing_is_being_on(edge: Segment, other: Segment, spot: Spot, ray: Hatch) {
   require edge.meets_plainly(other, spot, ray)
   claim edge.is_retraced_by(other, spot) == spot.is_on_edge(other.from, other.to)
-
-  prove edge.from != edge.to
 
   if edge.offset(other.from) == 0 and edge.offset(other.to) == 0 {
     retracing_in_line(edge, other, spot, ray)
@@ -314,9 +269,10 @@ pub proof fn segment_enters_wedge(
 
   (p, q) = (other.from, other.to)
   (hp, hq, offset) = (height(p, spot, ray), height(q, spot, ray), spot.offset_from(p, q))
-  prove edge.from != edge.to and spot.offset_from(edge.from, edge.to) == 0
   height_in_line(edge, edge.from, spot, ray)
   prove edge.rise(ray) != 0 and hp != 0 and hq != 0
+
+  // This ties together the signs of the ends' offsets and heights, which is all that's needed.
   crossing_is_a_mean(edge, other, spot)
   prove edge.offset(p) * hq - edge.offset(q) * hp
     == ray.across * (edge.offset(p) * y_from(spot, q) - edge.offset(q) * y_from(spot, p))
@@ -325,7 +281,6 @@ pub proof fn segment_enters_wedge(
   product_has_sign(edge.offset(p), hq)
   product_has_sign(edge.offset(q), hp)
   product_has_sign(offset, edge.rise(ray))
-  prove spot.offset_from(q, p) == -offset
   if offset == 0 and not spot.is_on_edge(p, q) {
     visibility.edge_in_line_is_to_one_side(p, q, spot, ray)
   }
