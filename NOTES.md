@@ -1,27 +1,32 @@
 # Notes
 
 ## Open questions about the spec
-- **May an outline's run list a point that isn't one of the shape's `points`?** If a shape crosses itself and the loop beyond the crossing is hidden, one piece ends at the crossing and the next starts there. The pen stays down and has to turn, so the run lists the crossing as a corner. Leaving it out would cut the corner, and break rule 10.
+- **Should a `cross` that's parallel to `direction` be a mistake?** Its lines are the first layer's own, so a second layer would ink each one twice, against rule 4. It would do as a `direction`, so for now it's accepted, and the shape is drawn as if it had no `cross`.
+- **Should each layer have its own limit of 1,000,000 lines?** Rule 9 limits a shape, so for now both layers count together. Two layers of 600,000 lines are refused, though either would be accepted alone.
 
 ## Rules that must always hold
 1. No ink is drawn inside a shape that lies in front, or outside the shape that's being filled or outlined.
-2. Two strokes are joined only when the whole link stays in the visible part of their shape.
+2. Two strokes are joined only when the whole link stays in the visible part of their shape. No link goes from one layer to the other.
 3. Adjoining shapes with the same hatch settings have lines that meet exactly.
 4. Every visible piece of every hatch line is drawn, once, with its shape's pen.
 5. The number of pen lifts that I'm told is the number that the plotter will make.
-6. The pen isn't lifted while it has a safe link to an undrawn stroke on the next line, unless the shape has `"join": false`.
+6. The pen isn't lifted while it has a safe link to an undrawn stroke on the next line of the same layer, unless the shape has `"join": false`.
 7. A refused run changes nothing and prints nothing on standard output. No run changes a file of mine that isn't one of its outputs.
 8. A run never leaves files from two different plots in a folder, however it ends. Each file is whole, and `preview.svg` is there only if all the others are.
-9. No shape in a plot spans more than 1,000,000 hatch lines, and no plot has more than 5,000,000 strokes. Each unbroken drawn piece of an edge is one of its shape's strokes. A drawing is refused for its size only if it passes one of those limits.
+9. No shape in a plot spans more than 1,000,000 hatch lines, over both its layers, and no plot has more than 5,000,000 strokes. Each unbroken drawn piece of an edge is one of its shape's strokes. A drawing is refused for its size only if it passes one of those limits.
 10. Every visible piece of an outline is drawn exactly once, and none is drawn inside a shape in front. A piece is visible where its shape lies on just one side of it, and shows on that side.
 11. Outlines change no fill, and a shape hides the same things, filled or not.
+12. An outline's run lists a crossing where the pen has to turn, though it isn't one of the shape's `points`. That happens where a shape crosses itself and the loop beyond is hidden.
+13. Cross-hatching a shape changes neither its first layer, nor any other shape's fill, nor any outline.
+14. A drawing without `cross` gives the same files and counts as it did before there was cross-hatching.
 
 ## Other rules that a user would notice
 - Ink is the line that the pen's center follows. It may touch or run along the outline of a shape in front, so a wide pen overlaps that shape by half its width.
 - The rules above hold exactly in the text paths. The SVGs are rounded.
 - A number that's outside README.md's ranges, or has more than three decimals, is refused and never rounded.
-- Hatch lines are counted from the origin, so one of them always passes through (0, 0). A shape that fits between two lines gets no ink, but still hides what's behind it.
-- Parallel directions, such as [2, 1], [4, 2] and [-2, -1], are the same hatch setting.
+- Hatch lines are counted from the origin, so one of them always passes through (0, 0). A shape that fits between two lines gets no ink from that layer, but still hides what's behind it.
+- Parallel directions, such as [2, 1], [4, 2] and [-2, -1], are the same hatch setting, whether they're a `direction` or a `cross`.
+- The pen lifts between a shape's layers, even if the second starts where the first ended. A shape that gets no ink from one layer still gets the other.
 - A slanted hatch's spacing is adjusted by up to half a micrometer, so that its lines have exact coordinates.
 - A hatch line that runs exactly along an edge belongs to the shape above it, or to the one on its left if it's vertical. So shapes that share the edge draw it once. A line at a shape's very extreme counts toward its limit if a line along an edge there would belong to it.
 - An outline may cross or retrace itself. Inside is decided by the even-odd rule, so the middle of a five-pointed star is a hole that shows what's behind.
