@@ -37,6 +37,7 @@ data ShapeEntry {
   pen: Text?,
   spacing: Length?,
   direction: Direction?,
+  cross: Direction?,
   join: Bool?,
   outline: Text?,
   points: Corners,
@@ -46,8 +47,9 @@ ShapeEntry is Json { null_is_none = false }
 
 data DrawingFile is Json { pens: List<Pen>, shapes: List<ShapeEntry> }
 
-// `pen` is an index into the drawing's pens.
-pub data Fill { hatch: Hatch, pen: Size, is_joined: Bool = true }
+// `hatch` is the first layer of lines, and `cross` the second. `pen` is an index into the drawing's
+// pens.
+pub data Fill { hatch: Hatch, cross: Hatch? = none, pen: Size, is_joined: Bool = true }
 
 // A shape hides what's behind it, even if it has no fill. `outline` is the index of a pen too.
 pub data Shape { polygon: Polygon, fill: Fill?, outline: Size? = none }
@@ -74,6 +76,10 @@ fn ShapeEntry.fill(self, index: Size, pen_indexes: Map<Text, Size>) -> Fill? {
       fail mistake("shapes[{index}]", "can't have join, since it's unfilled")
     }
 
+    if @cross is not none {
+      fail mistake("shapes[{index}]", "can't have cross, since it's unfilled")
+    }
+
     return none
   }
 
@@ -81,7 +87,8 @@ fn ShapeEntry.fill(self, index: Size, pen_indexes: Map<Text, Size>) -> Fill? {
     else fail mistake("shapes[{index}]", "must have all of pen, spacing and direction, or none")
   pen = pen_indexes.get(name) else fail mistake("shapes[{index}].pen", "isn't one of the pens")
   hatch = Hatch.new(direction[0], direction[1], spacing.units)
-  Fill { hatch, pen, is_joined: @join else true }
+  cross = @cross.map(second => Hatch.new(second[0], second[1], spacing.units))
+  Fill { hatch, cross, pen, is_joined: @join else true }
 }
 
 fn ShapeEntry.outline_pen(self, index: Size, pen_indexes: Map<Text, Size>) -> Size? {

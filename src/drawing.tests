@@ -64,6 +64,24 @@ test "a fill is joined unless it says not, and only a fill can say" {
     == `"shapes[0]": can't have join, since it's unfilled`
 }
 
+fn with_cross(value: Str) -> Text { "\"cross\": {value}, \"points\"" }
+
+test "a cross has the fill's spacing, and only a fill can have one" {
+  expect parse(sample.replace(`"points"`, with_cross("[-1000, 1000]"))).shapes[0].fill
+    == Fill { hatch: Hatch.new(2, 1, 1500), cross: Hatch.new(1, -1, 1500), pen: 1 }
+  expect complaint(fill_fields.join(" "), `"cross": [0, 1],`)
+    == `"shapes[0]": can't have cross, since it's unfilled`
+  expect complaint("direction", "cross")
+    == `"shapes[0]": must have all of pen, spacing and direction, or none`
+}
+
+test "a cross is refused just as a direction would be" {
+  value = each("[0, 0]", "[1001, 1]", "[1, -1001]", "[0.5, 1]", "[1]", "[1, 2, 3]", "true", "null")
+  message = complaint(`"points"`, with_cross(value))
+  expect message.starts_with(`"shapes[0].cross`)
+  expect message == complaint("[-4, -2]", value).replace("direction", "cross")
+}
+
 test "null doesn't leave a field out" {
   nulls = `"pen": null, "spacing": null, "direction": null,`
   expect complaint(fill_fields.join(" "), nulls) == `"shapes[0].pen": is null`

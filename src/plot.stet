@@ -37,12 +37,22 @@ pub data PenPath { pen: Pen, runs: List<Run>, traces: List<Trace> }
 // The pen starts raised, and is lifted at the end of each run, including the last.
 pub fn PenPath.lifts(self) -> Int { @runs.size + @traces.size }
 
+// The runs draw all of the first layer, and then all of any second one. No run is in both.
+spec fn are_layers(runs: [Run], polygons: [Polygon], shape: Int, fill: Fill) -> Bool {
+  if not 0 <= shape < polygons.size { return false }
+  first = Region { polygons, shape, hatch: fill.hatch }
+  cross = fill.cross else return first.is_filled_by(runs)
+  any start in 0..=runs.size {
+    first.is_filled_by(runs[..start])
+      and Region { polygons, shape, hatch: cross }.is_filled_by(runs[start..])
+  }
+}
+
 // Of the other shapes, only the polygons matter.
 spec fn fills_shape(runs: [Run], drawing: Drawing, shape: Int) -> Bool {
   if not 0 <= shape < drawing.shapes.size { return false }
   fill = drawing.shapes[shape].fill else return false
-  polygons = drawing.shapes.map(each => each.polygon)
-  Region { polygons, shape, hatch: fill.hatch }.is_filled_by(runs)
+  are_layers(runs, drawing.shapes.map(each => each.polygon), shape, fill)
     and (fill.is_joined or every run in runs { run.size == 2 })
 }
 
@@ -177,18 +187,34 @@ fn room_after(runs: [Run], room: Size) -> Size {
   left
 }
 
-// Returns none, before any of it is drawn, if the shape has more than `room` strokes.
+// Returns none if the shape has more than `room` strokes.
 fn fill_shape(polygons: [Polygon], shape: Size, fill: Fill, room: Size) -> List<Run>? {
   require shape < polygons.size
-  claim if result is some(runs) {
-    Region { polygons, shape, hatch: fill.hatch }.is_filled_by(runs)
-  }
-
+  claim if result is some(runs) { are_layers(runs, polygons, shape, fill) }
   claim if result is some(runs) {
     fill.is_joined or every run in runs { run.size == 2 }
   }
 
-  hatch = fill.hatch
+  first = try fill_layer(polygons, shape, fill.hatch, fill.is_joined, room)
+  cross = fill.cross else return first
+  second = try fill_layer(polygons, shape, cross, fill.is_joined, room_after(first, room))
+  first + second
+}
+
+// Returns none, before any of it is drawn, if the layer has more than `room` strokes.
+fn fill_layer(
+  polygons: [Polygon],
+  shape: Size,
+  hatch: Hatch,
+  is_joined: Bool,
+  room: Size,
+) -> List<Run>? {
+  require shape < polygons.size
+  claim if result is some(runs) { Region { polygons, shape, hatch }.is_filled_by(runs) }
+  claim if result is some(runs) {
+    is_joined or every run in runs { run.size == 2 }
+  }
+
   fronts = strips.fronts_of(polygons, shape)
   if piles.is_buried(fronts, polygons, shape, hatch) { return List<Run>() }
   if not tally.fits_in(room, fronts, polygons, shape, hatch) { return none }
@@ -198,7 +224,7 @@ fn fill_shape(polygons: [Polygon], shape: Size, fill: Fill, room: Size) -> List<
   var runs = List<Run>()
   for zigzag in take found { runs.push(zigzag.points) }
 
-  if fill.is_joined { runs } else { without_links(runs) }
+  if is_joined { runs } else { without_links(runs) }
 }
 
 // Makes each stroke a run of its own.
