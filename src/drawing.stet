@@ -50,6 +50,7 @@ data DrawingFile is Json { pens: List<Pen>, shapes: List<ShapeEntry> }
 // `hatch` is the first layer of lines, and `cross` the second. `pen` is an index into the drawing's
 // pens.
 pub data Fill { hatch: Hatch, cross: Hatch? = none, pen: Size, is_joined: Bool = true }
+  where if cross is some(second) { not second.is_parallel_to(hatch) } else { true }
 
 // A shape hides what's behind it, even if it has no fill. `outline` is the index of a pen too.
 pub data Shape { polygon: Polygon, fill: Fill?, outline: Size? = none }
@@ -87,7 +88,10 @@ fn ShapeEntry.fill(self, index: Size, pen_indexes: Map<Text, Size>) -> Fill? {
     else fail mistake("shapes[{index}]", "must have all of pen, spacing and direction, or none")
   pen = pen_indexes.get(name) else fail mistake("shapes[{index}].pen", "isn't one of the pens")
   hatch = Hatch.new(direction[0], direction[1], spacing.units)
-  cross = @cross.map(second => Hatch.new(second[0], second[1], spacing.units))
+  var cross = @cross.map(second => Hatch.new(second[0], second[1], spacing.units))
+
+  // A parallel cross has the first layer's own lines, and no line may be inked twice.
+  if cross is some(second) and second.is_parallel_to(hatch) { cross = none }
   Fill { hatch, cross, pen, is_joined: @join else true }
 }
 

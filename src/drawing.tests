@@ -75,6 +75,13 @@ test "a cross has the fill's spacing, and only a fill can have one" {
     == `"shapes[0]": must have all of pen, spacing and direction, or none`
 }
 
+test "a cross makes a second layer unless it's exactly parallel to the direction" {
+  expect parse(sample.replace(`"points"`, with_cross(each("[2, 1]", "[-1000, -500]"))))
+    == parse(sample)
+  expect parse(sample.replace(`"points"`, with_cross("[999, 500]"))).shapes[0].fill?.cross
+    == Hatch.new(999, 500, 1500)
+}
+
 test "a cross is refused just as a direction would be" {
   value = each("[0, 0]", "[1001, 1]", "[1, -1001]", "[0.5, 1]", "[1]", "[1, 2, 3]", "true", "null")
   message = complaint(`"points"`, with_cross(value))

@@ -85,6 +85,8 @@ fn nearest_root(number: Int) -> Int {
   if number - root * root > root { root + 1 } else { root }
 }
 
+pub fn Hatch.is_parallel_to(self, other: Hatch) -> Bool { @across * other.up == @up * other.across }
+
 pub fn Hatch.level(self, point: Point) -> Level { @across * point.y - @up * point.x }
 
 // Returns where the edge from `low` to `high` reaches a level.

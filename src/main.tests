@@ -878,3 +878,12 @@ test "a cross of [0, 0], or one on an unfilled shape, is a mistake" with scenari
     expect files_in("out").is_empty()
   })
 }
+
+test "a cross that's parallel to the direction doesn't ink the same lines again" with scenarios {
+  with_tool(() => {
+    cross = each("[1, 0]", "[-1, 0]", "[1000, 0]")
+    expect plot_shapes(["navy"], [navy_rectangle("\"direction\": [1, 0], \"cross\": {cross}")])
+      == CommandResult { stdout: "navy: 1 lift\n1 pen lift in all\n" }
+    expect output("pen-navy.txt") == first_layer
+  })
+}
