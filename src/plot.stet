@@ -95,15 +95,24 @@ spec fn outlines_shapes(traces: [Trace], drawing: Drawing, pen: Int, count: Int)
   }
 }
 
-// No two of the shape's corners have more than `limit` of its hatch lines between them. A line
+// No two of the polygon's corners have more than `limit` of the hatch's lines between them. A line
 // through the lower one counts, and one through the upper doesn't.
+spec fn layer_spans_at_most(polygon: Polygon, hatch: Hatch, limit: Int) -> Bool {
+  every low in polygon.corners {
+    every high in polygon.corners {
+      first_line = level_of(low, hatch).ceil_div(hatch.pitch)
+      level_of(high, hatch) <= (first_line + limit) * hatch.pitch
+    }
+  }
+}
+
+// A shape's layers share the limit.
 spec fn spans_at_most(shape: Shape, limit: Int) -> Bool {
   fill = shape.fill else return true
-  every low in shape.polygon.corners {
-    every high in shape.polygon.corners {
-      first_line = level_of(low, fill.hatch).ceil_div(fill.hatch.pitch)
-      level_of(high, fill.hatch) <= (first_line + limit) * fill.hatch.pitch
-    }
+  cross = fill.cross else return layer_spans_at_most(shape.polygon, fill.hatch, limit)
+  any share in 0..=limit {
+    layer_spans_at_most(shape.polygon, fill.hatch, share)
+      and layer_spans_at_most(shape.polygon, cross, limit - share)
   }
 }
 
@@ -172,8 +181,18 @@ fn has_too_many_lines(shape: Shape, limit: Size) -> Bool {
   claim result == not spans_at_most(shape, limit)
 
   fill = shape.fill else return false
-  (first_line, end_line) = strips.lines_spanned(shape.polygon, fill.hatch)
-  end_line - first_line > limit
+  first = line_count(shape.polygon, fill.hatch)
+  cross = fill.cross else return first > limit
+  first + line_count(shape.polygon, cross) > limit
+}
+
+fn line_count(polygon: Polygon, hatch: Hatch) -> Size {
+  claim every limit: Int {
+    (result <= limit) == layer_spans_at_most(polygon, hatch, limit)
+  }
+
+  (first_line, end_line) = strips.lines_spanned(polygon, hatch)
+  end_line - first_line
 }
 
 fn room_after(runs: [Run], room: Size) -> Size {

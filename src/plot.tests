@@ -93,7 +93,8 @@ test "a drawing is refused at the first shape that passes a limit, by the model'
 ) {
   set_time_limit(120s)
   plain = sketches.random_drawing(seed, scale).first_items(4)
-  shapes = each(copy plain, sketches.with_outlines(plain, seed))
+  outlined = sketches.with_outlines(plain, seed)
+  shapes = each(copy plain, copy outlined, sketches.with_crosses(outlined, seed, scale))
   polygons = shapes.map(each => each.polygon)
   is_outlined = shapes.map(each => each.outline is not none)
 
@@ -101,9 +102,9 @@ test "a drawing is refused at the first shape that passes a limit, by the model'
   var counts = List<Limits>(), strokes = 0
   for index, shape in shapes {
     var lines = 0
-    if shape.is_filled {
-      strokes += model.stroke_count(polygons, index, shape.across, shape.up, shape.spacing)
-      lines = model.line_count(shape.polygon, shape.across, shape.up, shape.spacing)
+    for (across, up) in shape.layers() {
+      strokes += model.stroke_count(polygons, index, across, up, shape.spacing)
+      lines += model.line_count(shape.polygon, across, up, shape.spacing)
     }
 
     if is_outlined[index] {

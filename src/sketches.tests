@@ -13,9 +13,21 @@ pub data Sketch {
   across: Int,
   up: Int,
   polygon: Polygon,
+  cross: (Int, Int)? = none,
   is_filled: Bool = true,
   is_joined: Bool = true,
   outline: Int? = none,
+}
+
+// Returns the direction of each layer of lines. A line is only drawn once, so a parallel cross adds
+// none.
+pub fn Sketch.layers(self) -> List<(Int, Int)> {
+  if not @is_filled { return [] }
+  if @cross is some((across, up)) and across * @up != up * @across {
+    return [(@across, @up), (across, up)]
+  }
+
+  [(@across, @up)]
 }
 
 fn millimeters(micrometers: Int) -> Text {
@@ -31,6 +43,7 @@ pub fn to_json(shapes: [Sketch]) -> Text {
     if shape.is_filled {
       fields.add("\"pen\": \"{pen_names[shape.pen]}\", \"spacing\": {millimeters(shape.spacing)}, ")
       fields.add("\"direction\": [{shape.across}, {shape.up}], ")
+      if shape.cross is some((across, up)) { fields.add("\"cross\": [{across}, {up}], ") }
       if not shape.is_joined { fields.add(`"join": false, `) }
     }
 
@@ -97,6 +110,21 @@ pub fn with_outlines(take shapes: List<Sketch>, seed: u64) -> List<Sketch> {
     shape.is_filled = rng.below(3) > 0
     shape.is_joined = rng.below(3) > 0
     if rng.below(4) > 0 { shape.outline = rng.below(pen_names.size) }
+  }
+
+  shapes
+}
+
+// Gives most of the shapes a cross, which is sometimes parallel to the direction.
+pub fn with_crosses(take shapes: List<Sketch>, seed: u64, scale: Scale) -> List<Sketch> {
+  var rng = random.new(seed +% 1)
+  for edit shape in shapes {
+    other = random_sketch(edit rng, scale, shape.polygon)
+    shape.cross = match rng.below(8) {
+      0 | 1 => none
+      2 => (-shape.across, -shape.up)
+      else => (other.across, other.up)
+    }
   }
 
   shapes

@@ -61,3 +61,27 @@ awk 'BEGIN {
 } | write_drawing
 "$PROGRAM" in.json plot > out
 printf 'a: 1 lift\nb: 0 lifts\n1 pen lift in all\n' | diff - out
+
+# Adds a cross to each shape of its input.
+crossed() {
+  sed 's/"points"/"cross": [0, 1], "points"/'
+}
+
+# A hidden shape whose two layers have exactly as many lines as are allowed, and then one more.
+{
+  rectangle a 100 1,0 0 0 501 501
+  rectangle a 0.001 1,0 0 0 500 500 | crossed
+} | write_drawing
+"$PROGRAM" in.json plot > out
+printf 'a: 1 lift\nb: 0 lifts\n1 pen lift in all\n' | diff - out
+rm -r plot
+{
+  rectangle a 100 1,0 0 0 501 501
+  rectangle a 0.001 1,0 0 0 500.001 500 | crossed
+} | expect_refused 'shapes\[1\].*lines'
+
+# A sheet behind a hundred bars again, which only cut up its second layer.
+{
+  for bottom in $(seq 1 2 199); do rectangle a 1 1,0 0 "$bottom" 297 $((bottom + 1)); done
+  rectangle b 0.001 1,0 0 0 297 210 | crossed
+} | expect_refused 'shapes\[100\].*strokes'
