@@ -188,17 +188,22 @@ fn plot_sketches(shapes: [Sketch]) -> Text {
 
 fn output(name: Str) -> Text { read_file("out/{name}") else panic("{name} wasn't written") }
 
-data ModelStroke { shape: Int, line: Int, from: Spot, to: Spot }
+data ModelStroke { shape: Int, layer: Int, line: Int, from: Spot, to: Spot }
+
+fn ModelStroke.is_on_line_after(self, other: ModelStroke) -> Bool {
+  @shape == other.shape and @layer == other.layer and @line == other.line + 1
+}
 
 fn model_strokes(shapes: [Sketch], pen: Int) -> List<ModelStroke> {
   polygons = shapes.map(each => each.polygon)
   var strokes = List<ModelStroke>()
   for shape, sketch in shapes {
     if sketch.pen != pen { continue }
-    lines = model.hatch_lines(sketch.across, sketch.up, sketch.spacing, sketch.polygon)
-    for (number, line) in lines {
-      for (from, to) in model.strokes(polygons, shape, line) {
-        strokes.push(ModelStroke { shape, line: number, from, to })
+    for layer, (across, up) in sketch.layers() {
+      for (number, line) in model.hatch_lines(across, up, sketch.spacing, sketch.polygon) {
+        for (from, to) in model.strokes(polygons, shape, line) {
+          strokes.push(ModelStroke { shape, layer, line: number, from, to })
+        }
       }
     }
   }
@@ -220,7 +225,8 @@ fn same_end(last: ModelStroke, pen: Spot, next: ModelStroke) -> Spot {
 }
 
 // The runs have to draw each of the pen's strokes once, and join them only by safe links. A run
-// can't end while there's a safe link to a stroke that's still undrawn.
+// can't end while there's a safe link to a stroke that's still undrawn. The shapes come in order,
+// and so do each one's layers.
 fn expect_model_path(shapes: [Sketch], pen: Int, runs: [TextRun]) {
   polygons = shapes.map(each => each.polygon)
   var undrawn = model_strokes(shapes, pen)
@@ -228,9 +234,10 @@ fn expect_model_path(shapes: [Sketch], pen: Int, runs: [TextRun]) {
     expect run.size >= 2 and run.size % 2 == 0
     spots = run.map(point => readback.spot(point))
     var last = cross_off(edit undrawn, spots[0], spots[1])
+    expect undrawn.all(each => (each.shape, each.layer) >= (last.shape, last.layer))
     for n in 1..spots.size / 2 {
       stroke = cross_off(edit undrawn, spots[2 * n], spots[2 * n + 1])
-      expect stroke.shape == last.shape and stroke.line == last.line + 1
+      expect stroke.is_on_line_after(last)
       (from, to) = (spots[2 * n - 1], spots[2 * n])
       expect to.compare(same_end(last, from, stroke)) == 0
       expect model.is_safe_link(polygons, last.shape, from, to)
@@ -238,7 +245,7 @@ fn expect_model_path(shapes: [Sketch], pen: Int, runs: [TextRun]) {
     }
 
     end = spots[spots.size - 1]
-    for next in undrawn.filter(each => each.shape == last.shape and each.line == last.line + 1) {
+    for next in undrawn.filter(each => each.is_on_line_after(last)) {
       expect not model.is_safe_link(polygons, last.shape, end, same_end(last, end, next))
     }
   }
@@ -251,7 +258,8 @@ test "a drawing's exact paths are the model's strokes, joined wherever that's sa
   scale: Scale,
 ) with scenarios {
   set_time_limit(120s)
-  shapes = sketches.random_drawing(seed, scale)
+  plain = sketches.random_drawing(seed, scale)
+  shapes = each(copy plain, sketches.with_crosses(plain, seed, scale))
   with_tool(() => {
     _ = plot_sketches(shapes)
     for pen, name in pen_names {
@@ -263,8 +271,9 @@ test "a drawing's exact paths are the model's strokes, joined wherever that's sa
 test "the SVGs and the printed lifts agree with the exact paths" (seed: u64, scale: Scale)
     with scenarios {
   plain = sketches.random_drawing(seed, scale)
+  outlined = sketches.with_outlines(plain, seed)
   with_tool(() => {
-    printed = plot_sketches(each(plain, sketches.with_outlines(plain, seed)))
+    printed = plot_sketches(each(plain, outlined, sketches.with_crosses(outlined, seed, scale)))
     var report = "", all_runs = List<TextRun>()
     for name in pen_names {
       exact = readback.exact_runs(output("pen-{name}.txt"))
@@ -387,6 +396,30 @@ test "the lines of a shape's tiles meet, digit for digit, and make the shape's o
       == loose_ends(whole, "txt", readback.exact_runs)
     expect loose_ends(tiled, "svg", readback.svg_runs)
       == loose_ends(whole, "svg", readback.svg_runs)
+  })
+}
+
+test "cross-hatched tiles meet too, whichever of the two directions each has as its cross" (
+  seed: u64,
+  scale: Scale,
+) with scenarios {
+  mosaic = sketches.random_mosaic(seed, scale)
+  other = sketches.random_drawing(seed, scale)[0]
+  whole = Sketch { ..mosaic.whole, cross: (other.across, other.up) }
+  var tiles = mosaic.tiles.map(tile => Sketch { ..tile, cross: whole.cross })
+  for index in 0..tiles.size by 2 {
+    tile = tiles[index]
+    tiles[index] = Sketch {
+      ..tile,
+      across: other.across,
+      up: other.up,
+      cross: (tile.across, tile.up),
+    }
+  }
+
+  with_tool(() => {
+    expect loose_ends(tiles, "txt", readback.exact_runs)
+      == loose_ends([whole], "txt", readback.exact_runs)
   })
 }
 

@@ -4,7 +4,7 @@ import ./geometry { Point }
 import ./hatch { Hatch }
 import ./model
 import ./scenes { Scale, random_pile, random_scene, rectangle }
-import ./sketches
+import ./sketches { Sketch }
 
 // Gives each polygon a pen of its own.
 fn drawing_of(polygons: [Polygon], hatch: Hatch) -> Drawing {
@@ -169,4 +169,32 @@ test "without links, a fill has the same strokes in the same order and direction
   artwork.shapes[pen].fill = Fill { hatch: scene.hatch, pen, is_joined: false }
   expected[pen].runs = expected[pen].runs.flat_map(run => run.chunks(2).map(ends => copy ends))
   expect pen_paths(artwork) == expected
+}
+
+fn paths_of_sketches(shapes: [Sketch]) -> List<PenPath> {
+  pen_paths(drawing.parse(sketches.to_json(shapes)))
+}
+
+test "a cross only adds the runs that its direction would get in a plain fill" (
+  seed: u64,
+  scale: Scale,
+) {
+  plain = sketches.with_outlines(sketches.random_drawing(seed, scale), seed)
+  crossed = sketches.with_crosses(plain, seed, scale)
+  var shapes = copy plain, expected = paths_of_sketches(plain)
+  for index, shape in crossed {
+    shapes[index] = shape
+    if shape.layers() is [_, (across, up)] {
+      bare_fronts = plain[..index].map(front => Sketch { ..front, is_filled: false })
+      second =
+        paths_of_sketches(bare_fronts + [Sketch { ..plain[index], across, up }])[shape.pen].runs
+
+      // They go right after the shape's first layer.
+      at = paths_of_sketches(shapes[..index] + [plain[index]])[shape.pen].runs.size
+      runs = expected[shape.pen].runs
+      expected[shape.pen].runs = runs[..at] + second + runs[at..]
+    }
+
+    expect paths_of_sketches(shapes) == expected
+  }
 }
