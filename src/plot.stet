@@ -217,6 +217,7 @@ fn fill_shape(polygons: [Polygon], shape: Size, fill: Fill, room: Size) -> List<
   first = try fill_layer(polygons, shape, fill.hatch, fill.is_joined, room)
   cross = fill.cross else return first
   second = try fill_layer(polygons, shape, cross, fill.is_joined, room_after(first, room))
+  proof one_more_layer(first, second, polygons, shape, fill)
   first + second
 }
 
@@ -320,6 +321,16 @@ fn strokes_of(run: Run) -> List<Run> {
   }
 
   strokes
+}
+
+proof fn one_more_layer(first: [Run], second: [Run], polygons: [Polygon], shape: Int, fill: Fill) {
+  require 0 <= shape < polygons.size
+  require Region { polygons, shape, hatch: fill.hatch }.is_filled_by(first)
+  require fill.cross is some(cross)
+    and Region { polygons, shape, hatch: cross }.is_filled_by(second)
+  claim are_layers(first + second, polygons, shape, fill)
+
+  prove (first + second)[..first.size] == first and (first + second)[first.size..] == second
 }
 
 proof fn one_more_shape(earlier: [Run], runs: [Run], drawing: Drawing, shape: Int, pen: Int) {

@@ -1,6 +1,7 @@
 // The spec's promises, in the artist's terms. `plot.pen_paths` claims that each shape's runs fill
 // its region and that its traces draw its outline, and these lemmas show what follows from that.
 import ./borders { Outline, is_on_border, is_plain, times_traced }
+import ./drawing { Fill }
 import ./geometry { ExactPoint, Point, Polygon, WidePoint }
 import ./hatch { Hatch }
 import ./visibility { Region, Side, Spot, spot_at, times_drawn }
@@ -49,6 +50,73 @@ pub proof fn lines_meet(
     == Int(spot.is_on_a_line(a.hatch) and (a.shows(spot, :after) or b.shows(spot, :after)))
 
   prove not (a.shows(spot, :after) and b.shows(spot, :after))
+}
+
+// Cross-hatching never goes over a line twice. Along either layer's direction, the two layers
+// together draw just what that one does, so they only meet at points.
+pub proof fn layers_share_no_line(
+  fill: Fill,
+  first: Region,
+  first_runs: [List<ExactPoint>],
+  second: Region,
+  second_runs: [List<ExactPoint>],
+  spot: Spot,
+) {
+  require first.hatch == fill.hatch, fill.cross == second.hatch
+  require first.is_filled_by(first_runs), second.is_filled_by(second_runs)
+  claim (first_runs + second_runs).sum(run => times_drawn(run, spot, first.hatch))
+    == Int(spot.is_on_a_line(first.hatch) and first.shows(spot, :after))
+  claim (first_runs + second_runs).sum(run => times_drawn(run, spot, second.hatch))
+    == Int(spot.is_on_a_line(second.hatch) and second.shows(spot, :after))
+
+  prove every run in second_runs { times_drawn(run, spot, first.hatch) == 0 } by {
+    strokes_keep_to_their_direction(second, run, spot, first.hatch)
+  }
+
+  prove every run in first_runs { times_drawn(run, spot, second.hatch) == 0 } by {
+    strokes_keep_to_their_direction(first, run, spot, second.hatch)
+  }
+}
+
+proof fn strokes_keep_to_their_direction(
+  region: Region,
+  run: [ExactPoint],
+  spot: Spot,
+  other: Hatch,
+) {
+  require region.is_zigzag(run), region.hatch.across * other.up != region.hatch.up * other.across
+  claim times_drawn(run, spot, other) == 0
+
+  prove every n in 0..run.size / 2 { not spot.is_on_stroke_of(run, n, other) } by {
+    level = spot_at(run[0]).whole_level(region.hatch) + n * region.hatch.pitch
+    (start, end) = (spot_at(run[2 * n]), spot_at(run[2 * n + 1]))
+    if spot.is_on_stroke_of(run, n, other) {
+      lines_cross_once(start, end, region.hatch, level, other, spot.whole_level(other))
+    }
+  }
+}
+
+// Two spots that are on the same line of each hatch are in the same place.
+proof fn lines_cross_once(
+  a: Spot,
+  b: Spot,
+  hatch: Hatch,
+  level: Int,
+  other: Hatch,
+  other_level: Int,
+) {
+  require hatch.across * other.up != hatch.up * other.across
+  require a.is_at(level, hatch), b.is_at(level, hatch)
+  require a.is_at(other_level, other), b.is_at(other_level, other)
+  claim a.x * b.w == b.x * a.w and a.y * b.w == b.y * a.w
+
+  (dx, dy) = (a.x * b.w - b.x * a.w, a.y * b.w - b.y * a.w)
+  prove hatch.across * dy == hatch.up * dx
+  prove other.across * dy == other.up * dx
+  turn = hatch.across * other.up - hatch.up * other.across
+  prove turn * dx == 0
+  prove turn * dy == 0
+  prove dx == 0 and dy == 0
 }
 
 // An outline's ink is on one of the shape's own edges, and no shape in front is on both sides of
