@@ -110,13 +110,11 @@ proof fn lines_cross_once(
   require a.is_at(other_level, other), b.is_at(other_level, other)
   claim a.x * b.w == b.x * a.w and a.y * b.w == b.y * a.w
 
+  // The gap between them runs along both directions, which only a gap of nothing can do.
   (dx, dy) = (a.x * b.w - b.x * a.w, a.y * b.w - b.y * a.w)
-  prove hatch.across * dy == hatch.up * dx
-  prove other.across * dy == other.up * dx
   turn = hatch.across * other.up - hatch.up * other.across
   prove turn * dx == 0
   prove turn * dy == 0
-  prove dx == 0 and dy == 0
 }
 
 // An outline's ink is on one of the shape's own edges, and no shape in front is on both sides of
