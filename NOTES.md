@@ -27,6 +27,7 @@
 - Hatch lines are counted from the origin, so one of them always passes through (0, 0). A shape that fits between two lines gets no ink from that layer, but still hides what's behind it.
 - Parallel directions, such as [2, 1], [4, 2] and [-2, -1], are the same hatch setting, whether they're a `direction` or a `cross`.
 - The pen lifts between a shape's layers, even if the second starts where the first ended. A shape that gets no ink from one layer still gets the other.
+- Each layer is joined as if it were alone, so its links may lie over the other's links or strokes, usually along an edge.
 - A slanted hatch's spacing is adjusted by up to half a micrometer, so that its lines have exact coordinates.
 - A hatch line that runs exactly along an edge belongs to the shape above it, or to the one on its left if it's vertical. So shapes that share the edge draw it once. A line at a shape's very extreme counts toward its limit if a line along an edge there would belong to it.
 - An outline may cross or retrace itself. Inside is decided by the even-odd rule, so the middle of a five-pointed star is a hole that shows what's behind.

@@ -1,6 +1,6 @@
 # Plotter Hatch Filler
 
-Shades stacked polygons for a pen plotter. It fills each one with parallel strokes, removes whatever nearer shapes cover, and joins the strokes into zigzags where the pen can safely stay down. It can also draw the visible parts of their outlines. All the geometry is done in exact fractions.
+Shades stacked polygons for a pen plotter. It fills each one with parallel strokes, removes whatever nearer shapes cover, and joins the strokes into zigzags where the pen can safely stay down. It can also cross-hatch them, and draw the visible parts of their outlines. All the geometry is done in exact fractions.
 
 ## Running it
 
@@ -49,6 +49,28 @@ The first shape is in front. Lengths are in millimeters with up to three decimal
 - `spacing` is the distance between lines, measured at right angles to them, from 0.001 to 1,000.
 - A pen's `name` is made of a-z, 0-9, `-` and `_`, and has at most 200 characters. Its `color` (black) and `width` (0.3) are optional, and only change how the SVG files look.
 
+### Cross-hatching
+
+```json
+{
+  "pens": [{"name": "navy"}],
+  "shapes": [
+    {"pen": "navy", "spacing": 1, "direction": [1, 0], "cross": [0, 1],
+     "points": [[0.5, 0.5], [3.5, 0.5], [3.5, 2.5], [0.5, 2.5]]}
+  ]
+}
+```
+
+`cross` shades a shape with a second layer of lines, with the same pen, `spacing` and `join`. The pen draws the first layer, lifts, and draws the second before it goes on to the next shape, so `pen-navy.txt` is:
+
+    1/2,1 7/2,1 7/2,2 1/2,2
+    3,1/2 3,5/2 2,5/2 2,1/2 1,1/2 1,5/2
+
+- `cross` is written like `direction` and has the same range. It needn't be at right angles to it.
+- A `cross` that's parallel to `direction` adds nothing, since its lines are already drawn.
+- Each layer is joined as if it were alone, so a link may go over the other layer's ink along an edge. `"join": false` avoids that.
+- An unfilled shape can't have `cross`.
+
 ### Outlines and bare paper
 
 ```json
@@ -73,10 +95,10 @@ A piece of an edge is drawn where the shape lies on just one side of it, and sho
 ### Size
 
 A drawing that's too large is a mistake too. The message names the first shape from the front at which one of these limits is passed, and a wider spacing is the usual cure:
-- One shape, hidden or not, may span at most 1,000,000 of its hatch lines.
-- The plot may have at most 5,000,000 strokes, over all pens. Each unbroken drawn piece of an outline's edge counts as one. Links and hidden parts don't count.
+- One shape, hidden or not, may span at most 1,000,000 of its hatch lines, counting both layers if it's cross-hatched.
+- The plot may have at most 5,000,000 strokes, over all pens and layers. Each unbroken drawn piece of an outline's edge counts as one. Links and hidden parts don't count.
 
-Ten thousand overlapping circles take 3 to 10 seconds, whether they're spread over a square meter or piled on an A4 sheet, and outlining them all adds a second or two. Time grows with the square of three things, and each of these examples takes a minute or two:
+Ten thousand overlapping circles take 3 to 10 seconds, whether they're spread over a square meter or piled on an A4 sheet, and outlining them all adds a second or two. Cross-hatching them all takes about twice as long. Time grows with the square of three things, and each of these examples takes a minute or two:
 - The strokes on one line: a background that's cut into a million strokes by 500 stripes.
 - The overlapping shapes that all show: 800 nested discs, each half a millimeter larger than the last, or the outlines of 10,000 discs in a row, each 0.03 mm further along.
 - The shapes in the drawing: a mosaic of 250,000 squares.
@@ -89,28 +111,30 @@ The proofs start from a drawing that has been read, and end at each pen's list o
 
 Proved for every drawing that's accepted:
 - A pen's strokes go once over each part of a hatch line where one of its shapes shows, and over nothing else. A shape shows where it's inside its own outline and inside none in front.
-- A link goes from one line to the next in the same shape, and all along it that shape shows on at least one side. The claim leaves out finitely many single points of a link, where a corner may touch it.
+- A cross-hatched shape's runs draw all of its first layer and then all of its second, and no stroke of one layer runs along a line of the other. Reading which layers a shape has is only tested.
+- A link goes from one line to the next in the same layer of the same shape, and all along it that shape shows on at least one side. The claim leaves out finitely many single points of a link, where a corner may touch it.
 - So no fill's ink is inside a shape in front, or outside its own shape. It may be on an outline.
 - With `"join": false`, each run is a single stroke.
 - A shape's outline pen goes once over each part of its edges where it lies on just one side and shows on that side, unless the same is true there of an outlined shape in front. It draws no other outline ink for that shape. The claim leaves out finitely many single points of an edge, such as corners and crossings.
 - So over all the pens, each visible piece of an outline is inked exactly once, and none is inside a shape in front.
 - What's hidden depends only on the shapes' points, and not on whether they're filled or outlined.
-- When a shape's strokes are joined, a zigzag ends only where the link check refuses every undrawn stroke on the next line.
+- When a shape's strokes are joined, a zigzag ends only where the link check refuses every undrawn stroke on its layer's next line.
 - Parallel directions with the same spacing give the same lines, and two shapes with the same lines draw them as if they were one shape, with no gap or overlap where they adjoin.
 - The lines have the direction that was asked for, and their spacing is within half a micrometer.
 - A coordinate in the exact path keeps its value, and one in an SVG is within half a millionth of a millimeter. Turning those numbers into text is only tested.
-- No shape spans more hatch lines than the limit.
+- No shape spans more hatch lines than the limit, over both its layers.
 - Apart from counting things in memory, no arithmetic in this project's code overflows, and no index is out of range. It isn't proved that a run ends, or that it fits in memory.
 
-That a plot has no more strokes than the limit is checked on every run, after each shape is filled and as it's outlined. The count that refuses a shape before it's filled is only tested.
+That a plot has no more strokes than the limit is checked on every run, after each shape is filled and as it's outlined. The count that refuses a layer before it's filled is only tested.
 
 src/visibility.stet and src/borders.stet define these words, without using the code that they judge. The main claim is on `pen_paths` in src/plot.stet, and src/rules.stet has what follows from it. The claim about where a zigzag ends is on `fill` in src/zigzags.stet. The longer proofs are in src/proofs/.
 
 Only tested:
 - That the link check accepts every safe link, that a link joins the same ends of its strokes, and that no stroke or zigzag reaches the pen in pieces. On random stacks of polygons, the strokes and the link check agree exactly with a slow, separate model, in which a link also crosses no edge. Examples cover which stroke the pen goes to next.
-- The way from JSON to the files. Random drawings of up to ten shapes with up to twelve corners, mixed hatches and shared pens go through the whole command, both on a tiny grid full of ties and across the whole page. The exact paths are read back and compared with the model, which also looks for a needless lift. The SVGs and the preview are compared with those paths.
+- The way from JSON to the files. Random drawings of up to ten shapes with up to twelve corners, mixed hatches, cross-hatching and shared pens go through the whole command, both on a tiny grid full of ties and across the whole page. The exact paths are read back and compared with the model, which also looks for a needless lift. The SVGs and the preview are compared with those paths.
 - How an outline is split into runs, their order and direction, which points they list, and which of three passes draws a piece. Random drawings and mosaics go through the whole command and are compared with the model, as are long outlines that retrace themselves.
 - That a fill's points are just the same with or without outlines, and that `"join": false` keeps the order and direction of its strokes.
+- That cross-hatching a shape leaves every other run just as it was, point for point, and adds the runs that a plain fill in that direction would get.
 - The number of lifts, which is compared with the runs in those files.
 - That lines still meet in both kinds of file, digit for digit, when a triangle is cut into as many as 21 tiles.
 - That a deep pile is quick. A shape that's hidden by a few of those in front is skipped, and it's proved that this loses no ink. The same goes for a hidden edge of an outline. A script also times ten thousand outlined circles, and one outline of 300,000 corners.

@@ -52,8 +52,8 @@ pub proof fn lines_meet(
   prove not (a.shows(spot, :after) and b.shows(spot, :after))
 }
 
-// Cross-hatching never goes over a line twice. Along either layer's direction, the two layers
-// together draw just what that one does, so they only meet at points.
+// Along either layer's direction, the strokes of both together draw just what that one's do. So
+// the strokes only meet at points, though a link may lie along a stroke of the other layer.
 pub proof fn layers_share_no_line(
   fill: Fill,
   first: Region,
