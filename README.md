@@ -107,30 +107,34 @@ Memory grows with the number of strokes, and five million in plain bars take 0.8
 
 ## What's proved and what's tested
 
-The proofs start from a drawing that has been read, and end at each pen's list of exact points. Reading the JSON and writing the files are only tested.
+The proofs start from a drawing that has been read, and end at each pen's list of exact points. Reading the JSON, which includes finding each shape's pens and layers, and writing the files are only tested.
 
 Proved for every drawing that's accepted:
 - A pen's strokes go once over each part of a hatch line where one of its shapes shows, and over nothing else. A shape shows where it's inside its own outline and inside none in front.
-- A cross-hatched shape's runs draw all of its first layer and then all of its second, and no stroke of one layer runs along a line of the other. Reading which layers a shape has is only tested.
-- A link goes from one line to the next in the same layer of the same shape, and all along it that shape shows on at least one side. The claim leaves out finitely many single points of a link, where a corner may touch it.
+- A cross-hatched shape's runs draw all of its first layer and then all of its second, and no stroke of one layer runs along a line of the other.
+- A link goes from one line to the next in the same layer of the same shape, and all along it that shape shows on at least one side.
 - So no fill's ink is inside a shape in front, or outside its own shape. It may be on an outline.
 - With `"join": false`, each run is a single stroke.
-- A shape's outline pen goes once over each part of its edges where it lies on just one side and shows on that side, unless the same is true there of an outlined shape in front. It draws no other outline ink for that shape. The claim leaves out finitely many single points of an edge, such as corners and crossings.
-- So over all the pens, each visible piece of an outline is inked exactly once, and none is inside a shape in front.
+- A shape's outline pen goes once over each part of its edges where it lies on just one side and shows on that side, unless the same is true there of an outlined shape in front. That shape's outline has no other lines.
+- So over all the pens, each visible piece of an outline is outlined exactly once, and none is inside a shape in front.
 - What's hidden depends only on the shapes' points, and not on whether they're filled or outlined.
-- When a shape's strokes are joined, a zigzag ends only where the link check refuses every undrawn stroke on its layer's next line.
+- In a joined fill, a zigzag ends only when the program finds no safe link to an undrawn stroke on the next line. That it finds every safe link, and so saves any lifts at all, is only tested.
 - Parallel directions with the same spacing give the same lines, and two shapes with the same lines draw them as if they were one shape, with no gap or overlap where they adjoin.
 - The lines have the direction that was asked for, and their spacing is within half a micrometer.
-- A coordinate in the exact path keeps its value, and one in an SVG is within half a millionth of a millimeter. Turning those numbers into text is only tested.
+- Converting a coordinate for the exact path loses nothing, and rounding one for an SVG moves it by at most half a millionth of a millimeter.
 - No shape spans more hatch lines than the limit, over both its layers.
 - Apart from counting things in memory, no arithmetic in this project's code overflows, and no index is out of range. It isn't proved that a run ends, or that it fits in memory.
+
+Those rules leave two gaps:
+- "Once" doesn't mean that the paper is inked only once. A link may lie over other ink, and an outline over a stroke or a link, so an edge can get several passes.
+- They're about lines, and leave out some single points, such as corners and crossings. That an outline has no stray dots is only tested.
 
 That a plot has no more strokes than the limit is checked on every run, after each shape is filled and as it's outlined. The count that refuses a layer before it's filled is only tested.
 
 src/visibility.stet and src/borders.stet define these words, without using the code that they judge. The main claim is on `pen_paths` in src/plot.stet, and src/rules.stet has what follows from it. The claim about where a zigzag ends is on `fill` in src/zigzags.stet. The longer proofs are in src/proofs/.
 
 Only tested:
-- That the link check accepts every safe link, that a link joins the same ends of its strokes, and that no stroke or zigzag reaches the pen in pieces. On random stacks of polygons, the strokes and the link check agree exactly with a slow, separate model, in which a link also crosses no edge. Examples cover which stroke the pen goes to next.
+- That every safe link is found, that a link joins the same ends of its strokes, and that the pen doesn't lift partway through a stroke or a zigzag. On random stacks of polygons, the strokes and the safe links agree exactly with a slow, separate model, in which a link also crosses no edge. Examples cover which stroke the pen goes to next.
 - The way from JSON to the files. Random drawings of up to ten shapes with up to twelve corners, mixed hatches, cross-hatching and shared pens go through the whole command, both on a tiny grid full of ties and across the whole page. The exact paths are read back and compared with the model, which also looks for a needless lift. The SVGs and the preview are compared with those paths.
 - How an outline is split into runs, their order and direction, which points they list, and which of three passes draws a piece. Random drawings and mosaics go through the whole command and are compared with the model, as are long outlines that retrace themselves.
 - That a fill's points are just the same with or without outlines, and that `"join": false` keeps the order and direction of its strokes.
