@@ -110,6 +110,21 @@ test "a number that can't be used exactly is refused" {
   expect complaint("-4", "0.5") == `"shapes[0].direction[0]": must be a whole number`
 }
 
+const too_fine = "must have at most 3 digits after the point"
+
+test "a length with an exponent is refused for its decimals, like any other" {
+  number = each("6.123e-17", "1e-4", "-1E-4", "1.234567e2", "1e-99999999999999999999")
+  expect complaint("12.345", number) == "\"shapes[0].points[1][0]\": {too_fine}"
+  expect complaint("1.5", number) == "\"shapes[0].spacing\": {too_fine}"
+  expect complaint("0.5", number) == "\"pens[1].width\": {too_fine}"
+}
+
+test "a length may have an exponent, and a huge one is out of range" {
+  expect parse(sample.replace("0.5", each("5e-1", "500000e-6", "0.00005E+4"))) == parse(sample)
+  expect complaint("12.345", each("1e400", "1.23456e30", "1e99999999999999999999"))
+    == `"shapes[0].points[1][0]": is out of range`
+}
+
 test "a misspelled field isn't ignored" {
   expect complaint("color", "colour").contains("colour isn't allowed here")
 }
