@@ -1,3 +1,4 @@
+import random
 import tasks
 
 const sample = """
@@ -123,6 +124,47 @@ test "a length may have an exponent, and a huge one is out of range" {
   expect parse(sample.replace("0.5", each("5e-1", "500000e-6", "0.00005E+4"))) == parse(sample)
   expect complaint("12.345", each("1e400", "1.23456e30", "1e99999999999999999999"))
     == `"shapes[0].points[1][0]": is out of range`
+}
+
+// Writes `digits` times ten to the `power`, with any number of zeros, and the point anywhere.
+fn spelled(edit rng: random.Rng, digits: Int, power: Int) -> Text {
+  zeros = rng.below(2) * rng.below(25)
+  all_digits = "{digits.abs()}" + "0".repeat(zeros)
+  point = 1 + rng.below(all_digits.size)
+  fraction = if point < all_digits.size { ".{all_digits[point..]}" } else { "" }
+  exponent = power + all_digits.size - point - zeros
+  marker = if exponent < 0 { ["e", "E"][rng.below(2)] } else { ["e", "E+"][rng.below(2)] }
+  ending = if exponent == 0 and rng.below(2) == 0 { "" } else { "{marker}{exponent}" }
+  "{if digits < 0 { "-" } else { "" }}{all_digits[..point]}{fraction}{ending}"
+}
+
+test "however a number is written, the reason for refusing it is true of it" (seed: u64) {
+  // Each has the part of the sample to replace, its range, and the decimals that it may have.
+  (part, low, high, decimals) = each(
+    ("12.345", -10_000.0, 10_000.0, 3),
+    ("1.5", 0.001, 1000.0, 3),
+    ("0.5", 0.001, 1000.0, 3),
+    ("-4", -1000.0, 1000.0, 0),
+  )
+
+  // The last digit isn't 0, so the power says how many decimals the number has.
+  var rng = random.new(seed)
+  digits = (10 * rng.below(10.pow(rng.below(7))) + 1 + rng.below(9)) * (1 - 2 * rng.below(2))
+  power = if rng.below(4) == 0 { rng.below(61) - 30 } else { rng.below(9) - 6 }
+  number = spelled(edit rng, digits, power)
+  value = "{digits}e{power}".to_float() else panic("it's a number")
+  (is_in_range, is_too_fine) = (low <= value <= high, -power > decimals)
+
+  message = complaint(part, number)
+  expect match message.cut(' ').1 else message {
+    "accepted" => is_in_range and not is_too_fine
+    "must have at most 3 digits after the point" => is_too_fine and decimals == 3
+    "must be a whole number" => is_too_fine and decimals == 0
+    "must be a whole number, without a point" => number.has('.') and decimals == 0
+    "can't have an exponent" => number.lower_ascii().has('e') and decimals == 0
+    "is out of range" => not is_in_range
+    else => message.ends_with("must be {low} to {high}") and not is_in_range
+  }
 }
 
 test "a misspelled field isn't ignored" {
