@@ -19,11 +19,12 @@
 12. An outline's run lists a crossing where the pen has to turn, though it isn't one of the shape's `points`. That happens where a shape crosses itself and the loop beyond is hidden.
 13. Cross-hatching a shape changes neither its first layer, nor any other shape's fill, nor any outline.
 14. A drawing without `cross` gives the same files and counts as it did before there was cross-hatching.
+15. The reason that's given for refusing a drawing is true of it.
 
 ## Other rules that a user would notice
 - Ink is the line that the pen's center follows. It may touch or run along the outline of a shape in front, so a wide pen overlaps that shape by half its width.
 - The rules above hold exactly in the text paths. The SVGs are rounded.
-- A number that's outside README.md's ranges, or has more than three decimals, is refused and never rounded.
+- A number that's outside README.md's ranges, or has more than three decimals, is refused and never rounded. A length may have an exponent, and its decimals are counted as if it were written out, so `5e-1` is accepted and `1e-4` has too many. A direction can't have an exponent.
 - Hatch lines are counted from the origin, so one of them always passes through (0, 0). A shape that fits between two lines gets no ink from that layer, but still hides what's behind it.
 - Parallel directions, such as [2, 1], [4, 2] and [-2, -1], are the same hatch setting, whether they're a `direction` or a `cross`.
 - The pen lifts between a shape's layers, even if the second starts where the first ended. A shape that gets no ink from one layer still gets the other.

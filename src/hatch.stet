@@ -4,7 +4,7 @@ part proofs/hatch
 
 import ./geometry { ExactPoint, Point, max_coordinate }
 
-const max_component = 1000
+pub const max_component = 1000
 const max_spacing = 1_000_000  // One meter.
 pub const max_level = 2 * max_component * max_coordinate
 
