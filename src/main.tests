@@ -920,3 +920,19 @@ test "a cross that's parallel to the direction doesn't ink the same lines again"
     expect output("pen-navy.txt") == first_layer
   })
 }
+
+test "a shape whose two layers have too many lines between them is told so" with scenarios {
+  with_tool(() => {
+    shape = """
+      \{"pen": "navy", "spacing": 0.001, "direction": [1, 0], "cross": [0, 1],
+       "points": [[0, 0], [500.001, 0], [500.001, 500], [0, 500]]}
+      """
+    expect plot_shapes(["navy"], [shape]) == CommandResult {
+      exit_code: 1,
+      stderr: """
+        hatch: "shapes[0]": spans more than 1,000,000 hatch lines over its two layers, so try a wider spacing
+
+        """,
+    }
+  })
+}
