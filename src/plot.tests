@@ -87,7 +87,7 @@ test "a deep pile is filled without clipping each hidden shape against all the r
   expect paths.size == 2000 and paths.count(path => path.lifts() > 0) < 1000
 }
 
-test "a drawing is refused at the first shape that passes a limit, by the model's counts" (
+test "a drawing is refused at the first shape that passes a limit, in words that fit that shape" (
   seed: u64,
   scale: Scale,
 ) {
@@ -120,13 +120,20 @@ test "a drawing is refused at the first shape that passes a limit, by the model'
       limits = Limits { lines: max_lines, strokes: max_strokes }
       first = counts.find_where(count => count.lines > max_lines or count.strokes > max_strokes)
       if first is some(shape) {
-        limit: Limit = if counts[shape].lines > max_lines {
-          :lines(max_lines)
+        problem = if counts[shape].lines > max_lines {
+          layers = if shapes[shape].layers().size == 2 { " over its two layers" } else { "" }
+          "spans more than {max_lines.with_commas()} hatch lines{layers}"
         } else {
-          :strokes(max_strokes)
+          "takes the plot past {max_strokes.with_commas()} strokes"
         }
 
-        expect refusal(artwork, limits) == TooLarge { shape, limit }
+        ending = if shapes[shape].is_filled {
+          ", so try a wider spacing"
+        } else {
+          " with its outline"
+        }
+
+        expect refusal(artwork, limits)?.message() == "\"shapes[{shape}]\": {problem}{ending}"
       } else {
         expect pen_paths(artwork, limits) == pen_paths(artwork)
       }
