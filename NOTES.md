@@ -38,6 +38,7 @@
 - A piece of an edge that its shape traces three times is drawn on the first pass. A single point is never drawn and never breaks a piece, and repeated points don't matter. Outlines may cross or touch at points, and may lie over strokes and links.
 - An outline's pieces are taken in the order and direction of its points. The pen stays down whenever a piece starts where the one before it ended, including from the last round to the first. A run lists its two ends and the corners between them, even where the outline goes straight on.
 - A shape's outline runs come in the order in which they begin, so one that goes round through the first point comes last. An outline is never joined to a fill, or to another shape's outline.
+- A refusal for size suggests a wider spacing if the shape is filled, even if its outline passed the limit, and otherwise blames its outline. It mentions two layers whenever a shape that has two spans too many lines.
 - An unfilled shape spans no hatch lines. Hidden edges count toward no limit, though they take memory.
 - A shape's field may be left out, but `null` is a mistake.
 - An SVG's frame is the bounds of all the shapes, even those that draw nothing, with a 5 mm margin.

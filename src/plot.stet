@@ -14,18 +14,20 @@ import ./zigzags
 // The most hatch lines that one shape may span, and the most strokes that the whole plot may have.
 pub data Limits { lines: Size = 1_000_000, strokes: Size = 5_000_000 }
 
-// The first shape from the front at which a limit is passed, and that limit.
-pub data TooLarge { shape: Size, limit: Limit }
+// The first shape from the front at which a limit is passed, its fill, and that limit.
+pub data TooLarge { shape: Size, fill: Fill?, limit: Limit }
 
 pub type Limit = lines(Size) | strokes(Size)
 
 pub fn TooLarge.message(self) -> Text {
+  layers = if @fill?.cross is none { "" } else { " over its two layers" }
   problem = match @limit {
-    :lines(most) => "spans more than {most.with_commas()} hatch lines"
+    :lines(most) => "spans more than {most.with_commas()} hatch lines{layers}"
     :strokes(most) => "takes the plot past {most.with_commas()} strokes"
   }
 
-  "\"shapes[{@shape}]\": {problem}, so try a wider spacing"
+  ending = if @fill is none { " with its outline" } else { ", so try a wider spacing" }
+  "\"shapes[{@shape}]\": {problem}{ending}"
 }
 
 // The points that a pen visits between going down and lifting again.
@@ -153,12 +155,12 @@ pub fn pen_paths(drawing: Drawing, limits: Limits = Limits {}) -> List<PenPath> 
     invariant strokes_in(paths) + room == limits.strokes
 
     if has_too_many_lines(shape, limits.lines) {
-      fail TooLarge { shape: index, limit: :lines(limits.lines) }
+      fail TooLarge { shape: index, fill: shape.fill, limit: :lines(limits.lines) }
     }
 
     if shape.fill is some(fill) {
       runs = fill_shape(polygons, index, fill, room)
-        else fail TooLarge { shape: index, limit: :strokes(limits.strokes) }
+        else fail TooLarge { shape: index, fill: shape.fill, limit: :strokes(limits.strokes) }
       room = room_after(runs, room)
       proof one_more_shape(paths[fill.pen].runs, runs, drawing, index, fill.pen)
       paths[fill.pen].runs.append(runs)
@@ -166,7 +168,7 @@ pub fn pen_paths(drawing: Drawing, limits: Limits = Limits {}) -> List<PenPath> 
 
     if shape.outline is some(pen) {
       pieces = stack.pieces(index, room)
-        else fail TooLarge { shape: index, limit: :strokes(limits.strokes) }
+        else fail TooLarge { shape: index, fill: shape.fill, limit: :strokes(limits.strokes) }
       room -= pieces.size
       joined = traces.join(pieces)
       proof one_more_outline(paths[pen].traces, joined, drawing, index, pen)
