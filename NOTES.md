@@ -1,8 +1,7 @@
 # Notes
 
 ## Open questions about the spec
-- **Should a `cross` that's parallel to `direction` be a mistake?** Its lines are the first layer's own, so a second layer would ink each one twice, against rule 4. It would do as a `direction`, so for now it's accepted, and the shape is drawn as if it had no `cross`.
-- **Should each layer have its own limit of 1,000,000 lines?** Rule 9 limits a shape, so for now both layers count together. Two layers of 600,000 lines are refused, though either would be accepted alone.
+None.
 
 ## Rules that must always hold
 1. No ink is drawn inside a shape that lies in front, or outside the shape that's being filled or outlined.
@@ -26,7 +25,7 @@
 - The rules above hold exactly in the text paths. The SVGs are rounded.
 - A number that's outside README.md's ranges, or has more than three decimals, is refused and never rounded. A length may have an exponent, and its decimals are counted as if it were written out, so `5e-1` is accepted and `1e-4` has too many. A direction can't have an exponent.
 - Hatch lines are counted from the origin, so one of them always passes through (0, 0). A shape that fits between two lines gets no ink from that layer, but still hides what's behind it.
-- Parallel directions, such as [2, 1], [4, 2] and [-2, -1], are the same hatch setting, whether they're a `direction` or a `cross`.
+- Parallel directions, such as [2, 1], [4, 2] and [-2, -1], are the same hatch setting, whether they're a `direction` or a `cross`. A parallel `cross` is accepted without a word, and isn't a second layer.
 - The pen lifts between a shape's layers, even if the second starts where the first ended. A shape that gets no ink from one layer still gets the other.
 - Each layer is joined as if it were alone, so its links may lie over the other's links or strokes, usually along an edge.
 - A slanted hatch's spacing is adjusted by up to half a micrometer, so that its lines have exact coordinates.

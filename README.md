@@ -49,6 +49,8 @@ The first shape is in front. Lengths are in millimeters with up to three decimal
 - `spacing` is the distance between lines, measured at right angles to them, from 0.001 to 1,000.
 - A pen's `name` is made of a-z, 0-9, `-` and `_`, and has at most 200 characters. Its `color` (black) and `width` (0.3) are optional, and only change how the SVG files look.
 
+A link between two strokes may lie over other ink. Where two filled shapes adjoin, both can link along their shared edge, which inks it twice or shows as a seam. `"join": false` avoids that.
+
 ### Cross-hatching
 
 ```json
@@ -91,6 +93,8 @@ The triangle is bare paper, and hides a part of the square's fill and of its bot
 - `"join": false` leaves out a fill's links, which would show as dashes along an outline. The pen then lifts after each stroke. An unfilled shape can't have `join`.
 
 A piece of an edge is drawn where the shape lies on just one side of it, and shows on that side. So the retraced bridge to a hole isn't drawn, nor is a shape with no area. No piece is inked twice: where two shapes would both draw it, only the one in front does, whatever their pens. Each pen draws all of its fills, and then its outlines from front to back.
+
+Edges count as one only where they coincide exactly. If a corner is meant to be on a neighbor's slanted edge, but is rounded to just off it, that edge can be outlined twice. Giving both shapes that corner avoids it.
 
 ### Size
 
