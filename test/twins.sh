@@ -1,0 +1,59 @@
+#!/bin/sh
+# Times drawings against twins that need the same ink, and should cost about the same.
+set -eu
+
+# Takes a drawing's name, the most seconds that it may take, and the lifts that it has.
+plot() {
+  timeout "$2" "$PROGRAM" "$1.json" "$1" > report || { echo "$1 failed, or took over $2 s"; exit 1; }
+  grep -q "^$3 pen lifts* in all" report || { echo "$1: expected $3 lifts: $(cat report)"; exit 1; }
+}
+
+# Takes the names of the quick twin and of the other one, and the lifts that each has. The extra
+# seconds allow for the scripts that run beside this one.
+expect_twins() {
+  start=$(date +%s)
+  plot "$1" 60 "$3"
+  plot "$2" $((3 * ($(date +%s) - start) + 5)) "$3"
+}
+
+# Reads a shape from each line of its input.
+drawing() {
+  echo '{"pens": [{"name": "a"}], "shapes": ['
+  paste -s -d , -
+  echo ']}'
+}
+
+# Takes the cosine and sine of a turn, the direction, the spacing and the first stripe to fill.
+stripes() {
+  awk -v c="$1" -v s="$2" -v direction="$3" -v spacing="$4" -v first="$5" '
+  function at(x, y) { return sprintf("[%.3f, %.3f]", c * x - s * y, s * x + c * y) }
+  BEGIN {
+    fill = sprintf("\"pen\": \"a\", \"spacing\": %s, \"direction\": [%s], ", spacing, direction)
+    for (x = 0; x < 600; x++) {
+      printf "{%s\"points\": ", x < first ? "" : fill
+      printf "[%s, %s, %s, %s]}\n", at(x, 0), at(x + 0.5, 0), at(x + 0.5, 600), at(x, 600)
+    }
+  }' | drawing
+}
+
+stripes 1 0 1,0 0.2 0 > upright.json
+stripes 0.6 0.8 3,4 0.2 0 > turned.json
+expect_twins upright turned 600
+
+stripes 1 0 1,0 0.01 599 > last-upright.json
+stripes 0.6 0.8 3,4 0.01 599 > last-turned.json
+expect_twins last-upright last-turned 1
+
+# A cross-hatched sunburst, whose wedges all meet in the middle.
+awk '
+function rim(wedge, angle) {
+  angle = wedge * atan2(0, -1) / 360
+  return sprintf("[%.3f, %.3f]", 400 * cos(angle), 400 * sin(angle))
+}
+BEGIN {
+  for (wedge = 0; wedge < 720; wedge++) {
+    printf "{\"pen\": \"a\", \"spacing\": 0.3, \"direction\": [1, 1], \"cross\": [1, -1], "
+    printf "\"points\": [[0, 0], %s, %s]}\n", rim(wedge), rim(wedge + 1)
+  }
+}' | drawing > sunburst.json
+plot sunburst 12 1,440
