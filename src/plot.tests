@@ -1,4 +1,5 @@
 import tasks
+import ./crowds { Sliver }
 import ./drawing { Fill, Shape }
 import ./geometry { Point }
 import ./hatch { Hatch }
@@ -85,6 +86,24 @@ test "a deep pile is filled without clipping each hidden shape against all the r
   )
 
   expect paths.size == 2000 and paths.count(path => path.lifts() > 0) < 1000
+}
+
+// Fills and outlines the polygons, within limits that comparing each with all the rest would pass.
+fn quick_path(polygons: [Polygon], fill: Fill?, outline: Size?) -> PenPath {
+  shapes = polygons.map(polygon => Shape { polygon, fill, outline })
+  tasks.isolated(
+    limits: tasks.Limits { cpu: :total(10s), memory: 200 << 20 },
+    () => pen_paths(Drawing { pens: [Pen { name: "ink" }], shapes })[0],
+  )
+}
+
+test "long shapes that lie side by side are quick to fill and outline, at any angle" {
+  set_time_limit(120s)
+  seed = u64(each(0..3))
+  polygons = crowds.slivers(seed, each(Sliver.all), 3000)
+  hatch = Hatch.new(Int(seed), 1, 40_000)
+  path = quick_path(polygons, Fill { hatch, pen: 0 }, 0)
+  expect path.runs.size >= 2500 and path.traces.size >= 2500
 }
 
 test "a drawing is refused at the first shape that passes a limit, in words that fit that shape" (
