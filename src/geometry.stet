@@ -50,6 +50,11 @@ pub fn turn(pivot: Point, a: ExactPoint, b: ExactPoint) -> Int {
   Int((ax * by - ay * bx).sign())
 }
 
+// Positive on the left of the line from `a` to `b`, negative on its right, and 0 on it.
+pub fn offset(a: Point, b: Point, point: Point) -> Int {
+  (b.x - a.x) * (point.y - a.y) - (b.y - a.y) * (point.x - a.x)
+}
+
 pub data Bounds { left: Coordinate, right: Coordinate, bottom: Coordinate, top: Coordinate }
 
 pub spec fn Bounds.holds(self, point: Point) -> Bool {
@@ -69,6 +74,15 @@ pub fn Bounds.around(points: [Point]) -> Bounds {
   }
 
   Bounds { left, right, bottom, top }
+}
+
+pub fn Bounds.joined_to(self, other: Bounds) -> Bounds {
+  Bounds {
+    left: min(@left, other.left),
+    right: max(@right, other.right),
+    bottom: min(@bottom, other.bottom),
+    top: max(@top, other.top),
+  }
 }
 
 // Bounds that only touch don't overlap.

@@ -1,0 +1,32 @@
+import ./crowds { Sliver }
+import ./geometry { Polygon }
+import ./scenes { Scale, polygon, random_scene }
+
+fn is_apart(a: Polygon, b: Polygon, gap: Gap) -> Bool {
+  Hull.around(a.corners).is_apart_from(Hull.around(b.corners), gap)
+}
+
+test "slanted shapes are apart if a line parts them, and the gap says whether they may touch" {
+  bar = polygon([(0, 0), (2, 0), (102, 100), (100, 100)])
+  shift = each(-3..=3)
+  moved = polygon(bar.corners.map(corner => (corner.x + shift, corner.y)))
+  expect is_apart(bar, moved, may_touch) == (shift.abs() >= 2)
+  expect is_apart(bar, moved, may_not_touch) == (shift.abs() > 2)
+}
+
+test "a sliver is apart from all but its neighbors, at any angle" (seed: u64, sliver: Sliver) {
+  polygons = crowds.slivers(seed, sliver, 40)
+  expect polygons.count(other => not is_apart(polygons[0], other, may_touch)) <= 3
+}
+
+test "the proposed corners go round all the points, and are few" (seed: u64, sliver: Sliver) {
+  points = crowds.slivers(seed, sliver, 1 + Int(seed % 20)).flat_map(each => each.corners)
+  corners = wrapping.wrap(points)
+  expect corners.size <= 8 and points.all(point => is_within(point, corners))
+}
+
+test "so they do when there are ties, or no room on the page" (seed: u64, scale: Scale) {
+  points = random_scene(seed, scale).polygons.flat_map(each => each.corners)
+  corners = wrapping.wrap(points)
+  expect points.all(point => is_within(point, corners))
+}
