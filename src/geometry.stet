@@ -76,6 +76,8 @@ pub fn Bounds.around(points: [Point]) -> Bounds {
   Bounds { left, right, bottom, top }
 }
 
+pub fn Bounds.middle(self) -> Point { Point { x: (@left + @right) / 2, y: (@bottom + @top) / 2 } }
+
 pub fn Bounds.joined_to(self, other: Bounds) -> Bounds {
   Bounds {
     left: min(@left, other.left),

@@ -10,11 +10,8 @@ pub spec data HalfPlane { x: Int, y: Int, constant: Int }
 
 pub spec fn HalfPlane.value(self, point: Point) -> Int { @x * point.x + @y * point.y + @constant }
 
-// What it takes for two things to be apart: with 0 they may touch, and with 1 they may not.
-pub type Gap = Int where 0 <= it <= 1
-
-pub const may_touch: Gap = 0
-pub const may_not_touch: Gap = 1
+// How two things may touch, and still be apart.
+pub type Touch = nowhere | at_a_point | along_a_line
 
 pub type Hull {
   pub readonly bounds: Bounds,
@@ -43,22 +40,32 @@ pub spec fn Hull.encloses(self, other: Hull) -> Bool {
   }
 }
 
-// The half-plane has all of `inner` and none of `outer`, though either may be on its edge if the
-// gap allows that.
-pub spec fn HalfPlane.parts(self, inner: Hull, outer: Hull, gap: Gap) -> Bool {
-  (@x != 0 or @y != 0)
-    and (every point: Point {
-      if inner.holds(point) { @value(point) >= gap }
-    })
-    and every point: Point {
-      if outer.holds(point) { @value(point) <= 0 }
+// The half-plane has all of the hull, which touches its edge no more than it may.
+pub spec fn HalfPlane.has(self, hull: Hull, touch: Touch) -> Bool {
+  (@x != 0 or @y != 0) and every a: Point {
+    if hull.holds(a) {
+      @value(a) > 0
+        or (@value(a) == 0 and match touch {
+          :nowhere => false
+          :at_a_point => every b: Point {
+            if hull.holds(b) and @value(b) == 0 { a == b }
+          }
+          :along_a_line => true
+        })
     }
+  }
 }
 
-pub spec fn are_apart(a: Hull, b: Hull, gap: Gap) -> Bool {
+pub spec fn HalfPlane.shuts_out(self, hull: Hull) -> Bool {
+  every point: Point {
+    if hull.holds(point) { @value(point) <= 0 }
+  }
+}
+
+pub spec fn are_apart(a: Hull, b: Hull, touch: Touch) -> Bool {
   opaque
 
-  any half: HalfPlane { half.parts(a, b, gap) }
+  any half: HalfPlane { half.has(a, touch) and half.shuts_out(b) }
 }
 
 pub fn Hull.around(points: [Point]) -> Hull {
@@ -114,24 +121,28 @@ fn is_between(point: Point, a: Point, b: Point) -> Bool {
 }
 
 // Returns false if it can't tell.
-pub fn Hull.is_apart_from(self, other: Hull, gap: Gap) -> Bool {
-  claim if result { are_apart(self, other, gap) }
+pub fn Hull.is_apart_from(self, other: Hull, touch: Touch) -> Bool {
+  claim if result { are_apart(self, other, touch) }
 
   (a, b) = (@bounds, other.bounds)
-  if not if gap == may_touch { a.overlaps(b) } else { a.touches(b) } { return true }
+  if not if touch == :along_a_line { a.overlaps(b) } else { a.touches(b) } { return true }
   if @is_boxy and other.is_boxy { return false }
-  @turns_a_side_to(other, gap) or other.turns_a_side_to(self, gap)
+
+  // This hull lies along its own sides, so those only serve if that's allowed or the other is
+  // clear.
+  @is_beyond_a_side_of(other, touch)
+    or other.is_beyond_a_side_of(self, if touch == :along_a_line { touch } else { :nowhere })
 }
 
-// Whether all of `other` is beyond one of this hull's sides.
-fn Hull.turns_a_side_to(self, other: Hull, gap: Gap) -> Bool {
-  claim if result { are_apart(self, other, gap) and are_apart(other, self, gap) }
+fn Hull.is_beyond_a_side_of(self, other: Hull, touch: Touch) -> Bool {
+  claim if result { are_apart(self, other, touch) }
 
-  var from = @corners.last() else return false
-  for to in @corners {
-    if other.corners.all(corner => offset(from, to, corner) <= -gap)
+  var from = other.corners.last() else return false
+  for to in other.corners {
+    if @corners.all(corner => offset(from, to, corner) <= 0)
         and from != to
-        and @corners.all(corner => offset(from, to, corner) >= 0) {
+        and other.corners.all(corner => offset(from, to, corner) >= 0)
+        and touch.allows(@corners.count(corner => offset(from, to, corner) == 0)) {
       return true
     }
 
@@ -139,4 +150,12 @@ fn Hull.turns_a_side_to(self, other: Hull, gap: Gap) -> Bool {
   }
 
   false
+}
+
+fn Touch.allows(self, corners: Int) -> Bool {
+  match self {
+    :nowhere => corners == 0
+    :at_a_point => corners <= 1
+    :along_a_line => true
+  }
 }

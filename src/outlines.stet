@@ -1,12 +1,14 @@
 // Finds the pieces of a shape's outline that are drawn.
 part proofs/outlines
 
+import ./atlas { Atlas }
 import ./borders { Outline, is_on_step, is_plain }
 import ./edge_sweep { Change, Crossing, earlier_passes_at, is_inside, times_held, times_passed }
 import ./geometry { Polygon, WidePoint }
 import ./hatch { Hatch }
+import ./hulls { Hull, are_apart }
 import ./segments { Hand, Segment, Span }
-import ./stretches { Leg, Stretch, chord, edge_at, is_beside, legs_along, legs_passed }
+import ./stretches { Leg, chord, edge_at, is_beside, legs_along, legs_passed }
 import ./visibility { Spot, corner_after }
 
 // An unbroken part of one edge, in the direction of the shape's points.
@@ -20,53 +22,46 @@ pub spec fn times_covered(pieces: [Piece], spot: Spot) -> Int {
 const growth = 4
 
 // The shapes of a drawing, from front to back.
-pub type Stack {
-  pub readonly polygons: List<Polygon>,
-  pub readonly is_outlined: List<Bool>,
-  stretches: List<Stretch>,
-} where polygons.size == is_outlined.size
-  claim if @is_outlined.has(true) { @stretches.size == @polygons.size }
-  claim every index, stretch in @stretches {
-    index < @polygons.size and stretch.is_all_of(@polygons[index])
-  }
+pub data Stack { atlas: Atlas, is_outlined: List<Bool> }
+  where atlas.polygons.size == is_outlined.size
 
 pub fn Stack.new(polygons: [Polygon], is_outlined: [Bool]) -> Stack {
   require polygons.size == is_outlined.size
-  claim result.polygons == polygons and result.is_outlined == is_outlined
+  claim result.atlas.polygons == polygons and result.is_outlined == is_outlined
 
-  // A drawing with no outlines needn't wait for these.
-  needed = if is_outlined.has(true) { polygons } else { [] }
-  Stack { polygons, is_outlined, stretches: needed.map(polygon => Stretch.around(polygon)) }
+  Stack { atlas: Atlas.new(polygons), is_outlined }
 }
 
 pub spec fn Stack.outline(self, shape: Size) -> Outline {
-  require shape < @polygons.size
+  require shape < @atlas.polygons.size
 
-  Outline { polygons: @polygons, is_outlined: @is_outlined, shape }
+  Outline { polygons: @atlas.polygons, is_outlined: @is_outlined, shape }
 }
 
 // Returns a shape's drawn pieces in the order of its points, or none as soon as there are more than
 // `room` of them.
 pub fn Stack.pieces(self, shape: Size, room: Size) -> List<Piece>? {
-  require shape < @polygons.size, @is_outlined[shape]
+  require shape < @atlas.polygons.size, @is_outlined[shape]
   claim if result is some(pieces) { pieces.size <= room }
   claim if result is some(pieces) {
     every spot: Spot {
       every ray: Hatch {
-        if is_plain(spot, ray, @polygons) {
+        if is_plain(spot, ray, @atlas.polygons) {
           times_covered(pieces, spot) == Int(@outline(shape).is_due_at(spot, ray))
         }
       }
     }
   }
 
-  polygon = @polygons[shape]
-  fronts = @fronts_of(shape)
+  polygon = @atlas.polygons[shape]
+
+  // Unlike a fill, an outline can be changed by a shape that only touches it along a line.
+  fronts = @atlas.fronts_of(shape, :at_a_point)
   var pieces = List<Piece>()
   for index in 0..polygon.corners.size {
     invariant every spot: Spot {
       every ray: Hatch {
-        if is_plain(spot, ray, @polygons) {
+        if is_plain(spot, ray, @atlas.polygons) {
           times_covered(pieces, spot)
             == Int(is_on_first_edges(spot, polygon, index) and @outline(shape).is_due_at(spot, ray))
         }
@@ -81,39 +76,22 @@ pub fn Stack.pieces(self, shape: Size, room: Size) -> List<Piece>? {
   pieces
 }
 
-// Unlike a fill, an outline can be changed by a shape that only touches it.
-fn Stack.fronts_of(self, shape: Size) -> List<Size> {
-  require shape < @polygons.size
-  claim @are_fronts(result, shape)
-
-  bounds = @polygons[shape].bounds
-  var fronts = List<Size>()
-  for front in 0..shape {
-    invariant every other: Size {
-      fronts.has(other) == (other < front and @polygons[other].bounds.touches(bounds))
-    }
-
-    if @polygons[front].bounds.touches(bounds) { fronts.push(front) }
-  }
-
-  fronts
-}
-
 fn Stack.pieces_of_edge(self, fronts: [Size], shape: Size, index: Size) -> List<Piece> {
-  proved require @are_fronts(fronts, shape),
+  proved require @atlas.are_fronts(fronts, shape, :at_a_point),
     @is_outlined[shape],
-    index < @polygons[shape].corners.size
+    index < @atlas.polygons[shape].corners.size
   claim every spot: Spot {
     every ray: Hatch {
-      if is_plain(spot, ray, @polygons) {
+      if is_plain(spot, ray, @atlas.polygons) {
         times_covered(result, spot) == Int(
-          is_first_pass(spot, @polygons[shape], index) and @outline(shape).is_due_at(spot, ray)
+          is_first_pass(spot, @atlas.polygons[shape], index)
+            and @outline(shape).is_due_at(spot, ray)
         )
       }
     }
   }
 
-  edge = chord(@polygons[shape], index, index + 1)
+  edge = chord(@atlas.polygons[shape], index, index + 1)
   proof plain_spots_are_carried(self, shape, index)
   if edge.from == edge.to { return [] }
   spans = @drawn_spans(fronts, shape, index)
@@ -134,18 +112,19 @@ fn Stack.pieces_of_edge(self, fronts: [Size], shape: Size, index: Size) -> List<
 }
 
 fn Stack.drawn_spans(self, fronts: [Size], shape: Size, index: Size) -> List<Span> {
-  proved require @are_fronts(fronts, shape),
+  proved require @atlas.are_fronts(fronts, shape, :at_a_point),
     @is_outlined[shape],
-    index < @polygons[shape].corners.size
-  proved require edge_at(@polygons[shape], index).from != edge_at(@polygons[shape], index).to
+    index < @atlas.polygons[shape].corners.size
+  proved require edge_at(@atlas.polygons[shape], index).from
+    != edge_at(@atlas.polygons[shape], index).to
   claim every span in result { span.from.position < span.to.position }
   claim @are_due(result, shape, index)
 
-  edge = chord(@polygons[shape], index, index + 1)
-  own = @stretches[shape].legs_near(@polygons[shape], edge)
+  edge = chord(@atlas.polygons[shape], index, index + 1)
+  hull = Hull.around([edge.from, edge.to])
+  own = @atlas.stretches[shape].legs_near(@atlas.polygons[shape], edge, hull)
   var crossings = earlier_passes(edge, index, own)
   add_borders(edit crossings, edge, shape, own)
-  bounds = edge.bounds()
   var added = 0, next_try = 1
   prove @is_described_by(crossings, shape, index, 0)
   proof others_are_skipped(self, crossings, fronts, shape, index, 0)
@@ -153,7 +132,7 @@ fn Stack.drawn_spans(self, fronts: [Size], shape: Size, index: Size) -> List<Spa
     invariant 0 <= added <= done and 1 <= next_try <= max(1, growth * added)
     invariant @is_described_by(crossings, shape, index, next_front(fronts, done, shape))
 
-    if @polygons[front].bounds.touches(bounds) {
+    if not hull.is_apart_from(@atlas.stretches[front].hull, :at_a_point) {
       // In a deep pile, the first few shapes usually hide the whole edge.
       if added == next_try {
         if edge_sweep.drawn_spans(crossings, shape, @is_outlined).is_empty() {
@@ -164,11 +143,12 @@ fn Stack.drawn_spans(self, fronts: [Size], shape: Size, index: Size) -> List<Spa
         next_try *= growth
       }
 
-      add_borders(edit crossings, edge, front, @stretches[front].legs_near(@polygons[front], edge))
+      legs = @atlas.stretches[front].legs_near(@atlas.polygons[front], edge, hull)
+      add_borders(edit crossings, edge, front, legs)
       added += 1
       prove @is_described_by(crossings, shape, index, front + 1)
     } else {
-      proof far_shapes_are_skipped(self, crossings, shape, index, front, front + 1)
+      proof far_shapes_are_skipped(self, crossings, shape, index, hull, front, front + 1)
     }
 
     proof others_are_skipped(self, crossings, fronts, shape, index, done + 1)

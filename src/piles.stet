@@ -1,8 +1,7 @@
 // In a deep pile, most shapes are hidden by a few of the many in front of them. Finding that out
 // saves clipping each one against all the rest.
-import ./geometry { Polygon }
+import ./atlas { Atlas }
 import ./hatch { Hatch }
-import ./strips
 import ./tally { has_no_ink }
 import ./visibility { Region }
 
@@ -10,30 +9,34 @@ import ./visibility { Region }
 // in this many. So all the tries together take at most a third of the shapes.
 const growth = 4
 
-// Whether a small share of `fronts` is enough to hide all the lines of `polygons[shape]`.
-pub fn is_buried(fronts: [Size], polygons: [Polygon], shape: Size, hatch: Hatch) -> Bool {
-  proved require shape < polygons.size and every front in fronts { front < shape }
-  claim if result { has_no_ink(Region { polygons, shape, hatch }) }
+// Whether a small share of `fronts` is enough to hide all of a shape's lines.
+pub fn is_buried(fronts: [Size], atlas: Atlas, shape: Size, hatch: Hatch) -> Bool {
+  proved require shape < atlas.polygons.size and every front in fronts { front < shape }
+  claim if result {
+    has_no_ink(Region { polygons: atlas.polygons, shape, hatch })
+  }
 
   // Any of them would give a right answer, but those that overlap it most are likeliest to hide it.
+  polygons = atlas.polygons
   bounds = polygons[shape].bounds
   var by_overlap = fronts.map(front => (-polygons[front].bounds.shared_area(bounds), front))
   by_overlap.sort_by_int(((rank, _)) => rank)
   likeliest = by_overlap.map(((_, front)) => front)
   var count = 1
   while count <= likeliest.size / growth {
-    if is_hidden_by(likeliest[..count], polygons, shape, hatch) { return true }
+    if is_hidden_by(likeliest[..count], atlas, shape, hatch) { return true }
     count *= growth
   }
 
   false
 }
 
-fn is_hidden_by(fronts: [Size], polygons: [Polygon], shape: Size, hatch: Hatch) -> Bool {
-  proved require shape < polygons.size and every front in fronts { front < shape }
-  claim if result { has_no_ink(Region { polygons, shape, hatch }) }
+fn is_hidden_by(fronts: [Size], atlas: Atlas, shape: Size, hatch: Hatch) -> Bool {
+  proved require shape < atlas.polygons.size and every front in fronts { front < shape }
+  claim if result {
+    has_no_ink(Region { polygons: atlas.polygons, shape, hatch })
+  }
 
-  var few = fronts.map(front => polygons[front])
-  few.push(polygons[shape])
-  tally.has_no_strokes(few, fronts.size, hatch)
+  scene = atlas.scene(fronts, shape)
+  tally.has_no_strokes(scene, scene.size - 1, hatch)
 }

@@ -1,9 +1,11 @@
+import ./geometry { Polygon }
 import ./scenes { rectangle }
 
 // Tries the last polygon, with level lines 10 apart.
 fn is_last_buried(polygons: [Polygon]) -> Bool {
   shape = polygons.size - 1
-  is_buried(strips.fronts_of(polygons, shape), polygons, shape, Hatch.new(1, 0, 10))
+  atlas = Atlas.new(polygons)
+  is_buried(atlas.fronts_of(shape, :along_a_line), atlas, shape, Hatch.new(1, 0, 10))
 }
 
 test "a shape is buried by two that adjoin, but not if there's a crack between them" {

@@ -1,4 +1,5 @@
 // Fills and outlines the shapes of a drawing, and gathers what each pen draws.
+import ./atlas { Atlas }
 import ./borders { Outline }
 import ./drawing { Drawing, Fill, Pen, Shape }
 import ./geometry { ExactPoint, Polygon }
@@ -159,7 +160,7 @@ pub fn pen_paths(drawing: Drawing, limits: Limits = Limits {}) -> List<PenPath> 
     }
 
     if shape.fill is some(fill) {
-      runs = fill_shape(polygons, index, fill, room)
+      runs = fill_shape(stack.atlas, index, fill, room)
         else fail TooLarge { shape: index, fill: shape.fill, limit: :strokes(limits.strokes) }
       room = room_after(runs, room)
       proof one_more_shape(paths[fill.pen].runs, runs, drawing, index, fill.pen)
@@ -209,40 +210,40 @@ fn room_after(runs: [Run], room: Size) -> Size {
 }
 
 // Returns none if the shape has more than `room` strokes.
-fn fill_shape(polygons: [Polygon], shape: Size, fill: Fill, room: Size) -> List<Run>? {
-  require shape < polygons.size
-  claim if result is some(runs) { are_layers(runs, polygons, shape, fill) }
+fn fill_shape(atlas: Atlas, shape: Size, fill: Fill, room: Size) -> List<Run>? {
+  require shape < atlas.polygons.size
+  claim if result is some(runs) { are_layers(runs, atlas.polygons, shape, fill) }
   claim if result is some(runs) {
     fill.is_joined or every run in runs { run.size == 2 }
   }
 
-  first = try fill_layer(polygons, shape, fill.hatch, fill.is_joined, room)
+  first = try fill_layer(atlas, shape, fill.hatch, fill.is_joined, room)
   cross = fill.cross else return first
-  second = try fill_layer(polygons, shape, cross, fill.is_joined, room_after(first, room))
-  proof one_more_layer(first, second, polygons, shape, fill)
+  second = try fill_layer(atlas, shape, cross, fill.is_joined, room_after(first, room))
+  proof one_more_layer(first, second, atlas.polygons, shape, fill)
   first + second
 }
 
 // Returns none, before any of it is drawn, if the layer has more than `room` strokes.
-fn fill_layer(
-  polygons: [Polygon],
-  shape: Size,
-  hatch: Hatch,
-  is_joined: Bool,
-  room: Size,
-) -> List<Run>? {
-  require shape < polygons.size
-  claim if result is some(runs) { Region { polygons, shape, hatch }.is_filled_by(runs) }
+fn fill_layer(atlas: Atlas, shape: Size, hatch: Hatch, is_joined: Bool, room: Size) -> List<Run>? {
+  require shape < atlas.polygons.size
+  claim if result is some(runs) {
+    Region { polygons: atlas.polygons, shape, hatch }.is_filled_by(runs)
+  }
+
   claim if result is some(runs) {
     is_joined or every run in runs { run.size == 2 }
   }
 
-  fronts = strips.fronts_of(polygons, shape)
-  if piles.is_buried(fronts, polygons, shape, hatch) { return List<Run>() }
-  if not tally.fits_in(room, fronts, polygons, shape, hatch) { return none }
+  near = atlas.fronts_of(shape, :along_a_line)
+  if piles.is_buried(near, atlas, shape, hatch) { return List<Run>() }
+  scene = atlas.scene(near, shape)
+  last = scene.size - 1
+  fronts = strips.fronts_of(scene, last)
+  if not tally.fits_in(room, fronts, scene, last, hatch) { return none }
 
   // This moves the points, where `map` would copy them.
-  found = zigzags.fill(strips.behind(fronts, polygons, shape, hatch))
+  found = zigzags.fill(strips.behind(fronts, scene, last, hatch))
   var runs = List<Run>()
   for zigzag in take found { runs.push(zigzag.points) }
 

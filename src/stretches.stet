@@ -1,16 +1,17 @@
-// Splits an outline in halves, again and again, so that work on an edge only looks at the corners
-// that are near it.
+// Splits an outline in halves, again and again, so that work on an edge or a shape only looks at
+// the corners that are near it.
 part proofs/stretches
 
-import ./geometry { Bounds, Polygon }
+import ./geometry { Polygon }
+import ./hulls { HalfPlane, Hull, Touch, are_apart }
 import ./segments { Hand, Segment }
 import ./visibility { Spot, corner_after }
 
 // A stretch with no more edges than this is quicker to go through than to split.
-const few_edges = 4
+const few_edges = 8
 
 // A polygon's edges from `first` up to, but not including, `end`.
-pub type Stretch { first: Size, end: Size, bounds: Bounds, halves: List<Stretch> }
+pub type Stretch { first: Size, end: Size, pub readonly hull: Hull, halves: List<Stretch> }
 
 pub fn Stretch.around(polygon: Polygon) -> Stretch {
   claim result.is_all_of(polygon)
@@ -22,12 +23,14 @@ fn Stretch.of(polygon: Polygon, first: Size, end: Size) -> Stretch {
   require first < end <= polygon.corners.size
   claim result.first == first and result.end == end and result.is_cut_from(polygon)
 
-  last_edge = chord(polygon, end - 1, end)
-  bounds = Bounds.around(polygon.corners[first..end] + [last_edge.to])
-  if end - first <= few_edges { return Stretch { first, end, bounds, halves: [] } }
+  if end - first <= few_edges {
+    hull = Hull.around(polygon.corners[first..end] + [chord(polygon, first, end).to])
+    return Stretch { first, end, hull, halves: [] }
+  }
+
   middle = first + (end - first) / 2
-  halves: List<Stretch> = [Stretch.of(polygon, first, middle), Stretch.of(polygon, middle, end)]
-  Stretch { first, end, bounds, halves }
+  (lower, upper) = (Stretch.of(polygon, first, middle), Stretch.of(polygon, middle, end))
+  Stretch { first, end, hull: lower.hull.joined_to(upper.hull), halves: [lower, upper] }
 }
 
 // The straight line from where edge `first` starts to where the one before `end` ends.
@@ -43,8 +46,8 @@ pub spec fn edge_at(polygon: Polygon, index: Int) -> Segment {
   Segment { from: corner_after(polygon, index - 1), to: corner_after(polygon, index) }
 }
 
-// An edge of a polygon, or a shortcut past several. `first` is the index of the first of those.
-pub data Leg { first: Size, segment: Segment }
+// A polygon's edge, or a shortcut past its edges from `first` up to, but not including, `end`.
+pub data Leg { first: Size, end: Size, segment: Segment }
 
 // How many legs a walk along `edge` has crossed by the time it's at a spot.
 pub spec fn legs_passed(legs: [Leg], edge: Segment, hand: Hand, spot: Spot) -> Int {
@@ -87,8 +90,8 @@ pub spec fn edges_along(
 
 // Returns a polygon's edges, with shortcuts past those that keep away from `edge`. A shortcut keeps
 // away too, so around `edge` the polygon has the same inside and the same outline.
-pub fn Stretch.legs_near(self, polygon: Polygon, edge: Segment) -> List<Leg> {
-  proved require @is_all_of(polygon)
+pub fn Stretch.legs_near(self, polygon: Polygon, edge: Segment, edge_hull: Hull) -> List<Leg> {
+  proved require @is_all_of(polygon), edge_hull.holds(edge.from), edge_hull.holds(edge.to)
   claim every spot: Spot {
     every hand: Hand {
       if edge.carries(spot) {
@@ -107,28 +110,30 @@ pub fn Stretch.legs_near(self, polygon: Polygon, edge: Segment) -> List<Leg> {
   }
 
   var legs = List<Leg>()
-  @add_legs(edit legs, polygon, edge)
+  @add_legs(edit legs, polygon, edge_hull, :at_a_point)
   legs
 }
 
-fn Stretch.add_legs(self, edit legs: List<Leg>, polygon: Polygon, edge: Segment) {
-  proved require @is_cut_from(polygon)
-  claim are_added(old legs, legs, polygon, @first, @end, edge)
+fn Stretch.add_legs(self, edit legs: List<Leg>, polygon: Polygon, area: Hull, touch: Touch) {
+  proved require @is_cut_from(polygon), lead_to(legs, @first, polygon, area, touch)
+  claim lead_to(legs, @end, polygon, area, touch)
 
-  if not @bounds.touches(edge.bounds()) {
-    leg = Leg { first: @first, segment: chord(polygon, @first, @end) }
-    proof shortcut_is_added(legs, leg, polygon, @bounds, @end, edge)
-    legs.push(leg)
+  if area.is_apart_from(@hull, touch) {
+    legs.push(leg_of(polygon, @first, @end))
   } else if @halves is [lower, upper] {
-    lower.add_legs(edit legs, polygon, edge)
-    spec between = legs
-    upper.add_legs(edit legs, polygon, edge)
-    proof additions_add_up(old legs, between, legs, polygon, @first, lower.end, @end, edge)
+    lower.add_legs(edit legs, polygon, area, touch)
+    upper.add_legs(edit legs, polygon, area, touch)
   } else {
     for first in @first..@end {
-      invariant are_added(old legs, legs, polygon, @first, first, edge)
+      invariant lead_to(legs, first, polygon, area, touch)
 
-      legs.push(Leg { first, segment: chord(polygon, first, first + 1) })
+      legs.push(leg_of(polygon, first, first + 1))
     }
   }
+}
+
+pub fn leg_of(polygon: Polygon, first: Size, end: Size) -> Leg {
+  require first < end <= polygon.corners.size
+
+  Leg { first, end, segment: chord(polygon, first, end) }
 }

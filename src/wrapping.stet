@@ -27,7 +27,8 @@ fn convex_hull(points: [Point]) -> List<Point> {
   corners + lower_chain(sorted)
 }
 
-// Returns the hull's corners from the first of the sorted points up to, but not including, the last.
+// Returns the hull's corners from the first of the sorted points up to, but not including, the
+// last.
 fn lower_chain(sorted: [Point]) -> List<Point> {
   var chain = List<Point>()
   chain.reserve(sorted.size)
@@ -81,5 +82,8 @@ fn corner_beyond(start: Point, before: Step, share: F64, after: Step) -> Point? 
   (before_length, after_length) = (before.dot(before).sqrt(), after.dot(after).sqrt())
   x = F64(start.x) + share * before.x + before.y / before_length + after.y / after_length
   y = F64(start.y) + share * before.y - before.x / before_length - after.x / after_length
-  Point { x: try Coordinate.of(try x.round().to_int()), y: try Coordinate.of(try y.round().to_int()) }
+  Point {
+    x: try Coordinate.of(try x.round().to_int()),
+    y: try Coordinate.of(try y.round().to_int()),
+  }
 }

@@ -1,18 +1,6 @@
 // Why the sweep along an edge draws just the spots where the outline is due.
 part of outlines
 
-// `fronts` lists, in order, the shapes in front of `shape` whose bounds touch its own.
-spec fn Stack.are_fronts(self, fronts: [Size], shape: Size) -> Bool {
-  shape < @polygons.size
-    and (every i in 0..fronts.size {
-      every j in 0..i { fronts[j] < fronts[i] }
-    })
-    and every other: Size {
-      fronts.has(other)
-        == (other < shape and @polygons[other].bounds.touches(@polygons[shape].bounds))
-    }
-}
-
 spec fn next_front(fronts: [Size], done: Size, shape: Size) -> Size { fronts.get(done) else shape }
 
 spec fn is_on_edge_at(spot: Spot, polygon: Polygon, index: Int) -> Bool {
@@ -60,8 +48,8 @@ spec fn Stack.is_described_by(
   index: Size,
   depth: Size,
 ) -> Bool {
-  if not depth <= shape < @polygons.size { return false }
-  polygon = @polygons[shape]
+  if not depth <= shape < @atlas.polygons.size { return false }
+  polygon = @atlas.polygons[shape]
   edge = edge_at(polygon, index)
   every spot: Spot {
     position = edge.position_of(spot)
@@ -72,7 +60,7 @@ spec fn Stack.is_described_by(
           every other: Size {
             is_inside(crossings, hand, other, position)
               == ((other == shape or other < depth)
-                and is_beside(@polygons[other], edge, hand, spot))
+                and is_beside(@atlas.polygons[other], edge, hand, spot))
           }
         }
     }
@@ -81,13 +69,13 @@ spec fn Stack.is_described_by(
 
 // The spans hold each plain spot of an edge once if that edge is to draw it, and otherwise never.
 spec fn Stack.are_due(self, spans: [Span], shape: Size, index: Size) -> Bool {
-  if shape >= @polygons.size { return false }
-  edge = edge_at(@polygons[shape], index)
+  if shape >= @atlas.polygons.size { return false }
+  edge = edge_at(@atlas.polygons[shape], index)
   every spot: Spot {
     every ray: Hatch {
-      if is_plain(spot, ray, @polygons) and edge.carries(spot) {
+      if is_plain(spot, ray, @atlas.polygons) and edge.carries(spot) {
         times_held(spans, edge.position_of(spot)) == Int(
-          not is_on_first_edges(spot, @polygons[shape], index)
+          not is_on_first_edges(spot, @atlas.polygons[shape], index)
             and @outline(shape).is_due_at(spot, ray)
         )
       }
@@ -100,25 +88,26 @@ proof fn far_shapes_are_skipped(
   crossings: [Crossing],
   shape: Size,
   index: Size,
+  area: Hull,
   depth: Size,
   deeper: Size,
 ) {
   require stack.is_described_by(crossings, shape, index, depth), depth <= deeper <= shape
+  require area.holds(edge_at(stack.atlas.polygons[shape], index).from)
+  require area.holds(edge_at(stack.atlas.polygons[shape], index).to)
   require every other in depth..deeper {
-    not stack.polygons[other].bounds.touches(edge_at(stack.polygons[shape], index).bounds())
+    are_apart(area, stack.atlas.stretches[other].hull, :at_a_point)
   }
 
   claim stack.is_described_by(crossings, shape, index, deeper)
 
-  edge = edge_at(stack.polygons[shape], index)
+  edge = edge_at(stack.atlas.polygons[shape], index)
   prove every spot: Spot {
     every hand: Hand {
       every other in depth..deeper {
-        if edge.carries(spot) { not is_beside(stack.polygons[other], edge, hand, spot) }
+        if edge.carries(spot) { not is_beside(stack.atlas.polygons[other], edge, hand, spot) }
       }
     }
-  } by {
-    stretches.far_polygon_is_not_beside(stack.polygons[other], edge, hand, spot)
   }
 }
 
@@ -131,7 +120,7 @@ proof fn others_are_skipped(
   index: Size,
   done: Size,
 ) {
-  require stack.are_fronts(fronts, shape), done <= fronts.size
+  require stack.atlas.are_fronts(fronts, shape, :at_a_point), done <= fronts.size
   require stack.is_described_by(
     crossings,
     shape,
@@ -142,25 +131,26 @@ proof fn others_are_skipped(
 
   depth = if done == 0 { 0 } else { fronts[done - 1] + 1 }
   deeper = next_front(fronts, done, shape)
-  far_shapes_are_skipped(stack, crossings, shape, index, depth, deeper)
+  hull = stack.atlas.stretches[shape].hull
+  far_shapes_are_skipped(stack, crossings, shape, index, hull, depth, deeper)
 }
 
 proof fn plain_spot_is_carried(stack: Stack, shape: Size, index: Size, spot: Spot, ray: Hatch) {
-  require is_plain(spot, ray, stack.polygons), shape < stack.polygons.size
-  claim edge_at(stack.polygons[shape], index).has_no_end_at(spot, ray)
-  claim edge_at(stack.polygons[shape], index).carries(spot)
-    == is_on_edge_at(spot, stack.polygons[shape], index)
+  require is_plain(spot, ray, stack.atlas.polygons), shape < stack.atlas.polygons.size
+  claim edge_at(stack.atlas.polygons[shape], index).has_no_end_at(spot, ray)
+  claim edge_at(stack.atlas.polygons[shape], index).carries(spot)
+    == is_on_edge_at(spot, stack.atlas.polygons[shape], index)
 
-  segments.carrying_is_being_on(edge_at(stack.polygons[shape], index), spot, ray)
+  segments.carrying_is_being_on(edge_at(stack.atlas.polygons[shape], index), spot, ray)
 }
 
 proof fn plain_spots_are_carried(stack: Stack, shape: Size, index: Size) {
-  require shape < stack.polygons.size
+  require shape < stack.atlas.polygons.size
   claim every spot: Spot {
     every ray: Hatch {
-      if is_plain(spot, ray, stack.polygons) {
-        edge_at(stack.polygons[shape], index).carries(spot)
-          == is_on_edge_at(spot, stack.polygons[shape], index)
+      if is_plain(spot, ray, stack.atlas.polygons) {
+        edge_at(stack.atlas.polygons[shape], index).carries(spot)
+          == is_on_edge_at(spot, stack.atlas.polygons[shape], index)
       }
     }
   } by {
@@ -176,20 +166,20 @@ proof fn edges_meet_plainly(
   spot: Spot,
   ray: Hatch,
 ) {
-  require is_plain(spot, ray, stack.polygons),
-    shape < stack.polygons.size,
-    other < stack.polygons.size
-  require index < stack.polygons[shape].corners.size,
-    edge_at(stack.polygons[shape], index).carries(spot)
-  claim every each in 0..stack.polygons[other].corners.size {
-    edge_at(stack.polygons[shape], index)
-      .meets_plainly(edge_at(stack.polygons[other], each), spot, ray)
+  require is_plain(spot, ray, stack.atlas.polygons),
+    shape < stack.atlas.polygons.size,
+    other < stack.atlas.polygons.size
+  require index < stack.atlas.polygons[shape].corners.size,
+    edge_at(stack.atlas.polygons[shape], index).carries(spot)
+  claim every each in 0..stack.atlas.polygons[other].corners.size {
+    edge_at(stack.atlas.polygons[shape], index)
+      .meets_plainly(edge_at(stack.atlas.polygons[other], each), spot, ray)
   }
 
-  edge = edge_at(stack.polygons[shape], index)
+  edge = edge_at(stack.atlas.polygons[shape], index)
   plain_spot_is_carried(stack, shape, index, spot, ray)
-  prove borders.runs_along(spot, stack.polygons[other], edge.from, edge.to)
-  prove borders.misses_corners(spot, ray, stack.polygons[other])
+  prove borders.runs_along(spot, stack.atlas.polygons[other], edge.from, edge.to)
+  prove borders.misses_corners(spot, ray, stack.atlas.polygons[other])
 }
 
 // An outline leaves the wedge between the walk and the ray as often as it enters it.
@@ -233,20 +223,20 @@ proof fn sweep_decides(
   ray: Hatch,
 ) {
   require stack.is_described_by(crossings, shape, index, depth),
-    index < stack.polygons[shape].corners.size
+    index < stack.atlas.polygons[shape].corners.size
 
-  spec edge = edge_at(stack.polygons[shape], index)
+  spec edge = edge_at(stack.atlas.polygons[shape], index)
 
-  require is_plain(spot, ray, stack.polygons), edge.carries(spot)
+  require is_plain(spot, ray, stack.atlas.polygons), edge.carries(spot)
 
   spec is_drawn =
     edge_sweep.is_drawn_at(crossings, shape, stack.is_outlined, edge.position_of(spot))
-  spec is_due = not is_on_first_edges(spot, stack.polygons[shape], index)
+  spec is_due = not is_on_first_edges(spot, stack.atlas.polygons[shape], index)
     and stack.outline(shape).is_due_at(spot, ray)
   claim if is_due { is_drawn }
   claim if is_drawn and depth == shape { is_due }
 
-  (polygon, position) = (stack.polygons[shape], edge.position_of(spot))
+  (polygon, position) = (stack.atlas.polygons[shape], edge.position_of(spot))
   edges_meet_plainly(stack, shape, index, shape, spot, ray)
   prove every each in 0..polygon.corners.size {
     edge.is_retraced_by(edge_at(polygon, each), spot) == is_on_edge_at(spot, polygon, each)
@@ -257,12 +247,12 @@ proof fn sweep_decides(
   prove (earlier_passes_at(crossings, position) == 0) == not is_on_first_edges(spot, polygon, index)
   prove every other in 0..=shape {
     every hand: Hand {
-      is_beside(stack.polygons[other], edge, hand, spot)
-        == spot.is_inside(stack.polygons[other], ray, edge.side_on(hand, ray))
+      is_beside(stack.atlas.polygons[other], edge, hand, spot)
+        == spot.is_inside(stack.atlas.polygons[other], ray, edge.side_on(hand, ray))
     }
   } by {
     edges_meet_plainly(stack, shape, index, other, spot, ray)
-    walk_and_ray_agree(stack.polygons[other], edge, hand, spot, ray)
+    walk_and_ray_agree(stack.atlas.polygons[other], edge, hand, spot, ray)
   }
 
   before: Hand = if edge.side_on(:left, ray) == :before { :left } else { :right }
@@ -309,7 +299,7 @@ proof fn hidden_edge_is_not_due(
   depth: Size,
 ) {
   require stack.is_described_by(crossings, shape, index, depth),
-    index < stack.polygons[shape].corners.size
+    index < stack.atlas.polygons[shape].corners.size
   require every position in 0..segments.end_position {
     not edge_sweep.is_drawn_at(crossings, shape, stack.is_outlined, position)
   }
@@ -318,9 +308,9 @@ proof fn hidden_edge_is_not_due(
 
   prove every spot: Spot {
     every ray: Hatch {
-      if is_plain(spot, ray, stack.polygons)
-          and edge_at(stack.polygons[shape], index).carries(spot) {
-        is_on_first_edges(spot, stack.polygons[shape], index)
+      if is_plain(spot, ray, stack.atlas.polygons)
+          and edge_at(stack.atlas.polygons[shape], index).carries(spot) {
+        is_on_first_edges(spot, stack.atlas.polygons[shape], index)
           or not stack.outline(shape).is_due_at(spot, ray)
       }
     }
@@ -337,7 +327,7 @@ proof fn swept_edge_is_due(
   index: Size,
 ) {
   require stack.is_described_by(crossings, shape, index, shape),
-    index < stack.polygons[shape].corners.size
+    index < stack.atlas.polygons[shape].corners.size
   require every position in 0..segments.end_position {
     times_held(spans, position)
       == Int(edge_sweep.is_drawn_at(crossings, shape, stack.is_outlined, position))
@@ -345,12 +335,12 @@ proof fn swept_edge_is_due(
 
   claim stack.are_due(spans, shape, index)
 
-  edge = edge_at(stack.polygons[shape], index)
+  edge = edge_at(stack.atlas.polygons[shape], index)
   prove every spot: Spot {
     every ray: Hatch {
-      if is_plain(spot, ray, stack.polygons) and edge.carries(spot) {
+      if is_plain(spot, ray, stack.atlas.polygons) and edge.carries(spot) {
         edge_sweep.is_drawn_at(crossings, shape, stack.is_outlined, edge.position_of(spot))
-          == (not is_on_first_edges(spot, stack.polygons[shape], index)
+          == (not is_on_first_edges(spot, stack.atlas.polygons[shape], index)
             and stack.outline(shape).is_due_at(spot, ray))
       }
     }

@@ -1,0 +1,59 @@
+// Knows where a drawing's shapes are, so that work on one only looks at those that are near it.
+import ./clusters { Cluster, Member }
+import ./geometry { Polygon }
+import ./hulls { Hull, Touch, are_apart }
+import ./stretches { Stretch }
+import ./visibility { Region }
+
+// The polygons are in front-to-back order.
+pub type Atlas {
+  pub readonly polygons: List<Polygon>,
+  pub readonly stretches: List<Stretch>,
+  cluster: Cluster?,
+} where polygons.size == stretches.size
+  claim every index, stretch in @stretches {
+    stretch.is_all_of(@polygons[index])
+      and @cluster is some(all)
+      and all.has(Member { index, hull: stretch.hull })
+  }
+
+pub fn Atlas.new(take polygons: List<Polygon>) -> Atlas {
+  claim result.polygons == old polygons
+
+  stretches = polygons.map(polygon => Stretch.around(polygon))
+  members = List.filled_by(stretches.size, index => Member { index, hull: stretches[index].hull })
+  Atlas {
+    polygons,
+    stretches,
+    cluster: if members.is_empty() { none } else { Cluster.of(members) },
+  }
+}
+
+// `fronts` lists, in order, shapes in front of `shape`. Any that it leaves out is apart from it.
+pub spec fn Atlas.are_fronts(self, fronts: [Size], shape: Size, touch: Touch) -> Bool {
+  shape < @polygons.size
+    and (every i in 0..fronts.size {
+      fronts[i] < shape and every j in 0..i { fronts[j] < fronts[i] }
+    })
+    and every other in 0..shape {
+      fronts.has(other) or are_apart(@stretches[shape].hull, @stretches[other].hull, touch)
+    }
+}
+
+pub fn Atlas.fronts_of(self, shape: Size, touch: Touch) -> List<Size> {
+  require shape < @polygons.size
+  claim @are_fronts(result, shape, touch)
+
+  all = @cluster else panic("there's a shape")
+  all.near(@stretches[shape].hull, touch, shape)
+}
+
+// Returns a small drawing that has those of `fronts` and then the shape, to fill it by.
+pub fn Atlas.scene(self, fronts: [Size], shape: Size) -> List<Polygon> {
+  proved require shape < @polygons.size and every front in fronts { front < shape }
+  claim result.size > 0
+
+  var scene = fronts.map(front => @polygons[front])
+  scene.push(@polygons[shape])
+  scene
+}
