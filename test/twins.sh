@@ -57,3 +57,37 @@ BEGIN {
   }
 }' | drawing > sunburst.json
 plot sunburst 12 1,440
+
+# Takes where the mat is listed, and the radius of its window of 100,000 corners.
+mat_and_dots() {
+  awk -v place="$1" -v window="$2" '
+  function ring(x, y, radius, count, corner, angle) {
+    for (corner = 0; corner < count; corner++) {
+      angle = 2 * corner * atan2(0, -1) / count
+      printf "%s[%.3f, %.3f]", corner ? ", " : "", x + radius * cos(angle), y + radius * sin(angle)
+    }
+  }
+  function mat() {
+    printf "{\"points\": [[300, 0], [300, 300], [-300, 300], [-300, -300], [300, -300], [300, 0], "
+    ring(0, 0, window, 100000)
+    printf ", [%s, 0]]}\n", window
+  }
+  BEGIN {
+    if (place == "first") mat()
+    for (x = -200; x < 200; x += 2) for (y = -200; y < 200; y += 2) {
+      printf "{\"pen\": \"a\", \"spacing\": 0.3, \"direction\": [1, 0], \"points\": ["
+      ring(x, y, 0.8, 8)
+      print "]}"
+    }
+    if (place == "last") mat()
+  }' | drawing
+}
+
+mat_and_dots last 290 > mat-last.json
+mat_and_dots first 290 > mat-first.json
+expect_twins mat-last mat-first 40,000
+diff -r mat-last mat-first
+
+# The mat hides most of the dots, and cuts through those on the window's rim.
+mat_and_dots first 150 > small-window.json
+plot small-window 10 18,099
