@@ -2,6 +2,7 @@
 import math { tau }
 import random
 import ./geometry { Point, Polygon }
+import ./scenes { rectangle }
 
 // Turns the corners about the origin, and rounds them to micrometers.
 fn turned(corners: [(F64, F64)], angle: F64) -> Polygon {
@@ -43,4 +44,42 @@ pub fn slivers(seed: u64, sliver: Sliver, count: Size) -> List<Polygon> {
 
   rng.shuffle(edit polygons)
   polygons
+}
+
+pub type Detail = island | window | comb
+
+// A shape of about this many corners that fits in a circle of a meter, at any angle. A window is a
+// hole in a square mat.
+pub fn detailed(seed: u64, detail: Detail, count: Size) -> Polygon {
+  var rng = random.new(seed), corners = List<(F64, F64)>()
+  (bays, depth) = (F64(rng.below(30)), 1e5 * rng.float())
+  for index in 0..=count {
+    share = F64(index) / F64(count)
+    corners.push(
+      if detail == :comb {
+        // Each of its 50 teeth is ragged along both sides.
+        (
+          1e6 * share - 5e5 + 50.0 * rng.float(),
+          2e6 * (50.0 * share - (50.0 * share).round()).abs() - 5e5,
+        )
+      } else {
+        on_circle(4e5 + depth * (bays * share * tau).sin() + 50.0 * rng.float(), share)
+      }
+    )
+  }
+
+  if detail == :window {
+    corners.extend([(6e5, 0.0), (6e5, 6e5), (-6e5, 6e5), (-6e5, -6e5), (6e5, -6e5), (6e5, 0.0)])
+  }
+
+  turned(corners, rng.float() * tau)
+}
+
+// Small squares with gaps between them, over a square meter.
+pub fn dots(across: Size) -> List<Polygon> {
+  step = 1_000_000 / across
+  List.filled_by(across * across, index => {
+    (x, y) = (index % across * step - 500_000, index / across * step - 500_000)
+    rectangle(x, y, x + step / 2, y + step / 2)
+  })
 }

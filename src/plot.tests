@@ -1,5 +1,5 @@
 import tasks
-import ./crowds { Sliver }
+import ./crowds { Detail, Sliver }
 import ./drawing { Fill, Shape }
 import ./geometry { Point }
 import ./hatch { Hatch }
@@ -92,7 +92,7 @@ test "a deep pile is filled without clipping each hidden shape against all the r
 fn quick_path(polygons: [Polygon], fill: Fill?, outline: Size?) -> PenPath {
   shapes = polygons.map(polygon => Shape { polygon, fill, outline })
   tasks.isolated(
-    limits: tasks.Limits { cpu: :total(10s), memory: 200 << 20 },
+    limits: tasks.Limits { cpu: :total(3s), memory: 200 << 20 },
     () => pen_paths(Drawing { pens: [Pen { name: "ink" }], shapes })[0],
   )
 }
@@ -104,6 +104,15 @@ test "long shapes that lie side by side are quick to fill and outline, at any an
   hatch = Hatch.new(Int(seed), 1, 40_000)
   path = quick_path(polygons, Fill { hatch, pen: 0 }, 0)
   expect path.runs.size >= 2500 and path.traces.size >= 2500
+}
+
+test "small shapes are quick to fill and outline behind a detailed one, whatever it hides" {
+  set_time_limit(120s)
+  seed = u64(each(0..3))
+  front = crowds.detailed(seed, each(Detail.all), 30_000)
+  path =
+    quick_path([front] + crowds.dots(50), Fill { hatch: Hatch.new(Int(seed), 1, 5000), pen: 0 }, 0)
+  expect path.runs.size > 1000 and path.traces.size > 1000
 }
 
 test "a drawing is refused at the first shape that passes a limit, in words that fit that shape" (
