@@ -48,12 +48,13 @@ pub fn Atlas.fronts_of(self, shape: Size, touch: Touch) -> List<Size> {
   all.near(@stretches[shape].hull, touch, shape)
 }
 
-// Returns a small drawing that has those of `fronts` and then the shape, to fill it by.
+// Returns a small drawing that has what's near the shape of each of `fronts`, and then the shape.
 pub fn Atlas.scene(self, fronts: [Size], shape: Size) -> List<Polygon> {
   proved require shape < @polygons.size and every front in fronts { front < shape }
   claim result.size > 0
 
-  var scene = fronts.map(front => @polygons[front])
+  area = @stretches[shape].hull
+  var scene = fronts.filter_map(front => @stretches[front].trimmed(@polygons[front], area))
   scene.push(@polygons[shape])
   scene
 }

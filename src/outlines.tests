@@ -1,7 +1,7 @@
 import random
 import tasks
 import ./model
-import ./scenes { Scale, polygon, random_pile, random_scene, rectangle }
+import ./scenes { Scale, polygon, random_pile, random_scene, random_walk, rectangle }
 
 fn whole(point: WidePoint) -> (Int, Int) {
   (Int(point.x / point.denominator), Int(point.y / point.denominator))
@@ -36,18 +36,6 @@ test "a corner that touches an edge doesn't break it, and a repeated point makes
 test "each shape's pieces are the model's" (seed: u64, scale: Scale, outlined: [Bool; 4]) {
   polygons = random_scene(seed, scale).polygons
   expect_model_pieces(polygons, outlined[..polygons.size])
-}
-
-// A walk in short steps on a small grid, which often crosses and retraces itself.
-fn random_walk(edit rng: random.Rng) -> Polygon {
-  var corners = List<(Int, Int)>(), x = rng.below(4), y = rng.below(4)
-  for _ in 0..3 + rng.below(30) {
-    corners.push((x, y))
-    x += rng.below(5) - 2
-    y += rng.below(3) - 1
-  }
-
-  polygon(corners)
 }
 
 test "long outlines have the model's pieces, despite the shortcuts" (

@@ -1,10 +1,11 @@
+import random
 import tasks
 import ./crowds { Detail, Sliver }
 import ./drawing { Fill, Shape }
 import ./geometry { Point }
 import ./hatch { Hatch }
 import ./model
-import ./scenes { Scale, random_pile, random_scene, rectangle }
+import ./scenes { Scale, random_pile, random_scene, random_walk, rectangle }
 import ./sketches { Sketch }
 
 // Gives each polygon a pen of its own.
@@ -86,6 +87,21 @@ test "a deep pile is filled without clipping each hidden shape against all the r
   )
 
   expect paths.size == 2000 and paths.count(path => path.lifts() > 0) < 1000
+}
+
+test "shortcuts past far edges change no stroke and no link" (seed: u64) {
+  var rng = random.new(seed), polygons = List<Polygon>()
+  for most_steps in [150, 60, 30, 4, 2] { polygons.push(random_walk(edit rng, most_steps)) }
+  hatch = scenes.random_hatch(edit rng, :small_grid)
+  for shape, path in paths_of(polygons, hatch) {
+    expected = zigzags.fill(scenes.strips_of(polygons, shape, hatch))
+    expect path.runs.map(run => run.size) == expected.map(zigzag => zigzag.points.size)
+    for index, run in path.runs {
+      for n, point in run {
+        expect point.wide().is_same_as(expected[index].points[n].wide())
+      }
+    }
+  }
 }
 
 // Fills and outlines the polygons, within limits that comparing each with all the rest would pass.

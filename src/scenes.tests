@@ -31,7 +31,7 @@ fn random_coordinate(edit rng: random.Rng, scale: Scale) -> Int {
   }
 }
 
-fn random_hatch(edit rng: random.Rng, scale: Scale) -> Hatch {
+pub fn random_hatch(edit rng: random.Rng, scale: Scale) -> Hatch {
   (reach, spacing) = match scale {
     :small_grid => (2, 1 + rng.below(3))
     :whole_page => (1000, 1_000_000 - rng.below(1000))
@@ -56,6 +56,18 @@ pub fn random_scene(seed: u64, scale: Scale) -> Scene {
   }
 
   Scene { polygons, hatch: random_hatch(edit rng, scale) }
+}
+
+// A walk in short steps on a small grid, which often crosses and retraces itself.
+pub fn random_walk(edit rng: random.Rng, most_steps: Int = 30) -> Polygon {
+  var corners = List<(Int, Int)>(), x = rng.below(4), y = rng.below(4)
+  for _ in 0..3 + rng.below(most_steps) {
+    corners.push((x, y))
+    x += rng.below(5) - 2
+    y += rng.below(3) - 1
+  }
+
+  polygon(corners)
 }
 
 // Polygons that are scattered over a page not much wider than they are, so most are hidden.

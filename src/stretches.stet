@@ -114,6 +114,17 @@ pub fn Stretch.legs_near(self, polygon: Polygon, edge: Segment, edge_hull: Hull)
   legs
 }
 
+// Returns the polygon with shortcuts past the edges that keep away from `area`, or none if that
+// leaves nothing of it. A shortcut keeps away too, so within the area it hides just the same.
+pub fn Stretch.trimmed(self, polygon: Polygon, area: Hull) -> Polygon? {
+  proved require @is_all_of(polygon)
+
+  var legs = List<Leg>()
+  @add_legs(edit legs, polygon, area, :along_a_line)
+  if legs.size < 3 { return none }
+  Polygon.new(legs.map(leg => leg.segment.from))
+}
+
 fn Stretch.add_legs(self, edit legs: List<Leg>, polygon: Polygon, area: Hull, touch: Touch) {
   proved require @is_cut_from(polygon), lead_to(legs, @first, polygon, area, touch)
   claim lead_to(legs, @end, polygon, area, touch)
