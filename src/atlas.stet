@@ -29,23 +29,32 @@ pub fn Atlas.new(take polygons: List<Polygon>) -> Atlas {
   }
 }
 
-// `fronts` lists, in order, shapes in front of `shape`. Any that it leaves out is apart from it.
-pub spec fn Atlas.are_fronts(self, fronts: [Size], shape: Size, touch: Touch) -> Bool {
+// `fronts` lists, in order, shapes in front of `shape`. The area is apart from any that it leaves
+// out.
+pub spec fn Atlas.are_fronts(self, fronts: [Size], shape: Size, area: Hull, touch: Touch) -> Bool {
   shape < @polygons.size
     and (every i in 0..fronts.size {
       fronts[i] < shape and every j in 0..i { fronts[j] < fronts[i] }
     })
     and every other in 0..shape {
-      fronts.has(other) or are_apart(@stretches[shape].hull, @stretches[other].hull, touch)
+      fronts.has(other) or are_apart(area, @stretches[other].hull, touch)
     }
 }
 
-pub fn Atlas.fronts_of(self, shape: Size, touch: Touch) -> List<Size> {
+pub fn Atlas.fronts_near(self, shape: Size, area: Hull, touch: Touch) -> List<Size> {
   require shape < @polygons.size
-  claim @are_fronts(result, shape, touch)
+  claim @are_fronts(result, shape, area, touch)
 
   all = @cluster else panic("there's a shape")
-  all.near(@stretches[shape].hull, touch, shape)
+  all.near(area, touch, shape)
+}
+
+// Returns the shapes that may hide some of a shape's fill.
+pub fn Atlas.fronts_of(self, shape: Size) -> List<Size> {
+  require shape < @polygons.size
+  claim @are_fronts(result, shape, @stretches[shape].hull, :along_a_line)
+
+  @fronts_near(shape, @stretches[shape].hull, :along_a_line)
 }
 
 // Returns a small drawing that has what's near the shape of each of `fronts`, and then the shape.

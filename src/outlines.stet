@@ -6,9 +6,9 @@ import ./borders { Outline, is_on_step, is_plain }
 import ./edge_sweep { Change, Crossing, earlier_passes_at, is_inside, times_held, times_passed }
 import ./geometry { Polygon, WidePoint }
 import ./hatch { Hatch }
-import ./hulls { Hull, are_apart }
+import ./hulls { Hull }
 import ./segments { Hand, Segment, Span }
-import ./stretches { Leg, chord, edge_at, is_beside, legs_along, legs_passed }
+import ./stretches { Leg, chord, edge_at, is_beside, is_far, legs_along, legs_passed }
 import ./visibility { Spot, corner_after }
 
 // An unbroken part of one edge, in the direction of the shape's points.
@@ -20,6 +20,10 @@ pub spec fn times_covered(pieces: [Piece], spot: Spot) -> Int {
 
 // An edge is swept again each time that it has this many times as many shapes in front.
 const growth = 4
+
+// The shapes in front are found for this many edges at a time, since few of a long outline's are
+// near any one part of it.
+const batch = 256
 
 // The shapes of a drawing, from front to back.
 pub data Stack { atlas: Atlas, is_outlined: List<Bool> }
@@ -54,10 +58,7 @@ pub fn Stack.pieces(self, shape: Size, room: Size) -> List<Piece>? {
   }
 
   polygon = @atlas.polygons[shape]
-
-  // Unlike a fill, an outline can be changed by a shape that only touches it along a line.
-  fronts = @atlas.fronts_of(shape, :at_a_point)
-  var pieces = List<Piece>()
+  var pieces = List<Piece>(), fronts = List<Size>()
   for index in 0..polygon.corners.size {
     invariant every spot: Spot {
       every ray: Hatch {
@@ -66,6 +67,12 @@ pub fn Stack.pieces(self, shape: Size, room: Size) -> List<Piece>? {
             == Int(is_on_first_edges(spot, polygon, index) and @outline(shape).is_due_at(spot, ray))
         }
       }
+    }
+
+    if index % batch == 0 {
+      // Unlike a fill, an outline can be changed by a shape that only touches it along a line.
+      area = stretches.hull_of(polygon, index, min(index + batch, polygon.corners.size))
+      fronts = @atlas.fronts_near(shape, area, :at_a_point)
     }
 
     pieces.append(@pieces_of_edge(fronts, shape, index))
@@ -77,7 +84,7 @@ pub fn Stack.pieces(self, shape: Size, room: Size) -> List<Piece>? {
 }
 
 fn Stack.pieces_of_edge(self, fronts: [Size], shape: Size, index: Size) -> List<Piece> {
-  proved require @atlas.are_fronts(fronts, shape, :at_a_point),
+  proved require @are_fronts(fronts, shape, index),
     @is_outlined[shape],
     index < @atlas.polygons[shape].corners.size
   claim every spot: Spot {
@@ -112,7 +119,7 @@ fn Stack.pieces_of_edge(self, fronts: [Size], shape: Size, index: Size) -> List<
 }
 
 fn Stack.drawn_spans(self, fronts: [Size], shape: Size, index: Size) -> List<Span> {
-  proved require @atlas.are_fronts(fronts, shape, :at_a_point),
+  proved require @are_fronts(fronts, shape, index),
     @is_outlined[shape],
     index < @atlas.polygons[shape].corners.size
   proved require edge_at(@atlas.polygons[shape], index).from
@@ -148,7 +155,7 @@ fn Stack.drawn_spans(self, fronts: [Size], shape: Size, index: Size) -> List<Spa
       added += 1
       prove @is_described_by(crossings, shape, index, front + 1)
     } else {
-      proof far_shapes_are_skipped(self, crossings, shape, index, hull, front, front + 1)
+      proof far_shapes_are_skipped(self, crossings, shape, index, front, front + 1)
     }
 
     proof others_are_skipped(self, crossings, fronts, shape, index, done + 1)

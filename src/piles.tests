@@ -5,7 +5,7 @@ import ./scenes { rectangle }
 fn is_last_buried(polygons: [Polygon]) -> Bool {
   shape = polygons.size - 1
   atlas = Atlas.new(polygons)
-  is_buried(atlas.fronts_of(shape, :along_a_line), atlas, shape, Hatch.new(1, 0, 10))
+  is_buried(atlas.fronts_of(shape), atlas, shape, Hatch.new(1, 0, 10))
 }
 
 test "a shape is buried by two that adjoin, but not if there's a crack between them" {

@@ -235,7 +235,7 @@ fn fill_layer(atlas: Atlas, shape: Size, hatch: Hatch, is_joined: Bool, room: Si
     is_joined or every run in runs { run.size == 2 }
   }
 
-  near = atlas.fronts_of(shape, :along_a_line)
+  near = atlas.fronts_of(shape)
   if piles.is_buried(near, atlas, shape, hatch) { return List<Run>() }
   scene = atlas.scene(near, shape)
   last = scene.size - 1

@@ -131,6 +131,12 @@ test "small shapes are quick to fill and outline behind a detailed one, whatever
   expect path.runs.size > 1000 and path.traces.size > 1000
 }
 
+test "a detailed shape is quick to outline behind many small ones" {
+  set_time_limit(120s)
+  back = crowds.detailed(0, each(Detail.all), 30_000)
+  expect quick_path(crowds.dots(70) + [back], none, 0).traces.size > 4900
+}
+
 test "a drawing is refused at the first shape that passes a limit, in words that fit that shape" (
   seed: u64,
   scale: Scale,

@@ -24,13 +24,19 @@ fn Stretch.of(polygon: Polygon, first: Size, end: Size) -> Stretch {
   claim result.first == first and result.end == end and result.is_cut_from(polygon)
 
   if end - first <= few_edges {
-    hull = Hull.around(polygon.corners[first..end] + [chord(polygon, first, end).to])
-    return Stretch { first, end, hull, halves: [] }
+    return Stretch { first, end, hull: hull_of(polygon, first, end), halves: [] }
   }
 
   middle = first + (end - first) / 2
   (lower, upper) = (Stretch.of(polygon, first, middle), Stretch.of(polygon, middle, end))
   Stretch { first, end, hull: lower.hull.joined_to(upper.hull), halves: [lower, upper] }
+}
+
+pub fn hull_of(polygon: Polygon, first: Size, end: Size) -> Hull {
+  require first < end <= polygon.corners.size
+  claim encloses(result, polygon, first, end)
+
+  Hull.around(polygon.corners[first..end] + [chord(polygon, first, end).to])
 }
 
 // The straight line from where edge `first` starts to where the one before `end` ends.
@@ -68,6 +74,17 @@ pub spec fn edges_passed(
 
 pub spec fn is_beside(polygon: Polygon, edge: Segment, hand: Hand, spot: Spot) -> Bool {
   edges_passed(polygon, 0, polygon.corners.size, edge, hand, spot) % 2 == 1
+}
+
+// A walk along `edge` is never beside the polygon.
+pub spec fn is_far(polygon: Polygon, edge: Segment) -> Bool {
+  opaque
+
+  every spot: Spot {
+    every hand: Hand {
+      if edge.carries(spot) { not is_beside(polygon, edge, hand, spot) }
+    }
+  }
 }
 
 // How many of the legs before an index run along `edge` at a spot.

@@ -1,6 +1,18 @@
 // Why the sweep along an edge draws just the spots where the outline is due.
 part of outlines
 
+// `fronts` lists, in order, shapes in front of `shape`. Any that it leaves out is far from the
+// edge.
+spec fn Stack.are_fronts(self, fronts: [Size], shape: Size, index: Size) -> Bool {
+  shape < @atlas.polygons.size
+    and (every i in 0..fronts.size {
+      fronts[i] < shape and every j in 0..i { fronts[j] < fronts[i] }
+    })
+    and every other in 0..shape {
+      fronts.has(other) or is_far(@atlas.polygons[other], edge_at(@atlas.polygons[shape], index))
+    }
+}
+
 spec fn next_front(fronts: [Size], done: Size, shape: Size) -> Size { fronts.get(done) else shape }
 
 spec fn is_on_edge_at(spot: Spot, polygon: Polygon, index: Int) -> Bool {
@@ -88,15 +100,12 @@ proof fn far_shapes_are_skipped(
   crossings: [Crossing],
   shape: Size,
   index: Size,
-  area: Hull,
   depth: Size,
   deeper: Size,
 ) {
   require stack.is_described_by(crossings, shape, index, depth), depth <= deeper <= shape
-  require area.holds(edge_at(stack.atlas.polygons[shape], index).from)
-  require area.holds(edge_at(stack.atlas.polygons[shape], index).to)
   require every other in depth..deeper {
-    are_apart(area, stack.atlas.stretches[other].hull, :at_a_point)
+    is_far(stack.atlas.polygons[other], edge_at(stack.atlas.polygons[shape], index))
   }
 
   claim stack.is_described_by(crossings, shape, index, deeper)
@@ -120,7 +129,7 @@ proof fn others_are_skipped(
   index: Size,
   done: Size,
 ) {
-  require stack.atlas.are_fronts(fronts, shape, :at_a_point), done <= fronts.size
+  require stack.are_fronts(fronts, shape, index), done <= fronts.size
   require stack.is_described_by(
     crossings,
     shape,
@@ -131,8 +140,7 @@ proof fn others_are_skipped(
 
   depth = if done == 0 { 0 } else { fronts[done - 1] + 1 }
   deeper = next_front(fronts, done, shape)
-  hull = stack.atlas.stretches[shape].hull
-  far_shapes_are_skipped(stack, crossings, shape, index, hull, depth, deeper)
+  far_shapes_are_skipped(stack, crossings, shape, index, depth, deeper)
 }
 
 proof fn plain_spot_is_carried(stack: Stack, shape: Size, index: Size, spot: Spot, ray: Hatch) {

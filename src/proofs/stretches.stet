@@ -1,7 +1,7 @@
 // Why a shortcut can stand for the edges that it skips.
 part of stretches
 
-spec fn encloses(hull: Hull, polygon: Polygon, first: Int, end: Int) -> Bool {
+pub spec fn encloses(hull: Hull, polygon: Polygon, first: Int, end: Int) -> Bool {
   every index in first..end {
     hull.holds(edge_at(polygon, index).from) and hull.holds(edge_at(polygon, index).to)
   }
