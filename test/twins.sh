@@ -91,3 +91,26 @@ diff -r mat-last mat-first
 # The mat hides most of the dots, and cuts through those on the window's rim.
 mat_and_dots first 150 > small-window.json
 plot small-window 10 18,099
+
+# A plate with 10,000 round holes. Takes where their bridges go: to the side, or to one corner.
+plate() {
+  awk -v home="$1" '
+  BEGIN {
+    printf "{\"outline\": \"a\", \"points\": [[0, 0], [300, 0], [300, 300], [0, 300], [0, 0]"
+    for (y = 2; y < 300; y += 3) for (x = 2; x < 300; x += 3) {
+      printf ", [0, %d]", home == "side" ? y : 0
+      for (corner = 0; corner <= 16; corner++) {
+        angle = corner % 16 * atan2(0, -1) / 8
+        printf ", [%.3f, %.3f]", x - 0.5 + cos(angle), y - 0.5 + sin(angle)
+      }
+      printf ", [0, %d]", home == "side" ? y : 0
+    }
+    print "]}"
+  }' | drawing
+}
+
+plate side > side.json
+plate corner > corner.json
+plot side 8 10,001
+plot corner 8 10,001
+diff -r side corner
