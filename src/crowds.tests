@@ -83,3 +83,32 @@ pub fn dots(across: Size) -> List<Polygon> {
     rectangle(x, y, x + step / 2, y + step / 2)
   })
 }
+
+// Where the bridge to a hole starts. In a chain, that's the hole before it.
+pub type Bridges = side | corner | middle | chain
+
+// A square plate with this many rows and columns of holes, in any order and at any angle.
+pub fn plate(seed: u64, bridges: Bridges, across: Size) -> Polygon {
+  var rng = random.new(seed), way_back = List<(F64, F64)>()
+  var corners: List<(F64, F64)> = [(0.0, 0.0), (1e6, 0.0), (1e6, 1e6), (0.0, 1e6), (0.0, 0.0)]
+  var holes = List.filled_by(across * across, index => index)
+  rng.shuffle(edit holes)
+  step = 1e6 / F64(across)
+  for hole in holes {
+    (x, y) = (step * (F64(hole % across) + 0.5), step * (F64(hole / across) + 0.5))
+    rim = List.filled_by(7, n => on_circle(step / 3.0, F64(n % 6) / 6.0)).map(p => (x + p.0, y + p.1))
+    match bridges {
+      :side => corners.extend([(0.0, y)] + rim + [(0.0, y)])
+      :corner => corners.extend(rim + [(0.0, 0.0)])
+      :middle => corners.extend([(5e5, 5e5)] + rim + [(5e5, 5e5)])
+      :chain => {
+        corners.extend(rim)
+        way_back.push(rim[0])
+      }
+    }
+  }
+
+  // Rounding would bend the side, so that one is only turned by right angles.
+  share = if bridges == :side { F64(rng.below(4)) / 4.0 } else { rng.float() }
+  turned(corners + way_back.reversed(), share * tau)
+}

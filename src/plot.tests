@@ -1,6 +1,6 @@
 import random
 import tasks
-import ./crowds { Detail, Sliver }
+import ./crowds { Bridges, Detail, Sliver }
 import ./drawing { Fill, Shape }
 import ./geometry { Point }
 import ./hatch { Hatch }
@@ -135,6 +135,12 @@ test "a detailed shape is quick to outline behind many small ones" {
   set_time_limit(120s)
   back = crowds.detailed(0, each(Detail.all), 30_000)
   expect quick_path(crowds.dots(70) + [back], none, 0).traces.size > 4900
+}
+
+test "many holes are quick to outline, in any order and wherever their bridges go" {
+  set_time_limit(120s)
+  plate = crowds.plate(u64(each(0..3)), each(Bridges.all), 50)
+  expect quick_path([plate], none, 0).traces.size == 1 + 50 * 50
 }
 
 test "a drawing is refused at the first shape that passes a limit, in words that fit that shape" (
