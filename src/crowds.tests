@@ -96,7 +96,9 @@ pub fn plate(seed: u64, bridges: Bridges, across: Size) -> Polygon {
   step = 1e6 / F64(across)
   for hole in holes {
     (x, y) = (step * (F64(hole % across) + 0.5), step * (F64(hole / across) + 0.5))
-    rim = List.filled_by(7, n => on_circle(step / 3.0, F64(n % 6) / 6.0)).map(p => (x + p.0, y + p.1))
+    rim = List
+      .filled_by(7, n => on_circle(step / 3.0, F64(n % 6) / 6.0))
+      .map(p => (x + p.0, y + p.1))
     match bridges {
       :side => corners.extend([(0.0, y)] + rim + [(0.0, y)])
       :corner => corners.extend(rim + [(0.0, 0.0)])

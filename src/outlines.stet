@@ -9,6 +9,7 @@ import ./hatch { Hatch }
 import ./hulls { Hull }
 import ./segments { Hand, Segment, Span }
 import ./stretches { Leg, chord, edge_at, is_beside, is_far, legs_along, legs_passed }
+import ./tracks { Tracks }
 import ./visibility { Spot, corner_after }
 
 // An unbroken part of one edge, in the direction of the shape's points.
@@ -58,6 +59,7 @@ pub fn Stack.pieces(self, shape: Size, room: Size) -> List<Piece>? {
   }
 
   polygon = @atlas.polygons[shape]
+  tracks = Tracks.of(polygon)
   var pieces = List<Piece>(), fronts = List<Size>()
   for index in 0..polygon.corners.size {
     invariant every spot: Spot {
@@ -75,7 +77,7 @@ pub fn Stack.pieces(self, shape: Size, room: Size) -> List<Piece>? {
       fronts = @atlas.fronts_near(shape, area, :at_a_point)
     }
 
-    pieces.append(@pieces_of_edge(fronts, shape, index))
+    pieces.append(@pieces_of_edge(fronts, tracks, shape, index))
     if pieces.size > room { return none }
   }
 
@@ -83,7 +85,13 @@ pub fn Stack.pieces(self, shape: Size, room: Size) -> List<Piece>? {
   pieces
 }
 
-fn Stack.pieces_of_edge(self, fronts: [Size], shape: Size, index: Size) -> List<Piece> {
+fn Stack.pieces_of_edge(
+  self,
+  fronts: [Size],
+  tracks: Tracks,
+  shape: Size,
+  index: Size,
+) -> List<Piece> {
   proved require @are_fronts(fronts, shape, index),
     @is_outlined[shape],
     index < @atlas.polygons[shape].corners.size
@@ -101,7 +109,7 @@ fn Stack.pieces_of_edge(self, fronts: [Size], shape: Size, index: Size) -> List<
   edge = chord(@atlas.polygons[shape], index, index + 1)
   proof plain_spots_are_carried(self, shape, index)
   if edge.from == edge.to { return [] }
-  spans = @drawn_spans(fronts, shape, index)
+  spans = @drawn_spans(fronts, tracks, shape, index)
   pieces = spans.map(span => Piece { from: edge.point_at(span.from), to: edge.point_at(span.to) })
   prove every spot: Spot {
     times_covered(pieces, spot)
@@ -118,7 +126,7 @@ fn Stack.pieces_of_edge(self, fronts: [Size], shape: Size, index: Size) -> List<
   pieces
 }
 
-fn Stack.drawn_spans(self, fronts: [Size], shape: Size, index: Size) -> List<Span> {
+fn Stack.drawn_spans(self, fronts: [Size], tracks: Tracks, shape: Size, index: Size) -> List<Span> {
   proved require @are_fronts(fronts, shape, index),
     @is_outlined[shape],
     index < @atlas.polygons[shape].corners.size
@@ -127,18 +135,21 @@ fn Stack.drawn_spans(self, fronts: [Size], shape: Size, index: Size) -> List<Spa
   claim every span in result { span.from.position < span.to.position }
   claim @are_due(result, shape, index)
 
-  edge = chord(@atlas.polygons[shape], index, index + 1)
+  polygon = @atlas.polygons[shape]
+  edge = chord(polygon, index, index + 1)
   hull = Hull.around([edge.from, edge.to])
-  own = @atlas.stretches[shape].legs_near(@atlas.polygons[shape], edge, hull)
-  var crossings = earlier_passes(edge, index, own)
-  add_borders(edit crossings, edge, shape, own)
-  var added = 0, next_try = 1
-  prove @is_described_by(crossings, shape, index, 0)
-  proof others_are_skipped(self, crossings, fronts, shape, index, 0)
-  for done, front in fronts {
-    invariant 0 <= added <= done and 1 <= next_try <= max(1, growth * added)
-    invariant @is_described_by(crossings, shape, index, next_front(fronts, done, shape))
+  passes = tracks.passes(polygon, edge, hull)
+  if passes.any(leg => leg.first < index and edge.is_within(leg.segment)) { return [] }
 
+  // The shape is on just one side wherever it passes an odd number of times. Finding out which side
+  // takes all of its edges that cross this one, and only matters beside an edge of a shape in
+  // front. So until there's one of those, it's taken to be the left.
+  var crossings = earlier_passes(edge, index, passes), is_side_known = false
+  add_passes(edit crossings, edge, shape, passes)
+
+  // An edge that's retraced, such as the bridge to a hole, is seldom drawn even with none in front.
+  var added = 0, next_try = if passes.size > 1 { 0 } else { 1 }
+  for done, front in fronts {
     if not hull.is_apart_from(@atlas.stretches[front].hull, :at_a_point) {
       // In a deep pile, the first few shapes usually hide the whole edge.
       if added == next_try {
@@ -147,15 +158,23 @@ fn Stack.drawn_spans(self, fronts: [Size], shape: Size, index: Size) -> List<Spa
           return []
         }
 
-        next_try *= growth
+        next_try = max(1, growth * added)
       }
 
       legs = @atlas.stretches[front].legs_near(@atlas.polygons[front], edge, hull)
+      if not is_side_known and legs.any(leg => edge.overlap(leg.segment) is not none) {
+        add_passes(edit crossings, edge, shape, passes)  // A second time cancels the first.
+        add_borders(
+          edit crossings,
+          edge,
+          shape,
+          @atlas.stretches[shape].legs_near(polygon, edge, hull),
+        )
+        is_side_known = true
+      }
+
       add_borders(edit crossings, edge, front, legs)
       added += 1
-      prove @is_described_by(crossings, shape, index, front + 1)
-    } else {
-      proof far_shapes_are_skipped(self, crossings, shape, index, front, front + 1)
     }
 
     proof others_are_skipped(self, crossings, fronts, shape, index, done + 1)
@@ -191,6 +210,18 @@ fn earlier_passes(edge: Segment, index: Size, legs: [Leg]) -> List<Crossing> {
   }
 
   crossings
+}
+
+// Puts the shape on the left of the edge wherever an odd number of the legs run along it.
+fn add_passes(edit crossings: List<Crossing>, edge: Segment, shape: Size, legs: [Leg]) {
+  require edge.from != edge.to
+
+  for leg in legs {
+    if edge.overlap(leg.segment) is some(span) {
+      crossings.push(Crossing { at: span.from, change: :border(:left, shape) })
+      crossings.push(Crossing { at: span.to, change: :border(:left, shape) })
+    }
+  }
 }
 
 fn add_borders(edit crossings: List<Crossing>, edge: Segment, shape: Size, legs: [Leg]) {

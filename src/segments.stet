@@ -127,6 +127,19 @@ pub fn Segment.overlap(self, other: Segment) -> Span? {
   if span.from.position < span.to.position { span } else { none }
 }
 
+// Whether `other` runs along all of this segment.
+pub fn Segment.is_within(self, other: Segment) -> Bool {
+  claim every spot: Spot {
+    if result and @carries(spot) { @is_retraced_by(other, spot) }
+  }
+
+  (a, b) = (@advance(other.from), @advance(other.to))
+  @offset(other.from) == 0
+    and @offset(other.to) == 0
+    and min(a, b) <= 0
+    and @advance(@to) <= max(a, b)
+}
+
 // How far a point is in the segment's direction, multiplied by the segment's length.
 fn Segment.advance(self, point: Point) -> Int {
   (@to.x - @from.x) * (point.x - @from.x) + (@to.y - @from.y) * (point.y - @from.y)
