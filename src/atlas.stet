@@ -5,6 +5,9 @@ import ./hulls { Hull, Touch, are_apart }
 import ./stretches { Stretch }
 import ./visibility { Region }
 
+// A shape is in a deep pile if more than about one in this many of those in front are near it.
+const crowded_share = 32
+
 // The polygons are in front-to-back order.
 pub type Atlas {
   pub readonly polygons: List<Polygon>,
@@ -46,7 +49,17 @@ pub fn Atlas.fronts_near(self, shape: Size, area: Hull, touch: Touch) -> List<Si
   claim @are_fronts(result, shape, area, touch)
 
   all = @cluster else panic("there's a shape")
-  all.near(area, touch, shape)
+  if all.near(area, touch, shape, shape / crowded_share + crowded_share) is some(fronts) {
+    return fronts
+  }
+
+  // In a deep pile, so many are near that it's quicker to go through them all, by their bounds.
+  var fronts = List<Size>()
+  for front in 0..shape {
+    if not area.has_bounds_apart_from(@stretches[front].hull, touch) { fronts.push(front) }
+  }
+
+  fronts
 }
 
 // Returns the shapes that may hide some of a shape's fill.

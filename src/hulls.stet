@@ -75,8 +75,8 @@ pub fn Hull.around(points: [Point]) -> Hull {
   Hull.new(Bounds.around(points), points)
 }
 
-pub fn Hull.joined_to(self, other: Hull) -> Hull {
-  claim result.encloses(self) and result.encloses(other)
+pub fn Hull.joined_to(take self, other: Hull) -> Hull {
+  claim result.encloses(old self) and result.encloses(other)
 
   Hull.new(@bounds.joined_to(other.bounds), @corners + other.corners)
 }
@@ -121,17 +121,26 @@ fn is_between(point: Point, a: Point, b: Point) -> Bool {
 }
 
 // Returns false if it can't tell.
-pub fn Hull.is_apart_from(self, other: Hull, touch: Touch) -> Bool {
+pub inline fn Hull.is_apart_from(self, other: Hull, touch: Touch) -> Bool {
   claim if result { are_apart(self, other, touch) }
 
-  (a, b) = (@bounds, other.bounds)
-  if not if touch == :along_a_line { a.overlaps(b) } else { a.touches(b) } { return true }
+  if @has_bounds_apart_from(other, touch) { return true }
   if @is_boxy and other.is_boxy { return false }
 
   // This hull lies along its own sides, so those only serve if that's allowed or the other is
   // clear.
   @is_beyond_a_side_of(other, touch)
     or other.is_beyond_a_side_of(self, if touch == :along_a_line { touch } else { :nowhere })
+}
+
+pub fn Hull.has_bounds_apart_from(self, other: Hull, touch: Touch) -> Bool {
+  claim if result { are_apart(self, other, touch) }
+
+  not if touch == :along_a_line {
+    @bounds.overlaps(other.bounds)
+  } else {
+    @bounds.touches(other.bounds)
+  }
 }
 
 fn Hull.is_beyond_a_side_of(self, other: Hull, touch: Touch) -> Bool {

@@ -51,11 +51,14 @@ pub fn Tracks.of(polygon: Polygon) -> Tracks {
 // Returns some of the polygon's edges, among which are all that run along `edge`.
 pub fn Tracks.passes(self, polygon: Polygon, edge: Segment, edge_hull: Hull) -> List<Leg> {
   key = key_of(edge)
-  if @crowded.get(key) is some(cluster) {
-    return legs_at(polygon, cluster.near(edge_hull, :at_a_point, polygon.corners.size))
+  indexes = @edges.get(key) else return []
+  if @crowded.get(key) is some(cluster)
+      and cluster.near(edge_hull, :at_a_point, polygon.corners.size, indexes.size / 8)
+        is some(near) {
+    return legs_at(polygon, near)
   }
 
-  legs_at(polygon, @edges.get(key) else return [])
+  legs_at(polygon, indexes)
 }
 
 fn legs_at(polygon: Polygon, indexes: [Size]) -> List<Leg> {

@@ -8,6 +8,7 @@ const enough_corners = 8
 // Returns the corners counterclockwise. Sharp ones stay where they are, so wedges that only meet at
 // their tips are still seen to be apart.
 pub fn wrap(points: [Point]) -> List<Point> {
+  if points.size <= 2 { return points }
   var corners = convex_hull(points)
   if corners.size <= enough_corners { return corners }
   while corners.size > enough_corners and cheapest_removal(corners) is some((side, corner)) {
