@@ -241,6 +241,7 @@ fn within_sight(strip: Strip, pen: Place, strokes: [Stroke], heading: Heading) -
 
   var first = 0, end = strokes.size
   for edge in strip.edges {
+    if end - first <= 1 { break }
     while first < end and link_to(strokes[first], heading, pen).crosses(edge, strip) { first += 1 }
     while first < end and link_to(strokes[end - 1], heading, pen).crosses(edge, strip) { end -= 1 }
   }
