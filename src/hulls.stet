@@ -78,7 +78,10 @@ pub fn Hull.around(points: [Point]) -> Hull {
 pub fn Hull.joined_to(take self, other: Hull) -> Hull {
   claim result.encloses(old self) and result.encloses(other)
 
-  Hull.new(@bounds.joined_to(other.bounds), @corners + other.corners)
+  joined = Hull.new(@bounds.joined_to(other.bounds), @corners + other.corners)
+  proof wider_hull_encloses(joined, old self)
+  proof wider_hull_encloses(joined, other)
+  joined
 }
 
 fn Hull.new(bounds: Bounds, points: [Point]) -> Hull {
@@ -100,13 +103,18 @@ fn is_within(point: Point, corners: [Point]) -> Bool {
   claim if result { is_among(point, corners) }
 
   if corners.has(point) { return true }
-  if corners is [a, b] { return is_between(point, a, b) }
+  if corners is [a, b] and is_between(point, a, b) {
+    proof segment_has_point(point, a, b)
+    return true
+  }
+
   for index in 2..corners.size {
     (a, b, c) = (corners[0], corners[index - 1], corners[index])
     if offset(c, a, point) >= 0
         and offset(b, c, point) >= 0
         and offset(a, b, point) >= 0
         and offset(a, b, c) > 0 {
+      proof triangle_has_point(point, a, b, c, corners)
       return true
     }
   }
@@ -129,12 +137,13 @@ pub inline fn Hull.is_apart_from(self, other: Hull, touch: Touch) -> Bool {
 
   // This hull lies along its own sides, so those only serve if that's allowed or the other is
   // clear.
+  proof apart_goes_both_ways(self, other, touch)
   @is_beyond_a_side_of(other, touch)
     or other.is_beyond_a_side_of(self, if touch == :along_a_line { touch } else { :nowhere })
 }
 
 pub fn Hull.has_bounds_apart_from(self, other: Hull, touch: Touch) -> Bool {
-  claim if result { are_apart(self, other, touch) }
+  claim if result { are_apart(self, other, touch) } by { bounds_part(self, other, touch) }
 
   not if touch == :along_a_line {
     @bounds.overlaps(other.bounds)
@@ -152,6 +161,7 @@ fn Hull.is_beyond_a_side_of(self, other: Hull, touch: Touch) -> Bool {
         and from != to
         and other.corners.all(corner => offset(from, to, corner) >= 0)
         and touch.allows(@corners.count(corner => offset(from, to, corner) == 0)) {
+      proof side_parts(self, other, touch, from, to)
       return true
     }
 
