@@ -1,9 +1,10 @@
 // Knows where a drawing's shapes are, so that work on one only looks at those that are near it.
 import ./clusters { Cluster, Member }
 import ./geometry { Polygon }
+import ./hatch { Hatch }
 import ./hulls { Hull, Touch, are_apart }
-import ./stretches { Stretch }
-import ./visibility { Region }
+import ./stretches { Ray, Stretch }
+import ./visibility { Region, Side, Spot }
 
 // A shape is in a deep pile if more than about one in this many of those in front are near it.
 const crowded_share = 32
@@ -56,6 +57,8 @@ pub fn Atlas.fronts_near(self, shape: Size, area: Hull, touch: Touch) -> List<Si
   // In a deep pile, so many are near that it's quicker to go through them all, by their bounds.
   var fronts = List<Size>()
   for front in 0..shape {
+    invariant @are_fronts(fronts, front, area, touch)
+
     if not area.has_bounds_apart_from(@stretches[front].hull, touch) { fronts.push(front) }
   }
 
@@ -73,10 +76,89 @@ pub fn Atlas.fronts_of(self, shape: Size) -> List<Size> {
 // Returns a small drawing that has what's near the shape of each of `fronts`, and then the shape.
 pub fn Atlas.scene(self, fronts: [Size], shape: Size) -> List<Polygon> {
   proved require shape < @polygons.size and every front in fronts { front < shape }
-  claim result.size > 0
+  claim @is_scene(result, fronts, shape)
 
   area = @stretches[shape].hull
-  var scene = fronts.filter_map(front => @stretches[front].trimmed(@polygons[front], area))
+  var scene = List<Polygon>()
+  for done, front in fronts {
+    invariant every ray: Ray {
+      if ray.starts_in(area) {
+        (any part in scene { ray.is_inside(part) })
+          == any each in fronts[..done] { ray.is_inside(@polygons[each]) }
+      }
+    }
+
+    if @stretches[front].trimmed(@polygons[front], area) is some(part) { scene.push(part) }
+  }
+
+  prove every ray: Ray {
+    if ray.is_inside(@polygons[shape]) { ray.starts_in(area) }
+  } by {
+    stretches.inside_is_in_hull(ray, @stretches[shape], @polygons[shape])
+  }
+
   scene.push(@polygons[shape])
   scene
+}
+
+// The scene ends with the shape, and the rest hide just as much of it as `fronts` do.
+pub spec fn Atlas.is_scene(self, scene: [Polygon], fronts: [Size], shape: Size) -> Bool {
+  shape < @polygons.size
+    and (every front in fronts { front < shape })
+    and scene.size > 0
+    and scene[scene.size - 1] == @polygons[shape]
+    and every ray: Ray {
+      if ray.is_inside(@polygons[shape]) {
+        (any part in scene[..scene.size - 1] { ray.is_inside(part) })
+          == any front in fronts { ray.is_inside(@polygons[front]) }
+      }
+    }
+}
+
+// A shape shows in its scene wherever it does in the drawing. If the scene has all its fronts, it
+// shows nowhere else.
+pub proof fn scene_shows_shape(
+  atlas: Atlas,
+  scene: [Polygon],
+  fronts: [Size],
+  shape: Size,
+  hatch: Hatch,
+) {
+  require atlas.is_scene(scene, fronts, shape)
+
+  spec whole = Region { polygons: atlas.polygons, shape, hatch }
+  spec small = Region { polygons: scene, shape: scene.size - 1, hatch }
+  claim every spot: Spot {
+    every side: Side {
+      if whole.shows(spot, side) { small.shows(spot, side) }
+    }
+  } by {
+    ray = Ray { spot, hatch, side }
+    prove ray.is_inside(atlas.polygons[shape])
+    prove every front in fronts { not ray.is_inside(atlas.polygons[front]) }
+    prove every index in 0..scene.size - 1 { not ray.is_inside(scene[..scene.size - 1][index]) }
+  }
+
+  claim every spot: Spot {
+    every side: Side {
+      if atlas.are_fronts(fronts, shape, atlas.stretches[shape].hull, :along_a_line)
+          and small.shows(spot, side) {
+        whole.shows(spot, side)
+      }
+    }
+  } by {
+    ray = Ray { spot, hatch, side }
+    stretches.inside_is_in_hull(ray, atlas.stretches[shape], atlas.polygons[shape])
+    prove every front in fronts { not ray.is_inside(atlas.polygons[front]) }
+    prove every other in 0..shape { not ray.is_inside(atlas.polygons[other]) } by {
+      if not fronts.has(other) {
+        stretches.apart_polygon_hides_nothing(
+          ray,
+          atlas.stretches[other],
+          atlas.polygons[other],
+          atlas.stretches[shape].hull,
+        )
+      }
+    }
+  }
 }

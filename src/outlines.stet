@@ -8,8 +8,8 @@ import ./geometry { Polygon, WidePoint }
 import ./hatch { Hatch }
 import ./hulls { Hull }
 import ./segments { Hand, Segment, Span }
-import ./stretches { Leg, chord, edge_at, is_beside, is_far, legs_along, legs_passed }
-import ./tracks { Tracks }
+import ./stretches { Leg, chord, edge_at, is_beside, is_far, legs_along, legs_passed, times_along }
+import ./tracks { Tracks, has_all_passes }
 import ./visibility { Spot, corner_after }
 
 // An unbroken part of one edge, in the direction of the shape's points.
@@ -71,10 +71,19 @@ pub fn Stack.pieces(self, shape: Size, room: Size) -> List<Piece>? {
       }
     }
 
+    invariant index % batch == 0
+      or every each in index..min(index.round_up(batch), polygon.corners.size) {
+        @are_fronts(fronts, shape, each)
+      }
+
     if index % batch == 0 {
       // Unlike a fill, an outline can be changed by a shape that only touches it along a line.
-      area = stretches.hull_of(polygon, index, min(index + batch, polygon.corners.size))
+      end = min(index + batch, polygon.corners.size)
+      area = stretches.hull_of(polygon, index, end)
       fronts = @atlas.fronts_near(shape, area, :at_a_point)
+      prove every each in index..end { @are_fronts(fronts, shape, each) } by {
+        fronts_serve_edge(self, fronts, shape, each, area)
+      }
     }
 
     pieces.append(@pieces_of_edge(fronts, tracks, shape, index))
@@ -94,7 +103,8 @@ fn Stack.pieces_of_edge(
 ) -> List<Piece> {
   proved require @are_fronts(fronts, shape, index),
     @is_outlined[shape],
-    index < @atlas.polygons[shape].corners.size
+    index < @atlas.polygons[shape].corners.size,
+    tracks.are_of(@atlas.polygons[shape])
   claim every spot: Spot {
     every ray: Hatch {
       if is_plain(spot, ray, @atlas.polygons) {
@@ -129,7 +139,8 @@ fn Stack.pieces_of_edge(
 fn Stack.drawn_spans(self, fronts: [Size], tracks: Tracks, shape: Size, index: Size) -> List<Span> {
   proved require @are_fronts(fronts, shape, index),
     @is_outlined[shape],
-    index < @atlas.polygons[shape].corners.size
+    index < @atlas.polygons[shape].corners.size,
+    tracks.are_of(@atlas.polygons[shape])
   proved require edge_at(@atlas.polygons[shape], index).from
     != edge_at(@atlas.polygons[shape], index).to
   claim every span in result { span.from.position < span.to.position }
@@ -139,22 +150,37 @@ fn Stack.drawn_spans(self, fronts: [Size], tracks: Tracks, shape: Size, index: S
   edge = chord(polygon, index, index + 1)
   hull = Hull.around([edge.from, edge.to])
   passes = tracks.passes(polygon, edge, hull)
-  if passes.any(leg => leg.first < index and edge.is_within(leg.segment)) { return [] }
+  if passes.any(leg => leg.first < index and edge.is_within(leg.segment)) {
+    proof retraced_edge_is_not_due(self, passes, shape, index)
+    return []
+  }
 
   // The shape is on just one side wherever it passes an odd number of times. Finding out which side
   // takes all of its edges that cross this one, and only matters beside an edge of a shape in
   // front. So until there's one of those, it's taken to be the left.
   var crossings = earlier_passes(edge, index, passes), is_side_known = false
+  spec unsided = crossings
   add_passes(edit crossings, edge, shape, passes)
+  proof passes_describe_shape(self, unsided, crossings, passes, shape, index)
+  proof others_are_skipped(self, crossings, fronts, shape, index, 0, false)
 
   // An edge that's retraced, such as the bridge to a hole, is seldom drawn even with none in front.
   var added = 0, next_try = if passes.size > 1 { 0 } else { 1 }
   for done, front in fronts {
+    invariant 0 <= added <= done and 0 <= next_try <= max(1, growth * added)
+    invariant @is_described_by(
+      crossings,
+      shape,
+      index,
+      next_front(fronts, done, shape),
+      is_side_known,
+    )
+
     if not hull.is_apart_from(@atlas.stretches[front].hull, :at_a_point) {
       // In a deep pile, the first few shapes usually hide the whole edge.
       if added == next_try {
         if edge_sweep.drawn_spans(crossings, shape, @is_outlined).is_empty() {
-          proof hidden_edge_is_not_due(self, crossings, shape, index, front)
+          proof hidden_edge_is_not_due(self, crossings, shape, index, front, is_side_known)
           return []
         }
 
@@ -163,26 +189,63 @@ fn Stack.drawn_spans(self, fronts: [Size], tracks: Tracks, shape: Size, index: S
 
       legs = @atlas.stretches[front].legs_near(@atlas.polygons[front], edge, hull)
       if not is_side_known and legs.any(leg => edge.overlap(leg.segment) is not none) {
-        add_passes(edit crossings, edge, shape, passes)  // A second time cancels the first.
-        add_borders(
-          edit crossings,
-          edge,
-          shape,
-          @atlas.stretches[shape].legs_near(polygon, edge, hull),
-        )
+        @find_side(edit crossings, passes, shape, index, hull, front)
         is_side_known = true
       }
 
+      spec before = crossings
       add_borders(edit crossings, edge, front, legs)
       added += 1
+      proof one_more_front(self, before, crossings, legs, shape, index, front, is_side_known)
+    } else {
+      proof stretches.apart_polygon_is_far(
+        @atlas.stretches[front],
+        @atlas.polygons[front],
+        edge,
+        hull,
+      )
+      proof far_shapes_are_skipped(self, crossings, shape, index, front, front + 1, is_side_known)
     }
 
-    proof others_are_skipped(self, crossings, fronts, shape, index, done + 1)
+    proof others_are_skipped(self, crossings, fronts, shape, index, done + 1, is_side_known)
   }
 
   spans = edge_sweep.drawn_spans(crossings, shape, @is_outlined)
-  proof swept_edge_is_due(self, crossings, spans, shape, index)
+  proof swept_edge_is_due(self, crossings, spans, shape, index, is_side_known)
   spans
+}
+
+// Puts the shape on the side of the edge where it really is.
+fn Stack.find_side(
+  self,
+  edit crossings: List<Crossing>,
+  passes: [Leg],
+  shape: Size,
+  index: Size,
+  hull: Hull,
+  depth: Size,
+) {
+  proved require @is_described_by(crossings, shape, index, depth, false),
+    index < @atlas.polygons[shape].corners.size
+  proved require @are_passes(passes, shape, index)
+  proved require hull.holds(edge_at(@atlas.polygons[shape], index).from),
+    hull.holds(edge_at(@atlas.polygons[shape], index).to)
+  claim @is_described_by(crossings, shape, index, depth, true)
+
+  polygon = @atlas.polygons[shape]
+  edge = chord(polygon, index, index + 1)
+  add_passes(edit crossings, edge, shape, passes)  // A second time cancels the first.
+  prove every spot: Spot {
+    if edge.carries(spot) {
+      every hand: Hand {
+        not is_inside(crossings, hand, shape, edge.position_of(spot))
+      }
+    }
+  } by {
+    stretches.passes_decide_sides(polygon, edge, spot)
+  }
+
+  add_borders(edit crossings, edge, shape, @atlas.stretches[shape].legs_near(polygon, edge, hull))
 }
 
 fn earlier_passes(edge: Segment, index: Size, legs: [Leg]) -> List<Crossing> {
@@ -215,8 +278,11 @@ fn earlier_passes(edge: Segment, index: Size, legs: [Leg]) -> List<Crossing> {
 // Puts the shape on the left of the edge wherever an odd number of the legs run along it.
 fn add_passes(edit crossings: List<Crossing>, edge: Segment, shape: Size, legs: [Leg]) {
   require edge.from != edge.to
+  claim has_passes_added(old crossings, crossings, edge, shape, legs)
 
-  for leg in legs {
+  for done, leg in legs {
+    invariant has_passes_added(old crossings, crossings, edge, shape, legs[..done])
+
     if edge.overlap(leg.segment) is some(span) {
       crossings.push(Crossing { at: span.from, change: :border(:left, shape) })
       crossings.push(Crossing { at: span.to, change: :border(:left, shape) })

@@ -1,6 +1,6 @@
 // In a deep pile, most shapes are hidden by a few of the many in front of them. Finding that out
 // saves clipping each one against all the rest.
-import ./atlas { Atlas }
+import ./atlas { Atlas, scene_shows_shape }
 import ./hatch { Hatch }
 import ./tally { has_no_ink }
 import ./visibility { Region }
@@ -38,5 +38,6 @@ fn is_hidden_by(fronts: [Size], atlas: Atlas, shape: Size, hatch: Hatch) -> Bool
   }
 
   scene = atlas.scene(fronts, shape)
+  proof scene_shows_shape(atlas, scene, fronts, shape, hatch)
   tally.has_no_strokes(scene, scene.size - 1, hatch)
 }

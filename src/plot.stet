@@ -1,5 +1,5 @@
 // Fills and outlines the shapes of a drawing, and gathers what each pen draws.
-import ./atlas { Atlas }
+import ./atlas { Atlas, scene_shows_shape }
 import ./borders { Outline }
 import ./drawing { Drawing, Fill, Pen, Shape }
 import ./geometry { ExactPoint, Polygon }
@@ -9,7 +9,7 @@ import ./piles
 import ./strips
 import ./tally
 import ./traces { Trace }
-import ./visibility { Region, Spot, level_of, times_drawn }
+import ./visibility { Region, Side, Spot, level_of, times_drawn }
 import ./zigzags
 
 // The most hatch lines that one shape may span, and the most strokes that the whole plot may have.
@@ -247,6 +247,12 @@ fn fill_layer(atlas: Atlas, shape: Size, hatch: Hatch, is_joined: Bool, room: Si
   var runs = List<Run>()
   for zigzag in take found { runs.push(zigzag.points) }
 
+  proof scene_shows_shape(atlas, scene, near, shape, hatch)
+  proof same_view_has_same_fill(
+    Region { polygons: scene, shape: last, hatch },
+    Region { polygons: atlas.polygons, shape, hatch },
+    runs,
+  )
   if is_joined { runs } else { without_links(runs) }
 }
 
@@ -324,6 +330,21 @@ fn strokes_of(run: Run) -> List<Run> {
   }
 
   strokes
+}
+
+proof fn same_view_has_same_fill(a: Region, b: Region, runs: [Run]) {
+  require a.hatch == b.hatch, a.is_filled_by(runs)
+  require every spot: Spot {
+    every side: Side { a.shows(spot, side) == b.shows(spot, side) }
+  }
+
+  claim b.is_filled_by(runs)
+
+  prove every from: Spot {
+    every to: Spot {
+      if a.shows_along(from, to) { b.shows_along(from, to) }
+    }
+  }
 }
 
 proof fn one_more_layer(first: [Run], second: [Run], polygons: [Polygon], shape: Int, fill: Fill) {

@@ -1,11 +1,12 @@
 // Splits an outline in halves, again and again, so that work on an edge or a shape only looks at
 // the corners that are near it.
-part proofs/stretches
+part proofs/stretches, proofs/trimming
 
-import ./geometry { Polygon }
+import ./geometry { Point, Polygon }
+import ./hatch { Hatch }
 import ./hulls { HalfPlane, Hull, Touch, are_apart }
 import ./segments { Hand, Segment }
-import ./visibility { Spot, corner_after }
+import ./visibility { Side, Spot, corner_after, level_of, sign_survives }
 
 // A stretch with no more edges than this is quicker to go through than to split.
 const few_edges = 8
@@ -128,6 +129,12 @@ pub fn Stretch.legs_near(self, polygon: Polygon, edge: Segment, edge_hull: Hull)
 
   var legs = List<Leg>()
   @add_legs(edit legs, polygon, edge_hull, :at_a_point)
+  prove every spot: Spot {
+    if edge.carries(spot) { are_as_good(legs, polygon, polygon.corners.size, edge, spot) }
+  } by {
+    legs_stand_for_edges(legs, polygon.corners.size, polygon, edge, edge_hull, spot)
+  }
+
   legs
 }
 
@@ -135,11 +142,24 @@ pub fn Stretch.legs_near(self, polygon: Polygon, edge: Segment, edge_hull: Hull)
 // leaves nothing of it. A shortcut keeps away too, so within the area it hides just the same.
 pub fn Stretch.trimmed(self, polygon: Polygon, area: Hull) -> Polygon? {
   proved require @is_all_of(polygon)
+  claim every ray: Ray {
+    if ray.starts_in(area) {
+      (result is some(part) and ray.is_inside(part)) == ray.is_inside(polygon)
+    }
+  }
 
   var legs = List<Leg>()
   @add_legs(edit legs, polygon, area, :along_a_line)
-  if legs.size < 3 { return none }
-  Polygon.new(legs.map(leg => leg.segment.from))
+  part = if legs.size < 3 { none } else { Polygon.new(legs.map(leg => leg.segment.from)) }
+  prove every ray: Ray {
+    if ray.starts_in(area) {
+      (part is some(kept) and ray.is_inside(kept)) == ray.is_inside(polygon)
+    }
+  } by {
+    trimming_keeps_inside(legs, part, polygon, area, ray)
+  }
+
+  part
 }
 
 fn Stretch.add_legs(self, edit legs: List<Leg>, polygon: Polygon, area: Hull, touch: Touch) {
@@ -147,6 +167,7 @@ fn Stretch.add_legs(self, edit legs: List<Leg>, polygon: Polygon, area: Hull, to
   claim lead_to(legs, @end, polygon, area, touch)
 
   if area.is_apart_from(@hull, touch) {
+    proof enclosed_edges_keep_away(polygon, @first, @end, @hull, area, touch)
     legs.push(leg_of(polygon, @first, @end))
   } else if @halves is [lower, upper] {
     lower.add_legs(edit legs, polygon, area, touch)

@@ -4,9 +4,11 @@ part proofs/tracks
 
 import ./clusters { Cluster, Member }
 import ./geometry { Polygon }
-import ./hulls { Hull }
+import ./hulls { Hull, are_apart }
 import ./segments { Segment }
-import ./stretches { Leg, chord, edge_at, edges_along, hull_of, leg_of, legs_along }
+import ./stretches {
+  Leg, chord, edge_at, edges_along, encloses, hull_of, leg_of, legs_along, times_along,
+}
 import ./visibility { Spot }
 
 // A line with no more edges than this is quicker to go through than to search.
@@ -19,6 +21,8 @@ type Key = (Int, Int)
 const slope_scale = 1 << 36
 
 fn key_of(edge: Segment) -> Key {
+  claim never panics
+
   (left, right) = if edge.from.x < edge.to.x { (edge.from, edge.to) } else { (edge.to, edge.from) }
   run = right.x - left.x
   if run == 0 { return (Int.max_value(), left.x) }
@@ -32,29 +36,71 @@ fn key_of(edge: Segment) -> Key {
 pub type Tracks { edges: Map<Key, List<Size>>, crowded: Map<Key, Cluster> }
 
 pub fn Tracks.of(polygon: Polygon) -> Tracks {
+  claim result.are_of(polygon)
+
   var edges = Map<Key, List<Size>>(), crowded = Map<Key, Cluster>()
   for index in 0..polygon.corners.size {
+    invariant are_grouped(edges, polygon, index)
+
     edge = chord(polygon, index, index + 1)
     if edge.from != edge.to { edges.get_or_insert(key_of(edge), []).push(index) }
   }
 
   for key, indexes in edges {
-    if indexes.size > few_edges {
-      crowded[key] =
-        Cluster.of(indexes.map(index => Member { index, hull: hull_of(polygon, index, index + 1) }))
-    }
+    invariant are_clustered(crowded, edges, polygon)
+
+    if indexes.size > few_edges { crowded[key] = cluster_of(polygon, indexes) }
   }
 
   Tracks { edges, crowded }
 }
 
+fn cluster_of(polygon: Polygon, indexes: [Size]) -> Cluster {
+  proved require indexes.size > 0, are_in_order(indexes, polygon.corners.size)
+  claim every index in indexes { has_edge(result, polygon, index) }
+
+  members = indexes.map(index => Member { index, hull: hull_of(polygon, index, index + 1) })
+  spec listed = members
+  cluster = Cluster.of(members)
+  prove every at, index in indexes {
+    cluster.has(listed[at]) and has_edge(cluster, polygon, index)
+  }
+
+  cluster
+}
+
 // Returns some of the polygon's edges, among which are all that run along `edge`.
 pub fn Tracks.passes(self, polygon: Polygon, edge: Segment, edge_hull: Hull) -> List<Leg> {
+  proved require @are_of(polygon), edge_hull.holds(edge.from), edge_hull.holds(edge.to)
+  claim every spot: Spot {
+    if edge.carries(spot) { has_all_passes(result, polygon, edge, spot) }
+  }
+
   key = key_of(edge)
+  prove every spot: Spot {
+    every index in 0..polygon.corners.size {
+      if edge.carries(spot) and edge.is_retraced_by(edge_at(polygon, index), spot) {
+        @edges.get(key) is some(listed) and listed.has(index)
+      }
+    }
+  } by {
+    passes_share_a_key(edge, edge_at(polygon, index), spot)
+  }
+
   indexes = @edges.get(key) else return []
   if @crowded.get(key) is some(cluster)
       and cluster.near(edge_hull, :at_a_point, polygon.corners.size, indexes.size / 8)
         is some(near) {
+    prove every spot: Spot {
+      every index in indexes {
+        if edge.carries(spot) and not near.has(index) {
+          not edge.is_retraced_by(edge_at(polygon, index), spot)
+        }
+      }
+    } by {
+      unfound_edge_does_not_retrace(cluster, near, polygon, index, edge, edge_hull, spot)
+    }
+
     return legs_at(polygon, near)
   }
 
@@ -62,5 +108,29 @@ pub fn Tracks.passes(self, polygon: Polygon, edge: Segment, edge_hull: Hull) -> 
 }
 
 fn legs_at(polygon: Polygon, indexes: [Size]) -> List<Leg> {
-  indexes.map(index => leg_of(polygon, index, index + 1))
+  proved require are_in_order(indexes, polygon.corners.size)
+  claim every edge: Segment {
+    every spot: Spot {
+      if every index in 0..polygon.corners.size {
+        indexes.has(index) or not edge.is_retraced_by(edge_at(polygon, index), spot)
+      } {
+        has_all_passes(result, polygon, edge, spot)
+      }
+    }
+  }
+
+  legs = indexes.map(index => leg_of(polygon, index, index + 1))
+  prove every edge: Segment {
+    every spot: Spot {
+      if every index in 0..polygon.corners.size {
+        indexes.has(index) or not edge.is_retraced_by(edge_at(polygon, index), spot)
+      } {
+        has_all_passes(legs, polygon, edge, spot)
+      }
+    }
+  } by {
+    listed_edges_have_all_passes(legs, indexes, polygon, edge, spot)
+  }
+
+  legs
 }

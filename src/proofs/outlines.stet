@@ -51,14 +51,53 @@ spec fn has_borders_added(
   }
 }
 
+spec fn has_passes_added(
+  before: [Crossing],
+  after: [Crossing],
+  edge: Segment,
+  shape: Size,
+  legs: [Leg],
+) -> Bool {
+  every spot: Spot {
+    position = edge.position_of(spot)
+    passes = legs.count(leg => edge.is_retraced_by(leg.segment, spot))
+    if edge.carries(spot) {
+      earlier_passes_at(after, position) == earlier_passes_at(before, position)
+        and every hand: Hand {
+          every other: Size {
+            is_inside(after, hand, other, position)
+              == (is_inside(before, hand, other, position)
+                != (other == shape and hand == :left and passes % 2 == 1))
+          }
+        }
+    }
+  }
+}
+
+// The legs have all of the shape's edges that run along this one.
+spec fn Stack.are_passes(self, legs: [Leg], shape: Size, index: Size) -> Bool {
+  if shape >= @atlas.polygons.size { return false }
+  polygon = @atlas.polygons[shape]
+  edge = edge_at(polygon, index)
+  edge.from != edge.to and every spot: Spot {
+    if edge.carries(spot) { has_all_passes(legs, polygon, edge, spot) }
+  }
+}
+
+spec fn is_on_one_side(polygon: Polygon, edge: Segment, spot: Spot) -> Bool {
+  is_beside(polygon, edge, :left, spot) != is_beside(polygon, edge, :right, spot)
+}
+
 // Along one of a shape's edges, the crossings describe that shape and the first `depth` of the
-// stack.
+// stack. If the shape's side isn't known they say that it's the left, and each of the others is on
+// both sides or on neither.
 spec fn Stack.is_described_by(
   self,
   crossings: [Crossing],
   shape: Size,
   index: Size,
   depth: Size,
+  is_side_known: Bool,
 ) -> Bool {
   if not depth <= shape < @atlas.polygons.size { return false }
   polygon = @atlas.polygons[shape]
@@ -68,11 +107,17 @@ spec fn Stack.is_described_by(
     if edge.carries(spot) {
       earlier_passes_at(crossings, position)
           == stretches.edges_along(polygon, 0, polygon.corners.size, index, edge, spot)
+        and (is_side_known
+          or every other in 0..depth { not is_on_one_side(@atlas.polygons[other], edge, spot) })
         and every hand: Hand {
           every other: Size {
             is_inside(crossings, hand, other, position)
-              == ((other == shape or other < depth)
-                and is_beside(@atlas.polygons[other], edge, hand, spot))
+              == if other == shape and not is_side_known {
+                hand == :left and is_on_one_side(polygon, edge, spot)
+              } else {
+                (other == shape or other < depth)
+                  and is_beside(@atlas.polygons[other], edge, hand, spot)
+              }
           }
         }
     }
@@ -102,13 +147,15 @@ proof fn far_shapes_are_skipped(
   index: Size,
   depth: Size,
   deeper: Size,
+  is_side_known: Bool,
 ) {
-  require stack.is_described_by(crossings, shape, index, depth), depth <= deeper <= shape
+  require stack.is_described_by(crossings, shape, index, depth, is_side_known),
+    depth <= deeper <= shape
   require every other in depth..deeper {
     is_far(stack.atlas.polygons[other], edge_at(stack.atlas.polygons[shape], index))
   }
 
-  claim stack.is_described_by(crossings, shape, index, deeper)
+  claim stack.is_described_by(crossings, shape, index, deeper, is_side_known)
 
   edge = edge_at(stack.atlas.polygons[shape], index)
   prove every spot: Spot {
@@ -128,6 +175,7 @@ proof fn others_are_skipped(
   shape: Size,
   index: Size,
   done: Size,
+  is_side_known: Bool,
 ) {
   require stack.are_fronts(fronts, shape, index), done <= fronts.size
   require stack.is_described_by(
@@ -135,12 +183,19 @@ proof fn others_are_skipped(
     shape,
     index,
     if done == 0 { 0 } else { fronts[done - 1] + 1 },
+    is_side_known,
   )
-  claim stack.is_described_by(crossings, shape, index, next_front(fronts, done, shape))
+  claim stack.is_described_by(
+    crossings,
+    shape,
+    index,
+    next_front(fronts, done, shape),
+    is_side_known,
+  )
 
   depth = if done == 0 { 0 } else { fronts[done - 1] + 1 }
   deeper = next_front(fronts, done, shape)
-  far_shapes_are_skipped(stack, crossings, shape, index, depth, deeper)
+  far_shapes_are_skipped(stack, crossings, shape, index, depth, deeper, is_side_known)
 }
 
 proof fn plain_spot_is_carried(stack: Stack, shape: Size, index: Size, spot: Spot, ray: Hatch) {
@@ -227,10 +282,11 @@ proof fn sweep_decides(
   shape: Size,
   index: Size,
   depth: Size,
+  is_side_known: Bool,
   spot: Spot,
   ray: Hatch,
 ) {
-  require stack.is_described_by(crossings, shape, index, depth),
+  require stack.is_described_by(crossings, shape, index, depth, is_side_known),
     index < stack.atlas.polygons[shape].corners.size
 
   spec edge = edge_at(stack.atlas.polygons[shape], index)
@@ -245,13 +301,7 @@ proof fn sweep_decides(
   claim if is_drawn and depth == shape { is_due }
 
   (polygon, position) = (stack.atlas.polygons[shape], edge.position_of(spot))
-  edges_meet_plainly(stack, shape, index, shape, spot, ray)
-  prove every each in 0..polygon.corners.size {
-    edge.is_retraced_by(edge_at(polygon, each), spot) == is_on_edge_at(spot, polygon, each)
-  } by {
-    segments.retracing_is_being_on(edge, edge_at(polygon, each), spot, ray)
-  }
-
+  earlier_passes_are_on_first_edges(stack, shape, index, spot, ray)
   prove (earlier_passes_at(crossings, position) == 0) == not is_on_first_edges(spot, polygon, index)
   prove every other in 0..=shape {
     every hand: Hand {
@@ -264,7 +314,11 @@ proof fn sweep_decides(
   }
 
   before: Hand = if edge.side_on(:left, ray) == :before { :left } else { :right }
-  rules_agree(stack.outline(shape), crossings, shape, depth, position, before, spot, ray)
+  if is_side_known {
+    rules_agree(stack.outline(shape), crossings, shape, depth, position, before, spot, ray)
+  } else {
+    either_side_will_do(stack.outline(shape), crossings, shape, depth, position, spot, ray)
+  }
 }
 
 proof fn rules_agree(
@@ -299,14 +353,199 @@ proof fn rules_agree(
   prove every hand: Hand { hand == before or hand == segments.opposite(before) }
 }
 
+// If the shapes in front are the same on both sides, it doesn't matter which one the shape is on.
+proof fn either_side_will_do(
+  outline: Outline,
+  crossings: [Crossing],
+  shape: Size,
+  depth: Size,
+  position: i128,
+  spot: Spot,
+  ray: Hatch,
+) {
+  require outline.shape == shape, depth <= shape
+
+  spec own = outline.polygons[shape]
+
+  require is_inside(crossings, :left, shape, position)
+    == (spot.is_inside(own, ray, :before) != spot.is_inside(own, ray, :after))
+  require not is_inside(crossings, :right, shape, position)
+  require every other in 0..depth {
+    spot.is_inside(outline.polygons[other], ray, :before)
+      == spot.is_inside(outline.polygons[other], ray, :after)
+  }
+
+  require every hand: Hand {
+    every other: Size {
+      other == shape
+        or is_inside(crossings, hand, other, position)
+          == (other < depth and spot.is_inside(outline.polygons[other], ray, :before))
+    }
+  }
+
+  spec is_drawn = edge_sweep.is_drawn_at(crossings, shape, outline.is_outlined, position)
+  spec is_due = earlier_passes_at(crossings, position) == 0 and outline.is_due_at(spot, ray)
+  claim if is_due { is_drawn }
+  claim if is_drawn and depth == shape { is_due }
+
+  prove segments.opposite(:left) == :right
+  prove every hand: Hand { hand == :left or hand == :right }
+}
+
+proof fn fronts_serve_edge(stack: Stack, fronts: [Size], shape: Size, index: Size, area: Hull) {
+  require stack.atlas.are_fronts(fronts, shape, area, :at_a_point)
+
+  spec edge = edge_at(stack.atlas.polygons[shape], index)
+
+  require area.holds(edge.from), area.holds(edge.to)
+
+  claim stack.are_fronts(fronts, shape, index)
+
+  prove every other in 0..shape {
+    if not fronts.has(other) { is_far(stack.atlas.polygons[other], edge) }
+  } by {
+    stretches.apart_polygon_is_far(
+      stack.atlas.stretches[other],
+      stack.atlas.polygons[other],
+      edge,
+      area,
+    )
+  }
+}
+
+proof fn passes_describe_shape(
+  stack: Stack,
+  before: [Crossing],
+  after: [Crossing],
+  passes: [Leg],
+  shape: Size,
+  index: Size,
+) {
+  require stack.are_passes(passes, shape, index)
+
+  spec edge = edge_at(stack.atlas.polygons[shape], index)
+
+  require every crossing in before { crossing.change is not :border(_, _) }
+  require every spot: Spot {
+    if edge.carries(spot) {
+      earlier_passes_at(before, edge.position_of(spot)) == legs_along(passes, index, edge, spot)
+    }
+  }
+
+  require has_passes_added(before, after, edge, shape, passes)
+
+  claim stack.is_described_by(after, shape, index, 0, false)
+
+  prove every spot: Spot {
+    if edge.carries(spot) {
+      is_on_one_side(stack.atlas.polygons[shape], edge, spot)
+        == (passes.count(leg => edge.is_retraced_by(leg.segment, spot)) % 2 == 1)
+    }
+  } by {
+    stretches.passes_decide_sides(stack.atlas.polygons[shape], edge, spot)
+  }
+}
+
+proof fn one_more_front(
+  stack: Stack,
+  before: [Crossing],
+  after: [Crossing],
+  legs: [Leg],
+  shape: Size,
+  index: Size,
+  front: Size,
+  is_side_known: Bool,
+) {
+  require stack.is_described_by(before, shape, index, front, is_side_known), front < shape
+
+  spec edge = edge_at(stack.atlas.polygons[shape], index)
+  spec polygon = stack.atlas.polygons[front]
+
+  require has_borders_added(before, after, edge, front, legs)
+  require every spot: Spot {
+    if edge.carries(spot) {
+      (every hand: Hand {
+        (legs_passed(legs, edge, hand, spot) % 2 == 1) == is_beside(polygon, edge, hand, spot)
+      })
+        and (is_side_known
+          or stretches.edges_along(
+            polygon,
+            0,
+            polygon.corners.size,
+            polygon.corners.size,
+            edge,
+            spot,
+          ) == 0)
+    }
+  }
+
+  claim stack.is_described_by(after, shape, index, front + 1, is_side_known)
+
+  prove every spot: Spot {
+    if edge.carries(spot) and not is_side_known { not is_on_one_side(polygon, edge, spot) }
+  } by {
+    prove times_along(polygon, edge, spot) == 0
+    stretches.passes_decide_sides(polygon, edge, spot)
+  }
+}
+
+proof fn retraced_edge_is_not_due(stack: Stack, passes: [Leg], shape: Size, index: Size) {
+  require stack.are_passes(passes, shape, index), index < stack.atlas.polygons[shape].corners.size
+
+  spec polygon = stack.atlas.polygons[shape]
+  spec edge = edge_at(polygon, index)
+
+  require every spot: Spot {
+    if edge.carries(spot) { legs_along(passes, index, edge, spot) > 0 }
+  }
+
+  claim stack.are_due([], shape, index)
+
+  prove every spot: Spot {
+    every ray: Hatch {
+      if is_plain(spot, ray, stack.atlas.polygons) and edge.carries(spot) {
+        is_on_first_edges(spot, polygon, index)
+      }
+    }
+  } by {
+    earlier_passes_are_on_first_edges(stack, shape, index, spot, ray)
+  }
+}
+
+proof fn earlier_passes_are_on_first_edges(
+  stack: Stack,
+  shape: Size,
+  index: Size,
+  spot: Spot,
+  ray: Hatch,
+) {
+  require is_plain(spot, ray, stack.atlas.polygons), shape < stack.atlas.polygons.size
+
+  spec polygon = stack.atlas.polygons[shape]
+  spec edge = edge_at(polygon, index)
+
+  require index < polygon.corners.size, edge.carries(spot)
+
+  claim (stretches.edges_along(polygon, 0, polygon.corners.size, index, edge, spot) == 0)
+    == not is_on_first_edges(spot, polygon, index)
+
+  edges_meet_plainly(stack, shape, index, shape, spot, ray)
+  prove every each in 0..polygon.corners.size {
+    edge.is_retraced_by(edge_at(polygon, each), spot) == is_on_edge_at(spot, polygon, each)
+  } by {
+    segments.retracing_is_being_on(edge, edge_at(polygon, each), spot, ray)
+  }
+}
+
 proof fn hidden_edge_is_not_due(
   stack: Stack,
   crossings: [Crossing],
   shape: Size,
   index: Size,
   depth: Size,
+  is_side_known: Bool,
 ) {
-  require stack.is_described_by(crossings, shape, index, depth),
+  require stack.is_described_by(crossings, shape, index, depth, is_side_known),
     index < stack.atlas.polygons[shape].corners.size
   require every position in 0..segments.end_position {
     not edge_sweep.is_drawn_at(crossings, shape, stack.is_outlined, position)
@@ -323,7 +562,7 @@ proof fn hidden_edge_is_not_due(
       }
     }
   } by {
-    sweep_decides(stack, crossings, shape, index, depth, spot, ray)
+    sweep_decides(stack, crossings, shape, index, depth, is_side_known, spot, ray)
   }
 }
 
@@ -333,8 +572,9 @@ proof fn swept_edge_is_due(
   spans: [Span],
   shape: Size,
   index: Size,
+  is_side_known: Bool,
 ) {
-  require stack.is_described_by(crossings, shape, index, shape),
+  require stack.is_described_by(crossings, shape, index, shape, is_side_known),
     index < stack.atlas.polygons[shape].corners.size
   require every position in 0..segments.end_position {
     times_held(spans, position)
@@ -353,7 +593,7 @@ proof fn swept_edge_is_due(
       }
     }
   } by {
-    sweep_decides(stack, crossings, shape, index, shape, spot, ray)
+    sweep_decides(stack, crossings, shape, index, shape, is_side_known, spot, ray)
   }
 }
 

@@ -27,7 +27,7 @@ spec fn leans_between(value: Int, w: Int, lean: Int, low: Int, high: Int) -> Boo
 }
 
 // Looking to one side of a spot moves it along the hatch, and by far less toward higher levels.
-spec fn lean(along: Int, upward: Int, side: Side) -> Int {
+pub spec fn lean(along: Int, upward: Int, side: Side) -> Int {
   if along == 0 { upward } else if side == :after { along } else { -along }
 }
 

@@ -5,52 +5,44 @@ part of segments
 spec fn x_from(spot: Spot, corner: Point) -> Int { corner.x * spot.w - spot.x }
 spec fn y_from(spot: Spot, corner: Point) -> Int { corner.y * spot.w - spot.y }
 
-proof fn carried_spot_is_within_bounds(edge: Segment, spot: Spot) {
-  require edge.carries(spot)
-  claim edge.bounds().left * spot.w <= spot.x <= edge.bounds().right * spot.w
-  claim edge.bounds().bottom * spot.w <= spot.y <= edge.bounds().top * spot.w
-
-  (length, offset) = (edge.advance(edge.to), spot.offset_from(edge.from, edge.to))
-  prove offset == 0 and 0 <= edge.lead(spot) < length * spot.w
-  share_is_between(spot.x, spot.w, edge.from.x, edge.to.x, edge.lead(spot), length)
-  share_is_between(spot.y, spot.w, edge.from.y, edge.to.y, edge.lead(spot), length)
+// The half-plane has the whole segment, which doesn't run along its edge.
+pub spec fn Segment.is_in(self, half: HalfPlane) -> Bool {
+  min(half.value(@from), half.value(@to)) >= 0 and max(half.value(@from), half.value(@to)) > 0
 }
 
-proof fn share_is_between(value: Int, w: Int, from: Int, to: Int, lead: Int, length: Int) {
-  require w >= 1, 0 <= lead < length * w, (value - from * w) * length == (to - from) * lead
-  claim min(from, to) * w <= value <= max(from, to) * w
+pub spec fn Segment.is_out_of(self, half: HalfPlane) -> Bool {
+  half.value(@from) <= 0 and half.value(@to) <= 0
 }
 
-// For bounds that are apart from the edge's own, whether its line can only meet them before it.
-spec fn Segment.has_behind(self, area: Bounds) -> Bool {
-  own = @bounds()
-  if area.right < own.left {
-    @from.x < @to.x
-  } else if own.right < area.left {
-    @to.x < @from.x
-  } else if area.top < own.bottom {
-    @from.y < @to.y
-  } else {
-    @to.y < @from.y
-  }
+// How much the half-plane's value grows along the segment.
+spec fn Segment.gain(self, half: HalfPlane) -> Int { half.value(@to) - half.value(@from) }
+
+// How much more it is at a corner than at a spot, as a numerator over the spot's `w`.
+spec fn gain_from(spot: Spot, corner: Point, half: HalfPlane) -> Int {
+  half.x * x_from(spot, corner) + half.y * y_from(spot, corner)
 }
 
-// On one axis, `p` and `q` are on the same side of the spot, and so is any mean of them.
-proof fn mean_keeps_its_side(p: Int, q: Int, p_weight: Int, q_weight: Int, amount: Int, run: Int) {
-  require p_weight * q - q_weight * p == amount * run
-  claim if p.sign() == q.sign() and p != 0 and p_weight.sign() != q_weight.sign() {
-    amount.sign() * run.sign() == p.sign() * (p_weight - q_weight).sign()
-  }
-}
+proof fn far_corner_is_lower(edge: Segment, half: HalfPlane, corner: Point, spot: Spot) {
+  require edge.carries(spot), edge.is_in(half), half.value(corner) <= 0
+  claim gain_from(spot, corner, half) <= 0
+  claim gain_from(spot, corner, half) < 0 or edge.gain(half) > 0
 
-proof fn far_corner_is_to_one_side(edge: Segment, area: Bounds, corner: Point, spot: Spot) {
-  require edge.carries(spot), area.holds(corner)
-  claim if area.right < edge.bounds().left { x_from(spot, corner) < 0 }
-  claim if edge.bounds().right < area.left { x_from(spot, corner) > 0 }
-  claim if area.top < edge.bounds().bottom { y_from(spot, corner) < 0 }
-  claim if edge.bounds().top < area.bottom { y_from(spot, corner) > 0 }
-
-  carried_spot_is_within_bounds(edge, spot)
+  (length, lead) = (edge.advance(edge.to), edge.lead(spot))
+  value = half.x * spot.x + half.y * spot.y + half.constant * spot.w
+  prove spot.offset_from(edge.from, edge.to) == 0 and 0 <= lead < length * spot.w
+  prove value * length
+    == half.value(edge.from) * (length * spot.w - lead)
+      + half.value(edge.to) * lead
+      + spot.offset_from(edge.from, edge.to) * (
+        half.y * (edge.to.x - edge.from.x) - half.x * (edge.to.y - edge.from.y)
+      )
+  length_is_positive(edge)
+  sign_survives(value, length)
+  sign_survives(half.value(edge.from), length * spot.w - lead)
+  product_has_sign(half.value(edge.to), lead)
+  prove value >= 0 and (value > 0 or edge.gain(half) > 0)
+  sign_survives(half.value(corner), spot.w)
+  prove gain_from(spot, corner, half) == half.value(corner) * spot.w - value
 }
 
 proof fn crossing_is_a_mean(edge: Segment, other: Segment, spot: Spot) {
@@ -63,61 +55,69 @@ proof fn crossing_is_a_mean(edge: Segment, other: Segment, spot: Spot) {
     == -spot.offset_from(other.from, other.to) * (edge.to.y - edge.from.y)
 }
 
+// The edge's line can only meet what's out of the half-plane on one side of the edge: before it if
+// the edge leads further in, and otherwise after it.
 proof fn far_segment_is_passed(
   edge: Segment,
-  area: Bounds,
+  half: HalfPlane,
   other: Segment,
   hand: Hand,
   spot: Spot,
 ) {
-  require edge.carries(spot), not area.touches(edge.bounds())
-  require area.holds(other.from), area.holds(other.to)
+  require edge.carries(spot), edge.is_in(half), other.is_out_of(half)
   claim edge.has_passed(spot, other, hand)
-    == (edge.has_on(hand, other.from) != edge.has_on(hand, other.to) and edge.has_behind(area))
+    == (edge.has_on(hand, other.from) != edge.has_on(hand, other.to) and edge.gain(half) > 0)
 
   (p, q) = (other.from, other.to)
   offset = spot.offset_from(p, q)
-  far_corner_is_to_one_side(edge, area, p, spot)
-  far_corner_is_to_one_side(edge, area, q, spot)
+  far_corner_is_lower(edge, half, p, spot)
+  far_corner_is_lower(edge, half, q, spot)
   crossing_is_a_mean(edge, other, spot)
-  mean_keeps_its_side(
-    x_from(spot, p),
-    x_from(spot, q),
+  prove edge.offset(p) * gain_from(spot, q, half) - edge.offset(q) * gain_from(spot, p, half)
+    == half.x * (edge.offset(p) * x_from(spot, q) - edge.offset(q) * x_from(spot, p))
+      + half.y * (edge.offset(p) * y_from(spot, q) - edge.offset(q) * y_from(spot, p))
+  prove edge.offset(p) * gain_from(spot, q, half) - edge.offset(q) * gain_from(spot, p, half)
+    == -offset * edge.gain(half)
+  mean_is_lower(
     edge.offset(p),
     edge.offset(q),
-    -offset,
-    edge.to.x - edge.from.x,
+    gain_from(spot, p, half),
+    gain_from(spot, q, half),
+    offset,
+    edge.gain(half),
   )
-  mean_keeps_its_side(
-    y_from(spot, p),
-    y_from(spot, q),
-    edge.offset(p),
-    edge.offset(q),
-    -offset,
-    edge.to.y - edge.from.y,
-  )
+}
+
+proof fn mean_is_lower(p_offset: Int, q_offset: Int, p: Int, q: Int, offset: Int, gain: Int) {
+  require p_offset * q - q_offset * p == -offset * gain, p <= 0, q <= 0, max(p, q) < 0 or gain > 0
+  claim if p_offset.sign() < q_offset.sign() { (offset <= 0) == (gain > 0) }
+  claim if p_offset.sign() > q_offset.sign() { (offset >= 0) == (gain > 0) }
+
+  product_has_sign(p_offset, q)
+  product_has_sign(q_offset, p)
+  product_has_sign(offset, gain)
 }
 
 // Far from the edge, going from `a` to `c` by way of `b` is the same as going straight.
 pub proof fn detour_is_ignored(
   edge: Segment,
-  area: Bounds,
+  half: HalfPlane,
   a: Point,
   b: Point,
   c: Point,
   hand: Hand,
   spot: Spot,
 ) {
-  require edge.carries(spot), not area.touches(edge.bounds())
-  require area.holds(a), area.holds(b), area.holds(c)
+  require edge.carries(spot), edge.is_in(half)
+  require half.value(a) <= 0, half.value(b) <= 0, half.value(c) <= 0
   claim edge.has_passed(spot, Segment { from: a, to: c }, hand)
     == (edge.has_passed(spot, Segment { from: a, to: b }, hand)
       != edge.has_passed(spot, Segment { from: b, to: c }, hand))
 
   // For each of the three, all that matters is which of its ends are on that hand.
-  far_segment_is_passed(edge, area, Segment { from: a, to: c }, hand, spot)
-  far_segment_is_passed(edge, area, Segment { from: a, to: b }, hand, spot)
-  far_segment_is_passed(edge, area, Segment { from: b, to: c }, hand, spot)
+  far_segment_is_passed(edge, half, Segment { from: a, to: c }, hand, spot)
+  far_segment_is_passed(edge, half, Segment { from: a, to: b }, hand, spot)
+  far_segment_is_passed(edge, half, Segment { from: b, to: c }, hand, spot)
 }
 
 // How far a corner is ahead of a spot, in the edge's direction.
@@ -154,18 +154,58 @@ proof fn signs_in_line(edge: Segment, corner: Point, spot: Spot) {
   )
 }
 
-pub proof fn far_segment_does_not_retrace(edge: Segment, area: Bounds, other: Segment, spot: Spot) {
-  require edge.carries(spot), not area.touches(edge.bounds())
-  require area.holds(other.from), area.holds(other.to)
+proof fn far_corner_in_line(edge: Segment, half: HalfPlane, corner: Point, spot: Spot) {
+  require edge.carries(spot), edge.is_in(half), half.value(corner) <= 0, edge.offset(corner) == 0
+  claim (edge.ahead(spot, corner) <= 0) == (edge.gain(half) > 0)
+
+  length = edge.advance(edge.to)
+  far_corner_is_lower(edge, half, corner, spot)
+  corner_in_line(edge, corner, spot)
+  prove gain_from(spot, corner, half) * length
+    == half.x * (x_from(spot, corner) * length) + half.y * (y_from(spot, corner) * length)
+  length_is_positive(edge)
+  signs_multiply(gain_from(spot, corner, half), length, edge.gain(half), edge.ahead(spot, corner))
+}
+
+pub proof fn far_segment_does_not_retrace(
+  edge: Segment,
+  half: HalfPlane,
+  other: Segment,
+  spot: Spot,
+) {
+  require edge.carries(spot), edge.is_in(half), other.is_out_of(half)
   claim not edge.is_retraced_by(other, spot)
 
   if edge.offset(other.from) == 0 and edge.offset(other.to) == 0 {
-    far_corner_is_to_one_side(edge, area, other.from, spot)
-    far_corner_is_to_one_side(edge, area, other.to, spot)
-    signs_in_line(edge, other.from, spot)
-    signs_in_line(edge, other.to, spot)
-    prove edge.ahead(spot, other.from).sign() == edge.ahead(spot, other.to).sign()
+    far_corner_in_line(edge, half, other.from, spot)
+    far_corner_in_line(edge, half, other.to, spot)
   }
+}
+
+// Whether the corner is on the edge's line, and a walk has reached it by the time it's at a spot.
+pub spec fn Segment.has_reached(self, spot: Spot, corner: Point) -> Bool {
+  opaque
+
+  @offset(corner) == 0 and @ahead(spot, corner) <= 0
+}
+
+// A segment with just one end between the walks on the two hands crosses just one of them, unless
+// it runs along the edge and leaves that way.
+pub proof fn segment_ends_between_walks(edge: Segment, other: Segment, spot: Spot) {
+  require edge.carries(spot)
+  claim (edge.has_passed(spot, other, :left) != edge.has_passed(spot, other, :right))
+    == (edge.is_retraced_by(other, spot)
+      != (edge.has_reached(spot, other.from) != edge.has_reached(spot, other.to)))
+
+  (p, q) = (other.from, other.to)
+  (length, offset) = (edge.advance(edge.to), spot.offset_from(p, q))
+  prove spot.offset_from(edge.from, edge.to) == 0
+  prove offset * length
+    == edge.ahead(spot, p) * edge.offset(q) - edge.ahead(spot, q) * edge.offset(p)
+  length_is_positive(edge)
+  sign_survives(offset, length)
+  product_has_sign(edge.ahead(spot, p), edge.offset(q))
+  product_has_sign(edge.ahead(spot, q), edge.offset(p))
 }
 
 pub spec fn Segment.has_no_end_at(self, spot: Spot, ray: Hatch) -> Bool {
