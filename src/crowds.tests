@@ -46,6 +46,30 @@ pub fn slivers(seed: u64, sliver: Sliver, count: Size) -> List<Polygon> {
   polygons
 }
 
+pub type Bend = chevron | arc | ring
+
+// Bent bands, each of which lies in the hollow of the next, in any order and at any angle.
+pub fn bands(seed: u64, bend: Bend, count: Size) -> List<Polygon> {
+  var rng = random.new(seed), polygons = List<Polygon>()
+  angle = rng.float() * tau
+  for index in 0..count {
+    near = band_side(bend, 1000.0 * F64(index))
+    far = band_side(bend, 1000.0 * F64(index) + 500.0)
+    polygons.push(turned(near + far.reversed(), angle))
+  }
+
+  rng.shuffle(edit polygons)
+  polygons
+}
+
+fn band_side(bend: Bend, shift: F64) -> List<(F64, F64)> {
+  match bend {
+    :chevron => [(-5e5, shift), (0.0, shift + 5e5), (5e5, shift)]
+    :arc => List.filled_by(7, n => on_circle(5e5 + shift, F64(n) / 12.0))
+    :ring => List.filled_by(13, n => on_circle(5e5 + shift, F64(n % 12) / 12.0))
+  }
+}
+
 pub type Detail = island | window | comb
 
 // A shape of about this many corners that fits in a circle of a meter, at any angle. A window is a

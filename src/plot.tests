@@ -1,6 +1,6 @@
 import random
 import tasks
-import ./crowds { Bridges, Detail, Sliver }
+import ./crowds { Bend, Bridges, Detail, Sliver }
 import ./drawing { Fill, Shape }
 import ./geometry { Point }
 import ./hatch { Hatch }
@@ -120,6 +120,14 @@ test "long shapes that lie side by side are quick to fill and outline, at any an
   hatch = Hatch.new(Int(seed), 1, 40_000)
   path = quick_path(polygons, Fill { hatch, pen: 0 }, 0)
   expect path.runs.size >= 2500 and path.traces.size >= 2500
+}
+
+test "so are bent shapes that lie in one another's hollows" {
+  set_time_limit(120s)
+  seed = u64(each(0..2))
+  polygons = crowds.bands(seed, each(Bend.all), 150)
+  path = quick_path(polygons, Fill { hatch: Hatch.new(Int(seed), 1, 2000), pen: 0 }, 0)
+  expect path.runs.size >= 150 and path.traces.size >= 150
 }
 
 test "small shapes are quick to fill and outline behind a detailed one, whatever it hides" {

@@ -44,6 +44,21 @@ stripes 1 0 1,0 0.01 599 > last-upright.json
 stripes 0.6 0.8 3,4 0.01 599 > last-turned.json
 expect_twins last-upright last-turned 1
 
+# Takes how far the middle of each stripe is bent aside.
+chevrons() {
+  awk -v bend="$1" 'BEGIN {
+    for (x = 0; x < 600; x++) {
+      printf "{\"pen\": \"a\", \"spacing\": 0.5, \"direction\": [1, 0], \"points\": "
+      printf "[[%d, 0], [%d, 300], [%d, 600], ", x, x + bend, x
+      printf "[%d.5, 600], [%d.5, 300], [%d.5, 0]]}\n", x, x + bend, x
+    }
+  }' | drawing
+}
+
+chevrons 0 > straight.json
+chevrons 300 > bent.json
+expect_twins straight bent 600
+
 # A cross-hatched sunburst, whose wedges all meet in the middle.
 awk '
 function rim(wedge, angle) {
