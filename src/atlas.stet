@@ -74,27 +74,28 @@ pub fn Atlas.fronts_of(self, shape: Size) -> List<Size> {
 }
 
 // Returns a small drawing that has what's near the shape of each of `fronts`, and then the shape.
-pub fn Atlas.scene(self, fronts: [Size], shape: Size) -> List<Polygon> {
+pub fn Atlas.scene(self, fronts: [Size], shape: Size, hatch: Hatch) -> List<Polygon> {
   proved require shape < @polygons.size and every front in fronts { front < shape }
-  claim @is_scene(result, fronts, shape)
+  claim @is_scene(result, fronts, shape, hatch)
 
-  area = @stretches[shape].hull
+  own = @stretches[shape]
+  prove every ray: Ray {
+    if ray.is_inside(@polygons[shape]) { ray.starts_in(own.hull, :along_a_line) }
+  } by {
+    stretches.inside_is_in_hull(ray, own, @polygons[shape])
+  }
+
   var scene = List<Polygon>()
   for done, front in fronts {
     invariant every ray: Ray {
-      if ray.starts_in(area) {
+      if ray.hatch == hatch and ray.is_inside(@polygons[shape]) {
         (any part in scene { ray.is_inside(part) })
           == any each in fronts[..done] { ray.is_inside(@polygons[each]) }
       }
     }
 
-    if @stretches[front].trimmed(@polygons[front], area) is some(part) { scene.push(part) }
-  }
-
-  prove every ray: Ray {
-    if ray.is_inside(@polygons[shape]) { ray.starts_in(area) }
-  } by {
-    stretches.inside_is_in_hull(ray, @stretches[shape], @polygons[shape])
+    if own.is_clear_of(@polygons[shape], @stretches[front], @polygons[front], hatch) { continue }
+    if @stretches[front].trimmed(@polygons[front], own.hull) is some(part) { scene.push(part) }
   }
 
   scene.push(@polygons[shape])
@@ -102,13 +103,19 @@ pub fn Atlas.scene(self, fronts: [Size], shape: Size) -> List<Polygon> {
 }
 
 // The scene ends with the shape, and the rest hide just as much of it as `fronts` do.
-pub spec fn Atlas.is_scene(self, scene: [Polygon], fronts: [Size], shape: Size) -> Bool {
+pub spec fn Atlas.is_scene(
+  self,
+  scene: [Polygon],
+  fronts: [Size],
+  shape: Size,
+  hatch: Hatch,
+) -> Bool {
   shape < @polygons.size
     and (every front in fronts { front < shape })
     and scene.size > 0
     and scene[scene.size - 1] == @polygons[shape]
     and every ray: Ray {
-      if ray.is_inside(@polygons[shape]) {
+      if ray.hatch == hatch and ray.is_inside(@polygons[shape]) {
         (any part in scene[..scene.size - 1] { ray.is_inside(part) })
           == any front in fronts { ray.is_inside(@polygons[front]) }
       }
@@ -124,7 +131,7 @@ pub proof fn scene_shows_shape(
   shape: Size,
   hatch: Hatch,
 ) {
-  require atlas.is_scene(scene, fronts, shape)
+  require atlas.is_scene(scene, fronts, shape, hatch)
 
   spec whole = Region { polygons: atlas.polygons, shape, hatch }
   spec small = Region { polygons: scene, shape: scene.size - 1, hatch }

@@ -78,6 +78,8 @@ pub fn Bounds.around(points: [Point]) -> Bounds {
 
 pub fn Bounds.middle(self) -> Point { Point { x: (@left + @right) / 2, y: (@bottom + @top) / 2 } }
 
+pub fn Bounds.girth(self) -> Int { 2 * (@right - @left + @top - @bottom) }
+
 pub fn Bounds.joined_to(self, other: Bounds) -> Bounds {
   Bounds {
     left: min(@left, other.left),

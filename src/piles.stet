@@ -37,7 +37,7 @@ fn is_hidden_by(fronts: [Size], atlas: Atlas, shape: Size, hatch: Hatch) -> Bool
     has_no_ink(Region { polygons: atlas.polygons, shape, hatch })
   }
 
-  scene = atlas.scene(fronts, shape)
+  scene = atlas.scene(fronts, shape, hatch)
   proof scene_shows_shape(atlas, scene, fronts, shape, hatch)
   tally.has_no_strokes(scene, scene.size - 1, hatch)
 }

@@ -237,7 +237,7 @@ fn fill_layer(atlas: Atlas, shape: Size, hatch: Hatch, is_joined: Bool, room: Si
 
   near = atlas.fronts_of(shape)
   if piles.is_buried(near, atlas, shape, hatch) { return List<Run>() }
-  scene = atlas.scene(near, shape)
+  scene = atlas.scene(near, shape, hatch)
   last = scene.size - 1
   fronts = strips.fronts_of(scene, last)
   if not tally.fits_in(room, fronts, scene, last, hatch) { return none }

@@ -2,12 +2,21 @@
 part proofs/segments, proofs/walks
 
 import ./borders { is_in_line, is_on_step, move_between, wide_spot }
-import ./geometry { Point, WideDenominator, WidePoint, max_wide_denominator }
+import ./geometry { Bounds, Point, WideDenominator, WidePoint, max_wide_denominator }
 import ./hatch { Hatch }
 import ./hulls { HalfPlane }
 import ./visibility { Side, Spot, height, level_of, sign_survives }
 
 pub data Segment { from: Point, to: Point }
+
+pub fn Segment.bounds(self) -> Bounds {
+  Bounds {
+    left: min(@from.x, @to.x),
+    right: max(@from.x, @to.x),
+    bottom: min(@from.y, @to.y),
+    top: max(@from.y, @to.y),
+  }
+}
 
 // A side of an edge, for someone who walks along it.
 pub type Hand = left | right

@@ -1,8 +1,8 @@
 // Splits an outline in halves, again and again, so that work on an edge or a shape only looks at
 // the corners that are near it.
-part proofs/stretches, proofs/trimming
+part clearance, proofs/clearance, proofs/stretches, proofs/trimming
 
-import ./geometry { Point, Polygon }
+import ./geometry { Point, Polygon, offset }
 import ./hatch { Hatch }
 import ./hulls { HalfPlane, Hull, Touch, are_apart }
 import ./segments { Hand, Segment }
@@ -143,7 +143,7 @@ pub fn Stretch.legs_near(self, polygon: Polygon, edge: Segment, edge_hull: Hull)
 pub fn Stretch.trimmed(self, polygon: Polygon, area: Hull) -> Polygon? {
   proved require @is_all_of(polygon)
   claim every ray: Ray {
-    if ray.starts_in(area) {
+    if ray.starts_in(area, :along_a_line) {
       (result is some(part) and ray.is_inside(part)) == ray.is_inside(polygon)
     }
   }
@@ -152,7 +152,7 @@ pub fn Stretch.trimmed(self, polygon: Polygon, area: Hull) -> Polygon? {
   @add_legs(edit legs, polygon, area, :along_a_line)
   part = if legs.size < 3 { none } else { Polygon.new(legs.map(leg => leg.segment.from)) }
   prove every ray: Ray {
-    if ray.starts_in(area) {
+    if ray.starts_in(area, :along_a_line) {
       (part is some(kept) and ray.is_inside(kept)) == ray.is_inside(polygon)
     }
   } by {

@@ -32,11 +32,11 @@ spec fn Ray.leans_into(self, half: HalfPlane) -> Bool {
     or (value == 0 and visibility.lean(along(half, @hatch), upward(half, @hatch), @side) > 0)
 }
 
-pub spec fn Ray.starts_in(self, area: Hull) -> Bool {
+pub spec fn Ray.starts_in(self, area: Hull, touch: Touch) -> Bool {
   opaque
 
   every half: HalfPlane {
-    if half.has(area, :along_a_line) { @leans_into(half) }
+    if half.has(area, touch) { @leans_into(half) }
   }
 }
 
@@ -151,7 +151,7 @@ proof fn ray_leans_one_way(ray: Ray, half: HalfPlane) {
 // A polygon's inside is within its hull.
 pub proof fn inside_is_in_hull(ray: Ray, stretch: Stretch, polygon: Polygon) {
   require stretch.is_all_of(polygon), ray.is_inside(polygon)
-  claim ray.starts_in(stretch.hull)
+  claim ray.starts_in(stretch.hull, :along_a_line)
 
   inside_is_odd(ray, polygon)
   prove every half: HalfPlane {
@@ -165,13 +165,20 @@ pub proof fn inside_is_in_hull(ray: Ray, stretch: Stretch, polygon: Polygon) {
   }
 }
 
-proof fn shortcut_is_crossed_alike(ray: Ray, polygon: Polygon, first: Int, end: Int, area: Hull) {
-  require ray.starts_in(area), first < end, keep_away(polygon, first, end, area, :along_a_line)
+proof fn shortcut_is_crossed_alike(
+  ray: Ray,
+  polygon: Polygon,
+  first: Int,
+  end: Int,
+  area: Hull,
+  touch: Touch,
+) {
+  require ray.starts_in(area, touch), first < end, keep_away(polygon, first, end, area, touch)
   claim (ray.edges_crossed(polygon, first, end) % 2 == 1)
     == ray.crosses(shortcut(polygon, first, end))
 
   prove every half: HalfPlane {
-    if half.has(area, :along_a_line) and shuts_out(half, polygon, first, end) {
+    if half.has(area, touch) and shuts_out(half, polygon, first, end) {
       (ray.edges_crossed(polygon, first, end) % 2 == 1)
         == ray.crosses(shortcut(polygon, first, end))
     }
@@ -183,24 +190,31 @@ proof fn shortcut_is_crossed_alike(ray: Ray, polygon: Polygon, first: Int, end: 
 // This is why a shape in front can be skipped if its hull is apart from the area.
 pub proof fn apart_polygon_hides_nothing(ray: Ray, stretch: Stretch, polygon: Polygon, area: Hull) {
   require stretch.is_all_of(polygon),
-    ray.starts_in(area),
+    ray.starts_in(area, :along_a_line),
     are_apart(area, stretch.hull, :along_a_line)
   claim not ray.is_inside(polygon)
 
   inside_is_odd(ray, polygon)
   enclosed_edges_keep_away(polygon, 0, polygon.corners.size, stretch.hull, area, :along_a_line)
-  shortcut_is_crossed_alike(ray, polygon, 0, polygon.corners.size, area)
+  shortcut_is_crossed_alike(ray, polygon, 0, polygon.corners.size, area, :along_a_line)
 }
 
-proof fn legs_are_crossed_alike(ray: Ray, legs: [Leg], end: Int, polygon: Polygon, area: Hull) {
-  require ray.starts_in(area), lead_to(legs, end, polygon, area, :along_a_line)
+proof fn legs_are_crossed_alike(
+  ray: Ray,
+  legs: [Leg],
+  end: Int,
+  polygon: Polygon,
+  area: Hull,
+  touch: Touch,
+) {
+  require ray.starts_in(area, touch), lead_to(legs, end, polygon, area, touch)
   decreases legs.size
   claim legs.count(leg => ray.crosses(leg.segment)) % 2 == ray.edges_crossed(polygon, 0, end) % 2
 
   if legs.last() is some(last) {
-    legs_are_crossed_alike(ray, legs[..legs.size - 1], last.first, polygon, area)
+    legs_are_crossed_alike(ray, legs[..legs.size - 1], last.first, polygon, area, touch)
     if last.first + 1 < end {
-      shortcut_is_crossed_alike(ray, polygon, last.first, end, area)
+      shortcut_is_crossed_alike(ray, polygon, last.first, end, area, touch)
     }
   }
 }
@@ -225,7 +239,8 @@ proof fn trimming_keeps_inside(
   area: Hull,
   ray: Ray,
 ) {
-  require ray.starts_in(area), lead_to(legs, polygon.corners.size, polygon, area, :along_a_line)
+  require ray.starts_in(area, :along_a_line),
+    lead_to(legs, polygon.corners.size, polygon, area, :along_a_line)
   require if part is some(kept) {
     kept.corners == legs.map(leg => leg.segment.from)
   } else {
@@ -235,7 +250,7 @@ proof fn trimming_keeps_inside(
   claim (part is some(kept) and ray.is_inside(kept)) == ray.is_inside(polygon)
 
   inside_is_odd(ray, polygon)
-  legs_are_crossed_alike(ray, legs, polygon.corners.size, polygon, area)
+  legs_are_crossed_alike(ray, legs, polygon.corners.size, polygon, area, :along_a_line)
   legs_follow_on(legs, polygon.corners.size, polygon, area)
   if part is some(kept) {
     inside_is_odd(ray, kept)
