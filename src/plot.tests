@@ -104,9 +104,12 @@ test "shortcuts past far edges change no stroke and no link" (seed: u64) {
   }
 }
 
-// Fills and outlines the polygons, within limits that comparing each with all the rest would pass.
 fn quick_path(polygons: [Polygon], fill: Fill?, outline: Size?) -> PenPath {
-  shapes = polygons.map(polygon => Shape { polygon, fill, outline })
+  quickly_plotted(polygons.map(polygon => Shape { polygon, fill, outline }))
+}
+
+// Plots the shapes with one pen, within limits that comparing each with all the rest would pass.
+fn quickly_plotted(shapes: [Shape]) -> PenPath {
   tasks.isolated(
     limits: tasks.Limits { cpu: :total(3s), memory: 200 << 20 },
     () => pen_paths(Drawing { pens: [Pen { name: "ink" }], shapes })[0],
@@ -149,6 +152,22 @@ test "many holes are quick to outline, in any order and wherever their bridges g
   set_time_limit(120s)
   plate = crowds.plate(u64(each(0..3)), each(Bridges.all), 50)
   expect quick_path([plate], none, 0).traces.size == 1 + 50 * 50
+}
+
+test "small shapes are quick behind many holes, in any order, whose bridges meet at one point" {
+  set_time_limit(120s)
+  plate = crowds.plate(0, each(Bridges.corner, Bridges.middle), 50)
+  (x, y) = (plate.bounds.middle().x, plate.bounds.middle().y)
+  var shapes: List<Shape> = [Shape { polygon: plate, fill: none }]
+  for dot in crowds.dots(40) {
+    shapes.push(Shape {
+      polygon: scenes.polygon(dot.corners.map(corner => (x + corner.x, y + corner.y))),
+      fill: Fill { hatch: Hatch.new(1, 0, 10_000), pen: 0 },
+      outline: 0,
+    })
+  }
+
+  expect quickly_plotted(shapes).runs.size > 500
 }
 
 test "a drawing is refused at the first shape that passes a limit, in words that fit that shape" (
