@@ -4,19 +4,22 @@ import ./geometry { Polygon }
 import ./hatch { Hatch }
 import ./hulls { Hull, Touch, are_apart }
 import ./stretches { Ray, Stretch }
+import ./tours { are_alike, tour_of }
 import ./visibility { Region, Side, Spot }
 
 // A shape is in a deep pile if more than about one in this many of those in front are near it.
 const crowded_share = 32
 
-// The polygons are in front-to-back order.
+// The polygons are in front-to-back order. Each one's stretches are cut from its tour.
 pub type Atlas {
   pub readonly polygons: List<Polygon>,
+  pub readonly tours: List<Polygon>,
   pub readonly stretches: List<Stretch>,
   cluster: Cluster?,
-} where polygons.size == stretches.size
+} where polygons.size == tours.size and tours.size == stretches.size
   claim every index, stretch in @stretches {
-    stretch.is_all_of(@polygons[index])
+    are_alike(@tours[index], @polygons[index])
+      and stretch.is_all_of(@tours[index])
       and @cluster is some(all)
       and all.has(Member { index, hull: stretch.hull })
   }
@@ -24,10 +27,12 @@ pub type Atlas {
 pub fn Atlas.new(take polygons: List<Polygon>) -> Atlas {
   claim result.polygons == old polygons
 
-  stretches = polygons.map(polygon => Stretch.around(polygon))
+  tours = polygons.map(polygon => tour_of(polygon))
+  stretches = tours.map(tour => Stretch.around(tour))
   members = List.filled_by(stretches.size, index => Member { index, hull: stretches[index].hull })
   Atlas {
     polygons,
+    tours,
     stretches,
     cluster: if members.is_empty() { none } else { Cluster.of(members) },
   }
@@ -82,7 +87,7 @@ pub fn Atlas.scene(self, fronts: [Size], shape: Size, hatch: Hatch) -> List<Poly
   prove every ray: Ray {
     if ray.is_inside(@polygons[shape]) { ray.starts_in(own.hull, :along_a_line) }
   } by {
-    stretches.inside_is_in_hull(ray, own, @polygons[shape])
+    stretches.inside_is_in_hull(ray, own, @tours[shape])
   }
 
   var scene = List<Polygon>()
@@ -94,8 +99,8 @@ pub fn Atlas.scene(self, fronts: [Size], shape: Size, hatch: Hatch) -> List<Poly
       }
     }
 
-    if own.is_clear_of(@polygons[shape], @stretches[front], @polygons[front], hatch) { continue }
-    if @stretches[front].trimmed(@polygons[front], own.hull) is some(part) { scene.push(part) }
+    if own.is_clear_of(@tours[shape], @stretches[front], @tours[front], hatch) { continue }
+    if @stretches[front].trimmed(@tours[front], own.hull) is some(part) { scene.push(part) }
   }
 
   scene.push(@polygons[shape])
@@ -155,14 +160,14 @@ pub proof fn scene_shows_shape(
     }
   } by {
     ray = Ray { spot, hatch, side }
-    stretches.inside_is_in_hull(ray, atlas.stretches[shape], atlas.polygons[shape])
+    stretches.inside_is_in_hull(ray, atlas.stretches[shape], atlas.tours[shape])
     prove every front in fronts { not ray.is_inside(atlas.polygons[front]) }
     prove every other in 0..shape { not ray.is_inside(atlas.polygons[other]) } by {
       if not fronts.has(other) {
         stretches.apart_polygon_hides_nothing(
           ray,
           atlas.stretches[other],
-          atlas.polygons[other],
+          atlas.tours[other],
           atlas.stretches[shape].hull,
         )
       }

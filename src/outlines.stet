@@ -6,7 +6,7 @@ import ./borders { Outline, is_on_step, is_plain }
 import ./edge_sweep { Change, Crossing, earlier_passes_at, is_inside, times_held, times_passed }
 import ./geometry { Polygon, WidePoint }
 import ./hatch { Hatch }
-import ./hulls { Hull }
+import ./hulls { Hull, are_apart }
 import ./segments { Hand, Segment, Span }
 import ./stretches { Leg, chord, edge_at, is_beside, is_far, legs_along, legs_passed, times_along }
 import ./tracks { Tracks, has_all_passes }
@@ -187,7 +187,7 @@ fn Stack.drawn_spans(self, fronts: [Size], tracks: Tracks, shape: Size, index: S
         next_try = max(1, growth * added)
       }
 
-      legs = @atlas.stretches[front].legs_near(@atlas.polygons[front], edge, hull)
+      legs = @atlas.stretches[front].legs_near(@atlas.tours[front], edge, hull)
       if not is_side_known and legs.any(leg => edge.overlap(leg.segment) is not none) {
         @find_side(edit crossings, passes, shape, index, hull, front)
         is_side_known = true
@@ -198,12 +198,7 @@ fn Stack.drawn_spans(self, fronts: [Size], tracks: Tracks, shape: Size, index: S
       added += 1
       proof one_more_front(self, before, crossings, legs, shape, index, front, is_side_known)
     } else {
-      proof stretches.apart_polygon_is_far(
-        @atlas.stretches[front],
-        @atlas.polygons[front],
-        edge,
-        hull,
-      )
+      proof apart_shape_is_far(self, front, edge, hull)
       proof far_shapes_are_skipped(self, crossings, shape, index, front, front + 1, is_side_known)
     }
 
@@ -245,7 +240,12 @@ fn Stack.find_side(
     stretches.passes_decide_sides(polygon, edge, spot)
   }
 
-  add_borders(edit crossings, edge, shape, @atlas.stretches[shape].legs_near(polygon, edge, hull))
+  add_borders(
+    edit crossings,
+    edge,
+    shape,
+    @atlas.stretches[shape].legs_near(@atlas.tours[shape], edge, hull),
+  )
 }
 
 fn earlier_passes(edge: Segment, index: Size, legs: [Leg]) -> List<Crossing> {

@@ -354,7 +354,7 @@ proof fn rest_crosses_the_same(ray: Ray, edge: Segment, other: Segment) {
   }
 }
 
-spec fn edges_of(polygon: Polygon) -> [Segment] {
+pub spec fn edges_of(polygon: Polygon) -> [Segment] {
   range_list(0, polygon.corners.size).map(index => edge_at(polygon, index))
 }
 

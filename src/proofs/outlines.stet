@@ -392,6 +392,14 @@ proof fn either_side_will_do(
   prove every hand: Hand { hand == :left or hand == :right }
 }
 
+proof fn apart_shape_is_far(stack: Stack, shape: Size, edge: Segment, area: Hull) {
+  require shape < stack.atlas.polygons.size, area.holds(edge.from), area.holds(edge.to)
+  require are_apart(area, stack.atlas.stretches[shape].hull, :at_a_point)
+  claim is_far(stack.atlas.polygons[shape], edge)
+
+  stretches.apart_polygon_is_far(stack.atlas.stretches[shape], stack.atlas.tours[shape], edge, area)
+}
+
 proof fn fronts_serve_edge(stack: Stack, fronts: [Size], shape: Size, index: Size, area: Hull) {
   require stack.atlas.are_fronts(fronts, shape, area, :at_a_point)
 
@@ -404,12 +412,7 @@ proof fn fronts_serve_edge(stack: Stack, fronts: [Size], shape: Size, index: Siz
   prove every other in 0..shape {
     if not fronts.has(other) { is_far(stack.atlas.polygons[other], edge) }
   } by {
-    stretches.apart_polygon_is_far(
-      stack.atlas.stretches[other],
-      stack.atlas.polygons[other],
-      edge,
-      area,
-    )
+    apart_shape_is_far(stack, other, edge, area)
   }
 }
 
@@ -459,7 +462,7 @@ proof fn one_more_front(
   require stack.is_described_by(before, shape, index, front, is_side_known), front < shape
 
   spec edge = edge_at(stack.atlas.polygons[shape], index)
-  spec polygon = stack.atlas.polygons[front]
+  spec polygon = stack.atlas.tours[front]
 
   require has_borders_added(before, after, edge, front, legs)
   require every spot: Spot {

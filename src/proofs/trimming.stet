@@ -8,7 +8,7 @@ pub spec fn Ray.is_inside(self, polygon: Polygon) -> Bool {
   @spot.is_inside(polygon, @hatch, @side)
 }
 
-spec fn Ray.crosses(self, edge: Segment) -> Bool {
+pub spec fn Ray.crosses(self, edge: Segment) -> Bool {
   @spot.has_passed(edge.from, edge.to, @hatch, @side)
 }
 
@@ -103,11 +103,11 @@ proof fn mean_is_out(
   claim if slope == 0 or offset == 0 { value == 0 and low == 0 }
 }
 
-spec fn Ray.edges_crossed(self, polygon: Polygon, first: Int, end: Int) -> Int {
+pub spec fn Ray.edges_crossed(self, polygon: Polygon, first: Int, end: Int) -> Int {
   range_list(first, end).count(index => @crosses(edge_at(polygon, index)))
 }
 
-proof fn inside_is_odd(ray: Ray, polygon: Polygon) {
+pub proof fn inside_is_odd(ray: Ray, polygon: Polygon) {
   claim ray.is_inside(polygon) == (ray.edges_crossed(polygon, 0, polygon.corners.size) % 2 == 1)
 }
 
