@@ -936,3 +936,74 @@ test "a shape whose two layers have too many lines between them is told so" with
     }
   })
 }
+
+test "of the slanted shapes in front, one that crosses a fill cuts it, and those beside it don't"
+    with scenarios {
+  with_tool(() => {
+    shapes: List<Str> = [
+      `{"points": [[-1.2, -1.6], [-0.6, -0.8], [-16.6, 11.2], [-17.2, 10.4]]}`,
+      `{"points": [[1.2, 1.6], [1.8, 2.4], [-1.8, 5.1], [-2.4, 4.3]]}`,
+      `{"points": [[-7.1, 4.7], [-2.6, 10.7], [-11.8, 17.6], [-16.3, 11.6]]}`,
+      """
+        \{"pen": "navy", "spacing": 1, "direction": [3, 4], "join": false,
+         "points": [[-0.4, 0.3], [3.2, 5.1], [-4.8, 11.1], [-8.4, 6.3]]}
+        """,
+    ]
+    expect plot_shapes(["navy"], shapes)
+      == CommandResult { stdout: "navy: 12 lifts\n12 pen lifts in all\n" }
+  })
+}
+
+test "a mat hides what's under it, and not what's in its window" with scenarios {
+  with_tool(() => {
+    shapes: List<Str> = [
+      """
+        \{"points": [[0, 0], [20, 0], [20, 20], [0, 20], [0, 0], [5, 5], [15, 5], [15, 15],
+         [5, 15], [5, 5]]}
+        """,
+      """
+        \{"pen": "navy", "spacing": 1, "direction": [1, 0], "join": false,
+         "points": [[6.5, 6.5], [9.5, 6.5], [9.5, 9.5], [6.5, 9.5]]}
+        """,
+      """
+        \{"pen": "navy", "spacing": 1, "direction": [1, 0], "join": false,
+         "points": [[12.5, 12.5], [17.5, 12.5], [17.5, 17.5], [12.5, 17.5]]}
+        """,
+      """
+        \{"pen": "navy", "spacing": 1, "direction": [1, 0], "join": false,
+         "points": [[1.5, 10.5], [3.5, 10.5], [3.5, 13.5], [1.5, 13.5]]}
+        """,
+    ]
+    expect plot_shapes(["navy"], shapes)
+      == CommandResult { stdout: "navy: 5 lifts\n5 pen lifts in all\n" }
+  })
+}
+
+test "each hole is one run, though all the bridges go to one corner" with scenarios {
+  with_tool(() => {
+    shapes: List<Str> = [
+      """
+        \{"outline": "navy", "points": [[0, 0], [10, 0], [10, 10], [0, 10], [0, 0], [2, 2],
+         [3, 2], [3, 3], [2, 3], [2, 2], [0, 0], [5, 5], [6, 5], [6, 6], [5, 6], [5, 5], [0, 0],
+         [7, 2], [8, 2], [8, 3], [7, 3], [7, 2]]}
+        """,
+    ]
+    expect plot_shapes(["navy"], shapes)
+      == CommandResult { stdout: "navy: 4 lifts\n4 pen lifts in all\n" }
+  })
+}
+
+test "a length may have an exponent, unless that gives it too many decimals" with scenarios {
+  with_tool(() => {
+    shape = """
+      \{"pen": "navy", "spacing": 5e-1, "direction": [1, 0], "join": false,
+       "points": [[0, 2.5e-1], [4, 2.5e-1], [4, 2.25e0], [0, 2.25e0]]}
+      """
+    expect plot_shapes(["navy"], [shape])
+      == CommandResult { stdout: "navy: 4 lifts\n4 pen lifts in all\n" }
+    expect plot_shapes(["navy"], [shape.replace("[[0,", "[[6.123e-17,")]) == CommandResult {
+      exit_code: 1,
+      stderr: "hatch: \"shapes[0].points[0][0]\": must have at most 3 digits after the point\n",
+    }
+  })
+}
