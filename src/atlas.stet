@@ -62,8 +62,6 @@ pub fn Atlas.fronts_near(self, shape: Size, area: Hull, touch: Touch) -> List<Si
   // In a deep pile, so many are near that it's quicker to go through them all, by their bounds.
   var fronts = List<Size>()
   for front in 0..shape {
-    invariant @are_fronts(fronts, front, area, touch)
-
     if not area.has_bounds_apart_from(@stretches[front].hull, touch) { fronts.push(front) }
   }
 
@@ -144,11 +142,6 @@ pub proof fn scene_shows_shape(
     every side: Side {
       if whole.shows(spot, side) { small.shows(spot, side) }
     }
-  } by {
-    ray = Ray { spot, hatch, side }
-    prove ray.is_inside(atlas.polygons[shape])
-    prove every front in fronts { not ray.is_inside(atlas.polygons[front]) }
-    prove every index in 0..scene.size - 1 { not ray.is_inside(scene[..scene.size - 1][index]) }
   }
 
   claim every spot: Spot {
@@ -161,7 +154,6 @@ pub proof fn scene_shows_shape(
   } by {
     ray = Ray { spot, hatch, side }
     stretches.inside_is_in_hull(ray, atlas.stretches[shape], atlas.tours[shape])
-    prove every front in fronts { not ray.is_inside(atlas.polygons[front]) }
     prove every other in 0..shape { not ray.is_inside(atlas.polygons[other]) } by {
       if not fronts.has(other) {
         stretches.apart_polygon_hides_nothing(

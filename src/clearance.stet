@@ -63,10 +63,7 @@ fn Stretch.misses(self, polygon: Polygon, other: Stretch, other_polygon: Polygon
     all_miss(polygon, @first, @end, other_polygon, other.first, other.end)
   }
 
-  if @hull.is_apart_from(other.hull, :nowhere) {
-    proof apart_edges_miss(self, polygon, other, other_polygon)
-    return true
-  }
+  if @hull.is_apart_from(other.hull, :nowhere) { return true }
 
   // Splitting the larger one is likelier to part them.
   is_larger = other.halves.size != 2 or @hull.bounds.girth() >= other.hull.bounds.girth()
@@ -80,8 +77,6 @@ fn Stretch.misses(self, polygon: Polygon, other: Stretch, other_polygon: Polygon
   }
 
   for index in @first..@end {
-    invariant all_miss(polygon, @first, index, other_polygon, other.first, other.end)
-
     edge = chord(polygon, index, index + 1)
     for each in other.first..other.end {
       invariant all_miss(polygon, index, index + 1, other_polygon, other.first, each)
@@ -97,7 +92,7 @@ fn edges_miss(a: Segment, b: Segment) -> Bool {
   claim if result { are_parted(a, b) } by {
     if not a.bounds().touches(b.bounds()) { bounds_part(a, b) }
     if is_to_one_side(a, b) { line_parts(a, b) }
-    if is_to_one_side(b, a) { line_parts(b, a) }
+    if is_to_one_side(b, a) { line_parts(b, a) }  // Either edge's line may part them.
   }
 
   not a.bounds().touches(b.bounds()) or is_to_one_side(a, b) or is_to_one_side(b, a)

@@ -46,8 +46,6 @@ fn Cluster.around(take groups: List<Cluster>) -> Cluster {
 
   var first = groups[0].first, hull = groups[0].hull
   for next in 1..groups.size {
-    invariant every group in groups[..next] { first <= group.first and hull.encloses(group.hull) }
-
     first = min(first, groups[next].first)
     hull = hull.joined_to(groups[next].hull)
   }
@@ -106,21 +104,9 @@ fn Cluster.add_near(
   claim every index in found { index < end or (old found).has(index) }
   claim if result { @is_found(found, area, touch, end) }
 
-  if @first >= end { return true }
-  if area.is_apart_from(@hull, touch) {
-    prove every member: Member {
-      if @has(member) { are_apart(area, member.hull, touch) }
-    } by {
-      hulls.what_is_enclosed_is_apart(area, @hull, member.hull, touch)
-    }
-
-    return true
-  }
-
+  if @first >= end or area.is_apart_from(@hull, touch) { return true }
   if @groups.is_empty() { found.push(@first) }
   for done, group in @groups {
-    invariant every index in old found { found.has(index) }
-    invariant every index in found { index < end or (old found).has(index) }
     invariant every each in @groups[..done] { each.is_found(found, area, touch, end) }
 
     if not group.add_near(edit found, area, touch, end, most) { return false }

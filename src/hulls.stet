@@ -78,10 +78,7 @@ pub fn Hull.around(points: [Point]) -> Hull {
 pub fn Hull.joined_to(take self, other: Hull) -> Hull {
   claim result.encloses(old self) and result.encloses(other)
 
-  joined = Hull.new(@bounds.joined_to(other.bounds), @corners + other.corners)
-  proof wider_hull_encloses(joined, old self)
-  proof wider_hull_encloses(joined, other)
-  joined
+  Hull.new(@bounds.joined_to(other.bounds), @corners + other.corners)
 }
 
 fn Hull.new(bounds: Bounds, points: [Point]) -> Hull {

@@ -167,7 +167,6 @@ fn Stack.drawn_spans(self, fronts: [Size], tracks: Tracks, shape: Size, index: S
   // An edge that's retraced, such as the bridge to a hole, is seldom drawn even with none in front.
   var added = 0, next_try = if passes.size > 1 { 0 } else { 1 }
   for done, front in fronts {
-    invariant 0 <= added <= done and 0 <= next_try <= max(1, growth * added)
     invariant @is_described_by(
       crossings,
       shape,
@@ -199,7 +198,6 @@ fn Stack.drawn_spans(self, fronts: [Size], tracks: Tracks, shape: Size, index: S
       proof one_more_front(self, before, crossings, legs, shape, index, front, is_side_known)
     } else {
       proof apart_shape_is_far(self, front, edge, hull)
-      proof far_shapes_are_skipped(self, crossings, shape, index, front, front + 1, is_side_known)
     }
 
     proof others_are_skipped(self, crossings, fronts, shape, index, done + 1, is_side_known)

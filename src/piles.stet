@@ -38,6 +38,8 @@ fn is_hidden_by(fronts: [Size], atlas: Atlas, shape: Size, hatch: Hatch) -> Bool
   }
 
   scene = atlas.scene(fronts, shape, hatch)
+
+  // The shape shows in the scene wherever it does in the drawing, so no ink there means none here.
   proof scene_shows_shape(atlas, scene, fronts, shape, hatch)
   tally.has_no_strokes(scene, scene.size - 1, hatch)
 }

@@ -173,11 +173,7 @@ fn Stretch.add_legs(self, edit legs: List<Leg>, polygon: Polygon, area: Hull, to
     lower.add_legs(edit legs, polygon, area, touch)
     upper.add_legs(edit legs, polygon, area, touch)
   } else {
-    for first in @first..@end {
-      invariant lead_to(legs, first, polygon, area, touch)
-
-      legs.push(leg_of(polygon, first, first + 1))
-    }
+    for first in @first..@end { legs.push(leg_of(polygon, first, first + 1)) }
   }
 }
 

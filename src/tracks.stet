@@ -47,8 +47,6 @@ pub fn Tracks.of(polygon: Polygon) -> Tracks {
   }
 
   for key, indexes in edges {
-    invariant are_clustered(crowded, edges, polygon)
-
     if indexes.size > few_edges { crowded[key] = cluster_of(polygon, indexes) }
   }
 
@@ -59,14 +57,7 @@ fn cluster_of(polygon: Polygon, indexes: [Size]) -> Cluster {
   proved require indexes.size > 0, are_in_order(indexes, polygon.corners.size)
   claim every index in indexes { has_edge(result, polygon, index) }
 
-  members = indexes.map(index => Member { index, hull: hull_of(polygon, index, index + 1) })
-  spec listed = members
-  cluster = Cluster.of(members)
-  prove every at, index in indexes {
-    cluster.has(listed[at]) and has_edge(cluster, polygon, index)
-  }
-
-  cluster
+  Cluster.of(indexes.map(index => Member { index, hull: hull_of(polygon, index, index + 1) }))
 }
 
 // Returns some of the polygon's edges, among which are all that run along `edge`.

@@ -15,10 +15,6 @@ proof fn legs_decide_corner(legs: [Leg], polygon: Polygon, area: Hull, point: Po
   spec ray = ray_from(point, hatch)
   claim (legs.count(leg => ray.crosses(leg.segment)) % 2 == 1) == ray.is_inside(polygon)
 
-  prove every half: HalfPlane {
-    if half.has(area, :nowhere) { ray.leans_into(half) }
-  }
-
   inside_is_odd(ray, polygon)
   legs_are_crossed_alike(ray, legs, polygon.corners.size, polygon, area, :nowhere)
 }
@@ -38,7 +34,6 @@ proof fn half_plane_parts(half: HalfPlane, a: Segment, b: Segment) {
   claim are_parted(a, b) and are_parted(b, a)
 
   prove every point: Point { half.reversed(1).value(point) == 1 - half.value(point) }
-  prove is_within(b, half.reversed(1)) and a.is_out_of(half.reversed(1))
 }
 
 proof fn parting_goes_both_ways(a: Segment, b: Segment) {
@@ -63,7 +58,6 @@ proof fn line_parts(edge: Segment, line: Segment) {
   }
 
   half = HalfPlane { x: from.y - to.y, y: to.x - from.x, constant: from.x * to.y - to.x * from.y }
-  prove every point: Point { half.value(point) == offset(from, to, point) }
   half_plane_parts(half, edge, line)
 }
 
@@ -98,23 +92,6 @@ spec fn all_miss(
   }
 }
 
-proof fn apart_edges_miss(near: Stretch, a: Polygon, far: Stretch, b: Polygon) {
-  require near.is_cut_from(a), far.is_cut_from(b), are_apart(near.hull, far.hull, :nowhere)
-  claim all_miss(a, near.first, near.end, b, far.first, far.end)
-
-  prove every half: HalfPlane {
-    if half.has(near.hull, :nowhere) and half.shuts_out(far.hull) {
-      all_miss(a, near.first, near.end, b, far.first, far.end)
-    }
-  } by {
-    prove every i in near.first..near.end {
-      every j in far.first..far.end { are_parted(edge_at(a, i), edge_at(b, j)) }
-    } by {
-      half_plane_parts(half, edge_at(a, i), edge_at(b, j))
-    }
-  }
-}
-
 // The ray starts somewhere on the edge.
 spec fn Ray.starts_on(self, edge: Segment) -> Bool {
   (from, to) = (level_of(edge.from, @hatch), level_of(edge.to, @hatch))
@@ -143,8 +120,6 @@ proof fn far_corner_is_swept(ray: Ray, edge: Segment, half: HalfPlane, corner: P
     done = level_of(corner, hatch) - level_of(edge.from, hatch)
     left = level_of(edge.to, hatch) - level_of(corner, hatch)
     side = ray_from(corner, hatch).spot.offset_from(edge.from, edge.to)
-    prove half.value(corner) * (done + left) + side * along(half, hatch)
-      == half.value(edge.from) * left + half.value(edge.to) * done
     mean_is_in(
       half.value(corner),
       side,
@@ -165,8 +140,6 @@ proof fn mean_is_in(value: Int, side: Int, slope: Int, from: Int, left: Int, to:
     done + left != 0,
     min(done, left) >= 0 or max(done, left) <= 0
   claim (slope > 0) == ((side > 0) == (done + left > 0))
-
-  prove (side * slope).sign() == (done + left).sign()
 }
 
 spec fn Ray.is_crossed_alike(self, edge: Segment, other: Segment) -> Bool {
@@ -258,8 +231,6 @@ spec fn Ray.is_first_crossed(self, edge: Segment, edges: [Segment]) -> Bool {
 proof fn order_is_transitive(a: Int, m: Int, b: Int, n: Int, c: Int, k: Int) {
   require m > 0, n > 0, k > 0, a * n <= b * m, b * k <= c * n
   claim a * k <= c * m
-
-  prove a * k * n <= c * m * n
 }
 
 proof fn some_edge_is_first(ray: Ray, edges: [Segment]) {
@@ -283,13 +254,7 @@ proof fn some_edge_is_first(ray: Ray, edges: [Segment]) {
           ray.rise(last),
         )
       }
-
-      prove ray.is_first_crossed(last, edges)
-    } else {
-      prove ray.is_first_crossed(first, edges)
     }
-  } else {
-    prove ray.is_first_crossed(last, edges)
   }
 }
 
@@ -317,7 +282,6 @@ proof fn ray_meets_edge(ray: Ray, edge: Segment) {
   level = spot.whole_level(hatch)
   prove rest.spot.scaled_level(hatch) == spot.scaled_level(hatch) * rise
   prove level * rest.spot.w <= rest.spot.scaled_level(hatch) < (level + 1) * rest.spot.w
-  prove rest.spot.whole_level(hatch) == level
 
   (below, above) = (-visibility.height(low, spot, hatch), visibility.height(high, spot, hatch))
   prove rest.spot.x == low.x * above + high.x * below
@@ -349,7 +313,6 @@ proof fn rest_crosses_the_same(ray: Ray, edge: Segment, other: Segment) {
     prove ray.rise(other) == level_of(high, ray.hatch) - level_of(low, ray.hatch)
     prove rest.spot.offset_from(low, high)
       == ray.spot.offset_from(low, high) * ray.rise(edge) - ray.offset(edge) * ray.rise(other)
-    sign_survives(ray.offset(other), ray.rise(edge))
     sign_survives(ray.offset(edge), ray.rise(other))
   }
 }

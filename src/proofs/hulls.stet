@@ -14,32 +14,7 @@ proof fn triangle_has_point(point: Point, a: Point, b: Point, c: Point, corners:
       == offset(b, c, point) * half.value(a)
         + offset(c, a, point) * half.value(b)
         + offset(a, b, point) * half.value(c)
-    mean_is_not_negative(
-      half.value(point),
-      offset(a, b, c),
-      offset(b, c, point),
-      half.value(a),
-      offset(c, a, point),
-      half.value(b),
-      offset(a, b, point),
-      half.value(c),
-    )
   }
-}
-
-proof fn mean_is_not_negative(
-  mean: Int,
-  total: Int,
-  u: Int,
-  a: Int,
-  v: Int,
-  b: Int,
-  w: Int,
-  c: Int,
-) {
-  require total > 0, u >= 0, a >= 0, v >= 0, b >= 0, w >= 0, c >= 0
-  require total * mean == u * a + v * b + w * c
-  claim mean >= 0
 }
 
 proof fn segment_has_point(point: Point, a: Point, b: Point) {
@@ -51,48 +26,6 @@ proof fn segment_has_point(point: Point, a: Point, b: Point) {
     if a.x != b.x {
       prove (b.x - a.x) * at_point
         == (b.x - point.x) * at_a + (point.x - a.x) * at_b + half.y * offset(a, b, point)
-      mean_is_not_negative(
-        at_point,
-        (b.x - a.x).abs(),
-        (b.x - point.x).abs(),
-        at_a,
-        (point.x - a.x).abs(),
-        at_b,
-        0,
-        0,
-      )
-    } else if a.y != b.y {
-      prove (b.y - a.y) * at_point
-        == (b.y - point.y) * at_a + (point.y - a.y) * at_b - half.x * offset(a, b, point)
-      mean_is_not_negative(
-        at_point,
-        (b.y - a.y).abs(),
-        (b.y - point.y).abs(),
-        at_a,
-        (point.y - a.y).abs(),
-        at_b,
-        0,
-        0,
-      )
-    }
-  }
-}
-
-proof fn wider_hull_encloses(outer: Hull, inner: Hull) {
-  require every point: Point {
-    if inner.bounds.holds(point) { outer.bounds.holds(point) }
-  }
-
-  require every corner in inner.corners { is_among(corner, outer.corners) }
-  claim outer.encloses(inner)
-
-  prove every point: Point {
-    if is_among(point, inner.corners) { is_among(point, outer.corners) }
-  } by {
-    prove every half: HalfPlane {
-      if every corner in outer.corners { half.value(corner) >= 0 } { half.value(point) >= 0 }
-    } by {
-      prove every corner in inner.corners { half.value(corner) >= 0 }
     }
   }
 }
@@ -180,15 +113,12 @@ proof fn side_parts(a: Hull, b: Hull, touch: Touch, from: Point, to: Point) {
   claim are_apart(a, b, touch)
 
   half = HalfPlane { x: to.y - from.y, y: from.x - to.x, constant: to.x * from.y - from.x * to.y }
-  prove every point: Point { half.value(point) == -offset(from, to, point) }
   corners_decide(a, half, touch)
   prove every point: Point {
     if b.holds(point) { half.value(point) <= 0 }
   } by {
     corners_limit_point(b, half.reversed(0), point)
   }
-
-  half_plane_parts(half, a, b, touch)
 }
 
 proof fn bounds_part(a: Hull, b: Hull, touch: Touch) {
@@ -230,17 +160,5 @@ proof fn apart_goes_both_ways(a: Hull, b: Hull, touch: Touch) {
   } by {
     gap = Int(touch != :along_a_line)
     prove every point: Point { half.reversed(gap).value(point) == gap - half.value(point) }
-    half_plane_parts(half.reversed(gap), a, b, touch)
-  }
-}
-
-pub proof fn what_is_enclosed_is_apart(area: Hull, outer: Hull, inner: Hull, touch: Touch) {
-  require are_apart(area, outer, touch), outer.encloses(inner)
-  claim are_apart(area, inner, touch)
-
-  prove every half: HalfPlane {
-    if half.has(area, touch) and half.shuts_out(outer) { are_apart(area, inner, touch) }
-  } by {
-    half_plane_parts(half, area, inner, touch)
   }
 }

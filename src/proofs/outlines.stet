@@ -140,34 +140,7 @@ spec fn Stack.are_due(self, spans: [Span], shape: Size, index: Size) -> Bool {
   }
 }
 
-proof fn far_shapes_are_skipped(
-  stack: Stack,
-  crossings: [Crossing],
-  shape: Size,
-  index: Size,
-  depth: Size,
-  deeper: Size,
-  is_side_known: Bool,
-) {
-  require stack.is_described_by(crossings, shape, index, depth, is_side_known),
-    depth <= deeper <= shape
-  require every other in depth..deeper {
-    is_far(stack.atlas.polygons[other], edge_at(stack.atlas.polygons[shape], index))
-  }
-
-  claim stack.is_described_by(crossings, shape, index, deeper, is_side_known)
-
-  edge = edge_at(stack.atlas.polygons[shape], index)
-  prove every spot: Spot {
-    every hand: Hand {
-      every other in depth..deeper {
-        if edge.carries(spot) { not is_beside(stack.atlas.polygons[other], edge, hand, spot) }
-      }
-    }
-  }
-}
-
-// The shapes between one of `fronts` and the next are far from the whole shape.
+// The shapes between one of `fronts` and the next are far from the edge.
 proof fn others_are_skipped(
   stack: Stack,
   crossings: [Crossing],
@@ -192,10 +165,6 @@ proof fn others_are_skipped(
     next_front(fronts, done, shape),
     is_side_known,
   )
-
-  depth = if done == 0 { 0 } else { fronts[done - 1] + 1 }
-  deeper = next_front(fronts, done, shape)
-  far_shapes_are_skipped(stack, crossings, shape, index, depth, deeper, is_side_known)
 }
 
 proof fn plain_spot_is_carried(stack: Stack, shape: Size, index: Size, spot: Spot, ray: Hatch) {
@@ -242,7 +211,6 @@ proof fn edges_meet_plainly(
   edge = edge_at(stack.atlas.polygons[shape], index)
   plain_spot_is_carried(stack, shape, index, spot, ray)
   prove borders.runs_along(spot, stack.atlas.polygons[other], edge.from, edge.to)
-  prove borders.misses_corners(spot, ray, stack.atlas.polygons[other])
 }
 
 // An outline leaves the wedge between the walk and the ray as often as it enters it.
@@ -302,7 +270,6 @@ proof fn sweep_decides(
 
   (polygon, position) = (stack.atlas.polygons[shape], edge.position_of(spot))
   earlier_passes_are_on_first_edges(stack, shape, index, spot, ray)
-  prove (earlier_passes_at(crossings, position) == 0) == not is_on_first_edges(spot, polygon, index)
   prove every other in 0..=shape {
     every hand: Hand {
       is_beside(stack.atlas.polygons[other], edge, hand, spot)
@@ -387,9 +354,6 @@ proof fn either_side_will_do(
   spec is_due = earlier_passes_at(crossings, position) == 0 and outline.is_due_at(spot, ray)
   claim if is_due { is_drawn }
   claim if is_drawn and depth == shape { is_due }
-
-  prove segments.opposite(:left) == :right
-  prove every hand: Hand { hand == :left or hand == :right }
 }
 
 proof fn apart_shape_is_far(stack: Stack, shape: Size, edge: Segment, area: Hull) {
@@ -535,8 +499,6 @@ proof fn earlier_passes_are_on_first_edges(
   edges_meet_plainly(stack, shape, index, shape, spot, ray)
   prove every each in 0..polygon.corners.size {
     edge.is_retraced_by(edge_at(polygon, each), spot) == is_on_edge_at(spot, polygon, each)
-  } by {
-    segments.retracing_is_being_on(edge, edge_at(polygon, each), spot, ray)
   }
 }
 

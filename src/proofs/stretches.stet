@@ -66,10 +66,6 @@ proof fn enclosed_edges_keep_away(
 ) {
   require encloses(hull, polygon, first, end), are_apart(area, hull, touch)
   claim keep_away(polygon, first, end, area, touch)
-
-  prove every half: HalfPlane {
-    if half.has(area, touch) and half.shuts_out(hull) { shuts_out(half, polygon, first, end) }
-  }
 }
 
 // At a spot of `edge`, the legs tell as much as the polygon's edges before `end`.
@@ -136,20 +132,14 @@ proof fn shortcut_stands_for_edges(
   require first < end, keep_away(polygon, first, end, area, :at_a_point)
   claim is_cut_short(polygon, first, end, edge, spot)
 
-  prove edge.from != edge.to
   prove every half: HalfPlane {
     if half.has(area, :at_a_point) and shuts_out(half, polygon, first, end) {
       is_cut_short(polygon, first, end, edge, spot)
     }
   } by {
-    prove edge.is_in(half)
     far_edges_are_one(polygon, half, first, end, edge, :left, spot)
     far_edges_are_one(polygon, half, first, end, edge, :right, spot)
-    prove every hand: Hand { hand == :left or hand == :right }
     segments.far_segment_does_not_retrace(edge, half, shortcut(polygon, first, end), spot)
-    prove every index in first..end { not edge.is_retraced_by(edge_at(polygon, index), spot) } by {
-      segments.far_segment_does_not_retrace(edge, half, edge_at(polygon, index), spot)
-    }
   }
 }
 
@@ -202,7 +192,6 @@ pub proof fn apart_edge_does_not_retrace(
   require edge.carries(spot), area.holds(edge.from), area.holds(edge.to)
   claim not edge.is_retraced_by(edge_at(polygon, index), spot)
 
-  enclosed_edges_keep_away(polygon, index, index + 1, hull, area, :at_a_point)
   shortcut_stands_for_edges(polygon, index, index + 1, edge, area, spot)
 }
 

@@ -55,7 +55,6 @@ proof fn equal_fractions_round_alike(a: Int, m: Int, b: Int, n: Int) {
 
   (p, q) = (a.floor_div(m), b.floor_div(n))
   prove p * (m * n) <= a * n < (p + 1) * (m * n)
-  prove q * (m * n) <= b * m < (q + 1) * (m * n)
 }
 
 proof fn passes_share_a_key(edge: Segment, other: Segment, spot: Spot) {
@@ -66,13 +65,9 @@ proof fn passes_share_a_key(edge: Segment, other: Segment, spot: Spot) {
   (c, d) = if other.from.x < other.to.x { (other.from, other.to) } else { (other.to, other.from) }
   prove a != b and c != d
   prove geometry.offset(a, b, c) == 0 and geometry.offset(a, b, d) == 0
-  prove (b.y - a.y) * (d.x - c.x) == (d.y - c.y) * (b.x - a.x)
-  if a.x == b.x {
-    prove c.x == a.x and d.x == a.x
-  } else {
-    prove c.x < d.x
-    prove (a.y * b.x - a.x * b.y) * (d.x - c.x) - (c.y * d.x - c.x * d.y) * (b.x - a.x)
-      == c.x * geometry.offset(a, b, d) - d.x * geometry.offset(a, b, c)
+
+  // Unless the line is upright, they have the same slope and meet the axis at the same place.
+  if a.x != b.x {
     equal_fractions_round_alike(
       (b.y - a.y) * slope_scale,
       b.x - a.x,

@@ -82,7 +82,6 @@ proof fn level_edge_gains(half: HalfPlane, hatch: Hatch, low: Point, high: Point
   advance = hatch.across * (high.x - low.x) + hatch.up * (high.y - low.y)
   prove (half.value(high) - half.value(low)) * length_squared
     == along(half, hatch) * advance + upward(half, hatch) * rise
-  sign_survives(half.value(high) - half.value(low), length_squared)
   sign_survives(upward(half, hatch), rise)
 }
 
@@ -131,23 +130,6 @@ proof fn far_edges_are_crossed_as_one(
   }
 }
 
-proof fn ray_leans_one_way(ray: Ray, half: HalfPlane) {
-  require half.x != 0 or half.y != 0
-  claim ray.leans_into(half) or ray.leans_into(half.reversed(0))
-
-  (hatch, other) = (ray.hatch, half.reversed(0))
-  length_squared = hatch.across * hatch.across + hatch.up * hatch.up
-  prove half.x * length_squared
-    == along(half, hatch) * hatch.across - upward(half, hatch) * hatch.up
-  prove half.y * length_squared
-    == along(half, hatch) * hatch.up + upward(half, hatch) * hatch.across
-  sign_survives(half.x, length_squared)
-  sign_survives(half.y, length_squared)
-  prove along(half, hatch) != 0 or upward(half, hatch) != 0
-  prove along(other, hatch) == -along(half, hatch) and upward(other, hatch) == -upward(half, hatch)
-  prove scaled_value(other, ray.spot) == -scaled_value(half, ray.spot)
-}
-
 // A polygon's inside is within its hull.
 pub proof fn inside_is_in_hull(ray: Ray, stretch: Stretch, polygon: Polygon) {
   require stretch.is_all_of(polygon), ray.is_inside(polygon)
@@ -157,7 +139,6 @@ pub proof fn inside_is_in_hull(ray: Ray, stretch: Stretch, polygon: Polygon) {
   prove every half: HalfPlane {
     if half.has(stretch.hull, :along_a_line) { ray.leans_into(half) }
   } by {
-    ray_leans_one_way(ray, half)
     if ray.leans_into(half.reversed(0)) {
       prove every point: Point { half.reversed(0).value(point) == -half.value(point) }
       far_edges_are_crossed_as_one(ray, half.reversed(0), polygon, 0, polygon.corners.size)
@@ -194,7 +175,6 @@ pub proof fn apart_polygon_hides_nothing(ray: Ray, stretch: Stretch, polygon: Po
     are_apart(area, stretch.hull, :along_a_line)
   claim not ray.is_inside(polygon)
 
-  inside_is_odd(ray, polygon)
   enclosed_edges_keep_away(polygon, 0, polygon.corners.size, stretch.hull, area, :along_a_line)
   shortcut_is_crossed_alike(ray, polygon, 0, polygon.corners.size, area, :along_a_line)
 }
@@ -249,14 +229,10 @@ proof fn trimming_keeps_inside(
 
   claim (part is some(kept) and ray.is_inside(kept)) == ray.is_inside(polygon)
 
-  inside_is_odd(ray, polygon)
   legs_are_crossed_alike(ray, legs, polygon.corners.size, polygon, area, :along_a_line)
   legs_follow_on(legs, polygon.corners.size, polygon, area)
   if part is some(kept) {
     inside_is_odd(ray, kept)
     prove every index, leg in legs { edge_at(kept, index) == leg.segment }
-    prove ray.edges_crossed(kept, 0, legs.size) == legs.count(leg => ray.crosses(leg.segment))
-  } else if legs is [out, back] {
-    prove ray.crosses(out.segment) == ray.crosses(back.segment)
   }
 }

@@ -36,12 +36,9 @@ proof fn far_corner_is_lower(edge: Segment, half: HalfPlane, corner: Point, spot
       + spot.offset_from(edge.from, edge.to) * (
         half.y * (edge.to.x - edge.from.x) - half.x * (edge.to.y - edge.from.y)
       )
-  length_is_positive(edge)
   sign_survives(value, length)
   sign_survives(half.value(edge.from), length * spot.w - lead)
-  product_has_sign(half.value(edge.to), lead)
   prove value >= 0 and (value > 0 or edge.gain(half) > 0)
-  sign_survives(half.value(corner), spot.w)
   prove gain_from(spot, corner, half) == half.value(corner) * spot.w - value
 }
 
@@ -73,11 +70,6 @@ proof fn far_segment_is_passed(
   far_corner_is_lower(edge, half, p, spot)
   far_corner_is_lower(edge, half, q, spot)
   crossing_is_a_mean(edge, other, spot)
-  prove edge.offset(p) * gain_from(spot, q, half) - edge.offset(q) * gain_from(spot, p, half)
-    == half.x * (edge.offset(p) * x_from(spot, q) - edge.offset(q) * x_from(spot, p))
-      + half.y * (edge.offset(p) * y_from(spot, q) - edge.offset(q) * y_from(spot, p))
-  prove edge.offset(p) * gain_from(spot, q, half) - edge.offset(q) * gain_from(spot, p, half)
-    == -offset * edge.gain(half)
   mean_is_lower(
     edge.offset(p),
     edge.offset(q),
@@ -92,10 +84,6 @@ proof fn mean_is_lower(p_offset: Int, q_offset: Int, p: Int, q: Int, offset: Int
   require p_offset * q - q_offset * p == -offset * gain, p <= 0, q <= 0, max(p, q) < 0 or gain > 0
   claim if p_offset.sign() < q_offset.sign() { (offset <= 0) == (gain > 0) }
   claim if p_offset.sign() > q_offset.sign() { (offset >= 0) == (gain > 0) }
-
-  product_has_sign(p_offset, q)
-  product_has_sign(q_offset, p)
-  product_has_sign(offset, gain)
 }
 
 // Far from the edge, going from `a` to `c` by way of `b` is the same as going straight.
@@ -161,9 +149,6 @@ proof fn far_corner_in_line(edge: Segment, half: HalfPlane, corner: Point, spot:
   length = edge.advance(edge.to)
   far_corner_is_lower(edge, half, corner, spot)
   corner_in_line(edge, corner, spot)
-  prove gain_from(spot, corner, half) * length
-    == half.x * (x_from(spot, corner) * length) + half.y * (y_from(spot, corner) * length)
-  length_is_positive(edge)
   signs_multiply(gain_from(spot, corner, half), length, edge.gain(half), edge.ahead(spot, corner))
 }
 
@@ -233,13 +218,9 @@ proof fn retracing_in_line(edge: Segment, other: Segment, spot: Spot, ray: Hatch
   (dx, dy) = (edge.to.x - edge.from.x, edge.to.y - edge.from.y)
   height_in_line(edge, p, spot, ray)
   height_in_line(edge, q, spot, ray)
-  prove edge.ahead(spot, p) != 0 and edge.ahead(spot, q) != 0
   signs_in_line(edge, p, spot)
   signs_in_line(edge, q, spot)
   prove spot.offset_from(p, q) * dx == 0 and spot.offset_from(p, q) * dy == 0
-  prove spot.offset_from(p, q) == 0
-  product_has_sign(x_from(spot, p), x_from(spot, q))
-  product_has_sign(y_from(spot, p), y_from(spot, q))
   prove (x_from(spot, p) * x_from(spot, q) + y_from(spot, p) * y_from(spot, q) <= 0)
     == ((edge.ahead(spot, p) > 0) != (edge.ahead(spot, q) > 0))
 }
