@@ -19,6 +19,8 @@ None.
 13. Cross-hatching a shape changes neither its first layer, nor any other shape's fill, nor any outline.
 14. A drawing without `cross` gives the same files and counts as it did before there was cross-hatching.
 15. The reason that's given for refusing a drawing is true of it.
+16. Skipping what's far from a shape or an edge changes no file and no count.
+17. A drawing costs about the same at any angle. A detailed shape in front costs about what it does behind, and an outline's holes cost about the same wherever their bridges go. README.md lists the kinds that are slow.
 
 ## Other rules that a user would notice
 - Ink is the line that the pen's center follows. It may touch or run along the outline of a shape in front, so a wide pen overlaps that shape by half its width.

@@ -42,7 +42,7 @@ It exits with 1 for a mistake in the drawing, with 2 for a wrong command line, a
 }
 ```
 
-The first shape is in front. Lengths are in millimeters with up to three decimals, x goes right and y goes up.
+The first shape is in front. Lengths are in millimeters with up to three decimals, x goes right and y goes up. A length such as `6.123e-17` has too many, so have a script round its numbers.
 
 - `points` are a polygon's corners, at least three, in either order. Coordinates run from -10,000 to 10,000.
 - `direction` is whole numbers across and up, from -1,000 to 1,000, so `[2, 1]` is two across and one up.
@@ -102,12 +102,18 @@ A drawing that's too large is a mistake too. The message names the first shape f
 - One shape, hidden or not, may span at most 1,000,000 of its hatch lines, counting both layers if it's cross-hatched.
 - The plot may have at most 5,000,000 strokes, over all pens and layers. Each unbroken drawn piece of an outline's edge counts as one. Links and hidden parts don't count.
 
-Ten thousand overlapping circles take 3 to 10 seconds, whether they're spread over a square meter or piled on an A4 sheet, and outlining them all adds a second or two. Cross-hatching them all takes about twice as long. Time grows with the square of three things, and each of these examples takes a minute or two:
+Ten thousand overlapping circles take 2 to 10 seconds, whether they're spread over a square meter or piled on an A4 sheet, and outlining them all adds a second or two. Cross-hatching them all takes about twice as long. A shape is only clipped against what's near it, so each of these takes a few seconds at most, at any angle:
+- 600 long stripes or chevrons side by side, or a cross-hatched sunburst of 720 wedges.
+- 40,000 dots behind a mat of 100,000 corners, or a mosaic of 250,000 squares.
+- The outline of a plate with 10,000 holes, wherever their bridges go.
+
+Time grows with the square of four things, and each of these examples takes about a minute:
 - The strokes on one line: a background that's cut into a million strokes by 500 stripes.
 - The overlapping shapes that all show: 800 nested discs, each half a millimeter larger than the last, or the outlines of 10,000 discs in a row, each 0.03 mm further along.
-- The shapes in the drawing: a mosaic of 250,000 squares.
+- The curved shapes that all touch: that sunburst, with its wedges twisted a quarter turn into a pinwheel.
+- The holes of a shape in front, if they're listed in no order and their bridges don't meet at one point: 10,000 dots behind that plate, with its holes shuffled and bridged to its side. Listing them row by row avoids it.
 
-Memory grows with the number of strokes, and five million in plain bars take 0.8 GB. Five million that each need a lift, as unjoined strokes or as pieces of an outline, take up to 1.8 GB. Memory also grows with the edges that a shape's lines cross, even hidden ones, which the limits don't count. An A4 sheet at spacing 0.001, half hidden by 100 bars with no gaps between them, is accepted and takes 3.3 GB.
+Memory grows with the number of strokes, and five million in plain bars take 0.8 GB. Five million that each need a lift, as unjoined strokes or as pieces of an outline, take up to 1.8 GB. Besides that, each shape takes about a kilobyte, and each corner of a detailed one about 250 bytes. Memory also grows with the edges that a shape's lines cross, even hidden ones, which the limits don't count. An A4 sheet at spacing 0.001, half hidden by 100 bars with no gaps between them, is accepted and takes 3.3 GB.
 
 ## What's proved and what's tested
 
@@ -121,6 +127,7 @@ Proved for every drawing that's accepted:
 - With `"join": false`, each run is a single stroke.
 - A shape's outline pen goes once over each part of its edges where it lies on just one side and shows on that side, unless the same is true there of an outlined shape in front. That shape's outline has no other lines.
 - So over all the pens, each visible piece of an outline is outlined exactly once, and none is inside a shape in front.
+- Those rules hold although the program skips the shapes and edges that it finds to be far away.
 - What's hidden depends only on the shapes' points, and not on whether they're filled or outlined.
 - In a joined fill, a zigzag ends only when the program finds no safe link to an undrawn stroke on the next line. That it finds every safe link, and so saves any lifts at all, is only tested.
 - Parallel directions with the same spacing give the same lines, and two shapes with the same lines draw them as if they were one shape, with no gap or overlap where they adjoin.
@@ -146,6 +153,8 @@ Only tested:
 - The number of lifts, which is compared with the runs in those files.
 - That lines still meet in both kinds of file, digit for digit, when a triangle is cut into as many as 21 tiles.
 - That a deep pile is quick. A shape that's hidden by a few of those in front is skipped, and it's proved that this loses no ink. The same goes for a hidden edge of an outline. A script also times ten thousand outlined circles, and one outline of 300,000 corners.
-- That a drawing is refused for its size only if it passes a limit, and that the right shape and limit are named. Random drawings are tried with limits on either side of the model's counts, and a script tries the real limits.
+- That slanted or bent shapes side by side, a detailed shape in front and many holes are quick. Such drawings, at random angles and in random order, have limits on their work and memory, and a script times some against their quick twins. That skipping far edges changes no link is tested on random outlines.
+- That the reason for refusing a number is true of it, on numbers of every size and spelling.
+- That a drawing is refused for its size only if it passes a limit, and that the message names the right shape and limit, in words that fit the shape. Random drawings are tried with limits on either side of the model's counts, and a script tries the real limits.
 - That a folder never has two plots in it. A simulation tries a kill, a power cut and a failing disk at the file operations of a second run. Other tests draw the room on the disk, and the pens of several runs in a row.
 - By examples: refusing a mistaken drawing, the SVG's frame and styles, which files are replaced or left alone, and the exit codes.
