@@ -1,6 +1,6 @@
 // Knows where a drawing's shapes are, so that work on one only looks at those that are near it.
 import ./clusters { Cluster, Member }
-import ./geometry { Polygon }
+import ./geometry { Bounds, Polygon }
 import ./hatch { Hatch }
 import ./hulls { Hull, Touch, are_apart }
 import ./stretches { Ray, Stretch }
@@ -15,11 +15,16 @@ pub type Atlas {
   pub readonly polygons: List<Polygon>,
   pub readonly tours: List<Polygon>,
   pub readonly stretches: List<Stretch>,
+  pub readonly bounds: List<Bounds>,  // These are side by side, since a pile goes through them all.
   cluster: Cluster?,
-} where polygons.size == tours.size and tours.size == stretches.size
+}
+  where polygons.size == tours.size
+    and tours.size == stretches.size
+    and stretches.size == bounds.size
   claim every index, stretch in @stretches {
     are_alike(@tours[index], @polygons[index])
       and stretch.is_all_of(@tours[index])
+      and @bounds[index] == stretch.hull.bounds
       and @cluster is some(all)
       and all.has(Member { index, hull: stretch.hull })
   }
@@ -30,10 +35,12 @@ pub fn Atlas.new(take polygons: List<Polygon>) -> Atlas {
   tours = polygons.map(polygon => tour_of(polygon))
   stretches = tours.map(tour => Stretch.around(tour))
   members = List.filled_by(stretches.size, index => Member { index, hull: stretches[index].hull })
+  bounds = stretches.map(stretch => stretch.hull.bounds)
   Atlas {
     polygons,
     tours,
     stretches,
+    bounds,
     cluster: if members.is_empty() { none } else { Cluster.of(members) },
   }
 }
@@ -62,7 +69,7 @@ pub fn Atlas.fronts_near(self, shape: Size, area: Hull, touch: Touch) -> List<Si
   // In a deep pile, so many are near that it's quicker to go through them all, by their bounds.
   var fronts = List<Size>()
   for front in 0..shape {
-    if not area.has_bounds_apart_from(@stretches[front].hull, touch) { fronts.push(front) }
+    if not area.has_bounds_apart_from(@bounds[front], touch) { fronts.push(front) }
   }
 
   fronts

@@ -129,7 +129,7 @@ fn is_between(point: Point, a: Point, b: Point) -> Bool {
 pub inline fn Hull.is_apart_from(self, other: Hull, touch: Touch) -> Bool {
   claim if result { are_apart(self, other, touch) }
 
-  if @has_bounds_apart_from(other, touch) { return true }
+  if @has_bounds_apart_from(other.bounds, touch) { return true }
   if @is_boxy and other.is_boxy { return false }
 
   // This hull lies along its own sides, so those only serve if that's allowed or the other is
@@ -139,14 +139,14 @@ pub inline fn Hull.is_apart_from(self, other: Hull, touch: Touch) -> Bool {
     or other.is_beyond_a_side_of(self, if touch == :along_a_line { touch } else { :nowhere })
 }
 
-pub fn Hull.has_bounds_apart_from(self, other: Hull, touch: Touch) -> Bool {
-  claim if result { are_apart(self, other, touch) } by { bounds_part(self, other, touch) }
-
-  not if touch == :along_a_line {
-    @bounds.overlaps(other.bounds)
-  } else {
-    @bounds.touches(other.bounds)
+pub fn Hull.has_bounds_apart_from(self, bounds: Bounds, touch: Touch) -> Bool {
+  claim every other: Hull {
+    if result and other.bounds == bounds { are_apart(self, other, touch) }
+  } by {
+    bounds_part(self, other, touch)
   }
+
+  not if touch == :along_a_line { @bounds.overlaps(bounds) } else { @bounds.touches(bounds) }
 }
 
 fn Hull.is_beyond_a_side_of(self, other: Hull, touch: Touch) -> Bool {

@@ -17,9 +17,8 @@ pub fn is_buried(fronts: [Size], atlas: Atlas, shape: Size, hatch: Hatch) -> Boo
   }
 
   // Any of them would give a right answer, but those that overlap it most are likeliest to hide it.
-  polygons = atlas.polygons
-  bounds = polygons[shape].bounds
-  var by_overlap = fronts.map(front => (-polygons[front].bounds.shared_area(bounds), front))
+  bounds = atlas.bounds[shape]
+  var by_overlap = fronts.map(front => (-atlas.bounds[front].shared_area(bounds), front))
   by_overlap.sort_by_int(((rank, _)) => rank)
   likeliest = by_overlap.map(((_, front)) => front)
   var count = 1
