@@ -91,6 +91,14 @@ test "a cross that's parallel to the direction doesn't ink the same lines again"
   })
 }
 
+test "a parallel cross adds no strokes to a shape that isn't joined" with scenarios {
+  with_tool(() => {
+    shape = navy_rectangle(`"direction": [2, 0], "cross": [-1, 0], "join": false`)
+    expect plot_shapes(["navy"], [shape])
+      == CommandResult { stdout: "navy: 2 lifts\n2 pen lifts in all\n" }
+  })
+}
+
 test "a cross of [0, 0], or one on an unfilled shape, is a mistake" with scenarios {
   with_tool(() => {
     unfilled = `{"outline": "navy", "cross": [0, 1], "points": [[0, 0], [5, 0], [5, 5], [0, 5]]}`

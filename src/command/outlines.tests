@@ -93,6 +93,23 @@ test "an edge under a seam or a twin isn't drawn, but a thin or touched shape's 
   })
 }
 
+test "a shape that runs along an edge hides it from the inside, but not from the outside"
+    with scenarios {
+  with_tool(() => {
+    outcome = plot_shapes(
+      ["black"],
+      [
+        `{"points": [[1, 0], [2, 0], [2, 3], [1, 3]]}`,
+        `{"points": [[3, 0], [4, 0], [4, 3], [3, 3]]}`,
+        `{"points": [[6, -3], [8, -3], [8, 0], [6, 0]]}`,
+        `{"outline": "black", "points": [[0, 0], [0, 10], [10, 10], [10, 0]]}`,
+      ],
+    )
+    expect outcome == CommandResult { stdout: "black: 2 lifts\n2 pen lifts in all\n" }
+    expect output("pen-black.txt") == "3,0 2,0\n1,0 0,0 0,10 10,10 10,0 4,0\n"
+  })
+}
+
 test "bridges, spikes and flat shapes aren't drawn, but a bow is" with scenarios {
   with_tool(() => {
     outcome = plot_shapes(

@@ -63,6 +63,24 @@ test "a length may have an exponent, unless that gives it too many decimals" wit
   })
 }
 
+test "a direction can't have an exponent, even if it's a whole number" with scenarios {
+  with_tool(() => {
+    shape = `{"pen": "navy", "spacing": 1, "direction": [1.5e1, 1], "points": [[0, 0], [4, 0], [4, 4], [0, 4]]}`
+    expect plot_shapes(["navy"], [shape]) == CommandResult {
+      exit_code: 1,
+      stderr: "hatch: \"shapes[0].direction[0]\": can't have an exponent\n",
+    }
+  })
+}
+
+test "a field that's given twice is a mistake" with scenarios {
+  with_tool(() => {
+    shape = `{"pen": "navy", "spacing": 1, "spacing": 2, "direction": [1, 0], "points": [[0, 0], [4, 0], [4, 4], [0, 4]]}`
+    expect plot_shapes(["navy"], [shape])
+      == CommandResult { exit_code: 1, stderr: "hatch: \"shapes[0].spacing\": appears twice\n" }
+  })
+}
+
 type NameLength = Int where 1 <= it <= 400
 
 test "a pen's name is either a mistake or fits in its files' names" (length: NameLength)
