@@ -1,5 +1,7 @@
 // Runs the real main on a simulated machine, for the tests in command/.
 import server/scenarios { CommandResult, read_file, run_command, write_file }
+import ./scenes
+import ./sketches { Sketch }
 
 // A red triangle in front of a blue square.
 pub const sample = """
@@ -31,25 +33,21 @@ pub fn files_in(folder: Str) -> Files {
   })
 }
 
-// Runs the tool on a drawing that has these pens and shapes.
-pub fn plot_shapes(pens: [Str], shapes: [Str]) -> CommandResult {
-  entries = pens.map(name => "\{\"name\": \"{name}\"}")
-  write_file("d.json", "\{\"pens\": [{entries.join(", ")}], \"shapes\": [{shapes.join(", ")}]}")
+// Runs the tool on a drawing that has these pens and shapes, with `out` as its folder.
+pub fn plot_shapes(pens: [Text], shapes: [Text]) -> CommandResult {
+  write_file("d.json", sketches.drawing_json(pens, shapes))
   run_command("d.json out")
 }
 
 // A drawing with a square for each pen. Two of different sizes have no file in common.
-pub fn squares(pens: [Text], size: Int) -> Text {
-  shapes = List.filled_by(pens.size, index => {
-    (left, right) = (index * size, (index + 1) * size)
-    """
-      \{"pen": "{pens[index]}", "spacing": 1, "direction": [1, 0],
-       "points": [[{left}, 0], [{right}, 0], [{right}, {size}], [{left}, {size}]]}
-      """
+pub fn squares(pens: [Text], millimeters: Int) -> Text {
+  size = 1000 * millimeters
+  shapes = List.filled_by(pens.size, pen => {
+    polygon = scenes.rectangle(pen * size, 0, (pen + 1) * size, size)
+    Sketch { pen, spacing: 1000, across: 1, up: 0, polygon }
   })
 
-  entries = pens.map(name => "\{\"name\": \"{name}\"}")
-  "\{\"pens\": [{entries.join(", ")}], \"shapes\": [{shapes.join(",\n")}]}"
+  sketches.to_json(shapes, pens)
 }
 
 // Makes a drawing the contents of in.json, and returns its plot in a folder.

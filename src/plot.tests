@@ -80,7 +80,7 @@ test "lines meet exactly on the edge that two shapes share" (seed: u64, scale: S
 
 test "a deep pile is filled without clipping each hidden shape against all the rest" {
   set_time_limit(120s)
-  pile = random_pile(u64(each(0..3)), 2000)
+  pile = random_pile(u64(each(0..4)), 2000)
   paths = tasks.isolated(
     limits: tasks.Limits { cpu: :total(30s) },
     () => paths_of(pile.polygons, pile.hatch),

@@ -23,23 +23,45 @@ pub type Scale = small_grid | whole_page
 
 pub data Scene { polygons: List<Polygon>, hatch: Hatch }
 
-fn random_coordinate(edit rng: random.Rng, scale: Scale) -> Int {
-  step = rng.below(7) - 3
+pub fn between(edit rng: random.Rng, low: Int, high: Int) -> Int { low + rng.below(high - low + 1) }
+
+// Returns a coordinate on or next to a grid whose steps run from `-reach` to `reach`. It's no more
+// than three steps from `middle`.
+pub fn random_coordinate(
+  edit rng: random.Rng,
+  scale: Scale,
+  middle: Int = 0,
+  reach: Int = 3,
+) -> Int {
+  step = middle + between(edit rng, -3, 3)
   match scale {
     :small_grid => step * 2
-    :whole_page => step * (max_coordinate / 3) + rng.below(3) - 1
+    :whole_page => step * (max_coordinate / reach) + between(edit rng, -1, 1)
   }
 }
 
-pub fn random_hatch(edit rng: random.Rng, scale: Scale) -> Hatch {
+// Returns a direction and a spacing as an artist might write them, so the direction may point
+// backward or not be in lowest terms.
+pub fn random_hatch_settings(edit rng: random.Rng, scale: Scale) -> (Int, Int, Int) {
   (reach, spacing) = match scale {
-    :small_grid => (2, 1 + rng.below(3))
-    :whole_page => (1000, 1_000_000 - rng.below(1000))
+    :small_grid => (2, between(edit rng, 1, 4))
+    :whole_page => (1000, between(edit rng, 900_000, 1_000_000))
   }
 
-  across = rng.below(2 * reach + 1) - reach
-  up = rng.below(2 * reach + 1) - reach
-  if across == 0 and up == 0 { Hatch.new(1, 0, spacing) } else { Hatch.new(across, up, spacing) }
+  across = between(edit rng, -reach, reach)
+  up = between(edit rng, -reach, reach)
+  (if across == 0 and up == 0 { 1 } else { across }, up, spacing)
+}
+
+pub fn random_hatch(edit rng: random.Rng, scale: Scale) -> Hatch {
+  (across, up, spacing) = random_hatch_settings(edit rng, scale)
+  Hatch.new(across, up, spacing)
+}
+
+// One time in three, this is the rectangle between the first two corners, which makes more ties.
+pub fn rectangle_or_polygon(edit rng: random.Rng, corners: [(Int, Int)]) -> Polygon {
+  [a, b, ..] = corners else panic("there are at least three corners")
+  if rng.below(3) == 0 { rectangle(a.0, a.1, b.0, b.1) } else { polygon(corners) }
 }
 
 // Up to four polygons, which may be concave, cross themselves or have no area.
@@ -51,8 +73,7 @@ pub fn random_scene(seed: u64, scale: Scale) -> Scene {
       corners.push((random_coordinate(edit rng, scale), random_coordinate(edit rng, scale)))
     }
 
-    [a, b, ..] = corners else panic("there are at least three corners")
-    polygons.push(if rng.below(3) == 0 { rectangle(a.0, a.1, b.0, b.1) } else { polygon(corners) })
+    polygons.push(rectangle_or_polygon(edit rng, corners))
   }
 
   Scene { polygons, hatch: random_hatch(edit rng, scale) }
@@ -77,8 +98,7 @@ pub fn random_pile(seed: u64, size: Size) -> Scene {
     (x, y) = (rng.below(40), rng.below(40))
     var corners = List<(Int, Int)>()
     for _ in 0..3 + rng.below(4) { corners.push((x + rng.below(60), y + rng.below(60))) }
-    [a, b, ..] = corners else panic("there are at least three corners")
-    polygons.push(if rng.below(3) == 0 { rectangle(a.0, a.1, b.0, b.1) } else { polygon(corners) })
+    polygons.push(rectangle_or_polygon(edit rng, corners))
   }
 
   Scene { polygons, hatch: random_hatch(edit rng, :small_grid) }

@@ -1,12 +1,12 @@
 // Whole drawings for tests, in the numbers that an artist would write.
 import random
 import ./geometry { Polygon, max_coordinate }
-import ./scenes { Scale, polygon, rectangle }
+import ./scenes { Scale, between, polygon, random_coordinate, rectangle_or_polygon }
 
 pub const pen_names: List<Text> = ["red", "green", "blue"]
 
 // The spacing and the corners are in micrometers, and `pen` and `outline` are indexes into
-// `pen_names`.
+// the drawing's pens.
 pub data Sketch {
   pen: Int,
   spacing: Int,
@@ -35,52 +35,34 @@ fn millimeters(micrometers: Int) -> Text {
   "{sign}{micrometers.abs() / 1000}.{(micrometers.abs() % 1000).zero_pad(3)}"
 }
 
-pub fn to_json(shapes: [Sketch]) -> Text {
-  pens = pen_names.map(name => "\{\"name\": \"{name}\"}")
-  entries = shapes.map(shape => {
-    points = shape.polygon.corners.map(point => "[{millimeters(point.x)}, {millimeters(point.y)}]")
-    var fields = ""
-    if shape.is_filled {
-      fields.add("\"pen\": \"{pen_names[shape.pen]}\", \"spacing\": {millimeters(shape.spacing)}, ")
-      fields.add("\"direction\": [{shape.across}, {shape.up}], ")
-      if shape.cross is some((across, up)) { fields.add("\"cross\": [{across}, {up}], ") }
-      if not shape.is_joined { fields.add(`"join": false, `) }
-    }
-
-    if shape.outline is some(pen) { fields.add("\"outline\": \"{pen_names[pen]}\", ") }
-    "\{{fields}\"points\": [{points.join(", ")}]}"
-  })
-
-  "\{\"pens\": [{pens.join(", ")}], \"shapes\": [{entries.join(",\n")}]}"
+// Returns the JSON of a drawing, given its pens' names and the JSON of each shape.
+pub fn drawing_json(pens: [Text], shapes: [Text]) -> Text {
+  entries = pens.map(name => "\{\"name\": \"{name}\"}")
+  "\{\"pens\": [{entries.join(", ")}], \"shapes\": [{shapes.join(",\n")}]}"
 }
 
-fn between(edit rng: random.Rng, low: Int, high: Int) -> Int { low + rng.below(high - low + 1) }
+fn Sketch.to_json(self, pens: [Text]) -> Text {
+  points = @polygon.corners.map(point => "[{millimeters(point.x)}, {millimeters(point.y)}]")
+  var fields = ""
+  if @is_filled {
+    fields.add("\"pen\": \"{pens[@pen]}\", \"spacing\": {millimeters(@spacing)}, ")
+    fields.add("\"direction\": [{@across}, {@up}], ")
+    if @cross is some((across, up)) { fields.add("\"cross\": [{across}, {up}], ") }
+    if not @is_joined { fields.add(`"join": false, `) }
+  }
 
-// Gives a polygon a pen and a hatch, whose direction may point backward or not be in lowest terms.
+  if @outline is some(pen) { fields.add("\"outline\": \"{pens[pen]}\", ") }
+  "\{{fields}\"points\": [{points.join(", ")}]}"
+}
+
+pub fn to_json(shapes: [Sketch], pens: [Text] = pen_names) -> Text {
+  drawing_json(pens, shapes.map(shape => shape.to_json(pens)))
+}
+
+// Gives a polygon a pen and a hatch.
 fn random_sketch(edit rng: random.Rng, scale: Scale, outline: Polygon) -> Sketch {
-  (reach, spacing) = match scale {
-    :small_grid => (2, between(edit rng, 1, 4))
-    :whole_page => (1000, between(edit rng, 900_000, 1_000_000))
-  }
-
-  across = between(edit rng, -reach, reach)
-  up = between(edit rng, -reach, reach)
-  Sketch {
-    pen: rng.below(pen_names.size),
-    spacing,
-    across: if across == 0 and up == 0 { 1 } else { across },
-    up,
-    polygon: outline,
-  }
-}
-
-// Returns a point near the middle of a shape, on or next to a grid that runs from -6 to 6.
-fn random_coordinate(edit rng: random.Rng, scale: Scale, middle: Int) -> Int {
-  step = middle + between(edit rng, -3, 3)
-  match scale {
-    :small_grid => step * 2
-    :whole_page => step * (max_coordinate / 6) + between(edit rng, -1, 1)
-  }
+  (across, up, spacing) = scenes.random_hatch_settings(edit rng, scale)
+  Sketch { pen: rng.below(pen_names.size), spacing, across, up, polygon: outline }
 }
 
 // Up to ten shapes of up to twelve corners. Each keeps to a part of the page, so that some overlap,
@@ -92,11 +74,15 @@ pub fn random_drawing(seed: u64, scale: Scale) -> List<Sketch> {
     y = between(edit rng, -3, 3)
     var corners = List<(Int, Int)>()
     for _ in 0..between(edit rng, 3, 12) {
-      corners.push((random_coordinate(edit rng, scale, x), random_coordinate(edit rng, scale, y)))
+      corners.push(
+        (
+          random_coordinate(edit rng, scale, middle: x, reach: 6),
+          random_coordinate(edit rng, scale, middle: y, reach: 6),
+        )
+      )
     }
 
-    [a, b, ..] = corners else panic("there are at least three corners")
-    outline = if rng.below(3) == 0 { rectangle(a.0, a.1, b.0, b.1) } else { polygon(corners) }
+    outline = rectangle_or_polygon(edit rng, corners)
     shapes.push(random_sketch(edit rng, scale, outline))
   }
 

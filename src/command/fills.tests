@@ -5,7 +5,7 @@ import ../main { output, plot_shapes, with_tool }
 test "of the slanted shapes in front, one that crosses a fill cuts it, and those beside it don't"
     with scenarios {
   with_tool(() => {
-    shapes: List<Str> = [
+    shapes: List<Text> = [
       `{"points": [[-1.2, -1.6], [-0.6, -0.8], [-16.6, 11.2], [-17.2, 10.4]]}`,
       `{"points": [[1.2, 1.6], [1.8, 2.4], [-1.8, 5.1], [-2.4, 4.3]]}`,
       `{"points": [[-7.1, 4.7], [-2.6, 10.7], [-11.8, 17.6], [-16.3, 11.6]]}`,
@@ -21,7 +21,7 @@ test "of the slanted shapes in front, one that crosses a fill cuts it, and those
 
 test "a mat hides what's under it, and not what's in its window" with scenarios {
   with_tool(() => {
-    shapes: List<Str> = [
+    shapes: List<Text> = [
       """
         \{"points": [[0, 0], [20, 0], [20, 20], [0, 20], [0, 0], [5, 5], [15, 5], [15, 15],
          [5, 15], [5, 5]]}
@@ -104,7 +104,7 @@ test "the pen lifts for a bar or a flat shape across its link, but not for one t
 test "a shape deep in a pile shows through a crack of a micrometer, but not through a seam"
     with scenarios {
   with_tool(() => {
-    var shapes = List<Str>()
+    var shapes = List<Text>()
     shapes.grow_by(20, `{"points": [[1, 1], [2, 1], [2, 2], [1, 2]]}`)
     shapes.push(`{"points": [[0, 0], [5, 0], [5, 3], [0, 3]]}`)
     shapes.push(`{"points": [[5.001, 0], [10, 0], [10, 3], [5.001, 3]]}`)

@@ -131,7 +131,7 @@ test "bridges, spikes and flat shapes aren't drawn, but a bow is" with scenarios
 
 test "each hole is one run, though all the bridges go to one corner" with scenarios {
   with_tool(() => {
-    shapes: List<Str> = [
+    shapes: List<Text> = [
       """
         \{"outline": "navy", "points": [[0, 0], [10, 0], [10, 10], [0, 10], [0, 0], [2, 2],
          [3, 2], [3, 3], [2, 3], [2, 2], [0, 0], [5, 5], [6, 5], [6, 6], [5, 6], [5, 5], [0, 0],
