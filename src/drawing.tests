@@ -25,7 +25,7 @@ fn complaint(part: Str, replacement: Str) -> Text {
   "accepted"
 }
 
-test "each mistake is refused, with its place" {
+test "each mistake in a drawing is refused, with its place" {
   expect complaint(`"pen": "red"`, `"pen": "blue"`) == `"shapes[0].pen": isn't one of the pens`
   expect complaint(`"points"`, `"outline": "blue", "points"`)
     == `"shapes[0].outline": isn't one of the pens`
@@ -113,7 +113,7 @@ test "a number that can't be used exactly is refused" {
 
 const too_fine = "must have at most 3 digits after the point"
 
-test "a length with an exponent is refused for its decimals, like any other" {
+test "a length with an exponent is refused if it has too many decimals" {
   number = each("6.123e-17", "1e-4", "-1E-4", "1.234567e2", "1e-99999999999999999999")
   expect complaint("12.345", number) == "\"shapes[0].points[1][0]\": {too_fine}"
   expect complaint("1.5", number) == "\"shapes[0].spacing\": {too_fine}"

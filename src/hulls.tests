@@ -25,13 +25,19 @@ test "a sliver is apart from all but its neighbors, at any angle" (seed: u64, sl
   expect polygons.count(other => not is_apart(polygons[0], other, :along_a_line)) <= 3
 }
 
-test "the proposed corners go round all the points, and are few" (seed: u64, sliver: Sliver) {
+test "a hull's proposed corners go round all of its points, and are few" (
+  seed: u64,
+  sliver: Sliver,
+) {
   points = crowds.slivers(seed, sliver, 1 + Int(seed % 20)).flat_map(each => each.corners)
   corners = wrapping.wrap(points)
   expect corners.size <= 8 and points.all(point => is_within(point, corners))
 }
 
-test "so they do when there are ties, or no room on the page" (seed: u64, scale: Scale) {
+test "a hull's proposed corners go round points that tie, or that reach the page's edge" (
+  seed: u64,
+  scale: Scale,
+) {
   points = random_scene(seed, scale).polygons.flat_map(each => each.corners)
   corners = wrapping.wrap(points)
   expect points.all(point => is_within(point, corners))

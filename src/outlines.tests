@@ -33,7 +33,11 @@ test "a corner that touches an edge doesn't break it, and a repeated point makes
     == [((0, 0), (20, 0)), ((20, 0), (0, 20)), ((0, 20), (0, 0))]
 }
 
-test "each shape's pieces are the model's" (seed: u64, scale: Scale, outlined: [Bool; 4]) {
+test "the drawn pieces of each outline are the model's" (
+  seed: u64,
+  scale: Scale,
+  outlined: [Bool; 4],
+) {
   polygons = random_scene(seed, scale).polygons
   expect_model_pieces(polygons, outlined[..polygons.size])
 }

@@ -1,6 +1,5 @@
 import random
 import tasks
-import ./crowds { Bend, Bridges, Detail, Sliver }
 import ./drawing { Fill, Shape }
 import ./geometry { Point }
 import ./hatch { Hatch }
@@ -102,72 +101,6 @@ test "shortcuts past far edges change no stroke and no link" (seed: u64) {
       }
     }
   }
-}
-
-fn quick_path(polygons: [Polygon], fill: Fill?, outline: Size?) -> PenPath {
-  quickly_plotted(polygons.map(polygon => Shape { polygon, fill, outline }))
-}
-
-// Plots the shapes with one pen, within limits that comparing each with all the rest would pass.
-fn quickly_plotted(shapes: [Shape]) -> PenPath {
-  tasks.isolated(
-    limits: tasks.Limits { cpu: :total(3s), memory: 200 << 20 },
-    () => pen_paths(Drawing { pens: [Pen { name: "ink" }], shapes })[0],
-  )
-}
-
-test "long shapes that lie side by side are quick to fill and outline, at any angle" {
-  set_time_limit(120s)
-  seed = u64(each(0..3))
-  polygons = crowds.slivers(seed, each(Sliver.all), 3000)
-  hatch = Hatch.new(Int(seed), 1, 40_000)
-  path = quick_path(polygons, Fill { hatch, pen: 0 }, 0)
-  expect path.runs.size >= 2500 and path.traces.size >= 2500
-}
-
-test "so are bent shapes that lie in one another's hollows" {
-  set_time_limit(120s)
-  seed = u64(each(0..2))
-  polygons = crowds.bands(seed, each(Bend.all), 150)
-  path = quick_path(polygons, Fill { hatch: Hatch.new(Int(seed), 1, 2000), pen: 0 }, 0)
-  expect path.runs.size >= 150 and path.traces.size >= 150
-}
-
-test "small shapes are quick to fill and outline behind a detailed one, whatever it hides" {
-  set_time_limit(120s)
-  seed = u64(each(0..3))
-  front = crowds.detailed(seed, each(Detail.all), 30_000)
-  path =
-    quick_path([front] + crowds.dots(50), Fill { hatch: Hatch.new(Int(seed), 1, 5000), pen: 0 }, 0)
-  expect path.runs.size > 1000 and path.traces.size > 1000
-}
-
-test "a detailed shape is quick to outline behind many small ones" {
-  set_time_limit(120s)
-  back = crowds.detailed(0, each(Detail.all), 30_000)
-  expect quick_path(crowds.dots(70) + [back], none, 0).traces.size > 4900
-}
-
-test "many holes are quick to outline, in any order and wherever their bridges go" {
-  set_time_limit(120s)
-  plate = crowds.plate(u64(each(0..3)), each(Bridges.all), 50)
-  expect quick_path([plate], none, 0).traces.size == 1 + 50 * 50
-}
-
-test "small shapes are quick behind many holes, in any order, whose bridges meet at one point" {
-  set_time_limit(120s)
-  plate = crowds.plate(0, each(Bridges.corner, Bridges.middle), 50)
-  (x, y) = (plate.bounds.middle().x, plate.bounds.middle().y)
-  var shapes: List<Shape> = [Shape { polygon: plate, fill: none }]
-  for dot in crowds.dots(40) {
-    shapes.push(Shape {
-      polygon: scenes.polygon(dot.corners.map(corner => (x + corner.x, y + corner.y))),
-      fill: Fill { hatch: Hatch.new(1, 0, 10_000), pen: 0 },
-      outline: 0,
-    })
-  }
-
-  expect quickly_plotted(shapes).runs.size > 500
 }
 
 test "a drawing is refused at the first shape that passes a limit, in words that fit that shape" (

@@ -42,7 +42,7 @@ test "a shape with no area has no strokes" {
   expect level_strokes([polygon([(0, 0), (3, 0), (9, 0)])], 1) == []
 }
 
-test "the strokes are exactly the model's" (seed: u64, scale: Scale) {
+test "each hatch line's strokes are exactly the model's" (seed: u64, scale: Scale) {
   scene = random_scene(seed, scale)
   shape = scene.polygons.size - 1
   strips = scenes.strips_of(scene.polygons, shape, scene.hatch)

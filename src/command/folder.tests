@@ -97,7 +97,7 @@ test "the drawing and other files aren't leftovers, and are left alone" with sce
   })
 }
 
-test "a link is a leftover, wherever it leads" with scenarios {
+test "a symbolic link with a pen file's name is a leftover, wherever it leads" with scenarios {
   with_tool(() => {
     write_file("out/notes.txt", "mine")
     write_file("elsewhere.svg", "mine")

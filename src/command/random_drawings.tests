@@ -226,7 +226,7 @@ test "the lines of a shape's tiles meet, digit for digit, and make the shape's o
   })
 }
 
-test "cross-hatched tiles meet too, whichever of the two directions each has as its cross" (
+test "the lines of cross-hatched tiles meet, whichever direction each has as its cross" (
   seed: u64,
   scale: Scale,
 ) with scenarios {
