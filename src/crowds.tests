@@ -6,10 +6,12 @@ import ./scenes { rectangle }
 
 // Turns the corners about the origin, and rounds them to micrometers.
 fn turned(corners: [(F64, F64)], angle: F64) -> Polygon {
-  Polygon.new(corners.map(((x, y)) => Point {
-    x: (x * angle.cos() - y * angle.sin()).round().to_int() else panic("it's on the page"),
-    y: (x * angle.sin() + y * angle.cos()).round().to_int() else panic("it's on the page"),
-  }))
+  Polygon {
+    corners: corners.map(((x, y)) => Point {
+      x: (x * angle.cos() - y * angle.sin()).round().to_int() else panic("it's on the page"),
+      y: (x * angle.sin() + y * angle.cos()).round().to_int() else panic("it's on the page"),
+    }),
+  }
 }
 
 fn on_circle(radius: F64, share: F64) -> (F64, F64) {

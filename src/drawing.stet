@@ -136,11 +136,9 @@ pub fn parse(source: [u8]) -> Drawing {
 
   var shapes = List<Shape>()
   for index, entry in file.shapes {
+    corners = entry.points.map(point => Point { x: point[0].units, y: point[1].units })
     shapes.push(Shape {
-      polygon: Polygon.new(entry.points.map(point => Point {
-        x: point[0].units,
-        y: point[1].units,
-      })),
+      polygon: Polygon { corners },
       fill: entry.fill(index, pen_indexes),
       outline: entry.outline_pen(index, pen_indexes),
     })

@@ -108,14 +108,4 @@ pub fn Bounds.shared_area(self, other: Bounds) -> Int {
 
 // The last corner is joined to the first. The outline may cross itself, and a point is inside if a
 // ray from it crosses the outline an odd number of times.
-pub type Polygon { pub readonly corners: List<Point>, pub readonly bounds: Bounds }
-  where corners.size >= 3
-  claim every corner in @corners { @bounds.holds(corner) }
-
-pub fn Polygon.new(take corners: List<Point>) -> Polygon {
-  require corners.size >= 3
-  claim result.corners == corners
-
-  bounds = Bounds.around(corners)
-  Polygon { corners, bounds }
-}
+pub data Polygon { corners: List<Point> } where corners.size >= 3

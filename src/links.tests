@@ -5,7 +5,7 @@ import ./scenes { Scale, polygon, random_scene, rectangle }
 
 // Tries a link in the last polygon, from (from_x, 0) up to (to_x, 10).
 fn can_link(polygons: [Polygon], from_x: Int, to_x: Int) -> Bool {
-  strip = scenes.strips_of(polygons, polygons.size - 1, Hatch.new(1, 0, 10))[0]
+  strip = strips.of_shape(polygons, polygons.size - 1, Hatch.new(1, 0, 10))[0]
   expect strip.level == 0
   Link { from: Point { x: from_x, y: 0 }.exact(), to: Point { x: to_x, y: 10 }.exact() }.is_safe(
     strip
@@ -46,7 +46,7 @@ fn stroke_ends(strip: Strip) -> List<ExactPoint> {
 test "a link is safe exactly when it stays visible and crosses no edge" (seed: u64, scale: Scale) {
   scene = random_scene(seed, scale)
   shape = scene.polygons.size - 1
-  all_strips = scenes.strips_of(scene.polygons, shape, scene.hatch)
+  all_strips = strips.of_shape(scene.polygons, shape, scene.hatch)
   for i in 1..all_strips.size {
     for from in stroke_ends(all_strips[i - 1]) {
       for to in stroke_ends(all_strips[i]) {

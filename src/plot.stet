@@ -235,19 +235,20 @@ fn fill_layer(atlas: Atlas, shape: Size, hatch: Hatch, is_joined: Bool, room: Si
     is_joined or every run in runs { run.size == 2 }
   }
 
-  near = atlas.fronts_of(shape)
-  if piles.is_buried(near, atlas, shape, hatch) { return List<Run>() }
-  scene = atlas.scene(near, shape, hatch)
+  // These steps are only for speed. The whole drawing would give the same runs as the scene does.
+  fronts = atlas.fronts_of(shape)
+  if piles.is_buried(fronts, atlas, shape, hatch) { return List<Run>() }
+  scene = atlas.scene(fronts, shape, hatch)
   last = scene.size - 1
-  fronts = strips.fronts_of(scene, last)
-  if not tally.fits_in(room, fronts, scene, last, hatch) { return none }
+
+  if not tally.fits_in(room, scene, last, hatch) { return none }
+  found = zigzags.fill(strips.of_shape(scene, last, hatch))
 
   // This moves the points, where `map` would copy them.
-  found = zigzags.fill(strips.behind(fronts, scene, last, hatch))
   var runs = List<Run>()
   for zigzag in take found { runs.push(zigzag.points) }
 
-  proof scene_shows_shape(atlas, scene, near, shape, hatch)
+  proof scene_shows_shape(atlas, scene, fronts, shape, hatch)
   proof same_view_has_same_fill(
     Region { polygons: scene, shape: last, hatch },
     Region { polygons: atlas.polygons, shape, hatch },

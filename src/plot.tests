@@ -68,7 +68,8 @@ test "lines meet exactly on the edge that two shapes share" (seed: u64, scale: S
   shared = model.line_through(model.corner(a), model.corner(b))
   if shared.side(model.corner(left)) * shared.side(model.corner(right)) >= 0 { return }
 
-  paths = paths_of([Polygon.new([a, b, left]), Polygon.new([b, a, right])], scene.hatch)
+  paths =
+    paths_of([Polygon { corners: [a, b, left] }, Polygon { corners: [b, a, right] }], scene.hatch)
   (first, second) = (ends_between(paths[0], a, b), ends_between(paths[1], a, b))
   (level_a, level_b) = (scene.hatch.level(a), scene.hatch.level(b))
   levels = List.filled_by(33, index => (index - 16) * scene.hatch.pitch)
@@ -93,7 +94,7 @@ test "shortcuts past far edges change no stroke and no link" (seed: u64) {
   for most_steps in [150, 60, 30, 4, 2] { polygons.push(random_walk(edit rng, most_steps)) }
   hatch = scenes.random_hatch(edit rng, :small_grid)
   for shape, path in paths_of(polygons, hatch) {
-    expected = zigzags.fill(scenes.strips_of(polygons, shape, hatch))
+    expected = zigzags.fill(strips.of_shape(polygons, shape, hatch))
     expect path.runs.map(run => run.size) == expected.map(zigzag => zigzag.points.size)
     for index, run in path.runs {
       for n, point in run {

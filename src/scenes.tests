@@ -2,18 +2,13 @@
 import random
 import ./geometry { Point, Polygon, max_coordinate }
 import ./hatch { Hatch }
-import ./strips { Strip }
 
 pub fn polygon(corners: [(Int, Int)]) -> Polygon {
-  Polygon.new(corners.map(((x, y)) => Point { x, y }))
+  Polygon { corners: corners.map(((x, y)) => Point { x, y }) }
 }
 
 pub fn rectangle(left: Int, bottom: Int, right: Int, top: Int) -> Polygon {
   polygon([(left, bottom), (right, bottom), (right, top), (left, top)])
-}
-
-pub fn strips_of(polygons: [Polygon], shape: Size, hatch: Hatch) -> List<Strip> {
-  strips.behind(strips.fronts_of(polygons, shape), polygons, shape, hatch)
 }
 
 // A small grid is full of ties: shared edges, repeated corners and corners on hatch lines. The

@@ -2,7 +2,7 @@
 import tasks
 import ./crowds { Bend, Bridges, Detail, Sliver }
 import ./drawing { Drawing, Fill, Pen, Shape }
-import ./geometry { Polygon }
+import ./geometry { Bounds, Polygon }
 import ./hatch { Hatch }
 import ./plot { PenPath, pen_paths }
 import ./scenes
@@ -64,11 +64,13 @@ test "many holes are quick to outline, in any order and wherever their bridges g
 test "small shapes are quick behind many holes, in any order, whose bridges meet at one point" {
   set_time_limit(120s)
   plate = crowds.plate(0, each(Bridges.corner, Bridges.middle), 50)
-  (x, y) = (plate.bounds.middle().x, plate.bounds.middle().y)
+  middle = Bounds.around(plate.corners).middle()
   var shapes: List<Shape> = [Shape { polygon: plate, fill: none }]
   for dot in crowds.dots(40) {
     shapes.push(Shape {
-      polygon: scenes.polygon(dot.corners.map(corner => (x + corner.x, y + corner.y))),
+      polygon: scenes.polygon(
+        dot.corners.map(corner => (middle.x + corner.x, middle.y + corner.y))
+      ),
       fill: Fill { hatch: Hatch.new(1, 0, 10_000), pen: 0 },
       outline: 0,
     })

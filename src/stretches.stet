@@ -150,7 +150,7 @@ pub fn Stretch.trimmed(self, polygon: Polygon, area: Hull) -> Polygon? {
 
   var legs = List<Leg>()
   @add_legs(edit legs, polygon, area, :along_a_line)
-  part = if legs.size < 3 { none } else { Polygon.new(legs.map(leg => leg.segment.from)) }
+  part = if legs.size < 3 { none } else { Polygon { corners: legs.map(leg => leg.segment.from) } }
   prove every ray: Ray {
     if ray.starts_in(area, :along_a_line) {
       (part is some(kept) and ray.is_inside(kept)) == ray.is_inside(polygon)

@@ -37,22 +37,16 @@ pub spec fn outline(polygon: Polygon, shape: Size, hatch: Hatch) -> [Edge] {
   })
 }
 
-// Whether a shape's edges can change what the region shows.
-pub spec fn is_near(region: Region, shape: Size) -> Bool {
-  own = region.polygons[region.shape]
-  shape == region.shape
-    or (shape < region.shape and region.polygons[shape].bounds.overlaps(own.bounds))
-}
-
-pub spec fn edges_near(region: Region, shape: Size) -> [Edge] {
-  if is_near(region, shape) { outline(region.polygons[shape], shape, region.hatch) } else { [] }
+// A shape's edges, if it's the region's own or is in front of that. No others change what shows.
+pub spec fn edges_in(region: Region, shape: Size) -> [Edge] {
+  if shape <= region.shape { outline(region.polygons[shape], shape, region.hatch) } else { [] }
 }
 
 // The strip has each of those edges that enters it, and no others.
 pub spec fn Strip.is_cut_from(self, region: Region) -> Bool {
   @shape == region.shape and @hatch == region.hatch and every shape: Size {
     @edges.filter(edge => edge.shape == shape)
-      == edges_near(region, shape).filter(edge => @is_entered_by(edge))
+      == edges_in(region, shape).filter(edge => @is_entered_by(edge))
   }
 }
 
@@ -68,43 +62,14 @@ pub spec fn cover(strips: [Strip], region: Region) -> Bool {
     }
 }
 
-// `fronts` lists, in order, the shapes in front of `shape` whose bounds overlap its own.
-pub spec fn are_fronts(fronts: [Size], polygons: [Polygon], shape: Size) -> Bool {
-  shape < polygons.size
-    and (every i in 0..fronts.size {
-      every j in 0..i { fronts[j] < fronts[i] }
-    })
-    and every other: Size {
-      fronts.has(other)
-        == (other < shape and polygons[other].bounds.overlaps(polygons[shape].bounds))
-    }
-}
-
-pub fn fronts_of(polygons: [Polygon], shape: Size) -> List<Size> {
-  require shape < polygons.size
-  claim are_fronts(result, polygons, shape)
-
-  bounds = polygons[shape].bounds
-  var fronts = List<Size>()
-  for front in 0..shape {
-    invariant every other: Size {
-      fronts.has(other) == (other < front and polygons[other].bounds.overlaps(bounds))
-    }
-
-    if polygons[front].bounds.overlaps(bounds) { fronts.push(front) }
-  }
-
-  fronts
-}
-
 // Returns the strips of `polygons[shape]`, from the lowest level up. Earlier polygons are in front.
-pub fn behind(fronts: [Size], polygons: [Polygon], shape: Size, hatch: Hatch) -> List<Strip> {
-  proved require are_fronts(fronts, polygons, shape)
+pub fn of_shape(polygons: [Polygon], shape: Size, hatch: Hatch) -> List<Strip> {
+  require shape < polygons.size
   claim cover(result, Region { polygons, shape, hatch })
 
   spec region = Region { polygons, shape, hatch }
   (first_line, end_line) = lines_spanned(polygons[shape], hatch)
-  edges = edges_around(fronts, polygons, shape, hatch)
+  edges = edges_up_to(polygons, shape, hatch)
   var strips = List.filled_by(end_line - first_line, index => {
     Strip { shape, hatch, level: (first_line + index) * hatch.pitch, edges: [] }
   })
@@ -150,21 +115,20 @@ pub fn lines_spanned(polygon: Polygon, hatch: Hatch) -> (Int, Int) {
   (lowest.ceil_div(hatch.pitch), highest.ceil_div(hatch.pitch))
 }
 
-// Returns the edges of `polygons[shape]` and of the shapes in front of it.
-pub fn edges_around(fronts: [Size], polygons: [Polygon], shape: Size, hatch: Hatch) -> List<Edge> {
-  proved require are_fronts(fronts, polygons, shape)
+// Returns the edges of `polygons[shape]`, and then those of each shape in front of it.
+pub fn edges_up_to(polygons: [Polygon], shape: Size, hatch: Hatch) -> List<Edge> {
+  require shape < polygons.size
   claim every other: Size {
-    result.filter(edge => edge.shape == other)
-      == edges_near(Region { polygons, shape, hatch }, other)
+    result.filter(edge => edge.shape == other) == edges_in(Region { polygons, shape, hatch }, other)
   }
 
   spec region = Region { polygons, shape, hatch }
   var edges = edges_of(polygons[shape], shape, hatch)
   proof outline_has_one_shape(polygons[shape], shape, hatch)
-  for done, front in fronts {
+  for front in 0..shape {
     invariant every other: Size {
       edges.filter(edge => edge.shape == other)
-        == if fronts[..done].has(other) or other == shape { edges_near(region, other) } else { [] }
+        == if other < front or other == shape { edges_in(region, other) } else { [] }
     }
 
     proof outline_has_one_shape(polygons[front], front, hatch)
@@ -227,20 +191,11 @@ pub proof fn edges_decide_what_shows(strip: Strip, region: Region, spot: Spot, s
     == every shape: Size { strip.encloses(shape, spot, side) == (shape == strip.shape) }
 
   hatch = region.hatch
-  own = region.polygons[region.shape]
   prove every shape: Size {
     strip.encloses(shape, spot, side)
-      == (is_near(region, shape) and spot.is_inside(region.polygons[shape], hatch, side))
+      == (shape <= region.shape and spot.is_inside(region.polygons[shape], hatch, side))
   } by {
     edges_decide_one_shape(strip, region, shape, spot, side)
-  }
-
-  prove every front in 0..region.shape {
-    if spot.is_inside(own, hatch, side) and spot.is_inside(region.polygons[front], hatch, side) {
-      strip.encloses(front, spot, side)
-    }
-  } by {
-    visibility.sharing_a_spot_takes_overlap(region.polygons[front], own, spot, hatch, side)
   }
 }
 

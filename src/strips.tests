@@ -4,7 +4,7 @@ import ./scenes { Scale, polygon, random_scene, rectangle }
 // Returns the last polygon's strokes as (level, first x, last x), which have to be whole numbers.
 fn level_strokes(polygons: [Polygon], spacing: hatch.Spacing) -> List<(Int, Int, Int)> {
   var found = List<(Int, Int, Int)>()
-  for strip in scenes.strips_of(polygons, polygons.size - 1, Hatch.new(1, 0, spacing)) {
+  for strip in of_shape(polygons, polygons.size - 1, Hatch.new(1, 0, spacing)) {
     for stroke in strip.strokes() {
       found.push((strip.level, whole_x(stroke.from), whole_x(stroke.to)))
     }
@@ -45,7 +45,7 @@ test "a shape with no area has no strokes" {
 test "each hatch line's strokes are exactly the model's" (seed: u64, scale: Scale) {
   scene = random_scene(seed, scale)
   shape = scene.polygons.size - 1
-  strips = scenes.strips_of(scene.polygons, shape, scene.hatch)
+  strips = of_shape(scene.polygons, shape, scene.hatch)
 
   // No line that touches the shape is further from the origin than this.
   for number in -16..=16 {

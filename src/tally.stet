@@ -4,7 +4,7 @@ part proofs/tally
 
 import ./geometry { Polygon }
 import ./hatch { Hatch, max_level }
-import ./strips { Edge, Strip, edges_near }
+import ./strips { Edge, Strip, edges_in }
 import ./sweep { Stroke }
 import ./visibility { Region, Spot }
 
@@ -26,7 +26,7 @@ spec fn Band.is_blank(self, region: Region) -> Bool {
 spec fn Band.has_edges_of(self, edges: [Edge], region: Region) -> Bool {
   @shape == region.shape and @hatch == region.hatch and every shape: Size {
     edges.filter(edge => edge.shape == shape).filter(edge => @is_entered_by(edge))
-      == edges_near(region, shape).filter(edge => @is_entered_by(edge))
+      == edges_in(region, shape).filter(edge => @is_entered_by(edge))
   }
 }
 
@@ -92,17 +92,17 @@ pub fn has_no_strokes(polygons: [Polygon], shape: Size, hatch: Hatch) -> Bool {
   require shape < polygons.size
   claim if result { has_no_ink(Region { polygons, shape, hatch }) }
 
-  edges = strips.edges_around(strips.fronts_of(polygons, shape), polygons, shape, hatch)
+  edges = strips.edges_up_to(polygons, shape, hatch)
   band = Band.across(polygons[shape], shape, hatch)
   band.room_left(edges, 0) is not none
 }
 
 // Whether `polygons[shape]` has no more than `room` strokes.
-pub fn fits_in(room: Size, fronts: [Size], polygons: [Polygon], shape: Size, hatch: Hatch) -> Bool {
-  proved require strips.are_fronts(fronts, polygons, shape)
+pub fn fits_in(room: Size, polygons: [Polygon], shape: Size, hatch: Hatch) -> Bool {
+  require shape < polygons.size
 
   // Each stroke ends at two crossings, so most shapes fit without being counted.
-  edges = strips.edges_around(fronts, polygons, shape, hatch)
+  edges = strips.edges_up_to(polygons, shape, hatch)
   band = Band.across(polygons[shape], shape, hatch)
   band.most_crossings(edges) <= 2 * room or band.room_left(edges, room) is not none
 }

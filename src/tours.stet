@@ -27,7 +27,7 @@ pub fn tour_of(polygon: Polygon) -> Polygon {
 
   corners = with_trips_sorted(polygon.corners) else return polygon
   if corners.size < 3 { return polygon }
-  tour = Polygon.new(corners)
+  tour = Polygon { corners }
   if sorted_edges(tour) != sorted_edges(polygon) { return polygon }
   proof order_is_ignored(tour, polygon)
   tour

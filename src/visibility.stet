@@ -176,18 +176,3 @@ pub spec fn Region.is_filled_by(self, runs: [List<ExactPoint>]) -> Bool {
       == Int(spot.is_on_a_line(@hatch) and @shows(spot, :after))
   }
 }
-
-// This is why a shape in front can be skipped if its bounds are apart, or only touch.
-pub proof fn sharing_a_spot_takes_overlap(
-  a: Polygon,
-  b: Polygon,
-  spot: Spot,
-  hatch: Hatch,
-  side: Side,
-) {
-  require spot.is_inside(a, hatch, side), spot.is_inside(b, hatch, side)
-  claim a.bounds.overlaps(b.bounds)
-
-  inside_is_within_bounds(a, spot, hatch, side)
-  inside_is_within_bounds(b, spot, hatch, side)
-}

@@ -5,7 +5,7 @@ import ./scenes { Scale, polygon, random_scene, rectangle }
 
 // Fills the last polygon with level lines 10 apart, and returns the whole part of each point.
 fn paths(polygons: [Polygon]) -> List<List<(Int, Int)>> {
-  zigzags = fill(scenes.strips_of(polygons, polygons.size - 1, Hatch.new(1, 0, 10)))
+  zigzags = fill(strips.of_shape(polygons, polygons.size - 1, Hatch.new(1, 0, 10)))
   zigzags.map(zigzag => zigzag.points.map(p => (p.x / p.denominator, p.y / p.denominator)))
 }
 
@@ -53,13 +53,13 @@ test "a convex shape is one zigzag in any direction" (
 ) {
   if across == 0 and up == 0 { return }
   hexagon = polygon([(30, 0), (71, 3), (100, 47), (75, 95), (22, 90), (1, 41)])
-  expect fill(scenes.strips_of([hexagon], 0, Hatch.new(across, up, 7))).size == 1
+  expect fill(strips.of_shape([hexagon], 0, Hatch.new(across, up, 7))).size == 1
 }
 
 test "every stroke is drawn once, and every link stays visible" (seed: u64, scale: Scale) {
   scene = random_scene(seed, scale)
   shape = scene.polygons.size - 1
-  all_strips = scenes.strips_of(scene.polygons, shape, scene.hatch)
+  all_strips = strips.of_shape(scene.polygons, shape, scene.hatch)
   var undrawn =
     all_strips.map(strip => strip.strokes().map(stroke => (stroke.from.point, stroke.to.point)))
   for zigzag in fill(all_strips) {

@@ -12,14 +12,14 @@ proof fn filtering_cuts(strip: Strip, edges: [Edge], region: Region) {
   require strip.shape == region.shape, strip.hatch == region.hatch
   require strip.edges == edges.filter(edge => strip.is_entered_by(edge))
   require every shape: Size {
-    edges.filter(edge => edge.shape == shape) == edges_near(region, shape)
+    edges.filter(edge => edge.shape == shape) == edges_in(region, shape)
   }
 
   claim strip.is_cut_from(region)
 
   prove every shape: Size {
     strip.edges.filter(edge => edge.shape == shape)
-      == edges_near(region, shape).filter(edge => strip.is_entered_by(edge))
+      == edges_in(region, shape).filter(edge => strip.is_entered_by(edge))
   } by {
     filters_commute(edges, edge => strip.is_entered_by(edge), edge => edge.shape == shape)
   }
@@ -66,12 +66,12 @@ pub proof fn count_around_outline(
   test: fn(Edge) -> Bool,
 ) {
   require strip.is_cut_from(region)
-  require every edge in edges_near(region, shape) {
+  require every edge in edges_in(region, shape) {
     if test(edge) { strip.is_entered_by(edge) }
   }
 
   claim strip.edges.count(edge => edge.shape == shape and test(edge))
-    == edges_near(region, shape).count(test)
+    == edges_in(region, shape).count(test)
 
   prove strip.edges.count(edge => edge.shape == shape and test(edge))
     == strip.edges.filter(edge => edge.shape == shape).count(test)
@@ -80,7 +80,7 @@ pub proof fn count_around_outline(
 proof fn edges_decide_one_shape(strip: Strip, region: Region, shape: Size, spot: Spot, side: Side) {
   require strip.is_cut_from(region), strip.holds(spot)
   claim strip.encloses(shape, spot, side)
-    == (is_near(region, shape) and spot.is_inside(region.polygons[shape], region.hatch, side))
+    == (shape <= region.shape and spot.is_inside(region.polygons[shape], region.hatch, side))
 
   hatch = region.hatch
   count_around_outline(
@@ -89,7 +89,7 @@ proof fn edges_decide_one_shape(strip: Strip, region: Region, shape: Size, spot:
     shape,
     edge => spot.has_passed(edge.low, edge.high, hatch, side),
   )
-  if is_near(region, shape) {
+  if shape <= region.shape {
     polygon = region.polygons[shape]
     prove outline(polygon, shape, hatch)
         .count(edge => spot.has_passed(edge.low, edge.high, hatch, side))
@@ -200,7 +200,7 @@ pub proof fn edges_rise(strip: Strip, region: Region) {
     level_of(edge.low, strip.hatch) <= level_of(edge.high, strip.hatch)
       and strip.is_entered_by(edge)
   } by {
-    prove edges_near(region, edge.shape).has(edge)
+    prove edges_in(region, edge.shape).has(edge)
   }
 }
 
@@ -305,12 +305,12 @@ pub proof fn corners_pair_up(
     edge => edge.shape == shape and is_marked(edge.low) != is_marked(edge.high)
   ) % 2 == 0
 
-  prove every edge in edges_near(region, shape) {
+  prove every edge in edges_in(region, shape) {
     level_of(edge.low, strip.hatch) <= level_of(edge.high, strip.hatch)
   }
 
   count_around_outline(strip, region, shape, edge => is_marked(edge.low) != is_marked(edge.high))
-  if is_near(region, shape) {
+  if shape <= region.shape {
     polygon = region.polygons[shape]
     visibility.outline_changes_evenly(polygon, is_marked)
     prove outline(polygon, shape, strip.hatch)

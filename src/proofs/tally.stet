@@ -19,11 +19,11 @@ proof fn part_keeps_its_edges(band: Band, half: Band, edges: [Edge]) {
           .filter(edge => band.is_entered_by(edge))
           .filter(edge => edge.shape == shape)
           .filter(edge => half.is_entered_by(edge))
-        == edges_near(region, shape).filter(edge => half.is_entered_by(edge))
+        == edges_in(region, shape).filter(edge => half.is_entered_by(edge))
     } by {
       strips.filters_commute(edges, edge => band.is_entered_by(edge), edge => edge.shape == shape)
       narrower_filter_decides(
-        edges_near(region, shape),
+        edges_in(region, shape),
         edge => band.is_entered_by(edge),
         edge => half.is_entered_by(edge),
       )
@@ -41,7 +41,7 @@ proof fn empty_strip_is_blank(band: Band, edges: [Edge], strip: Strip, strokes: 
     prove every edge: Edge { band.is_entered_by(edge) == strip.is_entered_by(edge) }
     prove every shape: Size {
       strip.edges.filter(edge => edge.shape == shape)
-        == edges_near(region, shape).filter(edge => strip.is_entered_by(edge))
+        == edges_in(region, shape).filter(edge => strip.is_entered_by(edge))
     } by {
       strips.filters_commute(edges, edge => band.is_entered_by(edge), edge => edge.shape == shape)
     }

@@ -25,11 +25,15 @@ spec fn scaled_value(half: HalfPlane, spot: Spot) -> Int {
   half.x * spot.x + half.y * spot.y + half.constant * spot.w
 }
 
+// Looking to one side of a spot moves it along the hatch, and by far less toward higher levels.
+spec fn lean(forward: Int, sideways: Int, side: Side) -> Int {
+  if forward == 0 { sideways } else if side == :after { forward } else { -forward }
+}
+
 // The spot is in the half-plane, or it's on the edge and looks in.
 spec fn Ray.leans_into(self, half: HalfPlane) -> Bool {
   value = scaled_value(half, @spot)
-  value > 0
-    or (value == 0 and visibility.lean(along(half, @hatch), upward(half, @hatch), @side) > 0)
+  value > 0 or (value == 0 and lean(along(half, @hatch), upward(half, @hatch), @side) > 0)
 }
 
 pub spec fn Ray.starts_in(self, area: Hull, touch: Touch) -> Bool {

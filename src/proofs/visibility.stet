@@ -1,4 +1,4 @@
-// Why a polygon's inside is within its bounds, and is the same for every ray.
+// Why a polygon's inside is the same for every ray.
 part of visibility
 
 // An outline is closed, so it leaves any set of corners as often as it enters it.
@@ -18,176 +18,6 @@ proof fn first_edges_change(polygon: Polygon, is_marked: fn(Point) -> Bool, edge
   }) % 2 == 0) == (is_marked(polygon.corners[0]) == is_marked(corner_after(polygon, edges - 1)))
 
   if edges > 0 { first_edges_change(polygon, is_marked, edges - 1) }
-}
-
-// Whether `value / w`, moved by a hair in the direction of `lean`, is between two numbers.
-spec fn leans_between(value: Int, w: Int, lean: Int, low: Int, high: Int) -> Bool {
-  (low * w < value or (low * w == value and lean > 0))
-    and (value < high * w or (value == high * w and lean < 0))
-}
-
-// Looking to one side of a spot moves it along the hatch, and by far less toward higher levels.
-pub spec fn lean(along: Int, upward: Int, side: Side) -> Int {
-  if along == 0 { upward } else if side == :after { along } else { -along }
-}
-
-spec fn Spot.is_within(self, bounds: geometry.Bounds, hatch: Hatch, side: Side) -> Bool {
-  leans_between(@x, @w, lean(hatch.across, -hatch.up, side), bounds.left, bounds.right)
-    and leans_between(@y, @w, lean(hatch.up, hatch.across, side), bounds.bottom, bounds.top)
-}
-
-spec fn Spot.is_level_with(self, a: Point, b: Point, hatch: Hatch) -> Bool {
-  (level_of(a, hatch) <= @whole_level(hatch)) != (level_of(b, hatch) <= @whole_level(hatch))
-}
-
-// A spot that's inside has passed one edge, and has another still to pass.
-proof fn inside_is_within_bounds(polygon: Polygon, spot: Spot, hatch: Hatch, side: Side) {
-  require spot.is_inside(polygon, hatch, side)
-  claim spot.is_within(polygon.bounds, hatch, side)
-
-  corners = polygon.corners
-  indexes = range_list(0, corners.size)
-  outline_changes_evenly(polygon, corner => level_of(corner, hatch) <= spot.whole_level(hatch))
-  prove any i in indexes {
-    spot.has_passed(corners[i], corner_after(polygon, i), hatch, side)
-  }
-
-  prove any i in indexes {
-    spot.is_level_with(corners[i], corner_after(polygon, i), hatch)
-      != spot.has_passed(corners[i], corner_after(polygon, i), hatch, side)
-  }
-
-  passed = indexes.first_where(
-    i => spot.has_passed(corners[i], corner_after(polygon, i), hatch, side)
-  ) else 0
-  ahead = indexes.first_where(i => {
-    spot.is_level_with(corners[i], corner_after(polygon, i), hatch)
-      != spot.has_passed(corners[i], corner_after(polygon, i), hatch, side)
-  }) else 0
-
-  edge_limits_spot(
-    corners[passed],
-    corner_after(polygon, passed),
-    polygon.bounds,
-    spot,
-    hatch,
-    side,
-  )
-  edge_limits_spot(corners[ahead], corner_after(polygon, ahead), polygon.bounds, spot, hatch, side)
-}
-
-// What an edge within `low..=high` on one axis says about a spot that's level with it.
-spec fn is_limited(
-  value: Int,
-  w: Int,
-  along: Int,
-  upward: Int,
-  side: Side,
-  is_passed: Bool,
-  low: Int,
-  high: Int,
-) -> Bool {
-  leaning = lean(along, upward, side)
-  (if along == 0 or (along > 0) == is_passed {
-    low * w < value or (low * w == value and leaning > 0)
-  })
-    and (if along == 0 or (along > 0) != is_passed {
-      value < high * w or (value == high * w and leaning < 0)
-    })
-}
-
-proof fn edge_limits_spot(
-  a: Point,
-  b: Point,
-  bounds: geometry.Bounds,
-  spot: Spot,
-  hatch: Hatch,
-  side: Side,
-) {
-  require spot.is_level_with(a, b, hatch), bounds.holds(a), bounds.holds(b)
-  claim is_limited(
-    spot.x,
-    spot.w,
-    hatch.across,
-    -hatch.up,
-    side,
-    spot.has_passed(a, b, hatch, side),
-    bounds.left,
-    bounds.right,
-  )
-  claim is_limited(
-    spot.y,
-    spot.w,
-    hatch.up,
-    hatch.across,
-    side,
-    spot.has_passed(a, b, hatch, side),
-    bounds.bottom,
-    bounds.top,
-  )
-
-  (low, high) = if level_of(a, hatch) <= spot.whole_level(hatch) { (a, b) } else { (b, a) }
-  rise = level_of(high, hatch) - level_of(low, hatch)
-  below = spot.scaled_level(hatch) - level_of(low, hatch) * spot.w
-  above = level_of(high, hatch) * spot.w - spot.scaled_level(hatch)
-  offset = spot.offset_from(low, high)
-
-  // The ray meets the edge's line at a weighted mean of its ends.
-  prove spot.x * rise + offset * hatch.across == low.x * above + high.x * below
-  mean_limits_value(
-    spot.x,
-    spot.w,
-    hatch.across,
-    -hatch.up,
-    side,
-    offset,
-    rise,
-    below,
-    above,
-    low.x,
-    high.x,
-    bounds.left,
-    bounds.right,
-  )
-  mean_limits_value(
-    spot.y, spot.w, hatch.up, hatch.across, side, offset, rise, below, above, low.y, high.y,
-    bounds.bottom, bounds.top,
-  )
-}
-
-proof fn mean_limits_value(
-  value: Int,
-  w: Int,
-  along: Int,
-  upward: Int,
-  side: Side,
-  offset: Int,
-  rise: Int,
-  below: Int,
-  above: Int,
-  first: Int,
-  second: Int,
-  low: Int,
-  high: Int,
-) {
-  require w > 0, below >= 0, above > 0, rise > 0, below + above == rise * w
-  require value * rise + offset * along == first * above + second * below
-  require low <= first <= high, low <= second <= high
-  require if along == 0 { rise == (second - first) * upward }
-  claim is_limited(
-    value,
-    w,
-    along,
-    upward,
-    side,
-    offset < 0 or (offset == 0 and side == :after),
-    low,
-    high,
-  )
-
-  prove (value - low * w) * rise + offset * along == (first - low) * above + (second - low) * below
-  prove (high * w - value) * rise - offset * along
-    == (high - first) * above + (high - second) * below
 }
 
 pub proof fn parities_add<T: Exact>(
