@@ -26,18 +26,11 @@ const growth = 4
 // near any one part of it.
 const batch = 256
 
-// The shapes of a drawing, from front to back.
-pub data Stack { atlas: Atlas, is_outlined: List<Bool> }
+// What an outline depends on: where the drawing's shapes are, and which of them are outlined.
+pub data Outliner { atlas: read Atlas, is_outlined: [Bool] }
   where atlas.polygons.size == is_outlined.size
 
-pub fn Stack.new(polygons: [Polygon], is_outlined: [Bool]) -> Stack {
-  require polygons.size == is_outlined.size
-  claim result.atlas.polygons == polygons and result.is_outlined == is_outlined
-
-  Stack { atlas: Atlas.new(polygons), is_outlined }
-}
-
-pub spec fn Stack.outline(self, shape: Size) -> Outline {
+pub spec fn Outliner.outline(self, shape: Size) -> Outline {
   require shape < @atlas.polygons.size
 
   Outline { polygons: @atlas.polygons, is_outlined: @is_outlined, shape }
@@ -45,7 +38,7 @@ pub spec fn Stack.outline(self, shape: Size) -> Outline {
 
 // Returns a shape's drawn pieces in the order of its points, or none as soon as there are more than
 // `room` of them.
-pub fn Stack.pieces(self, shape: Size, room: Size) -> List<Piece>? {
+pub fn Outliner.pieces(self, shape: Size, room: Size) -> List<Piece>? {
   require shape < @atlas.polygons.size, @is_outlined[shape]
   claim if result is some(pieces) { pieces.size <= room }
   claim if result is some(pieces) {
@@ -94,7 +87,7 @@ pub fn Stack.pieces(self, shape: Size, room: Size) -> List<Piece>? {
   pieces
 }
 
-fn Stack.pieces_of_edge(
+fn Outliner.pieces_of_edge(
   self,
   fronts: [Size],
   tracks: Tracks,
@@ -136,7 +129,13 @@ fn Stack.pieces_of_edge(
   pieces
 }
 
-fn Stack.drawn_spans(self, fronts: [Size], tracks: Tracks, shape: Size, index: Size) -> List<Span> {
+fn Outliner.drawn_spans(
+  self,
+  fronts: [Size],
+  tracks: Tracks,
+  shape: Size,
+  index: Size,
+) -> List<Span> {
   proved require @are_fronts(fronts, shape, index),
     @is_outlined[shape],
     index < @atlas.polygons[shape].corners.size,
@@ -209,7 +208,7 @@ fn Stack.drawn_spans(self, fronts: [Size], tracks: Tracks, shape: Size, index: S
 }
 
 // Puts the shape on the side of the edge where it really is.
-fn Stack.find_side(
+fn Outliner.find_side(
   self,
   edit crossings: List<Crossing>,
   passes: [Leg],

@@ -10,8 +10,10 @@ fn whole(point: WidePoint) -> (Int, Int) {
 // Returns the pieces of the last polygon. Of those in front, only the listed ones have outlines.
 fn pieces_of(polygons: [Polygon], outlined: [Int] = []) -> List<((Int, Int), (Int, Int))> {
   shape = polygons.size - 1
-  stack = Stack.new(polygons, List.filled_by(polygons.size, n => n == shape or outlined.has(n)))
-  pieces = stack.pieces(shape, 100) else panic("there's room")
+  atlas = Atlas.new(polygons)
+  is_outlined = List.filled_by(polygons.size, n => n == shape or outlined.has(n))
+  outliner = Outliner { atlas, is_outlined }
+  pieces = outliner.pieces(shape, 100) else panic("there's room")
   pieces.map(piece => (whole(piece.from), whole(piece.to)))
 }
 
@@ -53,28 +55,30 @@ test "long outlines have the model's pieces, despite the shortcuts" (
 }
 
 fn expect_model_pieces(polygons: [Polygon], is_outlined: [Bool]) {
-  stack = Stack.new(polygons, is_outlined)
+  atlas = Atlas.new(polygons)
+  outliner = Outliner { atlas, is_outlined }
   for shape in 0..polygons.size {
     if not is_outlined[shape] { continue }
     expected = model.outline_pieces(polygons, is_outlined, shape)
-    pieces = stack.pieces(shape, expected.size) else panic("there are too many")
+    pieces = outliner.pieces(shape, expected.size) else panic("there are too many")
     expect pieces.size == expected.size
     for index, (from, to) in expected {
       expect model.wide_spot(pieces[index].from).compare(from) == 0
       expect model.wide_spot(pieces[index].to).compare(to) == 0
     }
 
-    if pieces.size > 0 { expect stack.pieces(shape, pieces.size - 1) is none }
+    if pieces.size > 0 { expect outliner.pieces(shape, pieces.size - 1) is none }
   }
 }
 
 test "a deep pile is outlined without clipping each hidden edge against all the rest" {
   set_time_limit(120s)
   polygons = random_pile(u64(each(0..3)), 5000).polygons
-  stack = Stack.new(polygons, polygons.map(_ => true))
+  (atlas, is_outlined) = (Atlas.new(polygons), polygons.map(_ => true))
+  outliner = Outliner { atlas, is_outlined }
   counts = tasks.isolated(
     limits: tasks.Limits { cpu: :total(10s) },
-    () => List.filled_by(polygons.size, shape => stack.pieces(shape, 1000)?.size),
+    () => List.filled_by(polygons.size, shape => outliner.pieces(shape, 1000)?.size),
   )
 
   expect not counts.has(none) and counts.count(count => count != 0) < 1000

@@ -4,7 +4,7 @@ import ./borders { Outline }
 import ./drawing { Drawing, Fill, Pen, Shape }
 import ./geometry { ExactPoint, Polygon }
 import ./hatch { Hatch }
-import ./outlines { Stack }
+import ./outlines { Outliner }
 import ./piles
 import ./strips
 import ./tally
@@ -142,8 +142,9 @@ pub fn pen_paths(drawing: Drawing, limits: Limits = Limits {}) -> List<PenPath> 
 
   claim if succeeds { strokes_in(result) <= limits.strokes }
 
-  polygons = drawing.shapes.map(shape => shape.polygon)
-  stack = Stack.new(polygons, drawing.shapes.map(shape => shape.outline is not none))
+  atlas = Atlas.new(drawing.shapes.map(shape => shape.polygon))
+  is_outlined = drawing.shapes.map(shape => shape.outline is not none)
+  outliner = Outliner { atlas, is_outlined }
   var paths = drawing.pens.map(pen => PenPath { pen, runs: [], traces: [] })
   var room: Size = limits.strokes
   for index, shape in drawing.shapes {
@@ -160,7 +161,7 @@ pub fn pen_paths(drawing: Drawing, limits: Limits = Limits {}) -> List<PenPath> 
     }
 
     if shape.fill is some(fill) {
-      runs = fill_shape(stack.atlas, index, fill, room)
+      runs = fill_shape(atlas, index, fill, room)
         else fail TooLarge { shape: index, fill: shape.fill, limit: :strokes(limits.strokes) }
       room = room_after(runs, room)
       proof one_more_shape(paths[fill.pen].runs, runs, drawing, index, fill.pen)
@@ -168,7 +169,7 @@ pub fn pen_paths(drawing: Drawing, limits: Limits = Limits {}) -> List<PenPath> 
     }
 
     if shape.outline is some(pen) {
-      pieces = stack.pieces(index, room)
+      pieces = outliner.pieces(index, room)
         else fail TooLarge { shape: index, fill: shape.fill, limit: :strokes(limits.strokes) }
       room -= pieces.size
       joined = traces.join(pieces)

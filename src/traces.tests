@@ -1,12 +1,15 @@
+import ./atlas { Atlas }
 import ./geometry { Polygon }
-import ./outlines { Stack }
+import ./outlines { Outliner }
 import ./scenes { polygon, rectangle }
 
 // Outlines the last polygon, and returns the whole part of each point.
 fn traces_of(polygons: [Polygon]) -> List<List<(Int, Int)>> {
   shape = polygons.size - 1
-  stack = Stack.new(polygons, List.filled_by(polygons.size, index => index == shape))
-  traces = join(stack.pieces(shape, 100) else panic("there's room"))
+  atlas = Atlas.new(polygons)
+  is_outlined = List.filled_by(polygons.size, index => index == shape)
+  outliner = Outliner { atlas, is_outlined }
+  traces = join(outliner.pieces(shape, 100) else panic("there's room"))
   traces.map(trace => trace.map(p => (Int(p.x / p.denominator), Int(p.y / p.denominator))))
 }
 

@@ -3,7 +3,7 @@ part of outlines
 
 // `fronts` lists, in order, shapes in front of `shape`. Any that it leaves out is far from the
 // edge.
-spec fn Stack.are_fronts(self, fronts: [Size], shape: Size, index: Size) -> Bool {
+spec fn Outliner.are_fronts(self, fronts: [Size], shape: Size, index: Size) -> Bool {
   shape < @atlas.polygons.size
     and (every i in 0..fronts.size {
       fronts[i] < shape and every j in 0..i { fronts[j] < fronts[i] }
@@ -75,7 +75,7 @@ spec fn has_passes_added(
 }
 
 // The legs have all of the shape's edges that run along this one.
-spec fn Stack.are_passes(self, legs: [Leg], shape: Size, index: Size) -> Bool {
+spec fn Outliner.are_passes(self, legs: [Leg], shape: Size, index: Size) -> Bool {
   if shape >= @atlas.polygons.size { return false }
   polygon = @atlas.polygons[shape]
   edge = edge_at(polygon, index)
@@ -91,7 +91,7 @@ spec fn is_on_one_side(polygon: Polygon, edge: Segment, spot: Spot) -> Bool {
 // Along one of a shape's edges, the crossings describe that shape and the first `depth` of the
 // stack. If the shape's side isn't known they say that it's the left, and each of the others is on
 // both sides or on neither.
-spec fn Stack.is_described_by(
+spec fn Outliner.is_described_by(
   self,
   crossings: [Crossing],
   shape: Size,
@@ -125,7 +125,7 @@ spec fn Stack.is_described_by(
 }
 
 // The spans hold each plain spot of an edge once if that edge is to draw it, and otherwise never.
-spec fn Stack.are_due(self, spans: [Span], shape: Size, index: Size) -> Bool {
+spec fn Outliner.are_due(self, spans: [Span], shape: Size, index: Size) -> Bool {
   if shape >= @atlas.polygons.size { return false }
   edge = edge_at(@atlas.polygons[shape], index)
   every spot: Spot {
@@ -142,7 +142,7 @@ spec fn Stack.are_due(self, spans: [Span], shape: Size, index: Size) -> Bool {
 
 // The shapes between one of `fronts` and the next are far from the edge.
 proof fn others_are_skipped(
-  stack: Stack,
+  outliner: Outliner,
   crossings: [Crossing],
   fronts: [Size],
   shape: Size,
@@ -150,15 +150,15 @@ proof fn others_are_skipped(
   done: Size,
   is_side_known: Bool,
 ) {
-  require stack.are_fronts(fronts, shape, index), done <= fronts.size
-  require stack.is_described_by(
+  require outliner.are_fronts(fronts, shape, index), done <= fronts.size
+  require outliner.is_described_by(
     crossings,
     shape,
     index,
     if done == 0 { 0 } else { fronts[done - 1] + 1 },
     is_side_known,
   )
-  claim stack.is_described_by(
+  claim outliner.is_described_by(
     crossings,
     shape,
     index,
@@ -167,50 +167,56 @@ proof fn others_are_skipped(
   )
 }
 
-proof fn plain_spot_is_carried(stack: Stack, shape: Size, index: Size, spot: Spot, ray: Hatch) {
-  require is_plain(spot, ray, stack.atlas.polygons), shape < stack.atlas.polygons.size
-  claim edge_at(stack.atlas.polygons[shape], index).has_no_end_at(spot, ray)
-  claim edge_at(stack.atlas.polygons[shape], index).carries(spot)
-    == is_on_edge_at(spot, stack.atlas.polygons[shape], index)
+proof fn plain_spot_is_carried(
+  outliner: Outliner,
+  shape: Size,
+  index: Size,
+  spot: Spot,
+  ray: Hatch,
+) {
+  require is_plain(spot, ray, outliner.atlas.polygons), shape < outliner.atlas.polygons.size
+  claim edge_at(outliner.atlas.polygons[shape], index).has_no_end_at(spot, ray)
+  claim edge_at(outliner.atlas.polygons[shape], index).carries(spot)
+    == is_on_edge_at(spot, outliner.atlas.polygons[shape], index)
 
-  segments.carrying_is_being_on(edge_at(stack.atlas.polygons[shape], index), spot, ray)
+  segments.carrying_is_being_on(edge_at(outliner.atlas.polygons[shape], index), spot, ray)
 }
 
-proof fn plain_spots_are_carried(stack: Stack, shape: Size, index: Size) {
-  require shape < stack.atlas.polygons.size
+proof fn plain_spots_are_carried(outliner: Outliner, shape: Size, index: Size) {
+  require shape < outliner.atlas.polygons.size
   claim every spot: Spot {
     every ray: Hatch {
-      if is_plain(spot, ray, stack.atlas.polygons) {
-        edge_at(stack.atlas.polygons[shape], index).carries(spot)
-          == is_on_edge_at(spot, stack.atlas.polygons[shape], index)
+      if is_plain(spot, ray, outliner.atlas.polygons) {
+        edge_at(outliner.atlas.polygons[shape], index).carries(spot)
+          == is_on_edge_at(spot, outliner.atlas.polygons[shape], index)
       }
     }
   } by {
-    plain_spot_is_carried(stack, shape, index, spot, ray)
+    plain_spot_is_carried(outliner, shape, index, spot, ray)
   }
 }
 
 proof fn edges_meet_plainly(
-  stack: Stack,
+  outliner: Outliner,
   shape: Size,
   index: Size,
   other: Size,
   spot: Spot,
   ray: Hatch,
 ) {
-  require is_plain(spot, ray, stack.atlas.polygons),
-    shape < stack.atlas.polygons.size,
-    other < stack.atlas.polygons.size
-  require index < stack.atlas.polygons[shape].corners.size,
-    edge_at(stack.atlas.polygons[shape], index).carries(spot)
-  claim every each in 0..stack.atlas.polygons[other].corners.size {
-    edge_at(stack.atlas.polygons[shape], index)
-      .meets_plainly(edge_at(stack.atlas.polygons[other], each), spot, ray)
+  require is_plain(spot, ray, outliner.atlas.polygons),
+    shape < outliner.atlas.polygons.size,
+    other < outliner.atlas.polygons.size
+  require index < outliner.atlas.polygons[shape].corners.size,
+    edge_at(outliner.atlas.polygons[shape], index).carries(spot)
+  claim every each in 0..outliner.atlas.polygons[other].corners.size {
+    edge_at(outliner.atlas.polygons[shape], index)
+      .meets_plainly(edge_at(outliner.atlas.polygons[other], each), spot, ray)
   }
 
-  edge = edge_at(stack.atlas.polygons[shape], index)
-  plain_spot_is_carried(stack, shape, index, spot, ray)
-  prove borders.runs_along(spot, stack.atlas.polygons[other], edge.from, edge.to)
+  edge = edge_at(outliner.atlas.polygons[shape], index)
+  plain_spot_is_carried(outliner, shape, index, spot, ray)
+  prove borders.runs_along(spot, outliner.atlas.polygons[other], edge.from, edge.to)
 }
 
 // An outline leaves the wedge between the walk and the ray as often as it enters it.
@@ -245,7 +251,7 @@ proof fn walk_and_ray_agree(polygon: Polygon, edge: Segment, hand: Hand, spot: S
 
 // The sweep draws all that's due. With every shape in front, it draws nothing else.
 proof fn sweep_decides(
-  stack: Stack,
+  outliner: Outliner,
   crossings: [Crossing],
   shape: Size,
   index: Size,
@@ -254,37 +260,37 @@ proof fn sweep_decides(
   spot: Spot,
   ray: Hatch,
 ) {
-  require stack.is_described_by(crossings, shape, index, depth, is_side_known),
-    index < stack.atlas.polygons[shape].corners.size
+  require outliner.is_described_by(crossings, shape, index, depth, is_side_known),
+    index < outliner.atlas.polygons[shape].corners.size
 
-  spec edge = edge_at(stack.atlas.polygons[shape], index)
+  spec edge = edge_at(outliner.atlas.polygons[shape], index)
 
-  require is_plain(spot, ray, stack.atlas.polygons), edge.carries(spot)
+  require is_plain(spot, ray, outliner.atlas.polygons), edge.carries(spot)
 
   spec is_drawn =
-    edge_sweep.is_drawn_at(crossings, shape, stack.is_outlined, edge.position_of(spot))
-  spec is_due = not is_on_first_edges(spot, stack.atlas.polygons[shape], index)
-    and stack.outline(shape).is_due_at(spot, ray)
+    edge_sweep.is_drawn_at(crossings, shape, outliner.is_outlined, edge.position_of(spot))
+  spec is_due = not is_on_first_edges(spot, outliner.atlas.polygons[shape], index)
+    and outliner.outline(shape).is_due_at(spot, ray)
   claim if is_due { is_drawn }
   claim if is_drawn and depth == shape { is_due }
 
-  (polygon, position) = (stack.atlas.polygons[shape], edge.position_of(spot))
-  earlier_passes_are_on_first_edges(stack, shape, index, spot, ray)
+  (polygon, position) = (outliner.atlas.polygons[shape], edge.position_of(spot))
+  earlier_passes_are_on_first_edges(outliner, shape, index, spot, ray)
   prove every other in 0..=shape {
     every hand: Hand {
-      is_beside(stack.atlas.polygons[other], edge, hand, spot)
-        == spot.is_inside(stack.atlas.polygons[other], ray, edge.side_on(hand, ray))
+      is_beside(outliner.atlas.polygons[other], edge, hand, spot)
+        == spot.is_inside(outliner.atlas.polygons[other], ray, edge.side_on(hand, ray))
     }
   } by {
-    edges_meet_plainly(stack, shape, index, other, spot, ray)
-    walk_and_ray_agree(stack.atlas.polygons[other], edge, hand, spot, ray)
+    edges_meet_plainly(outliner, shape, index, other, spot, ray)
+    walk_and_ray_agree(outliner.atlas.polygons[other], edge, hand, spot, ray)
   }
 
   before: Hand = if edge.side_on(:left, ray) == :before { :left } else { :right }
   if is_side_known {
-    rules_agree(stack.outline(shape), crossings, shape, depth, position, before, spot, ray)
+    rules_agree(outliner.outline(shape), crossings, shape, depth, position, before, spot, ray)
   } else {
-    either_side_will_do(stack.outline(shape), crossings, shape, depth, position, spot, ray)
+    either_side_will_do(outliner.outline(shape), crossings, shape, depth, position, spot, ray)
   }
 }
 
@@ -356,41 +362,52 @@ proof fn either_side_will_do(
   claim if is_drawn and depth == shape { is_due }
 }
 
-proof fn apart_shape_is_far(stack: Stack, shape: Size, edge: Segment, area: Hull) {
-  require shape < stack.atlas.polygons.size, area.holds(edge.from), area.holds(edge.to)
-  require are_apart(area, stack.atlas.stretches[shape].hull, :at_a_point)
-  claim is_far(stack.atlas.polygons[shape], edge)
+proof fn apart_shape_is_far(outliner: Outliner, shape: Size, edge: Segment, area: Hull) {
+  require shape < outliner.atlas.polygons.size, area.holds(edge.from), area.holds(edge.to)
+  require are_apart(area, outliner.atlas.stretches[shape].hull, :at_a_point)
+  claim is_far(outliner.atlas.polygons[shape], edge)
 
-  stretches.apart_polygon_is_far(stack.atlas.stretches[shape], stack.atlas.tours[shape], edge, area)
+  stretches.apart_polygon_is_far(
+    outliner.atlas.stretches[shape],
+    outliner.atlas.tours[shape],
+    edge,
+    area,
+  )
 }
 
-proof fn fronts_serve_edge(stack: Stack, fronts: [Size], shape: Size, index: Size, area: Hull) {
-  require stack.atlas.are_fronts(fronts, shape, area, :at_a_point)
+proof fn fronts_serve_edge(
+  outliner: Outliner,
+  fronts: [Size],
+  shape: Size,
+  index: Size,
+  area: Hull,
+) {
+  require outliner.atlas.are_fronts(fronts, shape, area, :at_a_point)
 
-  spec edge = edge_at(stack.atlas.polygons[shape], index)
+  spec edge = edge_at(outliner.atlas.polygons[shape], index)
 
   require area.holds(edge.from), area.holds(edge.to)
 
-  claim stack.are_fronts(fronts, shape, index)
+  claim outliner.are_fronts(fronts, shape, index)
 
   prove every other in 0..shape {
-    if not fronts.has(other) { is_far(stack.atlas.polygons[other], edge) }
+    if not fronts.has(other) { is_far(outliner.atlas.polygons[other], edge) }
   } by {
-    apart_shape_is_far(stack, other, edge, area)
+    apart_shape_is_far(outliner, other, edge, area)
   }
 }
 
 proof fn passes_describe_shape(
-  stack: Stack,
+  outliner: Outliner,
   before: [Crossing],
   after: [Crossing],
   passes: [Leg],
   shape: Size,
   index: Size,
 ) {
-  require stack.are_passes(passes, shape, index)
+  require outliner.are_passes(passes, shape, index)
 
-  spec edge = edge_at(stack.atlas.polygons[shape], index)
+  spec edge = edge_at(outliner.atlas.polygons[shape], index)
 
   require every crossing in before { crossing.change is not :border(_, _) }
   require every spot: Spot {
@@ -401,20 +418,20 @@ proof fn passes_describe_shape(
 
   require has_passes_added(before, after, edge, shape, passes)
 
-  claim stack.is_described_by(after, shape, index, 0, false)
+  claim outliner.is_described_by(after, shape, index, 0, false)
 
   prove every spot: Spot {
     if edge.carries(spot) {
-      is_on_one_side(stack.atlas.polygons[shape], edge, spot)
+      is_on_one_side(outliner.atlas.polygons[shape], edge, spot)
         == (passes.count(leg => edge.is_retraced_by(leg.segment, spot)) % 2 == 1)
     }
   } by {
-    stretches.passes_decide_sides(stack.atlas.polygons[shape], edge, spot)
+    stretches.passes_decide_sides(outliner.atlas.polygons[shape], edge, spot)
   }
 }
 
 proof fn one_more_front(
-  stack: Stack,
+  outliner: Outliner,
   before: [Crossing],
   after: [Crossing],
   legs: [Leg],
@@ -423,10 +440,10 @@ proof fn one_more_front(
   front: Size,
   is_side_known: Bool,
 ) {
-  require stack.is_described_by(before, shape, index, front, is_side_known), front < shape
+  require outliner.is_described_by(before, shape, index, front, is_side_known), front < shape
 
-  spec edge = edge_at(stack.atlas.polygons[shape], index)
-  spec polygon = stack.atlas.tours[front]
+  spec edge = edge_at(outliner.atlas.polygons[shape], index)
+  spec polygon = outliner.atlas.tours[front]
 
   require has_borders_added(before, after, edge, front, legs)
   require every spot: Spot {
@@ -446,7 +463,7 @@ proof fn one_more_front(
     }
   }
 
-  claim stack.is_described_by(after, shape, index, front + 1, is_side_known)
+  claim outliner.is_described_by(after, shape, index, front + 1, is_side_known)
 
   prove every spot: Spot {
     if edge.carries(spot) and not is_side_known { not is_on_one_side(polygon, edge, spot) }
@@ -456,39 +473,40 @@ proof fn one_more_front(
   }
 }
 
-proof fn retraced_edge_is_not_due(stack: Stack, passes: [Leg], shape: Size, index: Size) {
-  require stack.are_passes(passes, shape, index), index < stack.atlas.polygons[shape].corners.size
+proof fn retraced_edge_is_not_due(outliner: Outliner, passes: [Leg], shape: Size, index: Size) {
+  require outliner.are_passes(passes, shape, index),
+    index < outliner.atlas.polygons[shape].corners.size
 
-  spec polygon = stack.atlas.polygons[shape]
+  spec polygon = outliner.atlas.polygons[shape]
   spec edge = edge_at(polygon, index)
 
   require every spot: Spot {
     if edge.carries(spot) { legs_along(passes, index, edge, spot) > 0 }
   }
 
-  claim stack.are_due([], shape, index)
+  claim outliner.are_due([], shape, index)
 
   prove every spot: Spot {
     every ray: Hatch {
-      if is_plain(spot, ray, stack.atlas.polygons) and edge.carries(spot) {
+      if is_plain(spot, ray, outliner.atlas.polygons) and edge.carries(spot) {
         is_on_first_edges(spot, polygon, index)
       }
     }
   } by {
-    earlier_passes_are_on_first_edges(stack, shape, index, spot, ray)
+    earlier_passes_are_on_first_edges(outliner, shape, index, spot, ray)
   }
 }
 
 proof fn earlier_passes_are_on_first_edges(
-  stack: Stack,
+  outliner: Outliner,
   shape: Size,
   index: Size,
   spot: Spot,
   ray: Hatch,
 ) {
-  require is_plain(spot, ray, stack.atlas.polygons), shape < stack.atlas.polygons.size
+  require is_plain(spot, ray, outliner.atlas.polygons), shape < outliner.atlas.polygons.size
 
-  spec polygon = stack.atlas.polygons[shape]
+  spec polygon = outliner.atlas.polygons[shape]
   spec edge = edge_at(polygon, index)
 
   require index < polygon.corners.size, edge.carries(spot)
@@ -496,69 +514,69 @@ proof fn earlier_passes_are_on_first_edges(
   claim (stretches.edges_along(polygon, 0, polygon.corners.size, index, edge, spot) == 0)
     == not is_on_first_edges(spot, polygon, index)
 
-  edges_meet_plainly(stack, shape, index, shape, spot, ray)
+  edges_meet_plainly(outliner, shape, index, shape, spot, ray)
   prove every each in 0..polygon.corners.size {
     edge.is_retraced_by(edge_at(polygon, each), spot) == is_on_edge_at(spot, polygon, each)
   }
 }
 
 proof fn hidden_edge_is_not_due(
-  stack: Stack,
+  outliner: Outliner,
   crossings: [Crossing],
   shape: Size,
   index: Size,
   depth: Size,
   is_side_known: Bool,
 ) {
-  require stack.is_described_by(crossings, shape, index, depth, is_side_known),
-    index < stack.atlas.polygons[shape].corners.size
+  require outliner.is_described_by(crossings, shape, index, depth, is_side_known),
+    index < outliner.atlas.polygons[shape].corners.size
   require every position in 0..segments.end_position {
-    not edge_sweep.is_drawn_at(crossings, shape, stack.is_outlined, position)
+    not edge_sweep.is_drawn_at(crossings, shape, outliner.is_outlined, position)
   }
 
-  claim stack.are_due([], shape, index)
+  claim outliner.are_due([], shape, index)
 
   prove every spot: Spot {
     every ray: Hatch {
-      if is_plain(spot, ray, stack.atlas.polygons)
-          and edge_at(stack.atlas.polygons[shape], index).carries(spot) {
-        is_on_first_edges(spot, stack.atlas.polygons[shape], index)
-          or not stack.outline(shape).is_due_at(spot, ray)
+      if is_plain(spot, ray, outliner.atlas.polygons)
+          and edge_at(outliner.atlas.polygons[shape], index).carries(spot) {
+        is_on_first_edges(spot, outliner.atlas.polygons[shape], index)
+          or not outliner.outline(shape).is_due_at(spot, ray)
       }
     }
   } by {
-    sweep_decides(stack, crossings, shape, index, depth, is_side_known, spot, ray)
+    sweep_decides(outliner, crossings, shape, index, depth, is_side_known, spot, ray)
   }
 }
 
 proof fn swept_edge_is_due(
-  stack: Stack,
+  outliner: Outliner,
   crossings: [Crossing],
   spans: [Span],
   shape: Size,
   index: Size,
   is_side_known: Bool,
 ) {
-  require stack.is_described_by(crossings, shape, index, shape, is_side_known),
-    index < stack.atlas.polygons[shape].corners.size
+  require outliner.is_described_by(crossings, shape, index, shape, is_side_known),
+    index < outliner.atlas.polygons[shape].corners.size
   require every position in 0..segments.end_position {
     times_held(spans, position)
-      == Int(edge_sweep.is_drawn_at(crossings, shape, stack.is_outlined, position))
+      == Int(edge_sweep.is_drawn_at(crossings, shape, outliner.is_outlined, position))
   }
 
-  claim stack.are_due(spans, shape, index)
+  claim outliner.are_due(spans, shape, index)
 
-  edge = edge_at(stack.atlas.polygons[shape], index)
+  edge = edge_at(outliner.atlas.polygons[shape], index)
   prove every spot: Spot {
     every ray: Hatch {
-      if is_plain(spot, ray, stack.atlas.polygons) and edge.carries(spot) {
-        edge_sweep.is_drawn_at(crossings, shape, stack.is_outlined, edge.position_of(spot))
-          == (not is_on_first_edges(spot, stack.atlas.polygons[shape], index)
-            and stack.outline(shape).is_due_at(spot, ray))
+      if is_plain(spot, ray, outliner.atlas.polygons) and edge.carries(spot) {
+        edge_sweep.is_drawn_at(crossings, shape, outliner.is_outlined, edge.position_of(spot))
+          == (not is_on_first_edges(spot, outliner.atlas.polygons[shape], index)
+            and outliner.outline(shape).is_due_at(spot, ray))
       }
     }
   } by {
-    sweep_decides(stack, crossings, shape, index, shape, is_side_known, spot, ray)
+    sweep_decides(outliner, crossings, shape, index, shape, is_side_known, spot, ray)
   }
 }
 
