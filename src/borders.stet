@@ -8,9 +8,10 @@ pub spec fn is_in_line(a: Point, b: Point, c: Point) -> Bool {
   (b.x - a.x) * (c.y - a.y) == (b.y - a.y) * (c.x - a.x)
 }
 
-// The ray through the spot meets none of the polygon's corners.
-pub spec fn misses_corners(spot: Spot, ray: Hatch, polygon: Polygon) -> Bool {
-  every corner in polygon.corners { not spot.is_at(level_of(corner, ray), ray) }
+// The ray through the spot meets none of the polygon's corners. An outline has no hatch of its own,
+// so here a Hatch only gives the ray its direction, and any will do.
+pub spec fn misses_corners(spot: Spot, direction: Hatch, polygon: Polygon) -> Bool {
+  every corner in polygon.corners { not spot.is_at(level_of(corner, direction), direction) }
 }
 
 // Each of the polygon's edges that goes through the spot is in line with `a` and `b`.
@@ -24,11 +25,11 @@ pub spec fn runs_along(spot: Spot, polygon: Polygon, a: Point, b: Point) -> Bool
 // No edges cross at the spot, and the ray through it meets no corner. So if it's on an edge, then
 // just before it and just after it are that edge's two sides. Any ray that isn't parallel to an
 // edge leaves out only finitely many of its points.
-pub spec fn is_plain(spot: Spot, ray: Hatch, polygons: [Polygon]) -> Bool {
+pub spec fn is_plain(spot: Spot, direction: Hatch, polygons: [Polygon]) -> Bool {
   opaque
 
   every polygon in polygons {
-    misses_corners(spot, ray, polygon) and every index, corner in polygon.corners {
+    misses_corners(spot, direction, polygon) and every index, corner in polygon.corners {
       next = corner_after(polygon, index)
       if spot.is_on_edge(corner, next) {
         every other in polygons { runs_along(spot, other, corner, next) }
@@ -38,10 +39,11 @@ pub spec fn is_plain(spot: Spot, ray: Hatch, polygons: [Polygon]) -> Bool {
 }
 
 // The shape lies on just one side of the spot, and shows on that side.
-pub spec fn is_on_border(spot: Spot, ray: Hatch, polygons: [Polygon], shape: Int) -> Bool {
+pub spec fn is_on_border(spot: Spot, direction: Hatch, polygons: [Polygon], shape: Int) -> Bool {
   if not 0 <= shape < polygons.size { return false }
-  region = Region { polygons, shape, hatch: ray }
-  spot.is_inside(polygons[shape], ray, :before) != spot.is_inside(polygons[shape], ray, :after)
+  region = Region { polygons, shape, hatch: direction }
+  spot.is_inside(polygons[shape], direction, :before)
+      != spot.is_inside(polygons[shape], direction, :after)
     and (region.shows(spot, :before) or region.shows(spot, :after))
 }
 
@@ -50,11 +52,11 @@ pub spec data Outline { polygons: List<Polygon>, is_outlined: List<Bool>, shape:
   where 0 <= shape < polygons.size and polygons.size == is_outlined.size
 
 // The spot is on the shape's border, and on that of no outlined shape in front.
-pub spec fn Outline.is_due_at(self, spot: Spot, ray: Hatch) -> Bool {
+pub spec fn Outline.is_due_at(self, spot: Spot, direction: Hatch) -> Bool {
   opaque
 
-  is_on_border(spot, ray, @polygons, @shape) and every front in 0..@shape {
-    not (@is_outlined[front] and is_on_border(spot, ray, @polygons, front))
+  is_on_border(spot, direction, @polygons, @shape) and every front in 0..@shape {
+    not (@is_outlined[front] and is_on_border(spot, direction, @polygons, front))
   }
 }
 
@@ -95,9 +97,9 @@ pub spec fn times_traced(trace: [WidePoint], spot: Spot) -> Int {
 // The traces go once over each plain spot where the outline is due, and over no other.
 pub spec fn Outline.is_drawn_by(self, traces: [List<WidePoint>]) -> Bool {
   every spot: Spot {
-    every ray: Hatch {
-      if is_plain(spot, ray, @polygons) {
-        traces.sum(trace => times_traced(trace, spot)) == Int(@is_due_at(spot, ray))
+    every direction: Hatch {
+      if is_plain(spot, direction, @polygons) {
+        traces.sum(trace => times_traced(trace, spot)) == Int(@is_due_at(spot, direction))
       }
     }
   }

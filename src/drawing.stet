@@ -78,7 +78,7 @@ fn unreadable(error: json.Error, source: [u8]) -> InvalidDrawing {
   if error.offset is some(offset) and Scientific.at(source, offset) is some(number) {
     reason = "{error.reason}"
     if error.path.contains(".direction[") or error.path.contains(".cross[") {
-      if (reason == "is out of range" and number.is_within(F64(max_component)))
+      if (reason == "is out of range" and number.has_size_at_most(F64(max_component)))
           or (reason == "must be a whole number" and not number.has_more_decimals_than(0)) {
         return mistake(error.path, "can't have an exponent")
       }

@@ -2,31 +2,31 @@
 // next. Shapes are numbered from the front.
 part proofs/edge_sweep
 
-import ./segments { Hand, Place, Span, end_position, opposite }
+import ./segments { Hand, EdgePlace, Span, end_position, opposite }
 
 pub type Change =
   | border(Hand, Size)   // On that hand, the walk goes into the shape or out of it.
   | earlier_pass_begins  // An earlier edge of the same shape runs along this one.
   | earlier_pass_ends
 
-pub data Crossing { at: Place, change: Change }
+pub data EdgeCrossing { at: EdgePlace, change: Change }
 
-pub spec fn times_passed(crossings: [Crossing], change: Change, position: i128) -> Int {
+pub spec fn times_passed(crossings: [EdgeCrossing], change: Change, position: i128) -> Int {
   crossings.count(crossing => crossing.change == change and crossing.at.position <= position)
 }
 
-pub spec fn is_inside(crossings: [Crossing], hand: Hand, shape: Size, position: i128) -> Bool {
+pub spec fn is_inside(crossings: [EdgeCrossing], hand: Hand, shape: Size, position: i128) -> Bool {
   times_passed(crossings, :border(hand, shape), position) % 2 == 1
 }
 
-pub spec fn earlier_passes_at(crossings: [Crossing], position: i128) -> Int {
+pub spec fn earlier_passes_at(crossings: [EdgeCrossing], position: i128) -> Int {
   times_passed(crossings, :earlier_pass_begins, position)
     - times_passed(crossings, :earlier_pass_ends, position)
 }
 
 // The shape is alone on one hand and not on the other, where no outlined shape is the first.
 pub spec fn is_drawn_at(
-  crossings: [Crossing],
+  crossings: [EdgeCrossing],
   shape: Size,
   is_outlined: [Bool],
   position: i128,
@@ -48,9 +48,9 @@ pub spec fn is_drawn_at(
 }
 
 // What's around a walk that starts outside every shape.
-type View { left: Set<Size> = Set(), right: Set<Size> = Set(), earlier_passes: Int = 0 }
+type EdgeView { left: Set<Size> = Set(), right: Set<Size> = Set(), earlier_passes: Int = 0 }
 
-fn View.cross(edit self, change: Change) {
+fn EdgeView.cross(edit self, change: Change) {
   claim every shape: Size {
     @left.has(shape) == ((old @left).has(shape) != (change == :border(:left, shape)))
       and @right.has(shape) == ((old @right).has(shape) != (change == :border(:right, shape)))
@@ -67,7 +67,7 @@ fn View.cross(edit self, change: Change) {
   }
 }
 
-fn View.is_drawn(self, shape: Size, is_outlined: [Bool]) -> Bool {
+fn EdgeView.is_drawn(self, shape: Size, is_outlined: [Bool]) -> Bool {
   claim result == @draws(shape, is_outlined)
 
   @earlier_passes == 0
@@ -91,14 +91,14 @@ fn divides(inner: Set<Size>, outer: Set<Size>, shape: Size, is_outlined: [Bool])
 
 // Returns the unbroken parts of an edge that `shape` draws, in order, given the edge's crossings
 // with that shape and the ones in front of it.
-pub fn drawn_spans(crossings: [Crossing], shape: Size, is_outlined: [Bool]) -> List<Span> {
+pub fn drawn_spans(crossings: [EdgeCrossing], shape: Size, is_outlined: [Bool]) -> List<Span> {
   claim every span in result { span.from.position < span.to.position }
   claim every position in 0..end_position {
     times_held(result, position) == Int(is_drawn_at(crossings, shape, is_outlined, position))
   }
 
   sorted = crossings.sorted_by(crossing => crossing.at.position)
-  var view = View {}, spans = List<Span>(), from = segments.start
+  var view = EdgeView {}, spans = List<Span>(), from = segments.start
   for passed in 0..sorted.size + 1 {
     invariant from == if passed == 0 { segments.start } else { stop(sorted, passed - 1) }
     invariant view.has_crossed(sorted[..min(passed, sorted.size)])
@@ -129,7 +129,7 @@ pub fn drawn_spans(crossings: [Crossing], shape: Size, is_outlined: [Bool]) -> L
 }
 
 // Where the walk stops next, after it has passed this many crossings.
-fn stop(sorted: [Crossing], passed: Size) -> Place {
+fn stop(sorted: [EdgeCrossing], passed: Size) -> EdgePlace {
   if passed < sorted.size { sorted[passed].at } else { segments.end }
 }
 

@@ -112,14 +112,14 @@ const position_scale: i128 = i128(geometry.max_denominator) * geometry.max_denom
 
 const max_position: i128 = max_level * position_scale
 
-pub type Position = i128 where -max_position <= it <= max_position
+pub type LinePosition = i128 where -max_position <= it <= max_position
 
 // How far a point is in the hatch's direction, as a numerator over the point's own denominator.
 fn Hatch.advance(self, point: ExactPoint) -> i128 { i128(@across) * point.x + i128(@up) * point.y }
 
 // Returns a whole number that orders points exactly by how far they are in the hatch's direction,
 // so that they can be sorted and compared without fractions.
-pub fn Hatch.position(self, point: ExactPoint) -> Position {
+pub fn Hatch.position(self, point: ExactPoint) -> LinePosition {
   claim never panics
   claim result * point.denominator
     <= @advance(point) * position_scale

@@ -85,7 +85,7 @@ fn Hull.new(bounds: Bounds, points: [Point]) -> Hull {
   claim result.bounds == bounds and every point in points { is_among(point, result.corners) }
 
   var corners = wrapping.wrap(points)
-  if not points.all(point => is_within(point, corners)) { corners = copy points }
+  if not points.all(point => is_surrounded_by(point, corners)) { corners = copy points }
 
   var twice_area: i128 = 0
   for index in 2..corners.size {
@@ -96,7 +96,7 @@ fn Hull.new(bounds: Bounds, points: [Point]) -> Hull {
 }
 
 // Looks for the point in each triangle that fans out from the first corner.
-fn is_within(point: Point, corners: [Point]) -> Bool {
+fn is_surrounded_by(point: Point, corners: [Point]) -> Bool {
   claim if result { is_among(point, corners) }
 
   if corners.has(point) { return true }

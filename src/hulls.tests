@@ -31,7 +31,7 @@ test "a hull's proposed corners go round all of its points, and are few" (
 ) {
   points = crowds.slivers(seed, sliver, 1 + Int(seed % 20)).flat_map(each => each.corners)
   corners = wrapping.wrap(points)
-  expect corners.size <= 8 and points.all(point => is_within(point, corners))
+  expect corners.size <= 8 and points.all(point => is_surrounded_by(point, corners))
 }
 
 test "a hull's proposed corners go round points that tie, or that reach the page's edge" (
@@ -40,5 +40,5 @@ test "a hull's proposed corners go round points that tie, or that reach the page
 ) {
   points = random_scene(seed, scale).polygons.flat_map(each => each.corners)
   corners = wrapping.wrap(points)
-  expect points.all(point => is_within(point, corners))
+  expect points.all(point => is_surrounded_by(point, corners))
 }

@@ -6,7 +6,7 @@ part proofs/links
 
 import ./geometry { ExactPoint, Point, turn }
 import ./strips { Edge, Strip }
-import ./sweep { View }
+import ./line_sweep { LineView }
 import ./visibility { Region, Side, Spot, level_of, sign_survives, spot_at }
 
 // `from` is on a strip's lower line, and `to` is on its upper one.
@@ -102,14 +102,14 @@ fn is_visible_beside(strip: Strip, orders: [Order], level: Int) -> Bool {
   claim result
     == (shows_beside(strip, orders, :before, level) or shows_beside(strip, orders, :after, level))
 
-  var view = View.new(strip.shape)
+  var view = LineView.new(strip.shape)
   pass_edges(edit view, strip, orders, :before_link, level)
   if view.is_clear() { return true }
   pass_edges(edit view, strip, orders, :along_link, level)
   view.is_clear()
 }
 
-fn pass_edges(edit view: View, strip: Strip, orders: [Order], passing: Order, level: Int) {
+fn pass_edges(edit view: LineView, strip: Strip, orders: [Order], passing: Order, level: Int) {
   require orders.size == strip.edges.size
   claim every shape: Size {
     view.is_blocked_by(shape)

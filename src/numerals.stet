@@ -25,6 +25,6 @@ pub fn Scientific.has_more_decimals_than(self, count: u8) -> Bool {
   last + 1 - whole.size - count > power
 }
 
-pub fn Scientific.is_within(self, limit: F64) -> Bool {
+pub fn Scientific.has_size_at_most(self, limit: F64) -> Bool {
   @text.to_float() is some(value) and value.abs() <= limit
 }

@@ -3,7 +3,7 @@ part proofs/outlines
 
 import ./atlas { Atlas }
 import ./borders { Outline, is_on_step, is_plain }
-import ./edge_sweep { Change, Crossing, earlier_passes_at, is_inside, times_held, times_passed }
+import ./edge_sweep { Change, EdgeCrossing, earlier_passes_at, is_inside, times_held, times_passed }
 import ./geometry { Polygon, WidePoint }
 import ./hatch { Hatch }
 import ./hulls { Hull, are_apart }
@@ -43,9 +43,9 @@ pub fn Outliner.pieces(self, shape: Size, room: Size) -> List<Piece>? {
   claim if result is some(pieces) { pieces.size <= room }
   claim if result is some(pieces) {
     every spot: Spot {
-      every ray: Hatch {
-        if is_plain(spot, ray, @atlas.polygons) {
-          times_covered(pieces, spot) == Int(@outline(shape).is_due_at(spot, ray))
+      every direction: Hatch {
+        if is_plain(spot, direction, @atlas.polygons) {
+          times_covered(pieces, spot) == Int(@outline(shape).is_due_at(spot, direction))
         }
       }
     }
@@ -56,10 +56,11 @@ pub fn Outliner.pieces(self, shape: Size, room: Size) -> List<Piece>? {
   var pieces = List<Piece>(), fronts = List<Size>()
   for index in 0..polygon.corners.size {
     invariant every spot: Spot {
-      every ray: Hatch {
-        if is_plain(spot, ray, @atlas.polygons) {
-          times_covered(pieces, spot)
-            == Int(is_on_first_edges(spot, polygon, index) and @outline(shape).is_due_at(spot, ray))
+      every direction: Hatch {
+        if is_plain(spot, direction, @atlas.polygons) {
+          times_covered(pieces, spot) == Int(
+            is_on_first_edges(spot, polygon, index) and @outline(shape).is_due_at(spot, direction)
+          )
         }
       }
     }
@@ -99,11 +100,11 @@ fn Outliner.pieces_of_edge(
     index < @atlas.polygons[shape].corners.size,
     tracks.are_of(@atlas.polygons[shape])
   claim every spot: Spot {
-    every ray: Hatch {
-      if is_plain(spot, ray, @atlas.polygons) {
+    every direction: Hatch {
+      if is_plain(spot, direction, @atlas.polygons) {
         times_covered(result, spot) == Int(
           is_first_pass(spot, @atlas.polygons[shape], index)
-            and @outline(shape).is_due_at(spot, ray)
+            and @outline(shape).is_due_at(spot, direction)
         )
       }
     }
@@ -149,7 +150,7 @@ fn Outliner.drawn_spans(
   edge = chord(polygon, index, index + 1)
   hull = Hull.around([edge.from, edge.to])
   passes = tracks.passes(polygon, edge, hull)
-  if passes.any(leg => leg.first < index and edge.is_within(leg.segment)) {
+  if passes.any(leg => leg.first < index and edge.is_covered_by(leg.segment)) {
     proof retraced_edge_is_not_due(self, passes, shape, index)
     return []
   }
@@ -210,7 +211,7 @@ fn Outliner.drawn_spans(
 // Puts the shape on the side of the edge where it really is.
 fn Outliner.find_side(
   self,
-  edit crossings: List<Crossing>,
+  edit crossings: List<EdgeCrossing>,
   passes: [Leg],
   shape: Size,
   index: Size,
@@ -245,7 +246,7 @@ fn Outliner.find_side(
   )
 }
 
-fn earlier_passes(edge: Segment, index: Size, legs: [Leg]) -> List<Crossing> {
+fn earlier_passes(edge: Segment, index: Size, legs: [Leg]) -> List<EdgeCrossing> {
   require edge.from != edge.to
   claim every crossing in result { crossing.change is not :border(_, _) }
   claim every spot: Spot {
@@ -254,7 +255,7 @@ fn earlier_passes(edge: Segment, index: Size, legs: [Leg]) -> List<Crossing> {
     }
   }
 
-  var crossings = List<Crossing>()
+  var crossings = List<EdgeCrossing>()
   for done, leg in legs {
     invariant every spot: Spot {
       if edge.carries(spot) {
@@ -264,8 +265,8 @@ fn earlier_passes(edge: Segment, index: Size, legs: [Leg]) -> List<Crossing> {
     }
 
     if leg.first < index and edge.overlap(leg.segment) is some(span) {
-      crossings.push(Crossing { at: span.from, change: :earlier_pass_begins })
-      crossings.push(Crossing { at: span.to, change: :earlier_pass_ends })
+      crossings.push(EdgeCrossing { at: span.from, change: :earlier_pass_begins })
+      crossings.push(EdgeCrossing { at: span.to, change: :earlier_pass_ends })
     }
   }
 
@@ -273,7 +274,7 @@ fn earlier_passes(edge: Segment, index: Size, legs: [Leg]) -> List<Crossing> {
 }
 
 // Puts the shape on the left of the edge wherever an odd number of the legs run along it.
-fn add_passes(edit crossings: List<Crossing>, edge: Segment, shape: Size, legs: [Leg]) {
+fn add_passes(edit crossings: List<EdgeCrossing>, edge: Segment, shape: Size, legs: [Leg]) {
   require edge.from != edge.to
   claim has_passes_added(old crossings, crossings, edge, shape, legs)
 
@@ -281,13 +282,13 @@ fn add_passes(edit crossings: List<Crossing>, edge: Segment, shape: Size, legs: 
     invariant has_passes_added(old crossings, crossings, edge, shape, legs[..done])
 
     if edge.overlap(leg.segment) is some(span) {
-      crossings.push(Crossing { at: span.from, change: :border(:left, shape) })
-      crossings.push(Crossing { at: span.to, change: :border(:left, shape) })
+      crossings.push(EdgeCrossing { at: span.from, change: :border(:left, shape) })
+      crossings.push(EdgeCrossing { at: span.to, change: :border(:left, shape) })
     }
   }
 }
 
-fn add_borders(edit crossings: List<Crossing>, edge: Segment, shape: Size, legs: [Leg]) {
+fn add_borders(edit crossings: List<EdgeCrossing>, edge: Segment, shape: Size, legs: [Leg]) {
   claim has_borders_added(old crossings, crossings, edge, shape, legs)
 
   for done, leg in legs {
@@ -299,7 +300,13 @@ fn add_borders(edit crossings: List<Crossing>, edge: Segment, shape: Size, legs:
   }
 }
 
-fn add_border(edit crossings: List<Crossing>, edge: Segment, shape: Size, leg: Leg, hand: Hand) {
+fn add_border(
+  edit crossings: List<EdgeCrossing>,
+  edge: Segment,
+  shape: Size,
+  leg: Leg,
+  hand: Hand,
+) {
   claim every spot: Spot {
     every change: Change {
       position = edge.position_of(spot)
@@ -312,5 +319,5 @@ fn add_border(edit crossings: List<Crossing>, edge: Segment, shape: Size, leg: L
   }
 
   at = edge.crossing(leg.segment, hand) else return
-  crossings.push(Crossing { at, change: :border(hand, shape) })
+  crossings.push(EdgeCrossing { at, change: :border(hand, shape) })
 }

@@ -21,18 +21,18 @@ pub proof fn ink_stays_where_it_shows(
   run: List<ExactPoint>,
   spot: Spot,
   shape: Int,
-  ray: Hatch,
+  direction: Hatch,
   side: Side,
 ) {
   require region.is_filled_by(runs), runs.has(run), is_inked(run, spot, region.hatch)
   require 0 <= shape <= region.shape, not spot.is_on_outline(region.polygons[shape])
-  claim spot.is_inside(region.polygons[shape], ray, side) == (shape == region.shape)
+  claim spot.is_inside(region.polygons[shape], direction, side) == (shape == region.shape)
 
   // The shape shows beside the ink, by a ray along its own hatch. Any other ray then agrees.
   prove region.shows(spot, :before) or region.shows(spot, :after)
 
-  visibility.any_ray_will_do(region.polygons[shape], spot, region.hatch, :before, ray, side)
-  visibility.any_ray_will_do(region.polygons[shape], spot, region.hatch, :after, ray, side)
+  visibility.any_ray_will_do(region.polygons[shape], spot, region.hatch, :before, direction, side)
+  visibility.any_ray_will_do(region.polygons[shape], spot, region.hatch, :after, direction, side)
 }
 
 // Two shapes with the same hatch draw its lines as if they were one shape: once over each spot
@@ -123,21 +123,21 @@ pub proof fn outline_stays_out_of_fronts(
   outline: Outline,
   traces: [List<WidePoint>],
   spot: Spot,
-  ray: Hatch,
+  direction: Hatch,
   front: Int,
 ) {
-  require outline.is_drawn_by(traces), is_plain(spot, ray, outline.polygons)
+  require outline.is_drawn_by(traces), is_plain(spot, direction, outline.polygons)
   require traces.sum(trace => times_traced(trace, spot)) > 0
   claim spot.is_on_outline(outline.polygons[outline.shape])
   claim if 0 <= front < outline.shape {
-    not spot.is_inside(outline.polygons[front], ray, :before)
-      or not spot.is_inside(outline.polygons[front], ray, :after)
+    not spot.is_inside(outline.polygons[front], direction, :before)
+      or not spot.is_inside(outline.polygons[front], direction, :after)
   }
 
   own = outline.polygons[outline.shape]
-  prove outline.is_due_at(spot, ray)
+  prove outline.is_due_at(spot, direction)
   if not spot.is_on_outline(own) {
-    visibility.any_ray_will_do(own, spot, ray, :before, ray, :after)
+    visibility.any_ray_will_do(own, spot, direction, :before, direction, :after)
   }
 }
 
@@ -149,11 +149,11 @@ pub proof fn borders_are_inked_once(
   is_outlined: [Bool],
   traces: [List<List<WidePoint>>],
   spot: Spot,
-  ray: Hatch,
+  direction: Hatch,
 ) {
   require traces.size <= polygons.size,
     polygons.size == is_outlined.size,
-    is_plain(spot, ray, polygons)
+    is_plain(spot, direction, polygons)
   require every shape, drawn in traces {
     if is_outlined[shape] {
       Outline { polygons, is_outlined, shape }.is_drawn_by(drawn)
@@ -165,23 +165,24 @@ pub proof fn borders_are_inked_once(
   decreases traces.size
   claim traces.sum(drawn => drawn.sum(trace => times_traced(trace, spot)))
     == Int(any shape in 0..traces.size {
-      is_outlined[shape] and is_on_border(spot, ray, polygons, shape)
+      is_outlined[shape] and is_on_border(spot, direction, polygons, shape)
     })
 
   if traces.size > 0 {
-    borders_are_inked_once(polygons, is_outlined, traces[..traces.size - 1], spot, ray)
+    borders_are_inked_once(polygons, is_outlined, traces[..traces.size - 1], spot, direction)
   }
 }
 
 // The claims on outlines leave out spots that aren't plain, so this shows that an ordinary one is.
-pub proof fn a_triangle_is_due_halfway_along_its_base(triangle: Polygon, ray: Hatch) {
+pub proof fn a_triangle_is_due_halfway_along_its_base(triangle: Polygon, direction: Hatch) {
   require triangle.corners == [Point { x: 0, y: 0 }, Point { x: 2, y: 0 }, Point { x: 0, y: 2 }]
-  require ray.across == 0, ray.up == 1
+  require direction.across == 0, direction.up == 1
 
   spec spot = Spot { x: 1, y: 0, w: 1 }
-  claim is_plain(spot, ray, [triangle])
-  claim Outline { polygons: [triangle], is_outlined: [true], shape: 0 }.is_due_at(spot, ray)
+  claim is_plain(spot, direction, [triangle])
+  claim Outline { polygons: [triangle], is_outlined: [true], shape: 0 }.is_due_at(spot, direction)
 
   prove range_list(0, 3) == [0, 1, 2]
-  prove not spot.is_inside(triangle, ray, :before) and spot.is_inside(triangle, ray, :after)
+  prove not spot.is_inside(triangle, direction, :before)
+    and spot.is_inside(triangle, direction, :after)
 }

@@ -30,19 +30,19 @@ pub table opposite(hand: Hand) -> Hand {
 // apart.
 pub const end_position: i128 = i128(max_wide_denominator) * max_wide_denominator
 
-pub type Position = i128 where 0 <= it <= end_position
+pub type EdgePosition = i128 where 0 <= it <= end_position
 
 // The place that's `part / whole` of the way along an edge. Positions order the places exactly, so
 // that they can be sorted and compared without fractions.
-pub type Place { part: Int, whole: WideDenominator, pub readonly position: Position }
+pub type EdgePlace { part: Int, whole: WideDenominator, pub readonly position: EdgePosition }
   where 0 <= part <= whole
   claim is_rounded_down(@position, @part, @whole)
 
-pub const start = Place { part: 0, whole: 1, position: 0 }
-pub const end = Place { part: 1, whole: 1, position: end_position }
+pub const start = EdgePlace { part: 0, whole: 1, position: 0 }
+pub const end = EdgePlace { part: 1, whole: 1, position: end_position }
 
 // A place beyond the edge acts on it as one at that end does: it's passed all along, or never.
-fn Place.nearest(part: Int, whole: WideDenominator) -> Place {
+fn EdgePlace.nearest(part: Int, whole: WideDenominator) -> EdgePlace {
   claim result.part * whole == min(max(part, 0), whole) * result.whole
 
   if part <= 0 { return start }
@@ -52,10 +52,10 @@ fn Place.nearest(part: Int, whole: WideDenominator) -> Place {
   scaled = i128(part) * max_wide_denominator
   high = scaled / whole
   low = (scaled - high * whole) * max_wide_denominator / whole
-  Place { part, whole, position: high * max_wide_denominator + low }
+  EdgePlace { part, whole, position: high * max_wide_denominator + low }
 }
 
-pub fn Segment.point_at(self, place: Place) -> WidePoint {
+pub fn Segment.point_at(self, place: EdgePlace) -> WidePoint {
   (behind, ahead) = (i128(place.part), i128(place.whole - place.part))
   WidePoint {
     x: @from.x * ahead + @to.x * behind,
@@ -75,7 +75,7 @@ fn Segment.has_on(self, hand: Hand, point: Point) -> Bool {
 
 // Returns where `other` crosses a line that's a hair to one side of this segment's. That settles
 // every tie: no corner is on that line, and no edge runs along it.
-pub fn Segment.crossing(self, other: Segment, hand: Hand) -> Place? {
+pub fn Segment.crossing(self, other: Segment, hand: Hand) -> EdgePlace? {
   claim every spot: Spot {
     if @carries(spot) {
       (result is some(at) and at.position <= @position_of(spot)) == @has_passed(spot, other, hand)
@@ -86,7 +86,7 @@ pub fn Segment.crossing(self, other: Segment, hand: Hand) -> Place? {
   part = other.offset(@from)
   whole = (@to.x - @from.x) * (other.to.y - other.from.y)
     - (@to.y - @from.y) * (other.to.x - other.from.x)
-  at = if whole > 0 { Place.nearest(part, whole) } else { Place.nearest(-part, -whole) }
+  at = if whole > 0 { EdgePlace.nearest(part, whole) } else { EdgePlace.nearest(-part, -whole) }
   prove every spot: Spot {
     if @carries(spot) {
       (at.position <= @position_of(spot)) == @has_passed(spot, other, hand)
@@ -99,7 +99,7 @@ pub fn Segment.crossing(self, other: Segment, hand: Hand) -> Place? {
 }
 
 // A part of an edge.
-pub data Span { from: Place, to: Place }
+pub data Span { from: EdgePlace, to: EdgePlace }
 
 pub spec fn Span.holds(self, position: i128) -> Bool { @from.position <= position < @to.position }
 
@@ -115,7 +115,7 @@ pub fn Segment.overlap(self, other: Segment) -> Span? {
 
   if @offset(other.from) != 0 or @offset(other.to) != 0 { return none }
   (a, b, whole) = (@advance(other.from), @advance(other.to), @advance(@to))
-  span = Span { from: Place.nearest(min(a, b), whole), to: Place.nearest(max(a, b), whole) }
+  span = Span { from: EdgePlace.nearest(min(a, b), whole), to: EdgePlace.nearest(max(a, b), whole) }
   prove every spot: Spot {
     if @carries(spot) {
       span.holds(@position_of(spot)) == @is_retraced_by(other, spot)
@@ -129,7 +129,7 @@ pub fn Segment.overlap(self, other: Segment) -> Span? {
 }
 
 // Whether `other` runs along all of this segment.
-pub fn Segment.is_within(self, other: Segment) -> Bool {
+pub fn Segment.is_covered_by(self, other: Segment) -> Bool {
   claim every spot: Spot {
     if result and @carries(spot) { @is_retraced_by(other, spot) }
   }
@@ -159,7 +159,7 @@ pub spec fn Segment.carries(self, spot: Spot) -> Bool {
 }
 
 // A position that has the same places behind it as a spot on the segment has.
-pub spec fn Segment.position_of(self, spot: Spot) -> Position {
+pub spec fn Segment.position_of(self, spot: Spot) -> EdgePosition {
   opaque
 
   claim result < end_position

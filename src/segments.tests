@@ -6,7 +6,7 @@ fn segment(x: Int, y: Int, to_x: Int, to_y: Int) -> Segment {
 
 const edge = Segment { from: Point { x: 0, y: 0 }, to: Point { x: 10, y: 0 } }
 
-fn tenths(part: Int) -> Position { Place.nearest(part, 10).position }
+fn tenths(part: Int) -> EdgePosition { EdgePlace.nearest(part, 10).position }
 
 test "a segment that ends on an edge crosses on just its own side" {
   above = each(segment(3, 0, 5, 4), segment(5, 4, 3, 0))
@@ -35,6 +35,6 @@ test "the page's diagonals cross at its middle" {
 
 test "the closest shares have different positions, and equal ones the same" {
   most = max_wide_denominator
-  expect Place.nearest(most - 2, most - 1).position < Place.nearest(most - 1, most).position
-  expect Place.nearest(1, 3).position == Place.nearest(most / 4, most / 4 * 3).position
+  expect EdgePlace.nearest(most - 2, most - 1).position < EdgePlace.nearest(most - 1, most).position
+  expect EdgePlace.nearest(1, 3).position == EdgePlace.nearest(most / 4, most / 4 * 3).position
 }

@@ -4,7 +4,7 @@ part proofs/strips
 
 import ./geometry { Point, Polygon }
 import ./hatch { Hatch, Level, max_level }
-import ./sweep { Crossing, Place, Stroke }
+import ./line_sweep { LineCrossing, LinePlace, Stroke }
 import ./visibility { Region, Side, Spot, corner_after, level_of, spot_at }
 
 // A side of a shape. The level of `low` isn't above that of `high`.
@@ -227,7 +227,7 @@ pub fn Strip.strokes(self) -> List<Stroke> {
   claim @is_filled_by(result)
 
   crossings = @crossings()
-  strokes = sweep.visible_strokes(crossings, @shape)
+  strokes = line_sweep.visible_strokes(crossings, @shape)
   prove every stroke in strokes { @carries(stroke) } by {
     stroke_is_carried(self, crossings, stroke)
   }
@@ -247,12 +247,12 @@ pub fn Strip.strokes(self) -> List<Stroke> {
 }
 
 // The place is on the strip's lower line, and its position is that of its point.
-spec fn Strip.has_place(self, place: Place) -> Bool {
+spec fn Strip.has_place(self, place: LinePlace) -> Bool {
   spot_at(place.point).is_at(@level, @hatch) and place.position == @hatch.position(place.point)
 }
 
 // The crossings are where the edges meet the lower line, one for each edge that's there.
-spec fn Strip.crosses(self, all_edges: [Edge], crossings: [Crossing]) -> Bool {
+spec fn Strip.crosses(self, all_edges: [Edge], crossings: [LineCrossing]) -> Bool {
   edges = all_edges.filter(edge => edge.rises_past(@level, @hatch))
   crossings.size == edges.size and every index, crossing in crossings {
     crossing.shape == edges[index].shape
@@ -261,17 +261,17 @@ spec fn Strip.crosses(self, all_edges: [Edge], crossings: [Crossing]) -> Bool {
   }
 }
 
-fn Strip.crossings(self) -> List<Crossing> {
+fn Strip.crossings(self) -> List<LineCrossing> {
   claim @crosses(@edges, result)
 
-  var crossings = List<Crossing>()
+  var crossings = List<LineCrossing>()
   for done, edge in @edges {
     invariant @crosses(@edges[..done], crossings)
 
     if not edge.spans(@hatch, @level) { continue }
     point = @hatch.point_at(edge.low, edge.high, @level)
-    crossings.push(Crossing {
-      at: Place { position: @hatch.position(point), point },
+    crossings.push(LineCrossing {
+      at: LinePlace { position: @hatch.position(point), point },
       shape: edge.shape,
     })
   }

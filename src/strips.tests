@@ -13,7 +13,7 @@ fn level_strokes(polygons: [Polygon], spacing: hatch.Spacing) -> List<(Int, Int,
   found
 }
 
-fn whole_x(place: Place) -> Int {
+fn whole_x(place: LinePlace) -> Int {
   require place.point.x % place.point.denominator == 0
 
   place.point.x / place.point.denominator

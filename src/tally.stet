@@ -5,7 +5,7 @@ part proofs/tally
 import ./geometry { Polygon }
 import ./hatch { Hatch, max_level }
 import ./strips { Edge, Strip, edges_in }
-import ./sweep { Stroke }
+import ./line_sweep { Stroke }
 import ./visibility { Region, Spot }
 
 // The strips of a shape from `first_line` up to, but not including, `end_line`.

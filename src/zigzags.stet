@@ -5,7 +5,7 @@ import ./geometry { ExactPoint }
 import ./hatch { Hatch }
 import ./links { Link }
 import ./strips { Strip, cover, times_covered }
-import ./sweep { Place, Stroke }
+import ./line_sweep { LinePlace, Stroke }
 import ./visibility { Region, Spot, spot_at, times_drawn }
 
 // What the pen draws without lifting: one stroke on each of several neighboring lines. The stroke
@@ -21,11 +21,11 @@ table reversed(heading: Heading) -> Heading {
   :backward => :forward
 }
 
-fn start_of(stroke: Stroke, heading: Heading) -> Place {
+fn start_of(stroke: Stroke, heading: Heading) -> LinePlace {
   if heading == :forward { stroke.from } else { stroke.to }
 }
 
-fn end_of(stroke: Stroke, heading: Heading) -> Place { start_of(stroke, reversed(heading)) }
+fn end_of(stroke: Stroke, heading: Heading) -> LinePlace { start_of(stroke, reversed(heading)) }
 
 // A zigzag that could be drawn, and the index of the waiting stroke that it takes from each line.
 type Route { zigzag: Zigzag, picks: List<Size> }
@@ -193,13 +193,13 @@ fn follow(
   Route { zigzag: Zigzag { first_strip, points }, picks }
 }
 
-fn link_to(stroke: Stroke, heading: Heading, pen: Place) -> Link {
+fn link_to(stroke: Stroke, heading: Heading, pen: LinePlace) -> Link {
   Link { from: pen.point, to: start_of(stroke, heading).point }
 }
 
 // Returns the index of the nearest stroke on the strip's upper line that the pen can reach without
 // lifting.
-fn next_stroke(strip: Strip, pen: Place, strokes: [Stroke], heading: Heading) -> Size? {
+fn next_stroke(strip: Strip, pen: LinePlace, strokes: [Stroke], heading: Heading) -> Size? {
   claim match result {
     some(index) => index < strokes.size and link_to(strokes[index], heading, pen).is_safe(strip)
     none => every stroke in strokes { not link_to(stroke, heading, pen).is_safe(strip) }
@@ -227,13 +227,13 @@ fn next_stroke(strip: Strip, pen: Place, strokes: [Stroke], heading: Heading) ->
   none
 }
 
-fn distance_to(stroke: Stroke, heading: Heading, pen: Place) -> i128 {
+fn distance_to(stroke: Stroke, heading: Heading, pen: LinePlace) -> i128 {
   (start_of(stroke, heading).position - pen.position).abs()
 }
 
 // Returns the range of strokes that's left when those behind an edge are dropped from both ends.
 // That's usually a few, where checking the link to each of a line's strokes would take too long.
-fn within_sight(strip: Strip, pen: Place, strokes: [Stroke], heading: Heading) -> (Size, Size) {
+fn within_sight(strip: Strip, pen: LinePlace, strokes: [Stroke], heading: Heading) -> (Size, Size) {
   claim result.0 <= result.1 <= strokes.size
   claim every index, stroke in strokes {
     result.0 <= index < result.1 or not link_to(stroke, heading, pen).is_safe(strip)

@@ -19,18 +19,18 @@ proof fn legs_decide_corner(legs: [Leg], polygon: Polygon, area: Hull, point: Po
   legs_are_crossed_alike(ray, legs, polygon.corners.size, polygon, area, :nowhere)
 }
 
-spec fn is_within(edge: Segment, half: HalfPlane) -> Bool {
+spec fn is_strictly_in(edge: Segment, half: HalfPlane) -> Bool {
   half.value(edge.from) > 0 and half.value(edge.to) > 0
 }
 
 spec fn are_parted(a: Segment, b: Segment) -> Bool {
   opaque
 
-  any half: HalfPlane { is_within(a, half) and b.is_out_of(half) }
+  any half: HalfPlane { is_strictly_in(a, half) and b.is_out_of(half) }
 }
 
 proof fn half_plane_parts(half: HalfPlane, a: Segment, b: Segment) {
-  require is_within(a, half), b.is_out_of(half)
+  require is_strictly_in(a, half), b.is_out_of(half)
   claim are_parted(a, b) and are_parted(b, a)
 
   prove every point: Point { half.reversed(1).value(point) == 1 - half.value(point) }
@@ -41,7 +41,7 @@ proof fn parting_goes_both_ways(a: Segment, b: Segment) {
   claim are_parted(b, a)
 
   prove every half: HalfPlane {
-    if is_within(a, half) and b.is_out_of(half) { are_parted(b, a) }
+    if is_strictly_in(a, half) and b.is_out_of(half) { are_parted(b, a) }
   } by {
     half_plane_parts(half, a, b)
   }
@@ -96,7 +96,7 @@ spec fn all_miss(
 spec fn Ray.starts_on(self, edge: Segment) -> Bool {
   (from, to) = (level_of(edge.from, @hatch), level_of(edge.to, @hatch))
   min(from, to) <= @spot.whole_level(@hatch) <= max(from, to) and every half: HalfPlane {
-    if is_within(edge, half) { scaled_value(half, @spot) > 0 }
+    if is_strictly_in(edge, half) { scaled_value(half, @spot) > 0 }
   }
 }
 
@@ -110,7 +110,7 @@ spec fn Ray.sweeps(self, corner: Point, edge: Segment) -> Bool {
 }
 
 proof fn far_corner_is_swept(ray: Ray, edge: Segment, half: HalfPlane, corner: Point) {
-  require ray.starts_on(edge), is_within(edge, half), half.value(corner) <= 0
+  require ray.starts_on(edge), is_strictly_in(edge, half), half.value(corner) <= 0
   claim ray.sweeps(corner, edge)
     == (ray.is_over(corner) != ray_from(edge.from, ray.hatch).is_over(corner)
       and along(half, ray.hatch) > 0)
@@ -152,7 +152,7 @@ proof fn sliding_passes_corners(ray: Ray, edge: Segment, other: Segment) {
   claim ray.is_crossed_alike(edge, other)
 
   prove every half: HalfPlane {
-    if is_within(edge, half) and other.is_out_of(half) { ray.is_crossed_alike(edge, other) }
+    if is_strictly_in(edge, half) and other.is_out_of(half) { ray.is_crossed_alike(edge, other) }
   } by {
     far_edge_is_crossed(ray, half, other)
     far_edge_is_crossed(ray_from(edge.from, ray.hatch), half, other)
@@ -288,7 +288,7 @@ proof fn ray_meets_edge(ray: Ray, edge: Segment) {
   prove rest.spot.y == low.y * above + high.y * below
   prove rest.spot.w == above + below
   prove every half: HalfPlane {
-    if is_within(edge, half) { scaled_value(half, rest.spot) > 0 }
+    if is_strictly_in(edge, half) { scaled_value(half, rest.spot) > 0 }
   } by {
     prove scaled_value(half, rest.spot) == half.value(low) * above + half.value(high) * below
     sign_survives(above, half.value(low))

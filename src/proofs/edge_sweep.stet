@@ -1,11 +1,11 @@
 // Why the view between two crossings decides what's drawn there.
 part of edge_sweep
 
-spec fn times_listed(crossings: [Crossing], change: Change) -> Int {
+spec fn times_listed(crossings: [EdgeCrossing], change: Change) -> Int {
   crossings.count(crossing => crossing.change == change)
 }
 
-spec fn View.has_crossed(self, passed: [Crossing]) -> Bool {
+spec fn EdgeView.has_crossed(self, passed: [EdgeCrossing]) -> Bool {
   (every shape: Size {
     @left.has(shape) == (times_listed(passed, :border(:left, shape)) % 2 == 1)
       and @right.has(shape) == (times_listed(passed, :border(:right, shape)) % 2 == 1)
@@ -24,7 +24,7 @@ spec fn is_border(inner: Set<Size>, outer: Set<Size>, shape: Size, is_outlined: 
     }
 }
 
-spec fn View.draws(self, shape: Size, is_outlined: [Bool]) -> Bool {
+spec fn EdgeView.draws(self, shape: Size, is_outlined: [Bool]) -> Bool {
   opaque
 
   @earlier_passes == 0
@@ -33,8 +33,8 @@ spec fn View.draws(self, shape: Size, is_outlined: [Bool]) -> Bool {
 }
 
 proof fn passed_crossings_decide(
-  crossings: [Crossing],
-  sorted: [Crossing],
+  crossings: [EdgeCrossing],
+  sorted: [EdgeCrossing],
   passed: Size,
   position: i128,
 ) {
@@ -50,9 +50,9 @@ proof fn passed_crossings_decide(
 }
 
 proof fn view_decides(
-  view: View,
-  passed: [Crossing],
-  crossings: [Crossing],
+  view: EdgeView,
+  passed: [EdgeCrossing],
+  crossings: [EdgeCrossing],
   shape: Size,
   is_outlined: [Bool],
   position: i128,

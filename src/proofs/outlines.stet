@@ -30,8 +30,8 @@ spec fn is_first_pass(spot: Spot, polygon: Polygon, index: Int) -> Bool {
 }
 
 spec fn has_borders_added(
-  before: [Crossing],
-  after: [Crossing],
+  before: [EdgeCrossing],
+  after: [EdgeCrossing],
   edge: Segment,
   shape: Size,
   legs: [Leg],
@@ -52,8 +52,8 @@ spec fn has_borders_added(
 }
 
 spec fn has_passes_added(
-  before: [Crossing],
-  after: [Crossing],
+  before: [EdgeCrossing],
+  after: [EdgeCrossing],
   edge: Segment,
   shape: Size,
   legs: [Leg],
@@ -93,7 +93,7 @@ spec fn is_on_one_side(polygon: Polygon, edge: Segment, spot: Spot) -> Bool {
 // both sides or on neither.
 spec fn Outliner.is_described_by(
   self,
-  crossings: [Crossing],
+  crossings: [EdgeCrossing],
   shape: Size,
   index: Size,
   depth: Size,
@@ -129,11 +129,11 @@ spec fn Outliner.are_due(self, spans: [Span], shape: Size, index: Size) -> Bool 
   if shape >= @atlas.polygons.size { return false }
   edge = edge_at(@atlas.polygons[shape], index)
   every spot: Spot {
-    every ray: Hatch {
-      if is_plain(spot, ray, @atlas.polygons) and edge.carries(spot) {
+    every direction: Hatch {
+      if is_plain(spot, direction, @atlas.polygons) and edge.carries(spot) {
         times_held(spans, edge.position_of(spot)) == Int(
           not is_on_first_edges(spot, @atlas.polygons[shape], index)
-            and @outline(shape).is_due_at(spot, ray)
+            and @outline(shape).is_due_at(spot, direction)
         )
       }
     }
@@ -143,7 +143,7 @@ spec fn Outliner.are_due(self, spans: [Span], shape: Size, index: Size) -> Bool 
 // The shapes between one of `fronts` and the next are far from the edge.
 proof fn others_are_skipped(
   outliner: Outliner,
-  crossings: [Crossing],
+  crossings: [EdgeCrossing],
   fronts: [Size],
   shape: Size,
   index: Size,
@@ -172,27 +172,27 @@ proof fn plain_spot_is_carried(
   shape: Size,
   index: Size,
   spot: Spot,
-  ray: Hatch,
+  direction: Hatch,
 ) {
-  require is_plain(spot, ray, outliner.atlas.polygons), shape < outliner.atlas.polygons.size
-  claim edge_at(outliner.atlas.polygons[shape], index).has_no_end_at(spot, ray)
+  require is_plain(spot, direction, outliner.atlas.polygons), shape < outliner.atlas.polygons.size
+  claim edge_at(outliner.atlas.polygons[shape], index).has_no_end_at(spot, direction)
   claim edge_at(outliner.atlas.polygons[shape], index).carries(spot)
     == is_on_edge_at(spot, outliner.atlas.polygons[shape], index)
 
-  segments.carrying_is_being_on(edge_at(outliner.atlas.polygons[shape], index), spot, ray)
+  segments.carrying_is_being_on(edge_at(outliner.atlas.polygons[shape], index), spot, direction)
 }
 
 proof fn plain_spots_are_carried(outliner: Outliner, shape: Size, index: Size) {
   require shape < outliner.atlas.polygons.size
   claim every spot: Spot {
-    every ray: Hatch {
-      if is_plain(spot, ray, outliner.atlas.polygons) {
+    every direction: Hatch {
+      if is_plain(spot, direction, outliner.atlas.polygons) {
         edge_at(outliner.atlas.polygons[shape], index).carries(spot)
           == is_on_edge_at(spot, outliner.atlas.polygons[shape], index)
       }
     }
   } by {
-    plain_spot_is_carried(outliner, shape, index, spot, ray)
+    plain_spot_is_carried(outliner, shape, index, spot, direction)
   }
 }
 
@@ -202,123 +202,132 @@ proof fn edges_meet_plainly(
   index: Size,
   other: Size,
   spot: Spot,
-  ray: Hatch,
+  direction: Hatch,
 ) {
-  require is_plain(spot, ray, outliner.atlas.polygons),
+  require is_plain(spot, direction, outliner.atlas.polygons),
     shape < outliner.atlas.polygons.size,
     other < outliner.atlas.polygons.size
   require index < outliner.atlas.polygons[shape].corners.size,
     edge_at(outliner.atlas.polygons[shape], index).carries(spot)
   claim every each in 0..outliner.atlas.polygons[other].corners.size {
     edge_at(outliner.atlas.polygons[shape], index)
-      .meets_plainly(edge_at(outliner.atlas.polygons[other], each), spot, ray)
+      .meets_plainly(edge_at(outliner.atlas.polygons[other], each), spot, direction)
   }
 
   edge = edge_at(outliner.atlas.polygons[shape], index)
-  plain_spot_is_carried(outliner, shape, index, spot, ray)
+  plain_spot_is_carried(outliner, shape, index, spot, direction)
   prove borders.runs_along(spot, outliner.atlas.polygons[other], edge.from, edge.to)
 }
 
 // An outline leaves the wedge between the walk and the ray as often as it enters it.
-proof fn walk_and_ray_agree(polygon: Polygon, edge: Segment, hand: Hand, spot: Spot, ray: Hatch) {
+proof fn walk_and_ray_agree(
+  polygon: Polygon,
+  edge: Segment,
+  hand: Hand,
+  spot: Spot,
+  direction: Hatch,
+) {
   require every each in 0..polygon.corners.size {
-    edge.meets_plainly(edge_at(polygon, each), spot, ray)
+    edge.meets_plainly(edge_at(polygon, each), spot, direction)
   }
 
   claim is_beside(polygon, edge, hand, spot)
-    == spot.is_inside(polygon, ray, edge.side_on(hand, ray))
+    == spot.is_inside(polygon, direction, edge.side_on(hand, direction))
 
-  (corners, side) = (polygon.corners, edge.side_on(hand, ray))
+  (corners, side) = (polygon.corners, edge.side_on(hand, direction))
   indexes = range_list(0, corners.size)
   prove every i in indexes {
     (edge.has_passed(spot, edge_at(polygon, i), hand)
-        != spot.has_passed(corners[i], corner_after(polygon, i), ray, side))
-      == (edge.has_in_wedge(corners[i], hand, spot, ray)
-        != edge.has_in_wedge(corner_after(polygon, i), hand, spot, ray))
+        != spot.has_passed(corners[i], corner_after(polygon, i), direction, side))
+      == (edge.has_in_wedge(corners[i], hand, spot, direction)
+        != edge.has_in_wedge(corner_after(polygon, i), hand, spot, direction))
   } by {
-    segments.segment_enters_wedge(edge, edge_at(polygon, i), hand, spot, ray)
+    segments.segment_enters_wedge(edge, edge_at(polygon, i), hand, spot, direction)
   }
 
-  visibility.outline_changes_evenly(polygon, corner => edge.has_in_wedge(corner, hand, spot, ray))
+  visibility.outline_changes_evenly(
+    polygon,
+    corner => edge.has_in_wedge(corner, hand, spot, direction),
+  )
   visibility.parities_add(
     indexes,
     i => edge.has_passed(spot, edge_at(polygon, i), hand),
-    i => spot.has_passed(corner_after(polygon, i - 1), corner_after(polygon, i), ray, side),
-    i => edge.has_in_wedge(corner_after(polygon, i - 1), hand, spot, ray)
-      != edge.has_in_wedge(corner_after(polygon, i), hand, spot, ray),
+    i => spot.has_passed(corner_after(polygon, i - 1), corner_after(polygon, i), direction, side),
+    i => edge.has_in_wedge(corner_after(polygon, i - 1), hand, spot, direction)
+      != edge.has_in_wedge(corner_after(polygon, i), hand, spot, direction),
   )
 }
 
 // The sweep draws all that's due. With every shape in front, it draws nothing else.
 proof fn sweep_decides(
   outliner: Outliner,
-  crossings: [Crossing],
+  crossings: [EdgeCrossing],
   shape: Size,
   index: Size,
   depth: Size,
   is_side_known: Bool,
   spot: Spot,
-  ray: Hatch,
+  direction: Hatch,
 ) {
   require outliner.is_described_by(crossings, shape, index, depth, is_side_known),
     index < outliner.atlas.polygons[shape].corners.size
 
   spec edge = edge_at(outliner.atlas.polygons[shape], index)
 
-  require is_plain(spot, ray, outliner.atlas.polygons), edge.carries(spot)
+  require is_plain(spot, direction, outliner.atlas.polygons), edge.carries(spot)
 
   spec is_drawn =
     edge_sweep.is_drawn_at(crossings, shape, outliner.is_outlined, edge.position_of(spot))
   spec is_due = not is_on_first_edges(spot, outliner.atlas.polygons[shape], index)
-    and outliner.outline(shape).is_due_at(spot, ray)
+    and outliner.outline(shape).is_due_at(spot, direction)
   claim if is_due { is_drawn }
   claim if is_drawn and depth == shape { is_due }
 
   (polygon, position) = (outliner.atlas.polygons[shape], edge.position_of(spot))
-  earlier_passes_are_on_first_edges(outliner, shape, index, spot, ray)
+  earlier_passes_are_on_first_edges(outliner, shape, index, spot, direction)
   prove every other in 0..=shape {
     every hand: Hand {
       is_beside(outliner.atlas.polygons[other], edge, hand, spot)
-        == spot.is_inside(outliner.atlas.polygons[other], ray, edge.side_on(hand, ray))
+        == spot.is_inside(outliner.atlas.polygons[other], direction, edge.side_on(hand, direction))
     }
   } by {
-    edges_meet_plainly(outliner, shape, index, other, spot, ray)
-    walk_and_ray_agree(outliner.atlas.polygons[other], edge, hand, spot, ray)
+    edges_meet_plainly(outliner, shape, index, other, spot, direction)
+    walk_and_ray_agree(outliner.atlas.polygons[other], edge, hand, spot, direction)
   }
 
-  before: Hand = if edge.side_on(:left, ray) == :before { :left } else { :right }
+  before: Hand = if edge.side_on(:left, direction) == :before { :left } else { :right }
   if is_side_known {
-    rules_agree(outliner.outline(shape), crossings, shape, depth, position, before, spot, ray)
+    rules_agree(outliner.outline(shape), crossings, shape, depth, position, before, spot, direction)
   } else {
-    either_side_will_do(outliner.outline(shape), crossings, shape, depth, position, spot, ray)
+    either_side_will_do(outliner.outline(shape), crossings, shape, depth, position, spot, direction)
   }
 }
 
 proof fn rules_agree(
   outline: Outline,
-  crossings: [Crossing],
+  crossings: [EdgeCrossing],
   shape: Size,
   depth: Size,
   position: i128,
   before: Hand,
   spot: Spot,
-  ray: Hatch,
+  direction: Hatch,
 ) {
   require outline.shape == shape, depth <= shape
   require every other: Size {
     is_inside(crossings, before, other, position)
       == ((other == shape or other < depth)
-        and spot.is_inside(outline.polygons[other], ray, :before))
+        and spot.is_inside(outline.polygons[other], direction, :before))
   }
 
   require every other: Size {
     is_inside(crossings, segments.opposite(before), other, position)
       == ((other == shape or other < depth)
-        and spot.is_inside(outline.polygons[other], ray, :after))
+        and spot.is_inside(outline.polygons[other], direction, :after))
   }
 
   spec is_drawn = edge_sweep.is_drawn_at(crossings, shape, outline.is_outlined, position)
-  spec is_due = earlier_passes_at(crossings, position) == 0 and outline.is_due_at(spot, ray)
+  spec is_due = earlier_passes_at(crossings, position) == 0 and outline.is_due_at(spot, direction)
   claim if is_due { is_drawn }
   claim if is_drawn and depth == shape { is_due }
 
@@ -329,35 +338,35 @@ proof fn rules_agree(
 // If the shapes in front are the same on both sides, it doesn't matter which one the shape is on.
 proof fn either_side_will_do(
   outline: Outline,
-  crossings: [Crossing],
+  crossings: [EdgeCrossing],
   shape: Size,
   depth: Size,
   position: i128,
   spot: Spot,
-  ray: Hatch,
+  direction: Hatch,
 ) {
   require outline.shape == shape, depth <= shape
 
   spec own = outline.polygons[shape]
 
   require is_inside(crossings, :left, shape, position)
-    == (spot.is_inside(own, ray, :before) != spot.is_inside(own, ray, :after))
+    == (spot.is_inside(own, direction, :before) != spot.is_inside(own, direction, :after))
   require not is_inside(crossings, :right, shape, position)
   require every other in 0..depth {
-    spot.is_inside(outline.polygons[other], ray, :before)
-      == spot.is_inside(outline.polygons[other], ray, :after)
+    spot.is_inside(outline.polygons[other], direction, :before)
+      == spot.is_inside(outline.polygons[other], direction, :after)
   }
 
   require every hand: Hand {
     every other: Size {
       other == shape
         or is_inside(crossings, hand, other, position)
-          == (other < depth and spot.is_inside(outline.polygons[other], ray, :before))
+          == (other < depth and spot.is_inside(outline.polygons[other], direction, :before))
     }
   }
 
   spec is_drawn = edge_sweep.is_drawn_at(crossings, shape, outline.is_outlined, position)
-  spec is_due = earlier_passes_at(crossings, position) == 0 and outline.is_due_at(spot, ray)
+  spec is_due = earlier_passes_at(crossings, position) == 0 and outline.is_due_at(spot, direction)
   claim if is_due { is_drawn }
   claim if is_drawn and depth == shape { is_due }
 }
@@ -399,8 +408,8 @@ proof fn fronts_serve_edge(
 
 proof fn passes_describe_shape(
   outliner: Outliner,
-  before: [Crossing],
-  after: [Crossing],
+  before: [EdgeCrossing],
+  after: [EdgeCrossing],
   passes: [Leg],
   shape: Size,
   index: Size,
@@ -432,8 +441,8 @@ proof fn passes_describe_shape(
 
 proof fn one_more_front(
   outliner: Outliner,
-  before: [Crossing],
-  after: [Crossing],
+  before: [EdgeCrossing],
+  after: [EdgeCrossing],
   legs: [Leg],
   shape: Size,
   index: Size,
@@ -487,13 +496,13 @@ proof fn retraced_edge_is_not_due(outliner: Outliner, passes: [Leg], shape: Size
   claim outliner.are_due([], shape, index)
 
   prove every spot: Spot {
-    every ray: Hatch {
-      if is_plain(spot, ray, outliner.atlas.polygons) and edge.carries(spot) {
+    every direction: Hatch {
+      if is_plain(spot, direction, outliner.atlas.polygons) and edge.carries(spot) {
         is_on_first_edges(spot, polygon, index)
       }
     }
   } by {
-    earlier_passes_are_on_first_edges(outliner, shape, index, spot, ray)
+    earlier_passes_are_on_first_edges(outliner, shape, index, spot, direction)
   }
 }
 
@@ -502,9 +511,9 @@ proof fn earlier_passes_are_on_first_edges(
   shape: Size,
   index: Size,
   spot: Spot,
-  ray: Hatch,
+  direction: Hatch,
 ) {
-  require is_plain(spot, ray, outliner.atlas.polygons), shape < outliner.atlas.polygons.size
+  require is_plain(spot, direction, outliner.atlas.polygons), shape < outliner.atlas.polygons.size
 
   spec polygon = outliner.atlas.polygons[shape]
   spec edge = edge_at(polygon, index)
@@ -514,7 +523,7 @@ proof fn earlier_passes_are_on_first_edges(
   claim (stretches.edges_along(polygon, 0, polygon.corners.size, index, edge, spot) == 0)
     == not is_on_first_edges(spot, polygon, index)
 
-  edges_meet_plainly(outliner, shape, index, shape, spot, ray)
+  edges_meet_plainly(outliner, shape, index, shape, spot, direction)
   prove every each in 0..polygon.corners.size {
     edge.is_retraced_by(edge_at(polygon, each), spot) == is_on_edge_at(spot, polygon, each)
   }
@@ -522,7 +531,7 @@ proof fn earlier_passes_are_on_first_edges(
 
 proof fn hidden_edge_is_not_due(
   outliner: Outliner,
-  crossings: [Crossing],
+  crossings: [EdgeCrossing],
   shape: Size,
   index: Size,
   depth: Size,
@@ -537,21 +546,21 @@ proof fn hidden_edge_is_not_due(
   claim outliner.are_due([], shape, index)
 
   prove every spot: Spot {
-    every ray: Hatch {
-      if is_plain(spot, ray, outliner.atlas.polygons)
+    every direction: Hatch {
+      if is_plain(spot, direction, outliner.atlas.polygons)
           and edge_at(outliner.atlas.polygons[shape], index).carries(spot) {
         is_on_first_edges(spot, outliner.atlas.polygons[shape], index)
-          or not outliner.outline(shape).is_due_at(spot, ray)
+          or not outliner.outline(shape).is_due_at(spot, direction)
       }
     }
   } by {
-    sweep_decides(outliner, crossings, shape, index, depth, is_side_known, spot, ray)
+    sweep_decides(outliner, crossings, shape, index, depth, is_side_known, spot, direction)
   }
 }
 
 proof fn swept_edge_is_due(
   outliner: Outliner,
-  crossings: [Crossing],
+  crossings: [EdgeCrossing],
   spans: [Span],
   shape: Size,
   index: Size,
@@ -568,15 +577,15 @@ proof fn swept_edge_is_due(
 
   edge = edge_at(outliner.atlas.polygons[shape], index)
   prove every spot: Spot {
-    every ray: Hatch {
-      if is_plain(spot, ray, outliner.atlas.polygons) and edge.carries(spot) {
+    every direction: Hatch {
+      if is_plain(spot, direction, outliner.atlas.polygons) and edge.carries(spot) {
         edge_sweep.is_drawn_at(crossings, shape, outliner.is_outlined, edge.position_of(spot))
           == (not is_on_first_edges(spot, outliner.atlas.polygons[shape], index)
-            and outliner.outline(shape).is_due_at(spot, ray))
+            and outliner.outline(shape).is_due_at(spot, direction))
       }
     }
   } by {
-    sweep_decides(outliner, crossings, shape, index, shape, is_side_known, spot, ray)
+    sweep_decides(outliner, crossings, shape, index, shape, is_side_known, spot, direction)
   }
 }
 
@@ -584,12 +593,14 @@ proof fn swept_edge_is_due(
 proof fn due_spots_are_on_edges(outline: Outline) {
   spec polygon = outline.polygons[outline.shape]
   claim every spot: Spot {
-    every ray: Hatch {
-      if outline.is_due_at(spot, ray) { is_on_first_edges(spot, polygon, polygon.corners.size) }
+    every direction: Hatch {
+      if outline.is_due_at(spot, direction) {
+        is_on_first_edges(spot, polygon, polygon.corners.size)
+      }
     }
   } by {
     if not spot.is_on_outline(polygon) {
-      visibility.any_ray_will_do(polygon, spot, ray, :before, ray, :after)
+      visibility.any_ray_will_do(polygon, spot, direction, :before, direction, :after)
     }
   }
 }

@@ -12,14 +12,14 @@ spec fn scale() -> Int { max_wide_denominator * max_wide_denominator }
 spec fn rounded_down(part: Int, whole: Int) -> Int { (part * scale()).floor_div(max(whole, 1)) }
 
 // Any share has a position that stands for it, though it may be too fine to be a place.
-spec fn position_for(part: Int, whole: Int) -> Position {
+spec fn position_for(part: Int, whole: Int) -> EdgePosition {
   opaque
 
   claim result < end_position
 
   if not 0 <= part < whole { return 0 }
   rounded = rounded_down(part, whole)
-  is_ahead = any place: Place {
+  is_ahead = any place: EdgePlace {
     place.position == rounded and part * place.whole < place.part * whole
   }
 
@@ -31,7 +31,7 @@ proof fn rounding_keeps_order(p: Int, a: Int, m: Int, q: Int, b: Int, n: Int) {
   claim a * n < b * m
 }
 
-proof fn one_position_is_one_share(a: Place, b: Place) {
+proof fn one_position_is_one_share(a: EdgePlace, b: EdgePlace) {
   require a.position == b.position
   claim a.part * b.whole == b.part * a.whole
 
@@ -40,7 +40,7 @@ proof fn one_position_is_one_share(a: Place, b: Place) {
   prove a.position * both <= b.part * a.whole * scale() < (a.position + 1) * both
 }
 
-proof fn position_stands_for_share(place: Place, part: Int, whole: Int) {
+proof fn position_stands_for_share(place: EdgePlace, part: Int, whole: Int) {
   require 0 <= part < whole
   claim (place.position <= position_for(part, whole)) == (place.part * whole <= part * place.whole)
 
@@ -49,7 +49,7 @@ proof fn position_stands_for_share(place: Place, part: Int, whole: Int) {
 
   // Only a place that rounds to the same position is in doubt.
   if place.position == rounded {
-    prove every other: Place {
+    prove every other: EdgePlace {
       if other.position == rounded {
         (other.part * whole <= part * other.whole) == (place.part * whole <= part * place.whole)
       }
@@ -60,7 +60,7 @@ proof fn position_stands_for_share(place: Place, part: Int, whole: Int) {
 }
 
 // `at` is the place that's nearest to `part / whole`.
-proof fn nearest_is_reached(edge: Segment, part: Int, whole: Int, at: Place, spot: Spot) {
+proof fn nearest_is_reached(edge: Segment, part: Int, whole: Int, at: EdgePlace, spot: Spot) {
   require edge.carries(spot), whole >= 1, at.part * whole == min(max(part, 0), whole) * at.whole
   claim (at.position <= edge.position_of(spot))
     == (part * (edge.advance(edge.to) * spot.w) <= edge.lead(spot) * whole)
@@ -75,7 +75,7 @@ proof fn clamping_keeps_order(part: Int, whole: Int, lead: Int, length: Int) {
   claim (min(max(part, 0), whole) * length <= lead * whole) == (part * length <= lead * whole)
 }
 
-proof fn corner_is_reached(edge: Segment, advance: Int, at: Place, spot: Spot) {
+proof fn corner_is_reached(edge: Segment, advance: Int, at: EdgePlace, spot: Spot) {
   require edge.carries(spot)
   require at.part * edge.advance(edge.to) == min(max(advance, 0), edge.advance(edge.to)) * at.whole
   claim (at.position <= edge.position_of(spot)) == (advance * spot.w <= edge.lead(spot))
@@ -84,7 +84,7 @@ proof fn corner_is_reached(edge: Segment, advance: Int, at: Place, spot: Spot) {
   nearest_is_reached(edge, advance, length, at, spot)
 }
 
-proof fn passing_is_reaching(edge: Segment, other: Segment, hand: Hand, at: Place, spot: Spot) {
+proof fn passing_is_reaching(edge: Segment, other: Segment, hand: Hand, at: EdgePlace, spot: Spot) {
   spec rise = edge.offset(other.to) - edge.offset(other.from)
   spec part = if rise > 0 { other.offset(edge.from) } else { -other.offset(edge.from) }
 
@@ -140,7 +140,7 @@ proof fn length_is_positive(edge: Segment) {
   claim edge.advance(edge.to) >= 1
 }
 
-proof fn clamping_keeps_out(place: Place, lead: Int, length: Int) {
+proof fn clamping_keeps_out(place: EdgePlace, lead: Int, length: Int) {
   require length >= 1
   claim if lead < 0 { lead * place.whole < place.part * length }
   claim if lead >= length { lead * place.whole >= place.part * length }

@@ -99,8 +99,8 @@ proof fn edges_decide_one_shape(strip: Strip, region: Region, shape: Size, spot:
   }
 }
 
-proof fn stroke_is_carried(strip: Strip, crossings: [Crossing], stroke: Stroke) {
-  require strip.crosses(strip.edges, crossings), sweep.ends_at(stroke, crossings)
+proof fn stroke_is_carried(strip: Strip, crossings: [LineCrossing], stroke: Stroke) {
+  require strip.crosses(strip.edges, crossings), line_sweep.ends_at(stroke, crossings)
   require stroke.from.position < stroke.to.position
   claim strip.carries(stroke)
 
@@ -109,7 +109,7 @@ proof fn stroke_is_carried(strip: Strip, crossings: [Crossing], stroke: Stroke) 
 
 // The sweep knows only positions. This is the one that stands for a spot: that of the last crossing
 // that the spot has reached.
-spec fn last_reached(crossings: [Crossing], spot: Spot, hatch: Hatch) -> i128 {
+spec fn last_reached(crossings: [LineCrossing], spot: Spot, hatch: Hatch) -> i128 {
   claim result == i128.min_value() or any crossing in crossings {
     crossing.at.position == result and not spot.is_before(spot_at(crossing.at.point), hatch)
   }
@@ -127,7 +127,12 @@ spec fn last_reached(crossings: [Crossing], spot: Spot, hatch: Hatch) -> i128 {
   }
 }
 
-proof fn position_stands_for_spot(strip: Strip, crossings: [Crossing], spot: Spot, place: Place) {
+proof fn position_stands_for_spot(
+  strip: Strip,
+  crossings: [LineCrossing],
+  spot: Spot,
+  place: LinePlace,
+) {
   require every crossing in crossings { strip.has_place(crossing.at) }
   require any crossing in crossings { crossing.at == place }
   claim (last_reached(crossings, spot, strip.hatch) < place.position)
@@ -166,13 +171,18 @@ proof fn passing_is_reaching(edge: Edge, crossing: Spot, spot: Spot, level: Int,
   prove crossing.w * length_squared > 0
 }
 
-proof fn crossings_decide_one_shape(strip: Strip, crossings: [Crossing], spot: Spot, shape: Size) {
+proof fn crossings_decide_one_shape(
+  strip: Strip,
+  crossings: [LineCrossing],
+  spot: Spot,
+  shape: Size,
+) {
   require strip.crosses(strip.edges, crossings), spot.is_at(strip.level, strip.hatch)
   require every edge in strip.edges {
     level_of(edge.low, strip.hatch) <= level_of(edge.high, strip.hatch)
   }
 
-  claim sweep.is_inside(crossings, shape, last_reached(crossings, spot, strip.hatch))
+  claim line_sweep.is_inside(crossings, shape, last_reached(crossings, spot, strip.hatch))
     == strip.encloses(shape, spot, :after)
 
   hatch = strip.hatch
@@ -205,7 +215,7 @@ pub proof fn edges_rise(strip: Strip, region: Region) {
 }
 
 // An outline is closed, so a line crosses it an even number of times.
-proof fn line_leaves_shape(strip: Strip, region: Region, crossings: [Crossing]) {
+proof fn line_leaves_shape(strip: Strip, region: Region, crossings: [LineCrossing]) {
   require strip.is_cut_from(region), strip.crosses(strip.edges, crossings)
   claim crossings.count(crossing => crossing.shape == strip.shape) % 2 == 0
 
@@ -221,10 +231,10 @@ proof fn line_leaves_shape(strip: Strip, region: Region, crossings: [Crossing]) 
 }
 
 proof fn separate_strokes_cover_once(strokes: [Stroke], position: i128) {
-  require sweep.are_separate(strokes)
+  require line_sweep.are_separate(strokes)
   decreases strokes.size
   claim strokes.count(stroke => stroke.from.position <= position < stroke.to.position)
-    == Int(sweep.is_inked(strokes, position))
+    == Int(line_sweep.is_inked(strokes, position))
   claim every stroke in strokes { stroke.to.position <= strokes[strokes.size - 1].to.position }
 
   if strokes.size > 0 {
@@ -235,17 +245,20 @@ proof fn separate_strokes_cover_once(strokes: [Stroke], position: i128) {
 proof fn sweep_fills_line(
   strip: Strip,
   region: Region,
-  crossings: [Crossing],
+  crossings: [LineCrossing],
   strokes: [Stroke],
   spot: Spot,
 ) {
   require strip.is_cut_from(region),
     strip.crosses(strip.edges, crossings),
-    sweep.are_separate(strokes)
-  require every stroke in strokes { sweep.ends_at(stroke, crossings) and strip.carries(stroke) }
+    line_sweep.are_separate(strokes)
+  require every stroke in strokes {
+    line_sweep.ends_at(stroke, crossings) and strip.carries(stroke)
+  }
+
   require every position: i128 {
-    sweep.is_inked(strokes, position)
-      == (sweep.is_visible(crossings, strip.shape, position)
+    line_sweep.is_inked(strokes, position)
+      == (line_sweep.is_visible(crossings, strip.shape, position)
         and any crossing in crossings { position < crossing.at.position })
   }
 
@@ -265,18 +278,18 @@ proof fn sweep_fills_line(
     }
 
     separate_strokes_cover_once(strokes, position)
-    prove times_covered(strokes, spot, hatch) == Int(sweep.is_inked(strokes, position))
+    prove times_covered(strokes, spot, hatch) == Int(line_sweep.is_inked(strokes, position))
     edges_rise(strip, region)
     prove every shape: Size {
-      sweep.is_inside(crossings, shape, position) == strip.encloses(shape, spot, :after)
+      line_sweep.is_inside(crossings, shape, position) == strip.encloses(shape, spot, :after)
     } by {
       crossings_decide_one_shape(strip, crossings, spot, shape)
     }
 
     edges_decide_what_shows(strip, region, spot, :after)
-    prove sweep.is_visible(crossings, strip.shape, position) == region.shows(spot, :after)
+    prove line_sweep.is_visible(crossings, strip.shape, position) == region.shows(spot, :after)
     line_leaves_shape(strip, region, crossings)
-    prove if sweep.is_inside(crossings, strip.shape, position) {
+    prove if line_sweep.is_inside(crossings, strip.shape, position) {
       any crossing in crossings { position < crossing.at.position }
     }
   } else {

@@ -193,31 +193,42 @@ pub proof fn segment_ends_between_walks(edge: Segment, other: Segment, spot: Spo
   product_has_sign(edge.ahead(spot, q), edge.offset(p))
 }
 
-pub spec fn Segment.has_no_end_at(self, spot: Spot, ray: Hatch) -> Bool {
-  not spot.is_at(level_of(@from, ray), ray) and not spot.is_at(level_of(@to, ray), ray)
+pub spec fn Segment.has_no_end_at(self, spot: Spot, direction: Hatch) -> Bool {
+  not spot.is_at(level_of(@from, direction), direction)
+    and not spot.is_at(level_of(@to, direction), direction)
 }
 
-spec fn Segment.rise(self, ray: Hatch) -> Int { level_of(@to, ray) - level_of(@from, ray) }
+spec fn Segment.rise(self, direction: Hatch) -> Int {
+  level_of(@to, direction) - level_of(@from, direction)
+}
 
-proof fn height_in_line(edge: Segment, corner: Point, spot: Spot, ray: Hatch) {
+proof fn height_in_line(edge: Segment, corner: Point, spot: Spot, direction: Hatch) {
   require edge.from != edge.to, spot.offset_from(edge.from, edge.to) == 0, edge.offset(corner) == 0
-  claim height(corner, spot, ray).sign() == edge.rise(ray).sign() * edge.ahead(spot, corner).sign()
+  claim height(corner, spot, direction).sign()
+    == edge.rise(direction).sign() * edge.ahead(spot, corner).sign()
 
   length = edge.advance(edge.to)
-  signs_multiply(height(corner, spot, ray), length, edge.rise(ray), edge.ahead(spot, corner))
+  signs_multiply(
+    height(corner, spot, direction),
+    length,
+    edge.rise(direction),
+    edge.ahead(spot, corner),
+  )
 }
 
 proof fn product_has_sign(a: Int, b: Int) { claim (a * b).sign() == a.sign() * b.sign() }
 
-proof fn retracing_in_line(edge: Segment, other: Segment, spot: Spot, ray: Hatch) {
+proof fn retracing_in_line(edge: Segment, other: Segment, spot: Spot, direction: Hatch) {
   require edge.from != edge.to, spot.offset_from(edge.from, edge.to) == 0
-  require edge.offset(other.from) == 0, edge.offset(other.to) == 0, other.has_no_end_at(spot, ray)
+  require edge.offset(other.from) == 0,
+    edge.offset(other.to) == 0,
+    other.has_no_end_at(spot, direction)
   claim edge.is_retraced_by(other, spot) == spot.is_on_edge(other.from, other.to)
 
   (p, q) = (other.from, other.to)
   (dx, dy) = (edge.to.x - edge.from.x, edge.to.y - edge.from.y)
-  height_in_line(edge, p, spot, ray)
-  height_in_line(edge, q, spot, ray)
+  height_in_line(edge, p, spot, direction)
+  height_in_line(edge, q, spot, direction)
   signs_in_line(edge, p, spot)
   signs_in_line(edge, q, spot)
   prove spot.offset_from(p, q) * dx == 0 and spot.offset_from(p, q) * dy == 0
@@ -225,52 +236,58 @@ proof fn retracing_in_line(edge: Segment, other: Segment, spot: Spot, ray: Hatch
     == ((edge.ahead(spot, p) > 0) != (edge.ahead(spot, q) > 0))
 }
 
-pub proof fn carrying_is_being_on(edge: Segment, spot: Spot, ray: Hatch) {
-  require edge.has_no_end_at(spot, ray)
+pub proof fn carrying_is_being_on(edge: Segment, spot: Spot, direction: Hatch) {
+  require edge.has_no_end_at(spot, direction)
   claim edge.carries(spot) == spot.is_on_edge(edge.from, edge.to)
 
   if edge.from == edge.to {
     product_has_sign(x_from(spot, edge.from), x_from(spot, edge.from))
     product_has_sign(y_from(spot, edge.from), y_from(spot, edge.from))
   } else if spot.offset_from(edge.from, edge.to) == 0 {
-    retracing_in_line(edge, edge, spot, ray)
+    retracing_in_line(edge, edge, spot, direction)
     length_is_positive(edge)
   }
 }
 
 // `other` isn't at the spot, or else it runs along the edge there.
-pub spec fn Segment.meets_plainly(self, other: Segment, spot: Spot, ray: Hatch) -> Bool {
+pub spec fn Segment.meets_plainly(self, other: Segment, spot: Spot, direction: Hatch) -> Bool {
   @carries(spot)
-    and @has_no_end_at(spot, ray)
-    and other.has_no_end_at(spot, ray)
+    and @has_no_end_at(spot, direction)
+    and other.has_no_end_at(spot, direction)
     and if spot.is_on_edge(other.from, other.to) {
       is_in_line(@from, @to, other.from) and is_in_line(@from, @to, other.to)
     }
 }
 
-pub proof fn retracing_is_being_on(edge: Segment, other: Segment, spot: Spot, ray: Hatch) {
-  require edge.meets_plainly(other, spot, ray)
+pub proof fn retracing_is_being_on(edge: Segment, other: Segment, spot: Spot, direction: Hatch) {
+  require edge.meets_plainly(other, spot, direction)
   claim edge.is_retraced_by(other, spot) == spot.is_on_edge(other.from, other.to)
 
   if edge.offset(other.from) == 0 and edge.offset(other.to) == 0 {
-    retracing_in_line(edge, other, spot, ray)
+    retracing_in_line(edge, other, spot, direction)
   }
 }
 
 // The side of a spot on the edge, in a ray's direction, that's on this hand.
-pub spec fn Segment.side_on(self, hand: Hand, ray: Hatch) -> Side {
-  if (@rise(ray) > 0) == (hand == :left) { :before } else { :after }
+pub spec fn Segment.side_on(self, hand: Hand, direction: Hatch) -> Side {
+  if (@rise(direction) > 0) == (hand == :left) { :before } else { :after }
 }
 
 // Whether a corner is in the wedge between the ray from a spot and the walk that led to the spot.
-pub spec fn Segment.has_in_wedge(self, corner: Point, hand: Hand, spot: Spot, ray: Hatch) -> Bool {
+pub spec fn Segment.has_in_wedge(
+  self,
+  corner: Point,
+  hand: Hand,
+  spot: Spot,
+  direction: Hatch,
+) -> Bool {
   opaque
 
   is_on_left = @has_on(hand, corner) == (hand == :left)
-  if @rise(ray) > 0 {
-    is_on_left and height(corner, spot, ray) < 0
+  if @rise(direction) > 0 {
+    is_on_left and height(corner, spot, direction) < 0
   } else {
-    not is_on_left and height(corner, spot, ray) > 0
+    not is_on_left and height(corner, spot, direction) > 0
   }
 }
 
@@ -280,37 +297,42 @@ pub proof fn segment_enters_wedge(
   other: Segment,
   hand: Hand,
   spot: Spot,
-  ray: Hatch,
+  direction: Hatch,
 ) {
-  require edge.meets_plainly(other, spot, ray)
+  require edge.meets_plainly(other, spot, direction)
   claim (edge.has_passed(spot, other, hand)
-      != spot.has_passed(other.from, other.to, ray, edge.side_on(hand, ray)))
-    == (edge.has_in_wedge(other.from, hand, spot, ray)
-      != edge.has_in_wedge(other.to, hand, spot, ray))
+      != spot.has_passed(other.from, other.to, direction, edge.side_on(hand, direction)))
+    == (edge.has_in_wedge(other.from, hand, spot, direction)
+      != edge.has_in_wedge(other.to, hand, spot, direction))
 
   (p, q) = (other.from, other.to)
-  (hp, hq, offset) = (height(p, spot, ray), height(q, spot, ray), spot.offset_from(p, q))
-  height_in_line(edge, edge.from, spot, ray)
-  prove edge.rise(ray) != 0 and hp != 0 and hq != 0
+  (hp, hq, offset) =
+    (height(p, spot, direction), height(q, spot, direction), spot.offset_from(p, q))
+  height_in_line(edge, edge.from, spot, direction)
+  prove edge.rise(direction) != 0 and hp != 0 and hq != 0
 
   // This ties together the signs of the ends' offsets and heights, which is all that's needed.
   crossing_is_a_mean(edge, other, spot)
   prove edge.offset(p) * hq - edge.offset(q) * hp
-    == ray.across * (edge.offset(p) * y_from(spot, q) - edge.offset(q) * y_from(spot, p))
-      - ray.up * (edge.offset(p) * x_from(spot, q) - edge.offset(q) * x_from(spot, p))
-  prove edge.offset(p) * hq - edge.offset(q) * hp == -offset * edge.rise(ray)
+    == direction.across * (edge.offset(p) * y_from(spot, q) - edge.offset(q) * y_from(spot, p))
+      - direction.up * (edge.offset(p) * x_from(spot, q) - edge.offset(q) * x_from(spot, p))
+  prove edge.offset(p) * hq - edge.offset(q) * hp == -offset * edge.rise(direction)
   product_has_sign(edge.offset(p), hq)
   product_has_sign(edge.offset(q), hp)
-  product_has_sign(offset, edge.rise(ray))
+  product_has_sign(offset, edge.rise(direction))
   if offset == 0 and not spot.is_on_edge(p, q) {
-    visibility.edge_in_line_is_to_one_side(p, q, spot, ray)
+    visibility.edge_in_line_is_to_one_side(p, q, spot, direction)
   }
 
   prove if offset == 0 {
     hp.sign() == hq.sign() or (edge.offset(p) == 0 and edge.offset(q) == 0)
   }
 
-  prove spot.has_passed(p, q, ray, edge.side_on(hand, ray))
+  prove spot.has_passed(p, q, direction, edge.side_on(hand, direction))
     == ((hp < 0) != (hq < 0)
-      and if offset == 0 { edge.side_on(hand, ray) == :after } else { (offset < 0) == (hp < 0) })
+      and if offset == 0 {
+        edge.side_on(hand, direction) == :after
+      } else {
+        (offset < 0) == (hp < 0)
+      })
 }

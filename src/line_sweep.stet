@@ -1,27 +1,27 @@
 // Finds the visible parts of one hatch line, by walking along it from one crossing to the next.
 import ./geometry { ExactPoint }
-import ./hatch { Position }
+import ./hatch { LinePosition }
 
 // A point on a hatch line, and its `Hatch.position`.
-pub data Place { position: Position, point: ExactPoint }
+pub data LinePlace { position: LinePosition, point: ExactPoint }
 
 // Where the line crosses an edge of a shape. Shapes are numbered from the front.
-pub data Crossing { at: Place, shape: Size }
+pub data LineCrossing { at: LinePlace, shape: Size }
 
-pub data Stroke { from: Place, to: Place }
+pub data Stroke { from: LinePlace, to: LinePlace }
 
 // Tracks whether one shape can be seen, during a walk that starts outside every shape.
-pub type View {
+pub type LineView {
   // The shapes in front that the walk is inside, and the shape itself while the walk is outside it.
   blockers: Set<Size>,
 }
 
-pub spec fn View.is_blocked_by(self, shape: Size) -> Bool { @blockers.has(shape) }
+pub spec fn LineView.is_blocked_by(self, shape: Size) -> Bool { @blockers.has(shape) }
 
-pub fn View.new(shape: Size) -> View { View { blockers: Set.of([shape]) } }
+pub fn LineView.new(shape: Size) -> LineView { LineView { blockers: Set.of([shape]) } }
 
 // Steps over an edge of the shape itself, or of one in front of it.
-pub fn View.cross(edit self, shape: Size) {
+pub fn LineView.cross(edit self, shape: Size) {
   claim every other: Size {
     @blockers.has(other) == ((old @blockers).has(other) != (other == shape))
   }
@@ -29,18 +29,18 @@ pub fn View.cross(edit self, shape: Size) {
   if not @blockers.swap_remove(shape) { @blockers.add(shape) }
 }
 
-pub fn View.is_clear(self) -> Bool {
+pub fn LineView.is_clear(self) -> Bool {
   claim result == every other: Size { not @blockers.has(other) }
 
   @blockers.is_empty()
 }
 
 // A position is inside a shape if an odd number of the shape's edges are crossed to reach it.
-pub spec fn is_inside(crossings: [Crossing], shape: Int, position: i128) -> Bool {
+pub spec fn is_inside(crossings: [LineCrossing], shape: Int, position: i128) -> Bool {
   crossings.count(crossing => crossing.shape == shape and crossing.at.position <= position) % 2 == 1
 }
 
-pub spec fn is_visible(crossings: [Crossing], shape: Int, position: i128) -> Bool {
+pub spec fn is_visible(crossings: [LineCrossing], shape: Int, position: i128) -> Bool {
   every other: Size { is_inside(crossings, other, position) == (other == shape) }
 }
 
@@ -54,14 +54,14 @@ pub spec fn are_separate(strokes: [Stroke]) -> Bool {
     and every i in 1..strokes.size { strokes[i - 1].to.position < strokes[i].from.position }
 }
 
-pub spec fn ends_at(stroke: Stroke, crossings: [Crossing]) -> Bool {
+pub spec fn ends_at(stroke: Stroke, crossings: [LineCrossing]) -> Bool {
   (any crossing in crossings { crossing.at == stroke.from })
     and any crossing in crossings { crossing.at == stroke.to }
 }
 
 // Returns the strokes that fill `shape` along a line, given all the line's crossings with that
 // shape and the ones in front of it.
-pub fn visible_strokes(crossings: [Crossing], shape: Size) -> List<Stroke> {
+pub fn visible_strokes(crossings: [LineCrossing], shape: Size) -> List<Stroke> {
   // Up to the last crossing, there's ink wherever the shape is visible. There's none elsewhere.
   claim every position: i128 {
     is_inked(result, position)
@@ -73,7 +73,7 @@ pub fn visible_strokes(crossings: [Crossing], shape: Size) -> List<Stroke> {
   claim every stroke in result { ends_at(stroke, crossings) }
 
   sorted = crossings.sorted_by(crossing => crossing.at.position)
-  var view = View.new(shape), strokes = List<Stroke>()
+  var view = LineView.new(shape), strokes = List<Stroke>()
   if sorted.is_empty() { return strokes }
   for i in 1..sorted.size {
     invariant every other: Size {
@@ -135,12 +135,12 @@ fn add_piece(edit strokes: List<Stroke>, piece: Stroke) {
   }
 }
 
-spec fn is_odd(crossings: [Crossing], shape: Int) -> Bool {
+spec fn is_odd(crossings: [LineCrossing], shape: Int) -> Bool {
   crossings.count(crossing => crossing.shape == shape) % 2 == 1
 }
 
 // Between two neighboring crossings, the ones that have been passed decide what's inside.
-proof fn passed_crossings_decide(sorted: [Crossing], passed: Int) {
+proof fn passed_crossings_decide(sorted: [LineCrossing], passed: Int) {
   require 1 <= passed < sorted.size
   require every i in 0..sorted.size {
     every j in i..sorted.size { sorted[i].at.position <= sorted[j].at.position }
@@ -155,7 +155,7 @@ proof fn passed_crossings_decide(sorted: [Crossing], passed: Int) {
   }
 }
 
-proof fn order_is_ignored(a: [Crossing], b: [Crossing], shape: Size) {
+proof fn order_is_ignored(a: [LineCrossing], b: [LineCrossing], shape: Size) {
   require is_permutation(a, b)
   claim every position: i128 {
     is_visible(a, shape, position) == is_visible(b, shape, position)

@@ -1,7 +1,8 @@
 // Takes (position, shape) pairs, and returns each stroke of shape 2 as a pair of positions.
 fn spans(crossings: [(Int, Size)]) -> List<(Int, Int)> {
   point = ExactPoint { x: 0, y: 0, denominator: 1 }
-  placed = crossings.map(((position, shape)) => Crossing { at: Place { position, point }, shape })
+  placed =
+    crossings.map(((position, shape)) => LineCrossing { at: LinePlace { position, point }, shape })
   visible_strokes(placed, 2).map(stroke => (Int(stroke.from.position), Int(stroke.to.position)))
 }
 
