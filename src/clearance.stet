@@ -77,11 +77,11 @@ fn Stretch.misses(self, polygon: Polygon, other: Stretch, other_polygon: Polygon
   }
 
   for index in @first..@end {
-    edge = chord(polygon, index, index + 1)
+    edge = edge_of(polygon, index)
     for each in other.first..other.end {
       invariant all_miss(polygon, index, index + 1, other_polygon, other.first, each)
 
-      if not edges_miss(edge, chord(other_polygon, each, each + 1)) { return false }
+      if not edges_miss(edge, edge_of(other_polygon, each)) { return false }
     }
   }
 
@@ -99,6 +99,6 @@ fn edges_miss(a: Segment, b: Segment) -> Bool {
 }
 
 fn is_to_one_side(edge: Segment, line: Segment) -> Bool {
-  (from, to) = (offset(line.from, line.to, edge.from), offset(line.from, line.to, edge.to))
+  (from, to) = (line.offset(edge.from), line.offset(edge.to))
   min(from, to) > 0 or max(from, to) < 0
 }

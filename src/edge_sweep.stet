@@ -2,7 +2,7 @@
 // next. Shapes are numbered from the front.
 part proofs/edge_sweep
 
-import ./segments { Hand, EdgePlace, Span, end_position, opposite }
+import ./segments { EdgePlace, Hand, Span, end_position, opposite }
 
 pub type Change =
   | border(Hand, Size)   // On that hand, the walk goes into the shape or out of it.

@@ -1,4 +1,4 @@
-// Points on the page, in micrometers, with x to the right and y up. Nothing here rounds.
+// Points on the page, in micrometers, with x to the right and y up. Only `Bounds.middle` rounds.
 
 // Ten meters. With the limit on a hatch's direction, this keeps every product within an i128.
 pub const max_coordinate = 10_000_000
@@ -76,6 +76,7 @@ pub fn Bounds.around(points: [Point]) -> Bounds {
   Bounds { left, right, bottom, top }
 }
 
+// Rounds toward the origin. That's close enough to sort things by where they are, but not for ink.
 pub fn Bounds.middle(self) -> Point { Point { x: (@left + @right) / 2, y: (@bottom + @top) / 2 } }
 
 pub fn Bounds.girth(self) -> Int { 2 * (@right - @left + @top - @bottom) }

@@ -8,7 +8,9 @@ import ./geometry { Polygon, WidePoint }
 import ./hatch { Hatch }
 import ./hulls { Hull, are_apart }
 import ./segments { Hand, Segment, Span }
-import ./stretches { Leg, chord, edge_at, is_beside, is_far, legs_along, legs_passed, times_along }
+import ./stretches {
+  Leg, edge_at, edge_of, is_beside, is_far, legs_along, legs_passed, times_along,
+}
 import ./tracks { Tracks, has_all_passes }
 import ./visibility { Spot, corner_after }
 
@@ -110,7 +112,7 @@ fn Outliner.pieces_of_edge(
     }
   }
 
-  edge = chord(@atlas.polygons[shape], index, index + 1)
+  edge = edge_of(@atlas.polygons[shape], index)
   proof plain_spots_are_carried(self, shape, index)
   if edge.from == edge.to { return [] }
   spans = @drawn_spans(fronts, tracks, shape, index)
@@ -147,7 +149,7 @@ fn Outliner.drawn_spans(
   claim @are_due(result, shape, index)
 
   polygon = @atlas.polygons[shape]
-  edge = chord(polygon, index, index + 1)
+  edge = edge_of(polygon, index)
   hull = Hull.around([edge.from, edge.to])
   passes = tracks.passes(polygon, edge, hull)
   if passes.any(leg => leg.first < index and edge.is_covered_by(leg.segment)) {
@@ -226,7 +228,7 @@ fn Outliner.find_side(
   claim @is_described_by(crossings, shape, index, depth, true)
 
   polygon = @atlas.polygons[shape]
-  edge = chord(polygon, index, index + 1)
+  edge = edge_of(polygon, index)
   add_passes(edit crossings, edge, shape, passes)  // A second time cancels the first.
   prove every spot: Spot {
     if edge.carries(spot) {

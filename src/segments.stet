@@ -65,9 +65,7 @@ pub fn Segment.point_at(self, place: EdgePlace) -> WidePoint {
 }
 
 // Positive on the left of the segment's line, negative on its right, and 0 on it.
-fn Segment.offset(self, point: Point) -> Int {
-  (@to.x - @from.x) * (point.y - @from.y) - (@to.y - @from.y) * (point.x - @from.x)
-}
+pub fn Segment.offset(self, point: Point) -> Int { geometry.offset(@from, @to, point) }
 
 fn Segment.has_on(self, hand: Hand, point: Point) -> Bool {
   if hand == :left { @offset(point) > 0 } else { @offset(point) < 0 }

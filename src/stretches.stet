@@ -41,12 +41,20 @@ pub fn hull_of(polygon: Polygon, first: Size, end: Size) -> Hull {
 }
 
 // The straight line from where edge `first` starts to where the one before `end` ends.
-pub fn chord(polygon: Polygon, first: Size, end: Size) -> Segment {
+fn chord(polygon: Polygon, first: Size, end: Size) -> Segment {
   require first < end <= polygon.corners.size
   claim result == Segment { from: edge_at(polygon, first).from, to: edge_at(polygon, end - 1).to }
 
   corners = polygon.corners
   Segment { from: corners[first], to: corners[if end == corners.size { 0 } else { end }] }
+}
+
+// The edge that starts at a corner.
+pub fn edge_of(polygon: Polygon, index: Size) -> Segment {
+  require index < polygon.corners.size
+  claim result == edge_at(polygon, index)
+
+  chord(polygon, index, index + 1)
 }
 
 pub spec fn edge_at(polygon: Polygon, index: Int) -> Segment {

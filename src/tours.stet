@@ -2,7 +2,7 @@
 // turn around the point gives the same shape, in which edges that follow one another are close.
 import ./geometry { Point, Polygon }
 import ./segments { Hand, Segment }
-import ./stretches { Ray, chord, edge_at, edges_of, is_beside }
+import ./stretches { Ray, edge_of, edges_of, is_beside }
 import ./visibility { Spot }
 
 // A point with no more trips than this isn't worth sorting them.
@@ -61,7 +61,7 @@ fn with_trips_sorted(corners: [Point]) -> List<Point>? {
 fn sorted_edges(polygon: Polygon) -> List<Segment> {
   claim is_permutation(result, edges_of(polygon))
 
-  var edges = List.filled_by(polygon.corners.size, index => chord(polygon, index, index + 1))
+  var edges = List.filled_by(polygon.corners.size, index => edge_of(polygon, index))
   prove edges == edges_of(polygon)
   edges.sort_by(edge => (edge.from.x, edge.from.y, edge.to.x, edge.to.y))
   edges

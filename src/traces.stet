@@ -2,7 +2,7 @@
 import ./borders { is_on_step, move_between, times_traced, wide_spot }
 import ./geometry { WidePoint }
 import ./outlines { Piece, times_covered }
-import ./visibility { Spot, sign_survives }
+import ./visibility { Spot }
 
 // The points of an outline that a pen visits without lifting. Each step is one piece.
 pub type Trace = List<WidePoint>

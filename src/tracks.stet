@@ -4,10 +4,10 @@ part proofs/tracks
 
 import ./clusters { Cluster, Member }
 import ./geometry { Polygon }
-import ./hulls { Hull, are_apart }
+import ./hulls { Hull }
 import ./segments { Segment }
 import ./stretches {
-  Leg, chord, edge_at, edges_along, encloses, hull_of, leg_of, legs_along, times_along,
+  Leg, edge_at, edge_of, edges_along, encloses, hull_of, leg_of, legs_along, times_along,
 }
 import ./visibility { Spot }
 
@@ -42,7 +42,7 @@ pub fn Tracks.of(polygon: Polygon) -> Tracks {
   for index in 0..polygon.corners.size {
     invariant are_grouped(edges, polygon, index)
 
-    edge = chord(polygon, index, index + 1)
+    edge = edge_of(polygon, index)
     if edge.from != edge.to { edges.get_or_insert(key_of(edge), []).push(index) }
   }
 

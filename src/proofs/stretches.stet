@@ -51,11 +51,6 @@ spec fn lead_to(legs: [Leg], end: Int, polygon: Polygon, area: Hull, touch: Touc
     and lead_to(legs[..legs.size - 1], last.first, polygon, area, touch)
 }
 
-pub proof fn whole_stretch_encloses(stretch: Stretch, polygon: Polygon) {
-  require stretch.is_all_of(polygon)
-  claim encloses(stretch.hull, polygon, 0, polygon.corners.size)
-}
-
 proof fn enclosed_edges_keep_away(
   polygon: Polygon,
   first: Int,

@@ -259,15 +259,6 @@ pub spec fn Segment.meets_plainly(self, other: Segment, spot: Spot, direction: H
     }
 }
 
-pub proof fn retracing_is_being_on(edge: Segment, other: Segment, spot: Spot, direction: Hatch) {
-  require edge.meets_plainly(other, spot, direction)
-  claim edge.is_retraced_by(other, spot) == spot.is_on_edge(other.from, other.to)
-
-  if edge.offset(other.from) == 0 and edge.offset(other.to) == 0 {
-    retracing_in_line(edge, other, spot, direction)
-  }
-}
-
 // The side of a spot on the edge, in a ray's direction, that's on this hand.
 pub spec fn Segment.side_on(self, hand: Hand, direction: Hatch) -> Side {
   if (@rise(direction) > 0) == (hand == :left) { :before } else { :after }
