@@ -91,30 +91,36 @@ fn divides(inner: Set<Size>, outer: Set<Size>, shape: Size, is_outlined: [Bool])
 
 // Returns the unbroken parts of an edge that `shape` draws, in order, given the edge's crossings
 // with that shape and the ones in front of it.
-pub fn drawn_spans(crossings: [EdgeCrossing], shape: Size, is_outlined: [Bool]) -> List<Span> {
+pub fn drawn_spans(
+  take crossings: List<EdgeCrossing>,
+  shape: Size,
+  is_outlined: [Bool],
+) -> List<Span> {
   claim every span in result { span.from.position < span.to.position }
   claim every position in 0..end_position {
-    times_held(result, position) == Int(is_drawn_at(crossings, shape, is_outlined, position))
+    times_held(result, position) == Int(is_drawn_at(old crossings, shape, is_outlined, position))
   }
 
-  sorted = crossings.sorted_by(crossing => crossing.at.position)
+  spec given = crossings
+  var sorted = crossings
+  sorted.sort_by(crossing => crossing.at.position)
   var view = EdgeView {}, spans = List<Span>(), from = segments.start
   for passed in 0..sorted.size + 1 {
     invariant from == if passed == 0 { segments.start } else { stop(sorted, passed - 1) }
     invariant view.has_crossed(sorted[..min(passed, sorted.size)])
     invariant every position in 0..end_position {
       times_held(spans, position)
-        == Int(position < from.position and is_drawn_at(crossings, shape, is_outlined, position))
+        == Int(position < from.position and is_drawn_at(given, shape, is_outlined, position))
     }
 
     span = Span { from, to: stop(sorted, passed) }
     prove every position in 0..end_position {
       if span.holds(position) {
-        is_drawn_at(crossings, shape, is_outlined, position) == view.draws(shape, is_outlined)
+        is_drawn_at(given, shape, is_outlined, position) == view.draws(shape, is_outlined)
       }
     } by {
-      passed_crossings_decide(crossings, sorted, passed, position)
-      view_decides(view, sorted[..passed], crossings, shape, is_outlined, position)
+      passed_crossings_decide(given, sorted, passed, position)
+      view_decides(view, sorted[..passed], given, shape, is_outlined, position)
     }
 
     if from.position < span.to.position and view.is_drawn(shape, is_outlined) {

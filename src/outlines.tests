@@ -1,5 +1,6 @@
 import random
 import tasks
+import ./geometry { Polygon, WidePoint }
 import ./model
 import ./scenes { Scale, polygon, random_pile, random_scene, random_walk, rectangle }
 

@@ -1,7 +1,7 @@
 // Joins the drawn pieces of a shape's outline, wherever one starts where the one before it ended.
 import ./borders { is_on_step, move_between, times_traced, wide_spot }
 import ./geometry { WidePoint }
-import ./outlines { Piece, times_covered }
+import ./outline_edges { Piece, times_covered }
 import ./visibility { Spot }
 
 // The points of an outline that a pen visits without lifting. Each step is one piece.
