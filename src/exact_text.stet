@@ -1,7 +1,7 @@
 // Writes a pen's path with nothing rounded. Each run is a line of points such as `2,10/3`, in
 // millimeters, so the pen lifts once at the end of each line.
 import ./geometry { WideDenominator, WideNumerator, WidePoint }
-import ./plot { PenPath }
+import ./pen_path { PenPath }
 
 const micrometers_per_millimeter = 1000
 

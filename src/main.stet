@@ -8,7 +8,8 @@ import io
 import system
 import ./drawing { Drawing }
 import ./exact_text
-import ./plot { PenPath }
+import ./pen_path { PenPath }
+import ./plot
 import ./plot_folder { OutputFile }
 import ./svg
 

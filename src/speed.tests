@@ -4,7 +4,8 @@ import ./crowds { Bend, Bridges, Detail, Sliver }
 import ./drawing { Drawing, Fill, Pen, Shape }
 import ./geometry { Bounds, Polygon }
 import ./hatch { Hatch }
-import ./plot { PenPath, pen_paths }
+import ./pen_path { PenPath }
+import ./plot { pen_paths }
 import ./scenes
 
 // Plots the shapes with one pen, within limits that comparing each with all the rest would pass.

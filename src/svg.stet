@@ -2,7 +2,7 @@
 import markup
 import ./drawing { Drawing, Millimeters }
 import ./geometry { Bounds, Point, WideDenominator, WideNumerator, WidePoint, max_coordinate }
-import ./plot { PenPath }
+import ./pen_path { PenPath }
 
 const margin = 5000  // In micrometers.
 
