@@ -56,6 +56,11 @@ pub data Fill { hatch: Hatch, cross: Hatch? = none, pen: Size, is_joined: Bool =
 // A shape hides what's behind it, even if it has no fill. `outline` is the index of a pen too.
 pub data Shape { polygon: Polygon, fill: Fill?, outline: Size? = none }
 
+pub fn Shape.layer_count(self) -> Size {
+  fill = @fill else return 0
+  if fill.cross is none { 1 } else { 2 }
+}
+
 fn Shape.has_pens_below(self, count: Size) -> Bool {
   (if @fill is some(fill) { fill.pen < count } else { true })
     and if @outline is some(pen) { pen < count } else { true }

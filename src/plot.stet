@@ -7,7 +7,7 @@ import ./drawing { Drawing }
 import ./fills { are_layers, fill_shape }
 import ./outlines { Outliner }
 import ./pen_path { PenPath, Run }
-import ./size_limits { Limits, TooLarge, has_too_many_lines, room_after, spans_at_most }
+import ./size_limits { Limit, Limits, TooLarge, has_too_many_lines, room_after, spans_at_most }
 import ./traces { Trace }
 
 // Returns a path for each pen, in the order that the drawing lists them.
@@ -33,7 +33,7 @@ pub fn pen_paths(drawing: Drawing, limits: Limits = Limits {}) -> List<PenPath> 
   is_outlined = drawing.shapes.map(shape => shape.outline is not none)
   outliner = Outliner { atlas, is_outlined }
   var paths = drawing.pens.map(pen => PenPath { pen, runs: [], traces: [] })
-  var room: Size = limits.strokes
+  var room: Size = limits.strokes  // How many more strokes the plot may have.
   for index, shape in drawing.shapes {
     // Each pen has filled its own among the shapes so far.
     invariant every pen, path in paths {
@@ -43,25 +43,25 @@ pub fn pen_paths(drawing: Drawing, limits: Limits = Limits {}) -> List<PenPath> 
     invariant every pen, path in paths { outlines_shapes(path.traces, drawing, pen, index) }
     invariant strokes_in(paths) + room == limits.strokes
 
-    if has_too_many_lines(shape, limits.lines) {
-      fail TooLarge { shape: index, fill: shape.fill, limit: :lines(limits.lines) }
-    }
+    {
+      if has_too_many_lines(shape, limits.lines) { fail Limit.lines(limits.lines) }
 
-    if shape.fill is some(fill) {
-      runs = fill_shape(atlas, index, fill, room)
-        else fail TooLarge { shape: index, fill: shape.fill, limit: :strokes(limits.strokes) }
-      room = room_after(runs, room)
-      proof one_more_shape(paths[fill.pen].runs, runs, drawing, index, fill.pen)
-      paths[fill.pen].runs.append(runs)
-    }
+      if shape.fill is some(fill) {
+        runs = fill_shape(atlas, index, fill, room) else fail Limit.strokes(limits.strokes)
+        room = room_after(runs, room)
+        proof one_more_shape(paths[fill.pen].runs, runs, drawing, index, fill.pen)
+        paths[fill.pen].runs.append(runs)
+      }
 
-    if shape.outline is some(pen) {
-      pieces = outliner.pieces(index, room)
-        else fail TooLarge { shape: index, fill: shape.fill, limit: :strokes(limits.strokes) }
-      room -= pieces.size
-      joined = traces.join(pieces)
-      proof one_more_outline(paths[pen].traces, joined, drawing, index, pen)
-      paths[pen].traces.append(joined)
+      if shape.outline is some(pen) {
+        pieces = outliner.pieces(index, room) else fail Limit.strokes(limits.strokes)
+        room -= pieces.size
+        joined = traces.join(pieces)
+        proof one_more_outline(paths[pen].traces, joined, drawing, index, pen)
+        paths[pen].traces.append(joined)
+      }
+    } catch limit {
+      fail TooLarge { shape: index, layers: shape.layer_count(), limit }
     }
   }
 

@@ -1,5 +1,5 @@
 // The limits on a drawing's size, and the words for one that passes them.
-import ./drawing { Fill, Shape }
+import ./drawing { Shape }
 import ./geometry { Polygon }
 import ./hatch { Hatch }
 import ./pen_path { Run }
@@ -9,19 +9,20 @@ import ./visibility { level_of }
 // The most hatch lines that one shape may span, and the most strokes that the whole plot may have.
 pub data Limits { lines: Size = 1_000_000, strokes: Size = 5_000_000 }
 
-// The first shape from the front at which a limit is passed, its fill, and that limit.
-pub data TooLarge { shape: Size, fill: Fill?, limit: Limit }
+// The first shape from the front at which a limit is passed, how many layers of lines it has, and
+// that limit.
+pub data TooLarge { shape: Size, layers: Size, limit: Limit }
 
 pub type Limit = lines(Size) | strokes(Size)
 
 pub fn TooLarge.message(self) -> Text {
-  layers = if @fill?.cross is none { "" } else { " over its two layers" }
+  layers = if @layers == 2 { " over its two layers" } else { "" }
   problem = match @limit {
     :lines(most) => "spans more than {most.with_commas()} hatch lines{layers}"
     :strokes(most) => "takes the plot past {most.with_commas()} strokes"
   }
 
-  ending = if @fill is none { " with its outline" } else { ", so try a wider spacing" }
+  ending = if @layers == 0 { " with its outline" } else { ", so try a wider spacing" }
   "\"shapes[{@shape}]\": {problem}{ending}"
 }
 
