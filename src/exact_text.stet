@@ -7,15 +7,10 @@ const micrometers_per_millimeter = 1000
 
 pub fn of_path(path: PenPath) -> Text {
   var text = ""
-  for run in path.runs {
-    text.add(run.map(point => point_text(point.wide())).join(" "))
+  path.write_runs(point_text, points => {
+    text.add(points)
     text.push('\n')
-  }
-
-  for trace in path.traces {
-    text.add(trace.map(point => point_text(point)).join(" "))
-    text.push('\n')
-  }
+  })
 
   text
 }

@@ -3,7 +3,7 @@ import ./atlas { Atlas, scene_shows_shape }
 import ./drawing { Fill }
 import ./geometry { Polygon }
 import ./hatch { Hatch }
-import ./pen_path { Run }
+import ./pen_path { FillRun }
 import ./piles
 import ./size_limits { room_after }
 import ./strips
@@ -13,7 +13,7 @@ import ./visibility { Region, Side, Spot }
 import ./zigzags
 
 // The runs draw all of the first layer, and then all of any second one. No run is in both.
-pub spec fn are_layers(runs: [Run], polygons: [Polygon], shape: Int, fill: Fill) -> Bool {
+pub spec fn are_layers(runs: [FillRun], polygons: [Polygon], shape: Int, fill: Fill) -> Bool {
   if not 0 <= shape < polygons.size { return false }
   first = Region { polygons, shape, hatch: fill.hatch }
   cross = fill.cross else return first.is_filled_by(runs)
@@ -24,7 +24,7 @@ pub spec fn are_layers(runs: [Run], polygons: [Polygon], shape: Int, fill: Fill)
 }
 
 // Returns none if the shape has more than `room` strokes.
-pub fn fill_shape(atlas: Atlas, shape: Size, fill: Fill, room: Size) -> List<Run>? {
+pub fn fill_shape(atlas: Atlas, shape: Size, fill: Fill, room: Size) -> List<FillRun>? {
   require shape < atlas.polygons.size
   claim if result is some(runs) { are_layers(runs, atlas.polygons, shape, fill) }
   claim if result is some(runs) {
@@ -39,7 +39,13 @@ pub fn fill_shape(atlas: Atlas, shape: Size, fill: Fill, room: Size) -> List<Run
 }
 
 // Returns none, before any of it is drawn, if the layer has more than `room` strokes.
-fn fill_layer(atlas: Atlas, shape: Size, hatch: Hatch, is_joined: Bool, room: Size) -> List<Run>? {
+fn fill_layer(
+  atlas: Atlas,
+  shape: Size,
+  hatch: Hatch,
+  is_joined: Bool,
+  room: Size,
+) -> List<FillRun>? {
   require shape < atlas.polygons.size
   claim if result is some(runs) {
     Region { polygons: atlas.polygons, shape, hatch }.is_filled_by(runs)
@@ -51,7 +57,7 @@ fn fill_layer(atlas: Atlas, shape: Size, hatch: Hatch, is_joined: Bool, room: Si
 
   // These steps are only for speed. The whole drawing would give the same runs as the scene does.
   fronts = atlas.fronts_of(shape)
-  if piles.is_buried(fronts, atlas, shape, hatch) { return List<Run>() }
+  if piles.is_buried(fronts, atlas, shape, hatch) { return List<FillRun>() }
   scene = atlas.scene(fronts, shape, hatch)
   last = scene.size - 1
 
@@ -59,7 +65,7 @@ fn fill_layer(atlas: Atlas, shape: Size, hatch: Hatch, is_joined: Bool, room: Si
   found = zigzags.fill(strips.of_shape(scene, last, hatch))
 
   // This moves the points, where `map` would copy them.
-  var runs = List<Run>()
+  var runs = List<FillRun>()
   for zigzag in take found { runs.push(zigzag.points) }
 
   proof scene_shows_shape(atlas, scene, fronts, shape, hatch)
@@ -71,7 +77,7 @@ fn fill_layer(atlas: Atlas, shape: Size, hatch: Hatch, is_joined: Bool, room: Si
   if is_joined { runs } else { without_links(runs) }
 }
 
-proof fn same_view_has_same_fill(a: Region, b: Region, runs: [Run]) {
+proof fn same_view_has_same_fill(a: Region, b: Region, runs: [FillRun]) {
   require a.hatch == b.hatch, a.is_filled_by(runs)
   require every spot: Spot {
     every side: Side { a.shows(spot, side) == b.shows(spot, side) }
@@ -86,7 +92,13 @@ proof fn same_view_has_same_fill(a: Region, b: Region, runs: [Run]) {
   }
 }
 
-proof fn one_more_layer(first: [Run], second: [Run], polygons: [Polygon], shape: Int, fill: Fill) {
+proof fn one_more_layer(
+  first: [FillRun],
+  second: [FillRun],
+  polygons: [Polygon],
+  shape: Int,
+  fill: Fill,
+) {
   require 0 <= shape < polygons.size
   require Region { polygons, shape, hatch: fill.hatch }.is_filled_by(first)
   require fill.cross is some(cross)

@@ -6,7 +6,7 @@ import ./borders { Outline }
 import ./drawing { Drawing }
 import ./fills { are_layers, fill_shape }
 import ./outlines { Outliner }
-import ./pen_path { PenPath, Run }
+import ./pen_path { FillRun, PenPath }
 import ./size_limits { Limit, Limits, TooLarge, has_too_many_lines, room_after, spans_at_most }
 import ./traces { Trace }
 
@@ -14,7 +14,9 @@ import ./traces { Trace }
 pub fn pen_paths(drawing: Drawing, limits: Limits = Limits {}) -> List<PenPath> {
   claim if succeeds { result.map(path => path.pen) == drawing.pens }
   claim if succeeds {
-    every pen, path in result { fills_shapes(path.runs, drawing, pen, drawing.shapes.size) }
+    every pen, path in result {
+      fills_shapes(path.fill_runs, drawing, pen, drawing.shapes.size)
+    }
   }
 
   claim if succeeds {
@@ -32,12 +34,12 @@ pub fn pen_paths(drawing: Drawing, limits: Limits = Limits {}) -> List<PenPath> 
   atlas = Atlas.new(drawing.shapes.map(shape => shape.polygon))
   is_outlined = drawing.shapes.map(shape => shape.outline is not none)
   outliner = Outliner { atlas, is_outlined }
-  var paths = drawing.pens.map(pen => PenPath { pen, runs: [], traces: [] })
+  var paths = drawing.pens.map(pen => PenPath { pen, fill_runs: [], traces: [] })
   var room: Size = limits.strokes  // How many more strokes the plot may have.
   for index, shape in drawing.shapes {
     // Each pen has filled its own among the shapes so far.
     invariant every pen, path in paths {
-      path.pen == drawing.pens[pen] and fills_shapes(path.runs, drawing, pen, index)
+      path.pen == drawing.pens[pen] and fills_shapes(path.fill_runs, drawing, pen, index)
     }
 
     invariant every pen, path in paths { outlines_shapes(path.traces, drawing, pen, index) }
@@ -49,8 +51,8 @@ pub fn pen_paths(drawing: Drawing, limits: Limits = Limits {}) -> List<PenPath> 
       if shape.fill is some(fill) {
         runs = fill_shape(atlas, index, fill, room) else fail Limit.strokes(limits.strokes)
         room = room_after(runs, room)
-        proof one_more_shape(paths[fill.pen].runs, runs, drawing, index, fill.pen)
-        paths[fill.pen].runs.append(runs)
+        proof one_more_shape(paths[fill.pen].fill_runs, runs, drawing, index, fill.pen)
+        paths[fill.pen].fill_runs.append(runs)
       }
 
       if shape.outline is some(pen) {
@@ -69,7 +71,7 @@ pub fn pen_paths(drawing: Drawing, limits: Limits = Limits {}) -> List<PenPath> 
 }
 
 // Of the other shapes, only the polygons matter.
-spec fn fills_shape(runs: [Run], drawing: Drawing, shape: Int) -> Bool {
+spec fn fills_shape(runs: [FillRun], drawing: Drawing, shape: Int) -> Bool {
   if not 0 <= shape < drawing.shapes.size { return false }
   fill = drawing.shapes[shape].fill else return false
   are_layers(runs, drawing.shapes.map(each => each.polygon), shape, fill)
@@ -77,7 +79,7 @@ spec fn fills_shape(runs: [Run], drawing: Drawing, shape: Int) -> Bool {
 }
 
 // The runs fill each of the first `count` shapes that has this pen, in turn, and draw nothing else.
-spec fn fills_shapes(runs: [Run], drawing: Drawing, pen: Int, count: Int) -> Bool {
+spec fn fills_shapes(runs: [FillRun], drawing: Drawing, pen: Int, count: Int) -> Bool {
   decreases count
 
   if not 0 < count <= drawing.shapes.size { return runs.is_empty() }
@@ -116,5 +118,5 @@ spec fn outlines_shapes(traces: [Trace], drawing: Drawing, pen: Int, count: Int)
 }
 
 spec fn strokes_in(paths: [PenPath]) -> Int {
-  paths.sum(path => path.runs.sum(run => run.size / 2) + traces.steps_in(path.traces))
+  paths.sum(path => path.fill_runs.sum(run => run.size / 2) + traces.steps_in(path.traces))
 }

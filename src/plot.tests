@@ -40,7 +40,7 @@ test "shapes that share a pen share its path, and an unused pen has an empty one
 test "all of a pen's ink is where its own shape shows" (seed: u64, scale: Scale) {
   scene = random_scene(seed, scale)
   for shape, path in paths_of(scene.polygons, scene.hatch) {
-    for run in path.runs {
+    for run in path.fill_runs {
       for i in 1..run.size {
         expect model.stays_visible(
           scene.polygons,
@@ -57,7 +57,7 @@ test "all of a pen's ink is where its own shape shows" (seed: u64, scale: Scale)
 fn ends_between(path: PenPath, a: Point, b: Point) -> List<model.Spot> {
   (from, to) = (model.corner(a), model.corner(b))
   line = model.line_through(from, to)
-  var ends = path.runs.flat_map(run => run.map(point => model.spot(point)))
+  var ends = path.fill_runs.flat_map(run => run.map(point => model.spot(point)))
   ends.retain(end => line.side(end) == 0 and end.compare(from) * end.compare(to) < 0)
   ends.sort_with((first, second) => first.compare(second) < 0)
   ends
@@ -97,8 +97,8 @@ test "shortcuts past far edges change no stroke and no link" (seed: u64) {
   hatch = scenes.random_hatch(edit rng, :small_grid)
   for shape, path in paths_of(polygons, hatch) {
     expected = zigzags.fill(strips.of_shape(polygons, shape, hatch))
-    expect path.runs.map(run => run.size) == expected.map(zigzag => zigzag.points.size)
-    for index, run in path.runs {
+    expect path.fill_runs.map(run => run.size) == expected.map(zigzag => zigzag.points.size)
+    for index, run in path.fill_runs {
       for n, point in run {
         expect point.wide().is_same_as(expected[index].points[n].wide())
       }
@@ -112,7 +112,7 @@ test "a shape hides the same things, filled or not" (seed: u64, scale: Scale) {
   var expected = pen_paths(artwork)
   bare = each(0..scene.polygons.size)
   artwork.shapes[bare].fill = none
-  expected[bare].runs.clear()
+  expected[bare].fill_runs.clear()
   expect pen_paths(artwork) == expected
 }
 
@@ -125,7 +125,8 @@ test "without links, a fill has the same strokes in the same order and direction
   var expected = pen_paths(artwork)
   pen = each(0..scene.polygons.size)
   artwork.shapes[pen].fill = Fill { hatch: scene.hatch, pen, is_joined: false }
-  expected[pen].runs = expected[pen].runs.flat_map(run => run.chunks(2).map(ends => copy ends))
+  expected[pen].fill_runs =
+    expected[pen].fill_runs.flat_map(run => run.chunks(2).map(ends => copy ends))
   expect pen_paths(artwork) == expected
 }
 
@@ -144,13 +145,14 @@ test "a cross only adds the runs that its direction would get in a plain fill" (
     shapes[index] = shape
     if shape.layers() is [_, (across, up)] {
       bare_fronts = plain[..index].map(front => Sketch { ..front, is_filled: false })
-      second =
-        paths_of_sketches(bare_fronts + [Sketch { ..plain[index], across, up }])[shape.pen].runs
+      second = paths_of_sketches(
+        bare_fronts + [Sketch { ..plain[index], across, up }]
+      )[shape.pen].fill_runs
 
       // They go right after the shape's first layer.
-      at = paths_of_sketches(shapes[..index] + [plain[index]])[shape.pen].runs.size
-      runs = expected[shape.pen].runs
-      expected[shape.pen].runs = runs[..at] + second + runs[at..]
+      at = paths_of_sketches(shapes[..index] + [plain[index]])[shape.pen].fill_runs.size
+      runs = expected[shape.pen].fill_runs
+      expected[shape.pen].fill_runs = runs[..at] + second + runs[at..]
     }
 
     expect paths_of_sketches(shapes) == expected

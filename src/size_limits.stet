@@ -2,7 +2,7 @@
 import ./drawing { Shape }
 import ./geometry { Polygon }
 import ./hatch { Hatch }
-import ./pen_path { Run }
+import ./pen_path { FillRun }
 import ./strips
 import ./visibility { level_of }
 
@@ -66,7 +66,7 @@ fn line_count(polygon: Polygon, hatch: Hatch) -> Size {
 }
 
 // Returns how many more strokes the plot may have, once it has these runs.
-pub fn room_after(runs: [Run], room: Size) -> Size {
+pub fn room_after(runs: [FillRun], room: Size) -> Size {
   claim result == room - runs.sum(run => run.size / 2)
 
   var left: Size = room

@@ -30,7 +30,7 @@ test "long shapes that lie side by side are quick to fill and outline, at any an
   polygons = crowds.slivers(seed, each(Sliver.all), 3000)
   hatch = Hatch.new(Int(seed), 1, 40_000)
   path = plot_on_a_budget(filled_and_outlined(polygons, hatch))
-  expect path.runs.size >= 2500 and path.traces.size >= 2500
+  expect path.fill_runs.size >= 2500 and path.traces.size >= 2500
 }
 
 test "bent shapes that lie in one another's hollows are quick to fill and outline" {
@@ -38,7 +38,7 @@ test "bent shapes that lie in one another's hollows are quick to fill and outlin
   seed = u64(each(0..2))
   polygons = crowds.bands(seed, each(Bend.all), 150)
   path = plot_on_a_budget(filled_and_outlined(polygons, Hatch.new(Int(seed), 1, 2000)))
-  expect path.runs.size >= 150 and path.traces.size >= 150
+  expect path.fill_runs.size >= 150 and path.traces.size >= 150
 }
 
 test "small shapes are quick to fill and outline behind a detailed one, whatever it hides" {
@@ -47,7 +47,7 @@ test "small shapes are quick to fill and outline behind a detailed one, whatever
   front = crowds.detailed(seed, each(Detail.all), 30_000)
   hatch = Hatch.new(Int(seed), 1, 5000)
   path = plot_on_a_budget(filled_and_outlined([front] + crowds.dots(50), hatch))
-  expect path.runs.size > 1000 and path.traces.size > 1000
+  expect path.fill_runs.size > 1000 and path.traces.size > 1000
 }
 
 test "a detailed shape is quick to outline behind many small ones" {
@@ -77,5 +77,5 @@ test "small shapes are quick behind many holes, in any order, whose bridges meet
     })
   }
 
-  expect plot_on_a_budget(shapes).runs.size > 500
+  expect plot_on_a_budget(shapes).fill_runs.size > 500
 }

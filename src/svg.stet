@@ -49,11 +49,7 @@ fn Sheet.document(self, parts: [Html]) -> Text {
 
 fn layer(path: PenPath) -> Html {
   var lines = List<Html>()
-  for run in path.runs {
-    lines.push(polyline(run.map(point => point_text(point.wide()))))
-  }
-
-  for trace in path.traces { lines.push(polyline(trace.map(point => point_text(point)))) }
+  path.write_runs(point_text, points => lines.push(polyline(points)))
 
   pen = path.pen
   """
@@ -63,7 +59,7 @@ fn layer(path: PenPath) -> Html {
     """
 }
 
-fn polyline(points: [Text]) -> Html { "<polyline points='{points.join(" ")}'/>\n" }
+fn polyline(points: Str) -> Html { "<polyline points='{points}'/>\n" }
 
 fn length(micrometers: Int) -> Text {
   Millimeters.units(micrometers).text().without_trailing_zeros()

@@ -1,17 +1,17 @@
 // Takes the links out of a fill that has `"join": false`. It's joined first all the same, since
 // that decides the order and the direction of its strokes.
 import ./hatch { Hatch }
-import ./pen_path { Run }
+import ./pen_path { FillRun }
 import ./visibility { Region, Spot, times_drawn }
 
 // Makes each stroke a run of its own.
-pub fn without_links(runs: [Run]) -> List<Run> {
+pub fn without_links(runs: [FillRun]) -> List<FillRun> {
   claim every stroke in result { stroke.size == 2 }
   claim every region: Region {
     if region.is_filled_by(runs) { region.is_filled_by(result) }
   }
 
-  var strokes = List<Run>()
+  var strokes = List<FillRun>()
   for done, run in runs {
     invariant every stroke in strokes { stroke.size == 2 }
     invariant every region: Region {
@@ -33,7 +33,7 @@ pub fn without_links(runs: [Run]) -> List<Run> {
   strokes
 }
 
-fn strokes_of(run: Run) -> List<Run> {
+fn strokes_of(run: FillRun) -> List<FillRun> {
   claim every stroke in result { stroke.size == 2 }
   claim every region: Region {
     if region.is_zigzag(run) {
@@ -47,7 +47,7 @@ fn strokes_of(run: Run) -> List<Run> {
     }
   }
 
-  var strokes = List<Run>()
+  var strokes = List<FillRun>()
   for n in 0..run.size / 2 {
     invariant every stroke in strokes { stroke.size == 2 }
     invariant every region: Region {
@@ -63,7 +63,7 @@ fn strokes_of(run: Run) -> List<Run> {
       }
     }
 
-    stroke: Run = [run[2 * n], run[2 * n + 1]]
+    stroke: FillRun = [run[2 * n], run[2 * n + 1]]
     prove every region: Region {
       if region.is_zigzag(run) { region.is_zigzag(stroke) }
     }

@@ -1,7 +1,13 @@
 // Why a pen's path still draws its shapes in turn, with one more added.
 part of plot
 
-proof fn one_more_shape(earlier: [Run], runs: [Run], drawing: Drawing, shape: Int, pen: Int) {
+proof fn one_more_shape(
+  earlier: [FillRun],
+  runs: [FillRun],
+  drawing: Drawing,
+  shape: Int,
+  pen: Int,
+) {
   require fills_shape(runs, drawing, shape), drawing.shapes[shape].fill?.pen == pen
   require fills_shapes(earlier, drawing, pen, shape)
   claim fills_shapes(earlier + runs, drawing, pen, shape + 1)
