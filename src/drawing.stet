@@ -1,8 +1,8 @@
 // Reads the artist's drawing from JSON, where lengths are in millimeters.
 import json { Json }
 import ./geometry { Point, Polygon }
-import ./hatch { Component, Hatch, max_component }
-import ./numerals { Scientific }
+import ./hatch { Component, Hatch }
+import ./numerals
 
 // Its units are micrometers, which is what the geometry counts in.
 pub type Millimeters = Decimal(3)
@@ -77,22 +77,9 @@ fn mistake(place: Str, problem: Str) -> InvalidDrawing {
   InvalidDrawing { message: "\"{place}\": {problem}" }
 }
 
-// The JSON reader's reason can be untrue of a number that has an exponent. It calls the length 1e-4
-// out of range, and says that the direction 1.5e1 isn't whole.
 fn unreadable(error: json.Error, source: [u8]) -> InvalidDrawing {
-  if error.offset is some(offset) and Scientific.at(source, offset) is some(number) {
-    reason = "{error.reason}"
-    if error.path.contains(".direction[") or error.path.contains(".cross[") {
-      if (reason == "is out of range" and number.has_size_at_most(F64(max_component)))
-          or (reason == "must be a whole number" and not number.has_more_decimals_than(0)) {
-        return mistake(error.path, "can't have an exponent")
-      }
-    } else if reason == "is out of range" and number.has_more_decimals_than(3) {
-      return mistake(error.path, "must have at most 3 digits after the point")
-    }
-  }
-
-  InvalidDrawing { message: "{error}" }
+  reason = numerals.truer_reason(error, source) else return InvalidDrawing { message: "{error}" }
+  mistake(error.path, reason)
 }
 
 fn ShapeEntry.fill(self, index: Size, pen_indexes: Map<Text, Size>) -> Fill? {
