@@ -7,8 +7,13 @@ import ./stretches { Ray, Stretch }
 import ./tours { are_alike, tour_of }
 import ./visibility { Region, Side, Spot }
 
-// A shape is in a deep pile if more than about one in this many of those in front are near it.
-const crowded_share = 32
+// A search costs more for each shape that it finds than a pass over all the bounds does. So it
+// gives up once it has found more than about one in this many of the shapes in front.
+const search_share = 32
+
+// It may find this many besides. Otherwise a shape near the front would give up at its first few
+// neighbors, and go by bounds, which don't tell slanted shapes apart.
+const few_fronts = 32
 
 // The polygons are in front-to-back order. Each one's stretches are cut from its tour.
 pub type Atlas {
@@ -62,9 +67,8 @@ pub fn Atlas.fronts_near(self, shape: Size, area: Hull, touch: Touch) -> List<Si
   claim @are_fronts(result, shape, area, touch)
 
   all = @cluster else panic("there's a shape")
-  if all.near(area, touch, shape, shape / crowded_share + crowded_share) is some(fronts) {
-    return fronts
-  }
+  most = shape / search_share + few_fronts
+  if all.near(area, touch, shape, most) is some(fronts) { return fronts }
 
   // In a deep pile, so many are near that it's quicker to go through them all, by their bounds.
   var fronts = List<Size>()

@@ -79,6 +79,8 @@ pub fn Bounds.around(points: [Point]) -> Bounds {
 // Rounds toward the origin. That's close enough to sort things by where they are, but not for ink.
 pub fn Bounds.middle(self) -> Point { Point { x: (@left + @right) / 2, y: (@bottom + @top) / 2 } }
 
+pub fn Bounds.area(self) -> Int { (@right - @left) * (@top - @bottom) }
+
 pub fn Bounds.girth(self) -> Int { 2 * (@right - @left + @top - @bottom) }
 
 pub fn Bounds.joined_to(self, other: Bounds) -> Bounds {

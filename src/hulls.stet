@@ -87,12 +87,20 @@ fn Hull.new(bounds: Bounds, points: [Point]) -> Hull {
   var corners = wrapping.wrap(points)
   if not points.all(point => is_surrounded_by(point, corners)) { corners = copy points }
 
+  is_boxy = fills_two_thirds(corners, bounds)
+  Hull { bounds, corners, is_boxy }
+}
+
+// A round shape fills over three quarters of its bounds, and a triangle fills at most half. The
+// share only affects speed.
+fn fills_two_thirds(corners: [Point], bounds: Bounds) -> Bool {
   var twice_area: i128 = 0
   for index in 2..corners.size {
     twice_area += offset(corners[0], corners[index - 1], corners[index])
   }
 
-  Hull { bounds, corners, is_boxy: 3 * twice_area >= 4 * bounds.shared_area(bounds) }
+  twice_bounds = 2 * bounds.area()
+  3 * twice_area >= 2 * twice_bounds
 }
 
 // Looks for the point in each triangle that fans out from the first corner.

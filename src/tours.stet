@@ -8,6 +8,9 @@ import ./visibility { Spot }
 // A point with no more trips than this isn't worth sorting them.
 const few_trips = 16
 
+// A trip to a hole has at least the point that it starts from, and the hole's three corners.
+const least_corners_per_trip = 4
+
 // The two have the same inside, to a ray and to a walk along an edge.
 pub spec fn are_alike(a: Polygon, b: Polygon) -> Bool {
   opaque
@@ -34,7 +37,9 @@ pub fn tour_of(polygon: Polygon) -> Polygon {
 }
 
 fn with_trips_sorted(corners: [Point]) -> List<Point>? {
-  if corners.size <= 4 * few_trips { return none }
+  // Most outlines are too short to have that many trips, and this saves counting their visits.
+  if corners.size <= few_trips * least_corners_per_trip { return none }
+
   var visits = Map<Point, Int>()
   for corner in corners { visits.increment(corner) }
   first = try corners.find_max_by(corner => visits.get(corner) else 0)

@@ -14,6 +14,10 @@ import ./visibility { Spot }
 // A line with no more edges than this is quicker to go through than to search.
 const few_edges = 32
 
+// A search costs more for each edge that it finds than going through the line's edges does. So it
+// gives up once it has found more than one in this many of them.
+const search_share = 8
+
 // A line's slope, and where it meets an axis. Both are rounded, so lines that all but coincide may
 // share a key.
 type Key = (Int, Int)
@@ -79,9 +83,9 @@ pub fn Tracks.passes(self, polygon: Polygon, edge: Segment, edge_hull: Hull) -> 
   }
 
   indexes = @edges.get(key) else return []
+  most = indexes.size / search_share
   if @crowded.get(key) is some(cluster)
-      and cluster.near(edge_hull, :at_a_point, polygon.corners.size, indexes.size / 8)
-        is some(near) {
+      and cluster.near(edge_hull, :at_a_point, polygon.corners.size, most) is some(near) {
     prove every spot: Spot {
       every index in indexes {
         if edge.carries(spot) and not near.has(index) {

@@ -241,7 +241,10 @@ fn within_sight(strip: Strip, pen: LinePlace, strokes: [Stroke], heading: Headin
 
   var first = 0, end = strokes.size
   for edge in strip.edges {
+    // Checking the last stroke's link takes one pass over the edges, and so would ruling it out
+    // here. So going on saves nothing, and is slow in a strip that has thousands of bridges.
     if end - first <= 1 { break }
+
     while first < end and link_to(strokes[first], heading, pen).crosses(edge, strip) { first += 1 }
     while first < end and link_to(strokes[end - 1], heading, pen).crosses(edge, strip) { end -= 1 }
   }
