@@ -12,7 +12,7 @@ Ink is the line that the pen's center follows in the exact paths.
 4. A shape hides the same things, filled or not. Outlining it changes no fill, and cross-hatching it changes nothing but to add its second layer.
 5. An outline's run lists its two ends, the corners between them even where it goes straight on, and any crossing where the pen has to turn. That happens where a shape crosses itself and the loop beyond is hidden.
 6. The number of pen lifts that's printed is the number that the plotter will make.
-7. A refused run changes nothing and prints nothing on standard output, and the reason that it gives is true of the drawing. No run changes the drawing's own file, or any other that isn't one of its outputs.
+7. A refused run changes nothing and prints nothing on standard output, and the reason that it gives is true. No run changes the drawing's own file, or any other that isn't one of its outputs.
 8. A run never leaves files from two different plots in a folder, however it ends. Each file is whole, and `preview.svg` is there only if all the others are.
 9. No shape in a plot spans more than 1,000,000 hatch lines, over both its layers, and no plot has more than 5,000,000 strokes. Each unbroken drawn piece of an edge is one of its shape's strokes. A drawing is refused for its size only if it passes one of those limits.
 10. Skipping what's far from a shape or an edge changes no file and no count.
