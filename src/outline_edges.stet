@@ -129,7 +129,6 @@ fn OutlineEdge.spans_behind(self, fronts: [Size], passes: [Leg]) -> List<Span> {
   claim @is_drawn_by(result)
 
   var survey = Survey.new(self, passes)
-  proof others_are_skipped(survey, self, fronts, 0)
 
   // In a deep pile, the first few shapes usually hide the whole edge, so it's swept now and then on
   // the way. One with several passes, such as the bridge to a hole, is tried before there are any.

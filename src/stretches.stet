@@ -175,7 +175,6 @@ fn Stretch.add_legs(self, edit legs: List<Leg>, polygon: Polygon, area: Hull, to
   claim lead_to(legs, @end, polygon, area, touch)
 
   if area.is_apart_from(@hull, touch) {
-    proof enclosed_edges_keep_away(polygon, @first, @end, @hull, area, touch)
     legs.push(leg_of(polygon, @first, @end))
   } else if @halves is [lower, upper] {
     lower.add_legs(edit legs, polygon, area, touch)

@@ -15,7 +15,6 @@ proof fn legs_decide_corner(legs: [Leg], polygon: Polygon, area: Hull, point: Po
   spec ray = ray_from(point, hatch)
   claim (legs.count(leg => ray.crosses(leg.segment)) % 2 == 1) == ray.is_inside(polygon)
 
-  inside_is_odd(ray, polygon)
   legs_are_crossed_alike(ray, legs, polygon.corners.size, polygon, area, :nowhere)
 }
 
@@ -292,7 +291,7 @@ proof fn ray_meets_edge(ray: Ray, edge: Segment) {
   } by {
     prove scaled_value(half, rest.spot) == half.value(low) * above + half.value(high) * below
     sign_survives(above, half.value(low))
-    sign_survives(below, half.value(high))
+    sign_survives(below, half.value(high))  // Both ends are in the half-plane.
   }
 }
 

@@ -298,7 +298,6 @@ proof fn rules_agree(
   claim if is_drawn and depth == shape { is_due }
 
   prove segments.opposite(segments.opposite(before)) == before
-  prove every hand: Hand { hand == before or hand == segments.opposite(before) }
 }
 
 // If the shapes in front are the same on both sides, it doesn't matter which one the shape is on.

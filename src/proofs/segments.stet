@@ -37,7 +37,6 @@ proof fn one_position_is_one_share(a: EdgePlace, b: EdgePlace) {
 
   both = a.whole * b.whole
   prove 1 <= both <= end_position
-  prove a.position * both <= b.part * a.whole * scale() < (a.position + 1) * both
 }
 
 proof fn position_stands_for_share(place: EdgePlace, part: Int, whole: Int) {

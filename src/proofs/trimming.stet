@@ -86,7 +86,6 @@ proof fn level_edge_gains(half: HalfPlane, hatch: Hatch, low: Point, high: Point
   advance = hatch.across * (high.x - low.x) + hatch.up * (high.y - low.y)
   prove (half.value(high) - half.value(low)) * length_squared
     == along(half, hatch) * advance + upward(half, hatch) * rise
-  sign_survives(upward(half, hatch), rise)
 }
 
 proof fn mean_is_out(
@@ -179,7 +178,6 @@ pub proof fn apart_polygon_hides_nothing(ray: Ray, stretch: Stretch, polygon: Po
     are_apart(area, stretch.hull, :along_a_line)
   claim not ray.is_inside(polygon)
 
-  enclosed_edges_keep_away(polygon, 0, polygon.corners.size, stretch.hull, area, :along_a_line)
   shortcut_is_crossed_alike(ray, polygon, 0, polygon.corners.size, area, :along_a_line)
 }
 

@@ -39,7 +39,6 @@ proof fn far_corner_is_lower(edge: Segment, half: HalfPlane, corner: Point, spot
   sign_survives(value, length)
   sign_survives(half.value(edge.from), length * spot.w - lead)
   prove value >= 0 and (value > 0 or edge.gain(half) > 0)
-  prove gain_from(spot, corner, half) == half.value(corner) * spot.w - value
 }
 
 proof fn crossing_is_a_mean(edge: Segment, other: Segment, spot: Spot) {
@@ -105,7 +104,7 @@ pub proof fn detour_is_ignored(
   // For each of the three, all that matters is which of its ends are on that hand.
   far_segment_is_passed(edge, half, Segment { from: a, to: c }, hand, spot)
   far_segment_is_passed(edge, half, Segment { from: a, to: b }, hand, spot)
-  far_segment_is_passed(edge, half, Segment { from: b, to: c }, hand, spot)
+  far_segment_is_passed(edge, half, Segment { from: b, to: c }, hand, spot)  // Likewise.
 }
 
 // How far a corner is ahead of a spot, in the edge's direction.
